@@ -1,0 +1,20 @@
+# Notes
+
+## Open questions
+SPEC.md is a brief, so these were decided here. Each says what the program does today.
+
+- **Can one party mix pricing by piece and by weight?** No. A tariff uses one of the two, as a route does.
+- **What does pooling mean by piece?** Bags come to the scale with no owner, so any bag may go to any traveler, whatever the fare. Two pieces never combine to carry one heavier bag. Only kilograms are pooled.
+- **Who permits pooling?** The tariff lists the fares that pool. All travelers on those fares share one pool, including their membership and prepaid kilograms.
+- **How is excess weight rounded?** The whole party's excess is added up, and then rounded up to a kilogram, once.
+- **How small is a small party?** Up to 99 travelers and 300 bags.
+- **May a later extra piece cost less than an earlier one?** No. Such a tariff is rejected.
+
+## Rules that must always hold
+1. Every bag that I put on the scale is either refused or belongs to exactly one of us, and is charged once.
+2. No allowance is used twice: a piece carries one bag, and a kilogram is spent once.
+3. The order in which we weigh our bags never changes the total.
+4. A bag over the absolute weight limit is refused, whatever allowance remains. No other bag is.
+5. Nobody's allowance covers another traveler's bag, unless both of their fares permit pooling.
+6. We couldn't have paid less by sharing out the bags in another way.
+7. The total is the sum of the bags' charges, and each charge is what the tariff says.
