@@ -1,0 +1,24 @@
+// The tariffs that the other tests share.
+import ./tariff { PieceRates, Oversize, Pricing, Tariff }
+
+pub fn piece_rates() -> PieceRates {
+  PieceRates { extra_fees: [60, 90, 150], extra_kg: 23, heavy_fee: 75 }
+}
+
+pub fn tariff_with(take pricing: Pricing) -> Tariff {
+  Tariff {
+    currency: "EUR",
+    max_kg: 32,
+    fares: Map.of_pairs([
+      ("light", []),
+      ("saver", [15]),
+      ("economy", [23]),
+      ("business", [32, 32]),
+    ]),
+    memberships: Map.of_pairs([("gold", [20])]),
+    oversize: Oversize { over_cm: 158, fee: 100 },
+    pricing,
+  }
+}
+
+pub fn piece_tariff() -> Tariff { tariff_with(:by_piece(piece_rates())) }

@@ -1,0 +1,55 @@
+// What the airline supplies: allowances by fare and membership, and its charges.
+import json { Json }
+
+pub type Money = Decimal(2)
+pub type Kg = Decimal(1)
+
+// These two ranges are far beyond any airline's. They keep a party's sums from overflowing.
+pub type Price = Money where 0 <= it <= 1_000_000_000
+pub type Limit = Kg where 0 < it <= 1000
+
+// A bag's length, width and height, added up.
+pub type Cm = Int where it > 0
+
+// Fares and memberships each grant a list of allowances. By piece, an allowance carries one bag of
+// up to its weight. By weight, its kilograms can be spread over any number of bags.
+pub data Tariff {
+  currency: Text,
+  max_kg: Limit,  // the absolute limit for one bag
+  fares: Map<Text, List<Limit>>,
+  memberships: Map<Text, List<Limit>> = Map(),
+  oversize: Oversize,
+  pricing: Pricing,
+}
+
+pub Tariff is Json
+
+pub data Oversize { over_cm: Cm, fee: Price }
+
+pub type Pricing = by_piece(PieceRates) | by_weight(WeightRates)
+
+pub data PieceRates {
+  extra_fees: ExtraFees,
+  extra_kg: Limit,   // what an extra piece may weigh before it's heavy
+  heavy_fee: Price,  // for a bag that weighs more than its piece allows
+}
+
+// The fees for one traveler's first extra piece, their second, and so on. The last one repeats.
+pub type ExtraFees = List<Price>
+  where it.size > 0 and it.is_sorted(), "needs at least one fee, and none below the one before it"
+
+pub data WeightRates {
+  fee_per_kg: Price,
+  pooling_fares: List<Text> = [],  // Travelers on these fares share their kilograms.
+}
+
+pub fn Tariff.accepts(self, kg: Kg) -> Bool { kg <= @max_kg }
+
+pub fn Oversize.fee_for(self, size_cm: Cm) -> Price {
+  if size_cm > @over_cm { @fee } else { 0 }
+}
+
+// The fee for another extra piece, to a traveler who already has `earlier` of them.
+pub fn PieceRates.extra_fee(self, earlier: Size) -> Price {
+  @extra_fees[min(earlier, @extra_fees.size - 1)]
+}

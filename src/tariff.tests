@@ -1,0 +1,35 @@
+import ./samples
+
+test "a bag at the absolute limit is accepted, and one just over it isn't" {
+  expect samples.piece_tariff().accepts(32)
+  expect not samples.piece_tariff().accepts(32.1)
+}
+
+test "only a bag over the size limit is oversized" {
+  oversize = Oversize { over_cm: 158, fee: 100 }
+  expect oversize.fee_for(158) == 0
+  expect oversize.fee_for(159) == 100
+}
+
+test "the last extra fee repeats" {
+  rates = samples.piece_rates()
+  expect [0, 1, 2, 3, 50].map(earlier => rates.extra_fee(earlier).text())
+    == ["60.00", "90.00", "150.00", "150.00", "150.00"]
+}
+
+const sample_json = """
+  \{"currency": "EUR", "max_kg": 32,
+   "fares": \{"light": [], "saver": [15], "economy": [23], "business": [32, 32]},
+   "memberships": \{"gold": [20]},
+   "oversize": \{"over_cm": 158, "fee": 100},
+   "pricing": \{"by_piece": \{"extra_fees": [60, 90, 150], "extra_kg": 23, "heavy_fee": 75}}}
+  """
+
+test "a tariff is read from JSON" {
+  expect json.decode_strict<Tariff>(sample_json) == samples.piece_tariff()
+}
+
+test "extra fees can't be missing, fall or be negative" {
+  text = sample_json.replace("[60, 90, 150]", each("[]", "[90, 60]", "[-1]"))
+  expect json.decode_strict<Tariff>(text) fails json.Error { .. }
+}
