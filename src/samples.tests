@@ -1,4 +1,5 @@
-// The tariffs that the other tests share.
+// The tariffs and bags that the other tests share.
+import ./party { Bag, Weight }
 import ./tariff { PieceRates, Oversize, Pricing, Tariff }
 
 pub fn piece_rates() -> PieceRates {
@@ -22,3 +23,8 @@ pub fn tariff_with(take pricing: Pricing) -> Tariff {
 }
 
 pub fn piece_tariff() -> Tariff { tariff_with(:by_piece(piece_rates())) }
+
+// Bags of an ordinary size, tagged B1, B2 and so on.
+pub fn bags(weights: [Weight]) -> List<Bag> {
+  List.filled_by(weights.size, at => Bag { tag: "B{at + 1}", kg: weights[at], size_cm: 150 })
+}
