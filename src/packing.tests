@@ -1,0 +1,66 @@
+import random
+
+fn excess_kg(weights: [Kg], capacities: [Kg], pools: [Size]) -> Int {
+  var room = copy capacities
+  for bag, pool in pools { room[pool] -= weights[bag] }
+  room.sum(left => max(-left, 0)).to_int(:ceiling)
+}
+
+fn packed_excess_kg(weights: [Kg], capacities: [Kg]) -> Int {
+  excess_kg(weights, capacities, pack(weights, capacities, 1_000_000))
+}
+
+// Tries every subset of the bags in every pool. A set of bags is a number, with a bit for each.
+fn least_excess_kg(weights: [Kg], capacities: [Kg]) -> Int {
+  var weight_of: List<Kg> = [0]
+  for weight in weights { weight_of += weight_of.map(others => others + weight) }
+
+  var least = weight_of.map(weight => max(weight - capacities[0], 0))
+  for capacity in capacities[1..] {
+    least = List.filled_by(least.size, bags => {
+      var best = least[bags], inside = bags
+      while inside > 0 {
+        best = min(best, least[bags - inside] + max(weight_of[inside] - capacity, 0))
+        inside = (inside - 1) & bags
+      }
+
+      best
+    })
+  }
+
+  least[least.size - 1].to_int(:ceiling)
+}
+
+test "an exact fit is found where heaviest into emptiest misses it" {
+  expect packed_excess_kg([15, 15, 10, 10, 10], [30, 30]) == 0
+}
+
+test "a pool is overfilled if that wastes less than leaving its room" {
+  expect packed_excess_kg([19, 19, 11, 11], [29, 29]) == 2
+}
+
+test "there may be no bags, or no room" {
+  expect pack([], [20], 0).is_empty()
+  expect pack([9, 8], [0, 0], 0) == [0, 0]
+}
+
+test "a search that runs out of steps fails, and doesn't settle for a worse packing" {
+  expect pack([15, 15, 10, 10, 10], [30, 30], 4) fails SearchTooLong { max_steps: 4 }
+}
+
+// The bags weigh about as much as the pools hold, which is where a wrong shortcut would show.
+// Coarse weights give ties and exact fits.
+test "no packing has less excess" {
+  var rng = random.new(each(0..8))
+  grain = each(1, 10, 50)
+  for _ in 0..100 {
+    capacities = List.filled_by(1 + rng.below(5), _ => Kg(5 * rng.below(8)))
+    count = 1 + rng.below(10)
+    spread = 1 + 2 * capacities.sum().units / count / grain
+    weights = List
+      .filled_by(count, _ => Kg.units(grain * (1 + rng.below(spread))))
+      .sorted_by(weight => -weight)
+
+    expect packed_excess_kg(weights, capacities) == least_excess_kg(weights, capacities)
+  }
+}
