@@ -1,13 +1,12 @@
 import ./samples { bags }
 
-// Each inner list is one traveler's allowances.
-fn pieces(held: [List<Limit>], take rates: PieceRates = samples.piece_rates()) -> Pieces {
-  var allowances = List<Allowance>()
-  for traveler, limits in held {
-    for kg in limits { allowances.push(Allowance { traveler, source: :fare, kg }) }
+fn pieces(held: [List<Limit>]) -> Pieces {
+  Pieces {
+    allowances: samples.allowances(held),
+    traveler_count: held.size,
+    rates: samples.piece_rates(),
+    oversize: samples.piece_tariff().oversize,
   }
-
-  Pieces { allowances, traveler_count: held.size, rates, oversize: samples.piece_tariff().oversize }
 }
 
 test "the heavy bag goes to the traveler whose allowance takes it" {

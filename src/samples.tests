@@ -1,6 +1,6 @@
 // The tariffs and bags that the other tests share.
-import ./party { Bag, Weight }
-import ./tariff { PieceRates, Oversize, Pricing, Tariff }
+import ./party { Allowance, Bag, Weight }
+import ./tariff { Limit, Oversize, PieceRates, Pricing, Tariff }
 
 pub fn piece_rates() -> PieceRates {
   PieceRates { extra_fees: [60, 90, 150], extra_kg: 23, heavy_fee: 75 }
@@ -27,4 +27,14 @@ pub fn piece_tariff() -> Tariff { tariff_with(:by_piece(piece_rates())) }
 // Bags of an ordinary size, tagged B1, B2 and so on.
 pub fn bags(weights: [Weight]) -> List<Bag> {
   List.filled_by(weights.size, at => Bag { tag: "B{at + 1}", kg: weights[at], size_cm: 150 })
+}
+
+// Each inner list is what one traveler's fare grants.
+pub fn allowances(held: [List<Limit>]) -> List<Allowance> {
+  var all = List<Allowance>()
+  for traveler, limits in held {
+    for kg in limits { all.push(Allowance { traveler, source: :fare, kg }) }
+  }
+
+  all
 }
