@@ -1,6 +1,6 @@
 // The tariffs and bags that the other tests share.
 import ./party { Allowance, Bag, Weight }
-import ./tariff { Limit, Oversize, PieceRates, Pricing, Tariff }
+import ./tariff { Limit, Oversize, PieceRates, Pricing, Tariff, WeightRates }
 
 pub fn piece_rates() -> PieceRates {
   PieceRates { extra_fees: [60, 90, 150], extra_kg: 23, heavy_fee: 75 }
@@ -23,6 +23,10 @@ pub fn tariff_with(take pricing: Pricing) -> Tariff {
 }
 
 pub fn piece_tariff() -> Tariff { tariff_with(:by_piece(piece_rates())) }
+
+pub fn weight_tariff() -> Tariff {
+  tariff_with(:by_weight(WeightRates { fee_per_kg: 12.50, pooling_fares: ["economy", "business"] }))
+}
 
 // Bags of an ordinary size, tagged B1, B2 and so on.
 pub fn bags(weights: [Weight]) -> List<Bag> {

@@ -20,7 +20,7 @@ pub data Tariff {
   memberships: Map<Text, List<Limit>> = Map(),
   oversize: Oversize,
   pricing: Pricing,
-}
+} where pricing.pools_only(fares), "pooling_fares names a fare that isn't in fares"
 
 pub Tariff is Json
 
@@ -41,6 +41,14 @@ pub type ExtraFees = List<Price>
 pub data WeightRates {
   fee_per_kg: Price,
   pooling_fares: List<Text> = [],  // Travelers on these fares share their kilograms.
+}
+
+// A misspelled fare would otherwise stop its travelers from pooling, and nobody would be told.
+fn Pricing.pools_only(self, fares: Map<Text, List<Limit>>) -> Bool {
+  match self {
+    :by_piece(_) => true
+    :by_weight(rates) => rates.pooling_fares.all(fare => fares.has(fare))
+  }
 }
 
 pub fn Tariff.accepts(self, kg: Kg) -> Bool { kg <= @max_kg }

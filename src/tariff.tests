@@ -33,3 +33,9 @@ test "extra fees can't be missing, fall or be negative" {
   text = sample_json.replace("[60, 90, 150]", each("[]", "[90, 60]", "[-1]"))
   expect json.decode_strict<Tariff>(text) fails json.Error { .. }
 }
+
+test "only a fare that the tariff has can pool" {
+  text = json.encode(samples.weight_tariff())
+  expect json.decode_strict<Tariff>(text) == samples.weight_tariff()
+  expect json.decode_strict<Tariff>(text.replace(`["economy"`, `["econmy"`)) fails json.Error { .. }
+}

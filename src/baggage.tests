@@ -1,0 +1,77 @@
+import ./packing { SearchTooLong }
+import ./samples { bags, piece_tariff, weight_tariff }
+
+fn travelers_on(fares: [Str]) -> List<Traveler> {
+  List.filled_by(fares.size, at => Traveler { name: "T{at + 1}", fare: fares[at] })
+}
+
+fn family() -> Party {
+  Party {
+    travelers: [
+      Traveler { name: "Ann", fare: "economy", membership: "gold" },
+      Traveler { name: "Bob", fare: "economy", prepaid: [23] },
+      Traveler { name: "Cy", fare: "saver" },
+    ],
+    bags: bags([18, 27.5, 22, 33, 12, 21, 9.4]),
+  }
+}
+
+test "a family's seven bags, by piece" {
+  result = quote(piece_tariff(), family())
+  expect result.refused.map(bag => bag.tag) == ["B4"]
+  expect result.charges.map(charge => charge.bag.tag) == ["B2", "B3", "B6", "B1", "B5", "B7"]
+  expect result.total == 135  // Six bags on five pieces, and one is heavy: 60 + 75.
+}
+
+test "a family's seven bags, by weight" {
+  // 109.9 kg are accepted, and the allowances come to 104. That's 6 kg to pay for.
+  expect quote(weight_tariff(), family()).total == 75
+}
+
+test "a bag over the absolute limit is refused with allowance to spare, and costs nothing" {
+  trunk = Bag { tag: "trunk", kg: each(32.1, 5000), size_cm: 300 }
+  party = Party { travelers: travelers_on(["business", "business"]), bags: [trunk] }
+  result = quote(each(piece_tariff(), weight_tariff()), party)
+  expect result.refused == [trunk] and result.charges.is_empty() and result.total == 0
+}
+
+test "no bags cost nothing" {
+  party = Party { travelers: travelers_on(["light"]), bags: [] }
+  expect quote(each(piece_tariff(), weight_tariff()), party).total == 0
+}
+
+test "bags that weigh the same are charged alike in either order" {
+  tariff = each(piece_tariff(), weight_tariff())
+  party = Party { travelers: travelers_on(["economy"]), bags: bags([20, 20, 20]) }
+  expect quote(tariff, party) == quote(tariff, Party { ..party, bags: party.bags.reversed() })
+}
+
+test "a party that can't be right is rejected" {
+  tariff = piece_tariff()
+  Party { travelers, bags: weighed } = family()
+  expect quote(tariff, Party { travelers: [], bags: weighed }) fails BadParty.no_travelers
+  expect quote(tariff, Party {
+    travelers: travelers + [travelers[1]],
+    bags: weighed,
+  }) fails BadParty.repeated_name("Bob")
+
+  expect quote(tariff, Party { travelers, bags: weighed + bags([40]) }) fails BadParty.repeated_tag(
+    "B1"
+  )
+}
+
+test "a party may be as large as the limits, and no larger" {
+  tariff = weight_tariff()
+  travelers = travelers_on(List.filled(100, "economy"))
+  weighed = bags(List.filled(301, 1))
+  expect quote(tariff, Party { travelers: travelers[..99], bags: weighed[..300] }).total == 0
+  expect quote(tariff, Party { travelers, bags: [] }) fails BadParty.too_many_travelers
+  expect quote(tariff, Party {
+    travelers: travelers[..1],
+    bags: weighed,
+  }) fails BadParty.too_many_bags
+}
+
+test "the caller can limit the search" {
+  expect quote(weight_tariff(), family(), max_steps: 1) fails SearchTooLong { max_steps: 1 }
+}
