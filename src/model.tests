@@ -1,0 +1,143 @@
+// Compares quotes with a model that tries every way to share out the bags. The model is written
+// from the rules alone, and calls none of the library's code.
+import random { Rng }
+import ./baggage { Quote, quote }
+import ./party { Bag, Party, Traveler }
+import ./tariff { Kg, Limit, Money, Oversize, PieceRates, Price, Tariff, WeightRates }
+
+fn limits_of(tariff: Tariff, traveler: Traveler) -> List<Limit> {
+  var limits = tariff.fares.get(traveler.fare) else panic("the fare was drawn from the tariff")
+  if traveler.membership is some(name) {
+    limits += tariff.memberships.get(name) else panic("so was the membership")
+  }
+
+  limits + traveler.prepaid
+}
+
+// The least that one traveler can pay for these bags, having bought `extras` pieces already.
+fn piece_fees(rates: PieceRates, limits: [Limit], bags: [Bag], extras: Int) -> Money {
+  [bag, ..] = bags else return 0
+  var least: Money = rates.extra_fees[min(extras, rates.extra_fees.size - 1)]
+  if bag.kg > rates.extra_kg { least += rates.heavy_fee }
+  least += piece_fees(rates, limits, bags[1..], extras + 1)
+
+  for at, limit in limits {
+    var fees = piece_fees(rates, limits[..at] + limits[at + 1..], bags[1..], extras)
+    if bag.kg > limit { fees += rates.heavy_fee }
+    least = min(least, fees)
+  }
+
+  least
+}
+
+// What the party pays if each traveler carries the bags in their list.
+fn price(tariff: Tariff, travelers: [Traveler], carried: [List<Bag>]) -> Money {
+  var fees = Money(0)
+  for bags in carried {
+    fees += tariff.oversize.fee * bags.count(bag => bag.size_cm > tariff.oversize.over_cm)
+  }
+
+  match tariff.pricing {
+    :by_piece(rates) => for at, traveler in travelers {
+      fees += piece_fees(rates, limits_of(tariff, traveler), carried[at], 0)
+    }
+    :by_weight(rates) => {
+      var pooled_tenths = 0, excess_tenths = 0
+      for at, traveler in travelers {
+        over = carried[at].sum(bag => bag.kg.units)
+          - limits_of(tariff, traveler).sum(limit => limit.units)
+        is_pooled = rates.pooling_fares.has(traveler.fare)
+        if is_pooled { pooled_tenths += over } else { excess_tenths += max(over, 0) }
+      }
+
+      fees += rates.fee_per_kg * ((excess_tenths + max(pooled_tenths, 0) + 9) / 10)
+    }
+  }
+
+  fees
+}
+
+fn cheapest(tariff: Tariff, travelers: [Traveler], bags: [Bag], carried: [List<Bag>]) -> Money {
+  [bag, ..] = bags else return price(tariff, travelers, carried)
+  prices = List.filled_by(travelers.size, at => {
+    var next = copy carried
+    next[at].push(bag)
+    cheapest(tariff, travelers, bags[1..], next)
+  })
+
+  prices.min() else panic("a party has a traveler")
+}
+
+// Few values are drawn, and close together, so that ties and near misses are common.
+fn pick<T: Copy>(edit rng: Rng, choices: [T]) -> T { choices[rng.below(choices.size)] }
+
+fn draw_limits(edit rng: Rng, most: Int) -> List<Limit> {
+  List.filled_by(rng.below(most + 1), _ => pick<Limit>(edit rng, [10, 15, 23, 32]))
+}
+
+fn draw_price(edit rng: Rng) -> Price { pick<Price>(edit rng, [0, 30, 60, 60.01, 75, 200]) }
+
+fn draw_tariff(edit rng: Rng, is_by_piece: Bool) -> Tariff {
+  piece_rates = PieceRates {
+    extra_fees: List.filled_by(1 + rng.below(3), _ => draw_price(edit rng)).sorted(),
+    extra_kg: pick<Limit>(edit rng, [15, 23, 32]),
+    heavy_fee: draw_price(edit rng),
+  }
+
+  weight_rates = WeightRates { fee_per_kg: draw_price(edit rng), pooling_fares: ["a"] }
+  Tariff {
+    currency: "EUR",
+    max_kg: 32,
+    fares: Map.of_pairs([
+      ("a", draw_limits(edit rng, 2)),
+      ("b", draw_limits(edit rng, 2)),
+      ("c", draw_limits(edit rng, 1)),
+    ]),
+    memberships: Map.of_pairs([("gold", draw_limits(edit rng, 1))]),
+    oversize: Oversize { over_cm: 158, fee: draw_price(edit rng) },
+    pricing: if is_by_piece { :by_piece(piece_rates) } else { :by_weight(weight_rates) },
+  }
+}
+
+fn draw_party(edit rng: Rng) -> Party {
+  travelers = List.filled_by(1 + rng.below(3), at => Traveler {
+    name: "T{at}",
+    fare: pick<Str>(edit rng, ["a", "b", "c"]),
+    membership: if rng.below(3) == 0 { "gold" } else { none },
+    prepaid: if rng.below(3) == 0 { draw_limits(edit rng, 2) } else { [] },
+  })
+
+  bags = List.filled_by(rng.below(7), at => Bag {
+    tag: "B{at}",
+    kg: pick<Kg>(edit rng, [0.1, 7.7, 10, 12.4, 15, 15.1, 19.6, 23, 23.1, 28.3, 32, 32.1]),
+    size_cm: pick<Int>(edit rng, [100, 158, 159]),
+  })
+
+  Party { travelers, bags }
+}
+
+// The bags that the quote gives to each traveler.
+fn carried_in(result: Quote, party: Party) -> List<List<Bag>> {
+  List.filled_by(party.travelers.size, at => {
+    result.charges.filter(charge => charge.traveler == at).map(charge => charge.bag)
+  })
+}
+
+test "a quote is the cheapest that there is, in any order of weighing" {
+  var rng = random.new(each(0..10))
+  is_by_piece = each(true, false)
+  for _ in 0..100 {
+    tariff = draw_tariff(edit rng, is_by_piece)
+    var party = draw_party(edit rng)
+    result = quote(tariff, party)
+
+    accepted = party.bags.filter(bag => bag.kg <= 32)
+    nothing_carried = List.filled(party.travelers.size, List<Bag>())
+    expect result.total == cheapest(tariff, party.travelers, accepted, nothing_carried)
+    expect result.total == price(tariff, party.travelers, carried_in(result, party))
+    expect result.charges.size == accepted.size
+
+    rng.shuffle(edit party.bags)
+    expect quote(tariff, party) == result
+  }
+}
