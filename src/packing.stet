@@ -10,7 +10,7 @@ pub data SearchTooLong { max_steps: Size }
 
 SearchTooLong is Shown {
   fn text(self) -> Text {
-    "the cheapest assignment takes over {@max_steps} steps to find"
+    "the cheapest assignment wasn't found within the limit of {@max_steps} steps"
   }
 }
 

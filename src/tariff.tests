@@ -17,13 +17,7 @@ test "the last extra fee repeats" {
     == ["60.00", "90.00", "150.00", "150.00", "150.00"]
 }
 
-const sample_json = """
-  \{"currency": "EUR", "max_kg": 32,
-   "fares": \{"light": [], "saver": [15], "economy": [23], "business": [32, 32]},
-   "memberships": \{"gold": [20]},
-   "oversize": \{"over_cm": 158, "fee": 100},
-   "pricing": \{"by_piece": \{"extra_fees": [60, 90, 150], "extra_kg": 23, "heavy_fee": 75}}}
-  """
+const sample_json: Str = embed "../examples/by_piece.json"
 
 test "a tariff is read from JSON" {
   expect json.decode_strict<Tariff>(sample_json) == samples.piece_tariff()

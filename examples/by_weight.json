@@ -1,0 +1,10 @@
+{
+  "currency": "EUR",
+  "max_kg": 32,
+  "fares": { "light": [], "saver": [15], "economy": [23], "business": [32, 32] },
+  "memberships": { "gold": [20] },
+  "oversize": { "over_cm": 158, "fee": 100 },
+  "pricing": {
+    "by_weight": { "fee_per_kg": 12.50, "pooling_fares": ["economy", "business"] }
+  }
+}

@@ -1,0 +1,59 @@
+// These tests run the real main on a simulated machine.
+import server/scenarios { CommandResult, run_command, write_file }
+
+const piece_json: Str = embed "../examples/by_piece.json"
+const weight_json: Str = embed "../examples/by_weight.json"
+const family_json: Str = embed "../examples/family.json"
+const piece_receipt: Str = embed "../test/expected/by_piece.txt"
+const weight_receipt: Str = embed "../test/expected/by_weight.txt"
+
+fn with_examples(scene: fn()) {
+  files = [("piece", piece_json), ("weight", weight_json), ("family", family_json)]
+  scenarios.run(main, autostart: false, files: files.map(x => (x.0, x.1.bytes)), scene)
+}
+
+fn failure(exit_code: u8, message: Str) -> CommandResult {
+  CommandResult { exit_code, stderr: "baggage: {message}\n" }
+}
+
+// Runs the command on the example family, with one change to its file.
+fn run_changed(from: Str, to: Str) -> CommandResult {
+  write_file("changed", family_json.replace(from, to))
+  run_command("piece changed")
+}
+
+test "the family's receipts" with scenarios {
+  with_examples(() => {
+    expect run_command("piece family") == CommandResult { stdout: piece_receipt }
+    expect run_command("weight family") == CommandResult { stdout: weight_receipt }
+  })
+}
+
+test "a party that can't be quoted exits with 1" with scenarios {
+  with_examples(() => {
+    expect run_changed("saver", "first") == failure(1, `the tariff has no fare "first"`)
+    expect run_changed("gold", "tin") == failure(1, `the tariff has no membership "tin"`)
+    expect run_changed("Cy", "Ann") == failure(1, `two travelers are named "Ann"`)
+    expect run_changed("skis", "red") == failure(1, `two bags are tagged "red"`)
+    expect run_command("weight family --max-steps 2")
+      == failure(1, "the cheapest assignment wasn't found within the limit of 2 steps")
+  })
+}
+
+test "a file that can't be used exits with 2" with scenarios {
+  with_examples(() => {
+    expect run_command("piece nobody") == failure(2, `"nobody": no such file or folder`)
+    expect run_changed("9.4", "0") == failure(2, `changed: "bags[6].kg": must be more than 0`)
+    expect run_changed("9.4", "9.45")
+      == failure(2, `changed: "bags[6].kg": must have at most 1 digits after the point`)
+
+    misspelled = run_changed("prepaid", "prepayed")
+    expect misspelled.exit_code == 2 and misspelled.stderr.contains("prepayed isn't allowed")
+  })
+}
+
+test "a tag can't forge a line of the receipt" with scenarios {
+  with_examples(() => {
+    expect run_changed("skis", `x\nTotal 0.00`).stdout.lines().size == piece_receipt.lines().size
+  })
+}
