@@ -9,7 +9,7 @@ import ./tariff { Money, Tariff }
 pub const max_travelers = 99
 pub const max_bags = 300
 
-pub const default_max_steps = 5_000_000
+pub const default_max_steps = 10_000_000
 
 // `charges` and `refused` both list the heaviest bag first.
 pub data Quote {

@@ -1,8 +1,8 @@
 // Shares bags out among separate pools of kilograms, so that the excess is as small as it can be.
 //
-// This is a form of bin packing, so it takes a search. The search fills one pool at a time,
-// starting each with the heaviest bag that's left. It drops any branch that can't save a whole
-// kilogram on the best packing so far. It only proposes: any packing at all gives a valid bill.
+// This is a form of bin packing, so it takes a search. The search fills one pool at a time, and
+// drops any branch that can't save a whole kilogram on the best packing so far. It only proposes:
+// any packing at all gives a valid bill.
 import bitset { BitSet }
 import ./tariff { Kg }
 
@@ -64,17 +64,30 @@ fn Search.is_hopeless(self, progress: Progress) -> Bool {
   @best is some(best) and progress.least_excess_kg() >= best.excess_kg
 }
 
-// Tries the heaviest bag that's left in each pool that's left. Leaving it over instead never helps.
+// Starts on another pool. Either way of choosing it reaches a best packing, so the test between
+// them only affects the speed. A large pool can be filled in so many ways that it's better left
+// until the small ones have shown what they waste.
 fn Search.open_pool(edit self, progress: Progress) {
   if @is_hopeless(progress) or not @note_visit(progress.excess) { return }
   bag = @placed.find(none) else return @keep(progress)
-  if progress.room_left == 0 { return @keep(progress) }
+  pools = @largest_first.filter(pool => not @is_opened[pool] and @capacities[pool] > 0)
+  smallest = pools.last() else return @keep(progress)
 
+  if @capacities[pools[0]] > @capacities[smallest] * 2 {
+    @is_opened[smallest] = true
+    @fill(smallest, @capacities[smallest], 0, progress)
+    @is_opened[smallest] = false
+  } else {
+    @open_with(bag, pools, progress)
+  }
+}
+
+// Tries the heaviest bag that's left in each of the pools. Leaving it over instead never helps.
+fn Search.open_with(edit self, bag: Size, pools: [Size], progress: Progress) {
   var tried: Kg? = none
-  for rank in 0..@largest_first.size {
-    pool = @largest_first[rank]
+  for pool in pools {
     room = @capacities[pool]
-    if @is_opened[pool] or tried == room { continue }
+    if tried == room { continue }
     tried = room
 
     @is_opened[pool] = true
@@ -109,11 +122,19 @@ fn Search.fill(edit self, pool: Size, room: Kg, first: Size, progress: Progress)
   if room == 0 { return @open_pool(progress) }
 
   var tried: Kg? = none, lightest_overflowing: Size? = none
-  for bag in first..@weights.size {
+
+  // The bags that this pool passes over have only the later pools to go to.
+  var passed_over = Progress { ..progress, weight_left: 0, room_left: progress.room_left - room }
+  for bag in 0..@weights.size {
+    if @placed[bag] is not none { continue }
     weight = @weights[bag]
-    if @placed[bag] is not none or tried == weight { continue }
-    tried = weight
-    if weight > room { lightest_overflowing = bag } else { @place(bag, pool, room, progress) }
+    if bag >= first and tried != weight {
+      if @is_hopeless(passed_over) { break }
+      tried = weight
+      if weight > room { lightest_overflowing = bag } else { @place(bag, pool, room, progress) }
+    }
+
+    passed_over.weight_left += weight
   }
 
   // Room is only worth giving up if no bag fits in it.

@@ -64,3 +64,16 @@ test "no packing has less excess" {
     expect packed_excess_kg(weights, capacities) == least_excess_kg(weights, capacities)
   }
 }
+
+// Filling the large pool first would try every subset of the bags.
+test "one small pool beside a large one takes few steps" {
+  weights = List.filled_by(27, at => Kg.units(200 - at))
+  capacities: List<Kg> = [weights.sum() - 10, 10]
+  expect excess_kg(weights, capacities, pack(weights, capacities, 1000)) == 8
+}
+
+test "one pool takes few steps, however full it is" {
+  weights = List.filled_by(300, at => Kg.units(320 - at))
+  capacities = [Kg.units(each(1, 25_000, 51_149, 51_150, 99_999))]
+  expect pack(weights, capacities, 1000).all(pool => pool == 0)
+}
