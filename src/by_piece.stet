@@ -1,6 +1,6 @@
 // Prices bags by the piece. Each bag takes one allowance or one extra piece, and pays the heavy fee
 // if it weighs more than that allows.
-import ./charge { Charge, Cover, total }
+import ./charge { Charge, Cover, charges_each_once, held_by_travelers, pays_for_size, total }
 import ./party { Allowance, Bag }
 import ./tariff { Limit, Oversize, PieceRates }
 
@@ -13,13 +13,55 @@ pub data Pieces {
   oversize: Oversize,
 }
 
+// No two bags are covered by the same allowance.
+pub spec fn no_piece_is_shared(charges: [Charge]) -> Bool {
+  every i, first in charges {
+    every j, second in charges {
+      if i != j {
+        every a in first.covers {
+          every b in second.covers { a.allowance != b.allowance }
+        }
+      }
+    }
+  }
+}
+
+// The bag is on one of its own traveler's allowances or else pays for an extra piece, and it pays
+// the heavy fee exactly when it's over what that allows.
+pub spec fn is_piece_charge(charge: Charge, allowances: [Allowance], rates: PieceRates) -> Bool {
+  if charge.weight_fee != 0 or charge.covers.size > 1 { return false }
+  cover = charge.covers.first() else {
+    return (any fee in rates.extra_fees { charge.extra_fee == fee })
+      and charge.heavy_fee == if charge.bag.kg > rates.extra_kg { rates.heavy_fee } else { 0 }
+  }
+
+  allowance = allowances.get(cover.allowance) else return false
+  allowance.traveler == charge.traveler
+    and cover.kg == min(charge.bag.kg, allowance.kg)
+    and charge.extra_fee == 0
+    and charge.heavy_fee == if charge.bag.kg > allowance.kg { rates.heavy_fee } else { 0 }
+}
+
+spec fn Pieces.is_bill_for(self, charges: [Charge], bags: [Bag]) -> Bool {
+  charges_each_once(charges, bags, @traveler_count)
+    and no_piece_is_shared(charges)
+    and every charge in charges {
+      is_piece_charge(charge, @allowances, @rates) and pays_for_size(charge, @oversize)
+    }
+}
+
 // Returns the cheapest charges for the bags, which have to come heaviest first.
 pub fn Pieces.charges(self, bags: [Bag]) -> List<Charge> {
+  proved require held_by_travelers(@allowances, @traveler_count)
+  claim @is_bill_for(result, bags)
+
   // Buying an extra piece can cost less than the heavy fee that it saves, so try each number of
   // them. A tie goes to the fewest.
   needed = max(bags.size - @allowances.size, 0)
   var cheapest = @charges_with(bags, needed)
   for extra_count in (needed + 1)..=bags.size {
+    invariant @is_bill_for(cheapest, bags)
+
     candidate = @charges_with(bags, extra_count)
     if total(candidate) < total(cheapest) { cheapest = candidate }
   }
@@ -29,6 +71,9 @@ pub fn Pieces.charges(self, bags: [Bag]) -> List<Charge> {
 
 // Charges for the bags, using at most `extra_count` extra pieces.
 fn Pieces.charges_with(self, bags: [Bag], extra_count: Size) -> List<Charge> {
+  proved require held_by_travelers(@allowances, @traveler_count)
+  claim @is_bill_for(result, bags)
+
   limits = List.filled_by(@allowances.size + extra_count, piece => @limit(piece))
   chosen = choose_pieces(bags, limits)
   List.filled_by(bags.size, at => @charge(bags[at], chosen[at]))
@@ -56,14 +101,45 @@ fn Pieces.charge(self, bag: Bag, piece: Size) -> Charge {
 // A piece that fits one bag fits all the lighter ones after it, so a bag loses them nothing by
 // taking the first that fits. The bags that fit nowhere wait, and take what the others leave.
 fn choose_pieces(bags: [Bag], limits: [Limit]) -> List<Size> {
+  claim result.size == bags.size
+  claim every i, piece in result {
+    every j in 0..i { result[j] != piece }
+  }
+
   var is_taken = List.filled(limits.size, false)
-  fitting = bags.map(bag => take_first(edit is_taken, piece => bag.kg <= limits[piece]))
-  fitting.map(piece => {
-    piece else take_first(edit is_taken, _ => true) else panic("there's a piece for each bag")
-  })
+  var chosen = List<Size?>()
+  for at, bag in bags {
+    invariant chosen.size == at and are_taken_once(chosen, is_taken)
+
+    chosen.push(take_first(edit is_taken, piece => bag.kg <= limits[piece]))
+  }
+
+  for at in 0..chosen.size {
+    invariant chosen.size == bags.size and are_taken_once(chosen, is_taken)
+
+    if chosen[at] is none { chosen[at] = take_first(edit is_taken, _ => true) }
+  }
+
+  chosen.map(piece => piece else panic("there's a piece for each bag"))
+}
+
+spec fn are_taken_once(chosen: [Size?], is_taken: [Bool]) -> Bool {
+  every i, choice in chosen {
+    if choice is some(piece) {
+      piece < is_taken.size and is_taken[piece] and every j in 0..i { chosen[j] != choice }
+    }
+  }
 }
 
 fn take_first(edit is_taken: List<Bool>, suits: fn(Size) -> Bool) -> Size? {
+  claim if result is some(piece) {
+    piece < is_taken.size
+      and not (old is_taken)[piece]
+      and is_taken == (old is_taken).with_item_at(piece, true)
+  } else {
+    is_taken == old is_taken
+  }
+
   for piece in 0..is_taken.size {
     if not is_taken[piece] and suits(piece) {
       is_taken[piece] = true

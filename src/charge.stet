@@ -1,6 +1,6 @@
 // What one accepted bag costs, whose it is, and which allowances covered it.
-import ./party { Bag }
-import ./tariff { Kg, Money }
+import ./party { Allowance, Bag }
+import ./tariff { Kg, Money, Oversize }
 
 pub data Charge {
   bag: Bag,
@@ -18,3 +18,19 @@ pub data Cover { allowance: Size, kg: Kg }
 pub fn Charge.amount(self) -> Money { @extra_fee + @heavy_fee + @weight_fee + @oversize_fee }
 
 pub fn total(charges: [Charge]) -> Money { charges.sum(charge => charge.amount()) }
+
+// The terms below are for claims.
+
+// There's one charge for each bag, and it names one of the travelers.
+pub spec fn charges_each_once(charges: [Charge], bags: [Bag], traveler_count: Int) -> Bool {
+  charges.size == bags.size
+    and every at, charge in charges { charge.bag == bags[at] and charge.traveler < traveler_count }
+}
+
+pub spec fn held_by_travelers(allowances: [Allowance], traveler_count: Int) -> Bool {
+  every allowance in allowances { allowance.traveler < traveler_count }
+}
+
+pub spec fn pays_for_size(charge: Charge, oversize: Oversize) -> Bool {
+  charge.oversize_fee == if charge.bag.size_cm > oversize.over_cm { oversize.fee } else { 0 }
+}
