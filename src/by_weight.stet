@@ -1,6 +1,6 @@
 // Prices bags by weight. Each bag draws on the kilograms that its traveler may use, and the party
 // pays for those that nothing covers.
-import ./charge { Charge, Cover }
+import ./charge { Charge, Cover, charges_each_once, held_by_travelers, pays_for_size }
 import ./packing
 import ./party { Allowance, Bag }
 import ./tariff { Kg, Oversize, Price }
@@ -13,8 +13,76 @@ pub data Kilograms {
   oversize: Oversize,
 }
 
+// The terms for claims count tenths of a kilogram.
+pub spec fn drawn_by(covers: [Cover], allowance: Int) -> Int {
+  covers.sum(cover => if cover.allowance == allowance { cover.kg.units } else { 0 })
+}
+
+pub spec fn drawn(charges: [Charge], allowance: Int) -> Int {
+  charges.sum(charge => drawn_by(charge.covers, allowance))
+}
+
+pub spec fn uncovered(charge: Charge) -> Int {
+  charge.bag.kg.units - charge.covers.sum(cover => cover.kg.units)
+}
+
+pub spec fn no_kg_is_spent_twice(charges: [Charge], allowances: [Allowance]) -> Bool {
+  every at, allowance in allowances { drawn(charges, at) <= allowance.kg.units }
+}
+
+// The party pays for exactly the weight that nothing covers, rounded up to a kilogram.
+pub spec fn pays_for_excess(charges: [Charge], fee_per_kg: Price) -> Bool {
+  charges.sum(charge => charge.weight_fee.units)
+    == fee_per_kg.units * charges.sum(charge => uncovered(charge)).ceil_div(10)
+}
+
+// A bag has excess weight only if all that its traveler may use is spent.
+pub spec fn nothing_usable_is_left(
+  charges: [Charge],
+  allowances: [Allowance],
+  is_pooled: [Bool],
+) -> Bool {
+  every charge in charges {
+    every at, allowance in allowances {
+      if uncovered(charge) > 0 and may_share(is_pooled, charge.traveler, allowance.traveler) {
+        drawn(charges, at) == allowance.kg.units
+      }
+    }
+  }
+}
+
+pub spec fn may_share(is_pooled: [Bool], a: Int, b: Int) -> Bool {
+  a == b or (is_pooled.get(a) == true and is_pooled.get(b) == true)
+}
+
+// The bag draws no more than it weighs, and only on allowances that its traveler may use.
+pub spec fn is_weight_charge(charge: Charge, allowances: [Allowance], is_pooled: [Bool]) -> Bool {
+  charge.extra_fee == 0
+    and charge.heavy_fee == 0
+    and charge.weight_fee >= 0
+    and uncovered(charge) >= 0
+    and every cover in charge.covers {
+      cover.kg > 0
+        and cover.allowance < allowances.size
+        and may_share(is_pooled, charge.traveler, allowances[cover.allowance].traveler)
+    }
+}
+
+spec fn Kilograms.is_bill_for(self, charges: [Charge], bags: [Bag]) -> Bool {
+  charges_each_once(charges, bags, @is_pooled.size)
+    and no_kg_is_spent_twice(charges, @allowances)
+    and nothing_usable_is_left(charges, @allowances, @is_pooled)
+    and pays_for_excess(charges, @fee_per_kg)
+    and every charge in charges {
+      is_weight_charge(charge, @allowances, @is_pooled) and pays_for_size(charge, @oversize)
+    }
+}
+
 // Returns the cheapest charges for the bags, which have to come heaviest first.
 pub fn Kilograms.charges(self, bags: [Bag], max_steps: Size) -> List<Charge> {
+  proved require held_by_travelers(@allowances, @is_pooled.size)
+  claim if succeeds { @is_bill_for(result, bags) }
+
   holders = packing.pack(bags.map(bag => Kg(bag.kg)), @capacities(), max_steps)
   @bill(bags, holders)
 }
@@ -35,9 +103,34 @@ fn Kilograms.capacities(self) -> List<Kg> {
 
 // Charges for each bag, drawing on what its holder may use.
 fn Kilograms.bill(self, bags: [Bag], holders: [Size]) -> List<Charge> {
+  proved require held_by_travelers(@allowances, @is_pooled.size)
+  proved require every holder in holders { holder < @is_pooled.size }
+  claim @is_bill_for(result, bags)
+
   var left = @allowances.map(allowance => Kg(allowance.kg))
   var charges = List<Charge>(), excess = Kg(0)
   for at, bag in bags {
+    invariant charges_each_once(charges, bags[..at], @is_pooled.size)
+    invariant left.size == @allowances.size
+    invariant every i, allowance in @allowances {
+      left[i] >= 0 and left[i].units + drawn(charges, i) == allowance.kg.units
+    }
+
+    invariant every charge in charges {
+      every i, allowance in @allowances {
+        if uncovered(charge) > 0 and may_share(@is_pooled, charge.traveler, allowance.traveler) {
+          left[i] == 0
+        }
+      }
+    }
+
+    invariant excess.units == charges.sum(charge => uncovered(charge)) and excess >= 0
+    invariant charges.sum(charge => charge.weight_fee.units)
+      == @fee_per_kg.units * excess.units.ceil_div(10)
+    invariant every charge in charges {
+      is_weight_charge(charge, @allowances, @is_pooled) and pays_for_size(charge, @oversize)
+    }
+
     covers = @draw(edit left, holders[at], bag.kg)
 
     // The party's excess is rounded up once, so a bag pays for the kilograms that it starts.
@@ -57,13 +150,43 @@ fn Kilograms.bill(self, bags: [Bag], holders: [Size]) -> List<Charge> {
 
 // Takes up to `wanted` from what's left of the allowances that the traveler may use, in order.
 fn Kilograms.draw(self, edit left: List<Kg>, traveler: Size, wanted: Kg) -> List<Cover> {
-  var covers = List<Cover>(), uncovered = wanted
+  proved require wanted >= 0 and left.size == @allowances.size
+  claim left.size == (old left).size
+  claim every i, kg in left { kg.units + drawn_by(result, i) == (old left)[i].units }
+  claim every i, kg in left {
+    if (old left)[i] >= 0 { kg >= 0 }
+  }
+
+  claim every i, kg in left { kg <= (old left)[i] }
+  claim if result.sum(cover => cover.kg.units) < wanted.units {
+    every i, allowance in @allowances {
+      if may_share(@is_pooled, traveler, allowance.traveler) { left[i] <= 0 }
+    }
+  }
+
+  claim result.sum(cover => cover.kg.units) <= wanted.units
+  claim every cover in result {
+    cover.kg > 0
+      and cover.allowance < @allowances.size
+      and may_share(@is_pooled, traveler, @allowances[cover.allowance].traveler)
+  }
+
+  var covers = List<Cover>(), remaining = wanted
   for at, allowance in @allowances {
-    kg = min(uncovered, left[at])
+    invariant left.size == (old left).size
+    invariant every i, kg in left { kg.units + drawn_by(covers, i) == (old left)[i].units }
+    invariant every i in 0..at {
+      if remaining > 0 and may_share(@is_pooled, traveler, @allowances[i].traveler) { left[i] <= 0 }
+    }
+
+    invariant remaining >= 0
+      and remaining.units + covers.sum(cover => cover.kg.units) == wanted.units
+
+    kg = min(remaining, left[at])
     if kg > 0 and @may_use(traveler, allowance) {
       covers.push(Cover { allowance: at, kg })
       left[at] -= kg
-      uncovered -= kg
+      remaining -= kg
     }
   }
 

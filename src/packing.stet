@@ -18,6 +18,9 @@ SearchTooLong is Shown {
 // The weights have to come heaviest first.
 pub fn pack(weights: [Kg], capacities: [Kg], max_steps: Size) -> List<Size> {
   require capacities.size > 0
+  claim if succeeds {
+    every pool in result { pool < capacities.size }
+  }
 
   pools = List.filled_by(capacities.size, pool => Size(pool))
   var search = Search {
@@ -48,6 +51,14 @@ type Search {
 
   // The least excess with which each set of bags has been put in each set of pools.
   seen: Map<List<u64>, Kg> = Map(),
+}
+  claim are_below(@placed, @capacities.size)
+  claim if @best is some(best) { are_below(best.placed, @capacities.size) }
+
+spec fn are_below(placed: [Size?], pool_count: Int) -> Bool {
+  every choice in placed {
+    if choice is some(pool) { pool < pool_count }
+  }
 }
 
 type Packing { placed: List<Size?>, excess_kg: Int }
@@ -101,6 +112,8 @@ fn Search.open_with(edit self, bag: Size, pools: [Size], progress: Progress) {
 
 // Puts the bag in a pool that has `room` left, searches on from there, and takes it out again.
 fn Search.place(edit self, bag: Size, pool: Size, room: Kg, progress: Progress) {
+  proved require pool < @capacities.size
+
   if @is_hopeless(progress) { return }
   if @steps == @max_steps { fail SearchTooLong { max_steps: @max_steps } }
   @steps += 1
@@ -119,6 +132,8 @@ fn Search.place(edit self, bag: Size, pool: Size, room: Kg, progress: Progress) 
 
 // Tries each way to finish the pool with the bags from `first` on.
 fn Search.fill(edit self, pool: Size, room: Kg, first: Size, progress: Progress) {
+  proved require pool < @capacities.size
+
   if room == 0 { return @open_pool(progress) }
 
   var tried: Kg? = none, lightest_overflowing: Size? = none
