@@ -1,9 +1,9 @@
 // The library's entry point: `quote` gives a party one price for its bags.
 import ./by_piece { Pieces }
 import ./by_weight { Kilograms }
-import ./charge { Charge, total }
+import ./charge { Charge, pays_for_size, total }
 import ./party { Allowance, Bag, Party, Traveler, allowances }
-import ./tariff { Money, Tariff }
+import ./tariff { Limit, Money, Tariff }
 
 // The search is meant for a small party. These are generous bounds on that.
 pub const max_travelers = 99
@@ -38,12 +38,60 @@ BadParty is Shown {
   }
 }
 
+// Every bag is charged once or refused once, and its weight alone decides which.
+pub spec fn accounts_for(quoted: Quote, bags: [Bag], max_kg: Limit) -> Bool {
+  is_permutation(quoted.charges.map(charge => charge.bag) + quoted.refused, bags)
+    and (every charge in quoted.charges { charge.bag.kg <= max_kg })
+    and every bag in quoted.refused { bag.kg > max_kg }
+}
+
+// Each charge names a traveler, no allowance is used twice, and the fees are the tariff's.
+pub spec fn follows_tariff(quoted: Quote, tariff: Tariff, travelers: [Traveler]) -> Bool {
+  held = quoted.allowances
+  charges = quoted.charges
+  follows_pricing = match tariff.pricing {
+    :by_piece(rates) => by_piece.no_piece_is_shared(charges)
+      and every charge in charges { by_piece.is_piece_charge(charge, held, rates) }
+    :by_weight(rates) => {
+      is_pooled = travelers.map(traveler => rates.pooling_fares.has(traveler.fare))
+      by_weight.no_kg_is_spent_twice(charges, held)
+        and by_weight.nothing_usable_is_left(charges, held, is_pooled)
+        and by_weight.pays_for_excess(charges, rates.fee_per_kg)
+        and every charge in charges { by_weight.is_weight_charge(charge, held, is_pooled) }
+    }
+  }
+
+  follows_pricing and every charge in charges {
+    charge.traveler < travelers.size and pays_for_size(charge, tariff.oversize)
+  }
+}
+
+pub spec fn adds_up(quoted: Quote) -> Bool {
+  quoted.total.units == quoted.charges.sum(charge => {
+    charge.extra_fee.units
+      + charge.heavy_fee.units
+      + charge.weight_fee.units
+      + charge.oversize_fee.units
+  })
+}
+
 // Assigns the party's bags to its travelers as cheaply as possible.
 //
 // Where kilograms aren't all pooled that takes a search, and if it needs more than `max_steps`,
 // this fails and doesn't guess.
 pub fn quote(tariff: Tariff, party: Party, max_steps: Size = default_max_steps) -> Quote {
+  claim if succeeds { accounts_for(result, party.bags, tariff.max_kg) }
+  claim if succeeds {
+    follows_tariff(result, tariff, party.travelers) and adds_up(result)
+  }
+
   quote_in_order(tariff, party.travelers, heaviest_first(party.bags), max_steps)
+}
+
+// The order of weighing changes nothing in a quote, and so it doesn't change the total.
+pub proof fn order_is_ignored(tariff: Tariff, a: Party, b: Party, max_steps: Size) {
+  require a.travelers == b.travelers and is_permutation(a.bags, b.bags)
+  claim if quote(tariff, a, max_steps) returns first { quote(tariff, b, max_steps) == first }
 }
 
 // Different bags never tie, so the order of weighing is forgotten here.
@@ -52,6 +100,11 @@ fn heaviest_first(bags: [Bag]) -> List<Bag> {
 }
 
 fn quote_in_order(tariff: Tariff, travelers: [Traveler], bags: [Bag], max_steps: Size) -> Quote {
+  claim if succeeds { accounts_for(result, bags, tariff.max_kg) }
+  claim if succeeds {
+    follows_tariff(result, tariff, travelers) and adds_up(result)
+  }
+
   check_party(travelers, bags)
   held = allowances(tariff, travelers)
   accepted = bags.filter(bag => tariff.accepts(bag.kg))
