@@ -2,7 +2,8 @@
 import ./by_piece { Pieces }
 import ./by_weight { Kilograms }
 import ./charge { Charge, pays_for_size, total }
-import ./party { Allowance, Bag, Party, Traveler, allowances }
+import ./packing { SearchTooLong }
+import ./party { Allowance, Bag, Party, Traveler, allowances, is_in_tariff }
 import ./tariff { Limit, Money, Tariff }
 
 // The search is meant for a small party. These are generous bounds on that.
@@ -75,14 +76,31 @@ pub spec fn adds_up(quoted: Quote) -> Bool {
   })
 }
 
+pub spec fn is_valid(tariff: Tariff, travelers: [Traveler], bags: [Bag]) -> Bool {
+  1 <= travelers.size <= max_travelers
+    and bags.size <= max_bags
+    and (every traveler in travelers { is_in_tariff(tariff, traveler) })
+    and (every i, traveler in travelers {
+      every j in 0..i { travelers[j].name != traveler.name }
+    })
+    and every i, bag in bags {
+      every j in 0..i { bags[j].tag != bag.tag }
+    }
+}
+
 // Assigns the party's bags to its travelers as cheaply as possible.
 //
 // Where kilograms aren't all pooled that takes a search, and if it needs more than `max_steps`,
 // this fails and doesn't guess.
 pub fn quote(tariff: Tariff, party: Party, max_steps: Size = default_max_steps) -> Quote {
+  claim if succeeds { result.allowances == allowances(tariff, party.travelers) }
   claim if succeeds { accounts_for(result, party.bags, tariff.max_kg) }
   claim if succeeds {
     follows_tariff(result, tariff, party.travelers) and adds_up(result)
+  }
+
+  claim if is_valid(tariff, party.travelers, party.bags) {
+    succeeds or (tariff.pricing is :by_weight(_) and fails SearchTooLong)
   }
 
   quote_in_order(tariff, party.travelers, heaviest_first(party.bags), max_steps)
@@ -100,9 +118,14 @@ fn heaviest_first(bags: [Bag]) -> List<Bag> {
 }
 
 fn quote_in_order(tariff: Tariff, travelers: [Traveler], bags: [Bag], max_steps: Size) -> Quote {
+  claim if succeeds { result.allowances == allowances(tariff, travelers) }
   claim if succeeds { accounts_for(result, bags, tariff.max_kg) }
   claim if succeeds {
     follows_tariff(result, tariff, travelers) and adds_up(result)
+  }
+
+  claim if is_valid(tariff, travelers, bags) {
+    succeeds or (tariff.pricing is :by_weight(_) and fails SearchTooLong)
   }
 
   check_party(travelers, bags)

@@ -1,4 +1,3 @@
-import ./packing { SearchTooLong }
 import ./samples { bags, piece_tariff, weight_tariff }
 
 fn travelers_on(fares: [Str]) -> List<Traveler> {

@@ -33,9 +33,15 @@ NotInTariff is Shown {
   }
 }
 
+pub spec fn is_in_tariff(tariff: Tariff, traveler: Traveler) -> Bool {
+  tariff.fares.has(traveler.fare)
+    and if traveler.membership is some(name) { tariff.memberships.has(name) } else { true }
+}
+
 // Lists the travelers' allowances in the order in which they're spent. Prepaid ones come after
 // everyone's free ones, so that they're left unused if the party can do without them.
 pub fn allowances(tariff: Tariff, travelers: [Traveler]) -> List<Allowance> {
+  claim if (every traveler in travelers { is_in_tariff(tariff, traveler) }) { succeeds }
   claim if succeeds {
     every allowance in result { allowance.traveler < travelers.size }
   }
