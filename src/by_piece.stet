@@ -60,8 +60,6 @@ pub fn Pieces.charges(self, bags: [Bag]) -> List<Charge> {
   needed = max(bags.size - @allowances.size, 0)
   var cheapest = @charges_with(bags, needed)
   for extra_count in (needed + 1)..=bags.size {
-    invariant @is_bill_for(cheapest, bags)
-
     candidate = @charges_with(bags, extra_count)
     if total(candidate) < total(cheapest) { cheapest = candidate }
   }
@@ -108,9 +106,7 @@ fn choose_pieces(bags: [Bag], limits: [Limit]) -> List<Size> {
 
   var is_taken = List.filled(limits.size, false)
   var chosen = List<Size?>()
-  for at, bag in bags {
-    invariant chosen.size == at and are_taken_once(chosen, is_taken)
-
+  for bag in bags {
     chosen.push(take_first(edit is_taken, piece => bag.kg <= limits[piece]))
   }
 

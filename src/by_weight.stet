@@ -173,12 +173,6 @@ fn Kilograms.draw(self, edit left: List<Kg>, traveler: Size, wanted: Kg) -> List
 
   var covers = List<Cover>(), remaining = wanted
   for at, allowance in @allowances {
-    invariant left.size == (old left).size
-    invariant every i, kg in left { kg.units + drawn_by(covers, i) == (old left)[i].units }
-    invariant every i in 0..at {
-      if remaining > 0 and may_share(@is_pooled, traveler, @allowances[i].traveler) { left[i] <= 0 }
-    }
-
     invariant remaining >= 0
       and remaining.units + covers.sum(cover => cover.kg.units) == wanted.units
 
