@@ -1,0 +1,48 @@
+#!/bin/sh
+# Runs the built program, $PROGRAM, on the examples and on the largest party. It starts in an empty
+# folder.
+set -eu
+project=$(dirname "$0")/..
+
+fail() { echo "$1"; exit 1; }
+
+for pricing in by_piece by_weight; do
+  "$PROGRAM" "$project/examples/$pricing.json" "$project/examples/family.json" > out
+  diff "$project/test/expected/$pricing.txt" out
+done
+
+# Writes a party of 99 travelers on the fare $1, with 300 bags that weigh $2 kg each.
+largest_party() {
+  travelers=$(seq -s, -f "{\"name\": \"T%g\", \"fare\": \"$1\"}" 99)
+  bags=$(seq -s, -f "{\"tag\": \"B%g\", \"kg\": $2, \"size_cm\": 150}" 300)
+  echo "{\"travelers\": [$travelers], \"bags\": [$bags]}" > party.json
+}
+
+expect_total() {
+  "$PROGRAM" "$1" party.json > out
+  [ "$(wc -l < out)" = 302 ] || fail "$1: expected a line for each bag"
+  total=$(awk '$1 == "Total" { print $2 }' out)
+  [ "$total" = "$2" ] || fail "$1: expected a total of $2, but got $total"
+}
+
+# 99 bags are free, and the rest cost 99 * 60 + 99 * 90 + 3 * 150.
+largest_party economy 20
+expect_total "$project/examples/by_piece.json" 15300.00
+
+# The pool holds 99 * 23 kg of the 6,000, which leaves 3,723 kg at 12.50.
+expect_total "$project/examples/by_weight.json" 46537.50
+
+# These don't pool. Each fills 15 kg, which leaves 4,515 kg.
+largest_party saver 20
+expect_total "$project/examples/by_weight.json" 56437.50
+
+# The highest price and the heaviest bags that a tariff can have don't overflow.
+largest_party light 1000
+sed 's/"max_kg": 32/"max_kg": 1000/; s/12.50/1000000000/' "$project/examples/by_weight.json" > dear
+expect_total dear 300000000000000.00
+
+if [ -w /dev/full ]; then
+  code=0
+  "$PROGRAM" dear party.json > /dev/full 2> err || code=$?
+  [ "$code" = 3 ] || fail "a lost receipt: expected exit code 3, but got $code"
+fi
