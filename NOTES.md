@@ -18,3 +18,18 @@ SPEC.md is a brief, so these were decided here. Each says what the program does 
 5. Nobody's allowance covers another traveler's bag, unless both of their fares permit pooling.
 6. We couldn't have paid less by sharing out the bags in another way.
 7. The total is the sum of the bags' charges, and each charge is what the tariff says.
+
+## Other rules
+- Weights have one decimal place and prices have two. A finer number is rejected, and never rounded.
+- A tariff's weights and a prepaid allowance go up to 1,000 kg, and a price up to a billion. A bag may weigh anything above zero.
+- A bag that's exactly at a weight or size limit is within it.
+- A refused bag costs nothing, even if it's oversized, and the other bags are still priced.
+- Each traveler needs a different name, and each bag a different tag. A party needs a traveler, but may have no bags.
+- A fare or a membership that the tariff lacks is an error, and so is an unknown field in a file, or a pooling fare that isn't among the fares.
+- A traveler has at most one membership, and its allowances add to the fare's.
+- No allowance covers size. By weight there's no fee for extra or heavy pieces.
+- By piece, a bag takes a fare's allowance that fits it before a membership's, and a prepaid one last. If an extra piece would cost the same as going without, it isn't bought.
+- By weight, each pool spends its fares' kilograms first, then memberships', then prepaid ones. A pooled bag belongs to the traveler whose allowance covers most of it.
+- By weight, a bag pays for each kilogram of the party's excess that it starts, heaviest bag first. So one with a little excess may show no fee.
+- Unused prepaid allowances aren't refunded.
+- Charges and refused bags are listed heaviest first, then largest first, then by tag.
