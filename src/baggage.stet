@@ -58,6 +58,7 @@ pub spec fn follows_tariff(quoted: Quote, tariff: Tariff, travelers: [Traveler])
       by_weight.no_kg_is_spent_twice(charges, held)
         and by_weight.nothing_usable_is_left(charges, held, is_pooled)
         and by_weight.pays_for_excess(charges, rates.fee_per_kg)
+        and (every charge in charges { by_weight.gives_most(charge.covers, held, charge.traveler) })
         and every charge in charges { by_weight.is_weight_charge(charge, held, is_pooled) }
     }
   }

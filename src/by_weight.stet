@@ -68,11 +68,26 @@ pub spec fn is_weight_charge(charge: Charge, allowances: [Allowance], is_pooled:
     }
 }
 
+// What one traveler gives to a bag, from all of their allowances.
+pub spec fn given_by(covers: [Cover], allowances: [Allowance], traveler: Int) -> Int {
+  covers.sum(cover => {
+    if allowances.get(cover.allowance)?.traveler == traveler { cover.kg.units } else { 0 }
+  })
+}
+
+// Nobody who holds an allowance gives more to the bag than this traveler.
+pub spec fn gives_most(covers: [Cover], allowances: [Allowance], traveler: Int) -> Bool {
+  every other in allowances {
+    given_by(covers, allowances, other.traveler) <= given_by(covers, allowances, traveler)
+  }
+}
+
 spec fn Kilograms.is_bill_for(self, charges: [Charge], bags: [Bag]) -> Bool {
   charges_each_once(charges, bags, @is_pooled.size)
     and no_kg_is_spent_twice(charges, @allowances)
     and nothing_usable_is_left(charges, @allowances, @is_pooled)
     and pays_for_excess(charges, @fee_per_kg)
+    and (every charge in charges { gives_most(charge.covers, @allowances, charge.traveler) })
     and every charge in charges {
       is_weight_charge(charge, @allowances, @is_pooled) and pays_for_size(charge, @oversize)
     }
@@ -130,6 +145,8 @@ fn Kilograms.bill(self, bags: [Bag], holders: [Size]) -> List<Charge> {
     invariant every charge in charges {
       is_weight_charge(charge, @allowances, @is_pooled) and pays_for_size(charge, @oversize)
     }
+
+    invariant every charge in charges { gives_most(charge.covers, @allowances, charge.traveler) }
 
     covers = @draw(edit left, holders[at], bag.kg)
 
@@ -191,8 +208,24 @@ fn Kilograms.may_use(self, traveler: Size, allowance: Allowance) -> Bool {
   traveler == allowance.traveler or (@is_pooled[traveler] and @is_pooled[allowance.traveler])
 }
 
-// The traveler whose allowance covers most of a bag, if any does.
+// The traveler who gives the most to a bag in all, if anyone gives any. A tie goes to the first.
 fn Kilograms.largest_giver(self, covers: [Cover]) -> Size? {
-  largest = try covers.max_by(cover => cover.kg)
+  proved require every cover in covers { cover.kg > 0 }
+  claim (result is none) == covers.is_empty()
+  claim if result is some(giver) {
+    (any cover in covers { @allowances[cover.allowance].traveler == giver })
+      and gives_most(covers, @allowances, giver)
+  }
+
+  var given = List.filled(@is_pooled.size, Kg(0))
+  for at, cover in covers {
+    invariant every traveler, kg in given {
+      kg.units == given_by(covers[..at], @allowances, traveler)
+    }
+
+    given[@allowances[cover.allowance].traveler] += cover.kg
+  }
+
+  largest = try covers.max_by(cover => given[@allowances[cover.allowance].traveler])
   @allowances[largest.allowance].traveler
 }

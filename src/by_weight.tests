@@ -24,6 +24,15 @@ test "a pooled bag draws on several allowances, and belongs to the one who gives
   expect total(charges) == 0
 }
 
+test "a pooled bag belongs to the one who gives most from all of their allowances" {
+  expect charges_for([[10, 10], [12]], [true, true], bags([32]))[0].traveler == 0
+  expect charges_for([[12], [10, 10]], [true, true], bags([32]))[0].traveler == 1
+}
+
+test "of two who give as much, the bag belongs to the one whose allowance is spent first" {
+  expect charges_for([[], [8, 8], [16]], [true, true, true], bags([32]))[0].traveler == 1
+}
+
 test "it takes two to pool" {
   charges = charges_for([[20], [20]], [each(false, true), false], bags([28, 12]))
   expect charges.map(charge => charge.weight_fee) == [80, 0]
