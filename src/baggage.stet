@@ -3,7 +3,7 @@ import ./by_piece { Pieces }
 import ./by_weight { Kilograms }
 import ./charge { Charge, pays_for_size, total }
 import ./packing { SearchTooLong }
-import ./party { Allowance, Bag, Party, Traveler, allowances, is_in_tariff }
+import ./party { Allowance, Bag, Party, Traveler, allowances, is_in_tariff, lists_entitlements }
 import ./tariff { Limit, Money, Tariff }
 
 // The search is meant for a small party. These are generous bounds on that.
@@ -95,6 +95,10 @@ pub spec fn is_valid(tariff: Tariff, travelers: [Traveler], bags: [Bag]) -> Bool
 // this fails and doesn't guess.
 pub fn quote(tariff: Tariff, party: Party, max_steps: Size = default_max_steps) -> Quote {
   claim if succeeds { result.allowances == allowances(tariff, party.travelers) }
+  claim if succeeds {
+    lists_entitlements(result.allowances, tariff, party.travelers)
+  }
+
   claim if succeeds { accounts_for(result, party.bags, tariff.max_kg) }
   claim if succeeds {
     follows_tariff(result, tariff, party.travelers) and adds_up(result)

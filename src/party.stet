@@ -38,21 +38,58 @@ pub spec fn is_in_tariff(tariff: Tariff, traveler: Traveler) -> Bool {
     and if traveler.membership is some(name) { tariff.memberships.has(name) } else { true }
 }
 
+// What a traveler is entitled to from one source.
+pub spec fn entitlement(tariff: Tariff, traveler: Traveler, source: Source) -> List<Limit> {
+  if source == :prepaid { return traveler.prepaid }
+  if source == :fare { return tariff.fares.get(traveler.fare) else [] }
+  if traveler.membership is some(name) { tariff.memberships.get(name) else [] } else { [] }
+}
+
+pub spec fn listed_for(held: [Allowance], traveler: Int, source: Source) -> List<Limit> {
+  held.filter(it => it.traveler == traveler and it.source == source).map(it => it.kg)
+}
+
+// The list has all that each traveler is entitled to, once, and nothing else.
+pub spec fn lists_entitlements(held: [Allowance], tariff: Tariff, travelers: [Traveler]) -> Bool {
+  (every allowance in held { allowance.traveler < travelers.size }) and every source: Source {
+    every at, traveler in travelers {
+      listed_for(held, at, source) == entitlement(tariff, traveler, source)
+    }
+  }
+}
+
 // Lists the travelers' allowances in the order in which they're spent. Prepaid ones come after
 // everyone's free ones, so that they're left unused if the party can do without them.
 pub fn allowances(tariff: Tariff, travelers: [Traveler]) -> List<Allowance> {
-  claim if (every traveler in travelers { is_in_tariff(tariff, traveler) }) { succeeds }
+  claim succeeds == every traveler in travelers { is_in_tariff(tariff, traveler) }
+  claim if succeeds { lists_entitlements(result, tariff, travelers) }
+
+  granted_by(tariff, travelers, :fare)
+    + granted_by(tariff, travelers, :membership)
+    + granted_by(tariff, travelers, :prepaid)
+}
+
+fn granted_by(tariff: Tariff, travelers: [Traveler], source: Source) -> List<Allowance> {
   claim if succeeds {
-    every allowance in result { allowance.traveler < travelers.size }
+    every allowance in result {
+      allowance.traveler < travelers.size and allowance.source == source
+    }
+  }
+
+  claim if succeeds {
+    every at, traveler in travelers {
+      listed_for(result, at, source) == entitlement(tariff, traveler, source)
+    }
   }
 
   var held = List<Allowance>()
-  for source in Source.all {
-    for at, traveler in travelers {
-      for kg in granted(tariff, traveler, source) {
-        held.push(Allowance { traveler: at, source, kg })
-      }
+  for at, traveler in travelers {
+    invariant every allowance in held { allowance.traveler < at and allowance.source == source }
+    invariant every i in 0..at {
+      listed_for(held, i, source) == entitlement(tariff, travelers[i], source)
     }
+
+    held += granted(tariff, traveler, source).map(kg => Allowance { traveler: at, source, kg })
   }
 
   held

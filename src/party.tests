@@ -23,3 +23,9 @@ test "a fare or a membership that the tariff lacks isn't taken for no allowance"
     Traveler { name: "Ann", fare: "light", membership: "tin" },
   ]) fails :membership("tin")
 }
+
+test "equal allowances are each listed" {
+  ann = Traveler { name: "Ann", fare: "business", prepaid: [32, 32] }
+  expect allowances(samples.piece_tariff(), [ann]).map(allowance => allowance.source)
+    == [:fare, :fare, :prepaid, :prepaid]
+}
