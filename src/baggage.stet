@@ -78,15 +78,16 @@ pub spec fn adds_up(quoted: Quote) -> Bool {
 }
 
 pub spec fn is_valid(tariff: Tariff, travelers: [Traveler], bags: [Bag]) -> Bool {
+  is_party(travelers, bags) and every traveler in travelers { is_in_tariff(tariff, traveler) }
+}
+
+pub spec fn is_party(travelers: [Traveler], bags: [Bag]) -> Bool {
+  opaque
+
   1 <= travelers.size <= max_travelers
     and bags.size <= max_bags
-    and (every traveler in travelers { is_in_tariff(tariff, traveler) })
-    and (every i, traveler in travelers {
-      every j in 0..i { travelers[j].name != traveler.name }
-    })
-    and every i, bag in bags {
-      every j in 0..i { bags[j].tag != bag.tag }
-    }
+    and travelers.all_distinct(traveler => traveler.name)
+    and bags.all_distinct(bag => bag.tag)
 }
 
 // Assigns the party's bags to its travelers as cheaply as possible.
@@ -104,6 +105,7 @@ pub fn quote(tariff: Tariff, party: Party, max_steps: Size = default_max_steps) 
     follows_tariff(result, tariff, party.travelers) and adds_up(result)
   }
 
+  claim if succeeds { is_valid(tariff, party.travelers, party.bags) }
   claim if is_valid(tariff, party.travelers, party.bags) {
     succeeds or (tariff.pricing is :by_weight(_) and fails SearchTooLong)
   }
@@ -129,6 +131,7 @@ fn quote_in_order(tariff: Tariff, travelers: [Traveler], bags: [Bag], max_steps:
     follows_tariff(result, tariff, travelers) and adds_up(result)
   }
 
+  claim if succeeds { is_valid(tariff, travelers, bags) }
   claim if is_valid(tariff, travelers, bags) {
     succeeds or (tariff.pricing is :by_weight(_) and fails SearchTooLong)
   }
@@ -149,12 +152,17 @@ fn quote_in_order(tariff: Tariff, travelers: [Traveler], bags: [Bag], max_steps:
     }
   }
 
+  prove charges.map(charge => charge.bag) == accepted
+  prove is_permutation(accepted + refused, bags)
+
   Quote { allowances: held, charges, refused, total: total(charges) }
 }
 
 // A traveler who was listed twice would get their allowances twice, and a bag that was weighed
 // twice would be charged twice.
 fn check_party(travelers: [Traveler], bags: [Bag]) {
+  claim succeeds == is_party(travelers, bags)
+
   if travelers.is_empty() { fail BadParty.no_travelers }
   if travelers.size > max_travelers { fail BadParty.too_many_travelers }
   if bags.size > max_bags { fail BadParty.too_many_bags }
@@ -166,6 +174,8 @@ fn check_party(travelers: [Traveler], bags: [Bag]) {
 }
 
 fn first_repeat(names: [Text]) -> Text? {
+  claim (result is none) == names.all_distinct(name => name)
+
   for at, name in names {
     if names[..at].has(name) { return name }
   }
