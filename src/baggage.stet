@@ -55,11 +55,10 @@ pub spec fn follows_tariff(quoted: Quote, tariff: Tariff, travelers: [Traveler])
       and every charge in charges { by_piece.is_piece_charge(charge, held, rates) }
     :by_weight(rates) => {
       is_pooled = travelers.map(traveler => rates.pooling_fares.has(traveler.fare))
-      by_weight.no_kg_is_spent_twice(charges, held)
-        and by_weight.nothing_usable_is_left(charges, held, is_pooled)
-        and by_weight.pays_for_excess(charges, rates.fee_per_kg)
-        and (every charge in charges { by_weight.gives_most(charge.covers, held, charge.traveler) })
-        and every charge in charges { by_weight.is_weight_charge(charge, held, is_pooled) }
+      fee_per_kg = rates.fee_per_kg
+      Kilograms { allowances: held, is_pooled, fee_per_kg, oversize: tariff.oversize }.is_bill(
+        charges
+      )
     }
   }
 

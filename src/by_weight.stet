@@ -3,7 +3,7 @@
 import ./charge { Charge, Cover, charges_each_once, held_by_travelers, pays_for_size }
 import ./packing
 import ./party { Allowance, Bag }
-import ./tariff { Kg, Oversize, Price }
+import ./tariff { Kg, Money, Oversize, Price }
 
 // The kilograms that a party can use. `is_pooled` has an item for each traveler.
 pub data Kilograms {
@@ -30,10 +30,31 @@ pub spec fn no_kg_is_spent_twice(charges: [Charge], allowances: [Allowance]) -> 
   every at, allowance in allowances { drawn(charges, at) <= allowance.kg.units }
 }
 
-// The party pays for exactly the weight that nothing covers, rounded up to a kilogram.
+// What the tariff charges for this much excess, which it rounds up to a kilogram.
+pub spec fn excess_fee(fee_per_kg: Price, excess: Int) -> Int {
+  opaque
+
+  fee_per_kg.units * excess.ceil_div(10)
+}
+
+// The party pays for exactly the weight that nothing covers.
 pub spec fn pays_for_excess(charges: [Charge], fee_per_kg: Price) -> Bool {
   charges.sum(charge => charge.weight_fee.units)
-    == fee_per_kg.units * charges.sum(charge => uncovered(charge)).ceil_div(10)
+    == excess_fee(fee_per_kg, charges.sum(charge => uncovered(charge)))
+}
+
+// Each bag pays what it adds to the fee for the bags before it.
+pub spec fn pays_for_kg_started(charges: [Charge], fee_per_kg: Price) -> Bool {
+  every at, charge in charges {
+    before = charges[..at].sum(earlier => uncovered(earlier))
+    charge.weight_fee.units
+      == excess_fee(fee_per_kg, before + uncovered(charge)) - excess_fee(fee_per_kg, before)
+  }
+}
+
+// No bag pays for more than its own excess, so one that's fully covered pays nothing.
+pub spec fn pays_only_for_itself(charge: Charge, fee_per_kg: Price) -> Bool {
+  charge.weight_fee.units <= excess_fee(fee_per_kg, uncovered(charge))
 }
 
 // A bag has excess weight only if all that its traveler may use is spent.
@@ -82,15 +103,24 @@ pub spec fn gives_most(covers: [Cover], allowances: [Allowance], traveler: Int) 
   }
 }
 
-spec fn Kilograms.is_bill_for(self, charges: [Charge], bags: [Bag]) -> Bool {
-  charges_each_once(charges, bags, @is_pooled.size)
-    and no_kg_is_spent_twice(charges, @allowances)
+pub spec fn Kilograms.is_bill(self, charges: [Charge]) -> Bool {
+  opaque
+
+  no_kg_is_spent_twice(charges, @allowances)
     and nothing_usable_is_left(charges, @allowances, @is_pooled)
     and pays_for_excess(charges, @fee_per_kg)
-    and (every charge in charges { gives_most(charge.covers, @allowances, charge.traveler) })
+    and pays_for_kg_started(charges, @fee_per_kg)
     and every charge in charges {
-      is_weight_charge(charge, @allowances, @is_pooled) and pays_for_size(charge, @oversize)
+      is_weight_charge(charge, @allowances, @is_pooled)
+        and gives_most(charge.covers, @allowances, charge.traveler)
+        and pays_only_for_itself(charge, @fee_per_kg)
     }
+}
+
+spec fn Kilograms.is_bill_for(self, charges: [Charge], bags: [Bag]) -> Bool {
+  charges_each_once(charges, bags, @is_pooled.size)
+    and @is_bill(charges)
+    and every charge in charges { pays_for_size(charge, @oversize) }
 }
 
 // Returns the cheapest charges for the bags, which have to come heaviest first.
@@ -140,29 +170,41 @@ fn Kilograms.bill(self, bags: [Bag], holders: [Size]) -> List<Charge> {
     }
 
     invariant excess.units == charges.sum(charge => uncovered(charge)) and excess >= 0
-    invariant charges.sum(charge => charge.weight_fee.units)
-      == @fee_per_kg.units * excess.units.ceil_div(10)
+    invariant pays_for_excess(charges, @fee_per_kg)
     invariant every charge in charges {
       is_weight_charge(charge, @allowances, @is_pooled) and pays_for_size(charge, @oversize)
     }
 
+    invariant pays_for_kg_started(charges, @fee_per_kg)
+    invariant every charge in charges { pays_only_for_itself(charge, @fee_per_kg) }
     invariant every charge in charges { gives_most(charge.covers, @allowances, charge.traveler) }
 
     covers = @draw(edit left, holders[at], bag.kg)
 
-    // The party's excess is rounded up once, so a bag pays for the kilograms that it starts.
-    paid_kg = excess.to_int(:ceiling)
-    excess += bag.kg - covers.sum(cover => cover.kg)
+    own_excess = bag.kg - covers.sum(cover => cover.kg)
     charges.push(Charge {
       bag,
       traveler: @largest_giver(covers) else holders[at],
       covers,
-      weight_fee: @fee_per_kg * (excess.to_int(:ceiling) - paid_kg),
+      weight_fee: @weight_fee(excess, own_excess),
       oversize_fee: @oversize.fee_for(bag.size_cm),
     })
+
+    excess += own_excess
   }
 
   charges
+}
+
+// The party's excess is rounded up once, so a bag pays for the kilograms that its own excess
+// starts.
+fn Kilograms.weight_fee(self, earlier: Kg, own: Kg) -> Money {
+  proved require earlier >= 0 and own >= 0
+  claim result.units
+    == excess_fee(@fee_per_kg, earlier.units + own.units) - excess_fee(@fee_per_kg, earlier.units)
+  claim 0 <= result.units <= excess_fee(@fee_per_kg, own.units)
+
+  @fee_per_kg * ((earlier + own).to_int(:ceiling) - earlier.to_int(:ceiling))
 }
 
 // Takes up to `wanted` from what's left of the allowances that the traveler may use, in order.

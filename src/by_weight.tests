@@ -53,6 +53,12 @@ test "the party's excess is rounded up once" {
   expect charges.map(charge => charge.weight_fee) == [10, 0, 10]
 }
 
+test "a bag that's fully covered pays nothing, wherever it's listed" {
+  charges =
+    charges_for([[30], [20], [10], [5]], [false, false, false, false], bags([30, 22.5, 10, 7]))
+  expect charges.map(charge => charge.weight_fee) == [0, 30, 0, 20]
+}
+
 test "with no allowance every kilogram is paid for, and so is size" {
   trunk = Bag { tag: "trunk", kg: 9, size_cm: 159 }
   expect charges_for([[]], [true], [trunk])
