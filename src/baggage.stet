@@ -3,7 +3,10 @@ import ./by_piece { Pieces }
 import ./by_weight { Kilograms }
 import ./charge { Charge, pays_for_size, total }
 import ./packing { SearchTooLong }
-import ./party { Allowance, Bag, Party, Traveler, allowances, is_in_tariff, lists_entitlements }
+import ./party {
+  Allowance, Bag, Party, Traveler, allowances, is_in_spending_order, is_in_tariff,
+  lists_entitlements,
+}
 import ./tariff { Limit, Money, Tariff }
 
 // The search is meant for a small party. These are generous bounds on that.
@@ -97,6 +100,7 @@ pub fn quote(tariff: Tariff, party: Party, max_steps: Size = default_max_steps) 
   claim if succeeds { result.allowances == allowances(tariff, party.travelers) }
   claim if succeeds {
     lists_entitlements(result.allowances, tariff, party.travelers)
+      and is_in_spending_order(result.allowances)
   }
 
   claim if succeeds { accounts_for(result, party.bags, tariff.max_kg) }

@@ -45,6 +45,25 @@ test "bags that weigh the same are charged alike in either order" {
   expect quote(tariff, party) == quote(tariff, Party { ..party, bags: party.bags.reversed() })
 }
 
+// Lists whose allowance each cover is on, and where it comes from.
+fn spent(quoted: Quote) -> List<Text> {
+  quoted.charges.flat_map(charge => charge.covers).map(cover => {
+    allowance = quoted.allowances[cover.allowance]
+    "{allowance.traveler} {allowance.source.name} {cover.kg}"
+  })
+}
+
+test "prepaid kilograms are spent last in their pool, but not last in the party" {
+  bo = Traveler { name: "Bo", fare: "economy" }
+  pooling = Traveler { name: "Ann", fare: "economy", prepaid: [20] }
+  expect spent(quote(weight_tariff(), Party { travelers: [pooling, bo], bags: bags([30]) }))
+    == ["0 fare 23.0", "1 fare 7.0"]
+
+  alone = Traveler { ..pooling, fare: "saver" }
+  expect spent(quote(weight_tariff(), Party { travelers: [alone, bo], bags: bags([20]) }))
+    == ["0 fare 15.0", "0 prepaid 5.0"]
+}
+
 test "a party that can't be right is rejected" {
   tariff = piece_tariff()
   Party { travelers, bags: weighed } = family()

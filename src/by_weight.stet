@@ -72,6 +72,21 @@ pub spec fn nothing_usable_is_left(
   }
 }
 
+// An allowance is drawn on only once those before it in its pool are spent.
+pub spec fn pools_are_spent_in_order(
+  charges: [Charge],
+  allowances: [Allowance],
+  is_pooled: [Bool],
+) -> Bool {
+  every j, later in allowances {
+    every i in 0..j {
+      if drawn(charges, j) > 0 and may_share(is_pooled, allowances[i].traveler, later.traveler) {
+        drawn(charges, i) == allowances[i].kg.units
+      }
+    }
+  }
+}
+
 pub spec fn may_share(is_pooled: [Bool], a: Int, b: Int) -> Bool {
   a == b or (is_pooled.get(a) == true and is_pooled.get(b) == true)
 }
@@ -108,6 +123,7 @@ pub spec fn Kilograms.is_bill(self, charges: [Charge]) -> Bool {
 
   no_kg_is_spent_twice(charges, @allowances)
     and nothing_usable_is_left(charges, @allowances, @is_pooled)
+    and pools_are_spent_in_order(charges, @allowances, @is_pooled)
     and pays_for_excess(charges, @fee_per_kg)
     and pays_for_kg_started(charges, @fee_per_kg)
     and every charge in charges {
@@ -169,6 +185,7 @@ fn Kilograms.bill(self, bags: [Bag], holders: [Size]) -> List<Charge> {
       }
     }
 
+    invariant pools_are_spent_in_order(charges, @allowances, @is_pooled)
     invariant excess.units == charges.sum(charge => uncovered(charge)) and excess >= 0
     invariant pays_for_excess(charges, @fee_per_kg)
     invariant every charge in charges {
@@ -220,6 +237,15 @@ fn Kilograms.draw(self, edit left: List<Kg>, traveler: Size, wanted: Kg) -> List
   claim if result.sum(cover => cover.kg.units) < wanted.units {
     every i, allowance in @allowances {
       if may_share(@is_pooled, traveler, allowance.traveler) { left[i] <= 0 }
+    }
+  }
+
+  claim every j, later in @allowances {
+    every i in 0..j {
+      if left[j] < (old left)[j]
+          and may_share(@is_pooled, @allowances[i].traveler, later.traveler) {
+        left[i] <= 0
+      }
     }
   }
 

@@ -58,11 +58,25 @@ pub spec fn lists_entitlements(held: [Allowance], tariff: Tariff, travelers: [Tr
   }
 }
 
-// Lists the travelers' allowances in the order in which they're spent. Prepaid ones come after
-// everyone's free ones, so that they're left unused if the party can do without them.
+// Fares come first, then memberships, and prepaid allowances last.
+pub spec fn is_in_spending_order(held: [Allowance]) -> Bool {
+  every i, later in held {
+    every earlier in held[..i] {
+      earlier.source == later.source or earlier.source == :fare or later.source == :prepaid
+    }
+  }
+}
+
+// Lists the travelers' allowances in the order in which they're spent.
+//
+// That order only chooses among allowances that a bag could take at the same price, and by weight
+// only within the bag's pool. So a prepaid allowance may be spent while a free one is left
+// elsewhere.
 pub fn allowances(tariff: Tariff, travelers: [Traveler]) -> List<Allowance> {
   claim succeeds == every traveler in travelers { is_in_tariff(tariff, traveler) }
-  claim if succeeds { lists_entitlements(result, tariff, travelers) }
+  claim if succeeds {
+    lists_entitlements(result, tariff, travelers) and is_in_spending_order(result)
+  }
 
   granted_by(tariff, travelers, :fare)
     + granted_by(tariff, travelers, :membership)
