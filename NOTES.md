@@ -29,6 +29,7 @@ SPEC.md is a brief, so these were decided here. Each says what the program does 
 - A traveler has at most one membership, and its allowances add to the fare's.
 - No allowance covers size. By weight there's no fee for extra or heavy pieces.
 - By piece, a bag takes a fare's allowance that fits it before a membership's, and a prepaid one last. If an extra piece would cost the same as going without, it isn't bought.
+- By piece, a traveler's extra fees go first to bags that are within `extra_kg`, so a receipt may list a later fee above an earlier one.
 - By weight, each pool spends its fares' kilograms first, then memberships', then prepaid ones. Pools are chosen by price alone, so prepaid kilograms may be spent while another pool has free ones left.
 - A pooled bag belongs to the traveler who gives the most to it, from all of their allowances together. A tie goes to the one whose allowance is spent on it first.
 - By weight, a bag pays for each kilogram of the party's excess that it starts, heaviest bag first. So one with a little excess may show no fee.

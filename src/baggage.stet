@@ -54,8 +54,13 @@ pub spec fn follows_tariff(quoted: Quote, tariff: Tariff, travelers: [Traveler])
   held = quoted.allowances
   charges = quoted.charges
   follows_pricing = match tariff.pricing {
-    :by_piece(rates) => by_piece.no_piece_is_shared(charges)
-      and every charge in charges { by_piece.is_piece_charge(charge, held, rates) }
+    :by_piece(rates) => travelers.size > 0
+      and Pieces {
+        allowances: held,
+        traveler_count: travelers.size,
+        rates,
+        oversize: tariff.oversize,
+      }.is_bill(charges)
     :by_weight(rates) => {
       is_pooled = travelers.map(traveler => rates.pooling_fares.has(traveler.fare))
       fee_per_kg = rates.fee_per_kg

@@ -1,5 +1,7 @@
 // Prices bags by the piece. Each bag takes one allowance or one extra piece, and pays the heavy fee
 // if it weighs more than that allows.
+part proofs/extra_fees
+
 import ./charge { Charge, Cover, charges_each_once, held_by_travelers, pays_for_size, total }
 import ./party { Allowance, Bag }
 import ./tariff { Limit, Oversize, PieceRates }
@@ -42,12 +44,54 @@ pub spec fn is_piece_charge(charge: Charge, allowances: [Allowance], rates: Piec
     and charge.heavy_fee == if charge.bag.kg > allowance.kg { rates.heavy_fee } else { 0 }
 }
 
-spec fn Pieces.is_bill_for(self, charges: [Charge], bags: [Bag]) -> Bool {
-  charges_each_once(charges, bags, @traveler_count)
-    and no_piece_is_shared(charges)
-    and every charge in charges {
-      is_piece_charge(charge, @allowances, @rates) and pays_for_size(charge, @oversize)
+// The tariff's fee for an extra piece, to a traveler who has `earlier` of them.
+pub spec fn listed_fee(rates: PieceRates, earlier: Int) -> Int {
+  fees = rates.extra_fees
+  (fees.get(earlier) else fees[fees.size - 1]).units
+}
+
+pub spec fn extra_fees_of(charges: [Charge], traveler: Int) -> List<Int> {
+  charges
+    .filter(charge => charge.covers.is_empty() and charge.traveler == traveler)
+    .map(charge => charge.extra_fee.units)
+}
+
+// A traveler with n extra pieces pays each of the tariff's first n fees once.
+pub spec fn pays_fees_in_turn(charges: [Charge], traveler: Int, rates: PieceRates) -> Bool {
+  opaque
+
+  paid = extra_fees_of(charges, traveler)
+  is_permutation(paid, range_list(0, paid.size).map(earlier => listed_fee(rates, earlier)))
+}
+
+// No bag passes over an earlier allowance that would cover as much of it, and leaves that unused.
+pub spec fn takes_earliest_allowances(charges: [Charge], allowances: [Allowance]) -> Bool {
+  opaque
+
+  every charge in charges {
+    every cover in charge.covers {
+      every at, allowance in allowances {
+        if at < cover.allowance and allowance.kg >= cover.kg {
+          any other in charges { other.covers.first()?.allowance == at }
+        }
+      }
     }
+  }
+}
+
+pub spec fn Pieces.is_bill(self, charges: [Charge]) -> Bool {
+  no_piece_is_shared(charges)
+    and (every charge in charges { is_piece_charge(charge, @allowances, @rates) })
+    and (every traveler in 0..@traveler_count { pays_fees_in_turn(charges, traveler, @rates) })
+    and takes_earliest_allowances(charges, @allowances)
+}
+
+spec fn Pieces.is_bill_for(self, charges: [Charge], bags: [Bag]) -> Bool {
+  opaque
+
+  charges_each_once(charges, bags, @traveler_count)
+    and @is_bill(charges)
+    and every charge in charges { pays_for_size(charge, @oversize) }
 }
 
 // Returns the cheapest charges for the bags, which have to come heaviest first.
@@ -74,7 +118,21 @@ fn Pieces.charges_with(self, bags: [Bag], extra_count: Size) -> List<Charge> {
 
   limits = List.filled_by(@allowances.size + extra_count, piece => @limit(piece))
   chosen = choose_pieces(bags, limits)
-  List.filled_by(bags.size, at => @charge(bags[at], chosen[at]))
+  charges = List.filled_by(bags.size, at => @charge(bags[at], chosen[at]))
+
+  prove @are_charges_on(charges, chosen)
+  proof @extras_have_no_gaps(bags, limits, chosen)
+  prove every traveler in 0..@traveler_count { pays_fees_in_turn(charges, traveler, @rates) } by {
+    @fees_are_paid_in_turn(charges, chosen, traveler)
+  }
+
+  prove every at, charge in charges {
+    charge.covers.first()?.allowance == chosen[at] or chosen[at] >= @allowances.size
+  }
+
+  prove takes_earliest_allowances(charges, @allowances)
+
+  charges
 }
 
 fn Pieces.limit(self, piece: Size) -> Limit {
@@ -100,18 +158,25 @@ fn Pieces.charge(self, bag: Bag, piece: Size) -> Charge {
 // taking the first that fits. The bags that fit nowhere wait, and take what the others leave.
 fn choose_pieces(bags: [Bag], limits: [Limit]) -> List<Size> {
   claim result.size == bags.size
-  claim every i, piece in result {
-    every j in 0..i { result[j] != piece }
-  }
+  claim result.all_distinct(piece => piece)
+  claim takes_earliest_pieces(result, bags, limits)
 
   var is_taken = List.filled(limits.size, false)
   var chosen = List<Size?>()
-  for bag in bags {
+  for at, bag in bags {
+    invariant chosen.size == at
+      and is_taken.size == limits.size
+      and are_taken_once(chosen, is_taken)
+    invariant nothing_is_passed_over(chosen, is_taken, bags, limits)
+
     chosen.push(take_first(edit is_taken, piece => bag.kg <= limits[piece]))
   }
 
   for at in 0..chosen.size {
-    invariant chosen.size == bags.size and are_taken_once(chosen, is_taken)
+    invariant chosen.size == bags.size
+      and is_taken.size == limits.size
+      and are_taken_once(chosen, is_taken)
+    invariant nothing_is_passed_over(chosen, is_taken, bags, limits)
 
     if chosen[at] is none { chosen[at] = take_first(edit is_taken, _ => true) }
   }
@@ -119,10 +184,40 @@ fn choose_pieces(bags: [Bag], limits: [Limit]) -> List<Size> {
   chosen.map(piece => piece else panic("there's a piece for each bag"))
 }
 
+spec fn takes_earliest_pieces(chosen: [Size], bags: [Bag], limits: [Limit]) -> Bool {
+  chosen.size == bags.size and every at, piece in chosen {
+    piece < limits.size and every earlier in 0..piece {
+      if limits[earlier] >= min(bags[at].kg, limits[piece]) {
+        any other in chosen { other == earlier }
+      }
+    }
+  }
+}
+
 spec fn are_taken_once(chosen: [Size?], is_taken: [Bool]) -> Bool {
-  every i, choice in chosen {
+  (every i, choice in chosen {
     if choice is some(piece) {
       piece < is_taken.size and is_taken[piece] and every j in 0..i { chosen[j] != choice }
+    }
+  })
+    and every piece in 0..is_taken.size {
+      if is_taken[piece] {
+        any choice in chosen { choice == piece }
+      }
+    }
+}
+
+spec fn nothing_is_passed_over(
+  chosen: [Size?],
+  is_taken: [Bool],
+  bags: [Bag],
+  limits: [Limit],
+) -> Bool {
+  chosen.size <= bags.size and is_taken.size == limits.size and every at, choice in chosen {
+    if choice is some(piece) {
+      piece < limits.size and every earlier in 0..piece {
+        if limits[earlier] >= min(bags[at].kg, limits[piece]) { is_taken[earlier] }
+      }
     }
   }
 }
@@ -132,9 +227,12 @@ fn take_first(edit is_taken: List<Bool>, suits: fn(Size) -> Bool) -> Size? {
     piece < is_taken.size
       and not (old is_taken)[piece]
       and is_taken == (old is_taken).with_item_at(piece, true)
+      and suits(piece)
   } else {
     is_taken == old is_taken
   }
+
+  claim every earlier in 0..(result else is_taken.size) { is_taken[earlier] or not suits(earlier) }
 
   for piece in 0..is_taken.size {
     if not is_taken[piece] and suits(piece) {

@@ -29,6 +29,11 @@ test "everyone gets a first extra piece before anyone pays for a second" {
   expect charges.map(charge => charge.extra_fee) == [60, 60, 90, 90, 150, 150, 150]
 }
 
+test "each extra fee is paid once, though a heavy bag that's listed first may pay a later one" {
+  charges = pieces([[]]).charges(bags([30, 20, 10]))
+  expect charges.map(charge => charge.extra_fee) == [150, 60, 90]
+}
+
 test "an extra piece is bought only while it costs less than the heavy fee" {
   charges = pieces([[15, 15]]).charges(bags([20, 19]))
   expect charges.map(charge => (charge.extra_fee, charge.heavy_fee)) == [(60, 0), (0, 75)]
