@@ -1,13 +1,13 @@
 // The library's entry point: `quote` gives a party one price for its bags.
 import ./by_piece { Pieces }
 import ./by_weight { Kilograms }
-import ./charge { Charge, pays_for_size, total }
+import ./charge { Charge, cost, is_heaviest_first, total }
 import ./packing { SearchTooLong }
 import ./party {
   Allowance, Bag, Party, Traveler, allowances, is_in_spending_order, is_in_tariff,
   lists_entitlements,
 }
-import ./tariff { Limit, Money, Tariff }
+import ./tariff { Limit, Money, PieceRates, Tariff, WeightRates }
 
 // The search is meant for a small party. These are generous bounds on that.
 pub const max_travelers = 99
@@ -51,38 +51,49 @@ pub spec fn accounts_for(quoted: Quote, bags: [Bag], max_kg: Limit) -> Bool {
 
 // Each charge names a traveler, no allowance is used twice, and the fees are the tariff's.
 pub spec fn follows_tariff(quoted: Quote, tariff: Tariff, travelers: [Traveler]) -> Bool {
-  held = quoted.allowances
-  charges = quoted.charges
-  follows_pricing = match tariff.pricing {
-    :by_piece(rates) => travelers.size > 0
-      and Pieces {
-        allowances: held,
-        traveler_count: travelers.size,
-        rates,
-        oversize: tariff.oversize,
-      }.is_bill(charges)
-    :by_weight(rates) => {
-      is_pooled = travelers.map(traveler => rates.pooling_fares.has(traveler.fare))
-      fee_per_kg = rates.fee_per_kg
-      Kilograms { allowances: held, is_pooled, fee_per_kg, oversize: tariff.oversize }.is_bill(
-        charges
-      )
+  bags = quoted.charges.map(charge => charge.bag)
+  travelers.size > 0 and match tariff.pricing {
+    :by_piece(rates) =>
+      pieces(tariff, rates, travelers, quoted.allowances).is_bill_for(quoted.charges, bags)
+    :by_weight(rates) =>
+      kilograms(tariff, rates, travelers, quoted.allowances).is_bill_for(quoted.charges, bags)
+  }
+}
+
+// No other way to share out the accepted bags, at the tariff's prices, costs less.
+pub spec fn is_cheapest(quoted: Quote, tariff: Tariff, travelers: [Traveler]) -> Bool {
+  bags = quoted.charges.map(charge => charge.bag)
+  travelers.size > 0 and every rival: List<Charge> {
+    if tariff.pricing is :by_piece(rates)
+        and pieces(tariff, rates, travelers, quoted.allowances).permits(rival, bags) {
+      quoted.total.units <= cost(rival)
     }
   }
-
-  follows_pricing and every charge in charges {
-    charge.traveler < travelers.size and pays_for_size(charge, tariff.oversize)
-  }
 }
 
-pub spec fn adds_up(quoted: Quote) -> Bool {
-  quoted.total.units == quoted.charges.sum(charge => {
-    charge.extra_fee.units
-      + charge.heavy_fee.units
-      + charge.weight_fee.units
-      + charge.oversize_fee.units
-  })
+// The claims don't share these two with the code, so that they'd catch it passing on a wrong value.
+spec fn pieces(
+  tariff: Tariff,
+  rates: PieceRates,
+  travelers: [Traveler],
+  held: [Allowance],
+) -> Pieces {
+  require travelers.size > 0
+
+  Pieces { allowances: held, traveler_count: travelers.size, rates, oversize: tariff.oversize }
 }
+
+spec fn kilograms(
+  tariff: Tariff,
+  rates: WeightRates,
+  travelers: [Traveler],
+  held: [Allowance],
+) -> Kilograms {
+  is_pooled = travelers.map(traveler => rates.pooling_fares.has(traveler.fare))
+  Kilograms { allowances: held, is_pooled, fee_per_kg: rates.fee_per_kg, oversize: tariff.oversize }
+}
+
+pub spec fn adds_up(quoted: Quote) -> Bool { quoted.total.units == cost(quoted.charges) }
 
 pub spec fn is_valid(tariff: Tariff, travelers: [Traveler], bags: [Bag]) -> Bool {
   is_party(travelers, bags) and every traveler in travelers { is_in_tariff(tariff, traveler) }
@@ -113,6 +124,7 @@ pub fn quote(tariff: Tariff, party: Party, max_steps: Size = default_max_steps) 
     follows_tariff(result, tariff, party.travelers) and adds_up(result)
   }
 
+  claim if succeeds { is_cheapest(result, tariff, party.travelers) }
   claim if succeeds { is_valid(tariff, party.travelers, party.bags) }
   claim if is_valid(tariff, party.travelers, party.bags) {
     succeeds or (tariff.pricing is :by_weight(_) and fails SearchTooLong)
@@ -133,12 +145,14 @@ fn heaviest_first(bags: [Bag]) -> List<Bag> {
 }
 
 fn quote_in_order(tariff: Tariff, travelers: [Traveler], bags: [Bag], max_steps: Size) -> Quote {
+  proved require is_heaviest_first(bags)
   claim if succeeds { result.allowances == allowances(tariff, travelers) }
   claim if succeeds { accounts_for(result, bags, tariff.max_kg) }
   claim if succeeds {
     follows_tariff(result, tariff, travelers) and adds_up(result)
   }
 
+  claim if succeeds { is_cheapest(result, tariff, travelers) }
   claim if succeeds { is_valid(tariff, travelers, bags) }
   claim if is_valid(tariff, travelers, bags) {
     succeeds or (tariff.pricing is :by_weight(_) and fails SearchTooLong)
@@ -155,8 +169,9 @@ fn quote_in_order(tariff: Tariff, travelers: [Traveler], bags: [Bag], max_steps:
     }
     :by_weight(rates) => {
       is_pooled = travelers.map(traveler => rates.pooling_fares.has(traveler.fare))
-      kilograms = Kilograms { allowances: held, is_pooled, fee_per_kg: rates.fee_per_kg, oversize }
-      kilograms.charges(accepted, max_steps)
+      Kilograms { allowances: held, is_pooled, fee_per_kg: rates.fee_per_kg, oversize }.charges(
+        accepted, max_steps,
+      )
     }
   }
 

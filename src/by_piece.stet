@@ -1,8 +1,11 @@
 // Prices bags by the piece. Each bag takes one allowance or one extra piece, and pays the heavy fee
 // if it weighs more than that allows.
-part proofs/extra_fees
+part proofs/extra_fees, proofs/cheapest_pieces
 
-import ./charge { Charge, Cover, charges_each_once, held_by_travelers, pays_for_size, total }
+import ./charge {
+  Charge, Cover, charges_each_once, cost, held_by_travelers, is_heaviest_first, pays_for_size,
+  size_cost, total,
+}
 import ./party { Allowance, Bag }
 import ./tariff { Limit, Oversize, PieceRates }
 
@@ -79,33 +82,50 @@ pub spec fn takes_earliest_allowances(charges: [Charge], allowances: [Allowance]
   }
 }
 
-pub spec fn Pieces.is_bill(self, charges: [Charge]) -> Bool {
-  no_piece_is_shared(charges)
-    and (every charge in charges { is_piece_charge(charge, @allowances, @rates) })
-    and (every traveler in 0..@traveler_count { pays_fees_in_turn(charges, traveler, @rates) })
-    and takes_earliest_allowances(charges, @allowances)
-}
-
-spec fn Pieces.is_bill_for(self, charges: [Charge], bags: [Bag]) -> Bool {
+// The charges are one way to share out the bags, at the tariff's prices. It needn't be a good one.
+pub spec fn Pieces.permits(self, charges: [Charge], bags: [Bag]) -> Bool {
   opaque
 
   charges_each_once(charges, bags, @traveler_count)
-    and @is_bill(charges)
-    and every charge in charges { pays_for_size(charge, @oversize) }
+    and no_piece_is_shared(charges)
+    and (every traveler in 0..@traveler_count { pays_fees_in_turn(charges, traveler, @rates) })
+    and every charge in charges {
+      is_piece_charge(charge, @allowances, @rates) and pays_for_size(charge, @oversize)
+    }
 }
 
-// Returns the cheapest charges for the bags, which have to come heaviest first.
+pub spec fn Pieces.is_bill_for(self, charges: [Charge], bags: [Bag]) -> Bool {
+  @permits(charges, bags) and takes_earliest_allowances(charges, @allowances)
+}
+
+// Returns the cheapest charges for the bags.
 pub fn Pieces.charges(self, bags: [Bag]) -> List<Charge> {
-  proved require held_by_travelers(@allowances, @traveler_count)
+  proved require held_by_travelers(@allowances, @traveler_count), is_heaviest_first(bags)
   claim @is_bill_for(result, bags)
+  claim every rival: List<Charge> {
+    if @permits(rival, bags) { cost(result) <= cost(rival) }
+  }
 
   // Buying an extra piece can cost less than the heavy fee that it saves, so try each number of
   // them. A tie goes to the fewest.
   needed = max(bags.size - @allowances.size, 0)
   var cheapest = @charges_with(bags, needed)
-  for extra_count in (needed + 1)..=bags.size {
+  for extra_count in (needed + 1)..(bags.size + 1) {
+    invariant @is_bill_for(cheapest, bags)
+    invariant every rival: List<Charge> {
+      if @permits(rival, bags) and needed <= extras_in(rival) < extra_count {
+        cost(cheapest) <= cost(rival)
+      }
+    }
+
     candidate = @charges_with(bags, extra_count)
     if total(candidate) < total(cheapest) { cheapest = candidate }
+  }
+
+  prove every rival: List<Charge> {
+    if @permits(rival, bags) { needed <= extras_in(rival) <= bags.size }
+  } by {
+    @pieces_are_limited(rival, bags, 0)
   }
 
   cheapest
@@ -113,8 +133,11 @@ pub fn Pieces.charges(self, bags: [Bag]) -> List<Charge> {
 
 // Charges for the bags, using at most `extra_count` extra pieces.
 fn Pieces.charges_with(self, bags: [Bag], extra_count: Size) -> List<Charge> {
-  proved require held_by_travelers(@allowances, @traveler_count)
+  proved require held_by_travelers(@allowances, @traveler_count), is_heaviest_first(bags)
   claim @is_bill_for(result, bags)
+  claim every rival: List<Charge> {
+    if @permits(rival, bags) and extras_in(rival) == extra_count { cost(result) <= cost(rival) }
+  }
 
   limits = List.filled_by(@allowances.size + extra_count, piece => @limit(piece))
   chosen = choose_pieces(bags, limits)
@@ -131,6 +154,16 @@ fn Pieces.charges_with(self, bags: [Bag], extra_count: Size) -> List<Charge> {
   }
 
   prove takes_earliest_allowances(charges, @allowances)
+  prove @permits(charges, bags)
+  prove every at, charge in charges { @limit_for(charge) == limits[chosen[at]].units }
+  prove every rival: List<Charge> {
+    if @permits(rival, bags) and extras_in(rival) == extra_count { cost(charges) <= cost(rival) }
+  } by {
+    @no_rival_has_fewer_heavy(charges, rival, bags, limits, chosen)
+    @extra_fees_are_at_most(charges, chosen, extra_count)
+    @extra_fees_are_at_least(rival, bags)
+    @fewer_fees_cost_less(charges, rival, bags)
+  }
 
   charges
 }
@@ -160,6 +193,7 @@ fn choose_pieces(bags: [Bag], limits: [Limit]) -> List<Size> {
   claim result.size == bags.size
   claim result.all_distinct(piece => piece)
   claim takes_earliest_pieces(result, bags, limits)
+  claim is_heavy_only_if_crowded_out(result, bags, limits)
 
   var is_taken = List.filled(limits.size, false)
   var chosen = List<Size?>()
@@ -168,6 +202,13 @@ fn choose_pieces(bags: [Bag], limits: [Limit]) -> List<Size> {
       and is_taken.size == limits.size
       and are_taken_once(chosen, is_taken)
     invariant nothing_is_passed_over(chosen, is_taken, bags, limits)
+    invariant every i, choice in chosen {
+      if choice is some(piece) {
+        bags[i].kg <= limits[piece]
+      } else {
+        is_crowded_out(i, chosen, bags, limits)
+      }
+    }
 
     chosen.push(take_first(edit is_taken, piece => bag.kg <= limits[piece]))
   }
@@ -177,6 +218,10 @@ fn choose_pieces(bags: [Bag], limits: [Limit]) -> List<Size> {
       and is_taken.size == limits.size
       and are_taken_once(chosen, is_taken)
     invariant nothing_is_passed_over(chosen, is_taken, bags, limits)
+    invariant every i, choice in chosen {
+      (choice is some(piece) and bags[i].kg <= limits[piece])
+        or is_crowded_out(i, chosen, bags, limits)
+    }
 
     if chosen[at] is none { chosen[at] = take_first(edit is_taken, _ => true) }
   }
@@ -190,6 +235,25 @@ spec fn takes_earliest_pieces(chosen: [Size], bags: [Bag], limits: [Limit]) -> B
       if limits[earlier] >= min(bags[at].kg, limits[piece]) {
         any other in chosen { other == earlier }
       }
+    }
+  }
+}
+
+// A bag is heavy only if each piece that fits it has gone to an earlier bag, which it also fits.
+spec fn is_heavy_only_if_crowded_out(chosen: [Size], bags: [Bag], limits: [Limit]) -> Bool {
+  chosen.size == bags.size and every at, piece in chosen {
+    piece < limits.size and every other, limit in limits {
+      if limits[piece] < bags[at].kg <= limit {
+        any earlier in 0..at { chosen[earlier] == other and bags[earlier].kg <= limit }
+      }
+    }
+  }
+}
+
+spec fn is_crowded_out(at: Int, chosen: [Size?], bags: [Bag], limits: [Limit]) -> Bool {
+  0 <= at < chosen.size <= bags.size and every other, limit in limits {
+    if bags[at].kg <= limit {
+      any earlier in 0..at { chosen[earlier] == other and bags[earlier].kg <= limit }
     }
   }
 }

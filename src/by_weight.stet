@@ -118,7 +118,7 @@ pub spec fn gives_most(covers: [Cover], allowances: [Allowance], traveler: Int) 
   }
 }
 
-pub spec fn Kilograms.is_bill(self, charges: [Charge]) -> Bool {
+spec fn Kilograms.is_bill(self, charges: [Charge]) -> Bool {
   opaque
 
   no_kg_is_spent_twice(charges, @allowances)
@@ -133,7 +133,7 @@ pub spec fn Kilograms.is_bill(self, charges: [Charge]) -> Bool {
     }
 }
 
-spec fn Kilograms.is_bill_for(self, charges: [Charge], bags: [Bag]) -> Bool {
+pub spec fn Kilograms.is_bill_for(self, charges: [Charge], bags: [Bag]) -> Bool {
   charges_each_once(charges, bags, @is_pooled.size)
     and @is_bill(charges)
     and every charge in charges { pays_for_size(charge, @oversize) }

@@ -17,7 +17,11 @@ pub data Cover { allowance: Size, kg: Kg }
 
 pub fn Charge.amount(self) -> Money { @extra_fee + @heavy_fee + @weight_fee + @oversize_fee }
 
-pub fn total(charges: [Charge]) -> Money { charges.sum(charge => charge.amount()) }
+pub fn total(charges: [Charge]) -> Money {
+  claim result.units == cost(charges)
+
+  charges.sum(charge => charge.amount())
+}
 
 // The terms below are for claims.
 
@@ -33,4 +37,27 @@ pub spec fn held_by_travelers(allowances: [Allowance], traveler_count: Int) -> B
 
 pub spec fn pays_for_size(charge: Charge, oversize: Oversize) -> Bool {
   charge.oversize_fee == if charge.bag.size_cm > oversize.over_cm { oversize.fee } else { 0 }
+}
+
+pub spec fn is_heaviest_first(bags: [Bag]) -> Bool {
+  opaque
+
+  every i, bag in bags {
+    every j in 0..i { bags[j].kg >= bag.kg }
+  }
+}
+
+// All the fees, in cents.
+pub spec fn cost(charges: [Charge]) -> Int {
+  charges.sum(charge => {
+    charge.extra_fee.units
+      + charge.heavy_fee.units
+      + charge.weight_fee.units
+      + charge.oversize_fee.units
+  })
+}
+
+// The fees for size, which are the same however the bags are shared out.
+pub spec fn size_cost(bags: [Bag], oversize: Oversize) -> Int {
+  bags.sum(bag => if bag.size_cm > oversize.over_cm { oversize.fee.units } else { 0 })
 }
