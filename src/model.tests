@@ -68,6 +68,52 @@ fn cheapest(tariff: Tariff, travelers: [Traveler], bags: [Bag], carried: [List<B
   prices.min() else panic("a party has a traveler")
 }
 
+// Gives the same price as `cheapest`, and is quick enough for a larger party. It tries every set of
+// bags for one traveler after another. A set of bags is a number, with a bit for each.
+fn cheapest_by_sets(tariff: Tariff, travelers: [Traveler], bags: [Bag]) -> Money {
+  var sets: List<List<Bag>> = [[]]
+  for bag in bags { sets += sets.map(others => others + [bag]) }
+
+  size_fees = tariff.oversize.fee * bags.count(bag => bag.size_cm > tariff.oversize.over_cm)
+  match tariff.pricing {
+    :by_piece(rates) => {
+      cents = travelers.map(traveler => {
+        sets.map(set => piece_fees(rates, limits_of(tariff, traveler), set, 0).units)
+      })
+
+      size_fees + Money.units(least_split(cents))
+    }
+    :by_weight(rates) => {
+      var pools: List<Int> = [0]  // The first is the shared one.
+      for traveler in travelers {
+        tenths = limits_of(tariff, traveler).sum(limit => limit.units)
+        if rates.pooling_fares.has(traveler.fare) { pools[0] += tenths } else { pools.push(tenths) }
+      }
+
+      excess = pools.map(pool => sets.map(set => max(set.sum(bag => bag.kg.units) - pool, 0)))
+      size_fees + rates.fee_per_kg * ((least_split(excess) + 9) / 10)
+    }
+  }
+}
+
+// The least cost of splitting all the bags among carriers, given what each set costs each carrier.
+fn least_split(costs: [List<Int>]) -> Int {
+  var least = costs[0]
+  for cost in costs[1..] {
+    least = List.filled_by(least.size, set => {
+      var best = least[set], carried = set
+      while carried > 0 {
+        best = min(best, least[set - carried] + cost[carried])
+        carried = (carried - 1) & set
+      }
+
+      best
+    })
+  }
+
+  least[least.size - 1]
+}
+
 // Few values are drawn, and close together, so that ties and near misses are common.
 fn pick<T: Copy>(edit rng: Rng, choices: [T]) -> T { choices[rng.below(choices.size)] }
 
@@ -84,7 +130,9 @@ fn draw_tariff(edit rng: Rng, is_by_piece: Bool) -> Tariff {
     heavy_fee: draw_price(edit rng),
   }
 
-  weight_rates = WeightRates { fee_per_kg: draw_price(edit rng), pooling_fares: ["a"] }
+  pooling_fares =
+    pick<List<Text>>(edit rng, [[], ["a"], ["a"], ["a", "b"], ["b", "c"], ["a", "b", "c"]])
+  weight_rates = WeightRates { fee_per_kg: draw_price(edit rng), pooling_fares }
   Tariff {
     currency: "EUR",
     max_kg: 32,
@@ -99,15 +147,15 @@ fn draw_tariff(edit rng: Rng, is_by_piece: Bool) -> Tariff {
   }
 }
 
-fn draw_party(edit rng: Rng) -> Party {
-  travelers = List.filled_by(1 + rng.below(3), at => Traveler {
+fn draw_party(edit rng: Rng, traveler_count: Size, bag_count: Size) -> Party {
+  travelers = List.filled_by(traveler_count, at => Traveler {
     name: "T{at}",
     fare: pick<Str>(edit rng, ["a", "b", "c"]),
     membership: if rng.below(3) == 0 { "gold" } else { none },
     prepaid: if rng.below(3) == 0 { draw_limits(edit rng, 2) } else { [] },
   })
 
-  bags = List.filled_by(rng.below(7), at => Bag {
+  bags = List.filled_by(bag_count, at => Bag {
     tag: "B{at}",
     kg: pick<Kg>(edit rng, [0.1, 7.7, 10, 12.4, 15, 15.1, 19.6, 23, 23.1, 28.3, 32, 32.1]),
     size_cm: pick<Int>(edit rng, [100, 158, 159]),
@@ -128,16 +176,36 @@ test "a quote is the cheapest that there is, in any order of weighing" {
   is_by_piece = each(true, false)
   for _ in 0..100 {
     tariff = draw_tariff(edit rng, is_by_piece)
-    var party = draw_party(edit rng)
+    traveler_count = 1 + rng.below(3)
+    bag_count = rng.below(7)
+    var party = draw_party(edit rng, traveler_count, bag_count)
     result = quote(tariff, party)
 
     accepted = party.bags.filter(bag => bag.kg <= 32)
     nothing_carried = List.filled(party.travelers.size, List<Bag>())
     expect result.total == cheapest(tariff, party.travelers, accepted, nothing_carried)
+    expect result.total == cheapest_by_sets(tariff, party.travelers, accepted)
     expect result.total == price(tariff, party.travelers, carried_in(result, party))
     expect result.charges.size == accepted.size
 
     rng.shuffle(edit party.bags)
     expect quote(tariff, party) == result
+  }
+}
+
+test "a quote for a family with seven to nine bags is the cheapest" {
+  var rng = random.new(each(0..10))
+  is_by_piece = each(true, false)
+  for _ in 0..20 {
+    tariff = draw_tariff(edit rng, is_by_piece)
+    traveler_count = 2 + rng.below(5)
+    bag_count = 7 + rng.below(3)
+    party = draw_party(edit rng, traveler_count, bag_count)
+    result = quote(tariff, party)
+
+    accepted = party.bags.filter(bag => bag.kg <= 32)
+    expect result.total == cheapest_by_sets(tariff, party.travelers, accepted)
+    expect result.total == price(tariff, party.travelers, carried_in(result, party))
+    expect result.charges.size == accepted.size
   }
 }
