@@ -1,8 +1,8 @@
 // The library's entry point: `quote` gives a party one price for its bags.
 import ./by_piece { Pieces }
-import ./by_weight { Kilograms }
+import ./by_weight { Kilograms, pool_count }
 import ./charge { Charge, cost, is_heaviest_first, total }
-import ./packing { SearchTooLong }
+import ./packing { SearchTooLong, are_enough_steps, fewer_need_no_more_steps }
 import ./party {
   Allowance, Bag, Party, Traveler, allowances, is_in_spending_order, is_in_tariff,
   lists_entitlements,
@@ -108,6 +108,25 @@ pub spec fn is_party(travelers: [Traveler], bags: [Bag]) -> Bool {
     and bags.all_distinct(bag => bag.tag)
 }
 
+// How many separate pools of kilograms the party has. By piece there are none.
+pub spec fn pools_in(tariff: Tariff, travelers: [Traveler]) -> Int {
+  :by_weight(rates) = tariff.pricing else return 0
+  pool_count(travelers.map(traveler => rates.pooling_fares.has(traveler.fare)))
+}
+
+pub spec fn everybody_pools(tariff: Tariff, travelers: [Traveler]) -> Bool {
+  tariff.pricing is :by_weight(rates)
+    and every traveler in travelers { rates.pooling_fares.has(traveler.fare) }
+}
+
+pub spec fn is_small_family(party: Party) -> Bool {
+  travelers = party.travelers.size
+  bags = party.bags.size
+  (travelers <= 9 and bags <= 7)
+    or (travelers <= 4 and bags <= 10)
+    or (travelers <= 2 and bags <= 14)
+}
+
 // Assigns the party's bags to its travelers as cheaply as possible.
 //
 // Where kilograms aren't all pooled that takes a search, and if it needs more than `max_steps`,
@@ -130,6 +149,21 @@ pub fn quote(tariff: Tariff, party: Party, max_steps: Size = default_max_steps) 
     succeeds or (tariff.pricing is :by_weight(_) and fails SearchTooLong)
   }
 
+  claim if is_valid(tariff, party.travelers, party.bags)
+      and are_enough_steps(max_steps, party.bags.size, pools_in(tariff, party.travelers)) {
+    succeeds
+  }
+
+  claim if is_valid(tariff, party.travelers, party.bags)
+      and everybody_pools(tariff, party.travelers) {
+    succeeds
+  }
+
+  claim if is_valid(tariff, party.travelers, party.bags) and is_small_family(party) {
+    succeeds or max_steps < default_max_steps
+  }
+
+  proof families_have_enough_steps(max_steps, party, pools_in(tariff, party.travelers))
   quote_in_order(tariff, party.travelers, heaviest_first(party.bags), max_steps)
 }
 
@@ -137,6 +171,18 @@ pub fn quote(tariff: Tariff, party: Party, max_steps: Size = default_max_steps) 
 pub proof fn order_is_ignored(tariff: Tariff, a: Party, b: Party, max_steps: Size) {
   require a.travelers == b.travelers and is_permutation(a.bags, b.bags)
   claim if quote(tariff, a, max_steps) returns first { quote(tariff, b, max_steps) == first }
+}
+
+proof fn families_have_enough_steps(max_steps: Int, party: Party, pools: Int) {
+  require 0 <= pools <= party.travelers.size
+  claim if is_small_family(party) and max_steps >= default_max_steps {
+    are_enough_steps(max_steps, party.bags.size, pools)
+  }
+
+  bags = party.bags.size
+  if pools <= 9 and bags <= 7 { fewer_need_no_more_steps(max_steps, bags, 7, pools, 9) }
+  if pools <= 4 and bags <= 10 { fewer_need_no_more_steps(max_steps, bags, 10, pools, 4) }
+  if pools <= 2 and bags <= 14 { fewer_need_no_more_steps(max_steps, bags, 14, pools, 2) }
 }
 
 // Different bags never tie, so the order of weighing is forgotten here.
@@ -158,10 +204,18 @@ fn quote_in_order(tariff: Tariff, travelers: [Traveler], bags: [Bag], max_steps:
     succeeds or (tariff.pricing is :by_weight(_) and fails SearchTooLong)
   }
 
+  claim if is_valid(tariff, travelers, bags)
+      and are_enough_steps(max_steps, bags.size, pools_in(tariff, travelers)) {
+    succeeds
+  }
+
   check_party(travelers, bags)
   held = allowances(tariff, travelers)
   accepted = bags.filter(bag => tariff.accepts(bag.kg))
   refused = bags.filter(bag => not tariff.accepts(bag.kg))
+  spec pools = pools_in(tariff, travelers)
+  proof fewer_need_no_more_steps(max_steps, accepted.size, bags.size, pools, pools)
+
   oversize = tariff.oversize
   charges = match tariff.pricing {
     :by_piece(rates) => {

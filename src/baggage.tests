@@ -93,3 +93,8 @@ test "a party may be as large as the limits, and no larger" {
 test "the caller can limit the search" {
   expect quote(weight_tariff(), family(), max_steps: 1) fails SearchTooLong { max_steps: 1 }
 }
+
+test "a party that all pools needs no search" {
+  party = Party { travelers: travelers_on(["economy", "business"]), bags: bags([32, 30, 28]) }
+  expect quote(weight_tariff(), party, max_steps: 0).total == 37.50
+}

@@ -1,7 +1,7 @@
 // Prices bags by weight. Each bag draws on the kilograms that its traveler may use, and the party
 // pays for those that nothing covers.
 import ./charge { Charge, Cover, charges_each_once, held_by_travelers, pays_for_size }
-import ./packing
+import ./packing { are_enough_steps, fewer_need_no_more_steps }
 import ./party { Allowance, Bag }
 import ./tariff { Kg, Money, Oversize, Price }
 
@@ -139,27 +139,64 @@ pub spec fn Kilograms.is_bill_for(self, charges: [Charge], bags: [Bag]) -> Bool 
     and every charge in charges { pays_for_size(charge, @oversize) }
 }
 
+// Those who pool share one pool, and each of the others has their own.
+pub spec fn pool_count(is_pooled: [Bool]) -> Int {
+  is_pooled.count(pools => not pools) + Int(is_pooled.has(true))
+}
+
+// The traveler who stands for this one's pool.
+spec fn holder_of(is_pooled: [Bool], traveler: Int) -> Int {
+  if is_pooled.get(traveler) == true { is_pooled.find(true) else traveler } else { traveler }
+}
+
 // Returns the cheapest charges for the bags, which have to come heaviest first.
 pub fn Kilograms.charges(self, bags: [Bag], max_steps: Size) -> List<Charge> {
   proved require held_by_travelers(@allowances, @is_pooled.size)
   claim if succeeds { @is_bill_for(result, bags) }
+  claim if are_enough_steps(max_steps, bags.size, pool_count(@is_pooled)) { succeeds }
 
-  holders = packing.pack(bags.map(bag => Kg(bag.kg)), @capacities(), max_steps)
+  capacities = @capacities()
+  proof fewer_need_no_more_steps(
+    max_steps,
+    bags.size,
+    bags.size,
+    capacities.count(room => room > 0),
+    pool_count(@is_pooled),
+  )
+  holders = packing.pack(bags.map(bag => Kg(bag.kg)), capacities, max_steps)
   @bill(bags, holders)
 }
 
 // The kilograms that each traveler has to fill. The shared ones are all counted for the first
 // traveler who shares them, so that they're counted once.
 fn Kilograms.capacities(self) -> List<Kg> {
+  claim result.size == @is_pooled.size
+  claim result.count(room => room > 0) <= pool_count(@is_pooled)
+
   var capacities = List.filled(@is_pooled.size, Kg(0))
   first_pooled = @is_pooled.find(true)
   for allowance in @allowances {
+    invariant capacities.size == @is_pooled.size
+    invariant every at, room in capacities { room == 0 or holder_of(@is_pooled, at) == at }
+
     owner = allowance.traveler
     holder = if @is_pooled[owner] and first_pooled is some(first) { first } else { owner }
     capacities[holder] += allowance.kg
   }
 
+  proof only_holders_have_room(capacities, @is_pooled)
   capacities
+}
+
+proof fn only_holders_have_room(capacities: [Kg], is_pooled: [Bool]) {
+  require capacities.size == is_pooled.size
+  require every at, room in capacities { room == 0 or holder_of(is_pooled, at) == at }
+  claim capacities.count(room => room > 0) <= pool_count(is_pooled)
+
+  last = capacities.size - 1
+  if last >= 0 {
+    only_holders_have_room(capacities[..last], is_pooled[..last])
+  }
 }
 
 // Charges for each bag, drawing on what its holder may use.

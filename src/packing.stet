@@ -3,6 +3,8 @@
 // This is a form of bin packing, so it takes a search. The search fills one pool at a time, and
 // drops any branch that can't save a whole kilogram on the best packing so far. It only proposes:
 // any packing at all gives a valid bill.
+part proofs/steps
+
 import bitset { BitSet }
 import ./tariff { Kg }
 
@@ -14,6 +16,11 @@ SearchTooLong is Shown {
   }
 }
 
+// One pool needs no search. With more, each step tries a new way to put some of the bags in pools.
+pub spec fn are_enough_steps(steps: Int, bag_count: Int, pool_count: Int) -> Bool {
+  pool_count <= 1 or (pool_count + 1).power(bag_count) <= steps
+}
+
 // Returns a pool for each weight, such that the total excess, rounded up to a kilogram, is least.
 // The weights have to come heaviest first.
 pub fn pack(weights: [Kg], capacities: [Kg], max_steps: Size) -> List<Size> {
@@ -22,21 +29,42 @@ pub fn pack(weights: [Kg], capacities: [Kg], max_steps: Size) -> List<Size> {
     every pool in result { pool < capacities.size }
   }
 
-  pools = List.filled_by(capacities.size, pool => Size(pool))
+  claim if are_enough_steps(max_steps, weights.size, capacities.count(room => room > 0)) {
+    succeeds
+  }
+
+  largest_first = pools_by_size(capacities)
+  if capacities.count(room => room > 0) <= 1 { return List.filled(weights.size, largest_first[0]) }
+
   var search = Search {
     weights,
     capacities,
-    largest_first: pools.sorted_by(pool => -capacities[pool]),
+    largest_first,
     max_steps,
     placed: List.filled(weights.size, none),
     is_opened: List.filled(capacities.size, false),
   }
+
+  prove search.pools_left() == capacities.count(room => room > 0)
+  prove unplaced(search.placed) == weights.size
+  proof ways_of_opening(search.pools_left(), weights.size)
 
   search.open_pool(Progress { excess: 0, weight_left: weights.sum(), room_left: capacities.sum() })
   best = search.best else panic("the first branch always ends in a packing")
 
   // A bag that was left over is all excess wherever it goes.
   best.placed.map(pool => pool else search.largest_first[0])
+}
+
+fn pools_by_size(capacities: [Kg]) -> List<Size> {
+  claim lists_each_pool(result, capacities.size)
+  claim result.count(pool => capacities.get(pool) is some(room) and room > 0)
+    == capacities.count(room => room > 0)
+
+  pools = List.filled_by(capacities.size, pool => Size(pool))
+  prove pools.map(pool => capacities.get(pool) is some(room) and room > 0)
+    == capacities.map(room => room > 0)
+  pools.sorted_by(pool => -capacities[pool])
 }
 
 type Search {
@@ -52,6 +80,8 @@ type Search {
   // The least excess with which each set of bags has been put in each set of pools.
   seen: Map<List<u64>, Kg> = Map(),
 }
+  claim @placed.size == @weights.size and @is_opened.size == @capacities.size
+  claim lists_each_pool(@largest_first, @capacities.size)
   claim are_below(@placed, @capacities.size)
   claim if @best is some(best) { are_below(best.placed, @capacities.size) }
 
@@ -59,6 +89,15 @@ spec fn are_below(placed: [Size?], pool_count: Int) -> Bool {
   every choice in placed {
     if choice is some(pool) { pool < pool_count }
   }
+}
+
+spec fn lists_each_pool(pools: [Size], pool_count: Int) -> Bool {
+  pools.all_distinct(pool => pool) and every pool in pools { pool < pool_count }
+}
+
+// The search leaves the current branch as it found it.
+spec fn Search.is_back_at(self, before: Search) -> Bool {
+  @placed == before.placed and @is_opened == before.is_opened
 }
 
 type Packing { placed: List<Size?>, excess_kg: Int }
@@ -79,12 +118,17 @@ fn Search.is_hopeless(self, progress: Progress) -> Bool {
 // them only affects the speed. A large pool can be filled in so many ways that it's better left
 // until the small ones have shown what they waste.
 fn Search.open_pool(edit self, progress: Progress) {
+  claim if succeeds { @is_back_at(old self) }
+  claim @took_at_most((old self).ways_to_open() - 1, old self, succeeds)
+
+  proof ways_of_opening(@pools_left(), unplaced(@placed))
   if @is_hopeless(progress) or not @note_visit(progress.excess) { return }
   bag = @placed.find(none) else return @keep(progress)
   pools = @largest_first.filter(pool => not @is_opened[pool] and @capacities[pool] > 0)
   smallest = pools.last() else return @keep(progress)
 
   if @capacities[pools[0]] > @capacities[smallest] * 2 {
+    proof @one_pool_fewer(smallest)
     @is_opened[smallest] = true
     @fill(smallest, @capacities[smallest], 0, progress)
     @is_opened[smallest] = false
@@ -95,8 +139,22 @@ fn Search.open_pool(edit self, progress: Progress) {
 
 // Tries the heaviest bag that's left in each of the pools. Leaving it over instead never helps.
 fn Search.open_with(edit self, bag: Size, pools: [Size], progress: Progress) {
+  proved require @placed.find(none) == bag
+  proved require pools.size <= @pools_left() and every pool in pools { @is_waiting(pool) }
+  claim if succeeds { @is_back_at(old self) }
+  claim @took_at_most((old self).ways_to_open() - 1, old self, succeeds)
+
+  spec share = ways(@pools_left() - 1, unplaced(@placed) - 1, 0)
+  proof first_unplaced(@placed, bag)
+  proof ways_of_opening(@pools_left(), unplaced(@placed))
+  proof scaling_keeps_order(pools.size, @pools_left(), share)
+
   var tried: Kg? = none
-  for pool in pools {
+  for at, pool in pools {
+    invariant @is_back_at(old self) and @steps <= old @steps + at * share
+
+    proof scaling_keeps_order(at, pools.size, share)
+    proof @one_pool_fewer(pool)
     room = @capacities[pool]
     if tried == room { continue }
     tried = room
@@ -112,8 +170,11 @@ fn Search.open_with(edit self, bag: Size, pools: [Size], progress: Progress) {
 
 // Puts the bag in a pool that has `room` left, searches on from there, and takes it out again.
 fn Search.place(edit self, bag: Size, pool: Size, room: Kg, progress: Progress) {
-  proved require pool < @capacities.size
+  proved require pool < @capacities.size and bag < @placed.size and @placed[bag] is none
+  claim if succeeds { @is_back_at(old self) }
+  claim @took_at_most((old self).ways_to_place(bag), old self, succeeds)
 
+  proof @ways_after_placing(bag, pool)
   if @is_hopeless(progress) { return }
   if @steps == @max_steps { fail SearchTooLong { max_steps: @max_steps } }
   @steps += 1
@@ -132,8 +193,11 @@ fn Search.place(edit self, bag: Size, pool: Size, room: Kg, progress: Progress) 
 
 // Tries each way to finish the pool with the bags from `first` on.
 fn Search.fill(edit self, pool: Size, room: Kg, first: Size, progress: Progress) {
-  proved require pool < @capacities.size
+  proved require pool < @capacities.size and first <= @placed.size
+  claim if succeeds { @is_back_at(old self) }
+  claim @took_at_most((old self).ways_to_fill(first) - 1, old self, succeeds)
 
+  proof @filling_includes_opening(first)
   if room == 0 { return @open_pool(progress) }
 
   var tried: Kg? = none, lightest_overflowing: Size? = none
@@ -141,6 +205,12 @@ fn Search.fill(edit self, pool: Size, room: Kg, first: Size, progress: Progress)
   // The bags that this pool passes over have only the later pools to go to.
   var passed_over = Progress { ..progress, weight_left: 0, room_left: progress.room_left - room }
   for bag in 0..@weights.size {
+    invariant @is_back_at(old self)
+    invariant if lightest_overflowing is some(it) { it < @placed.size and @placed[it] is none }
+    invariant @steps + @ways_kept_for(lightest_overflowing) + @ways_to_fill(max(bag, first))
+      <= old @steps + (old self).ways_to_fill(first)
+
+    proof @ways_of_passing(bag)
     if @placed[bag] is not none { continue }
     weight = @weights[bag]
     if bag >= first and tried != weight {
@@ -151,6 +221,8 @@ fn Search.fill(edit self, pool: Size, room: Kg, first: Size, progress: Progress)
 
     passed_over.weight_left += weight
   }
+
+  proof @filling_includes_opening(@placed.size)
 
   // Room is only worth giving up if no bag fits in it.
   if not @has_bag_within(room) {

@@ -72,8 +72,8 @@ test "one small pool beside a large one takes few steps" {
   expect excess_kg(weights, capacities, pack(weights, capacities, 1000)) == 8
 }
 
-test "one pool takes few steps, however full it is" {
+test "one pool takes no steps, however full it is" {
   weights = List.filled_by(300, at => Kg.units(320 - at))
   capacities = [Kg.units(each(1, 25_000, 51_149, 51_150, 99_999))]
-  expect pack(weights, capacities, 1000).all(pool => pool == 0)
+  expect pack(weights, capacities, 0).all(pool => pool == 0)
 }
