@@ -1,0 +1,257 @@
+// What a packing's excess is, and what the least excess is. All weights here are tenths of a
+// kilogram, and a packing gives a pool for each bag.
+
+pub spec fn are_amounts(amounts: [Int]) -> Bool {
+  every amount in amounts { amount >= 0 }
+}
+
+pub spec fn is_packing(packing: [Int], bag_count: Int, pool_count: Int) -> Bool {
+  packing.size == bag_count and every pool in packing { 0 <= pool < pool_count }
+}
+
+// The weight that the packing puts in one pool.
+pub spec fn load(weights: [Int], packing: [Int], pool: Int) -> Int {
+  opaque
+
+  range_list(0, weights.size)
+    .sum(bag => if packing.get(bag) == pool { weights.get(bag) else 0 } else { 0 })
+}
+
+pub spec fn overflow(weights: [Int], rooms: [Int], packing: [Int], pool: Int) -> Int {
+  max(load(weights, packing, pool) - (rooms.get(pool) else 0), 0)
+}
+
+pub spec fn excess(weights: [Int], rooms: [Int], packing: [Int]) -> Int {
+  opaque
+
+  claim result >= 0
+
+  range_list(0, rooms.size).sum(pool => overflow(weights, rooms, packing, pool))
+}
+
+// A packing with the least excess. `least_is_least` shows that it is one.
+pub spec fn best(weights: [Int], rooms: [Int]) -> List<Int> {
+  opaque
+
+  claim if rooms.size > 0 { is_packing(result, weights.size, rooms.size) }
+
+  best_from(weights, rooms, weights.map(_ => 0), weights.size, rooms.size - 1)
+}
+
+pub spec fn least(weights: [Int], rooms: [Int]) -> Int {
+  opaque
+
+  claim result >= 0
+
+  excess(weights, rooms, best(weights, rooms))
+}
+
+// Tries every pool for each of the first `count` bags, but for the last of them only those up to
+// `top`.
+spec fn best_from(weights: [Int], rooms: [Int], packing: [Int], count: Int, top: Int) -> List<Int> {
+  decreases (max(count, 0), max(top, 0))
+  claim if is_packing(packing, weights.size, rooms.size) and 0 <= top < rooms.size {
+    is_packing(result, weights.size, rooms.size)
+  }
+
+  if count <= 0 or count > packing.size { return packing }
+  in_top =
+    best_from(weights, rooms, packing.with_item_at(count - 1, top), count - 1, rooms.size - 1)
+  if top <= 0 { return in_top }
+  below = best_from(weights, rooms, packing, count, top - 1)
+  if excess(weights, rooms, in_top) <= excess(weights, rooms, below) { in_top } else { below }
+}
+
+proof fn best_from_tries(
+  weights: [Int],
+  rooms: [Int],
+  packing: [Int],
+  count: Int,
+  top: Int,
+  rival: [Int],
+) {
+  require is_packing(rival, weights.size, rooms.size), packing.size == rival.size
+  require 0 <= count <= rival.size, every bag in count..rival.size { packing[bag] == rival[bag] }
+  require count == 0 or rival[count - 1] <= top
+  decreases (count, max(top, 0))
+  claim excess(weights, rooms, best_from(weights, rooms, packing, count, top))
+    <= excess(weights, rooms, rival)
+
+  if count == 0 {
+    prove packing == rival
+  } else if rival[count - 1] == top {
+    best_from_tries(
+      weights,
+      rooms,
+      packing.with_item_at(count - 1, top),
+      count - 1,
+      rooms.size - 1,
+      rival,
+    )
+  } else {
+    best_from_tries(weights, rooms, packing, count, top - 1, rival)
+  }
+}
+
+pub proof fn least_is_least(weights: [Int], rooms: [Int], rival: [Int]) {
+  require is_packing(rival, weights.size, rooms.size)
+  claim least(weights, rooms) <= excess(weights, rooms, rival)
+
+  best_from_tries(weights, rooms, weights.map(_ => 0), weights.size, rooms.size - 1, rival)
+}
+
+// How a pool's load changes when one bag gets another weight and another pool.
+pub proof fn load_after_change(
+  weights: [Int],
+  packing: [Int],
+  bag: Int,
+  weight: Int,
+  to: Int,
+  pool: Int,
+) {
+  require packing.size == weights.size, 0 <= bag < weights.size
+  claim load(weights.with_item_at(bag, weight), packing.with_item_at(bag, to), pool)
+    == load(weights, packing, pool)
+      - (if packing[bag] == pool { weights[bag] } else { 0 })
+      + if to == pool { weight } else { 0 }
+
+  new_weights = weights.with_item_at(bag, weight)
+  moved = packing.with_item_at(bag, to)
+  sum_differs_at(
+    range_list(0, weights.size),
+    bag,
+    it => if moved.get(it) == pool { new_weights.get(it) else 0 } else { 0 },
+    it => if packing.get(it) == pool { weights.get(it) else 0 } else { 0 },
+  )
+}
+
+pub proof fn load_is_an_amount(weights: [Int], packing: [Int], pool: Int) {
+  require are_amounts(weights), packing.size == weights.size
+  claim load(weights, packing, pool) >= 0
+}
+
+pub proof fn load_is_zero(weights: [Int], packing: [Int], pool: Int) {
+  require packing.size == weights.size,
+    every bag, weight in weights { weight == 0 or packing[bag] != pool }
+  claim load(weights, packing, pool) == 0
+}
+
+pub proof fn load_with_last(weights: [Int], packing: [Int], pool: Int) {
+  require packing.size == weights.size > 0
+
+  spec last = weights.size - 1
+  claim load(weights, packing, pool)
+    == load(weights[..last], packing[..last], pool)
+      + if packing[last] == pool { weights[last] } else { 0 }
+
+  sum_same(
+    range_list(0, last),
+    it => if packing.get(it) == pool { weights.get(it) else 0 } else { 0 },
+    it => if packing[..last].get(it) == pool { weights[..last].get(it) else 0 } else { 0 },
+  )
+}
+
+pub proof fn loads_add_up(weights: [Int], packing: [Int], pool_count: Int) {
+  require is_packing(packing, weights.size, pool_count)
+  claim range_list(0, pool_count).sum(pool => load(weights, packing, pool)) == weights.sum()
+
+  last = weights.size - 1
+  if last < 0 {
+    prove every pool in range_list(0, pool_count) { load(weights, packing, pool) == 0 }
+  } else {
+    loads_add_up(weights[..last], packing[..last], pool_count)
+    prove every pool in 0..pool_count {
+      load(weights, packing, pool)
+        == load(weights[..last], packing[..last], pool)
+          + if packing[last] == pool { weights[last] } else { 0 }
+    } by {
+      load_with_last(weights, packing, pool)
+    }
+
+    sum_differs_at(
+      range_list(0, pool_count),
+      packing[last],
+      pool => load(weights, packing, pool),
+      pool => load(weights[..last], packing[..last], pool),
+    )
+  }
+}
+
+pub proof fn rooms_add_up(rooms: [Int]) {
+  claim range_list(0, rooms.size).sum(pool => rooms.get(pool) else 0) == rooms.sum()
+
+  prove range_list(0, rooms.size).map(pool => rooms.get(pool) else 0) == rooms
+}
+
+pub proof fn excess_is_within(weights: [Int], rooms: [Int], packing: [Int]) {
+  require are_amounts(weights), are_amounts(rooms), is_packing(packing, weights.size, rooms.size)
+  claim weights.sum() - rooms.sum() <= excess(weights, rooms, packing) <= weights.sum()
+
+  pools = range_list(0, rooms.size)
+  loads_add_up(weights, packing, rooms.size)
+  rooms_add_up(rooms)
+  prove every pool in pools { load(weights, packing, pool) >= 0 } by {
+    load_is_an_amount(weights, packing, pool)
+  }
+
+  sum_le(
+    pools,
+    pool => overflow(weights, rooms, packing, pool),
+    pool => load(weights, packing, pool),
+  )
+  sum_le(
+    pools,
+    pool => load(weights, packing, pool) - (rooms.get(pool) else 0),
+    pool => overflow(weights, rooms, packing, pool),
+  )
+}
+
+// What's left of the rooms once a bag of this weight has gone into the pool.
+pub spec fn rooms_after(rooms: [Int], pool: Int, weight: Int) -> List<Int> {
+  require 0 <= pool < rooms.size
+
+  rooms.with_item_at(pool, max(rooms[pool] - weight, 0))
+}
+
+// One bag's overflow can be counted first. It then weighs nothing, so its pool no longer matters.
+pub proof fn count_one_bag(weights: [Int], rooms: [Int], packing: [Int], bag: Int, pool: Int) {
+  require are_amounts(weights), are_amounts(rooms), is_packing(packing, weights.size, rooms.size)
+  require 0 <= bag < weights.size, 0 <= pool < rooms.size
+  claim excess(weights, rooms, packing.with_item_at(bag, pool))
+    == max(weights[bag] - rooms[pool], 0)
+      + excess(weights.with_item_at(bag, 0), rooms_after(rooms, pool, weights[bag]), packing)
+
+  moved = packing.with_item_at(bag, pool)
+  others = weights.with_item_at(bag, 0)
+  after = rooms_after(rooms, pool, weights[bag])
+  prove moved.with_item_at(bag, packing[bag]) == packing
+  prove every it in 0..rooms.size {
+    load(others, packing, it)
+      == load(weights, moved, it) - if it == pool { weights[bag] } else { 0 }
+  } by {
+    load_after_change(weights, moved, bag, 0, packing[bag], it)
+  }
+
+  load_is_an_amount(others, packing, pool)
+  sum_differs_at(
+    range_list(0, rooms.size),
+    pool,
+    it => overflow(weights, rooms, moved, it),
+    it => overflow(others, after, packing, it),
+  )
+}
+
+// Taking room from a pool adds no more than that to the excess, and giving it room adds nothing.
+pub proof fn change_one_room(weights: [Int], rooms: [Int], packing: [Int], pool: Int, room: Int) {
+  require 0 <= pool < rooms.size
+  claim excess(weights, rooms.with_item_at(pool, room), packing)
+    <= excess(weights, rooms, packing) + max(rooms[pool] - room, 0)
+
+  changed = rooms.with_item_at(pool, room)
+  sum_differs_at(
+    range_list(0, rooms.size),
+    pool,
+    it => overflow(weights, changed, packing, it),
+    it => overflow(weights, rooms, packing, it),
+  )
+}
