@@ -5,7 +5,6 @@
 // any packing at all gives a valid bill.
 part proofs/steps
 
-import bitset { BitSet }
 import ./tariff { Kg }
 
 pub data SearchTooLong { max_steps: Size }
@@ -114,15 +113,28 @@ fn Search.is_hopeless(self, progress: Progress) -> Bool {
   @best is some(best) and progress.least_excess_kg() >= best.excess_kg
 }
 
-// Starts on another pool. Either way of choosing it reaches a best packing, so the test between
-// them only affects the speed. A large pool can be filled in so many ways that it's better left
-// until the small ones have shown what they waste.
+// Goes on to another pool, unless the search has already used these bags and pools with no more
+// excess.
 fn Search.open_pool(edit self, progress: Progress) {
   claim if succeeds { @is_back_at(old self) }
   claim @took_at_most((old self).ways_to_open() - 1, old self, succeeds)
 
+  if @is_hopeless(progress) { return }
+  used = key_of(@placed, @is_opened)
+  if @seen.get(used) is some(earlier) and earlier <= progress.excess { return }
+
+  @choose_pool(progress)
+  @seen[used] = progress.excess
+}
+
+// Either way of choosing the pool reaches a best packing, so the test between them only affects the
+// speed. A large pool can be filled in so many ways that it's better left until the small ones have
+// shown what they waste.
+fn Search.choose_pool(edit self, progress: Progress) {
+  claim if succeeds { @is_back_at(old self) }
+  claim @took_at_most((old self).ways_to_open() - 1, old self, succeeds)
+
   proof ways_of_opening(@pools_left(), unplaced(@placed))
-  if @is_hopeless(progress) or not @note_visit(progress.excess) { return }
   bag = @placed.find(none) else return @keep(progress)
   pools = @largest_first.filter(pool => not @is_opened[pool] and @capacities[pool] > 0)
   smallest = pools.last() else return @keep(progress)
@@ -236,20 +248,50 @@ fn Search.has_bag_within(self, room: Kg) -> Bool {
   @placed.find_last_where(pool => pool is none) is some(lightest) and @weights[lightest] <= room
 }
 
-// Returns false if the search has already used these bags and pools with no more excess.
-fn Search.note_visit(edit self, excess: Kg) -> Bool {
-  var used = BitSet.new()
-  for bag, pool in @placed {
-    if pool is not none { used.add(bag) }
+// Has a bit for each bag that's placed, and then one for each pool that's opened. A BitSet would
+// do, but proofs can't tell what its key holds.
+fn key_of(placed: [Size?], is_opened: [Bool]) -> List<u64> {
+  claim every bag, pool in placed { is_set(result, bag) == (pool is not none) }
+  claim every pool, opened in is_opened { is_set(result, placed.size + pool) == opened }
+
+  var words = List.filled((placed.size + is_opened.size).ceil_div(64), u64(0))
+  spec size = words.size
+  for bag, pool in placed {
+    invariant words.size == size and every bit in 0..size * 64 {
+      is_set(words, bit) == (bit < bag and placed[bit] is not none)
+    }
+
+    if pool is not none { set_bit(edit words, bag) }
   }
 
-  for pool, is_opened in @is_opened {
-    if is_opened { used.add(@placed.size + pool) }
+  for pool, opened in is_opened {
+    invariant words.size == size and every bit in 0..size * 64 {
+      is_set(words, bit)
+        == if bit < placed.size {
+          placed[bit] is not none
+        } else {
+          bit < placed.size + pool and is_opened[bit - placed.size]
+        }
+    }
+
+    if opened { set_bit(edit words, placed.size + pool) }
   }
 
-  if @seen.get(used.key()) is some(earlier) and earlier <= excess { return false }
-  @seen[used.key()] = excess
-  true
+  words
+}
+
+spec fn is_set(words: [u64], bit: Int) -> Bool {
+  opaque
+
+  bit >= 0 and words.get(bit / 64) is some(word) and ((word >> (bit % 64)) & 1) == 1
+}
+
+inline fn set_bit(edit words: [u64], bit: Size) {
+  claim every other in 0..words.size * 64 {
+    is_set(words, other) == (other == bit or is_set(old words, other))
+  }
+
+  words[bit / 64] |= u64(1) << (bit % 64)
 }
 
 // Keeps the current branch, which has run out of bags or of room, as the best so far.

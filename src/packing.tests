@@ -65,6 +65,14 @@ test "no packing has less excess" {
   }
 }
 
+test "the key tells apart bags and pools past the first 64" {
+  var placed = List<Size?>.filled(70, none), is_opened = List.filled(60, false)
+  placed[63] = 0
+  placed[64] = 0
+  is_opened[59] = true
+  expect key_of(placed, is_opened) == [1 << 63, 1, 2]
+}
+
 // Filling the large pool first would try every subset of the bags.
 test "one small pool beside a large one takes few steps" {
   weights = List.filled_by(27, at => Kg.units(200 - at))
