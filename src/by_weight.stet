@@ -1,6 +1,8 @@
 // Prices bags by weight. Each bag draws on the kilograms that its traveler may use, and the party
 // pays for those that nothing covers.
-import ./charge { Charge, Cover, charges_each_once, held_by_travelers, pays_for_size }
+import ./charge {
+  Charge, Cover, charges_each_once, held_by_travelers, is_heaviest_first, pays_for_size,
+}
 import ./packing { are_enough_steps, fewer_need_no_more_steps }
 import ./party { Allowance, Bag }
 import ./tariff { Kg, Money, Oversize, Price }
@@ -149,9 +151,9 @@ spec fn holder_of(is_pooled: [Bool], traveler: Int) -> Int {
   if is_pooled.get(traveler) == true { is_pooled.find(true) else traveler } else { traveler }
 }
 
-// Returns the cheapest charges for the bags, which have to come heaviest first.
+// Returns the cheapest charges for the bags.
 pub fn Kilograms.charges(self, bags: [Bag], max_steps: Size) -> List<Charge> {
-  proved require held_by_travelers(@allowances, @is_pooled.size)
+  proved require held_by_travelers(@allowances, @is_pooled.size), is_heaviest_first(bags)
   claim if succeeds { @is_bill_for(result, bags) }
   claim if are_enough_steps(max_steps, bags.size, pool_count(@is_pooled)) { succeeds }
 
@@ -170,7 +172,7 @@ pub fn Kilograms.charges(self, bags: [Bag], max_steps: Size) -> List<Charge> {
 // The kilograms that each traveler has to fill. The shared ones are all counted for the first
 // traveler who shares them, so that they're counted once.
 fn Kilograms.capacities(self) -> List<Kg> {
-  claim result.size == @is_pooled.size
+  claim result.size == @is_pooled.size and every room in result { room >= 0 }
   claim result.count(room => room > 0) <= pool_count(@is_pooled)
 
   var capacities = List.filled(@is_pooled.size, Kg(0))

@@ -3,8 +3,10 @@
 // This is a form of bin packing, so it takes a search. The search fills one pool at a time, and
 // drops any branch that can't save a whole kilogram on the best packing so far. It only proposes:
 // any packing at all gives a valid bill.
-part proofs/steps
+part proofs/steps, proofs/search
 
+import ./proofs/exchanges { none_suits_before, suits }
+import ./proofs/packings { are_amounts, excess, is_packing, least }
 import ./tariff { Kg }
 
 pub data SearchTooLong { max_steps: Size }
@@ -20,10 +22,26 @@ pub spec fn are_enough_steps(steps: Int, bag_count: Int, pool_count: Int) -> Boo
   pool_count <= 1 or (pool_count + 1).power(bag_count) <= steps
 }
 
+pub spec fn tenths(amounts: [Kg]) -> List<Int> { amounts.map(amount => amount.units) }
+
+pub spec fn numbers(pools: [Size]) -> List<Int> { pools.map(pool => Int(pool)) }
+
+pub spec fn can_be_packed(weights: [Kg], capacities: [Kg]) -> Bool {
+  (every capacity in capacities { capacity >= 0 }) and every bag, weight in weights {
+    weight > 0 and every earlier in 0..bag { weights[earlier] >= weight }
+  }
+}
+
 // Returns a pool for each weight, such that the total excess, rounded up to a kilogram, is least.
-// The weights have to come heaviest first.
 pub fn pack(weights: [Kg], capacities: [Kg], max_steps: Size) -> List<Size> {
   require capacities.size > 0
+  proved require can_be_packed(weights, capacities)
+  claim if succeeds {
+    result.size == weights.size
+      and excess(tenths(weights), tenths(capacities), numbers(result)).ceil_div(10)
+        <= least(tenths(weights), tenths(capacities)).ceil_div(10)
+  }
+
   claim if succeeds {
     every pool in result { pool < capacities.size }
   }
@@ -33,7 +51,11 @@ pub fn pack(weights: [Kg], capacities: [Kg], max_steps: Size) -> List<Size> {
   }
 
   largest_first = pools_by_size(capacities)
-  if capacities.count(room => room > 0) <= 1 { return List.filled(weights.size, largest_first[0]) }
+  if capacities.count(room => room > 0) <= 1 {
+    all_in_one = List.filled(weights.size, largest_first[0])
+    proof one_pool_is_best(weights, capacities, largest_first, numbers(all_in_one))
+    return all_in_one
+  }
 
   var search = Search {
     weights,
@@ -47,16 +69,19 @@ pub fn pack(weights: [Kg], capacities: [Kg], max_steps: Size) -> List<Size> {
   prove search.pools_left() == capacities.count(room => room > 0)
   prove unplaced(search.placed) == weights.size
   proof ways_of_opening(search.pools_left(), weights.size)
+  proof search.starts_with_everything()
 
   search.open_pool(Progress { excess: 0, weight_left: weights.sum(), room_left: capacities.sum() })
   best = search.best else panic("the first branch always ends in a packing")
 
   // A bag that was left over is all excess wherever it goes.
-  best.placed.map(pool => pool else search.largest_first[0])
+  packing = best.placed.map(pool => pool else search.largest_first[0])
+  prove completes(numbers(packing), best.placed, capacities.size)
+  packing
 }
 
 fn pools_by_size(capacities: [Kg]) -> List<Size> {
-  claim lists_each_pool(result, capacities.size)
+  claim lists_each_pool(result, capacities.size) and is_largest_first(result, capacities)
   claim result.count(pool => capacities.get(pool) is some(room) and room > 0)
     == capacities.count(room => room > 0)
 
@@ -81,7 +106,12 @@ type Search {
 }
   claim @placed.size == @weights.size and @is_opened.size == @capacities.size
   claim lists_each_pool(@largest_first, @capacities.size)
+  claim can_be_packed(@weights, @capacities) and is_largest_first(@largest_first, @capacities)
   claim are_below(@placed, @capacities.size)
+  claim if @best is some(best) { is_as_good_as_it_says(best, @weights, @capacities) }
+  claim every used, spent in @seen {
+    @has_reached(spent.units + least_after(used, @weights, @capacities))
+  }
   claim if @best is some(best) { are_below(best.placed, @capacities.size) }
 
 spec fn are_below(placed: [Size?], pool_count: Int) -> Bool {
@@ -94,9 +124,24 @@ spec fn lists_each_pool(pools: [Size], pool_count: Int) -> Bool {
   pools.all_distinct(pool => pool) and every pool in pools { pool < pool_count }
 }
 
-// The search leaves the current branch as it found it.
+spec fn is_largest_first(pools: [Size], capacities: [Kg]) -> Bool {
+  opaque
+
+  (every pool in 0..capacities.size {
+    any listed in pools { listed == pool }
+  })
+    and every at, pool in pools {
+      pool < capacities.size and every earlier in 0..at {
+        pools[earlier] < capacities.size and capacities[pools[earlier]] >= capacities[pool]
+      }
+    }
+}
+
+// The search leaves the current branch as it found it, and never forgets a better packing.
 spec fn Search.is_back_at(self, before: Search) -> Bool {
-  @placed == before.placed and @is_opened == before.is_opened
+  @placed == before.placed
+    and @is_opened == before.is_opened
+    and if before.best is some(best) { @has_reached(best.excess_kg * 10) } else { true }
 }
 
 type Packing { placed: List<Size?>, excess_kg: Int }
@@ -116,11 +161,17 @@ fn Search.is_hopeless(self, progress: Progress) -> Bool {
 // Goes on to another pool, unless the search has already used these bags and pools with no more
 // excess.
 fn Search.open_pool(edit self, progress: Progress) {
-  claim if succeeds { @is_back_at(old self) }
+  proved require @is_at(progress, @rooms())
+  claim if succeeds {
+    @is_back_at(old self) and @has_reached((old self).goal(progress, (old self).rooms()))
+  }
+
   claim @took_at_most((old self).ways_to_open() - 1, old self, succeeds)
 
+  proof @bound_holds(progress, @rooms())
   if @is_hopeless(progress) { return }
   used = key_of(@placed, @is_opened)
+  proof @key_is_exact(used)
   if @seen.get(used) is some(earlier) and earlier <= progress.excess { return }
 
   @choose_pool(progress)
@@ -131,16 +182,23 @@ fn Search.open_pool(edit self, progress: Progress) {
 // speed. A large pool can be filled in so many ways that it's better left until the small ones have
 // shown what they waste.
 fn Search.choose_pool(edit self, progress: Progress) {
-  claim if succeeds { @is_back_at(old self) }
+  proved require @is_at(progress, @rooms()) and not @is_hopeless(progress)
+  claim if succeeds {
+    @is_back_at(old self) and @has_reached((old self).goal(progress, (old self).rooms()))
+  }
+
   claim @took_at_most((old self).ways_to_open() - 1, old self, succeeds)
 
   proof ways_of_opening(@pools_left(), unplaced(@placed))
+  proof @is_finished_or_can_go_on(progress)
   bag = @placed.find(none) else return @keep(progress)
   pools = @largest_first.filter(pool => not @is_opened[pool] and @capacities[pool] > 0)
+  prove @are_rooms_left(pools)
   smallest = pools.last() else return @keep(progress)
 
   if @capacities[pools[0]] > @capacities[smallest] * 2 {
     proof @one_pool_fewer(smallest)
+    proof @opening_keeps_rooms(smallest)
     @is_opened[smallest] = true
     @fill(smallest, @capacities[smallest], 0, progress)
     @is_opened[smallest] = false
@@ -153,9 +211,15 @@ fn Search.choose_pool(edit self, progress: Progress) {
 fn Search.open_with(edit self, bag: Size, pools: [Size], progress: Progress) {
   proved require @placed.find(none) == bag
   proved require pools.size <= @pools_left() and every pool in pools { @is_waiting(pool) }
-  claim if succeeds { @is_back_at(old self) }
+  proved require @is_at(progress, @rooms()) and pools.size > 0 and @are_rooms_left(pools)
+  claim if succeeds {
+    @is_back_at(old self) and @has_reached((old self).goal(progress, (old self).rooms()))
+  }
+
   claim @took_at_most((old self).ways_to_open() - 1, old self, succeeds)
 
+  spec goal = @goal(progress, @rooms())
+  spec best_room = @room_that_suits(bag)
   spec share = ways(@pools_left() - 1, unplaced(@placed) - 1, 0)
   proof first_unplaced(@placed, bag)
   proof ways_of_opening(@pools_left(), unplaced(@placed))
@@ -164,9 +228,14 @@ fn Search.open_with(edit self, bag: Size, pools: [Size], progress: Progress) {
   var tried: Kg? = none
   for at, pool in pools {
     invariant @is_back_at(old self) and @steps <= old @steps + at * share
+    invariant @has_reached(goal)
+      or (every i in 0..at { @capacities[pools[i]].units != best_room and best_room > 0 })
+    invariant if tried is some(room) { at > 0 and room == @capacities[pools[at - 1]] }
 
     proof scaling_keeps_order(at, pools.size, share)
     proof @one_pool_fewer(pool)
+    proof @opening_keeps_rooms(pool)
+    proof @rooms_that_suit(bag, pool)
     room = @capacities[pool]
     if tried == room { continue }
     tried = room
@@ -183,9 +252,16 @@ fn Search.open_with(edit self, bag: Size, pools: [Size], progress: Progress) {
 // Puts the bag in a pool that has `room` left, searches on from there, and takes it out again.
 fn Search.place(edit self, bag: Size, pool: Size, room: Kg, progress: Progress) {
   proved require pool < @capacities.size and bag < @placed.size and @placed[bag] is none
+  proved require @is_opened[pool] and @is_at(progress, @rooms_with(pool, room))
   claim if succeeds { @is_back_at(old self) }
+  claim if succeeds and (old self).is_next_choice(bag, pool, room) {
+    @has_reached((old self).goal(progress, (old self).rooms_with(pool, room)))
+  }
+
   claim @took_at_most((old self).ways_to_place(bag), old self, succeeds)
 
+  proof @bound_holds(progress, @rooms_with(pool, room))
+  proof @placing_goes_on(bag, pool, room, progress)
   proof @ways_after_placing(bag, pool)
   if @is_hopeless(progress) { return }
   if @steps == @max_steps { fail SearchTooLong { max_steps: @max_steps } }
@@ -206,9 +282,16 @@ fn Search.place(edit self, bag: Size, pool: Size, room: Kg, progress: Progress) 
 // Tries each way to finish the pool with the bags from `first` on.
 fn Search.fill(edit self, pool: Size, room: Kg, first: Size, progress: Progress) {
   proved require pool < @capacities.size and first <= @placed.size
+  proved require @is_opened[pool] and @is_at(progress, @rooms_with(pool, room))
+  spec left = (old self).left()
+  spec rooms = (old self).rooms_with(pool, room)
+  spec is_on_course = room == 0 or none_suits_before(left, rooms, first, pool)
   claim if succeeds { @is_back_at(old self) }
+  claim if succeeds and is_on_course { @has_reached((old self).goal(progress, rooms)) }
   claim @took_at_most((old self).ways_to_fill(first) - 1, old self, succeeds)
 
+  spec goal = @goal(progress, rooms)
+  proof @closing_goes_on(pool, room, progress)
   proof @filling_includes_opening(first)
   if room == 0 { return @open_pool(progress) }
 
@@ -222,7 +305,22 @@ fn Search.fill(edit self, pool: Size, room: Kg, first: Size, progress: Progress)
     invariant @steps + @ways_kept_for(lightest_overflowing) + @ways_to_fill(max(bag, first))
       <= old @steps + (old self).ways_to_fill(first)
 
+    invariant passed_over.excess == progress.excess
+      and passed_over.room_left == progress.room_left - room
+    invariant passed_over.weight_left.units == left[..bag].sum()
+    invariant if tried is some(weight) {
+      any earlier in 0..bag { left[earlier] == weight.units }
+    }
+
+    invariant if lightest_overflowing is some(it) { it < bag and @weights[it] > room }
+    invariant if is_on_course {
+      @has_reached(goal)
+        or (lightest_overflowing is some(it) and suits(left, rooms, it, pool))
+        or none_suits_before(left, rooms, max(bag, first), pool)
+    }
+
     proof @ways_of_passing(bag)
+    proof passing_a_bag(left, rooms, bag, pool)
     if @placed[bag] is not none { continue }
     weight = @weights[bag]
     if bag >= first and tried != weight {
@@ -296,5 +394,11 @@ inline fn set_bit(edit words: [u64], bit: Size) {
 
 // Keeps the current branch, which has run out of bags or of room, as the best so far.
 fn Search.keep(edit self, progress: Progress) {
+  proved require @is_at(progress, @rooms()) and not @is_hopeless(progress)
+  proved require progress.weight_left == 0 or progress.room_left == 0
+  claim @is_back_at(old self) and @has_reached((old self).goal(progress, (old self).rooms()))
+
+  proof @bound_holds(progress, @rooms())
+  proof @rest_is_excess(progress)
   @best = Packing { placed: @placed, excess_kg: progress.least_excess_kg() }
 }

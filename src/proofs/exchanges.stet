@@ -266,3 +266,24 @@ proof fn fewer_bags_load_less(weights: [Int], packing: [Int], end: Int, pool: In
     fewer_bags_load_less(weights[..last], packing[..last], end, pool)
   }
 }
+
+pub proof fn use_the_only_room(weights: [Int], rooms: [Int], packing: [Int], pool: Int) {
+  require are_amounts(weights), are_amounts(rooms), 0 <= pool < rooms.size
+  require every other, room in rooms { other == pool or room == 0 }
+  require packing.size == weights.size, every chosen in packing { chosen == pool }
+  claim excess(weights, rooms, packing) <= least(weights, rooms)
+
+  pools = range_list(0, rooms.size)
+  prove every other in 0..rooms.size {
+    if other != pool { load(weights, packing, other) == 0 }
+  } by {
+    load_is_zero(weights, packing, other)
+  }
+
+  loads_add_up(weights, packing, rooms.size)
+  rooms_add_up(rooms)
+  sum_differs_at(pools, pool, it => load(weights, packing, it), _ => 0)
+  sum_differs_at(pools, pool, it => rooms.get(it) else 0, _ => 0)
+  sum_differs_at(pools, pool, it => overflow(weights, rooms, packing, it), _ => 0)
+  least_is_at_least_the_shortfall(weights, rooms)
+}
