@@ -62,12 +62,15 @@ pub spec fn follows_tariff(quoted: Quote, tariff: Tariff, travelers: [Traveler])
 
 // No other way to share out the accepted bags, at the tariff's prices, costs less.
 pub spec fn is_cheapest(quoted: Quote, tariff: Tariff, travelers: [Traveler]) -> Bool {
+  held = quoted.allowances
   bags = quoted.charges.map(charge => charge.bag)
   travelers.size > 0 and every rival: List<Charge> {
-    if tariff.pricing is :by_piece(rates)
-        and pieces(tariff, rates, travelers, quoted.allowances).permits(rival, bags) {
-      quoted.total.units <= cost(rival)
+    is_permitted = match tariff.pricing {
+      :by_piece(rates) => pieces(tariff, rates, travelers, held).permits(rival, bags)
+      :by_weight(rates) => kilograms(tariff, rates, travelers, held).permits(rival, bags)
     }
+
+    if is_permitted { quoted.total.units <= cost(rival) }
   }
 }
 

@@ -1,10 +1,14 @@
 // Prices bags by weight. Each bag draws on the kilograms that its traveler may use, and the party
 // pays for those that nothing covers.
+part proofs/cheapest_kilograms
+
 import ./charge {
-  Charge, Cover, charges_each_once, held_by_travelers, is_heaviest_first, pays_for_size,
+  Charge, Cover, charges_each_once, cost, size_cost, held_by_travelers, is_heaviest_first,
+  pays_for_size,
 }
-import ./packing { are_enough_steps, fewer_need_no_more_steps }
+import ./packing { are_enough_steps, fewer_need_no_more_steps, numbers, tenths }
 import ./party { Allowance, Bag }
+import ./proofs/packings { is_packing, load, overflow }
 import ./tariff { Kg, Money, Oversize, Price }
 
 // The kilograms that a party can use. `is_pooled` has an item for each traveler.
@@ -120,25 +124,29 @@ pub spec fn gives_most(covers: [Cover], allowances: [Allowance], traveler: Int) 
   }
 }
 
-spec fn Kilograms.is_bill(self, charges: [Charge]) -> Bool {
+// The charges are one way to share out the bags, at the tariff's prices. It needn't be a good one.
+pub spec fn Kilograms.permits(self, charges: [Charge], bags: [Bag]) -> Bool {
   opaque
 
-  no_kg_is_spent_twice(charges, @allowances)
-    and nothing_usable_is_left(charges, @allowances, @is_pooled)
-    and pools_are_spent_in_order(charges, @allowances, @is_pooled)
+  charges_each_once(charges, bags, @is_pooled.size)
+    and no_kg_is_spent_twice(charges, @allowances)
     and pays_for_excess(charges, @fee_per_kg)
-    and pays_for_kg_started(charges, @fee_per_kg)
     and every charge in charges {
-      is_weight_charge(charge, @allowances, @is_pooled)
-        and gives_most(charge.covers, @allowances, charge.traveler)
-        and pays_only_for_itself(charge, @fee_per_kg)
+      is_weight_charge(charge, @allowances, @is_pooled) and pays_for_size(charge, @oversize)
     }
 }
 
 pub spec fn Kilograms.is_bill_for(self, charges: [Charge], bags: [Bag]) -> Bool {
-  charges_each_once(charges, bags, @is_pooled.size)
-    and @is_bill(charges)
-    and every charge in charges { pays_for_size(charge, @oversize) }
+  opaque
+
+  @permits(charges, bags)
+    and nothing_usable_is_left(charges, @allowances, @is_pooled)
+    and pools_are_spent_in_order(charges, @allowances, @is_pooled)
+    and pays_for_kg_started(charges, @fee_per_kg)
+    and every charge in charges {
+      gives_most(charge.covers, @allowances, charge.traveler)
+        and pays_only_for_itself(charge, @fee_per_kg)
+    }
 }
 
 // Those who pool share one pool, and each of the others has their own.
@@ -155,6 +163,12 @@ spec fn holder_of(is_pooled: [Bool], traveler: Int) -> Int {
 pub fn Kilograms.charges(self, bags: [Bag], max_steps: Size) -> List<Charge> {
   proved require held_by_travelers(@allowances, @is_pooled.size), is_heaviest_first(bags)
   claim if succeeds { @is_bill_for(result, bags) }
+  claim if succeeds {
+    every rival: List<Charge> {
+      if @permits(rival, bags) { cost(result) <= cost(rival) }
+    }
+  }
+
   claim if are_enough_steps(max_steps, bags.size, pool_count(@is_pooled)) { succeeds }
 
   capacities = @capacities()
@@ -165,20 +179,36 @@ pub fn Kilograms.charges(self, bags: [Bag], max_steps: Size) -> List<Charge> {
     capacities.count(room => room > 0),
     pool_count(@is_pooled),
   )
-  holders = packing.pack(bags.map(bag => Kg(bag.kg)), capacities, max_steps)
-  @bill(bags, holders)
+  weights = bags.map(bag => Kg(bag.kg))
+  holders = packing.pack(weights, capacities, max_steps)
+  charges = @bill(bags, holders)
+
+  prove tenths(weights) == weights_of(bags) and tenths(capacities) == @rooms()
+  proof @bill_is_as_good_as_packing(charges, bags, numbers(holders))
+  prove every rival: List<Charge> {
+    if @permits(rival, bags) { cost(charges) <= cost(rival) }
+  } by {
+    @no_rival_is_cheaper(charges, rival, bags)
+  }
+
+  charges
 }
 
 // The kilograms that each traveler has to fill. The shared ones are all counted for the first
 // traveler who shares them, so that they're counted once.
 fn Kilograms.capacities(self) -> List<Kg> {
   claim result.size == @is_pooled.size and every room in result { room >= 0 }
+  claim every holder, room in result { room.units == @room_in(@allowances, holder) }
   claim result.count(room => room > 0) <= pool_count(@is_pooled)
 
   var capacities = List.filled(@is_pooled.size, Kg(0))
   first_pooled = @is_pooled.find(true)
-  for allowance in @allowances {
+  for done, allowance in @allowances {
     invariant capacities.size == @is_pooled.size
+    invariant every at, room in capacities {
+      room >= 0 and room.units == @room_in(@allowances[..done], at)
+    }
+
     invariant every at, room in capacities { room == 0 or holder_of(@is_pooled, at) == at }
 
     owner = allowance.traveler
@@ -190,27 +220,18 @@ fn Kilograms.capacities(self) -> List<Kg> {
   capacities
 }
 
-proof fn only_holders_have_room(capacities: [Kg], is_pooled: [Bool]) {
-  require capacities.size == is_pooled.size
-  require every at, room in capacities { room == 0 or holder_of(is_pooled, at) == at }
-  claim capacities.count(room => room > 0) <= pool_count(is_pooled)
-
-  last = capacities.size - 1
-  if last >= 0 {
-    only_holders_have_room(capacities[..last], is_pooled[..last])
-  }
-}
-
 // Charges for each bag, drawing on what its holder may use.
 fn Kilograms.bill(self, bags: [Bag], holders: [Size]) -> List<Charge> {
   proved require held_by_travelers(@allowances, @is_pooled.size)
   proved require every holder in holders { holder < @is_pooled.size }
   claim @is_bill_for(result, bags)
+  claim @stays_in_pools(result, numbers(holders))
 
   var left = @allowances.map(allowance => Kg(allowance.kg))
   var charges = List<Charge>(), excess = Kg(0)
   for at, bag in bags {
     invariant charges_each_once(charges, bags[..at], @is_pooled.size)
+    invariant @stays_in_pools(charges, numbers(holders))
     invariant left.size == @allowances.size
     invariant every i, allowance in @allowances {
       left[i] >= 0 and left[i].units + drawn(charges, i) == allowance.kg.units

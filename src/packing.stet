@@ -182,7 +182,7 @@ fn Search.open_pool(edit self, progress: Progress) {
 // speed. A large pool can be filled in so many ways that it's better left until the small ones have
 // shown what they waste.
 fn Search.choose_pool(edit self, progress: Progress) {
-  proved require @is_at(progress, @rooms()) and not @is_hopeless(progress)
+  proved require @is_at(progress, @rooms()) and not @has_reached(progress.bound())
   claim if succeeds {
     @is_back_at(old self) and @has_reached((old self).goal(progress, (old self).rooms()))
   }
@@ -394,7 +394,7 @@ inline fn set_bit(edit words: [u64], bit: Size) {
 
 // Keeps the current branch, which has run out of bags or of room, as the best so far.
 fn Search.keep(edit self, progress: Progress) {
-  proved require @is_at(progress, @rooms()) and not @is_hopeless(progress)
+  proved require @is_at(progress, @rooms()) and not @has_reached(progress.bound())
   proved require progress.weight_left == 0 or progress.room_left == 0
   claim @is_back_at(old self) and @has_reached((old self).goal(progress, (old self).rooms()))
 

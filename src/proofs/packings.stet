@@ -255,3 +255,39 @@ pub proof fn change_one_room(weights: [Int], rooms: [Int], packing: [Int], pool:
     it => overflow(weights, rooms, packing, it),
   )
 }
+
+// Moving some of the first `count` bags out of pools that have no room adds nothing to the excess.
+pub proof fn leave_pools_without_room(
+  weights: [Int],
+  rooms: [Int],
+  packing: [Int],
+  moved: [Int],
+  count: Int,
+) {
+  require are_amounts(weights), are_amounts(rooms), 0 <= count <= weights.size
+  require is_packing(packing, weights.size, rooms.size), is_packing(moved, weights.size, rooms.size)
+  require every bag, pool in packing { moved[bag] == pool or (bag < count and rooms[pool] == 0) }
+  decreases count
+  claim excess(weights, rooms, moved) <= excess(weights, rooms, packing)
+
+  if count == 0 {
+    prove moved == packing
+  } else {
+    bag = count - 1
+    to = moved[bag]
+    prove packing.with_item_at(bag, packing[bag]) == packing
+    leave_pools_without_room(weights, rooms, packing.with_item_at(bag, to), moved, bag)
+    if to != packing[bag] {
+      count_one_bag(weights, rooms, packing, bag, packing[bag])
+      count_one_bag(weights, rooms, packing, bag, to)
+      prove rooms_after(rooms, packing[bag], weights[bag]) == rooms
+      change_one_room(
+        weights.with_item_at(bag, 0),
+        rooms,
+        packing,
+        to,
+        max(rooms[to] - weights[bag], 0),
+      )
+    }
+  }
+}

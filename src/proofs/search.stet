@@ -82,6 +82,10 @@ spec fn Search.is_at(self, progress: Progress, rooms: [Int]) -> Bool {
     and is_branch(@weights, @capacities, @placed, rooms, progress.excess.units)
 }
 
+spec fn Progress.bound(self) -> Int {
+  @excess.units + max(@weight_left.units - @room_left.units, 0)
+}
+
 // The least excess of any packing that goes on from here.
 spec fn Search.goal(self, progress: Progress, rooms: [Int]) -> Int {
   progress.excess.units + least(@left(), rooms)

@@ -1,0 +1,275 @@
+// Why no rival bill by weight is cheaper. Any bill packs the bags into the pools, and leaves at
+// least that packing's excess uncovered. Ours leaves no more than the excess of a best packing.
+part of by_weight
+
+spec fn weights_of(bags: [Bag]) -> List<Int> { bags.map(bag => bag.kg.units) }
+
+spec fn excesses_of(charges: [Charge]) -> List<Int> { charges.map(charge => uncovered(charge)) }
+
+spec fn Kilograms.packing_of(self, charges: [Charge]) -> List<Int> {
+  charges.map(charge => holder_of(@is_pooled, charge.traveler))
+}
+
+spec fn Kilograms.room_in(self, allowances: [Allowance], pool: Int) -> Int {
+  allowances.sum(allowance => if holder_of(@is_pooled, allowance.traveler) == pool {
+    allowance.kg.units
+  } else {
+    0
+  })
+}
+
+spec fn Kilograms.rooms(self) -> List<Int> {
+  range_list(0, @is_pooled.size).map(pool => @room_in(@allowances, pool))
+}
+
+// Each bag belongs to someone in the pool that it was packed in.
+spec fn Kilograms.stays_in_pools(self, charges: [Charge], holders: [Int]) -> Bool {
+  charges.size <= holders.size and every at, charge in charges {
+    holder_of(@is_pooled, charge.traveler) == holder_of(@is_pooled, holders[at])
+  }
+}
+
+spec fn Kilograms.is_in_pool(self, allowance: Int, pool: Int) -> Bool {
+  @allowances.get(allowance) is some(it) and holder_of(@is_pooled, it.traveler) == pool
+}
+
+spec fn Kilograms.drawn_from_pool_by(self, covers: [Cover], pool: Int) -> Int {
+  range_list(0, @allowances.size)
+    .sum(at => if @is_in_pool(at, pool) { drawn_by(covers, at) } else { 0 })
+}
+
+spec fn Kilograms.drawn_from_pool(self, charges: [Charge], pool: Int) -> Int {
+  range_list(0, @allowances.size)
+    .sum(at => if @is_in_pool(at, pool) { drawn(charges, at) } else { 0 })
+}
+
+proof fn only_holders_have_room(capacities: [Kg], is_pooled: [Bool]) {
+  require capacities.size == is_pooled.size
+  require every at, room in capacities { room == 0 or holder_of(is_pooled, at) == at }
+  claim capacities.count(room => room > 0) <= pool_count(is_pooled)
+
+  last = capacities.size - 1
+  if last >= 0 {
+    only_holders_have_room(capacities[..last], is_pooled[..last])
+  }
+}
+
+proof fn sharing_is_having_one_holder(is_pooled: [Bool]) {
+  claim every a in 0..is_pooled.size {
+    0 <= holder_of(is_pooled, a) < is_pooled.size
+      and holder_of(is_pooled, holder_of(is_pooled, a)) == holder_of(is_pooled, a)
+      and every b in 0..is_pooled.size {
+        may_share(is_pooled, a, b) == (holder_of(is_pooled, a) == holder_of(is_pooled, b))
+      }
+  }
+}
+
+proof fn Kilograms.covers_come_from_one_pool(self, covers: [Cover], own: Int, pool: Int) {
+  require every cover in covers { @is_in_pool(cover.allowance, own) }
+  claim @drawn_from_pool_by(covers, pool)
+    == if pool == own { covers.sum(cover => cover.kg.units) } else { 0 }
+
+  last = covers.size - 1
+  if last >= 0 {
+    @covers_come_from_one_pool(covers[..last], own, pool)
+    prove covers == covers[..last] + [covers[last]]
+    sum_differs_at(
+      range_list(0, @allowances.size),
+      covers[last].allowance,
+      at => if @is_in_pool(at, pool) { drawn_by(covers, at) } else { 0 },
+      at => if @is_in_pool(at, pool) { drawn_by(covers[..last], at) } else { 0 },
+    )
+  }
+}
+
+proof fn Kilograms.load_is_drawn_or_uncovered(self, charges: [Charge], bags: [Bag], pool: Int) {
+  require charges_each_once(charges, bags, @is_pooled.size)
+  require every charge in charges { is_weight_charge(charge, @allowances, @is_pooled) }
+
+  spec packing = @packing_of(charges)
+  claim load(weights_of(bags), packing, pool)
+    == @drawn_from_pool(charges, pool) + load(excesses_of(charges), packing, pool)
+
+  last = charges.size - 1
+  if last < 0 {
+    packings.load_is_zero(weights_of(bags), packing, pool)
+    packings.load_is_zero(excesses_of(charges), packing, pool)
+  } else {
+    @load_is_drawn_or_uncovered(charges[..last], bags[..last], pool)
+    packings.load_with_last(weights_of(bags), packing, pool)
+    packings.load_with_last(excesses_of(charges), packing, pool)
+    prove packing[..last] == @packing_of(charges[..last])
+    prove weights_of(bags)[..last] == weights_of(bags[..last])
+    prove excesses_of(charges)[..last] == excesses_of(charges[..last])
+    @covers_come_from_one_pool(charges[last].covers, packing[last], pool)
+    @one_more_charge(charges, pool)
+  }
+}
+
+proof fn Kilograms.one_more_charge(self, charges: [Charge], pool: Int) {
+  require charges.size > 0
+
+  spec last = charges.size - 1
+  claim @drawn_from_pool(charges, pool)
+    == @drawn_from_pool(charges[..last], pool) + @drawn_from_pool_by(charges[last].covers, pool)
+
+  prove every at in 0..@allowances.size {
+    drawn(charges, at) == drawn(charges[..last], at) + drawn_by(charges[last].covers, at)
+  }
+}
+
+proof fn Kilograms.pool_is_not_overdrawn(self, charges: [Charge], pool: Int) {
+  require no_kg_is_spent_twice(charges, @allowances)
+  claim @drawn_from_pool(charges, pool) <= @room_in(@allowances, pool)
+  claim if (every at, allowance in @allowances {
+    not @is_in_pool(at, pool) or drawn(charges, at) == allowance.kg.units
+  }) {
+    @drawn_from_pool(charges, pool) == @room_in(@allowances, pool)
+  }
+
+  all = range_list(0, @allowances.size)
+  prove all.map(at => if @is_in_pool(at, pool) and @allowances.get(at) is some(it) {
+    it.kg.units
+  } else {
+    0
+  })
+    == @allowances.map(allowance => if holder_of(@is_pooled, allowance.traveler) == pool {
+      allowance.kg.units
+    } else {
+      0
+    })
+
+  prove all.sum(at => if @is_in_pool(at, pool) and @allowances.get(at) is some(it) {
+    it.kg.units
+  } else {
+    0
+  }) == @room_in(@allowances, pool)
+}
+
+proof fn Kilograms.overflow_is_uncovered(self, charges: [Charge], bags: [Bag], pool: Int) {
+  require @permits(charges, bags),
+    held_by_travelers(@allowances, @is_pooled.size),
+    0 <= pool < @is_pooled.size
+
+  spec packing = @packing_of(charges)
+  spec over = overflow(weights_of(bags), @rooms(), packing, pool)
+  claim over <= load(excesses_of(charges), packing, pool)
+  claim if nothing_usable_is_left(charges, @allowances, @is_pooled) {
+    over == load(excesses_of(charges), packing, pool)
+  }
+
+  sharing_is_having_one_holder(@is_pooled)
+  @load_is_drawn_or_uncovered(charges, bags, pool)
+  @pool_is_not_overdrawn(charges, pool)
+  packings.load_is_an_amount(excesses_of(charges), packing, pool)
+  if not charges.any(
+    charge => uncovered(charge) > 0 and holder_of(@is_pooled, charge.traveler) == pool
+  ) {
+    packings.load_is_zero(excesses_of(charges), packing, pool)
+  }
+}
+
+proof fn Kilograms.excess_is_uncovered(self, charges: [Charge], bags: [Bag]) {
+  require @permits(charges, bags), held_by_travelers(@allowances, @is_pooled.size)
+
+  spec packing = @packing_of(charges)
+  spec excess = packings.excess(weights_of(bags), @rooms(), packing)
+  claim is_packing(packing, bags.size, @is_pooled.size)
+  claim excess <= charges.sum(charge => uncovered(charge))
+  claim if nothing_usable_is_left(charges, @allowances, @is_pooled) {
+    excess == charges.sum(charge => uncovered(charge))
+  }
+
+  pools = range_list(0, @is_pooled.size)
+  prove is_packing(packing, bags.size, @is_pooled.size)
+  packings.loads_add_up(excesses_of(charges), packing, @is_pooled.size)
+  prove every pool in pools {
+    overflow(weights_of(bags), @rooms(), packing, pool) <= load(excesses_of(charges), packing, pool)
+  } by {
+    @overflow_is_uncovered(charges, bags, pool)
+  }
+
+  sum_le(
+    pools,
+    pool => overflow(weights_of(bags), @rooms(), packing, pool),
+    pool => load(excesses_of(charges), packing, pool),
+  )
+  if nothing_usable_is_left(charges, @allowances, @is_pooled) {
+    prove every pool in pools {
+      overflow(weights_of(bags), @rooms(), packing, pool)
+        == load(excesses_of(charges), packing, pool)
+    } by {
+      @overflow_is_uncovered(charges, bags, pool)
+    }
+
+    sum_same(
+      pools,
+      pool => overflow(weights_of(bags), @rooms(), packing, pool),
+      pool => load(excesses_of(charges), packing, pool),
+    )
+  }
+}
+
+proof fn Kilograms.bill_is_as_good_as_packing(
+  self,
+  charges: [Charge],
+  bags: [Bag],
+  holders: [Int],
+) {
+  require @is_bill_for(charges, bags), held_by_travelers(@allowances, @is_pooled.size)
+  require is_packing(holders, bags.size, @is_pooled.size), @stays_in_pools(charges, holders)
+  claim charges.sum(charge => uncovered(charge))
+    <= packings.excess(weights_of(bags), @rooms(), holders)
+
+  sharing_is_having_one_holder(@is_pooled)
+  @excess_is_uncovered(charges, bags)
+  prove every pool, room in @rooms() {
+    room >= 0 and (room == 0 or holder_of(@is_pooled, pool) == pool)
+  }
+
+  packings.leave_pools_without_room(
+    weights_of(bags),
+    @rooms(),
+    holders,
+    @packing_of(charges),
+    bags.size,
+  )
+}
+
+proof fn Kilograms.cost_by_kind(self, charges: [Charge], bags: [Bag]) {
+  require charges_each_once(charges, bags, @is_pooled.size)
+  require every charge in charges {
+    charge.extra_fee == 0 and charge.heavy_fee == 0 and pays_for_size(charge, @oversize)
+  }
+
+  claim cost(charges) == charges.sum(charge => charge.weight_fee.units) + size_cost(bags, @oversize)
+
+  last = charges.size - 1
+  if last >= 0 {
+    @cost_by_kind(charges[..last], bags[..last])
+    prove charges == charges[..last] + [charges[last]]
+    prove bags == bags[..last] + [bags[last]]
+  }
+}
+
+proof fn Kilograms.no_rival_is_cheaper(self, charges: [Charge], rival: [Charge], bags: [Bag]) {
+  require @permits(charges, bags),
+    @permits(rival, bags),
+    held_by_travelers(@allowances, @is_pooled.size)
+
+  spec excess_kg = charges.sum(charge => uncovered(charge)).ceil_div(10)
+
+  require excess_kg <= packings.least(weights_of(bags), @rooms()).ceil_div(10)
+
+  claim cost(charges) <= cost(rival)
+
+  @excess_is_uncovered(rival, bags)
+  packings.least_is_least(weights_of(bags), @rooms(), @packing_of(rival))
+  @cost_by_kind(charges, bags)
+  @cost_by_kind(rival, bags)
+  scaling_keeps_order(
+    excess_kg,
+    rival.sum(charge => uncovered(charge)).ceil_div(10),
+    @fee_per_kg.units,
+  )
+}
