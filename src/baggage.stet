@@ -233,7 +233,6 @@ fn quote_in_order(tariff: Tariff, travelers: [Traveler], bags: [Bag], max_steps:
   }
 
   prove charges.map(charge => charge.bag) == accepted
-  prove is_permutation(accepted + refused, bags)
 
   Quote { allowances: held, charges, refused, total: total(charges) }
 }

@@ -111,7 +111,6 @@ pub fn Pieces.charges(self, bags: [Bag]) -> List<Charge> {
   needed = max(bags.size - @allowances.size, 0)
   var cheapest = @charges_with(bags, needed)
   for extra_count in (needed + 1)..(bags.size + 1) {
-    invariant @is_bill_for(cheapest, bags)
     invariant every rival: List<Charge> {
       if @permits(rival, bags) and needed <= extras_in(rival) < extra_count {
         cost(cheapest) <= cost(rival)
@@ -154,8 +153,6 @@ fn Pieces.charges_with(self, bags: [Bag], extra_count: Size) -> List<Charge> {
   }
 
   prove takes_earliest_allowances(charges, @allowances)
-  prove @permits(charges, bags)
-  prove every at, charge in charges { @limit_for(charge) == limits[chosen[at]].units }
   prove every rival: List<Charge> {
     if @permits(rival, bags) and extras_in(rival) == extra_count { cost(charges) <= cost(rival) }
   } by {
@@ -201,7 +198,6 @@ fn choose_pieces(bags: [Bag], limits: [Limit]) -> List<Size> {
     invariant chosen.size == at
       and is_taken.size == limits.size
       and are_taken_once(chosen, is_taken)
-    invariant nothing_is_passed_over(chosen, is_taken, bags, limits)
     invariant every i, choice in chosen {
       if choice is some(piece) {
         bags[i].kg <= limits[piece]

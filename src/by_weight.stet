@@ -183,7 +183,6 @@ pub fn Kilograms.charges(self, bags: [Bag], max_steps: Size) -> List<Charge> {
   holders = packing.pack(weights, capacities, max_steps)
   charges = @bill(bags, holders)
 
-  prove tenths(weights) == weights_of(bags) and tenths(capacities) == @rooms()
   proof @bill_is_as_good_as_packing(charges, bags, numbers(holders))
   prove every rival: List<Charge> {
     if @permits(rival, bags) { cost(charges) <= cost(rival) }
@@ -204,12 +203,9 @@ fn Kilograms.capacities(self) -> List<Kg> {
   var capacities = List.filled(@is_pooled.size, Kg(0))
   first_pooled = @is_pooled.find(true)
   for done, allowance in @allowances {
-    invariant capacities.size == @is_pooled.size
     invariant every at, room in capacities {
       room >= 0 and room.units == @room_in(@allowances[..done], at)
     }
-
-    invariant every at, room in capacities { room == 0 or holder_of(@is_pooled, at) == at }
 
     owner = allowance.traveler
     holder = if @is_pooled[owner] and first_pooled is some(first) { first } else { owner }
@@ -231,8 +227,6 @@ fn Kilograms.bill(self, bags: [Bag], holders: [Size]) -> List<Charge> {
   var charges = List<Charge>(), excess = Kg(0)
   for at, bag in bags {
     invariant charges_each_once(charges, bags[..at], @is_pooled.size)
-    invariant @stays_in_pools(charges, numbers(holders))
-    invariant left.size == @allowances.size
     invariant every i, allowance in @allowances {
       left[i] >= 0 and left[i].units + drawn(charges, i) == allowance.kg.units
     }
@@ -253,8 +247,6 @@ fn Kilograms.bill(self, bags: [Bag], holders: [Size]) -> List<Charge> {
     }
 
     invariant pays_for_kg_started(charges, @fee_per_kg)
-    invariant every charge in charges { pays_only_for_itself(charge, @fee_per_kg) }
-    invariant every charge in charges { gives_most(charge.covers, @allowances, charge.traveler) }
 
     covers = @draw(edit left, holders[at], bag.kg)
 

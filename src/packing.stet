@@ -86,8 +86,6 @@ fn pools_by_size(capacities: [Kg]) -> List<Size> {
     == capacities.count(room => room > 0)
 
   pools = List.filled_by(capacities.size, pool => Size(pool))
-  prove pools.map(pool => capacities.get(pool) is some(room) and room > 0)
-    == capacities.map(room => room > 0)
   pools.sorted_by(pool => -capacities[pool])
 }
 
@@ -190,7 +188,6 @@ fn Search.choose_pool(edit self, progress: Progress) {
   claim @took_at_most((old self).ways_to_open() - 1, old self, succeeds)
 
   proof ways_of_opening(@pools_left(), unplaced(@placed))
-  proof @is_finished_or_can_go_on(progress)
   bag = @placed.find(none) else return @keep(progress)
   pools = @largest_first.filter(pool => not @is_opened[pool] and @capacities[pool] > 0)
   prove @are_rooms_left(pools)

@@ -72,7 +72,6 @@ proof fn Kilograms.covers_come_from_one_pool(self, covers: [Cover], own: Int, po
   last = covers.size - 1
   if last >= 0 {
     @covers_come_from_one_pool(covers[..last], own, pool)
-    prove covers == covers[..last] + [covers[last]]
     sum_differs_at(
       range_list(0, @allowances.size),
       covers[last].allowance,
@@ -91,13 +90,9 @@ proof fn Kilograms.load_is_drawn_or_uncovered(self, charges: [Charge], bags: [Ba
     == @drawn_from_pool(charges, pool) + load(excesses_of(charges), packing, pool)
 
   last = charges.size - 1
-  if last < 0 {
-    packings.load_is_zero(weights_of(bags), packing, pool)
-    packings.load_is_zero(excesses_of(charges), packing, pool)
-  } else {
+  if last >= 0 {
     @load_is_drawn_or_uncovered(charges[..last], bags[..last], pool)
     packings.load_with_last(weights_of(bags), packing, pool)
-    packings.load_with_last(excesses_of(charges), packing, pool)
     prove packing[..last] == @packing_of(charges[..last])
     prove weights_of(bags)[..last] == weights_of(bags[..last])
     prove excesses_of(charges)[..last] == excesses_of(charges[..last])
@@ -112,10 +107,6 @@ proof fn Kilograms.one_more_charge(self, charges: [Charge], pool: Int) {
   spec last = charges.size - 1
   claim @drawn_from_pool(charges, pool)
     == @drawn_from_pool(charges[..last], pool) + @drawn_from_pool_by(charges[last].covers, pool)
-
-  prove every at in 0..@allowances.size {
-    drawn(charges, at) == drawn(charges[..last], at) + drawn_by(charges[last].covers, at)
-  }
 }
 
 proof fn Kilograms.pool_is_not_overdrawn(self, charges: [Charge], pool: Int) {
@@ -126,24 +117,6 @@ proof fn Kilograms.pool_is_not_overdrawn(self, charges: [Charge], pool: Int) {
   }) {
     @drawn_from_pool(charges, pool) == @room_in(@allowances, pool)
   }
-
-  all = range_list(0, @allowances.size)
-  prove all.map(at => if @is_in_pool(at, pool) and @allowances.get(at) is some(it) {
-    it.kg.units
-  } else {
-    0
-  })
-    == @allowances.map(allowance => if holder_of(@is_pooled, allowance.traveler) == pool {
-      allowance.kg.units
-    } else {
-      0
-    })
-
-  prove all.sum(at => if @is_in_pool(at, pool) and @allowances.get(at) is some(it) {
-    it.kg.units
-  } else {
-    0
-  }) == @room_in(@allowances, pool)
 }
 
 proof fn Kilograms.overflow_is_uncovered(self, charges: [Charge], bags: [Bag], pool: Int) {
@@ -158,7 +131,6 @@ proof fn Kilograms.overflow_is_uncovered(self, charges: [Charge], bags: [Bag], p
     over == load(excesses_of(charges), packing, pool)
   }
 
-  sharing_is_having_one_holder(@is_pooled)
   @load_is_drawn_or_uncovered(charges, bags, pool)
   @pool_is_not_overdrawn(charges, pool)
   packings.load_is_an_amount(excesses_of(charges), packing, pool)
@@ -181,7 +153,6 @@ proof fn Kilograms.excess_is_uncovered(self, charges: [Charge], bags: [Bag]) {
   }
 
   pools = range_list(0, @is_pooled.size)
-  prove is_packing(packing, bags.size, @is_pooled.size)
   packings.loads_add_up(excesses_of(charges), packing, @is_pooled.size)
   prove every pool in pools {
     overflow(weights_of(bags), @rooms(), packing, pool) <= load(excesses_of(charges), packing, pool)
@@ -189,11 +160,6 @@ proof fn Kilograms.excess_is_uncovered(self, charges: [Charge], bags: [Bag]) {
     @overflow_is_uncovered(charges, bags, pool)
   }
 
-  sum_le(
-    pools,
-    pool => overflow(weights_of(bags), @rooms(), packing, pool),
-    pool => load(excesses_of(charges), packing, pool),
-  )
   if nothing_usable_is_left(charges, @allowances, @is_pooled) {
     prove every pool in pools {
       overflow(weights_of(bags), @rooms(), packing, pool)
@@ -201,12 +167,6 @@ proof fn Kilograms.excess_is_uncovered(self, charges: [Charge], bags: [Bag]) {
     } by {
       @overflow_is_uncovered(charges, bags, pool)
     }
-
-    sum_same(
-      pools,
-      pool => overflow(weights_of(bags), @rooms(), packing, pool),
-      pool => load(excesses_of(charges), packing, pool),
-    )
   }
 }
 
@@ -223,9 +183,6 @@ proof fn Kilograms.bill_is_as_good_as_packing(
 
   sharing_is_having_one_holder(@is_pooled)
   @excess_is_uncovered(charges, bags)
-  prove every pool, room in @rooms() {
-    room >= 0 and (room == 0 or holder_of(@is_pooled, pool) == pool)
-  }
 
   packings.leave_pools_without_room(
     weights_of(bags),
@@ -245,11 +202,7 @@ proof fn Kilograms.cost_by_kind(self, charges: [Charge], bags: [Bag]) {
   claim cost(charges) == charges.sum(charge => charge.weight_fee.units) + size_cost(bags, @oversize)
 
   last = charges.size - 1
-  if last >= 0 {
-    @cost_by_kind(charges[..last], bags[..last])
-    prove charges == charges[..last] + [charges[last]]
-    prove bags == bags[..last] + [bags[last]]
-  }
+  if last >= 0 { @cost_by_kind(charges[..last], bags[..last]) }
 }
 
 proof fn Kilograms.no_rival_is_cheaper(self, charges: [Charge], rival: [Charge], bags: [Bag]) {

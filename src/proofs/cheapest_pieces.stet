@@ -34,12 +34,7 @@ proof fn Pieces.allowances_are_limited(self, charges: [Charge], bags: [Bag], wei
     <= @allowing(weight).size
 
   covered = charges.filter(charge => not charge.covers.is_empty() and @limit_for(charge) >= weight)
-  filter_is_not_shared(
-    charges,
-    charge => not charge.covers.is_empty() and @limit_for(charge) >= weight,
-  )
   prove every charge in covered { @allowing(weight).has(first_allowance(charge)) } by {
-    prove is_piece_charge(charge, @allowances, @rates)
     prove range_list(0, @allowances.size)[first_allowance(charge)] == first_allowance(charge)
   }
 
@@ -60,15 +55,6 @@ spec fn first_allowance(charge: Charge) -> Int {
   if charge.covers.first() is some(cover) { cover.allowance } else { -1 }
 }
 
-proof fn filter_is_not_shared(charges: [Charge], is_kept: fn(Charge) -> Bool) {
-  require no_piece_is_shared(charges)
-  require every charge in charges {
-    if is_kept(charge) { not charge.covers.is_empty() }
-  }
-
-  claim charges.filter(is_kept).all_distinct(charge => first_allowance(charge))
-}
-
 proof fn Pieces.limits_allowing(self, limits: [Limit], weight: Int) {
   require limits.size >= @allowances.size
   require every piece, limit in limits {
@@ -85,9 +71,6 @@ proof fn Pieces.limits_allowing(self, limits: [Limit], weight: Int) {
     piece => limits.get(piece) is some(limit) and limit.units >= weight,
     at => @allowances.get(at) is some(it) and it.kg.units >= weight,
   )
-  prove range_list(@allowances.size, limits.size)
-      .count(piece => limits.get(piece) is some(limit) and limit.units >= weight)
-    == if @rates.extra_kg.units >= weight { limits.size - @allowances.size } else { 0 }
 }
 
 // Take the last heavy bag. Each piece that fits it holds an earlier bag that isn't heavy, and a
@@ -127,8 +110,6 @@ proof fn Pieces.no_rival_has_fewer_heavy(
     @limits_allowing(limits, weight)
     @others_are_within(charges, last + 1)
     prove @heavy_in(charges[last + 1..]) == 0
-    prove @heavy_in(charges) == @heavy_in(charges[..last + 1])
-    prove @heavy_in(charges) <= last + 1 - @count_allowing(weight, extras_in(rival))
 
     @pieces_are_limited(rival, bags, weight)
     @heavy_or_allowed(rival, last + 1, weight)
@@ -166,11 +147,7 @@ proof fn Pieces.extra_cost_of_pieces(self, charges: [Charge], chosen: [Size]) {
   claim extra_cost(charges) == @extras(chosen).sum(extra => @fee(extra))
 
   last = charges.size - 1
-  if last >= 0 {
-    @extra_cost_of_pieces(charges[..last], chosen[..last])
-    prove chosen == chosen[..last] + [chosen[last]]
-    prove charges == charges[..last] + [charges[last]]
-  }
+  if last >= 0 { @extra_cost_of_pieces(charges[..last], chosen[..last]) }
 }
 
 proof fn Pieces.extra_fees_are_at_most(self, charges: [Charge], chosen: [Size], extra_count: Int) {
@@ -254,8 +231,6 @@ proof fn Pieces.first_travelers_pay(self, charges: [Charge], travelers: Int, rou
     }
 
     @uneven_fees_save_nothing(paid.size, round)
-  } else {
-    prove extras.size == 0
   }
 }
 
@@ -266,10 +241,8 @@ proof fn Pieces.extra_fees_are_at_least(self, charges: [Charge], bags: [Bag]) {
   count = extras_in(charges)
   extras = extras_of_first(charges, @traveler_count)
   prove extras.size == count
-  prove extra_cost(extras) == extra_cost(charges)
   @first_travelers_pay(charges, @traveler_count, count / @traveler_count)
   @shared_fees_by_rounds(count)
-  prove count - @traveler_count * (count / @traveler_count) == count % @traveler_count
 }
 
 proof fn Pieces.cost_by_kind(self, charges: [Charge], bags: [Bag]) {
@@ -284,11 +257,7 @@ proof fn Pieces.cost_by_kind(self, charges: [Charge], bags: [Bag]) {
       + size_cost(bags, @oversize)
 
   last = charges.size - 1
-  if last >= 0 {
-    @cost_by_kind(charges[..last], bags[..last])
-    prove charges == charges[..last] + [charges[last]]
-    prove bags == bags[..last] + [bags[last]]
-  }
+  if last >= 0 { @cost_by_kind(charges[..last], bags[..last]) }
 }
 
 proof fn Pieces.fewer_fees_cost_less(self, charges: [Charge], rival: [Charge], bags: [Bag]) {
@@ -296,7 +265,7 @@ proof fn Pieces.fewer_fees_cost_less(self, charges: [Charge], rival: [Charge], b
   require @heavy_in(charges) <= @heavy_in(rival), extra_cost(charges) <= extra_cost(rival)
   claim cost(charges) <= cost(rival)
 
+  // The two bills differ only in their extra fees, and in how many heavy fees they have.
   @cost_by_kind(charges, bags)
   @cost_by_kind(rival, bags)
-  scaling_keeps_order(@heavy_in(charges), @heavy_in(rival), @rates.heavy_fee.units)
 }

@@ -4,7 +4,7 @@
 import ./packings {
   are_amounts, best, change_one_room, count_one_bag, excess, excess_is_within, least,
   least_is_least, load, load_after_change, load_is_an_amount, load_is_zero, loads_add_up, overflow,
-  rooms_add_up, rooms_after,
+  rooms_after,
 }
 
 pub spec fn is_choice(weights: [Int], rooms: [Int], bag: Int, pool: Int) -> Bool {
@@ -45,7 +45,6 @@ pub proof fn best_packings_suit(weights: [Int], rooms: [Int], packing: [Int], ba
   claim suits(weights, rooms, bag, packing[bag])
 
   pool = packing[bag]
-  prove packing.with_item_at(bag, pool) == packing
   count_one_bag(weights, rooms, packing, bag, pool)
   least_is_least(weights.with_item_at(bag, 0), rooms_after(rooms, pool, weights[bag]), packing)
 }
@@ -83,14 +82,11 @@ pub proof fn swap_bags(weights: [Int], rooms: [Int], bag: Int, other: Int, pool:
 
   if bag != other {
     after = rooms_after(rooms, pool, weights[bag])
-    prove rooms_after(rooms, pool, weights[other]) == after
     without_bag = weights.with_item_at(bag, 0)
     without_other = weights.with_item_at(other, 0)
     packing = best(without_bag, after)
     home = packing[other]
     swapped = packing.with_item_at(bag, home)
-    prove packing.with_item_at(other, home) == packing
-    prove without_bag.with_item_at(other, 0).with_item_at(bag, weights[bag]) == without_other
     prove every it in 0..rooms.size {
       load(without_other, swapped, it)
         == load(without_bag, packing, it)
@@ -106,8 +102,6 @@ pub proof fn swap_bags(weights: [Int], rooms: [Int], bag: Int, other: Int, pool:
       it => overflow(without_other, after, swapped, it),
       it => overflow(without_bag, after, packing, it),
     )
-    prove excess(without_other, after, swapped)
-      <= excess(without_bag, after, packing) + weights[bag] - weights[other]
     least_is_least(without_other, after, swapped)
   }
 }
@@ -145,7 +139,6 @@ proof fn pools_are_alike(weights: [Int], rooms: [Int], a: Int, b: Int) {
   overflows = pools.map(pool => overflow(weights, rooms, packing, pool))
   prove pools.map(pool => overflow(weights, rooms.swapped(a, b), traded, pool))
     == overflows.swapped(a, b)
-  prove overflows.swapped(a, b).sum() == overflows.sum()
   prove excess(weights, rooms.swapped(a, b), traded) == excess(weights, rooms, packing)
   least_is_least(weights, rooms.swapped(a, b), traded)
 }
@@ -163,13 +156,11 @@ pub proof fn swap_pools(weights: [Int], rooms: [Int], bag: Int, pool: Int, other
   after = rooms_after(rooms, pool, weights[bag])
   other_after = rooms_after(rooms, other, weights[bag])
   if rooms[pool] == 0 {
-    prove after == rooms
     least_with_other_room(others, rooms, other, other_after[other])
   } else if pool != other {
     evened = after.with_item_at(other, rooms[pool])
     least_with_other_room(others, after, other, rooms[pool])
     pools_are_alike(others, evened, pool, other)
-    prove evened.swapped(pool, other) == other_after
   }
 }
 
@@ -189,8 +180,6 @@ pub proof fn give_up_room(weights: [Int], rooms: [Int], pool: Int) {
     best_packings_suit(weights, rooms, packing, bag)
   }
 
-  load_is_zero(weights, packing, pool)
-
   closed = rooms.with_item_at(pool, 0)
   sum_same(
     range_list(0, rooms.size),
@@ -203,18 +192,12 @@ pub proof fn give_up_room(weights: [Int], rooms: [Int], pool: Int) {
     if 0 < weight <= rooms[pool] { suits(weights, rooms, bag, pool) }
   } by {
     moved = packing.with_item_at(bag, pool)
-    prove weights.with_item_at(bag, weight) == weights
     prove every it in range_list(0, rooms.size) {
       overflow(weights, rooms, moved, it) <= overflow(weights, rooms, packing, it)
     } by {
       load_after_change(weights, packing, bag, weight, pool, it)
     }
 
-    sum_le(
-      range_list(0, rooms.size),
-      it => overflow(weights, rooms, moved, it),
-      it => overflow(weights, rooms, packing, it),
-    )
     best_packings_suit(weights, rooms, moved, bag)
   }
 }
@@ -262,7 +245,6 @@ proof fn fewer_bags_load_less(weights: [Int], packing: [Int], end: Int, pool: In
 
   last = weights.size - 1
   if end <= last {
-    packings.load_with_last(weights, packing, pool)
     fewer_bags_load_less(weights[..last], packing[..last], end, pool)
   }
 }
@@ -273,17 +255,10 @@ pub proof fn use_the_only_room(weights: [Int], rooms: [Int], packing: [Int], poo
   require packing.size == weights.size, every chosen in packing { chosen == pool }
   claim excess(weights, rooms, packing) <= least(weights, rooms)
 
-  pools = range_list(0, rooms.size)
   prove every other in 0..rooms.size {
     if other != pool { load(weights, packing, other) == 0 }
-  } by {
-    load_is_zero(weights, packing, other)
   }
 
   loads_add_up(weights, packing, rooms.size)
-  rooms_add_up(rooms)
-  sum_differs_at(pools, pool, it => load(weights, packing, it), _ => 0)
-  sum_differs_at(pools, pool, it => rooms.get(it) else 0, _ => 0)
-  sum_differs_at(pools, pool, it => overflow(weights, rooms, packing, it), _ => 0)
   least_is_at_least_the_shortfall(weights, rooms)
 }

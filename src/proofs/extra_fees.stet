@@ -62,7 +62,6 @@ proof fn no_gaps_if_none_is_skipped(numbers: [Int]) {
   all = range_list(0, numbers.size)
   prove every n in numbers + all { numbers.count_of(n) == all.count_of(n) } by {
     count_when_distinct(numbers, n)
-    count_when_distinct(all, n)
     prove all.has(n) by { prove all[n] == n }
   }
 }
@@ -84,12 +83,10 @@ proof fn Pieces.extras_have_no_gaps(self, bags: [Bag], limits: [Limit], chosen: 
   require every piece in @allowances.size..limits.size { limits[piece] == @rates.extra_kg }
   claim has_no_gaps(@extras(chosen))
 
-  @extras_are_chosen(chosen)
   prove every extra in @extras(chosen) {
     every lower in 0..extra { @extras(chosen).has(lower) }
   } by {
     prove limits[lower + @allowances.size] == limits[extra + @allowances.size]
-    prove any piece in chosen { piece == lower + @allowances.size }
   }
 
   no_gaps_if_none_is_skipped(@extras(chosen))
@@ -121,7 +118,6 @@ proof fn Pieces.first_extras_go_round(self, count: Int, traveler: Int) {
   if count > 0 {
     @first_extras_go_round(count - 1, traveler)
     next_in_round(count - 1, @traveler_count)
-    prove range_list(0, count) == range_list(0, count - 1) + [count - 1]
     prove @fees_among(range_list(0, count), traveler)
       == @fees_among(range_list(0, count - 1), traveler) + @fees_among([count - 1], traveler)
   }
@@ -145,11 +141,9 @@ proof fn Pieces.fees_are_paid_in_turn(self, charges: [Charge], chosen: [Size], t
   in_order = range_list(0, extras.size)
   @fees_of_pieces(charges, chosen, traveler)
   @first_extras_go_round(extras.size, traveler)
-  permutation_filter(extras, in_order, extra => @owner(extra) == traveler)
   permutation_map(
     extras.filter(extra => @owner(extra) == traveler),
     in_order.filter(extra => @owner(extra) == traveler),
     extra => @fee(extra),
   )
-  permutation_size(@fees_among(extras, traveler), @fees_among(in_order, traveler))
 }

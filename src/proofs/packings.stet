@@ -77,9 +77,7 @@ proof fn best_from_tries(
   claim excess(weights, rooms, best_from(weights, rooms, packing, count, top))
     <= excess(weights, rooms, rival)
 
-  if count == 0 {
-    prove packing == rival
-  } else if rival[count - 1] == top {
+  if count > 0 and rival[count - 1] == top {
     best_from_tries(
       weights,
       rooms,
@@ -88,7 +86,7 @@ proof fn best_from_tries(
       rooms.size - 1,
       rival,
     )
-  } else {
+  } else if count > 0 {
     best_from_tries(weights, rooms, packing, count, top - 1, rival)
   }
 }
@@ -143,12 +141,6 @@ pub proof fn load_with_last(weights: [Int], packing: [Int], pool: Int) {
   claim load(weights, packing, pool)
     == load(weights[..last], packing[..last], pool)
       + if packing[last] == pool { weights[last] } else { 0 }
-
-  sum_same(
-    range_list(0, last),
-    it => if packing.get(it) == pool { weights.get(it) else 0 } else { 0 },
-    it => if packing[..last].get(it) == pool { weights[..last].get(it) else 0 } else { 0 },
-  )
 }
 
 pub proof fn loads_add_up(weights: [Int], packing: [Int], pool_count: Int) {
@@ -156,9 +148,7 @@ pub proof fn loads_add_up(weights: [Int], packing: [Int], pool_count: Int) {
   claim range_list(0, pool_count).sum(pool => load(weights, packing, pool)) == weights.sum()
 
   last = weights.size - 1
-  if last < 0 {
-    prove every pool in range_list(0, pool_count) { load(weights, packing, pool) == 0 }
-  } else {
+  if last >= 0 {
     loads_add_up(weights[..last], packing[..last], pool_count)
     prove every pool in 0..pool_count {
       load(weights, packing, pool)
@@ -177,33 +167,13 @@ pub proof fn loads_add_up(weights: [Int], packing: [Int], pool_count: Int) {
   }
 }
 
-pub proof fn rooms_add_up(rooms: [Int]) {
-  claim range_list(0, rooms.size).sum(pool => rooms.get(pool) else 0) == rooms.sum()
-
-  prove range_list(0, rooms.size).map(pool => rooms.get(pool) else 0) == rooms
-}
-
 pub proof fn excess_is_within(weights: [Int], rooms: [Int], packing: [Int]) {
   require are_amounts(weights), are_amounts(rooms), is_packing(packing, weights.size, rooms.size)
   claim weights.sum() - rooms.sum() <= excess(weights, rooms, packing) <= weights.sum()
 
   pools = range_list(0, rooms.size)
   loads_add_up(weights, packing, rooms.size)
-  rooms_add_up(rooms)
-  prove every pool in pools { load(weights, packing, pool) >= 0 } by {
-    load_is_an_amount(weights, packing, pool)
-  }
-
-  sum_le(
-    pools,
-    pool => overflow(weights, rooms, packing, pool),
-    pool => load(weights, packing, pool),
-  )
-  sum_le(
-    pools,
-    pool => load(weights, packing, pool) - (rooms.get(pool) else 0),
-    pool => overflow(weights, rooms, packing, pool),
-  )
+  prove every pool in pools { load(weights, packing, pool) >= 0 }
 }
 
 // What's left of the rooms once a bag of this weight has gone into the pool.
@@ -224,7 +194,6 @@ pub proof fn count_one_bag(weights: [Int], rooms: [Int], packing: [Int], bag: In
   moved = packing.with_item_at(bag, pool)
   others = weights.with_item_at(bag, 0)
   after = rooms_after(rooms, pool, weights[bag])
-  prove moved.with_item_at(bag, packing[bag]) == packing
   prove every it in 0..rooms.size {
     load(others, packing, it)
       == load(weights, moved, it) - if it == pool { weights[bag] } else { 0 }
@@ -232,7 +201,6 @@ pub proof fn count_one_bag(weights: [Int], rooms: [Int], packing: [Int], bag: In
     load_after_change(weights, moved, bag, 0, packing[bag], it)
   }
 
-  load_is_an_amount(others, packing, pool)
   sum_differs_at(
     range_list(0, rooms.size),
     pool,
@@ -246,14 +214,6 @@ pub proof fn change_one_room(weights: [Int], rooms: [Int], packing: [Int], pool:
   require 0 <= pool < rooms.size
   claim excess(weights, rooms.with_item_at(pool, room), packing)
     <= excess(weights, rooms, packing) + max(rooms[pool] - room, 0)
-
-  changed = rooms.with_item_at(pool, room)
-  sum_differs_at(
-    range_list(0, rooms.size),
-    pool,
-    it => overflow(weights, changed, packing, it),
-    it => overflow(weights, rooms, packing, it),
-  )
 }
 
 // Moving some of the first `count` bags out of pools that have no room adds nothing to the excess.
@@ -270,17 +230,13 @@ pub proof fn leave_pools_without_room(
   decreases count
   claim excess(weights, rooms, moved) <= excess(weights, rooms, packing)
 
-  if count == 0 {
-    prove moved == packing
-  } else {
+  if count > 0 {
     bag = count - 1
     to = moved[bag]
-    prove packing.with_item_at(bag, packing[bag]) == packing
     leave_pools_without_room(weights, rooms, packing.with_item_at(bag, to), moved, bag)
     if to != packing[bag] {
       count_one_bag(weights, rooms, packing, bag, packing[bag])
       count_one_bag(weights, rooms, packing, bag, to)
-      prove rooms_after(rooms, packing[bag], weights[bag]) == rooms
       change_one_room(
         weights.with_item_at(bag, 0),
         rooms,

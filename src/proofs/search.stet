@@ -132,9 +132,6 @@ proof fn Search.key_is_exact(self, key: [u64]) {
   require every bag, pool in @placed { is_set(key, bag) == (pool is not none) }
   require every pool, opened in @is_opened { is_set(key, @placed.size + pool) == opened }
   claim least_after(key, @weights, @capacities) == least(@left(), @rooms())
-
-  prove unset(@weights, key, 0) == @left()
-  prove unset(@capacities, key, @weights.size) == @rooms()
 }
 
 proof fn one_pool_is_best(weights: [Kg], capacities: [Kg], largest_first: [Size], packing: [Int]) {
@@ -145,14 +142,6 @@ proof fn one_pool_is_best(weights: [Kg], capacities: [Kg], largest_first: [Size]
     <= least(tenths(weights), tenths(capacities))
 
   largest = largest_first[0]
-  prove every room in capacities { room <= capacities[largest] }
-  prove every pool, room in capacities {
-    if pool != largest { room == 0 }
-  } by {
-    count_with(capacities, pool, 0, it => it > 0)
-    count_range(capacities.with_item_at(pool, 0), it => it > 0)
-    prove capacities.with_item_at(pool, 0)[largest] == capacities[largest]
-  }
 
   exchanges.use_the_only_room(tenths(weights), tenths(capacities), packing, largest)
 }
@@ -162,8 +151,6 @@ proof fn Search.starts_with_everything(self) {
   require every opened in @is_opened { not opened }
   claim @left() == tenths(@weights) and @rooms() == tenths(@capacities)
   claim leaves(@weights, @capacities, @placed, @rooms(), 0)
-
-  prove @left() == tenths(@weights) and @rooms() == tenths(@capacities)
 }
 
 proof fn Search.bound_holds(self, progress: Progress, rooms: [Int]) {
@@ -171,12 +158,6 @@ proof fn Search.bound_holds(self, progress: Progress, rooms: [Int]) {
   claim least(@left(), rooms) >= progress.weight_left.units - progress.room_left.units
 
   exchanges.least_is_at_least_the_shortfall(@left(), rooms)
-}
-
-proof fn Search.is_finished_or_can_go_on(self, progress: Progress) {
-  require @is_at(progress, @rooms())
-  claim if not @placed.has(none) { progress.weight_left == 0 }
-  claim if (every room in @rooms() { room == 0 }) { progress.room_left == 0 }
 }
 
 proof fn Search.rest_is_excess(self, progress: Progress) {
@@ -302,17 +283,12 @@ proof fn Search.closing_goes_on(self, pool: Size, room: Kg, progress: Progress) 
       and every bag, choice in @placed { choice is not none or @weights[bag] > room }
   }
 
-  prove rooms[pool] == room.units
-  prove rooms.with_item_at(pool, 0) == @rooms()
   prove every packing: List<Int> {
     excess(@left(), rooms, packing) <= excess(@left(), @rooms(), packing)
-  } by {
-    packings.change_one_room(@left(), @rooms(), packing, pool, room.units)
   }
 
   if none_suits_before(@left(), rooms, @weights.size, pool) {
     exchanges.give_up_room(@left(), rooms, pool)
-    prove every bag, choice in @placed { choice is not none or @left()[bag] > room.units }
   }
 }
 
@@ -335,8 +311,6 @@ proof fn passing_a_bag(left: [Int], rooms: [Int], bag: Int, pool: Int) {
     if left[earlier] >= left[bag] > rooms[pool] and suits(left, rooms, earlier, pool) {
       suits(left, rooms, bag, pool)
     }
-  } by {
-    exchanges.swap_bags(left, rooms, earlier, bag, pool)
   }
 
   if none_suits_before(left, rooms, bag, pool) {

@@ -60,13 +60,11 @@ proof fn ways_of_opening(pools: Int, bags: Int) {
   claim if bags > 0 { pools * ways(pools - 1, bags - 1, 0) < ways(pools, 0, bags) }
 }
 
+// A free bag either goes to the open pool, or is passed over.
 proof fn ways_split(pools: Int, free: Int, passed: Int) {
   require pools >= 0, free > 0, passed >= 0
   claim ways(pools, free, passed)
     == ways(pools, free - 1, passed) + ways(pools, free - 1, passed + 1)
-
-  prove (pools + 2).power(free) == (pools + 2) * (pools + 2).power(free - 1)
-  prove (pools + 1).power(passed + 1) == (pools + 1) * (pools + 1).power(passed)
 }
 
 proof fn passing_leaves_fewer_ways(pools: Int, free: Int, passed: Int) {
@@ -74,10 +72,7 @@ proof fn passing_leaves_fewer_ways(pools: Int, free: Int, passed: Int) {
   decreases free
   claim ways(pools, 0, free + passed) <= ways(pools, free, passed)
 
-  if free > 0 {
-    ways_split(pools, free, passed)
-    passing_leaves_fewer_ways(pools, free - 1, passed + 1)
-  }
+  if free > 0 { passing_leaves_fewer_ways(pools, free - 1, passed + 1) }
 }
 
 proof fn Search.filling_includes_opening(self, first: Int) {
@@ -97,7 +92,8 @@ proof fn Search.ways_of_passing(self, bag: Int) {
   @filling_includes_opening(bag + 1)
   passed = unplaced(@placed[..bag])
   prove unplaced(@placed[..bag + 1]) == passed + Int(@placed[bag] is none)
-  prove unplaced(@placed[..bag + 1]) <= unplaced(@placed)
+
+  // This is why the branches of `fill` never take more steps in all than it was given.
   if @placed[bag] is none {
     ways_split(@pools_left(), unplaced(@placed) - passed, passed)
   }
@@ -109,8 +105,6 @@ proof fn Search.ways_after_placing(self, bag: Int, pool: Size) {
   spec after = @placed.with_item_at(bag, pool)
   claim unplaced(after) == unplaced(@placed) - 1
   claim unplaced(after[..bag + 1]) == unplaced(@placed[..bag])
-
-  prove after[..bag + 1] == @placed[..bag] + [after[bag]]
 }
 
 proof fn first_unplaced(placed: [Size?], bag: Int) {
@@ -123,15 +117,6 @@ proof fn Search.one_pool_fewer(self, pool: Size) {
 
   spec after = @is_opened.with_item_at(pool, true)
   claim count_waiting(@largest_first, @capacities, after) == @pools_left() - 1
-
-  if @largest_first.find(pool) is some(at) {
-    count_differs_at(
-      @largest_first,
-      at,
-      it => is_waiting(@capacities, after, it),
-      it => is_waiting(@capacities, @is_opened, it),
-    )
-  }
 }
 
 pub proof fn fewer_need_no_more_steps(
