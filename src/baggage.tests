@@ -1,4 +1,5 @@
 import ./samples { bags, piece_tariff, weight_tariff }
+import ./tariff { Kg }
 
 fn travelers_on(fares: [Str]) -> List<Traveler> {
   List.filled_by(fares.size, at => Traveler { name: "T{at + 1}", fare: fares[at] })
@@ -43,6 +44,22 @@ test "bags that weigh the same are charged alike in either order" {
   tariff = each(piece_tariff(), weight_tariff())
   party = Party { travelers: travelers_on(["economy"]), bags: bags([20, 20, 20]) }
   expect quote(tariff, party) == quote(tariff, Party { ..party, bags: party.bags.reversed() })
+}
+
+test "charged and refused bags are listed heaviest first, then largest first, then by tag" {
+  weighed = [
+    ("b", 20, 150),
+    ("z", 40, 100),
+    ("a", 20, 150),
+    ("c", 20, 151),
+    ("y", 40, 100),
+    ("d", 21, 90),
+    ("x", 33, 200),
+  ].map(((tag, kg, size_cm)) => Bag { tag, kg: Kg(kg), size_cm })
+  party = Party { travelers: travelers_on(["economy"]), bags: weighed }
+  result = quote(each(piece_tariff(), weight_tariff()), party)
+  expect result.charges.map(charge => charge.bag.tag) == ["d", "c", "a", "b"]
+  expect result.refused.map(bag => bag.tag) == ["y", "z", "x"]
 }
 
 // Lists whose allowance each cover is on, and where it comes from.

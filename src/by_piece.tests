@@ -39,6 +39,12 @@ test "an extra piece is bought only while it costs less than the heavy fee" {
   expect charges.map(charge => (charge.extra_fee, charge.heavy_fee)) == [(60, 0), (0, 75)]
 }
 
+test "an extra piece isn't bought if it costs the same as the heavy fee" {
+  rates = PieceRates { ..samples.piece_rates(), heavy_fee: 60 }
+  charges = Pieces { ..pieces([[15]]), rates }.charges(bags([20]))
+  expect charges.map(charge => (charge.extra_fee, charge.heavy_fee)) == [(0, 60)]
+}
+
 test "one bag can be extra, heavy and oversized" {
   trunk = Bag { tag: "trunk", kg: 23.1, size_cm: 159 }
   expect pieces([[]]).charges([trunk]) == [

@@ -35,6 +35,8 @@ test "a party that can't be quoted exits with 1" with scenarios {
     expect run_changed("gold", "tin") == failure(1, `the tariff has no membership "tin"`)
     expect run_changed("Cy", "Ann") == failure(1, `two travelers are named "Ann"`)
     expect run_changed("skis", "red") == failure(1, `two bags are tagged "red"`)
+    write_file("empty", `{"travelers": [], "bags": []}`)
+    expect run_command("piece empty") == failure(1, "the party has no travelers")
     expect run_command("weight family --max-steps 2")
       == failure(1, "the cheapest assignment wasn't found within the limit of 2 steps")
   })
@@ -49,6 +51,13 @@ test "a file that can't be used exits with 2" with scenarios {
 
     misspelled = run_changed("prepaid", "prepayed")
     expect misspelled.exit_code == 2 and misspelled.stderr.contains("prepayed isn't allowed")
+  })
+}
+
+test "a wrong option or tariff exits with 2, and prints no receipt" with scenarios {
+  with_examples(() => {
+    result = run_command(each("piece", "piece family --max-steps -1", "family piece"))
+    expect result.exit_code == 2 and result.stdout == ""
   })
 }
 

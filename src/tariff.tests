@@ -33,3 +33,16 @@ test "only a fare that the tariff has can pool" {
   expect json.decode_strict<Tariff>(text) == samples.weight_tariff()
   expect json.decode_strict<Tariff>(text.replace(`["economy"`, `["econmy"`)) fails json.Error { .. }
 }
+
+test "a weight goes up to 1,000 kg, and a price up to a billion in whole cents" {
+  highest = sample_json.replace(`"max_kg": 32`, `"max_kg": 1000`).replace("75", "1000000000")
+  expect json.decode_strict<Tariff>(highest) succeeds
+
+  text = each(
+    sample_json.replace(`"max_kg": 32`, `"max_kg": 1000.1`),
+    sample_json.replace("[15]", "[0]"),
+    sample_json.replace("75", "1000000000.01"),
+    sample_json.replace("75", "74.999"),
+  )
+  expect json.decode_strict<Tariff>(text) fails json.Error { .. }
+}
