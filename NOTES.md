@@ -18,6 +18,7 @@ SPEC.md is a brief, so these were decided here. Each says what the program does 
 5. Nobody's allowance covers another traveler's bag, unless both of their fares permit pooling.
 6. We couldn't have paid less by sharing out the bags in another way.
 7. The total is the sum of the bags' charges, and each charge is what the tariff says.
+8. We always get a price by piece, or if we all pool. With the default limit on steps, so do up to nine of us with seven bags, four with ten, or two with fourteen.
 
 ## Other rules
 - Weights have one decimal place and prices have two. A finer number is rejected, and never rounded.

@@ -55,17 +55,40 @@ It fails with `BadParty`, `NotInTariff` or `SearchTooLong`. The last is possible
 
 ## What's proved
 
+These are claims on `quote`, in src/baggage.stet. The longer arguments are in src/proofs/.
+
 For every quote that's returned:
 - Each bag is charged once, to one traveler, or refused once. It's refused exactly when it's over the absolute limit.
 - Weighing the bags in another order gives the same quote.
-- By piece, no allowance covers two bags. A bag is on one of its own traveler's allowances, or else pays one of the extra fees. It pays the heavy fee exactly when it's over its piece's limit.
-- By weight, no allowance gives more kilograms than it has, and none covers another traveler's bag unless both fares pool. No bag has excess while an allowance that its traveler may use has kilograms left. The weight fees add up to the party's excess, rounded up, at the tariff's rate.
+- No other way to share out the accepted bags, at the tariff's prices, costs less. That holds both by piece and by weight.
+- The quote lists each allowance from the travelers' fares, memberships and prepaid extras once, and no others. Fares come first, then memberships, then prepaid ones.
 - A bag pays the oversize fee exactly when it's oversized, and the total is the sum of all the fees.
 
-A valid party is never turned away, unless it's priced by weight and the search runs out of steps. The proofs cover calls that return, and don't rule out a panic.
+By piece:
+- No allowance covers two bags. A bag is on one of its own traveler's allowances, or else on an extra piece. It pays the heavy fee exactly when it's over its piece's limit.
+- A traveler with n extra pieces pays each of the first n extra fees once, where the last fee repeats.
+- No bag takes an allowance while one that's listed earlier, and would cover as much of it, goes unused.
+
+By weight:
+- No allowance gives more kilograms than it has, and none covers another traveler's bag unless both fares pool.
+- No bag has excess while an allowance that its traveler may use has kilograms left. Each pool spends its allowances in the order in which they're listed.
+- The weight fees add up to the party's excess, rounded up, at the tariff's rate. Each bag pays for the kilograms of it that it starts, and never for more than its own excess rounded up. So a bag that's fully covered pays no weight fee.
+- Nobody gives more kilograms to a bag than the traveler it belongs to.
+
+On who gets a quote:
+- An invalid party never does. That's one with no travelers, too many travelers or bags, a repeated name or tag, or a fare or membership that the tariff lacks.
+- A valid party can only fail with `SearchTooLong`, and never does by piece or if everybody pools.
+- Nor does it if `max_steps` is at least (pools + 1) ^ bags, where those who pool count as one pool and each other traveler as another. So the default is enough for nine travelers with seven bags, four with ten, or two with fourteen.
+
+The proofs cover calls that end, and don't rule out a panic or limit the time that a step takes. They stop at the `Quote`, so they say nothing about the files or the receipt.
 
 ## What's only tested
 
-- That the price is the cheapest, and that each extra piece pays the right one of the extra fees. Small parties are compared with a model that tries every assignment.
-- Listing the party's allowances from its fares, memberships and prepaid extras.
-- Rejecting an invalid party or tariff, reading the files and printing the receipt.
+- That the claims describe the right prices. Parties of up to six travelers and nine bags are compared with models that share nothing with the code or its claims.
+- That larger parties are quoted within the limit on steps, and that the largest party and prices don't overflow.
+- The choices that leave the total alone, apart from those above: the order in which bags are listed, which of a traveler's extra pieces pays which fee, who gets a bag when two give as much, and not buying an extra piece that saves nothing.
+- Which error an invalid party gets, reading the files and printing the receipt.
+
+## What's checked at run time
+
+The ranges of weights, sizes and prices, that extra fees don't fall, and that pooling fares exist. They're tested when a tariff or a party is read or built, and the proofs rely on them.

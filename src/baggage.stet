@@ -122,6 +122,7 @@ pub spec fn everybody_pools(tariff: Tariff, travelers: [Traveler]) -> Bool {
     and every traveler in travelers { rates.pooling_fares.has(traveler.fare) }
 }
 
+// Each of these has (travelers + 1) ^ bags within the default number of steps.
 pub spec fn is_small_family(party: Party) -> Bool {
   travelers = party.travelers.size
   bags = party.bags.size
@@ -133,7 +134,7 @@ pub spec fn is_small_family(party: Party) -> Bool {
 // Assigns the party's bags to its travelers as cheaply as possible.
 //
 // Where kilograms aren't all pooled that takes a search, and if it needs more than `max_steps`,
-// this fails and doesn't guess.
+// this fails and doesn't guess. The default is always enough for a small family.
 pub fn quote(tariff: Tariff, party: Party, max_steps: Size = default_max_steps) -> Quote {
   claim if succeeds { result.allowances == allowances(tariff, party.travelers) }
   claim if succeeds {

@@ -1,8 +1,10 @@
 // Shares bags out among separate pools of kilograms, so that the excess is as small as it can be.
 //
 // This is a form of bin packing, so it takes a search. The search fills one pool at a time, and
-// drops any branch that can't save a whole kilogram on the best packing so far. It only proposes:
-// any packing at all gives a valid bill.
+// drops any branch that can't save a whole kilogram on the best packing so far.
+//
+// Each method of the search claims that it reaches the best packing that goes on from its branch
+// (proofs/search.stet), and that it stays within its share of the steps (proofs/steps.stet).
 part proofs/steps, proofs/search
 
 import ./proofs/exchanges { none_suits_before, suits }
@@ -81,7 +83,7 @@ pub fn pack(weights: [Kg], capacities: [Kg], max_steps: Size) -> List<Size> {
 }
 
 fn pools_by_size(capacities: [Kg]) -> List<Size> {
-  claim lists_each_pool(result, capacities.size) and is_largest_first(result, capacities)
+  claim has_distinct_pools(result, capacities.size) and is_largest_first(result, capacities)
   claim result.count(pool => capacities.get(pool) is some(room) and room > 0)
     == capacities.count(room => room > 0)
 
@@ -103,7 +105,7 @@ type Search {
   seen: Map<List<u64>, Kg> = Map(),
 }
   claim @placed.size == @weights.size and @is_opened.size == @capacities.size
-  claim lists_each_pool(@largest_first, @capacities.size)
+  claim has_distinct_pools(@largest_first, @capacities.size)
   claim can_be_packed(@weights, @capacities) and is_largest_first(@largest_first, @capacities)
   claim are_below(@placed, @capacities.size)
   claim if @best is some(best) { is_as_good_as_it_says(best, @weights, @capacities) }
@@ -118,7 +120,7 @@ spec fn are_below(placed: [Size?], pool_count: Int) -> Bool {
   }
 }
 
-spec fn lists_each_pool(pools: [Size], pool_count: Int) -> Bool {
+spec fn has_distinct_pools(pools: [Size], pool_count: Int) -> Bool {
   pools.all_distinct(pool => pool) and every pool in pools { pool < pool_count }
 }
 
