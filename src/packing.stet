@@ -331,6 +331,13 @@ fn Search.fill(edit self, pool: Size, room: Kg, first: Size, progress: Progress)
     passed_over.weight_left += weight
   }
 
+  // If the goal isn't reached yet, it needs the overflowing bag, or else no more bags in this pool.
+  prove if is_on_course {
+    @has_reached(goal)
+      or (lightest_overflowing is some(it) and suits(left, rooms, it, pool))
+      or none_suits_before(left, rooms, @weights.size, pool)
+  }
+
   proof @filling_includes_opening(@placed.size)
 
   // Room is only worth giving up if no bag fits in it.
