@@ -323,7 +323,12 @@ fn Search.fill(edit self, pool: Size, room: Kg, first: Size, progress: Progress)
     if @placed[bag] is not none { continue }
     weight = @weights[bag]
     if bag >= first and tried != weight {
-      if @is_hopeless(passed_over) { break }
+      if @is_hopeless(passed_over) {
+        // A best packing that passes over the same bags is no better than the one already found.
+        prove if none_suits_before(left, rooms, bag, pool) { @has_reached(goal) }
+        break
+      }
+
       tried = weight
       if weight > room { lightest_overflowing = bag } else { @place(bag, pool, room, progress) }
     }
