@@ -1,0 +1,57 @@
+#!/bin/sh
+# Adds the library to a new project, as a kiosk's programmer would, and calls it from there. It
+# starts in an empty folder.
+set -eu
+project=$(cd "$(dirname "$0")/.." && pwd)
+
+stet new kiosk tool empty
+cd kiosk
+stet add "$project" airline/baggage
+
+cat > src/main.stet <<'END'
+import airline/baggage {
+  BadParty, Bag, NotInTariff, Oversize, Party, SearchTooLong, Tariff, Traveler, WeightRates,
+}
+
+// Ann travels on `fare`, and Bob on economy.
+fn price(fare: Str, tags: [Str], max_steps: Size = baggage.default_max_steps) -> Text {
+  tariff = Tariff {
+    currency: "EUR",
+    max_kg: 32,
+    fares: Map.of_pairs([("economy", [23])]),
+    oversize: Oversize { over_cm: 158, fee: 100 },
+    pricing: :by_weight(WeightRates { fee_per_kg: 12.50 }),
+  }
+
+  party = Party {
+    travelers: [Traveler { name: "Ann", fare }, Traveler { name: "Bob", fare: "economy" }],
+    bags: tags.map(tag => Bag { tag, kg: 24.5, size_cm: 150 }),
+  }
+
+  quote = baggage.quote(tariff, party, max_steps) catch e {
+    return match e {
+      BadParty(_) => "bad party"
+      NotInTariff(_) => "not in the tariff"
+      SearchTooLong(_) => "search too long"
+    }
+  }
+
+  "{quote.charges.map(charge => charge.amount().text()).join(" + ")} = {quote.total}"
+}
+
+fn main() {
+  Console.print(price("economy", ["red", "blue"]))
+  Console.print(price("economy", ["red", "red"]))
+  Console.print(price("first", ["red", "blue"]))
+  Console.print(price("economy", ["red", "blue"], max_steps: 0))
+}
+END
+
+stet build src/main.stet --dev -o kiosk
+./kiosk > out
+diff - out <<'END'
+25.00 + 12.50 = 37.50
+bad party
+not in the tariff
+search too long
+END
