@@ -1,14 +1,12 @@
 // baggage TARIFF PARTY
 //
 // Reads an airline's tariff and a party, both in JSON, and prints the party's receipt.
+import baggage { Party, Tariff }
 import cli
 import io
 import json { Json }
 import system
-import ./baggage
-import ./party { Party }
 import ./receipt
-import ./tariff { Tariff }
 
 // Assigns a party's bags to their allowances, and prices what's left over.
 data Options {

@@ -1,9 +1,10 @@
 // Compares quotes with a model that tries every way to share out the bags. The model is written
 // from the rules alone, and calls none of the library's code.
+import baggage {
+  Bag, Kg, Limit, Money, Oversize, Party, PieceRates, Price, Quote, Tariff, Traveler, WeightRates,
+  quote,
+}
 import random { Rng }
-import ./baggage { Quote, quote }
-import ./party { Bag, Party, Traveler }
-import ./tariff { Kg, Limit, Money, Oversize, PieceRates, Price, Tariff, WeightRates }
 
 fn limits_of(tariff: Tariff, traveler: Traveler) -> List<Limit> {
   var limits = tariff.fares.get(traveler.fare) else panic("the fare was drawn from the tariff")

@@ -1,9 +1,6 @@
 // Lays a quote out for a person to read.
+import baggage { Allowance, Charge, Quote, Tariff, Traveler }
 import unicode
-import ./baggage { Quote }
-import ./charge { Charge }
-import ./party { Allowance, Traveler }
-import ./tariff { Tariff }
 
 pub fn format(tariff: Tariff, travelers: [Traveler], quote: Quote) -> Text {
   var rows: List<List<Text>> = [["Bag", "kg", "Traveler", "Covered by", "Fees", tariff.currency]]
