@@ -34,12 +34,10 @@ Either way, a bag over `max_kg` is refused, and one whose `size_cm` (length + wi
 
 ## The library
 
-`quote` in src/baggage.stet is the entry point. From a file in src/:
+`quote` in baggage.stet is the entry point, and that module has every type that a caller needs. In your own project, run `stet add DIR airline/baggage`, where DIR is this folder. Then:
 
 ```stet
-import ./baggage
-import ./party { Bag, Party, Traveler }
-import ./tariff { Money, Tariff }
+import airline/baggage { Bag, Money, Party, Tariff, Traveler }
 
 pub fn price_for_ann(tariff: Tariff) -> Money {
   party = Party {
@@ -55,7 +53,7 @@ It fails with `BadParty`, `NotInTariff` or `SearchTooLong`. The last is possible
 
 ## What's proved
 
-These are claims on `quote`, in src/baggage.stet. The longer arguments are in src/proofs/.
+These are claims on `quote`, in baggage.stet. The longer arguments are in src/proofs/.
 
 For every quote that's returned:
 - Each bag is charged once, to one traveler, or refused once. It's refused exactly when it's over the absolute limit.

@@ -1,13 +1,39 @@
 // The library's entry point: `quote` gives a party one price for its bags.
-import ./by_piece { Pieces }
-import ./by_weight { Kilograms, pool_count }
-import ./charge { Charge, cost, is_heaviest_first, total }
-import ./packing { SearchTooLong, are_enough_steps, fewer_need_no_more_steps }
-import ./party {
-  Allowance, Bag, Party, Traveler, allowances, is_in_spending_order, is_in_tariff,
-  lists_entitlements,
-}
-import ./tariff { Limit, Money, PieceRates, Tariff, WeightRates }
+pub module
+
+import ./src/by_piece { Pieces }
+import ./src/by_weight { Kilograms, pool_count }
+import ./src/charge { cost, is_heaviest_first, total }
+import ./src/packing { are_enough_steps, fewer_need_no_more_steps }
+import ./src/party { allowances, is_in_spending_order, is_in_tariff, lists_entitlements }
+import ./src/tariff
+
+// What the airline supplies.
+pub type Tariff = tariff.Tariff
+pub type Pricing = tariff.Pricing
+pub type PieceRates = tariff.PieceRates
+pub type ExtraFees = tariff.ExtraFees
+pub type WeightRates = tariff.WeightRates
+pub type Oversize = tariff.Oversize
+pub type Money = tariff.Money
+pub type Price = tariff.Price
+pub type Kg = tariff.Kg
+pub type Limit = tariff.Limit
+pub type Cm = tariff.Cm
+
+// What the party brings.
+pub type Party = party.Party
+pub type Traveler = party.Traveler
+pub type Bag = party.Bag
+pub type Weight = party.Weight
+
+// The parts of a quote, and the failures besides BadParty.
+pub type Allowance = party.Allowance
+pub type Source = party.Source
+pub type Charge = charge.Charge
+pub type Cover = charge.Cover
+pub type NotInTariff = party.NotInTariff
+pub type SearchTooLong = packing.SearchTooLong
 
 // The search is meant for a small party. These are generous bounds on that.
 pub const max_travelers = 99
@@ -135,7 +161,8 @@ pub spec fn is_small_family(party: Party) -> Bool {
 //
 // Where kilograms aren't all pooled that takes a search, and if it needs more than `max_steps`,
 // this fails and doesn't guess. The default is always enough for a small family.
-pub fn quote(tariff: Tariff, party: Party, max_steps: Size = default_max_steps) -> Quote {
+pub fn quote(tariff: Tariff, party: Party, max_steps: Size = default_max_steps) -> Quote
+    fails BadParty | NotInTariff | SearchTooLong {
   claim if succeeds { result.allowances == allowances(tariff, party.travelers) }
   claim if succeeds {
     lists_entitlements(result.allowances, tariff, party.travelers)

@@ -1,5 +1,5 @@
-import ./samples { bags, piece_tariff, weight_tariff }
-import ./tariff { Kg }
+import ./src/samples { bags, piece_tariff, weight_tariff }
+import ./src/tariff { Kg }
 
 fn travelers_on(fares: [Str]) -> List<Traveler> {
   List.filled_by(fares.size, at => Traveler { name: "T{at + 1}", fare: fares[at] })
