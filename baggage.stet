@@ -204,6 +204,12 @@ pub proof fn order_is_ignored(tariff: Tariff, a: Party, b: Party, max_steps: Siz
   claim if quote(tariff, a, max_steps) returns first { quote(tariff, b, max_steps) == first }
 }
 
+// A caller who sets no limit on steps always gets a price for a small family.
+pub proof fn small_family_is_quoted(tariff: Tariff, party: Party) {
+  require is_valid(tariff, party.travelers, party.bags) and is_small_family(party)
+  claim not (quote(tariff, party) fails _)
+}
+
 proof fn families_have_enough_steps(max_steps: Int, party: Party, pools: Int) {
   require 0 <= pools <= party.travelers.size
   claim if is_small_family(party) and max_steps >= default_max_steps {

@@ -61,6 +61,12 @@ test "a wrong option or tariff exits with 2, and prints no receipt" with scenari
   })
 }
 
+test "the command searches for as long as the library does by default" with scenarios {
+  with_examples(() => {
+    expect run_command("--help").stdout.contains("({baggage.default_max_steps} by default)")
+  })
+}
+
 test "a tag can't forge a line of the receipt" with scenarios {
   with_examples(() => {
     expect run_changed("skis", `x\nTotal 0.00`).stdout.lines().size == piece_receipt.lines().size
