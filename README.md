@@ -74,7 +74,7 @@ By weight:
 - Nobody gives more kilograms to a bag than the traveler it belongs to.
 
 On who gets a quote:
-- An invalid party never does. That's one with no travelers, too many travelers or bags, a repeated name or tag, or a fare or membership that the tariff lacks.
+- An invalid party never does. That's one with no travelers, more than 99 travelers or 300 bags, a repeated name or tag, or a fare or membership that the tariff lacks.
 - A valid party can only fail with `SearchTooLong`, and never does by piece or if everybody pools.
 - Nor does it if `max_steps` is at least (pools + 1) ^ bags, where those who pool count as one pool and each other traveler as another. So the default is enough for nine travelers with seven bags, four with ten, or two with fourteen.
 

@@ -128,11 +128,12 @@ pub spec fn is_valid(tariff: Tariff, travelers: [Traveler], bags: [Bag]) -> Bool
   is_party(travelers, bags) and every traveler in travelers { is_in_tariff(tariff, traveler) }
 }
 
+// The limits are written out, so that the claims would catch a slip in the code's constants.
 pub spec fn is_party(travelers: [Traveler], bags: [Bag]) -> Bool {
   opaque
 
-  1 <= travelers.size <= max_travelers
-    and bags.size <= max_bags
+  1 <= travelers.size <= 99
+    and bags.size <= 300
     and travelers.all_distinct(traveler => traveler.name)
     and bags.all_distinct(bag => bag.tag)
 }
