@@ -29,6 +29,13 @@ test "the family's receipts" with scenarios {
   })
 }
 
+test "the receipt is in the tariff's currency" with scenarios {
+  with_examples(() => {
+    write_file("francs", piece_json.replace("EUR", "CHF"))
+    expect run_command("francs family").stdout == piece_receipt.replace("EUR", "CHF")
+  })
+}
+
 test "a party that can't be quoted exits with 1" with scenarios {
   with_examples(() => {
     expect run_changed("saver", "first") == failure(1, `the tariff has no fare "first"`)
