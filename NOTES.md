@@ -8,6 +8,9 @@ SPEC.md is a brief, so these were decided here. Each says what the program does 
 - **Who permits pooling?** The tariff lists the fares that pool. All travelers on those fares share one pool, including their membership and prepaid kilograms.
 - **How is excess weight rounded?** The whole party's excess is added up, and then rounded up to a kilogram, once.
 - **How small is a small party?** Up to 99 travelers and 300 bags.
+- **What should a party get when the search runs out of steps?** No price, which can happen to 18 bags that aren't pooled. The alternatives are a higher default limit, with a longer wait for some, or the best price found so far, marked as perhaps not the cheapest.
+- **Should prepaid kilograms be spared while another pool has free ones?** No, only the price counts. If Ann has 15 kg and 20 prepaid, and Bo has 23 kg apart from her, their one 20 kg bag goes to Ann and uses 5 prepaid. Giving it to Bo would cost the same, and would matter if unused extras could be refunded or kept.
+- **When are two names or tags the same?** Only when they're spelled exactly alike. So "Ann" and "Ann " each get an allowance, and "red" and "red " are each charged. A blank name or tag is accepted, and so is a bag tagged "Total". The alternative is to ignore case and outer spaces, and to reject blanks.
 - **May a later extra piece cost less than an earlier one?** No. Such a tariff is rejected.
 
 ## Rules that must always hold
@@ -31,7 +34,7 @@ SPEC.md is a brief, so these were decided here. Each says what the program does 
 - No allowance covers size. By weight there's no fee for extra or heavy pieces.
 - By piece, a bag takes a fare's allowance that fits it before a membership's, and a prepaid one last. If an extra piece would cost the same as going without, it isn't bought.
 - By piece, a traveler's extra fees go first to bags that are within `extra_kg`, so a receipt may list a later fee above an earlier one.
-- By weight, each pool spends its fares' kilograms first, then memberships', then prepaid ones. Pools are chosen by price alone, so prepaid kilograms may be spent while another pool has free ones left.
+- By weight, each pool spends its fares' kilograms first, then memberships', then prepaid ones.
 - A pooled bag belongs to the traveler who gives the most to it, from all of their allowances together. A tie goes to the one whose allowance is spent on it first.
 - By weight, a bag pays for each kilogram of the party's excess that it starts, heaviest bag first. So one with a little excess may show no fee.
 - Unused prepaid allowances aren't refunded.

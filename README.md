@@ -49,11 +49,13 @@ pub fn price_for_ann(tariff: Tariff) -> Money {
 }
 ```
 
-It fails with `BadParty`, `NotInTariff` or `SearchTooLong`. The last is possible because kilograms that aren't pooled have to be packed, which takes a search. After `max_steps` (`--max-steps`, ten million by default, or a few seconds) it gives up, and doesn't quote a price that may not be the cheapest. In trials, nine travelers with 18 bags always took under a second. With 27 bags that nearly matched their separate allowances, up to about one party in eight reached the limit, and so can larger groups.
+It fails with `BadParty`, `NotInTariff` or `SearchTooLong`. The last is possible because kilograms that aren't pooled have to be packed, which takes a search. After `max_steps` (`--max-steps`, ten million by default, which takes from half a second to a few) it gives up, and doesn't quote a price that may not be the cheapest.
+
+The hard parties are those that don't pool, and whose bags are close in weight and nearly fill their allowances. In trials of these, none with up to 17 bags reached the limit. With 18 bags about one in 300 did, even with only four travelers. For nine travelers with 22 bags it was about one in 12, and it's common for the largest groups. A higher `max_steps` often gets a price.
 
 ## What's proved
 
-These are claims on `quote`, in baggage.stet. The longer arguments are in src/proofs/.
+These are claims about `quote`, in baggage.stet. The longer arguments are in src/proofs/.
 
 For every quote that's returned:
 - Each bag is charged once, to one traveler, or refused once. It's refused exactly when it's over the absolute limit.
@@ -83,9 +85,10 @@ The proofs cover calls that end, and don't rule out a panic or limit the time th
 ## What's only tested
 
 - That the claims describe the right prices. Parties of up to six travelers and nine bags are compared with models that share nothing with the code or its claims.
-- That larger parties are quoted within the limit on steps, and that the largest party and prices don't overflow.
+- That the largest party and prices don't overflow. A few larger parties are quoted within the limit on steps, but not all are.
 - The choices that leave the total alone, apart from those above: the order in which bags are listed, which of a traveler's extra pieces pays which fee, who gets a bag when two give as much, and not buying an extra piece that saves nothing.
-- Which error an invalid party gets, reading the files and printing the receipt.
+- Which error an invalid party gets, reading the files, printing the receipt, and that the command has the library's default limit on steps.
+- That another project can add the library and call it.
 
 ## What's checked at run time
 
