@@ -8,9 +8,6 @@ SPEC.md is a brief, so these were decided here. Each says what the program does 
 - **Who permits pooling?** The tariff lists the fares that pool. All travelers on those fares share one pool, including their membership and prepaid kilograms.
 - **How is excess weight rounded?** The whole party's excess is added up, and then rounded up to a kilogram, once.
 - **How small is a small party?** Up to 99 travelers and 300 bags.
-- **What should a party get when the search runs out of steps?** No price, which can happen to 18 bags that aren't pooled. The alternatives are a higher default limit, with a longer wait for some, or the best price found so far, marked as perhaps not the cheapest.
-- **Should prepaid kilograms be spared while another pool has free ones?** No, only the price counts. If Ann has 15 kg and 20 prepaid, and Bo has 23 kg apart from her, their one 20 kg bag goes to Ann and uses 5 prepaid. Giving it to Bo would cost the same, and would matter if unused extras could be refunded or kept.
-- **When are two names or tags the same?** Only when they're spelled exactly alike. So "Ann" and "Ann " each get an allowance, and "red" and "red " are each charged. A blank name or tag is accepted, and so is a bag tagged "Total". The alternative is to ignore case and outer spaces, and to reject blanks.
 - **May a later extra piece cost less than an earlier one?** No. Such a tariff is rejected.
 
 ## Rules that must always hold
@@ -19,9 +16,11 @@ SPEC.md is a brief, so these were decided here. Each says what the program does 
 3. The order in which we weigh our bags never changes the total.
 4. A bag over the absolute weight limit is refused, whatever allowance remains. No other bag is.
 5. Nobody's allowance covers another traveler's bag, unless both of their fares permit pooling.
-6. We couldn't have paid less by sharing out the bags in another way.
+6. If our quote's floor equals its total, we couldn't have paid less by sharing out the bags in another way. So a receipt without the warning is the cheapest.
 7. The total is the sum of the bags' charges, and each charge is what the tariff says.
-8. We always get a price by piece, or if we all pool. With the default limit on steps, so do up to nine of us with seven bags, four with ten, or two with fourteen.
+8. The floor always equals the total by piece, or if we all pool. With the default limit on steps, so it does for up to nine of us with seven bags, four with ten, or two with fourteen.
+9. Every valid party gets a price, however the search ends. A higher limit on steps never gives a higher total.
+10. We couldn't have paid less than the floor. It's never above the total, and never below what we'd pay, oversize fees included, if all of our fares pooled. It equals the total whenever the search ends within its limit.
 
 ## Other rules
 - Weights have one decimal place and prices have two. A finer number is rejected, and never rounded.
@@ -29,6 +28,8 @@ SPEC.md is a brief, so these were decided here. Each says what the program does 
 - A bag that's exactly at a weight or size limit is within it.
 - A refused bag costs nothing, even if it's oversized, and the other bags are still priced.
 - Each traveler needs a different name, and each bag a different tag. A party needs a traveler, but may have no bags.
+- A party is rejected if a name or a tag, even a refused bag's, is empty, or begins or ends with a space, a tab, a carriage return or a line feed. The message says whether it's a name or a tag, and which.
+- Nothing is trimmed, and names or tags are the same only if they're spelled exactly alike, capitals included. Spaces inside are fine, and a bag may be tagged "Total".
 - A fare or a membership that the tariff lacks is an error, and so is an unknown field in a file, or a pooling fare that isn't among the fares.
 - A traveler has at most one membership, and its allowances add to the fare's.
 - No allowance covers size. By weight there's no fee for extra or heavy pieces.
@@ -37,5 +38,7 @@ SPEC.md is a brief, so these were decided here. Each says what the program does 
 - By weight, each pool spends its fares' kilograms first, then memberships', then prepaid ones.
 - A pooled bag belongs to the traveler who gives the most to it, from all of their allowances together. A tie goes to the one whose allowance is spent on it first.
 - By weight, a bag pays for each kilogram of the party's excess that it starts, heaviest bag first. So one with a little excess may show no fee.
-- Unused prepaid allowances aren't refunded.
+- Unused prepaid allowances aren't refunded. So prepaid kilograms aren't spared while another pool has free ones.
+- A search that reaches its limit, even a limit of 0, gives the cheapest way of sharing out the bags that it found. The floor is then what the party would pay if all of their fares pooled.
+- If the floor is below the total, the receipt ends with a warning that gives the floor. The command still exits with 0.
 - Charges and refused bags are listed heaviest first, then largest first, then by tag.
