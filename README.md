@@ -32,6 +32,8 @@ A fare, a membership and a traveler's `prepaid` each give a list of allowances i
 
 Either way, a bag over `max_kg` is refused, and one whose `size_cm` (length + width + height) is above `oversize.over_cm` pays `oversize.fee`.
 
+Each traveler needs a different name, and each bag a different tag. None may be empty or padded, which is to begin or end with a space, a tab, a carriage return or a line feed. Nothing is trimmed.
+
 ## The library
 
 `quote` in baggage.stet is the entry point, and that module has every type that a caller needs. In your own project, run `stet add DIR airline/baggage`, where DIR is this folder. Then:
@@ -76,7 +78,7 @@ By weight:
 - Nobody gives more kilograms to a bag than the traveler it belongs to.
 
 On who gets a quote:
-- An invalid party never does. That's one with no travelers, more than 99 travelers or 300 bags, a repeated name or tag, or a fare or membership that the tariff lacks.
+- An invalid party never does. That's one with no travelers, more than 99 travelers or 300 bags, a name or tag that's repeated, empty or padded, or a fare or membership that the tariff lacks.
 - A valid party can only fail with `SearchTooLong`, and never does by piece or if everybody pools.
 - Nor does it if `max_steps` is at least (pools + 1) ^ bags, where those who pool count as one pool and each other traveler as another. So the default is enough for nine travelers with seven bags, four with ten, or two with fourteen.
 

@@ -55,6 +55,8 @@ pub type BadParty =
   | too_many_bags
   | repeated_name(Text)
   | repeated_tag(Text)
+  | blank_or_padded_name(Text)
+  | blank_or_padded_tag(Text)
 
 BadParty is Shown {
   fn text(self) -> Text {
@@ -64,6 +66,8 @@ BadParty is Shown {
       :too_many_bags => "the party has more than {max_bags} bags"
       :repeated_name(name) => "two travelers are named \"{name}\""
       :repeated_tag(tag) => "two bags are tagged \"{tag}\""
+      :blank_or_padded_name(name) => "the name \"{name}\" is blank, or has space at an end"
+      :blank_or_padded_tag(tag) => "the tag \"{tag}\" is blank, or has space at an end"
     }
   }
 }
@@ -136,6 +140,15 @@ pub spec fn is_party(travelers: [Traveler], bags: [Bag]) -> Bool {
     and bags.size <= 300
     and travelers.all_distinct(traveler => traveler.name)
     and bags.all_distinct(bag => bag.tag)
+    and (every traveler in travelers { is_label(traveler.name) })
+    and every bag in bags { is_label(bag.tag) }
+}
+
+// A name or a tag isn't empty, and neither of its ends is a space, a tab or part of a line break.
+pub spec fn is_label(text: Str) -> Bool {
+  text.size > 0 and every end in [text[0], text[text.size - 1]] {
+    end != ' ' and end != '\t' and end != '\r' and end != '\n'
+  }
 }
 
 // How many separate pools of kilograms the party has. By piece there are none.
@@ -273,7 +286,7 @@ fn quote_in_order(tariff: Tariff, travelers: [Traveler], bags: [Bag], max_steps:
 }
 
 // A traveler who was listed twice would get their allowances twice, and a bag that was weighed
-// twice would be charged twice.
+// twice would be charged twice. Padding would hide such a repeat, as in "red" and "red ".
 fn check_party(travelers: [Traveler], bags: [Bag]) {
   claim succeeds == is_party(travelers, bags)
 
@@ -285,6 +298,21 @@ fn check_party(travelers: [Traveler], bags: [Bag]) {
   }
 
   if first_repeat(bags.map(bag => bag.tag)) is some(tag) { fail BadParty.repeated_tag(tag) }
+  if travelers.first_where(traveler => is_blank_or_padded(traveler.name)) is some(traveler) {
+    fail BadParty.blank_or_padded_name(traveler.name)
+  }
+
+  if bags.first_where(bag => is_blank_or_padded(bag.tag)) is some(bag) {
+    fail BadParty.blank_or_padded_tag(bag.tag)
+  }
+}
+
+const padding = ascii_set(" \t\r\n")
+
+fn is_blank_or_padded(text: Str) -> Bool {
+  claim result == not is_label(text)
+
+  text.is_empty() or padding.has(text[0]) or padding.has(text[text.size - 1])
 }
 
 fn first_repeat(names: [Text]) -> Text? {

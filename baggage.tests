@@ -95,6 +95,39 @@ test "a party that can't be right is rejected" {
   )
 }
 
+fn party_of(names: [Str], tags: [Str], kg: Weight = 20) -> Party {
+  Party {
+    travelers: names.map(name => Traveler { name, fare: "economy" }),
+    bags: tags.map(tag => Bag { tag, kg, size_cm: 150 }),
+  }
+}
+
+test "a blank or padded name or tag is rejected, even on a bag that would be refused" {
+  tariff = each(piece_tariff(), weight_tariff())
+  pad = each(" ", "\t", "\r", "\n")
+  bad: Text = each("", "{pad}", "{pad}x", "x{pad}")
+  expect quote(tariff, party_of(["x", bad], ["x"])) fails BadParty.blank_or_padded_name(name)
+    and name == bad
+  expect quote(
+    tariff,
+    party_of(["x"], ["x", bad], each(20, 33)),
+  ) fails BadParty.blank_or_padded_tag(tag) and tag == bad
+}
+
+test "spaces inside, capitals and other characters at the ends are kept as they are" {
+  other = each("ann lee", "Ann  Lee", "Ann\tLee", "Ann Lee\u{a0}", "\u{b}Ann Lee\u{c}", "Zoë")
+  result = quote(piece_tariff(), party_of(["Ann Lee", other], ["Ann Lee", other]))
+  expect result.total == 0 and result.charges.any(charge => charge.bag.tag == other)
+}
+
+test "a fare or a membership may still be blank or padded" {
+  var tariff = piece_tariff()
+  tariff.memberships[""] = [23]
+  tariff = Tariff { ..tariff, fares: Map.of_pairs([("economy ", [23])]) }
+  ann = Traveler { name: "Ann", fare: "economy ", membership: "" }
+  expect quote(tariff, Party { travelers: [ann], bags: bags([20, 20]) }).total == 0
+}
+
 test "a party may be as large as the limits, and no larger" {
   tariff = weight_tariff()
   travelers = travelers_on(List.filled(100, "economy"))

@@ -49,6 +49,43 @@ test "a party that can't be quoted exits with 1" with scenarios {
   })
 }
 
+// Writes a party file. Each traveler is a name and a fare, and each bag a tag, a weight and a size.
+fn write_party(travelers: [(Str, Str)], bags: [(Str, Str, Int)]) {
+  people = travelers.map(((name, fare)) => "\{\"name\": {json.encode(name)}, \"fare\": \"{fare}\"}")
+  weighed =
+    bags.map(((tag, kg, cm)) => "\{\"tag\": {json.encode(tag)}, \"kg\": {kg}, \"size_cm\": {cm}}")
+  write_file("party", "\{\"travelers\": [{people.join(", ")}], \"bags\": [{weighed.join(", ")}]}")
+}
+
+fn run_by_piece(names: [Str], tags: [Str], kg: Str = "20") -> CommandResult {
+  write_party(names.map(name => (name, "economy")), tags.map(tag => (tag, kg, 150)))
+  run_command("piece party")
+}
+
+fn total_of(result: CommandResult) -> Text? {
+  line = try result.stdout.lines().last_where(line => line.starts_with("Total "))
+  try line.words().last()
+}
+
+test "a blank or padded name or tag exits with 1, and the message says which" with scenarios {
+  with_examples(() => {
+    why = "is blank, or has space at an end"
+    expect run_by_piece(["Ann", "Ann "], ["red", "blue"]) == failure(1, "the name \"Ann \" {why}")
+    expect run_by_piece([""], ["red"]) == failure(1, "the name \"\" {why}")
+    expect run_by_piece(["Ann"], ["red", "red "]) == failure(1, "the tag \"red \" {why}")
+    expect run_by_piece(["Ann"], ["red", " red"]) == failure(1, "the tag \" red\" {why}")
+    expect run_by_piece(["Ann"], ["red", "red\r"]) == failure(1, "the tag \"red\\x0d\" {why}")
+    expect run_by_piece(["Ann"], [""], kg: "33") == failure(1, "the tag \"\" {why}")
+  })
+}
+
+test "names may have spaces inside or differ by capitals, and a tag may be Total" with scenarios {
+  with_examples(() => {
+    result = run_by_piece(["Ann Lee", "ann lee"], ["Total", "red bag"])
+    expect result.exit_code == 0 and result.stdout.lines().size == 4 and total_of(result) == "0.00"
+  })
+}
+
 test "a file that can't be used exits with 2" with scenarios {
   with_examples(() => {
     expect run_command("piece nobody") == failure(2, `"nobody": no such file or folder`)
