@@ -47,6 +47,7 @@ pub data Quote {
   charges: List<Charge>,
   refused: List<Bag>,
   total: Money,
+  floor: Money,  // No way of sharing out the bags costs less. It's never above the total.
 }
 
 pub type BadParty =
@@ -90,8 +91,8 @@ pub spec fn follows_tariff(quoted: Quote, tariff: Tariff, travelers: [Traveler])
   }
 }
 
-// No other way to share out the accepted bags, at the tariff's prices, costs less.
-pub spec fn is_cheapest(quoted: Quote, tariff: Tariff, travelers: [Traveler]) -> Bool {
+// No way to share out the accepted bags, at the tariff's prices, costs less than the floor.
+pub spec fn none_is_below_floor(quoted: Quote, tariff: Tariff, travelers: [Traveler]) -> Bool {
   held = quoted.allowances
   bags = quoted.charges.map(charge => charge.bag)
   travelers.size > 0 and every rival: List<Charge> {
@@ -100,7 +101,7 @@ pub spec fn is_cheapest(quoted: Quote, tariff: Tariff, travelers: [Traveler]) ->
       :by_weight(rates) => kilograms(tariff, rates, travelers, held).permits(rival, bags)
     }
 
-    if is_permitted { quoted.total.units <= cost(rival) }
+    if is_permitted { quoted.floor.units <= cost(rival) }
   }
 }
 
@@ -188,7 +189,8 @@ pub fn quote(tariff: Tariff, party: Party, max_steps: Size = default_max_steps) 
     follows_tariff(result, tariff, party.travelers) and adds_up(result)
   }
 
-  claim if succeeds { is_cheapest(result, tariff, party.travelers) }
+  claim if succeeds { none_is_below_floor(result, tariff, party.travelers) }
+  claim if succeeds { result.floor == result.total }
   claim if succeeds { is_valid(tariff, party.travelers, party.bags) }
   claim if is_valid(tariff, party.travelers, party.bags) {
     succeeds or (tariff.pricing is :by_weight(_) and fails SearchTooLong)
@@ -249,7 +251,8 @@ fn quote_in_order(tariff: Tariff, travelers: [Traveler], bags: [Bag], max_steps:
     follows_tariff(result, tariff, travelers) and adds_up(result)
   }
 
-  claim if succeeds { is_cheapest(result, tariff, travelers) }
+  claim if succeeds { none_is_below_floor(result, tariff, travelers) }
+  claim if succeeds { result.floor == result.total }
   claim if succeeds { is_valid(tariff, travelers, bags) }
   claim if is_valid(tariff, travelers, bags) {
     succeeds or (tariff.pricing is :by_weight(_) and fails SearchTooLong)
@@ -282,7 +285,7 @@ fn quote_in_order(tariff: Tariff, travelers: [Traveler], bags: [Bag], max_steps:
 
   prove charges.map(charge => charge.bag) == accepted
 
-  Quote { allowances: held, charges, refused, total: total(charges) }
+  Quote { allowances: held, charges, refused, total: total(charges), floor: total(charges) }
 }
 
 // A traveler who was listed twice would get their allowances twice, and a bag that was weighed

@@ -35,6 +35,15 @@ test "a bag over the absolute limit is refused with allowance to spare, and cost
   expect result.refused == [trunk] and result.charges.is_empty() and result.total == 0
 }
 
+test "the floor is the total, even where pooling would have cost less" {
+  party = Party { travelers: travelers_on(["saver", "saver"]), bags: bags([25, 4]) }
+  by_weight = quote(weight_tariff(), party)
+  expect by_weight.total == 125 and by_weight.floor == 125
+
+  by_piece = quote(piece_tariff(), party, max_steps: 0)
+  expect by_piece.total == 75 and by_piece.floor == 75
+}
+
 test "no bags cost nothing" {
   party = Party { travelers: travelers_on(["light"]), bags: [] }
   expect quote(each(piece_tariff(), weight_tariff()), party).total == 0

@@ -187,7 +187,7 @@ test "a quote is the cheapest that there is, in any order of weighing" {
     expect result.total == cheapest(tariff, party.travelers, accepted, nothing_carried)
     expect result.total == cheapest_by_sets(tariff, party.travelers, accepted)
     expect result.total == price(tariff, party.travelers, carried_in(result, party))
-    expect result.charges.size == accepted.size
+    expect result.charges.size == accepted.size and result.floor == result.total
 
     rng.shuffle(edit party.bags)
     expect quote(tariff, party) == result
@@ -207,6 +207,6 @@ test "a quote for a family with seven to nine bags is the cheapest" {
     accepted = party.bags.filter(bag => bag.kg <= 32)
     expect result.total == cheapest_by_sets(tariff, party.travelers, accepted)
     expect result.total == price(tariff, party.travelers, carried_in(result, party))
-    expect result.charges.size == accepted.size
+    expect result.charges.size == accepted.size and result.floor == result.total
   }
 }

@@ -1,5 +1,5 @@
 // Lays a quote out for a person to read.
-import baggage { Allowance, Charge, Quote, Tariff, Traveler }
+import baggage { Allowance, Charge, Money, Quote, Tariff, Traveler }
 import unicode
 
 pub fn format(tariff: Tariff, travelers: [Traveler], quote: Quote) -> Text {
@@ -20,7 +20,14 @@ pub fn format(tariff: Tariff, travelers: [Traveler], quote: Quote) -> Text {
   }
 
   rows.push(["Total", "", "", "", "", quote.total.text()])
-  unicode.format_table(rows, [:left, :right, :left, :left, :left, :right])
+  lines = unicode.format_table(rows, [:left, :right, :left, :left, :left, :right])
+  if quote.floor < quote.total { lines + warning(quote.floor, tariff.currency) } else { lines }
+}
+
+// This is a table of one cell, so that the currency can no more forge a line here than above.
+fn warning(floor: Money, currency: Str) -> Text {
+  line = "This may not be the cheapest price. None is below {floor} {currency}."
+  unicode.format_table([[line]], [])
 }
 
 fn describe_covers(charge: Charge, allowances: [Allowance], travelers: [Traveler]) -> Text {
