@@ -19,7 +19,7 @@ prints
     trunk   33.0  REFUSED   over the 32.0 kg limit
     Total                                                                            235.00
 
-examples/by_weight.json prices the same family by weight. The command exits with 0 when it prints a receipt, even one with a refused bag, with 1 if the party can't be quoted, with 2 for a wrong option or file, and with 3 if the receipt couldn't be written.
+examples/by_weight.json prices the same family by weight. The command exits with 0 when it prints a receipt, even one with a refused bag or a warning, with 1 if the party can't be quoted, with 2 for a wrong option or file, and with 3 if the receipt couldn't be written.
 
 ## Tariffs and parties
 
@@ -51,9 +51,15 @@ pub fn price_for_ann(tariff: Tariff) -> Money {
 }
 ```
 
-It fails with `BadParty`, `NotInTariff` or `SearchTooLong`. The last is possible because kilograms that aren't pooled have to be packed, which takes a search. After `max_steps` (`--max-steps`, ten million by default, which takes from half a second to a few) it gives up, and doesn't quote a price that may not be the cheapest.
+It fails with `BadParty` or `NotInTariff`. Every valid party gets a quote.
 
-The hard parties are those that don't pool, and whose bags are close in weight and nearly fill their allowances. In trials of these, none with up to 17 bags reached the limit. With 18 bags about one in 300 did, even with only four travelers. For nine travelers with 22 bags it was about one in 12, and it's common for the largest groups. A higher `max_steps` often gets a price.
+Kilograms that aren't pooled have to be packed, which takes a search. After `max_steps` (`--max-steps`, ten million by default, which takes from half a second to a few) it stops, and quotes the cheapest way that it has found. So each quote has a `floor`, and no way of sharing out the bags costs less than that. The floor is the total, unless the search was stopped. Then it's what the party would pay if all of their fares pooled. If that's below the total, the receipt ends with a line such as
+
+    This may not be the cheapest price. None is below 225.00 EUR.
+
+A caller with a display of its own should compare `floor` with `total`, and say the same.
+
+The hard parties are those that don't pool, and whose bags are close in weight and nearly fill their allowances. In trials of these, none with up to 17 bags reached the limit. With 18 bags about one in 300 did, even with only four travelers. For nine travelers with 22 bags it was about one in 12, and it's common for the largest groups. A higher `max_steps` often lets the search finish, and never gives a higher total.
 
 ## What's proved
 

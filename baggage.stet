@@ -3,7 +3,7 @@ pub module
 
 import ./src/by_piece { Pieces }
 import ./src/by_weight { Kilograms, pool_count }
-import ./src/charge { cost, is_heaviest_first, total }
+import ./src/charge { Bill, cost, is_heaviest_first, total }
 import ./src/packing { are_enough_steps, fewer_need_no_more_steps }
 import ./src/party { allowances, is_in_spending_order, is_in_tariff, lists_entitlements }
 import ./src/tariff
@@ -27,13 +27,12 @@ pub type Traveler = party.Traveler
 pub type Bag = party.Bag
 pub type Weight = party.Weight
 
-// The parts of a quote, and the failures besides BadParty.
+// The parts of a quote, and the failure besides BadParty.
 pub type Allowance = party.Allowance
 pub type Source = party.Source
 pub type Charge = charge.Charge
 pub type Cover = charge.Cover
 pub type NotInTariff = party.NotInTariff
-pub type SearchTooLong = packing.SearchTooLong
 
 // The search is meant for a small party. These are generous bounds on that.
 pub const max_travelers = 99
@@ -127,6 +126,17 @@ spec fn kilograms(
   Kilograms { allowances: held, is_pooled, fee_per_kg: rates.fee_per_kg, oversize: tariff.oversize }
 }
 
+// By weight, the floor is at least what the party would pay if all of their fares pooled.
+pub spec fn floor_is_not_below_pooling(
+  quoted: Quote,
+  tariff: Tariff,
+  travelers: [Traveler],
+) -> Bool {
+  :by_weight(rates) = tariff.pricing else return true
+  bags = quoted.charges.map(charge => charge.bag)
+  quoted.floor.units >= kilograms(tariff, rates, travelers, quoted.allowances).pooled_cost(bags)
+}
+
 pub spec fn adds_up(quoted: Quote) -> Bool { quoted.total.units == cost(quoted.charges) }
 
 pub spec fn is_valid(tariff: Tariff, travelers: [Traveler], bags: [Bag]) -> Bool {
@@ -175,9 +185,10 @@ pub spec fn is_small_family(party: Party) -> Bool {
 // Assigns the party's bags to its travelers as cheaply as possible.
 //
 // Where kilograms aren't all pooled that takes a search, and if it needs more than `max_steps`,
-// this fails and doesn't guess. The default is always enough for a small family.
+// this returns the cheapest assignment that it found. Only then can the quote's floor be below its
+// total. The default is always enough for a small family.
 pub fn quote(tariff: Tariff, party: Party, max_steps: Size = default_max_steps) -> Quote
-    fails BadParty | NotInTariff | SearchTooLong {
+    fails BadParty | NotInTariff {
   claim if succeeds { result.allowances == allowances(tariff, party.travelers) }
   claim if succeeds {
     lists_entitlements(result.allowances, tariff, party.travelers)
@@ -190,24 +201,23 @@ pub fn quote(tariff: Tariff, party: Party, max_steps: Size = default_max_steps) 
   }
 
   claim if succeeds { none_is_below_floor(result, tariff, party.travelers) }
-  claim if succeeds { result.floor == result.total }
-  claim if succeeds { is_valid(tariff, party.travelers, party.bags) }
-  claim if is_valid(tariff, party.travelers, party.bags) {
-    succeeds or (tariff.pricing is :by_weight(_) and fails SearchTooLong)
+  claim if succeeds {
+    result.floor <= result.total and floor_is_not_below_pooling(result, tariff, party.travelers)
   }
 
-  claim if is_valid(tariff, party.travelers, party.bags)
+  claim succeeds == is_valid(tariff, party.travelers, party.bags)
+  claim if succeeds
+      and (tariff.pricing is :by_piece(_) or everybody_pools(tariff, party.travelers)) {
+    result.floor == result.total
+  }
+
+  claim if succeeds
       and are_enough_steps(max_steps, party.bags.size, pools_in(tariff, party.travelers)) {
-    succeeds
+    result.floor == result.total
   }
 
-  claim if is_valid(tariff, party.travelers, party.bags)
-      and everybody_pools(tariff, party.travelers) {
-    succeeds
-  }
-
-  claim if is_valid(tariff, party.travelers, party.bags) and is_small_family(party) {
-    succeeds or max_steps < default_max_steps
+  claim if succeeds and is_small_family(party) and max_steps >= default_max_steps {
+    result.floor == result.total
   }
 
   proof families_have_enough_steps(max_steps, party, pools_in(tariff, party.travelers))
@@ -220,10 +230,10 @@ pub proof fn order_is_ignored(tariff: Tariff, a: Party, b: Party, max_steps: Siz
   claim if quote(tariff, a, max_steps) returns first { quote(tariff, b, max_steps) == first }
 }
 
-// A caller who sets no limit on steps always gets a price for a small family.
-pub proof fn small_family_is_quoted(tariff: Tariff, party: Party) {
+// A caller who sets no limit on steps always gets the cheapest price for a small family.
+pub proof fn small_family_pays_least(tariff: Tariff, party: Party) {
   require is_valid(tariff, party.travelers, party.bags) and is_small_family(party)
-  claim not (quote(tariff, party) fails _)
+  claim quote(tariff, party).floor == quote(tariff, party).total
 }
 
 proof fn families_have_enough_steps(max_steps: Int, party: Party, pools: Int) {
@@ -252,15 +262,13 @@ fn quote_in_order(tariff: Tariff, travelers: [Traveler], bags: [Bag], max_steps:
   }
 
   claim if succeeds { none_is_below_floor(result, tariff, travelers) }
-  claim if succeeds { result.floor == result.total }
-  claim if succeeds { is_valid(tariff, travelers, bags) }
-  claim if is_valid(tariff, travelers, bags) {
-    succeeds or (tariff.pricing is :by_weight(_) and fails SearchTooLong)
+  claim if succeeds {
+    result.floor <= result.total and floor_is_not_below_pooling(result, tariff, travelers)
   }
 
-  claim if is_valid(tariff, travelers, bags)
-      and are_enough_steps(max_steps, bags.size, pools_in(tariff, travelers)) {
-    succeeds
+  claim succeeds == is_valid(tariff, travelers, bags)
+  claim if succeeds and are_enough_steps(max_steps, bags.size, pools_in(tariff, travelers)) {
+    result.floor == result.total
   }
 
   check_party(travelers, bags)
@@ -271,13 +279,15 @@ fn quote_in_order(tariff: Tariff, travelers: [Traveler], bags: [Bag], max_steps:
   proof fewer_need_no_more_steps(max_steps, accepted.size, bags.size, pools, pools)
 
   oversize = tariff.oversize
-  charges = match tariff.pricing {
+  Bill { charges, floor } = match tariff.pricing {
     :by_piece(rates) => {
-      Pieces { allowances: held, traveler_count: travelers.size, rates, oversize }.charges(accepted)
+      party_pieces = Pieces { allowances: held, traveler_count: travelers.size, rates, oversize }
+      cheapest = party_pieces.charges(accepted)
+      Bill { floor: total(cheapest), charges: cheapest }
     }
     :by_weight(rates) => {
       is_pooled = travelers.map(traveler => rates.pooling_fares.has(traveler.fare))
-      Kilograms { allowances: held, is_pooled, fee_per_kg: rates.fee_per_kg, oversize }.charges(
+      Kilograms { allowances: held, is_pooled, fee_per_kg: rates.fee_per_kg, oversize }.price(
         accepted, max_steps,
       )
     }
@@ -285,7 +295,7 @@ fn quote_in_order(tariff: Tariff, travelers: [Traveler], bags: [Bag], max_steps:
 
   prove charges.map(charge => charge.bag) == accepted
 
-  Quote { allowances: held, charges, refused, total: total(charges), floor: total(charges) }
+  Quote { allowances: held, charges, refused, total: total(charges), floor }
 }
 
 // A traveler who was listed twice would get their allowances twice, and a bag that was weighed

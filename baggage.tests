@@ -149,11 +149,14 @@ test "a party may be as large as the limits, and no larger" {
   }) fails BadParty.too_many_bags
 }
 
-test "the caller can limit the search" {
-  expect quote(weight_tariff(), family(), max_steps: 1) fails SearchTooLong { max_steps: 1 }
+test "a search that reaches its limit gives a whole quote, with the pooled price as its floor" {
+  result = quote(weight_tariff(), family(), max_steps: each(0, 1))
+  expect result.charges.size == 6 and result.refused.size == 1
+  expect result.floor == 75 and result.total >= 75  // The refused bag adds nothing to the floor.
 }
 
 test "a party that all pools needs no search" {
   party = Party { travelers: travelers_on(["economy", "business"]), bags: bags([32, 30, 28]) }
-  expect quote(weight_tariff(), party, max_steps: 0).total == 37.50
+  result = quote(weight_tariff(), party, max_steps: 0)
+  expect result.total == 37.50 and result.floor == 37.50
 }

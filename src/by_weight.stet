@@ -3,8 +3,8 @@
 part proofs/cheapest_kilograms
 
 import ./charge {
-  Charge, Cover, charges_each_once, cost, size_cost, held_by_travelers, is_heaviest_first,
-  pays_for_size,
+  Bill, Charge, Cover, charges_each_once, cost, size_cost, held_by_travelers, is_heaviest_first,
+  pays_for_size, total,
 }
 import ./packing { are_enough_steps, fewer_need_no_more_steps, numbers, tenths }
 import ./party { Allowance, Bag }
@@ -159,17 +159,24 @@ spec fn holder_of(is_pooled: [Bool], traveler: Int) -> Int {
   if is_pooled.get(traveler) == true { is_pooled.find(true) else traveler } else { traveler }
 }
 
-// Returns the cheapest charges for the bags.
-pub fn Kilograms.charges(self, bags: [Bag], max_steps: Size) -> List<Charge> {
+// What the bags would cost if everybody pooled, in cents.
+pub spec fn Kilograms.pooled_cost(self, bags: [Bag]) -> Int {
+  shortfall = bags.sum(bag => bag.kg.units) - @allowances.sum(allowance => allowance.kg.units)
+  excess_fee(@fee_per_kg, max(shortfall, 0)) + size_cost(bags, @oversize)
+}
+
+// Returns the cheapest charges for the bags that can be found within `max_steps`.
+pub fn Kilograms.price(self, bags: [Bag], max_steps: Size) -> Bill {
   proved require held_by_travelers(@allowances, @is_pooled.size), is_heaviest_first(bags)
-  claim if succeeds { @is_bill_for(result, bags) }
-  claim if succeeds {
-    every rival: List<Charge> {
-      if @permits(rival, bags) { cost(result) <= cost(rival) }
-    }
+  claim @is_bill_for(result.charges, bags)
+  claim every rival: List<Charge> {
+    if @permits(rival, bags) { result.floor.units <= cost(rival) }
   }
 
-  claim if are_enough_steps(max_steps, bags.size, pool_count(@is_pooled)) { succeeds }
+  claim @pooled_cost(bags) <= result.floor.units <= cost(result.charges)
+  claim if are_enough_steps(max_steps, bags.size, pool_count(@is_pooled)) {
+    result.floor.units == cost(result.charges)
+  }
 
   capacities = @capacities()
   proof fewer_need_no_more_steps(
@@ -180,17 +187,25 @@ pub fn Kilograms.charges(self, bags: [Bag], max_steps: Size) -> List<Charge> {
     pool_count(@is_pooled),
   )
   weights = bags.map(bag => Kg(bag.kg))
-  holders = packing.pack(weights, capacities, max_steps)
-  charges = @bill(bags, holders)
+  packed = packing.pack(weights, capacities, max_steps)
+  charges = @bill(bags, packed.pools)
+  if not packed.is_finished { return Bill { charges, floor: @pooled_price(bags) } }
 
-  proof @bill_is_as_good_as_packing(charges, bags, numbers(holders))
+  proof @bill_is_as_good_as_packing(charges, bags, numbers(packed.pools))
   prove every rival: List<Charge> {
     if @permits(rival, bags) { cost(charges) <= cost(rival) }
   } by {
     @no_rival_is_cheaper(charges, rival, bags)
   }
 
-  charges
+  Bill { floor: total(charges), charges }
+}
+
+fn Kilograms.pooled_price(self, bags: [Bag]) -> Money {
+  claim result.units == @pooled_cost(bags)
+
+  shortfall = bags.sum(bag => Kg(bag.kg)) - @allowances.sum(allowance => Kg(allowance.kg))
+  @weight_fee(0, max(shortfall, 0)) + bags.sum(bag => Money(@oversize.fee_for(bag.size_cm)))
 }
 
 // The kilograms that each traveler has to fill. The shared ones are all counted for the first

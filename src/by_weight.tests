@@ -1,4 +1,3 @@
-import ./charge { total }
 import ./samples { bags }
 import ./tariff { Limit }
 
@@ -10,7 +9,9 @@ fn charges_for(held: [List<Limit>], is_pooled: [Bool], bags: [Bag]) -> List<Char
     oversize: samples.piece_tariff().oversize,
   }
 
-  kilograms.charges(bags, 1000)
+  bill = kilograms.price(bags, 1000)
+  expect bill.floor == total(bill.charges)
+  bill.charges
 }
 
 test "a pooled bag draws on several allowances, and belongs to the one who gives most" {

@@ -15,6 +15,9 @@ pub data Charge {
 // This much of a bag's weight went on the allowance at this position in the party's allowances.
 pub data Cover { allowance: Size, kg: Kg }
 
+// A charge for each bag. No way of sharing out those bags costs less than `floor`.
+pub data Bill { charges: List<Charge>, floor: Money }
+
 pub fn Charge.amount(self) -> Money { @extra_fee + @heavy_fee + @weight_fee + @oversize_fee }
 
 pub fn total(charges: [Charge]) -> Money {

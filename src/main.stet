@@ -12,7 +12,7 @@ import ./receipt
 data Options {
   tariff: cli.File,
   party: cli.File,
-  max_steps: Size = baggage.default_max_steps,  // give up on a search after N steps
+  max_steps: Size = baggage.default_max_steps,  // settle for the best price found in N steps
 }
 
 Options is cli.Cli { tariff as "TARIFF", party as "PARTY" }

@@ -44,8 +44,6 @@ test "a party that can't be quoted exits with 1" with scenarios {
     expect run_changed("skis", "red") == failure(1, `two bags are tagged "red"`)
     write_file("empty", `{"travelers": [], "bags": []}`)
     expect run_command("piece empty") == failure(1, "the party has no travelers")
-    expect run_command("weight family --max-steps 2")
-      == failure(1, "the cheapest assignment wasn't found within the limit of 2 steps")
   })
 }
 
@@ -83,6 +81,25 @@ test "names may have spaces inside or differ by capitals, and a tag may be Total
   with_examples(() => {
     result = run_by_piece(["Ann Lee", "ann lee"], ["Total", "red bag"])
     expect result.exit_code == 0 and result.stdout.lines().size == 4 and total_of(result) == "0.00"
+  })
+}
+
+test "a search that reaches its limit exits with 0, and warns unless it met the floor"
+    with scenarios {
+  with_examples(() => {
+    savers = [("Ann", "saver"), ("Bob", "saver")]
+    write_party(savers, [("red", "20", 150), ("skis", "20", 215)])
+    at_floor = run_command("weight party --max-steps 0")
+    expect at_floor.exit_code == 0 and total_of(at_floor) == "225.00"
+    expect not at_floor.stdout.contains("cheapest")
+
+    // Pooling would cost 100.00, but only a search shows that 225.00 can't be beaten.
+    write_party(savers, [("red", "25", 150), ("skis", "4", 215)])
+    searched = run_command("weight party")
+    expect total_of(searched) == "225.00"
+    expect run_command("weight party --max-steps 0") == CommandResult {
+      stdout: searched.stdout + "This may not be the cheapest price. None is below 100.00 EUR.\n",
+    }
   })
 }
 

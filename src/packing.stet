@@ -11,13 +11,10 @@ import ./proofs/exchanges { none_suits_before, suits }
 import ./proofs/packings { are_amounts, excess, is_packing, least }
 import ./tariff { Kg }
 
-pub data SearchTooLong { max_steps: Size }
+// A pool for each bag. `is_finished` is false if the search reached its limit first.
+pub data Packed { pools: List<Size>, is_finished: Bool }
 
-SearchTooLong is Shown {
-  fn text(self) -> Text {
-    "the cheapest assignment wasn't found within the limit of {@max_steps} steps"
-  }
-}
+type OutOfSteps {}
 
 // One pool needs no search. With more, each step tries a new way to put some of the bags in pools.
 pub spec fn are_enough_steps(steps: Int, bag_count: Int, pool_count: Int) -> Bool {
@@ -34,38 +31,41 @@ pub spec fn can_be_packed(weights: [Kg], capacities: [Kg]) -> Bool {
   }
 }
 
+pub spec fn has_pool_for_each(pools: [Size], bag_count: Int, pool_count: Int) -> Bool {
+  pools.size == bag_count and every pool in pools { pool < pool_count }
+}
+
 // Returns a pool for each weight, such that the total excess, rounded up to a kilogram, is least.
-pub fn pack(weights: [Kg], capacities: [Kg], max_steps: Size) -> List<Size> {
+// If that takes more than `max_steps`, it returns the packing with the least excess so far.
+pub fn pack(weights: [Kg], capacities: [Kg], max_steps: Size) -> Packed {
   require capacities.size > 0
   proved require can_be_packed(weights, capacities)
-  claim if succeeds {
-    result.size == weights.size
-      and excess(tenths(weights), tenths(capacities), numbers(result)).ceil_div(10)
-        <= least(tenths(weights), tenths(capacities)).ceil_div(10)
-  }
-
-  claim if succeeds {
-    every pool in result { pool < capacities.size }
+  claim has_pool_for_each(result.pools, weights.size, capacities.size)
+  claim if result.is_finished {
+    excess(tenths(weights), tenths(capacities), numbers(result.pools)).ceil_div(10)
+      <= least(tenths(weights), tenths(capacities)).ceil_div(10)
   }
 
   claim if are_enough_steps(max_steps, weights.size, capacities.count(room => room > 0)) {
-    succeeds
+    result.is_finished
   }
 
   largest_first = pools_by_size(capacities)
   if capacities.count(room => room > 0) <= 1 {
     all_in_one = List.filled(weights.size, largest_first[0])
     proof one_pool_is_best(weights, capacities, largest_first, numbers(all_in_one))
-    return all_in_one
+    return Packed { pools: all_in_one, is_finished: true }
   }
 
+  nothing_placed = List<Size?>.filled(weights.size, none)
   var search = Search {
     weights,
     capacities,
     largest_first,
     max_steps,
-    placed: List.filled(weights.size, none),
+    placed: nothing_placed,
     is_opened: List.filled(capacities.size, false),
+    fallback: top_up(nothing_placed, weights, capacities),
   }
 
   prove search.pools_left() == capacities.count(room => room > 0)
@@ -73,13 +73,39 @@ pub fn pack(weights: [Kg], capacities: [Kg], max_steps: Size) -> List<Size> {
   proof ways_of_opening(search.pools_left(), weights.size)
   proof search.starts_with_everything()
 
-  search.open_pool(Progress { excess: 0, weight_left: weights.sum(), room_left: capacities.sum() })
+  start = Progress { excess: 0, weight_left: weights.sum(), room_left: capacities.sum() }
+  search.open_pool(start) catch _ {
+    return Packed { pools: search.fallback.pools, is_finished: false }
+  }
+
   best = search.best else panic("the first branch always ends in a packing")
 
   // A bag that was left over is all excess wherever it goes.
   packing = best.placed.map(pool => pool else search.largest_first[0])
   prove completes(numbers(packing), best.placed, capacities.size)
-  packing
+  Packed { pools: packing, is_finished: true }
+}
+
+// A pool for every bag, and the excess that this really leaves.
+type Fallback { pools: List<Size>, excess: Kg }
+
+// Gives each bag that isn't placed, heaviest first, to the pool with the most room left.
+fn top_up(placed: [Size?], weights: [Kg], capacities: [Kg]) -> Fallback {
+  proved require capacities.size > 0 and are_below(placed, capacities.size)
+  claim has_pool_for_each(result.pools, placed.size, capacities.size)
+
+  var rooms = copy capacities, pools = List<Size>()
+  for bag, choice in placed {
+    if choice is some(pool) { rooms[pool] -= weights[bag] }
+  }
+
+  for bag, choice in placed {
+    pool = choice else rooms.find_max_by(room => room) else panic("there's a pool")
+    if choice is none { rooms[pool] -= weights[bag] }
+    pools.push(pool)
+  }
+
+  Fallback { pools, excess: rooms.sum(room => max(-room, 0)) }
 }
 
 fn pools_by_size(capacities: [Kg]) -> List<Size> {
@@ -101,6 +127,10 @@ type Search {
   steps: Size = 0,
   best: Packing? = none,
 
+  // What to return if the steps run out. `best` counts its leftover bags as all excess, though some
+  // of that may fit, so a later `best` can really cost more than an earlier one. This never does.
+  fallback: Fallback,
+
   // The least excess with which each set of bags has been put in each set of pools.
   seen: Map<List<u64>, Kg> = Map(),
 }
@@ -113,6 +143,7 @@ type Search {
     @has_reached(spent.units + least_after(used, @weights, @capacities))
   }
   claim if @best is some(best) { are_below(best.placed, @capacities.size) }
+  claim has_pool_for_each(@fallback.pools, @weights.size, @capacities.size)
 
 spec fn are_below(placed: [Size?], pool_count: Int) -> Bool {
   every choice in placed {
@@ -263,7 +294,7 @@ fn Search.place(edit self, bag: Size, pool: Size, room: Kg, progress: Progress) 
   proof @placing_goes_on(bag, pool, room, progress)
   proof @ways_after_placing(bag, pool)
   if @is_hopeless(progress) { return }
-  if @steps == @max_steps { fail SearchTooLong { max_steps: @max_steps } }
+  if @steps == @max_steps { fail OutOfSteps {} }
   @steps += 1
 
   weight = @weights[bag]
@@ -412,4 +443,6 @@ fn Search.keep(edit self, progress: Progress) {
   proof @bound_holds(progress, @rooms())
   proof @rest_is_excess(progress)
   @best = Packing { placed: @placed, excess_kg: progress.least_excess_kg() }
+  topped_up = top_up(@placed, @weights, @capacities)
+  if topped_up.excess < @fallback.excess { @fallback = topped_up }
 }

@@ -6,8 +6,14 @@ fn excess_kg(weights: [Kg], capacities: [Kg], pools: [Size]) -> Int {
   room.sum(left => max(-left, 0)).to_int(:ceiling)
 }
 
+fn finished(weights: [Kg], capacities: [Kg], max_steps: Size) -> List<Size> {
+  packed = pack(weights, capacities, max_steps)
+  expect packed.is_finished
+  packed.pools
+}
+
 fn packed_excess_kg(weights: [Kg], capacities: [Kg]) -> Int {
-  excess_kg(weights, capacities, pack(weights, capacities, 1_000_000))
+  excess_kg(weights, capacities, finished(weights, capacities, 1_000_000))
 }
 
 // Tries every subset of the bags in every pool. A set of bags is a number, with a bit for each.
@@ -40,12 +46,14 @@ test "a pool is overfilled if that wastes less than leaving its room" {
 }
 
 test "there may be no bags, or no room" {
-  expect pack([], [20], 0).is_empty()
-  expect pack([9, 8], [0, 0], 0) == [0, 0]
+  expect finished([], [20], 0).is_empty()
+  expect finished([9, 8], [0, 0], 0) == [0, 0]
 }
 
-test "a search that runs out of steps fails, and doesn't settle for a worse packing" {
-  expect pack([15, 15, 10, 10, 10], [30, 30], 4) fails SearchTooLong { max_steps: 4 }
+test "a search that runs out of steps says so, and still packs every bag" {
+  expect pack([15, 15, 10, 10, 10], [30, 30], each(0..5))
+    == Packed { pools: [0, 1, 0, 1, 0], is_finished: false }
+  expect finished([15, 15, 10, 10, 10], [30, 30], 5) == [0, 0, 1, 1, 1]
 }
 
 // The bags weigh about as much as the pools hold, which is where a wrong shortcut would show.
@@ -77,11 +85,11 @@ test "the key tells apart bags and pools past the first 64" {
 test "one small pool beside a large one takes few steps" {
   weights = List.filled_by(27, at => Kg.units(200 - at))
   capacities: List<Kg> = [weights.sum() - 10, 10]
-  expect excess_kg(weights, capacities, pack(weights, capacities, 1000)) == 8
+  expect excess_kg(weights, capacities, finished(weights, capacities, 1000)) == 8
 }
 
 test "one pool takes no steps, however full it is" {
   weights = List.filled_by(300, at => Kg.units(320 - at))
   capacities = [Kg.units(each(1, 25_000, 51_149, 51_150, 99_999))]
-  expect pack(weights, capacities, 0).all(pool => pool == 0)
+  expect finished(weights, capacities, 0).all(pool => pool == 0)
 }

@@ -10,7 +10,7 @@ stet add "$project" airline/baggage
 
 cat > src/main.stet <<'END'
 import airline/baggage {
-  BadParty, Bag, NotInTariff, Oversize, Party, SearchTooLong, Tariff, Traveler, WeightRates,
+  BadParty, Bag, NotInTariff, Oversize, Party, Tariff, Traveler, WeightRates,
 }
 
 // Ann travels on `fare`, and Bob on economy.
@@ -32,26 +32,26 @@ fn price(fare: Str, tags: [Str], max_steps: Size = baggage.default_max_steps) ->
     return match e {
       BadParty(_) => "bad party"
       NotInTariff(_) => "not in the tariff"
-      SearchTooLong(_) => "search too long"
     }
   }
 
-  "{quote.charges.map(charge => charge.amount().text()).join(" + ")} = {quote.total}"
+  amounts = quote.charges.map(charge => charge.amount().text())
+  "{amounts.join(" + ")} = {quote.total}, floor {quote.floor}"
 }
 
 fn main() {
   Console.print(price("economy", ["red", "blue"]))
   Console.print(price("economy", ["red", "red"]))
   Console.print(price("first", ["red", "blue"]))
-  Console.print(price("economy", ["red", "blue"], max_steps: 0))
+  Console.print(price("economy", ["red"], max_steps: 0))
 }
 END
 
 stet build src/main.stet --dev -o kiosk
 ./kiosk > out
 diff - out <<'END'
-25.00 + 12.50 = 37.50
+25.00 + 12.50 = 37.50, floor 37.50
 bad party
 not in the tariff
-search too long
+25.00 = 25.00, floor 0.00
 END
