@@ -210,3 +210,41 @@ test "a quote for a family with seven to nine bags is the cheapest" {
     expect result.charges.size == accepted.size and result.floor == result.total
   }
 }
+
+// What the party would pay if all of their fares pooled.
+fn pooled_price(tariff: Tariff, travelers: [Traveler], bags: [Bag]) -> Money {
+  :by_weight(rates) = tariff.pricing else panic("only kilograms are pooled")
+  all_pool = WeightRates { ..rates, pooling_fares: tariff.fares.keys() }
+  carried = List.filled_by(travelers.size, at => if at == 0 { copy bags } else { [] })
+  price(Tariff { ..tariff, pricing: :by_weight(all_pool) }, travelers, carried)
+}
+
+test "wherever the search stops, the price is sound, the floor holds, and going on costs no more" {
+  var rng = random.new(each(0..4)), above_cheapest = 0
+  for _ in 0..150 {
+    tariff = draw_tariff(edit rng, is_by_piece: false)
+    traveler_count = 2 + rng.below(5)
+    bag_count = 4 + rng.below(6)
+    var party = draw_party(edit rng, traveler_count, bag_count)
+    accepted = party.bags.filter(bag => bag.kg <= 32)
+    least = cheapest_by_sets(tariff, party.travelers, accepted)
+    pooled = pooled_price(tariff, party.travelers, accepted)
+
+    var earlier = quote(tariff, party, 0).total
+    for max_steps in List.filled_by(40, at => Size(at)) + [60, 100, 300, 1000, 1_000_000] {
+      result = quote(tariff, party, max_steps)
+      expect pooled <= result.floor <= least <= result.total <= earlier
+      expect result.total == price(tariff, party.travelers, carried_in(result, party))
+      expect result.charges.size == accepted.size
+
+      rng.shuffle(edit party.bags)
+      expect quote(tariff, party, max_steps) == result
+      earlier = result.total
+      if result.total > least { above_cheapest += 1 }
+    }
+
+    expect earlier == least
+  }
+
+  expect above_cheapest > 0  // Otherwise no search was stopped where it mattered.
+}

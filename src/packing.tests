@@ -73,6 +73,28 @@ test "no packing has less excess" {
   }
 }
 
+// These have more bags than the models can check, and so the search finds many packings in turn.
+test "another step never adds to the excess" {
+  var rng = random.new(each(0..8))
+  for _ in 0..20 {
+    weights = List.filled_by(12, _ => Kg.units(100 + rng.below(220))).sorted_by(weight => -weight)
+    capacities = List.filled_by(5, _ => Kg(25 + rng.below(40)))
+    excesses = List.filled_by(100, max_steps => {
+      excess_kg(weights, capacities, pack(weights, capacities, max_steps).pools)
+    })
+
+    expect excesses.reversed().is_sorted()
+  }
+}
+
+test "a search that's stopped returns a better packing that it found on the way" {
+  weights: List<Kg> = [15, 15, 10, 10, 10, 7]
+  capacities: List<Kg> = [30, 30, 4]
+  expect excess_kg(weights, capacities, pack(weights, capacities, 0).pools) == 7
+  stopped = pack(weights, capacities, 5)
+  expect not stopped.is_finished and excess_kg(weights, capacities, stopped.pools) == 3
+}
+
 test "the key tells apart bags and pools past the first 64" {
   var placed = List<Size?>.filled(70, none), is_opened = List.filled(60, false)
   placed[63] = 0

@@ -36,6 +36,10 @@ expect_total "$project/examples/by_weight.json" 46537.50
 largest_party saver 20
 expect_total "$project/examples/by_weight.json" 56437.50
 
+# Stopped at once, the search still gives each of them a bag, and so meets the floor.
+"$PROGRAM" "$project/examples/by_weight.json" party.json --max-steps 0 > out
+tail -n 1 out | grep -q '^Total  *56437.50$' || fail "no steps: expected a total of 56437.50"
+
 # The highest price and the heaviest bags that a tariff can have don't overflow.
 largest_party light 1000
 sed 's/"max_kg": 32/"max_kg": 1000/; s/12.50/1000000000/' "$project/examples/by_weight.json" > dear
@@ -46,3 +50,31 @@ if [ -w /dev/full ]; then
   "$PROGRAM" dear party.json > /dev/full 2> err || code=$?
   [ "$code" = 3 ] || fail "a lost receipt: expected exit code 3, but got $code"
 fi
+
+# Four travelers who don't pool, on fares that their 18 bags nearly fill.
+sed 's/"fares": {.*}/"fares": { "1": [98], "2": [123], "3": [128], "4": [159] }/
+  s/"pooling_fares": \[.*\]/"pooling_fares": []/' "$project/examples/by_weight.json" > tight
+weights="24.0 25.2 25.3 25.6 25.9 26.6 26.7 27.3 27.3 28.2 28.3 29.3 29.8 29.9 30.0 30.4 30.8 31.1"
+
+# Writes that party, and weighs its bags in the order that `sort $1` gives.
+hard_party() {
+  travelers=$(seq 4 | sed 's/.*/{"name": "T&", "fare": "&"}/' | paste -sd,)
+  bags=$(printf '%s\n' $weights | cat -n | sort "$1" |
+    awk '{ print "{\"tag\": \"B" $1 "\", \"kg\": " $2 ", \"size_cm\": 150}" }' | paste -sd,)
+  echo "{\"travelers\": [$travelers], \"bags\": [$bags]}" > party.json
+}
+
+# The default limit stops this search. Pooling would cost nothing, so that's the floor.
+hard_party -n
+"$PROGRAM" tight party.json > stopped
+[ "$(grep -c '^B[0-9].* T[1-4] ' stopped)" = 18 ] || fail "stopped: expected 18 charges"
+awk '$1 == "Total" { total = $2 } END { exit total < 50 }' stopped || fail "stopped: below 50.00"
+[ "$(tail -n 1 stopped)" = "This may not be the cheapest price. None is below 0.00 EUR." ] ||
+  fail "stopped: expected the warning"
+
+hard_party -nr
+"$PROGRAM" tight party.json > out
+diff stopped out
+
+"$PROGRAM" tight party.json --max-steps 100000000 > out
+tail -n 1 out | grep -q '^Total  *50.00$' || fail "finished: expected 50.00 and no warning"
