@@ -206,6 +206,12 @@ pub fn quote(tariff: Tariff, party: Party, max_steps: Size = default_max_steps) 
   }
 
   claim succeeds == is_valid(tariff, party.travelers, party.bags)
+  claim if succeeds {
+    every packing.pack(_, _, _) returned packed {
+      if packed.is_finished { result.floor == result.total }
+    }
+  }
+
   claim if succeeds
       and (tariff.pricing is :by_piece(_) or everybody_pools(tariff, party.travelers)) {
     result.floor == result.total
@@ -233,7 +239,8 @@ pub proof fn order_is_ignored(tariff: Tariff, a: Party, b: Party, max_steps: Siz
 // A caller who sets no limit on steps always gets the cheapest price for a small family.
 pub proof fn small_family_pays_least(tariff: Tariff, party: Party) {
   require is_valid(tariff, party.travelers, party.bags) and is_small_family(party)
-  claim quote(tariff, party).floor == quote(tariff, party).total
+  claim not (quote(tariff, party) fails _)
+  claim if quote(tariff, party) returns quoted { quoted.floor == quoted.total }
 }
 
 proof fn families_have_enough_steps(max_steps: Int, party: Party, pools: Int) {
@@ -267,6 +274,12 @@ fn quote_in_order(tariff: Tariff, travelers: [Traveler], bags: [Bag], max_steps:
   }
 
   claim succeeds == is_valid(tariff, travelers, bags)
+  claim if succeeds {
+    every packing.pack(_, _, _) returned packed {
+      if packed.is_finished { result.floor == result.total }
+    }
+  }
+
   claim if succeeds and are_enough_steps(max_steps, bags.size, pools_in(tariff, travelers)) {
     result.floor == result.total
   }

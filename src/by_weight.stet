@@ -159,7 +159,7 @@ spec fn holder_of(is_pooled: [Bool], traveler: Int) -> Int {
   if is_pooled.get(traveler) == true { is_pooled.find(true) else traveler } else { traveler }
 }
 
-// What the bags would cost if everybody pooled, in cents.
+// What the bags would cost if everybody pooled, in cents. `pooled_cost_is_paid` shows that it is.
 pub spec fn Kilograms.pooled_cost(self, bags: [Bag]) -> Int {
   shortfall = bags.sum(bag => bag.kg.units) - @allowances.sum(allowance => allowance.kg.units)
   excess_fee(@fee_per_kg, max(shortfall, 0)) + size_cost(bags, @oversize)
@@ -174,6 +174,10 @@ pub fn Kilograms.price(self, bags: [Bag], max_steps: Size) -> Bill {
   }
 
   claim @pooled_cost(bags) <= result.floor.units <= cost(result.charges)
+  claim every packing.pack(_, _, _) returned packed {
+    if packed.is_finished { result.floor.units == cost(result.charges) }
+  }
+
   claim if are_enough_steps(max_steps, bags.size, pool_count(@is_pooled)) {
     result.floor.units == cost(result.charges)
   }
@@ -189,6 +193,13 @@ pub fn Kilograms.price(self, bags: [Bag], max_steps: Size) -> Bill {
   weights = bags.map(bag => Kg(bag.kg))
   packed = packing.pack(weights, capacities, max_steps)
   charges = @bill(bags, packed.pools)
+  prove every rival: List<Charge> {
+    if @permits(rival, bags) { @pooled_cost(bags) <= cost(rival) }
+  } by {
+    @pooling_costs_no_more(rival, bags)
+  }
+
+  proof @pooling_costs_no_more(charges, bags)
   if not packed.is_finished { return Bill { charges, floor: @pooled_price(bags) } }
 
   proof @bill_is_as_good_as_packing(charges, bags, numbers(packed.pools))

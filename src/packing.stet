@@ -41,6 +41,7 @@ pub fn pack(weights: [Kg], capacities: [Kg], max_steps: Size) -> Packed {
   require capacities.size > 0
   proved require can_be_packed(weights, capacities)
   claim has_pool_for_each(result.pools, weights.size, capacities.size)
+  claim result.is_finished or Search.open_pool failed _
   claim if result.is_finished {
     excess(tenths(weights), tenths(capacities), numbers(result.pools)).ceil_div(10)
       <= least(tenths(weights), tenths(capacities)).ceil_div(10)

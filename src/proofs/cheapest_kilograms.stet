@@ -226,3 +226,60 @@ proof fn Kilograms.no_rival_is_cheaper(self, charges: [Charge], rival: [Charge],
     @fee_per_kg.units,
   )
 }
+
+proof fn Kilograms.rooms_add_up(self, allowances: [Allowance]) {
+  require held_by_travelers(allowances, @is_pooled.size)
+  claim range_list(0, @is_pooled.size).sum(pool => @room_in(allowances, pool))
+    == allowances.sum(allowance => allowance.kg.units)
+
+  last = allowances.size - 1
+  if last >= 0 {
+    @rooms_add_up(allowances[..last])
+    sum_differs_at(
+      range_list(0, @is_pooled.size),
+      holder_of(@is_pooled, allowances[last].traveler),
+      pool => @room_in(allowances, pool),
+      pool => @room_in(allowances[..last], pool),
+    )
+  }
+}
+
+// However the bags are shared out, what they weigh beyond all of the allowances is paid for.
+proof fn Kilograms.pooling_costs_no_more(self, charges: [Charge], bags: [Bag]) {
+  require @permits(charges, bags), held_by_travelers(@allowances, @is_pooled.size)
+  claim @pooled_cost(bags) <= cost(charges)
+
+  shortfall = bags.sum(bag => bag.kg.units) - @allowances.sum(allowance => allowance.kg.units)
+  @excess_is_uncovered(charges, bags)
+  packings.excess_is_within(weights_of(bags), @rooms(), @packing_of(charges))
+  @rooms_add_up(@allowances)
+  @cost_by_kind(charges, bags)
+  scaling_keeps_order(
+    max(shortfall, 0).ceil_div(10),
+    charges.sum(charge => uncovered(charge)).ceil_div(10),
+    @fee_per_kg.units,
+  )
+}
+
+// A party that does all pool is billed exactly `pooled_cost`.
+pub proof fn Kilograms.pooled_cost_is_paid(self, charges: [Charge], bags: [Bag]) {
+  require @is_bill_for(charges, bags), held_by_travelers(@allowances, @is_pooled.size)
+  require @is_pooled.size > 0, every pools in @is_pooled { pools }
+  claim cost(charges) == @pooled_cost(bags)
+
+  packing = @packing_of(charges)
+  pools = range_list(0, @is_pooled.size)
+  prove @is_pooled.find(true) == 0
+  prove every pool in packing { pool == 0 }
+  @excess_is_uncovered(charges, bags)
+  prove every pool in 1..@is_pooled.size { load(weights_of(bags), packing, pool) == 0 } by {
+    packings.load_is_zero(weights_of(bags), packing, pool)
+  }
+
+  packings.loads_add_up(weights_of(bags), packing, @is_pooled.size)
+  prove load(weights_of(bags), packing, 0) == weights_of(bags).sum()
+  prove @room_in(@allowances, 0) == @allowances.sum(allowance => allowance.kg.units)
+  prove packings.excess(weights_of(bags), @rooms(), packing)
+    == overflow(weights_of(bags), @rooms(), packing, 0)
+  @cost_by_kind(charges, bags)
+}
