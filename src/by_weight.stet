@@ -199,7 +199,6 @@ pub fn Kilograms.price(self, bags: [Bag], max_steps: Size) -> Bill {
     @pooling_costs_no_more(rival, bags)
   }
 
-  proof @pooling_costs_no_more(charges, bags)
   if not packed.is_finished { return Bill { charges, floor: @pooled_price(bags) } }
 
   proof @bill_is_as_good_as_packing(charges, bags, numbers(packed.pools))

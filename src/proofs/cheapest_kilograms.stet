@@ -272,9 +272,7 @@ pub proof fn Kilograms.pooled_cost_is_paid(self, charges: [Charge], bags: [Bag])
   prove @is_pooled.find(true) == 0
   prove every pool in packing { pool == 0 }
   @excess_is_uncovered(charges, bags)
-  prove every pool in 1..@is_pooled.size { load(weights_of(bags), packing, pool) == 0 } by {
-    packings.load_is_zero(weights_of(bags), packing, pool)
-  }
+  prove every pool in 1..@is_pooled.size { load(weights_of(bags), packing, pool) == 0 }
 
   packings.loads_add_up(weights_of(bags), packing, @is_pooled.size)
   prove load(weights_of(bags), packing, 0) == weights_of(bags).sum()
