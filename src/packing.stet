@@ -87,8 +87,8 @@ pub fn pack(weights: [Kg], capacities: [Kg], max_steps: Size) -> Packed {
   Packed { pools: packing, is_finished: true }
 }
 
-// A pool for every bag, and the excess that this really leaves.
-type Fallback { pools: List<Size>, excess: Kg }
+// A pool for every bag, and the room that's left empty. The less of that, the less excess.
+type Fallback { pools: List<Size>, unused: Kg }
 
 // Gives each bag that isn't placed, heaviest first, to the pool with the most room left.
 fn top_up(placed: [Size?], weights: [Kg], capacities: [Kg]) -> Fallback {
@@ -106,7 +106,7 @@ fn top_up(placed: [Size?], weights: [Kg], capacities: [Kg]) -> Fallback {
     pools.push(pool)
   }
 
-  Fallback { pools, excess: rooms.sum(room => max(-room, 0)) }
+  Fallback { pools, unused: rooms.sum(room => max(room, 0)) }
 }
 
 fn pools_by_size(capacities: [Kg]) -> List<Size> {
@@ -444,6 +444,9 @@ fn Search.keep(edit self, progress: Progress) {
   proof @bound_holds(progress, @rooms())
   proof @rest_is_excess(progress)
   @best = Packing { placed: @placed, excess_kg: progress.least_excess_kg() }
+
+  // Topping up is slow where many bags are left over, and can't beat a fallback that's full.
+  if @fallback.unused == 0 { return }
   topped_up = top_up(@placed, @weights, @capacities)
-  if topped_up.excess < @fallback.excess { @fallback = topped_up }
+  if topped_up.unused < @fallback.unused { @fallback = topped_up }
 }
