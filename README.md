@@ -59,16 +59,16 @@ Kilograms that aren't pooled have to be packed, which takes a search. After `max
 
 A caller with a display of its own should compare `floor` with `total`, and say the same.
 
-The hard parties are those that don't pool, and whose bags are close in weight and nearly fill their allowances. In trials of these, none with up to 17 bags reached the limit. With 18 bags about one in 300 did, even with only four travelers. For nine travelers with 22 bags it was about one in 12, and it's common for the largest groups. A higher `max_steps` often lets the search finish, and never gives a higher total.
+The hard parties are those that don't pool, and whose bags are close in weight and nearly fill their allowances. In trials of these, none with up to 17 bags reached the limit. With 18 bags about one in 300 did, even with only four travelers. For nine travelers with 22 bags it was about one in 12, or most of them where the allowances all differ, and it's common for the largest groups. A higher `max_steps` often lets the search finish, and never gives a higher total.
 
 ## What's proved
 
 These are claims about `quote`, in baggage.stet. The longer arguments are in src/proofs/.
 
-For every quote that's returned:
+For every quote, even one whose search was stopped:
 - Each bag is charged once, to one traveler, or refused once. It's refused exactly when it's over the absolute limit.
 - Weighing the bags in another order gives the same quote.
-- No other way to share out the accepted bags, at the tariff's prices, costs less. That holds both by piece and by weight.
+- No way to share out the accepted bags, at the tariff's prices, costs less than the floor, and the floor is never above the total. So a quote whose floor equals its total is the cheapest. That holds both by piece and by weight.
 - The quote lists each allowance from the travelers' fares, memberships and prepaid extras once, and no others. Fares come first, then memberships, then prepaid ones.
 - A bag pays the oversize fee exactly when it's oversized, and the total is the sum of all the fees.
 
@@ -82,20 +82,25 @@ By weight:
 - No bag has excess while an allowance that its traveler may use has kilograms left. Each pool spends its allowances in the order in which they're listed.
 - The weight fees add up to the party's excess, rounded up, at the tariff's rate. Each bag pays for the kilograms of it that it starts, and never for more than its own excess rounded up. So a bag that's fully covered pays no weight fee.
 - Nobody gives more kilograms to a bag than the traveler it belongs to.
+- The floor is never below what the party would pay, oversize fees included, if all of their fares pooled.
 
 On who gets a quote:
 - An invalid party never does. That's one with no travelers, more than 99 travelers or 300 bags, a name or tag that's repeated, empty or padded, or a fare or membership that the tariff lacks.
-- A valid party can only fail with `SearchTooLong`, and never does by piece or if everybody pools.
-- Nor does it if `max_steps` is at least (pools + 1) ^ bags, where those who pool count as one pool and each other traveler as another. So the default is enough for nine travelers with seven bags, four with ten, or two with fourteen.
+- A valid party always does, whatever `max_steps` is.
+
+On when the floor equals the total:
+- It does by piece, if everybody pools, and whenever the search ends within its limit.
+- It does if `max_steps` is at least (pools + 1) ^ bags, where those who pool count as one pool and each other traveler as another. So the default is enough for nine travelers with seven bags, four with ten, or two with fourteen.
 
 The proofs cover calls that end, and don't rule out a panic or limit the time that a step takes. They stop at the `Quote`, so they say nothing about the files or the receipt.
 
 ## What's only tested
 
 - That the claims describe the right prices. Parties of up to six travelers and nine bags are compared with models that share nothing with the code or its claims.
-- That the largest party and prices don't overflow. A few larger parties are quoted within the limit on steps, but not all are.
+- That the largest party and prices don't overflow. For a few larger parties the search ends within the limit on steps, but not for all.
+- That a stopped search gives the cheapest way that it found, and that a higher limit never gives a higher total.
 - The choices that leave the total alone, apart from those above: the order in which bags are listed, which of a traveler's extra pieces pays which fee, who gets a bag when two give as much, and not buying an extra piece that saves nothing.
-- Which error an invalid party gets, reading the files, printing the receipt, and that the command has the library's default limit on steps.
+- Which error an invalid party gets, reading the files, printing the receipt and its warning, and that the command has the library's default limit on steps.
 - That another project can add the library and call it.
 
 ## What's checked at run time

@@ -1,5 +1,6 @@
 // Why no rival bill by weight is cheaper. Any bill packs the bags into the pools, and leaves at
-// least that packing's excess uncovered. Ours leaves no more than the excess of a best packing.
+// least that packing's excess uncovered. Ours leaves no more than the excess of a best packing,
+// if the search finished. If it didn't, no bill is cheaper than pooling would be.
 part of by_weight
 
 spec fn weights_of(bags: [Bag]) -> List<Int> { bags.map(bag => bag.kg.units) }
