@@ -59,7 +59,7 @@ Kilograms that aren't pooled have to be packed, which takes a search. After `max
 
 A caller with a display of its own should compare `floor` with `total`, and say the same.
 
-The hard parties are those that don't pool, and whose bags are close in weight and nearly fill their allowances. In trials of these, none with up to 17 bags reached the limit. With 18 bags about one in 300 did, even with only four travelers. For nine travelers with 22 bags it was about one in 12, or most of them where the allowances all differ, and it's common for the largest groups. A higher `max_steps` often lets the search finish, and never gives a higher total.
+The hard parties are those that don't pool, and whose bags are close in weight and nearly fill their allowances. In trials of these, none with up to 17 bags reached the limit. With 18 bags about one in 300 did, even with only four travelers. For nine travelers with 22 bags it was about one in 12, and 20 of 30 in a later trial with widely different allowances. It's common for the largest groups. A higher `max_steps` often lets the search finish, and never gives a higher total.
 
 ## What's proved
 
