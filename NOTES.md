@@ -9,18 +9,20 @@ SPEC.md is a brief, so these were decided here. Each says what the program does 
 - **How is excess weight rounded?** The whole party's excess is added up, and then rounded up to a kilogram, once.
 - **How small is a small party?** Up to 99 travelers and 300 bags.
 - **May a later extra piece cost less than an earlier one?** No. Such a tariff is rejected.
+- **Does each kind of special item start again with the first traveler?** No. All the items that pay a flat fee, of whatever kind, take one turn round the travelers.
 
 ## Rules that must always hold
 1. Every bag that I put on the scale is either refused or belongs to exactly one of us, and is charged once.
-2. No allowance is used twice: a piece carries one bag, and a kilogram is spent once.
+2. No allowance is used twice: a piece carries one bag, and a kilogram is spent once. A free place carries one item, of its own kind, which belongs to the traveler who has the place.
 3. The order in which we weigh our bags never changes the total.
 4. A bag over the absolute weight limit is refused, whatever allowance remains. No other bag is.
 5. Nobody's allowance covers another traveler's bag, unless both of their fares permit pooling.
-6. If our quote's floor equals its total, we couldn't have paid less by sharing out the bags in another way. So a receipt without the warning is the cheapest.
+6. If our quote's floor equals its total, we couldn't have paid less by sharing out the bags in another way, or by sending our special items in other ways. So a receipt without the warning is the cheapest.
 7. The total is the sum of the bags' charges, and each charge is what the tariff says.
-8. The floor always equals the total by piece, or if we all pool. With the default limit on steps, so it does for up to nine of us with seven bags, four with ten, or two with fourteen.
+8. With no special items, the floor always equals the total by piece, or if we all pool. With the default limit on steps, so it does for up to 40 bags with items of up to three kinds. With that limit it also does, whatever our fares and items, for up to nine of us with seven bags, four with ten, or two with fourteen.
 9. Every valid party gets a price, however the search ends. A higher limit on steps never gives a higher total.
-10. We couldn't have paid less than the floor. It's never above the total, and never below what we'd pay, oversize fees included, if all of our fares pooled. It equals the total whenever the search ends within its limit.
+10. We couldn't have paid less than the floor. It's never above the total, and never below what our bags other than special items would cost alone, oversize fees included, by piece or if all of our fares pooled. It equals the total whenever the search ends within its limit.
+11. Saying what a bag is never costs us more, unless the receipt has the warning.
 
 ## Other rules
 - Weights have one decimal place and prices have two. A finer number is rejected, and never rounded.
@@ -31,6 +33,13 @@ SPEC.md is a brief, so these were decided here. Each says what the program does 
 - A party is rejected if a name or a tag, even a refused bag's, is empty, or begins or ends with a space, a tab, a carriage return or a line feed. The message says whether it's a name or a tag, and which.
 - Nothing is trimmed, and names or tags are the same only if they're spelled exactly alike, capitals included. Spaces inside are fine, and a bag may be tagged "Total".
 - A fare or a membership that the tariff lacks is an error, and so is an unknown field in a file, or a pooling fare that isn't among the fares.
+- A bag's kind that the tariff lacks is an error too, even on a refused bag. A tariff is rejected if a kind names a fare or a membership that it lacks, or has an `over_cm` below the tariff's.
+- A special item travels on a free place, for its kind's flat fee, or as an ordinary bag. In the first two ways it uses no allowance, pays nothing for its weight, and isn't an extra piece.
+- For each kind, a traveler has a free place if their fare is in `free_fares`, and one more if their membership is in `free_memberships`. Naming one twice gives no more.
+- A kind's accepted items take its free places in the receipt's order. Fares' places go before memberships', each in the travelers' order.
+- Of a kind's other items, those that pay the flat fee come first on the receipt. They go round the travelers in turn. An item whose flat fee is 0 never travels as an ordinary bag.
+- However an item travels, it pays the oversize fee exactly when it's above its kind's `over_cm`, or the tariff's if its kind has none.
+- A free place shows as `Cy's fare (stroller)`. A flat fee is listed first, by its kind, even when it's 0.00.
 - A traveler has at most one membership, and its allowances add to the fare's.
 - No allowance covers size. By weight there's no fee for extra or heavy pieces.
 - By piece, a bag takes a fare's allowance that fits it before a membership's, and a prepaid one last. If an extra piece would cost the same as going without, it isn't bought.
@@ -39,6 +48,6 @@ SPEC.md is a brief, so these were decided here. Each says what the program does 
 - A pooled bag belongs to the traveler who gives the most to it, from all of their allowances together. A tie goes to the one whose allowance is spent on it first.
 - By weight, a bag pays for each kilogram of the party's excess that it starts, heaviest bag first. So one with a little excess may show no fee.
 - Unused prepaid allowances aren't refunded. So prepaid kilograms aren't spared while another pool has free ones.
-- A search that reaches its limit, even a limit of 0, gives the cheapest way of sharing out the bags that it found. The floor is then what the party would pay if all of their fares pooled.
+- A search that reaches its limit, even a limit of 0, gives the cheapest way of sharing out the bags that it found. With no special items, the floor is then what the party would pay if all of their fares pooled.
 - If the floor is below the total, the receipt ends with a warning that gives the floor. The command still exits with 0.
 - Charges and refused bags are listed heaviest first, then largest first, then by tag.
