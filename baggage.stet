@@ -3,9 +3,12 @@ pub module
 
 import ./src/by_piece { Pieces }
 import ./src/by_weight { Kilograms, pool_count }
-import ./src/charge { Bill, cost, is_heaviest_first, total }
+import ./src/charge { Bill, Sizes, cost, is_heaviest_first, total }
 import ./src/packing { are_enough_steps, fewer_need_no_more_steps }
-import ./src/party { allowances, is_in_spending_order, is_in_tariff, lists_entitlements }
+import ./src/party {
+  allowances, are_kinds_in_tariff, check_kinds, is_in_spending_order, is_in_tariff,
+  lists_entitlements,
+}
 import ./src/tariff
 
 // What the airline supplies.
@@ -15,6 +18,7 @@ pub type PieceRates = tariff.PieceRates
 pub type ExtraFees = tariff.ExtraFees
 pub type WeightRates = tariff.WeightRates
 pub type Oversize = tariff.Oversize
+pub type SpecialItem = tariff.SpecialItem
 pub type Money = tariff.Money
 pub type Price = tariff.Price
 pub type Kg = tariff.Kg
@@ -104,7 +108,8 @@ pub spec fn none_is_below_floor(quoted: Quote, tariff: Tariff, travelers: [Trave
   }
 }
 
-// The claims don't share these two with the code, so that they'd catch it passing on a wrong value.
+// The claims don't share these three with the code, so that they'd catch it passing on a wrong
+// value.
 spec fn pieces(
   tariff: Tariff,
   rates: PieceRates,
@@ -113,7 +118,7 @@ spec fn pieces(
 ) -> Pieces {
   require travelers.size > 0
 
-  Pieces { allowances: held, traveler_count: travelers.size, rates, oversize: tariff.oversize }
+  Pieces { allowances: held, traveler_count: travelers.size, rates, sizes: sizes_in(tariff) }
 }
 
 spec fn kilograms(
@@ -123,7 +128,11 @@ spec fn kilograms(
   held: [Allowance],
 ) -> Kilograms {
   is_pooled = travelers.map(traveler => rates.pooling_fares.has(traveler.fare))
-  Kilograms { allowances: held, is_pooled, fee_per_kg: rates.fee_per_kg, oversize: tariff.oversize }
+  Kilograms { allowances: held, is_pooled, fee_per_kg: rates.fee_per_kg, sizes: sizes_in(tariff) }
+}
+
+spec fn sizes_in(tariff: Tariff) -> Sizes {
+  Sizes { oversize: tariff.oversize, special_items: tariff.special_items }
 }
 
 // By weight, the floor is at least what the party would pay if all of their fares pooled.
@@ -140,7 +149,9 @@ pub spec fn floor_is_not_below_pooling(
 pub spec fn adds_up(quoted: Quote) -> Bool { quoted.total.units == cost(quoted.charges) }
 
 pub spec fn is_valid(tariff: Tariff, travelers: [Traveler], bags: [Bag]) -> Bool {
-  is_party(travelers, bags) and every traveler in travelers { is_in_tariff(tariff, traveler) }
+  is_party(travelers, bags)
+    and are_kinds_in_tariff(tariff, bags)
+    and every traveler in travelers { is_in_tariff(tariff, traveler) }
 }
 
 // The limits are written out, so that the claims would catch a slip in the code's constants.
@@ -255,7 +266,7 @@ proof fn families_have_enough_steps(max_steps: Int, party: Party, pools: Int) {
   if pools <= 2 and bags <= 14 { fewer_need_no_more_steps(max_steps, bags, 14, pools, 2) }
 }
 
-// Different bags never tie, so the order of weighing is forgotten here.
+// Bags with different tags never tie, so the order of weighing is forgotten here.
 fn heaviest_first(bags: [Bag]) -> List<Bag> {
   bags.sorted_by(bag => (-bag.kg.units, -bag.size_cm, bag.tag[..]))
 }
@@ -286,21 +297,22 @@ fn quote_in_order(tariff: Tariff, travelers: [Traveler], bags: [Bag], max_steps:
 
   check_party(travelers, bags)
   held = allowances(tariff, travelers)
+  check_kinds(tariff, bags)
   accepted = bags.filter(bag => tariff.accepts(bag.kg))
   refused = bags.filter(bag => not tariff.accepts(bag.kg))
   spec pools = pools_in(tariff, travelers)
   proof fewer_need_no_more_steps(max_steps, accepted.size, bags.size, pools, pools)
 
-  oversize = tariff.oversize
+  sizes = Sizes { oversize: tariff.oversize, special_items: tariff.special_items }
   Bill { charges, floor } = match tariff.pricing {
     :by_piece(rates) => {
-      party_pieces = Pieces { allowances: held, traveler_count: travelers.size, rates, oversize }
+      party_pieces = Pieces { allowances: held, traveler_count: travelers.size, rates, sizes }
       cheapest = party_pieces.charges(accepted)
       Bill { floor: total(cheapest), charges: cheapest }
     }
     :by_weight(rates) => {
       is_pooled = travelers.map(traveler => rates.pooling_fares.has(traveler.fare))
-      Kilograms { allowances: held, is_pooled, fee_per_kg: rates.fee_per_kg, oversize }.price(
+      Kilograms { allowances: held, is_pooled, fee_per_kg: rates.fee_per_kg, sizes }.price(
         accepted, max_steps,
       )
     }

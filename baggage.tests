@@ -160,3 +160,14 @@ test "a party that all pools needs no search" {
   result = quote(weight_tariff(), party, max_steps: 0)
   expect result.total == 37.50 and result.floor == 37.50
 }
+
+test "an item is oversized above its kind's limit, or the tariff's if its kind has none" {
+  var tariff = samples.with_items(each(piece_tariff(), weight_tariff()))
+  tariff.special_items["bike"] = SpecialItem {}
+  (kind, limit) = each(("skis", 300), ("stroller", 200), ("wheelchair", 300), ("bike", 158))
+  over = each(0, 1)
+  item = Bag { tag: "item", kg: 9, size_cm: limit + over, kind }
+  result =
+    quote(tariff, Party { travelers: travelers_on([each("economy", "infant")]), bags: [item] })
+  expect result.charges[0].oversize_fee == if over > 0 { 100 } else { 0 }
+}

@@ -3,11 +3,11 @@
 part proofs/extra_fees, proofs/cheapest_pieces
 
 import ./charge {
-  Charge, Cover, charges_each_once, cost, held_by_travelers, is_heaviest_first, pays_for_size,
-  size_cost, total,
+  Charge, Cover, Sizes, charges_each_once, cost, held_by_travelers, is_heaviest_first,
+  pays_for_size, size_cost, total,
 }
 import ./party { Allowance, Bag }
-import ./tariff { Limit, Oversize, PieceRates }
+import ./tariff { Limit, PieceRates }
 
 // The pieces that a party can use. They're numbered from 0: first the allowances, and then extra
 // pieces without end. Those go round the travelers in turn, which puts the cheapest first.
@@ -15,7 +15,7 @@ pub data Pieces {
   allowances: List<Allowance>,
   traveler_count: Int where it > 0,
   rates: PieceRates,
-  oversize: Oversize,
+  sizes: Sizes,
 }
 
 // No two bags are covered by the same allowance.
@@ -90,7 +90,7 @@ pub spec fn Pieces.permits(self, charges: [Charge], bags: [Bag]) -> Bool {
     and no_piece_is_shared(charges)
     and (every traveler in 0..@traveler_count { pays_fees_in_turn(charges, traveler, @rates) })
     and every charge in charges {
-      is_piece_charge(charge, @allowances, @rates) and pays_for_size(charge, @oversize)
+      is_piece_charge(charge, @allowances, @rates) and pays_for_size(charge, @sizes)
     }
 }
 
@@ -171,7 +171,7 @@ fn Pieces.limit(self, piece: Size) -> Limit {
 
 fn Pieces.charge(self, bag: Bag, piece: Size) -> Charge {
   heavy_fee = if bag.kg > @limit(piece) { @rates.heavy_fee } else { 0 }
-  oversize_fee = @oversize.fee_for(bag.size_cm)
+  oversize_fee = @sizes.fee_for(bag)
   if @allowances.get(piece) is some(allowance) {
     cover = Cover { allowance: piece, kg: min(bag.kg, allowance.kg) }
     return Charge { bag, traveler: allowance.traveler, covers: [cover], heavy_fee, oversize_fee }

@@ -5,7 +5,7 @@ fn pieces(held: [List<Limit>]) -> Pieces {
     allowances: samples.allowances(held),
     traveler_count: held.size,
     rates: samples.piece_rates(),
-    oversize: samples.piece_tariff().oversize,
+    sizes: Sizes { oversize: samples.piece_tariff().oversize },
   }
 }
 

@@ -3,20 +3,20 @@
 part proofs/cheapest_kilograms
 
 import ./charge {
-  Bill, Charge, Cover, charges_each_once, cost, size_cost, held_by_travelers, is_heaviest_first,
-  pays_for_size, total,
+  Bill, Charge, Cover, Sizes, charges_each_once, cost, size_cost, held_by_travelers,
+  is_heaviest_first, pays_for_size, total,
 }
 import ./packing { are_enough_steps, fewer_need_no_more_steps, numbers, tenths }
 import ./party { Allowance, Bag }
 import ./proofs/packings { is_packing, load, overflow }
-import ./tariff { Kg, Money, Oversize, Price }
+import ./tariff { Kg, Money, Price }
 
 // The kilograms that a party can use. `is_pooled` has an item for each traveler.
 pub data Kilograms {
   allowances: List<Allowance>,
   is_pooled: List<Bool>,
   fee_per_kg: Price,
-  oversize: Oversize,
+  sizes: Sizes,
 }
 
 // The terms for claims count tenths of a kilogram.
@@ -132,7 +132,7 @@ pub spec fn Kilograms.permits(self, charges: [Charge], bags: [Bag]) -> Bool {
     and no_kg_is_spent_twice(charges, @allowances)
     and pays_for_excess(charges, @fee_per_kg)
     and every charge in charges {
-      is_weight_charge(charge, @allowances, @is_pooled) and pays_for_size(charge, @oversize)
+      is_weight_charge(charge, @allowances, @is_pooled) and pays_for_size(charge, @sizes)
     }
 }
 
@@ -162,7 +162,7 @@ spec fn holder_of(is_pooled: [Bool], traveler: Int) -> Int {
 // What the bags would cost if everybody pooled, in cents. `pooled_cost_is_paid` shows that it is.
 pub spec fn Kilograms.pooled_cost(self, bags: [Bag]) -> Int {
   shortfall = bags.sum(bag => bag.kg.units) - @allowances.sum(allowance => allowance.kg.units)
-  excess_fee(@fee_per_kg, max(shortfall, 0)) + size_cost(bags, @oversize)
+  excess_fee(@fee_per_kg, max(shortfall, 0)) + size_cost(bags, @sizes)
 }
 
 // Returns the cheapest charges for the bags that can be found within `max_steps`.
@@ -215,7 +215,7 @@ fn Kilograms.pooled_price(self, bags: [Bag]) -> Money {
   claim result.units == @pooled_cost(bags)
 
   shortfall = bags.sum(bag => Kg(bag.kg)) - @allowances.sum(allowance => Kg(allowance.kg))
-  @weight_fee(0, max(shortfall, 0)) + bags.sum(bag => Money(@oversize.fee_for(bag.size_cm)))
+  @weight_fee(0, max(shortfall, 0)) + bags.sum(bag => Money(@sizes.fee_for(bag)))
 }
 
 // The kilograms that each traveler has to fill. The shared ones are all counted for the first
@@ -268,7 +268,7 @@ fn Kilograms.bill(self, bags: [Bag], holders: [Size]) -> List<Charge> {
     invariant excess.units == charges.sum(charge => uncovered(charge)) and excess >= 0
     invariant pays_for_excess(charges, @fee_per_kg)
     invariant every charge in charges {
-      is_weight_charge(charge, @allowances, @is_pooled) and pays_for_size(charge, @oversize)
+      is_weight_charge(charge, @allowances, @is_pooled) and pays_for_size(charge, @sizes)
     }
 
     invariant pays_for_kg_started(charges, @fee_per_kg)
@@ -281,7 +281,7 @@ fn Kilograms.bill(self, bags: [Bag], holders: [Size]) -> List<Charge> {
       traveler: @largest_giver(covers) else holders[at],
       covers,
       weight_fee: @weight_fee(excess, own_excess),
-      oversize_fee: @oversize.fee_for(bag.size_cm),
+      oversize_fee: @sizes.fee_for(bag),
     })
 
     excess += own_excess

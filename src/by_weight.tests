@@ -6,7 +6,7 @@ fn charges_for(held: [List<Limit>], is_pooled: [Bool], bags: [Bag]) -> List<Char
     allowances: samples.allowances(held),
     is_pooled,
     fee_per_kg: 10,
-    oversize: samples.piece_tariff().oversize,
+    sizes: Sizes { oversize: samples.piece_tariff().oversize },
   }
 
   bill = kilograms.price(bags, 1000)

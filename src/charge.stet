@@ -1,6 +1,6 @@
 // What one accepted bag costs, whose it is, and which allowances covered it.
 import ./party { Allowance, Bag }
-import ./tariff { Kg, Money, Oversize }
+import ./tariff { Kg, Money, Oversize, Price, SpecialItem }
 
 pub data Charge {
   bag: Bag,
@@ -17,6 +17,19 @@ pub data Cover { allowance: Size, kg: Kg }
 
 // A charge for each bag. No way of sharing out those bags costs less than `floor`.
 pub data Bill { charges: List<Charge>, floor: Money }
+
+// What the tariff says about size, for ordinary bags and for each kind of special item.
+pub data Sizes { oversize: Oversize, special_items: Map<Text, SpecialItem> = Map() }
+
+pub fn Sizes.fee_for(self, bag: Bag) -> Price {
+  claim result.units == size_fee(bag, self)
+
+  if bag.kind is some(kind) and @special_items.get(kind)?.over_cm is some(over_cm) {
+    return Oversize { ..@oversize, over_cm }.fee_for(bag.size_cm)
+  }
+
+  @oversize.fee_for(bag.size_cm)
+}
 
 pub fn Charge.amount(self) -> Money { @extra_fee + @heavy_fee + @weight_fee + @oversize_fee }
 
@@ -38,8 +51,16 @@ pub spec fn held_by_travelers(allowances: [Allowance], traveler_count: Int) -> B
   every allowance in allowances { allowance.traveler < traveler_count }
 }
 
-pub spec fn pays_for_size(charge: Charge, oversize: Oversize) -> Bool {
-  charge.oversize_fee == if charge.bag.size_cm > oversize.over_cm { oversize.fee } else { 0 }
+// In cents. A bag is oversized above its kind's limit, or the tariff's if there's no such limit.
+pub spec fn size_fee(bag: Bag, sizes: Sizes) -> Int {
+  opaque
+
+  own_limit = if bag.kind is some(kind) { sizes.special_items.get(kind)?.over_cm } else { none }
+  if bag.size_cm > (own_limit else sizes.oversize.over_cm) { sizes.oversize.fee.units } else { 0 }
+}
+
+pub spec fn pays_for_size(charge: Charge, sizes: Sizes) -> Bool {
+  charge.oversize_fee.units == size_fee(charge.bag, sizes)
 }
 
 pub spec fn is_heaviest_first(bags: [Bag]) -> Bool {
@@ -61,6 +82,4 @@ pub spec fn cost(charges: [Charge]) -> Int {
 }
 
 // The fees for size, which are the same however the bags are shared out.
-pub spec fn size_cost(bags: [Bag], oversize: Oversize) -> Int {
-  bags.sum(bag => if bag.size_cm > oversize.over_cm { oversize.fee.units } else { 0 })
-}
+pub spec fn size_cost(bags: [Bag], sizes: Sizes) -> Int { bags.sum(bag => size_fee(bag, sizes)) }

@@ -133,3 +133,48 @@ test "a tag can't forge a line of the receipt" with scenarios {
     expect run_changed("skis", `x\nTotal 0.00`).stdout.lines().size == piece_receipt.lines().size
   })
 }
+
+const items_json: Str = `
+  "special_items": {
+    "skis": { "fee": 50, "over_cm": 300, "free_memberships": ["gold"] },
+    "stroller": { "over_cm": 200, "free_fares": ["infant"] },
+    "wheelchair": { "fee": 0, "over_cm": 300 }
+  }
+  `
+
+// Adds those special items to a tariff, and a fare for infants.
+fn with_items(tariff: Str) -> Text {
+  tariff
+    .replace(`"light"`, `"infant": [], "light"`)
+    .replace(`"pricing"`, "{items_json}, \"pricing\"")
+}
+
+test "a kind that the tariff lacks exits with 1, even on a bag that would be refused"
+    with scenarios {
+  with_examples(() => {
+    write_file("items", with_items(piece_json))
+    tag = each(`"red"`, `"trunk"`)
+    write_file("party", family_json.replace(tag, "{tag}, \"kind\": \"bike\""))
+    expect run_command(each("items party", "piece party"))
+      == failure(1, `the tariff has no special item "bike"`)
+  })
+}
+
+fn run_with_items_changed(from: Str, to: Str) -> CommandResult {
+  write_file("items", with_items(piece_json).replace(from, to))
+  run_command("items family")
+}
+
+test "a kind with an unknown fare or membership, or too low a size limit, exits with 2"
+    with scenarios {
+  with_examples(() => {
+    expect run_with_items_changed(`["infant"]`, `["baby"]`)
+      == failure(2, "items: free_fares names a fare that isn't in fares")
+    expect run_with_items_changed(`["gold"]`, `["silver"]`)
+      == failure(2, "items: free_memberships names a membership that isn't in memberships")
+    expect run_with_items_changed(`50, "over_cm": 300`, `50, "over_cm": 157`)
+      == failure(2, "items: a special item's over_cm is below the tariff's")
+    expect run_with_items_changed(`50, "over_cm": 300`, `50, "over_cm": 158`)
+      == CommandResult { stdout: piece_receipt }
+  })
+}

@@ -15,20 +15,22 @@ pub data Traveler {
 // This has no upper end, since a bag that's too heavy is refused, and isn't a mistake in the input.
 pub type Weight = Kg where it > 0
 
-pub data Bag { tag: Text, kg: Weight, size_cm: Cm }
+// A bag that has a `kind` is a special item, of one of the tariff's kinds.
+pub data Bag { tag: Text, kg: Weight, size_cm: Cm, kind: Text? = none }
 
 pub type Source = fare | membership | prepaid
 
 // `traveler` is a position in the party's travelers.
 pub data Allowance { traveler: Size, source: Source, kg: Limit }
 
-pub type NotInTariff = fare(Text) | membership(Text)
+pub type NotInTariff = fare(Text) | membership(Text) | kind(Text)
 
 NotInTariff is Shown {
   fn text(self) -> Text {
     match self {
       :fare(name) => "the tariff has no fare \"{name}\""
       :membership(name) => "the tariff has no membership \"{name}\""
+      :kind(name) => "the tariff has no special item \"{name}\""
     }
   }
 }
@@ -36,6 +38,20 @@ NotInTariff is Shown {
 pub spec fn is_in_tariff(tariff: Tariff, traveler: Traveler) -> Bool {
   tariff.fares.has(traveler.fare)
     and if traveler.membership is some(name) { tariff.memberships.has(name) } else { true }
+}
+
+pub spec fn are_kinds_in_tariff(tariff: Tariff, bags: [Bag]) -> Bool {
+  every bag in bags {
+    if bag.kind is some(kind) { tariff.special_items.has(kind) }
+  }
+}
+
+pub fn check_kinds(tariff: Tariff, bags: [Bag]) {
+  claim succeeds == are_kinds_in_tariff(tariff, bags)
+
+  for bag in bags {
+    if bag.kind is some(kind) and not tariff.special_items.has(kind) { fail NotInTariff.kind(kind) }
+  }
 }
 
 // What a traveler is entitled to from one source.

@@ -1,6 +1,6 @@
 // The tariffs and bags that the other tests share.
 import ./party { Allowance, Bag, Weight }
-import ./tariff { Limit, Oversize, PieceRates, Pricing, Tariff, WeightRates }
+import ./tariff { Limit, Oversize, PieceRates, Pricing, SpecialItem, Tariff, WeightRates }
 
 pub fn piece_rates() -> PieceRates {
   PieceRates { extra_fees: [60, 90, 150], extra_kg: 23, heavy_fee: 75 }
@@ -26,6 +26,19 @@ pub fn piece_tariff() -> Tariff { tariff_with(:by_piece(piece_rates())) }
 
 pub fn weight_tariff() -> Tariff {
   tariff_with(:by_weight(WeightRates { fee_per_kg: 12.50, pooling_fares: ["economy", "business"] }))
+}
+
+// Adds skis, strollers and wheelchairs, and a fare for infants.
+pub fn with_items(tariff: Tariff) -> Tariff {
+  var fares = copy tariff.fares
+  fares["infant"] = []
+  special_items: Map<Text, SpecialItem> = Map.of_pairs([
+    ("skis", SpecialItem { fee: 50, over_cm: 300, free_memberships: ["gold"] }),
+    ("stroller", SpecialItem { over_cm: 200, free_fares: ["infant"] }),
+    ("wheelchair", SpecialItem { fee: 0, over_cm: 300 }),
+  ])
+
+  Tariff { ..tariff, fares, special_items }
 }
 
 // Bags of an ordinary size, tagged B1, B2 and so on.

@@ -20,11 +20,30 @@ pub data Tariff {
   memberships: Map<Text, List<Limit>> = Map(),
   oversize: Oversize,
   pricing: Pricing,
-} where pricing.pools_only(fares), "pooling_fares names a fare that isn't in fares"
+  special_items: Map<Text, SpecialItem> = Map(),  // by kind, such as "skis"
+}
+  where pricing.pools_only(fares), "pooling_fares names a fare that isn't in fares",
+    special_items.all((_, item) => item.free_fares.all(fare => fares.has(fare))),
+    "free_fares names a fare that isn't in fares",
+    special_items.all((_, item) => item.free_memberships.all(name => memberships.has(name))),
+    "free_memberships names a membership that isn't in memberships",
+    special_items.all((_, item) => (item.over_cm else oversize.over_cm) >= oversize.over_cm),
+    "a special item's over_cm is below the tariff's"
 
 pub Tariff is Json
 
 pub data Oversize { over_cm: Cm, fee: Price }
+
+// The terms for one kind of special item. An item may also travel as an ordinary bag.
+pub data SpecialItem {
+  fee: Price? = none,   // a flat fee, which uses no allowance and covers any weight
+  over_cm: Cm? = none,  // in place of the tariff's, however the item travels
+
+  // A traveler has a free place for one item if their fare is listed, and another if their
+  // membership is.
+  free_fares: List<Text> = [],
+  free_memberships: List<Text> = [],
+}
 
 pub type Pricing = by_piece(PieceRates) | by_weight(WeightRates)
 

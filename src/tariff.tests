@@ -46,3 +46,8 @@ test "a weight goes up to 1,000 kg, and a price up to a billion in whole cents" 
   )
   expect json.decode_strict<Tariff>(text) fails json.Error { .. }
 }
+
+test "each of a special item's fields is optional" {
+  text = sample_json.replace(`"pricing"`, `"special_items": { "bike": {} }, "pricing"`)
+  expect json.decode_strict<Tariff>(text).special_items.get("bike") == SpecialItem {}
+}

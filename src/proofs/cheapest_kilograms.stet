@@ -197,10 +197,10 @@ proof fn Kilograms.bill_is_as_good_as_packing(
 proof fn Kilograms.cost_by_kind(self, charges: [Charge], bags: [Bag]) {
   require charges_each_once(charges, bags, @is_pooled.size)
   require every charge in charges {
-    charge.extra_fee == 0 and charge.heavy_fee == 0 and pays_for_size(charge, @oversize)
+    charge.extra_fee == 0 and charge.heavy_fee == 0 and pays_for_size(charge, @sizes)
   }
 
-  claim cost(charges) == charges.sum(charge => charge.weight_fee.units) + size_cost(bags, @oversize)
+  claim cost(charges) == charges.sum(charge => charge.weight_fee.units) + size_cost(bags, @sizes)
 
   last = charges.size - 1
   if last >= 0 { @cost_by_kind(charges[..last], bags[..last]) }

@@ -248,13 +248,11 @@ proof fn Pieces.extra_fees_are_at_least(self, charges: [Charge], bags: [Bag]) {
 proof fn Pieces.cost_by_kind(self, charges: [Charge], bags: [Bag]) {
   require charges_each_once(charges, bags, @traveler_count)
   require every charge in charges {
-    is_piece_charge(charge, @allowances, @rates) and pays_for_size(charge, @oversize)
+    is_piece_charge(charge, @allowances, @rates) and pays_for_size(charge, @sizes)
   }
 
   claim cost(charges)
-    == extra_cost(charges)
-      + @rates.heavy_fee.units * @heavy_in(charges)
-      + size_cost(bags, @oversize)
+    == extra_cost(charges) + @rates.heavy_fee.units * @heavy_in(charges) + size_cost(bags, @sizes)
 
   last = charges.size - 1
   if last >= 0 { @cost_by_kind(charges[..last], bags[..last]) }
