@@ -9,6 +9,7 @@ import ./src/party {
   allowances, are_kinds_in_tariff, check_kinds, is_in_spending_order, is_in_tariff,
   lists_entitlements,
 }
+import ./src/special_items { Lineup }
 import ./src/tariff
 
 // What the airline supplies.
@@ -35,6 +36,7 @@ pub type Weight = party.Weight
 pub type Allowance = party.Allowance
 pub type Source = party.Source
 pub type Charge = charge.Charge
+pub type Way = charge.Way
 pub type Cover = charge.Cover
 pub type NotInTariff = party.NotInTariff
 
@@ -304,20 +306,25 @@ fn quote_in_order(tariff: Tariff, travelers: [Traveler], bags: [Bag], max_steps:
   proof fewer_need_no_more_steps(max_steps, accepted.size, bags.size, pools, pools)
 
   sizes = Sizes { oversize: tariff.oversize, special_items: tariff.special_items }
-  Bill { charges, floor } = match tariff.pricing {
+  lineup = Lineup.new(tariff, travelers, accepted)
+  apart = lineup.groups.map(group => group.fewest_apart())
+  ordinary = lineup.ordinary_bags(apart)
+  bill = match tariff.pricing {
     :by_piece(rates) => {
       party_pieces = Pieces { allowances: held, traveler_count: travelers.size, rates, sizes }
-      cheapest = party_pieces.charges(accepted)
+      cheapest = party_pieces.charges(ordinary)
       Bill { floor: total(cheapest), charges: cheapest }
     }
     :by_weight(rates) => {
       is_pooled = travelers.map(traveler => rates.pooling_fares.has(traveler.fare))
       Kilograms { allowances: held, is_pooled, fee_per_kg: rates.fee_per_kg, sizes }.price(
-        accepted, max_steps,
+        ordinary, max_steps,
       )
     }
   }
 
+  charges = lineup.charges(apart, bill.charges)
+  floor = bill.floor + total(charges) - total(bill.charges)
   prove charges.map(charge => charge.bag) == accepted
 
   Quote { allowances: held, charges, refused, total: total(charges), floor }

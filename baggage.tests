@@ -171,3 +171,46 @@ test "an item is oversized above its kind's limit, or the tariff's if its kind h
     quote(tariff, Party { travelers: travelers_on([each("economy", "infant")]), bags: [item] })
   expect result.charges[0].oversize_fee == if over > 0 { 100 } else { 0 }
 }
+
+// Items of an ordinary size, tagged by their kind and weight.
+fn items(kind: Str, weights: [Weight]) -> List<Bag> {
+  weights.map(kg => Bag { tag: "{kind} {kg}", kg, size_cm: 150, kind: Text(kind) })
+}
+
+fn ways_in(quoted: Quote) -> List<(Size, Way)> {
+  quoted.charges.map(charge => (charge.traveler, charge.way))
+}
+
+test "the heaviest items take the free places, from fares and then from memberships" {
+  var tariff = samples.with_items(each(piece_tariff(), weight_tariff()))
+  tariff.special_items["cot"] = SpecialItem {
+    free_fares: ["light", "light"],
+    free_memberships: ["gold"],
+  }
+
+  travelers = [
+    Traveler { name: "Ann", fare: "infant", membership: "gold" },
+    Traveler { name: "Bob", fare: "light", membership: "gold" },
+    Traveler { name: "Cy", fare: "light" },
+  ]
+
+  result = quote(tariff, Party { travelers, bags: items("cot", [5, 33, 7, 32, 6, 8]) })
+  expect result.total == 0 and result.refused.size == 1
+  expect ways_in(result) == [
+    (1, :free_place(:fare)),
+    (2, :free_place(:fare)),
+    (0, :free_place(:membership)),
+    (1, :free_place(:membership)),
+    (0, :ordinary),
+  ]
+}
+
+test "items with a flat fee of 0 go round the travelers together, and use no allowance" {
+  var tariff = samples.with_items(each(piece_tariff(), weight_tariff()))
+  tariff.special_items["cane"] = SpecialItem { fee: 0 }
+  weighed = items("wheelchair", [30, 10]) + items("cane", [20]) + bags([15])
+  result = quote(tariff, Party { travelers: travelers_on(["business", "light"]), bags: weighed })
+  expect ways_in(result)
+    == [(0, :flat_fee(0)), (1, :flat_fee(0)), (0, :ordinary), (0, :flat_fee(0))]
+  expect spent(result) == ["0 fare 15.0"]
+}

@@ -1,16 +1,24 @@
 // What one accepted bag costs, whose it is, and which allowances covered it.
-import ./party { Allowance, Bag }
+import ./party { Allowance, Bag, Source }
 import ./tariff { Kg, Money, Oversize, Price, SpecialItem }
 
 pub data Charge {
   bag: Bag,
   traveler: Size,  // a position in the party's travelers
+  way: Way = :ordinary,
   covers: List<Cover>,
   extra_fee: Money = 0,   // by piece, if no allowance covers the bag
   heavy_fee: Money = 0,   // by piece, if the bag weighs more than its piece allows
   weight_fee: Money = 0,  // by weight, for kilograms that no allowance covers
   oversize_fee: Money = 0,
 }
+
+// How a bag travels. Only a special item has a choice, and only an ordinary bag has covers, or fees
+// for its piece or its weight.
+pub type Way =
+  | ordinary
+  | free_place(Source)  // from its own traveler's fare or membership
+  | flat_fee(Price)
 
 // This much of a bag's weight went on the allowance at this position in the party's allowances.
 pub data Cover { allowance: Size, kg: Kg }
@@ -31,7 +39,10 @@ pub fn Sizes.fee_for(self, bag: Bag) -> Price {
   @oversize.fee_for(bag.size_cm)
 }
 
-pub fn Charge.amount(self) -> Money { @extra_fee + @heavy_fee + @weight_fee + @oversize_fee }
+pub fn Charge.amount(self) -> Money {
+  flat_fee: Money = if @way is :flat_fee(fee) { fee } else { 0 }
+  flat_fee + @extra_fee + @heavy_fee + @weight_fee + @oversize_fee
+}
 
 pub fn total(charges: [Charge]) -> Money {
   claim result.units == cost(charges)
@@ -71,10 +82,15 @@ pub spec fn is_heaviest_first(bags: [Bag]) -> Bool {
   }
 }
 
+pub spec fn flat_fee_of(charge: Charge) -> Int {
+  if charge.way is :flat_fee(fee) { fee.units } else { 0 }
+}
+
 // All the fees, in cents.
 pub spec fn cost(charges: [Charge]) -> Int {
   charges.sum(charge => {
-    charge.extra_fee.units
+    flat_fee_of(charge)
+      + charge.extra_fee.units
       + charge.heavy_fee.units
       + charge.weight_fee.units
       + charge.oversize_fee.units

@@ -178,3 +178,80 @@ test "a kind with an unknown fare or membership, or too low a size limit, exits 
       == CommandResult { stdout: piece_receipt }
   })
 }
+
+// Quotes a party by the tariff in the file `tariff`, with the special items added. A traveler is a
+// name, a fare and perhaps a membership. A bag is a kind or "suitcase", a weight and perhaps a
+// size. Returns the receipt's lines after the heading, with single spaces between the columns.
+fn receipt_with_items(tariff: Str, travelers: [Str], bags: [Str]) -> List<Text> {
+  people = travelers.map(line => {
+    words = line.words().list()
+    baggage.Traveler {
+      name: words[0],
+      fare: words[1],
+      membership: words.get(2).map(it => Text(it)),
+    }
+  })
+
+  write_file("items", with_items(tariff))
+  write_file("party", json.encode(Party { travelers: people, bags: bags.map(parse_bag) }))
+  result = run_command("items party")
+  expect result.exit_code == 0
+  result.stdout.lines()[1..].map(line => line.words().list().join(" "))
+}
+
+fn parse_bag(line: Str) -> baggage.Bag {
+  words = line.words().list()
+  kind = words[0]
+  usual_cm = match kind {
+    "suitcase" => 150
+    "skis" => 215
+    else => 170
+  }
+
+  baggage.Bag {
+    tag: "{kind}-{words[1]}",
+    kg: json.decode<baggage.Weight>(words[1]),
+    size_cm: words.get(2)?.to_int() else usual_cm,
+    kind: if kind == "suitcase" { none } else { Text(kind) },
+  }
+}
+
+test "a member's heaviest accepted skis go free, with no heavy fee" with scenarios {
+  with_examples(() => {
+    bags = ["suitcase 22", "skis 32.1", "skis 25", "skis 12"]
+    (tariff, covers) = each(
+      (piece_json, "Ann's membership 12.0"),
+      (weight_json, "Ann's fare 1.0 + Ann's membership 11.0"),
+    )
+
+    expect receipt_with_items(tariff, ["Ann economy gold"], bags) == [
+      "skis-25 25.0 Ann Ann's membership (skis) - 0.00",
+      "suitcase-22 22.0 Ann Ann's fare 22.0 - 0.00",
+      "skis-12 12.0 Ann {covers} - 0.00",
+      "skis-32.1 32.1 REFUSED over the 32.0 kg limit",
+      "Total 0.00",
+    ]
+  })
+}
+
+test "a second stroller is an ordinary bag, and a wheelchair pays its fee of 0" with scenarios {
+  with_examples(() => {
+    travelers = ["Ann economy", "Cy infant"]
+    bags = ["suitcase 20", "stroller 11", "stroller 7"]
+    (tariff, second, total) = each(
+      (piece_json, "- extra piece 60.00", "60.00"),
+      (weight_json, "Ann's fare 3.0 excess weight 50.00", "50.00"),
+    )
+
+    lines = receipt_with_items(tariff, travelers, bags)
+    expect lines == [
+      "suitcase-20 20.0 Ann Ann's fare 20.0 - 0.00",
+      "stroller-11 11.0 Cy Cy's fare (stroller) - 0.00",
+      "stroller-7 7.0 Ann {second} {total}",
+      "Total {total}",
+    ]
+
+    expect receipt_with_items(tariff, travelers, bags + ["wheelchair 18"])
+      == lines[..1] + ["wheelchair-18 18.0 Ann - wheelchair 0.00 0.00"] + lines[1..]
+  })
+}

@@ -31,6 +31,10 @@ fn warning(floor: Money, currency: Str) -> Text {
 }
 
 fn describe_covers(charge: Charge, allowances: [Allowance], travelers: [Traveler]) -> Text {
+  if charge.way is :free_place(source) and charge.bag.kind is some(kind) {
+    return "{travelers[charge.traveler].name}'s {source.name} ({kind})"
+  }
+
   parts = charge.covers.map(cover => {
     allowance = allowances[cover.allowance]
     "{travelers[allowance.traveler].name}'s {allowance.source.name} {cover.kg}"
@@ -47,7 +51,10 @@ fn describe_fees(charge: Charge) -> Text {
     ("oversize", charge.oversize_fee),
   ]
 
-  join_or_dash(fees.filter_map(((name, fee)) => if fee > 0 { "{name} {fee}" } else { none }))
+  var parts = List<Text>()
+  if charge.way is :flat_fee(fee) and charge.bag.kind is some(kind) { parts.push("{kind} {fee}") }
+  parts += fees.filter_map(((name, fee)) => if fee > 0 { "{name} {fee}" } else { none })
+  join_or_dash(parts)
 }
 
 fn join_or_dash(parts: [Text]) -> Text {
