@@ -3,7 +3,8 @@ pub module
 
 import ./src/by_piece { Pieces }
 import ./src/by_weight { Kilograms, pool_count }
-import ./src/charge { Bill, Sizes, cost, is_heaviest_first, total }
+import ./src/charge { Sizes, cost, is_heaviest_first, total }
+import ./src/ordinary { Ordinary }
 import ./src/packing { are_enough_steps, fewer_need_no_more_steps }
 import ./src/party {
   allowances, are_kinds_in_tariff, check_kinds, is_in_spending_order, is_in_tariff,
@@ -305,26 +306,12 @@ fn quote_in_order(tariff: Tariff, travelers: [Traveler], bags: [Bag], max_steps:
   spec pools = pools_in(tariff, travelers)
   proof fewer_need_no_more_steps(max_steps, accepted.size, bags.size, pools, pools)
 
-  sizes = Sizes { oversize: tariff.oversize, special_items: tariff.special_items }
   lineup = Lineup.new(tariff, travelers, accepted)
+  ordinary = Ordinary.new(tariff, travelers, held)
   apart = lineup.groups.map(group => group.fewest_apart())
-  ordinary = lineup.ordinary_bags(apart)
-  bill = match tariff.pricing {
-    :by_piece(rates) => {
-      party_pieces = Pieces { allowances: held, traveler_count: travelers.size, rates, sizes }
-      cheapest = party_pieces.charges(ordinary)
-      Bill { floor: total(cheapest), charges: cheapest }
-    }
-    :by_weight(rates) => {
-      is_pooled = travelers.map(traveler => rates.pooling_fares.has(traveler.fare))
-      Kilograms { allowances: held, is_pooled, fee_per_kg: rates.fee_per_kg, sizes }.price(
-        ordinary, max_steps,
-      )
-    }
-  }
-
-  charges = lineup.charges(apart, bill.charges)
-  floor = bill.floor + total(charges) - total(bill.charges)
+  sharing = ordinary.share(lineup.ordinary_weights(apart), max_steps)
+  charges = lineup.charges(apart, ordinary.charges(lineup.ordinary_bags(apart), sharing))
+  floor = sharing.floor + lineup.size_fees()
   prove charges.map(charge => charge.bag) == accepted
 
   Quote { allowances: held, charges, refused, total: total(charges), floor }

@@ -7,7 +7,7 @@ import ./charge {
   pays_for_size, size_cost, total,
 }
 import ./party { Allowance, Bag }
-import ./tariff { Limit, PieceRates }
+import ./tariff { Kg, Limit, Money, PieceRates }
 
 // The pieces that a party can use. They're numbered from 0: first the allowances, and then extra
 // pieces without end. Those go round the travelers in turn, which puts the cheapest first.
@@ -96,6 +96,36 @@ pub spec fn Pieces.permits(self, charges: [Charge], bags: [Bag]) -> Bool {
 
 pub spec fn Pieces.is_bill_for(self, charges: [Charge], bags: [Bag]) -> Bool {
   @permits(charges, bags) and takes_earliest_allowances(charges, @allowances)
+}
+
+// Lists the allowances' limits.
+pub fn Pieces.largest_first(self) -> List<Kg> {
+  @allowances.map(allowance => Kg(allowance.kg)).sorted_by(kg => -kg)
+}
+
+// What the cheapest charges for bags of these weights come to, apart from size.
+//
+// The first n bags each weigh at least as much as the nth. If fewer than n pieces take that weight,
+// the rest of those bags are heavy, and no more bags need be heavy than the worst such shortage.
+pub fn Pieces.least_fees(self, weights: [Kg], largest_first: [Kg]) -> Money {
+  var shortage = 0, shortage_over_extra_kg = 0
+  for at, kg in weights {
+    lacking = at + 1 - largest_first.partition_point(limit => limit >= kg)
+    shortage = max(shortage, lacking)
+    if kg > @rates.extra_kg {
+      shortage_over_extra_kg = max(shortage_over_extra_kg, lacking)
+    }
+  }
+
+  needed = max(weights.size - @allowances.size, 0)
+  var extra_fees = Money(0), least: Money? = none
+  for extra_count in 0..(weights.size + 1) {
+    fees = extra_fees + @rates.heavy_fee * max(shortage - extra_count, shortage_over_extra_kg)
+    if extra_count >= needed { least = min(least else fees, fees) }
+    extra_fees += @rates.extra_fee(extra_count / @traveler_count)
+  }
+
+  least else panic("an extra piece for each bag is enough")
 }
 
 // Returns the cheapest charges for the bags.

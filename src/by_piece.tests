@@ -1,3 +1,5 @@
+import random
+import ./party { Weight }
 import ./samples { bags }
 
 fn pieces(held: [List<Limit>]) -> Pieces {
@@ -54,4 +56,18 @@ test "one bag can be extra, heavy and oversized" {
 
 test "a later allowance is left unused if an earlier one does as well" {
   expect pieces([[23, 15]]).charges(bags([each(10, 30)]))[0].covers[0].allowance == 0
+}
+
+test "the fees that are worked out from the weights alone are those that the bags are charged" {
+  var rng = random.new(each(0..4))
+  for _ in 0..200 {
+    held = List.filled_by(1 + rng.below(4), _ => {
+      List.filled_by(rng.below(4), _ => Limit(Kg(20 + rng.below(7))))
+    })
+
+    weights = List.filled_by(rng.below(14), _ => Kg(20 + rng.below(7))).sorted().reversed()
+    party = pieces(held)
+    expect party.least_fees(weights, party.largest_first())
+      == total(party.charges(bags(weights.map(kg => Weight(kg)))))
+  }
 }

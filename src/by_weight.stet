@@ -3,7 +3,7 @@
 part proofs/cheapest_kilograms
 
 import ./charge {
-  Bill, Charge, Cover, Sizes, charges_each_once, cost, size_cost, held_by_travelers,
+  Charge, Cover, Sharing, Sizes, charges_each_once, cost, size_cost, held_by_travelers,
   is_heaviest_first, pays_for_size, total,
 }
 import ./packing { are_enough_steps, fewer_need_no_more_steps, numbers, tenths }
@@ -165,62 +165,28 @@ pub spec fn Kilograms.pooled_cost(self, bags: [Bag]) -> Int {
   excess_fee(@fee_per_kg, max(shortfall, 0)) + size_cost(bags, @sizes)
 }
 
-// Returns the cheapest charges for the bags that can be found within `max_steps`.
-pub fn Kilograms.price(self, bags: [Bag], max_steps: Size) -> Bill {
-  proved require held_by_travelers(@allowances, @is_pooled.size), is_heaviest_first(bags)
-  claim @is_bill_for(result.charges, bags)
-  claim every rival: List<Charge> {
-    if @permits(rival, bags) { result.floor.units <= cost(rival) }
-  }
-
-  claim @pooled_cost(bags) <= result.floor.units <= cost(result.charges)
-  claim every packing.pack(_, _, _) returned packed {
-    if packed.is_finished { result.floor.units == cost(result.charges) }
-  }
-
-  claim if are_enough_steps(max_steps, bags.size, pool_count(@is_pooled)) {
-    result.floor.units == cost(result.charges)
-  }
-
-  capacities = @capacities()
-  proof fewer_need_no_more_steps(
-    max_steps,
-    bags.size,
-    bags.size,
-    capacities.count(room => room > 0),
-    pool_count(@is_pooled),
-  )
-  weights = bags.map(bag => Kg(bag.kg))
+// Returns the cheapest way to share out the weights that can be found within `max_steps`.
+pub fn Kilograms.share(self, weights: [Kg], capacities: [Kg], max_steps: Size) -> Sharing {
   packed = packing.pack(weights, capacities, max_steps)
-  charges = @bill(bags, packed.pools)
-  prove every rival: List<Charge> {
-    if @permits(rival, bags) { @pooled_cost(bags) <= cost(rival) }
-  } by {
-    @pooling_costs_no_more(rival, bags)
-  }
-
-  if not packed.is_finished { return Bill { charges, floor: @pooled_price(bags) } }
-
-  proof @bill_is_as_good_as_packing(charges, bags, numbers(packed.pools))
-  prove every rival: List<Charge> {
-    if @permits(rival, bags) { cost(charges) <= cost(rival) }
-  } by {
-    @no_rival_is_cheaper(charges, rival, bags)
-  }
-
-  Bill { floor: total(charges), charges }
+  fees = @weight_fee(0, excess_of(weights, capacities, packed.pools))
+  floor = if packed.is_finished { fees } else { @pooled_fees(weights, capacities) }
+  Sharing { fees, floor, holders: packed.pools, steps: packed.steps }
 }
 
-fn Kilograms.pooled_price(self, bags: [Bag]) -> Money {
-  claim result.units == @pooled_cost(bags)
+// What the weights would cost if everybody pooled.
+pub fn Kilograms.pooled_fees(self, weights: [Kg], capacities: [Kg]) -> Money {
+  @weight_fee(0, max(weights.sum() - capacities.sum(), 0))
+}
 
-  shortfall = bags.sum(bag => Kg(bag.kg)) - @allowances.sum(allowance => Kg(allowance.kg))
-  @weight_fee(0, max(shortfall, 0)) + bags.sum(bag => Money(@sizes.fee_for(bag)))
+fn excess_of(weights: [Kg], capacities: [Kg], pools: [Size]) -> Kg {
+  var rooms = copy capacities
+  for bag, weight in weights { rooms[pools[bag]] -= weight }
+  rooms.sum(room => max(-room, 0))
 }
 
 // The kilograms that each traveler has to fill. The shared ones are all counted for the first
 // traveler who shares them, so that they're counted once.
-fn Kilograms.capacities(self) -> List<Kg> {
+pub fn Kilograms.capacities(self) -> List<Kg> {
   claim result.size == @is_pooled.size and every room in result { room >= 0 }
   claim every holder, room in result { room.units == @room_in(@allowances, holder) }
   claim result.count(room => room > 0) <= pool_count(@is_pooled)
@@ -242,7 +208,7 @@ fn Kilograms.capacities(self) -> List<Kg> {
 }
 
 // Charges for each bag, drawing on what its holder may use.
-fn Kilograms.bill(self, bags: [Bag], holders: [Size]) -> List<Charge> {
+pub fn Kilograms.bill(self, bags: [Bag], holders: [Size]) -> List<Charge> {
   proved require held_by_travelers(@allowances, @is_pooled.size)
   proved require every holder in holders { holder < @is_pooled.size }
   claim @is_bill_for(result, bags)

@@ -9,9 +9,10 @@ fn charges_for(held: [List<Limit>], is_pooled: [Bool], bags: [Bag]) -> List<Char
     sizes: Sizes { oversize: samples.piece_tariff().oversize },
   }
 
-  bill = kilograms.price(bags, 1000)
-  expect bill.floor == total(bill.charges)
-  bill.charges
+  sharing = kilograms.share(bags.map(bag => Kg(bag.kg)), kilograms.capacities(), 1000)
+  charges = kilograms.bill(bags, sharing.holders)
+  expect sharing.floor == charges.sum(charge => charge.weight_fee) and sharing.fees == sharing.floor
+  charges
 }
 
 test "a pooled bag draws on several allowances, and belongs to the one who gives most" {

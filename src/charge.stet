@@ -23,8 +23,14 @@ pub type Way =
 // This much of a bag's weight went on the allowance at this position in the party's allowances.
 pub data Cover { allowance: Size, kg: Kg }
 
-// A charge for each bag. No way of sharing out those bags costs less than `floor`.
-pub data Bill { charges: List<Charge>, floor: Money }
+// A way to share out ordinary bags. Its prices leave out the fees for size, which are the same
+// however the bags are shared out.
+pub data Sharing {
+  fees: Money,
+  floor: Money,              // No other way costs less.
+  holders: List<Size> = [],  // by weight, the traveler whose kilograms each bag draws on
+  steps: Size = 0,           // that it took to find
+}
 
 // What the tariff says about size, for ordinary bags and for each kind of special item.
 pub data Sizes { oversize: Oversize, special_items: Map<Text, SpecialItem> = Map() }

@@ -12,7 +12,7 @@ import ./proofs/packings { are_amounts, excess, is_packing, least }
 import ./tariff { Kg }
 
 // A pool for each bag. `is_finished` is false if the search reached its limit first.
-pub data Packed { pools: List<Size>, is_finished: Bool }
+pub data Packed { pools: List<Size>, is_finished: Bool, steps: Size }
 
 type OutOfSteps {}
 
@@ -55,7 +55,7 @@ pub fn pack(weights: [Kg], capacities: [Kg], max_steps: Size) -> Packed {
   if capacities.count(room => room > 0) <= 1 {
     all_in_one = List.filled(weights.size, largest_first[0])
     proof one_pool_is_best(weights, capacities, largest_first, numbers(all_in_one))
-    return Packed { pools: all_in_one, is_finished: true }
+    return Packed { pools: all_in_one, is_finished: true, steps: 0 }
   }
 
   nothing_placed = List<Size?>.filled(weights.size, none)
@@ -76,7 +76,7 @@ pub fn pack(weights: [Kg], capacities: [Kg], max_steps: Size) -> Packed {
 
   start = Progress { excess: 0, weight_left: weights.sum(), room_left: capacities.sum() }
   search.open_pool(start) catch _ {
-    return Packed { pools: search.fallback.pools, is_finished: false }
+    return Packed { pools: search.fallback.pools, is_finished: false, steps: max_steps }
   }
 
   best = search.best else panic("the first branch always ends in a packing")
@@ -84,7 +84,7 @@ pub fn pack(weights: [Kg], capacities: [Kg], max_steps: Size) -> Packed {
   // A bag that was left over is all excess wherever it goes.
   packing = best.placed.map(pool => pool else search.largest_first[0])
   prove completes(numbers(packing), best.placed, capacities.size)
-  Packed { pools: packing, is_finished: true }
+  Packed { pools: packing, is_finished: true, steps: search.steps }
 }
 
 // A pool for every bag, and the room that's left empty. The less of that, the less excess.

@@ -51,8 +51,10 @@ test "there may be no bags, or no room" {
 }
 
 test "a search that runs out of steps says so, and still packs every bag" {
-  expect pack([15, 15, 10, 10, 10], [30, 30], each(0..5))
-    == Packed { pools: [0, 1, 0, 1, 0], is_finished: false }
+  steps = each(0..5)
+  expect pack([15, 15, 10, 10, 10], [30, 30], steps)
+    == Packed { pools: [0, 1, 0, 1, 0], is_finished: false, steps }
+  expect pack([15, 15, 10, 10, 10], [30, 30], 99).steps == 5
   expect finished([15, 15, 10, 10, 10], [30, 30], 5) == [0, 0, 1, 1, 1]
 }
 

@@ -5,7 +5,7 @@
 // therefore says how every bag travels. Lists of those numbers are called `apart`.
 import ./charge { Charge, Sizes, Way }
 import ./party { Bag, Source, Traveler }
-import ./tariff { Price, SpecialItem, Tariff }
+import ./tariff { Kg, Money, Price, SpecialItem, Tariff }
 
 // A traveler's free place for one item.
 pub data Place { traveler: Size, source: Source }
@@ -72,6 +72,13 @@ pub fn Entry.is_ordinary(self, apart: [Size]) -> Bool { @rank >= apart[@group] }
 pub fn Lineup.ordinary_bags(self, apart: [Size]) -> List<Bag> {
   @entries.filter(entry => entry.is_ordinary(apart)).map(entry => entry.bag)
 }
+
+pub fn Lineup.ordinary_weights(self, apart: [Size]) -> List<Kg> {
+  @entries.filter_map(entry => if entry.is_ordinary(apart) { Kg(entry.bag.kg) } else { none })
+}
+
+// These are the same however the bags travel.
+pub fn Lineup.size_fees(self) -> Money { @entries.sum(entry => Money(@sizes.fee_for(entry.bag))) }
 
 // Returns a charge for each bag, given those for the ordinary ones.
 pub fn Lineup.charges(self, apart: [Size], ordinary: [Charge]) -> List<Charge> {
