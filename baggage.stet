@@ -12,6 +12,7 @@ import ./src/party {
 }
 import ./src/special_items { Lineup }
 import ./src/tariff
+import ./src/ways { Chosen }
 
 // What the airline supplies.
 pub type Tariff = tariff.Tariff
@@ -196,11 +197,12 @@ pub spec fn is_small_family(party: Party) -> Bool {
     or (travelers <= 2 and bags <= 14)
 }
 
-// Assigns the party's bags to its travelers as cheaply as possible.
+// Chooses a way for each special item, and assigns the party's bags to its travelers, as cheaply as
+// possible.
 //
-// Where kilograms aren't all pooled that takes a search, and if it needs more than `max_steps`,
-// this returns the cheapest assignment that it found. Only then can the quote's floor be below its
-// total. The default is always enough for a small family.
+// Where items have flat fees, or kilograms aren't all pooled, that takes a search. If it needs more
+// than `max_steps`, this returns the cheapest assignment that it found. Only then can the quote's
+// floor be below its total. The default is always enough for a small family.
 pub fn quote(tariff: Tariff, party: Party, max_steps: Size = default_max_steps) -> Quote
     fails BadParty | NotInTariff {
   claim if succeeds { result.allowances == allowances(tariff, party.travelers) }
@@ -308,13 +310,18 @@ fn quote_in_order(tariff: Tariff, travelers: [Traveler], bags: [Bag], max_steps:
 
   lineup = Lineup.new(tariff, travelers, accepted)
   ordinary = Ordinary.new(tariff, travelers, held)
-  apart = lineup.groups.map(group => group.fewest_apart())
-  sharing = ordinary.share(lineup.ordinary_weights(apart), max_steps)
-  charges = lineup.charges(apart, ordinary.charges(lineup.ordinary_bags(apart), sharing))
-  floor = sharing.floor + lineup.size_fees()
+  Chosen { plan, floor } = ways.choose(lineup, ordinary, max_steps)
+  ordinary_charges = ordinary.charges(lineup.ordinary_bags(plan.apart), plan.sharing)
+  charges = lineup.charges(plan.apart, ordinary_charges)
   prove charges.map(charge => charge.bag) == accepted
 
-  Quote { allowances: held, charges, refused, total: total(charges), floor }
+  Quote {
+    allowances: held,
+    charges,
+    refused,
+    total: total(charges),
+    floor: floor + lineup.size_fees(),
+  }
 }
 
 // A traveler who was listed twice would get their allowances twice, and a bag that was weighed

@@ -214,3 +214,19 @@ test "items with a flat fee of 0 go round the travelers together, and use no all
     == [(0, :flat_fee(0)), (1, :flat_fee(0)), (0, :ordinary), (0, :flat_fee(0))]
   expect spent(result) == ["0 fare 15.0"]
 }
+
+test "a ski club pays for every pair by piece, and by weight for those that don't fit" {
+  skis = List.filled_by(20, at => Bag { tag: "skis {at}", kg: 6, size_cm: 215, kind: "skis" })
+  club = Party {
+    travelers: travelers_on(List.filled(20, "economy")),
+    bags: bags(List.filled(20, 20)) + skis,
+  }
+
+  by_piece = quote(samples.with_items(piece_tariff()), club)
+  expect by_piece.total == 1000 and by_piece.floor == 1000
+  expect ways_in(by_piece)[20..] == List.filled_by(20, at => (Size(at), Way.flat_fee(50)))
+
+  by_weight = quote(samples.with_items(weight_tariff()), club)
+  expect by_weight.total == 500 and by_weight.floor == 500
+  expect by_weight.charges.count(charge => charge.way == :flat_fee(50)) == 10
+}

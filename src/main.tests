@@ -255,3 +255,74 @@ test "a second stroller is an ordinary bag, and a wheelchair pays its fee of 0" 
       == lines[..1] + ["wheelchair-18 18.0 Ann - wheelchair 0.00 0.00"] + lines[1..]
   })
 }
+
+test "a couple with a baby and skis pays far less than for five suitcases" with scenarios {
+  with_examples(() => {
+    travelers = ["Ann economy", "Bob economy", "Cy infant"]
+    bags = ["suitcase 22", "suitcase 21", "stroller 8", "skis 12", "skis 6"]
+    expect receipt_with_items(piece_json, travelers, bags) == [
+      "suitcase-22 22.0 Ann Ann's fare 22.0 - 0.00",
+      "suitcase-21 21.0 Bob Bob's fare 21.0 - 0.00",
+      "skis-12 12.0 Ann - skis 50.00 50.00",
+      "stroller-8 8.0 Cy Cy's fare (stroller) - 0.00",
+      "skis-6 6.0 Bob - skis 50.00 50.00",
+      "Total 100.00",
+    ]
+
+    expect receipt_with_items(weight_json, travelers, bags)[2..] == [
+      "skis-12 12.0 Ann - skis 50.00 50.00",
+      "stroller-8 8.0 Cy Cy's fare (stroller) - 0.00",
+      "skis-6 6.0 Bob Bob's fare 3.0 excess weight 37.50 37.50",
+      "Total 87.50",
+    ]
+
+    unnamed = bags[..2] + ["suitcase 8 170", "suitcase 12 215", "suitcase 6 215"]
+    expect receipt_with_items(piece_json, travelers, unnamed).last() == "Total 480.00"
+    expect receipt_with_items(weight_json, travelers, unnamed).last() == "Total 587.50"
+  })
+}
+
+test "skis pay their fee only if that's cheaper, and for size above their own limit"
+    with scenarios {
+  with_examples(() => {
+    tariff = each(piece_json, weight_json)
+    ann = ["Ann economy"]
+    expect receipt_with_items(tariff, ann, ["skis 12"])
+      == ["skis-12 12.0 Ann Ann's fare 12.0 - 0.00", "Total 0.00"]
+    expect receipt_with_items(tariff, ann, ["suitcase 20", each("skis 12", "skis 12 300")])[1..]
+      == ["skis-12 12.0 Ann - skis 50.00 50.00", "Total 50.00"]
+    expect receipt_with_items(tariff, ann, ["suitcase 20", "skis 12 301"])[1..]
+      == ["skis-12 12.0 Ann - skis 50.00 + oversize 100.00 150.00", "Total 150.00"]
+  })
+}
+
+test "skis take a small allowance by piece, and pay their fee by weight" with scenarios {
+  with_examples(() => {
+    bags = ["suitcase 20", "skis 12"]
+    expect receipt_with_items(piece_json, ["Ann saver"], bags) == [
+      "suitcase-20 20.0 Ann - extra piece 60.00 60.00",
+      "skis-12 12.0 Ann Ann's fare 12.0 - 0.00",
+      "Total 60.00",
+    ]
+
+    expect receipt_with_items(weight_json, ["Ann saver"], bags) == [
+      "suitcase-20 20.0 Ann Ann's fare 15.0 excess weight 62.50 62.50",
+      "skis-12 12.0 Ann - skis 50.00 50.00",
+      "Total 112.50",
+    ]
+  })
+}
+
+test "the lighter skis share an allowance that isn't pooled, in either order" with scenarios {
+  with_examples(() => {
+    savers = ["Ann saver", "Bob saver"]
+    bags = ["suitcase 15", "suitcase 3", "skis 14", "skis 12"]
+    expect receipt_with_items(weight_json, savers, each(bags[..], bags.reversed()[..])) == [
+      "suitcase-15 15.0 Ann Ann's fare 15.0 - 0.00",
+      "skis-14 14.0 Ann - skis 50.00 50.00",
+      "skis-12 12.0 Bob Bob's fare 12.0 - 0.00",
+      "suitcase-3 3.0 Bob Bob's fare 3.0 - 0.00",
+      "Total 50.00",
+    ]
+  })
+}

@@ -31,6 +31,20 @@ pub fn Ordinary.new(tariff: Tariff, travelers: [Traveler], allowances: [Allowanc
   }
 }
 
+// No way to share out the weights costs less. It takes no search, since it lets everybody pool.
+pub fn Ordinary.quick_floor(self, weights: [Kg]) -> Money {
+  match @rules {
+    :by_piece(pieces) => pieces.least_fees(weights, @rooms)
+    :by_weight(kilograms) => kilograms.pooled_fees(weights, @rooms)
+  }
+}
+
+// Whether `max_steps` is enough to try every way to share out so many bags.
+pub fn Ordinary.is_sure_to_finish(self, bag_count: Size, max_steps: Size) -> Bool {
+  pools = if @rules is :by_weight(_) { @rooms.count(room => room > 0) } else { 0 }
+  pools <= 1 or ((pools + 1).checked_pow(bag_count) is some(ways) and ways <= max_steps)
+}
+
 // Returns the cheapest way to share out the weights that can be found within `max_steps`.
 pub fn Ordinary.share(self, weights: [Kg], max_steps: Size) -> Sharing {
   match @rules {

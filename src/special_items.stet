@@ -13,8 +13,12 @@ pub data Place { traveler: Size, source: Source }
 // The bags of one kind. Those without a kind are a group too, which has no places and no fee.
 pub data Group { kind: Text?, size: Size, places: List<Place>, fee: Price? }
 
-// `rank` counts the earlier bags of the same group.
-pub data Entry { bag: Bag, group: Size, rank: Size }
+pub data Entry {
+  bag: Bag,
+  group: Size,
+  rank: Size,        // how many bags of its group come before it
+  fee_apart: Money,  // what it pays if it's set apart, which is nothing on a free place
+}
 
 // The accepted bags, in the receipt's order.
 pub type Lineup {
@@ -34,10 +38,16 @@ pub fn Lineup.new(tariff: Tariff, travelers: [Traveler], bags: [Bag]) -> Lineup 
     Group { kind, size, places: free_places(item, travelers), fee: item.fee }
   })
 
-  entries = List.filled_by(bags.size, at => Entry {
-    bag: bags[at],
-    group: kinds.find(bags[at].kind) else panic("each kind is listed"),
-    rank: bags[..at].count(earlier => earlier.kind == bags[at].kind),
+  entries = List.filled_by(bags.size, at => {
+    group = kinds.find(bags[at].kind) else panic("each kind is listed")
+    rank = bags[..at].count(earlier => earlier.kind == bags[at].kind)
+    fee_apart = if rank >= groups[group].places.size and groups[group].fee is some(fee) {
+      Money(fee)
+    } else {
+      0
+    }
+
+    Entry { bag: bags[at], group, rank, fee_apart }
   })
 
   sizes = Sizes { oversize: tariff.oversize, special_items: tariff.special_items }
@@ -67,6 +77,15 @@ pub fn Group.fewest_apart(self) -> Size {
   if @fee == 0 { @size } else { min(@places.size, @size) }
 }
 
+pub fn Group.most_apart(self) -> Size {
+  if @fee is none { min(@places.size, @size) } else { @size }
+}
+
+pub fn Group.counts_apart(self) -> List<Size> {
+  fewest = @fewest_apart()
+  List.filled_by(@most_apart() - fewest + 1, more => Size(fewest + more))
+}
+
 pub fn Entry.is_ordinary(self, apart: [Size]) -> Bool { @rank >= apart[@group] }
 
 pub fn Lineup.ordinary_bags(self, apart: [Size]) -> List<Bag> {
@@ -75,6 +94,10 @@ pub fn Lineup.ordinary_bags(self, apart: [Size]) -> List<Bag> {
 
 pub fn Lineup.ordinary_weights(self, apart: [Size]) -> List<Kg> {
   @entries.filter_map(entry => if entry.is_ordinary(apart) { Kg(entry.bag.kg) } else { none })
+}
+
+pub fn Lineup.flat_fees(self, apart: [Size]) -> Money {
+  @entries.sum(entry => if entry.is_ordinary(apart) { Money(0) } else { entry.fee_apart })
 }
 
 // These are the same however the bags travel.
