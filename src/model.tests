@@ -1,8 +1,8 @@
 // Compares quotes with a model that tries every way to share out the bags. The model is written
 // from the rules alone, and calls none of the library's code.
 import baggage {
-  Bag, Kg, Limit, Money, Oversize, Party, PieceRates, Price, Quote, Tariff, Traveler, WeightRates,
-  quote,
+  Bag, Kg, Limit, Money, Oversize, Party, PieceRates, Price, Quote, SpecialItem, Tariff, Traveler,
+  WeightRates, quote,
 }
 import random { Rng }
 
@@ -247,4 +247,149 @@ test "wherever the search stops, the price is sound, the floor holds, and going 
   }
 
   expect above_cheapest > 0  // Otherwise no search was stopped where it mattered.
+}
+
+fn terms_of(tariff: Tariff, bag: Bag) -> SpecialItem {
+  kind = bag.kind else return SpecialItem {}
+  tariff.special_items.get(kind) else panic("the kind was drawn from the tariff")
+}
+
+fn size_fees(tariff: Tariff, bags: [Bag]) -> Money {
+  tariff.oversize.fee
+    * bags.count(bag => bag.size_cm > (terms_of(tariff, bag).over_cm else tariff.oversize.over_cm))
+}
+
+// The older models would hold an item to the tariff's size limit, so size is kept from them.
+fn shrunk(bag: Bag) -> Bag { Bag { ..bag, size_cm: 1 } }
+
+// Each place is a traveler and a source, in the order in which they're taken.
+fn places_for(item: SpecialItem, travelers: [Traveler]) -> List<(Int, Str)> {
+  all = List.filled_by(travelers.size, at => at)
+  by_fare = all.filter(at => item.free_fares.has(travelers[at].fare))
+  by_membership =
+    all.filter(at => travelers[at].membership is some(name) and item.free_memberships.has(name))
+  by_fare.map(at => (at, "fare"[..])) + by_membership.map(at => (at, "membership"[..]))
+}
+
+// Tries all three ways for each of the bags, whatever it weighs, and leaves out the fees for size.
+fn cheapest_ways(
+  tariff: Tariff,
+  travelers: [Traveler],
+  bags: [Bag],
+  ordinary: [Bag] = [],
+  free: [Bag] = [],
+) -> Money {
+  [bag, ..] = bags else return cheapest_by_sets(tariff, travelers, ordinary)
+  item = terms_of(tariff, bag)
+  var least = cheapest_ways(tariff, travelers, bags[1..], ordinary + [shrunk(bag)], free)
+  if item.fee is some(fee) {
+    least = min(least, fee + cheapest_ways(tariff, travelers, bags[1..], ordinary, free))
+  }
+
+  if free.count(other => other.kind == bag.kind) < places_for(item, travelers).size {
+    least = min(least, cheapest_ways(tariff, travelers, bags[1..], ordinary, free + [bag]))
+  }
+
+  least
+}
+
+// What the party pays if the bags travel as the quote says, which has to follow the rules.
+fn price_of_ways(tariff: Tariff, travelers: [Traveler], result: Quote) -> Money {
+  var carried = List.filled(travelers.size, List<Bag>()), flat_fees = List<Money>()
+  for at, charge in result.charges {
+    item = terms_of(tariff, charge.bag)
+    earlier = result.charges[..at].count(other => other.bag.kind == charge.bag.kind)
+    place = places_for(item, travelers).get(earlier)
+    match charge.way {
+      :free_place(source) => expect place == (Int(charge.traveler), source.name)
+      :flat_fee(fee) => {
+        expect place is none and item.fee == fee
+        expect charge.traveler == flat_fees.size % travelers.size
+        flat_fees.push(fee)
+      }
+      :ordinary => {
+        expect place is none and item.fee != 0
+        carried[charge.traveler].push(shrunk(charge.bag))
+      }
+    }
+  }
+
+  price(tariff, travelers, carried)
+    + flat_fees.sum()
+    + size_fees(tariff, result.charges.map(charge => charge.bag))
+}
+
+fn draw_item(edit rng: Rng) -> SpecialItem {
+  SpecialItem {
+    fee: if rng.below(6) == 0 { none } else { draw_price(edit rng) },
+    over_cm: if rng.below(2) == 0 { none } else { 158 + rng.below(2) },
+    free_fares: pick<List<Text>>(edit rng, [[], [], [], ["a"], ["b", "c"]]),
+    free_memberships: pick<List<Text>>(edit rng, [[], ["gold"]]),
+  }
+}
+
+// About two in three of the bags are items, of three kinds.
+fn draw_with_items(edit rng: Rng, is_by_piece: Bool) -> (Tariff, Party) {
+  var tariff = draw_tariff(edit rng, is_by_piece)
+  for kind in ["x", "y", "z"] { tariff.special_items[kind] = draw_item(edit rng) }
+
+  traveler_count = 1 + rng.below(4)
+  bag_count = 2 + rng.below(6)
+  var party = draw_party(edit rng, traveler_count, bag_count)
+  for edit bag in party.bags {
+    if rng.below(3) > 0 { bag.kind = pick<Text>(edit rng, ["x", "x", "y", "z"]) }
+  }
+
+  (tariff, party)
+}
+
+test "with items, a quote is the cheapest over all three ways, and naming one never costs more" {
+  var rng = random.new(each(0..10))
+  is_by_piece = each(true, false)
+  for _ in 0..100 {
+    (tariff, party) = draw_with_items(edit rng, is_by_piece)
+    result = quote(tariff, party)
+    accepted = party.bags.filter(bag => bag.kg <= 32)
+    expect result.total
+      == cheapest_ways(tariff, party.travelers, accepted) + size_fees(tariff, accepted)
+    expect result.total == price_of_ways(tariff, party.travelers, result)
+    expect result.charges.size == accepted.size and result.floor == result.total
+
+    var changed = copy party
+    rng.shuffle(edit changed.bags)
+    expect quote(tariff, changed) == result
+
+    changed.bags[0].kind = none
+    expect result.total <= quote(tariff, changed).total
+  }
+}
+
+test "with items, wherever the search stops, the floor holds and going on costs no more" {
+  var rng = random.new(each(0..4)), warnings = 0
+  is_by_piece = each(true, false)
+  for _ in 0..100 {
+    (tariff, party) = draw_with_items(edit rng, is_by_piece)
+    accepted = party.bags.filter(bag => bag.kg <= 32)
+    least = cheapest_ways(tariff, party.travelers, accepted) + size_fees(tariff, accepted)
+    others = accepted.filter(bag => bag.kind is none)
+    others_alone = if is_by_piece {
+      cheapest_by_sets(tariff, party.travelers, others)
+    } else {
+      pooled_price(tariff, party.travelers, others)
+    }
+
+    var earlier = quote(tariff, party, 0).total
+    for max_steps in List.filled_by(40, at => Size(at)) + [60, 100, 300, 1000, 1_000_000] {
+      result = quote(tariff, party, max_steps)
+      expect others_alone <= result.floor <= least <= result.total <= earlier
+      expect result.total == price_of_ways(tariff, party.travelers, result)
+      expect result.charges.size == accepted.size
+      earlier = result.total
+      if result.floor < result.total { warnings += 1 }
+    }
+
+    expect earlier == least
+  }
+
+  expect warnings > 0  // Otherwise no search was stopped.
 }
