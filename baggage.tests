@@ -230,3 +230,22 @@ test "a ski club pays for every pair by piece, and by weight for those that don'
   expect by_weight.total == 500 and by_weight.floor == 500
   expect by_weight.charges.count(charge => charge.way == :flat_fee(50)) == 10
 }
+
+test "a party with too many kinds to try still pays the lowest fees, and may be warned" {
+  var tariff = each(piece_tariff(), weight_tariff()), weighed = List<Bag>()
+  for number in 1..=40 {
+    tariff.special_items["kind {number}"] = SpecialItem { fee: Money(number) }
+    weighed += items("kind {number}", [23])
+  }
+
+  // Ten don't fit, and those should be the ten with the lowest fees.
+  party = Party { travelers: travelers_on(List.filled(30, "economy")), bags: weighed }
+  result = quote(tariff, party, max_steps: each(0, 10_000))
+  expect result.total == 55 and result.floor == 0
+}
+
+test "items that a shared pool would take pay their fee, if they overfill separate ones" {
+  skis = List.filled_by(40, at => Bag { tag: "skis {at}", kg: 20, size_cm: 215, kind: "skis" })
+  party = Party { travelers: travelers_on(List.filled(40, "saver")), bags: skis }
+  expect quote(samples.with_items(weight_tariff()), party, max_steps: 0).total == 2000
+}

@@ -33,11 +33,13 @@ pub fn choose(lineup: Lineup, ordinary: Ordinary, max_steps: Size) -> Chosen {
     return Chosen { floor: plan.floor(), plan }
   }
 
-  guess = plan_for(lineup, ordinary, fewest, 0)
+  guess = first_guess(lineup, ordinary)
   var search = Search {
     lineup,
     ordinary,
-    counts: lineup.groups.map(group => group.counts_apart()),
+    counts: List.filled_by(lineup.groups.size, at => {
+      lineup.groups[at].counts_apart().sorted_by(count => (count - guess.apart[at]).abs())
+    }),
     floor: guess.fees(),
     best: guess,
     choices_left: max_steps / lineup.entries.size,
@@ -53,6 +55,26 @@ pub fn choose(lineup: Lineup, ordinary: Ordinary, max_steps: Size) -> Chosen {
   Chosen { plan: search.best, floor: search.floor }
 }
 
+// A party with many kinds has too many choices to try, and its price then rests on this. It finds
+// the best number to set apart for one kind at a time, cheapest fee first. A second round takes
+// back what the later kinds have made needless.
+fn first_guess(lineup: Lineup, ordinary: Ordinary) -> Plan {
+  groups = lineup.groups
+  cheapest_first =
+    List.filled_by(groups.size, at => Size(at)).sorted_by(at => groups[at].fee else 0)
+  var best = plan_for(lineup, ordinary, groups.map(group => group.fewest_apart()), 0)
+  for at in cheapest_first + cheapest_first.reversed() {
+    for count in groups[at].counts_apart() {
+      var apart = copy best.apart
+      apart[at] = count
+      plan = plan_for(lineup, ordinary, apart, 0)
+      if plan.fees() < best.fees() { best = plan }
+    }
+  }
+
+  best
+}
+
 fn plan_for(lineup: Lineup, ordinary: Ordinary, apart: [Size], max_steps: Size) -> Plan {
   sharing = ordinary.share(lineup.ordinary_weights(apart), max_steps)
   Plan { apart, flat_fees: lineup.flat_fees(apart), sharing }
@@ -61,7 +83,8 @@ fn plan_for(lineup: Lineup, ordinary: Ordinary, apart: [Size], max_steps: Size) 
 type Search {
   lineup: read Lineup,
   ordinary: read Ordinary,
-  counts: List<List<Size>>,  // for each group, the numbers to set apart, in the order of trying
+  // for each group, the numbers to set apart, nearest the first guess first
+  counts: List<List<Size>>,
   best: Plan,
   floor: Money,  // No plan for a choice that has been tried costs less.
   choices_left: Size,
