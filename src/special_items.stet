@@ -24,7 +24,7 @@ pub data Entry {
 pub type Lineup {
   pub readonly groups: List<Group>,
   pub readonly entries: List<Entry>,
-  traveler_count: Int where it > 0,
+  pub readonly traveler_count: Int where it > 0,
   sizes: Sizes,
 }
 

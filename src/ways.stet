@@ -23,8 +23,9 @@ type OutOfSteps {}
 // Returns the cheapest plan that can be found within `max_steps`.
 //
 // That limits two things separately: the steps that the packings take in all, and the choices that
-// are tried, at a step for each bag. So a hard packing doesn't keep other choices from being tried.
-// The choices come in the same order whatever the limit, so a higher one never costs more.
+// are tried, at a step for each bag and each traveler. So a hard packing doesn't keep other choices
+// from being tried. They come in the same order whatever the limit, so a higher one never costs
+// more.
 pub fn choose(lineup: Lineup, ordinary: Ordinary, max_steps: Size) -> Chosen {
   fewest = lineup.groups.map(group => group.fewest_apart())
   most = lineup.groups.map(group => group.most_apart())
@@ -42,7 +43,7 @@ pub fn choose(lineup: Lineup, ordinary: Ordinary, max_steps: Size) -> Chosen {
     }),
     floor: guess.fees(),
     best: guess,
-    choices_left: max_steps / lineup.entries.size,
+    choices_left: max_steps / (lineup.entries.size + lineup.traveler_count),
     steps_left: max_steps,
     is_small: ordinary.is_sure_to_finish(lineup.entries.size, max_steps),
   }
