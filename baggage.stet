@@ -1,18 +1,21 @@
 // The library's entry point: `quote` gives a party one price for its bags.
 pub module
 
-import ./src/by_piece { Pieces }
-import ./src/by_weight { Kilograms, pool_count }
-import ./src/charge { Sizes, cost, is_heaviest_first, total }
-import ./src/ordinary { Ordinary }
+part src/proofs/floors
+
+import ./src/by_weight { pool_count }
+import ./src/charge {
+  bags_of, charges_each_once, cost, is_heaviest_first, ordinary_in, size_cost, total, weights_of,
+}
+import ./src/ordinary { Ordinary, rules_for }
 import ./src/packing { are_enough_steps, fewer_need_no_more_steps }
 import ./src/party {
   allowances, are_kinds_in_tariff, check_kinds, is_in_spending_order, is_in_tariff,
   lists_entitlements,
 }
-import ./src/special_items { Lineup }
+import ./src/special_items { Lineup, are_of_kinds, cost_by_way, follows_item_rules, without_items }
 import ./src/tariff
-import ./src/ways { Chosen }
+import ./src/ways { Chosen, covers_the_rest, has_one_choice, least_with }
 
 // What the airline supplies.
 pub type Tariff = tariff.Tariff
@@ -87,67 +90,48 @@ pub spec fn accounts_for(quoted: Quote, bags: [Bag], max_kg: Limit) -> Bool {
     and every bag in quoted.refused { bag.kg > max_kg }
 }
 
-// Each charge names a traveler, no allowance is used twice, and the fees are the tariff's.
-pub spec fn follows_tariff(quoted: Quote, tariff: Tariff, travelers: [Traveler]) -> Bool {
-  bags = quoted.charges.map(charge => charge.bag)
-  travelers.size > 0 and match tariff.pricing {
-    :by_piece(rates) =>
-      pieces(tariff, rates, travelers, quoted.allowances).is_bill_for(quoted.charges, bags)
-    :by_weight(rates) =>
-      kilograms(tariff, rates, travelers, quoted.allowances).is_bill_for(quoted.charges, bags)
-  }
-}
-
-// No way to share out the accepted bags, at the tariff's prices, costs less than the floor.
-pub spec fn none_is_below_floor(quoted: Quote, tariff: Tariff, travelers: [Traveler]) -> Bool {
-  held = quoted.allowances
-  bags = quoted.charges.map(charge => charge.bag)
-  travelers.size > 0 and every rival: List<Charge> {
-    is_permitted = match tariff.pricing {
-      :by_piece(rates) => pieces(tariff, rates, travelers, held).permits(rival, bags)
-      :by_weight(rates) => kilograms(tariff, rates, travelers, held).permits(rival, bags)
-    }
-
-    if is_permitted { quoted.floor.units <= cost(rival) }
-  }
-}
-
-// The claims don't share these three with the code, so that they'd catch it passing on a wrong
-// value.
-spec fn pieces(
+// The charges are one way to send the bags and share them out, at the tariff's prices, with no
+// allowance or free place used twice. It needn't be a good one.
+pub spec fn permits(
   tariff: Tariff,
-  rates: PieceRates,
   travelers: [Traveler],
   held: [Allowance],
-) -> Pieces {
-  require travelers.size > 0
-
-  Pieces { allowances: held, traveler_count: travelers.size, rates, sizes: sizes_in(tariff) }
-}
-
-spec fn kilograms(
-  tariff: Tariff,
-  rates: WeightRates,
-  travelers: [Traveler],
-  held: [Allowance],
-) -> Kilograms {
-  is_pooled = travelers.map(traveler => rates.pooling_fares.has(traveler.fare))
-  Kilograms { allowances: held, is_pooled, fee_per_kg: rates.fee_per_kg, sizes: sizes_in(tariff) }
-}
-
-spec fn sizes_in(tariff: Tariff) -> Sizes {
-  Sizes { oversize: tariff.oversize, special_items: tariff.special_items }
-}
-
-// By weight, the floor is at least what the party would pay if all of their fares pooled.
-pub spec fn floor_is_not_below_pooling(
-  quoted: Quote,
-  tariff: Tariff,
-  travelers: [Traveler],
+  charges: [Charge],
+  bags: [Bag],
 ) -> Bool {
-  :by_weight(rates) = tariff.pricing else return true
-  bags = quoted.charges.map(charge => charge.bag)
-  quoted.floor.units >= kilograms(tariff, rates, travelers, quoted.allowances).pooled_cost(bags)
+  opaque
+
+  ordinary = ordinary_in(charges)
+  travelers.size > 0
+    and charges_each_once(charges, bags, travelers.size)
+    and follows_item_rules(charges, tariff, travelers)
+    and rules_for(tariff, travelers, held).permits(ordinary, bags_of(ordinary))
+}
+
+// The quote is such a way, and its ordinary bags spend the allowances as they should.
+pub spec fn follows_tariff(quoted: Quote, tariff: Tariff, travelers: [Traveler]) -> Bool {
+  ordinary = ordinary_in(quoted.charges)
+  travelers.size > 0
+    and permits(tariff, travelers, quoted.allowances, quoted.charges, bags_of(quoted.charges))
+    and rules_for(tariff, travelers, quoted.allowances).is_bill_for(ordinary, bags_of(ordinary))
+}
+
+// No way to send and share out the accepted bags, at the tariff's prices, costs less than the
+// floor.
+pub spec fn none_is_below_floor(quoted: Quote, tariff: Tariff, travelers: [Traveler]) -> Bool {
+  every rival: List<Charge> {
+    if permits(tariff, travelers, quoted.allowances, rival, bags_of(quoted.charges)) {
+      quoted.floor.units <= cost(rival)
+    }
+  }
+}
+
+// The floor is at least what the bags other than special items would cost alone, by piece or if
+// all of the party's fares pooled.
+pub spec fn floor_covers_other_bags(quoted: Quote, tariff: Tariff, travelers: [Traveler]) -> Bool {
+  others = without_items(bags_of(quoted.charges))
+  travelers.size > 0
+    and quoted.floor.units >= rules_for(tariff, travelers, quoted.allowances).cost_if_pooled(others)
 }
 
 pub spec fn adds_up(quoted: Quote) -> Bool { quoted.total.units == cost(quoted.charges) }
@@ -183,9 +167,18 @@ pub spec fn pools_in(tariff: Tariff, travelers: [Traveler]) -> Int {
   pool_count(travelers.map(traveler => rates.pooling_fares.has(traveler.fare)))
 }
 
-pub spec fn everybody_pools(tariff: Tariff, travelers: [Traveler]) -> Bool {
-  tariff.pricing is :by_weight(rates)
-    and every traveler in travelers { rates.pooling_fares.has(traveler.fare) }
+// The tariff is by piece, or everybody pools.
+pub spec fn needs_no_packing(tariff: Tariff, travelers: [Traveler]) -> Bool {
+  :by_weight(rates) = tariff.pricing else return true
+  every traveler in travelers { rates.pooling_fares.has(traveler.fare) }
+}
+
+pub spec fn has_no_items(bags: [Bag]) -> Bool {
+  every bag in bags { bag.kind is none }
+}
+
+pub spec fn has_few_kinds(bags: [Bag], kinds: [Text]) -> Bool {
+  bags.size <= 40 and kinds.size <= 3 and are_of_kinds(bags, kinds)
 }
 
 // Each of these has (travelers + 1) ^ bags within the default number of steps.
@@ -218,28 +211,36 @@ pub fn quote(tariff: Tariff, party: Party, max_steps: Size = default_max_steps) 
 
   claim if succeeds { none_is_below_floor(result, tariff, party.travelers) }
   claim if succeeds {
-    result.floor <= result.total and floor_is_not_below_pooling(result, tariff, party.travelers)
+    result.floor <= result.total and floor_covers_other_bags(result, tariff, party.travelers)
   }
 
   claim succeeds == is_valid(tariff, party.travelers, party.bags)
-  claim if succeeds {
+  claim if succeeds and has_no_items(party.bags) {
     every packing.pack(_, _, _) returned packed {
       if packed.is_finished { result.floor == result.total }
     }
   }
 
-  claim if succeeds
-      and (tariff.pricing is :by_piece(_) or everybody_pools(tariff, party.travelers)) {
+  claim if succeeds and has_no_items(party.bags) and needs_no_packing(tariff, party.travelers) {
     result.floor == result.total
   }
 
   claim if succeeds
+      and has_no_items(party.bags)
       and are_enough_steps(max_steps, party.bags.size, pools_in(tariff, party.travelers)) {
     result.floor == result.total
   }
 
   claim if succeeds and is_small_family(party) and max_steps >= default_max_steps {
     result.floor == result.total
+  }
+
+  claim if succeeds
+      and needs_no_packing(tariff, party.travelers)
+      and max_steps >= default_max_steps {
+    every kinds: List<Text> {
+      if has_few_kinds(party.bags, kinds) { result.floor == result.total }
+    }
   }
 
   proof families_have_enough_steps(max_steps, party, pools_in(tariff, party.travelers))
@@ -286,18 +287,28 @@ fn quote_in_order(tariff: Tariff, travelers: [Traveler], bags: [Bag], max_steps:
 
   claim if succeeds { none_is_below_floor(result, tariff, travelers) }
   claim if succeeds {
-    result.floor <= result.total and floor_is_not_below_pooling(result, tariff, travelers)
+    result.floor <= result.total and floor_covers_other_bags(result, tariff, travelers)
   }
 
   claim succeeds == is_valid(tariff, travelers, bags)
-  claim if succeeds {
+  claim if succeeds and has_no_items(bags) {
     every packing.pack(_, _, _) returned packed {
       if packed.is_finished { result.floor == result.total }
     }
   }
 
   claim if succeeds and are_enough_steps(max_steps, bags.size, pools_in(tariff, travelers)) {
-    result.floor == result.total
+    if has_no_items(bags) or (bags.size <= 14 and max_steps >= default_max_steps) {
+      result.floor == result.total
+    }
+  }
+
+  claim if succeeds and are_enough_steps(max_steps, bags.size, pools_in(tariff, travelers)) {
+    every kinds: List<Text> {
+      if has_few_kinds(bags, kinds) and max_steps >= default_max_steps {
+        result.floor == result.total
+      }
+    }
   }
 
   check_party(travelers, bags)
@@ -313,7 +324,28 @@ fn quote_in_order(tariff: Tariff, travelers: [Traveler], bags: [Bag], max_steps:
   Chosen { plan, floor } = ways.choose(lineup, ordinary, max_steps)
   ordinary_charges = ordinary.charges(lineup.ordinary_bags(plan.apart), plan.sharing)
   charges = lineup.charges(plan.apart, ordinary_charges)
-  prove charges.map(charge => charge.bag) == accepted
+  prove bags_of(charges) == accepted
+  prove ordinary.rules.pools() == pools
+  prove if has_no_items(bags) { has_one_choice(lineup) } by {
+    lineup.no_items_have_one_choice(tariff, travelers)
+  }
+
+  spec choices = max_steps / (accepted.size + travelers.size)
+  prove if max_steps >= default_max_steps and accepted.size <= 40 { choices >= 41 * 41 * 41 }
+  proof lineup.few_bags_have_few_choices()
+  prove every kinds: List<Text> {
+    if has_few_kinds(bags, kinds) { lineup.choices_from(0) <= 41 * 41 * 41 }
+  } by {
+    lineup.few_kinds_have_few_choices(tariff, travelers, kinds)
+  }
+
+  proof lineup.charges_follow_item_rules(charges, tariff, travelers)
+  prove bags_of(ordinary_charges) == lineup.kept(plan.apart)
+  prove permits(tariff, travelers, held, charges, accepted)
+  proof cost_by_way(charges, lineup.sizes)
+  prove cost(charges)
+    <= plan.flat_fees.units + plan.sharing.fees.units + size_cost(accepted, lineup.sizes)
+  proof floor_holds(tariff, travelers, held, lineup, ordinary, floor.units)
 
   Quote {
     allowances: held,

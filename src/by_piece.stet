@@ -1,11 +1,12 @@
 // Prices bags by the piece. Each bag takes one allowance or one extra piece, and pays the heavy fee
 // if it weighs more than that allows.
-part proofs/extra_fees, proofs/cheapest_pieces
+part proofs/extra_fees, proofs/piece_fees, proofs/cheapest_pieces
 
 import ./charge {
   Charge, Cover, Sizes, charges_each_once, cost, held_by_travelers, is_heaviest_first,
-  pays_for_size, size_cost, total,
+  pays_for_size, size_cost, total, is_no_heavier, weights_of,
 }
+import ./packing { tenths }
 import ./party { Allowance, Bag }
 import ./tariff { Kg, Limit, Money, PieceRates }
 
@@ -34,7 +35,10 @@ pub spec fn no_piece_is_shared(charges: [Charge]) -> Bool {
 // The bag is on one of its own traveler's allowances or else pays for an extra piece, and it pays
 // the heavy fee exactly when it's over what that allows.
 pub spec fn is_piece_charge(charge: Charge, allowances: [Allowance], rates: PieceRates) -> Bool {
-  if charge.weight_fee != 0 or charge.covers.size > 1 { return false }
+  if charge.way is not :ordinary or charge.weight_fee != 0 or charge.covers.size > 1 {
+    return false
+  }
+
   cover = charge.covers.first() else {
     return (any fee in rates.extra_fees { charge.extra_fee == fee })
       and charge.heavy_fee == if charge.bag.kg > rates.extra_kg { rates.heavy_fee } else { 0 }
@@ -98,8 +102,18 @@ pub spec fn Pieces.is_bill_for(self, charges: [Charge], bags: [Bag]) -> Bool {
   @permits(charges, bags) and takes_earliest_allowances(charges, @allowances)
 }
 
+// The least that bags of these weights can cost, in cents, apart from size. `charges` claims that
+// they can cost this, and `least_is_least` that they can't cost less.
+pub spec fn Pieces.least(self, weights: [Int]) -> Int {
+  opaque
+
+  @least_up_to(weights, weights.size)
+}
+
 // Lists the allowances' limits.
 pub fn Pieces.largest_first(self) -> List<Kg> {
+  claim @is_largest_first(result)
+
   @allowances.map(allowance => Kg(allowance.kg)).sorted_by(kg => -kg)
 }
 
@@ -108,9 +122,21 @@ pub fn Pieces.largest_first(self) -> List<Kg> {
 // The first n bags each weigh at least as much as the nth. If fewer than n pieces take that weight,
 // the rest of those bags are heavy, and no more bags need be heavy than the worst such shortage.
 pub fn Pieces.least_fees(self, weights: [Kg], largest_first: [Kg]) -> Money {
+  proved require @is_largest_first(largest_first)
+  claim result.units == @least(tenths(weights))
+
   var shortage = 0, shortage_over_extra_kg = 0
   for at, kg in weights {
-    lacking = at + 1 - largest_first.partition_point(limit => limit >= kg)
+    invariant every extra_count in 0..(weights.size + 1) {
+      @shortage(tenths(weights)[..at], extra_count)
+        == max(shortage - extra_count, shortage_over_extra_kg)
+    }
+
+    invariant shortage_over_extra_kg >= 0
+
+    fitting = largest_first.partition_point(limit => limit >= kg)
+    proof @first_limits_allow(largest_first, fitting, kg)
+    lacking = at + 1 - fitting
     shortage = max(shortage, lacking)
     if kg > @rates.extra_kg {
       shortage_over_extra_kg = max(shortage_over_extra_kg, lacking)
@@ -120,7 +146,15 @@ pub fn Pieces.least_fees(self, weights: [Kg], largest_first: [Kg]) -> Money {
   needed = max(weights.size - @allowances.size, 0)
   var extra_fees = Money(0), least: Money? = none
   for extra_count in 0..(weights.size + 1) {
+    invariant extra_fees.units == @shared_fees(extra_count)
+    invariant if least is some(it) {
+      extra_count > needed and it.units == @least_up_to(tenths(weights), extra_count - 1)
+    } else {
+      extra_count <= needed
+    }
+
     fees = extra_fees + @rates.heavy_fee * max(shortage - extra_count, shortage_over_extra_kg)
+    prove fees.units == @fees_with(tenths(weights), extra_count)
     if extra_count >= needed { least = min(least else fees, fees) }
     extra_fees += @rates.extra_fee(extra_count / @traveler_count)
   }
@@ -132,6 +166,7 @@ pub fn Pieces.least_fees(self, weights: [Kg], largest_first: [Kg]) -> Money {
 pub fn Pieces.charges(self, bags: [Bag]) -> List<Charge> {
   proved require held_by_travelers(@allowances, @traveler_count), is_heaviest_first(bags)
   claim @is_bill_for(result, bags)
+  claim cost(result) == @least(weights_of(bags)) + size_cost(bags, @sizes)
   claim every rival: List<Charge> {
     if @permits(rival, bags) { cost(result) <= cost(rival) }
   }
@@ -141,22 +176,22 @@ pub fn Pieces.charges(self, bags: [Bag]) -> List<Charge> {
   needed = max(bags.size - @allowances.size, 0)
   var cheapest = @charges_with(bags, needed)
   for extra_count in (needed + 1)..(bags.size + 1) {
-    invariant every rival: List<Charge> {
-      if @permits(rival, bags) and needed <= extras_in(rival) < extra_count {
-        cost(cheapest) <= cost(rival)
-      }
-    }
+    invariant cost(cheapest)
+      <= @least_up_to(weights_of(bags), extra_count - 1) + size_cost(bags, @sizes)
 
     candidate = @charges_with(bags, extra_count)
     if total(candidate) < total(cheapest) { cheapest = candidate }
   }
 
   prove every rival: List<Charge> {
-    if @permits(rival, bags) { needed <= extras_in(rival) <= bags.size }
+    if @permits(rival, bags) {
+      @least(weights_of(bags)) + size_cost(bags, @sizes) <= cost(rival)
+    }
   } by {
-    @pieces_are_limited(rival, bags, 0)
+    @least_is_least(rival, bags)
   }
 
+  proof @least_is_least(cheapest, bags)
   cheapest
 }
 
@@ -164,9 +199,7 @@ pub fn Pieces.charges(self, bags: [Bag]) -> List<Charge> {
 fn Pieces.charges_with(self, bags: [Bag], extra_count: Size) -> List<Charge> {
   proved require held_by_travelers(@allowances, @traveler_count), is_heaviest_first(bags)
   claim @is_bill_for(result, bags)
-  claim every rival: List<Charge> {
-    if @permits(rival, bags) and extras_in(rival) == extra_count { cost(result) <= cost(rival) }
-  }
+  claim cost(result) <= @fees_with(weights_of(bags), extra_count) + size_cost(bags, @sizes)
 
   limits = List.filled_by(@allowances.size + extra_count, piece => @limit(piece))
   chosen = choose_pieces(bags, limits)
@@ -183,13 +216,15 @@ fn Pieces.charges_with(self, bags: [Bag], extra_count: Size) -> List<Charge> {
   }
 
   prove takes_earliest_allowances(charges, @allowances)
-  prove every rival: List<Charge> {
-    if @permits(rival, bags) and extras_in(rival) == extra_count { cost(charges) <= cost(rival) }
-  } by {
-    @no_rival_has_fewer_heavy(charges, rival, bags, limits, chosen)
+  prove cost(charges) <= @fees_with(weights_of(bags), extra_count) + size_cost(bags, @sizes) by {
+    @heavy_is_within_shortage(charges, bags, limits, chosen)
     @extra_fees_are_at_most(charges, chosen, extra_count)
-    @extra_fees_are_at_least(rival, bags)
-    @fewer_fees_cost_less(charges, rival, bags)
+    @cost_by_kind(charges, bags)
+    scaling_keeps_order(
+      @heavy_in(charges),
+      @shortage(weights_of(bags), extra_count),
+      @rates.heavy_fee.units,
+    )
   }
 
   charges

@@ -4,11 +4,11 @@ part proofs/cheapest_kilograms
 
 import ./charge {
   Charge, Cover, Sharing, Sizes, charges_each_once, cost, size_cost, held_by_travelers,
-  is_heaviest_first, pays_for_size, total,
+  is_heaviest_first, pays_for_size, is_no_heavier, weights_of,
 }
-import ./packing { are_enough_steps, fewer_need_no_more_steps, numbers, tenths }
+import ./packing { are_enough_steps, can_be_packed, has_pool_for_each, numbers, tenths }
 import ./party { Allowance, Bag }
-import ./proofs/packings { is_packing, load, overflow }
+import ./proofs/packings { are_amounts, is_packing, load, overflow }
 import ./tariff { Kg, Money, Price }
 
 // The kilograms that a party can use. `is_pooled` has an item for each traveler.
@@ -99,7 +99,8 @@ pub spec fn may_share(is_pooled: [Bool], a: Int, b: Int) -> Bool {
 
 // The bag draws no more than it weighs, and only on allowances that its traveler may use.
 pub spec fn is_weight_charge(charge: Charge, allowances: [Allowance], is_pooled: [Bool]) -> Bool {
-  charge.extra_fee == 0
+  charge.way is :ordinary
+    and charge.extra_fee == 0
     and charge.heavy_fee == 0
     and charge.weight_fee >= 0
     and uncovered(charge) >= 0
@@ -165,9 +166,45 @@ pub spec fn Kilograms.pooled_cost(self, bags: [Bag]) -> Int {
   excess_fee(@fee_per_kg, max(shortfall, 0)) + size_cost(bags, @sizes)
 }
 
+// The next three are in cents, and leave out the fees for size.
+pub spec fn Kilograms.pooled(self, weights: [Int]) -> Int {
+  excess_fee(@fee_per_kg, max(weights.sum() - @rooms().sum(), 0))
+}
+
+// The least that bags of these weights can cost, as `least_is_least` shows.
+pub spec fn Kilograms.least(self, weights: [Int]) -> Int {
+  excess_fee(@fee_per_kg, packings.least(weights, @rooms()))
+}
+
+pub spec fn Kilograms.fees_for(self, weights: [Int], holders: [Size]) -> Int {
+  excess_fee(@fee_per_kg, packings.excess(weights, @rooms(), numbers(holders)))
+}
+
+pub spec fn Kilograms.are_capacities(self, capacities: [Kg]) -> Bool {
+  capacities.size == @is_pooled.size > 0
+    and tenths(capacities) == @rooms()
+    and (every room in capacities { room >= 0 })
+    and capacities.count(room => room > 0) <= pool_count(@is_pooled)
+}
+
 // Returns the cheapest way to share out the weights that can be found within `max_steps`.
 pub fn Kilograms.share(self, weights: [Kg], capacities: [Kg], max_steps: Size) -> Sharing {
+  proved require @are_capacities(capacities) and can_be_packed(weights, capacities)
+  claim has_pool_for_each(result.holders, weights.size, @is_pooled.size)
+  claim result.fees.units == @fees_for(tenths(weights), result.holders)
+  claim @pooled(tenths(weights)) <= result.floor.units <= @least(tenths(weights))
+  claim result.floor <= result.fees
+  claim every packing.pack(_, _, _) returned packed {
+    if packed.is_finished { result.floor == result.fees }
+  }
+
+  claim if are_enough_steps(max_steps, weights.size, capacities.count(room => room > 0)) {
+    result.floor == result.fees
+  }
+
   packed = packing.pack(weights, capacities, max_steps)
+  proof @pooling_costs_no_more(tenths(weights))
+  proof @packing_costs_no_less(tenths(weights), numbers(packed.pools))
   fees = @weight_fee(0, excess_of(weights, capacities, packed.pools))
   floor = if packed.is_finished { fees } else { @pooled_fees(weights, capacities) }
   Sharing { fees, floor, holders: packed.pools, steps: packed.steps }
@@ -175,12 +212,36 @@ pub fn Kilograms.share(self, weights: [Kg], capacities: [Kg], max_steps: Size) -
 
 // What the weights would cost if everybody pooled.
 pub fn Kilograms.pooled_fees(self, weights: [Kg], capacities: [Kg]) -> Money {
+  proved require @are_capacities(capacities)
+  claim result.units == @pooled(tenths(weights))
+
   @weight_fee(0, max(weights.sum() - capacities.sum(), 0))
 }
 
 fn excess_of(weights: [Kg], capacities: [Kg], pools: [Size]) -> Kg {
+  proved require has_pool_for_each(pools, weights.size, capacities.size)
+  claim result.units == packings.excess(tenths(weights), tenths(capacities), numbers(pools))
+
   var rooms = copy capacities
-  for bag, weight in weights { rooms[pools[bag]] -= weight }
+  for bag, weight in weights {
+    invariant rooms.size == capacities.size and every pool, room in rooms {
+      room.units
+        == capacities[pool].units - load(tenths(weights)[..bag], numbers(pools)[..bag], pool)
+    }
+
+    prove every pool in 0..rooms.size {
+      load(tenths(weights)[..bag + 1], numbers(pools)[..bag + 1], pool)
+        == load(tenths(weights)[..bag], numbers(pools)[..bag], pool)
+          + if pools[bag] == pool { weight.units } else { 0 }
+    } by {
+      packings.load_with_last(tenths(weights)[..bag + 1], numbers(pools)[..bag + 1], pool)
+    }
+
+    rooms[pools[bag]] -= weight
+  }
+
+  prove rooms.map(room => max(-room.units, 0)) == range_list(0, rooms.size)
+    .map(pool => overflow(tenths(weights), tenths(capacities), numbers(pools), pool))
   rooms.sum(room => max(-room, 0))
 }
 
@@ -190,6 +251,7 @@ pub fn Kilograms.capacities(self) -> List<Kg> {
   claim result.size == @is_pooled.size and every room in result { room >= 0 }
   claim every holder, room in result { room.units == @room_in(@allowances, holder) }
   claim result.count(room => room > 0) <= pool_count(@is_pooled)
+  claim if result.size > 0 { @are_capacities(result) }
 
   var capacities = List.filled(@is_pooled.size, Kg(0))
   first_pooled = @is_pooled.find(true)

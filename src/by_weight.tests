@@ -1,3 +1,4 @@
+import ./charge { total }
 import ./samples { bags }
 import ./tariff { Limit }
 

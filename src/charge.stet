@@ -1,6 +1,6 @@
 // What one accepted bag costs, whose it is, and which allowances covered it.
 import ./party { Allowance, Bag, Source }
-import ./tariff { Kg, Money, Oversize, Price, SpecialItem }
+import ./tariff { Kg, Money, Oversize, Price, SpecialItem, Tariff }
 
 pub data Charge {
   bag: Bag,
@@ -68,6 +68,10 @@ pub spec fn held_by_travelers(allowances: [Allowance], traveler_count: Int) -> B
   every allowance in allowances { allowance.traveler < traveler_count }
 }
 
+pub spec fn sizes_in(tariff: Tariff) -> Sizes {
+  Sizes { oversize: tariff.oversize, special_items: tariff.special_items }
+}
+
 // In cents. A bag is oversized above its kind's limit, or the tariff's if there's no such limit.
 pub spec fn size_fee(bag: Bag, sizes: Sizes) -> Int {
   opaque
@@ -90,6 +94,20 @@ pub spec fn is_heaviest_first(bags: [Bag]) -> Bool {
 
 pub spec fn flat_fee_of(charge: Charge) -> Int {
   if charge.way is :flat_fee(fee) { fee.units } else { 0 }
+}
+
+pub spec fn bags_of(charges: [Charge]) -> List<Bag> { charges.map(charge => charge.bag) }
+
+pub spec fn ordinary_in(charges: [Charge]) -> List<Charge> {
+  charges.filter(charge => charge.way is :ordinary)
+}
+
+// In tenths of a kilogram.
+pub spec fn weights_of(bags: [Bag]) -> List<Int> { bags.map(bag => bag.kg.units) }
+
+// Each of the weights can take the place of a different one of the others, which is no lighter.
+pub spec fn is_no_heavier(weights: [Int], others: [Int]) -> Bool {
+  weights.size <= others.size and every at, weight in weights { weight <= others[at] }
 }
 
 // All the fees, in cents.

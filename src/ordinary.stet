@@ -2,9 +2,16 @@
 // them, so a set is first priced from its weights alone, in a time that hardly grows with the
 // number of allowances. Only the set that's chosen is charged bag by bag.
 import ./by_piece { Pieces }
-import ./by_weight { Kilograms }
-import ./charge { Charge, Sharing, Sizes }
+import ./by_weight { Kilograms, pool_count }
+import ./charge {
+  Charge, Sharing, Sizes, charges_each_once, cost, held_by_travelers, is_heaviest_first,
+  is_no_heavier, size_cost, sizes_in, weights_of,
+}
+import ./packing {
+  are_enough_steps, can_be_packed, fewer_need_no_more_steps, has_pool_for_each, tenths,
+}
 import ./party { Allowance, Bag, Traveler }
+import ./proofs/packings { are_amounts }
 import ./tariff { Kg, Money, Tariff }
 
 pub type Rules = by_piece(Pieces) | by_weight(Kilograms)
@@ -15,8 +22,117 @@ pub type Ordinary {
   // By piece, the allowances' limits, largest first. By weight, each traveler's kilograms to fill.
   rooms: List<Kg>,
 }
+  claim match @rules {
+    :by_piece(pieces) => held_by_travelers(pieces.allowances, pieces.traveler_count)
+      and pieces.is_largest_first(@rooms)
+    :by_weight(kilograms) => held_by_travelers(kilograms.allowances, kilograms.is_pooled.size)
+      and kilograms.are_capacities(@rooms)
+  }
+
+// The claims don't share this with the code, so that they'd catch it passing on a wrong value.
+pub spec fn rules_for(tariff: Tariff, travelers: [Traveler], held: [Allowance]) -> Rules {
+  require travelers.size > 0
+
+  sizes = sizes_in(tariff)
+  match tariff.pricing {
+    :by_piece(rates) =>
+      :by_piece(Pieces { allowances: held, traveler_count: travelers.size, rates, sizes })
+    :by_weight(rates) => {
+      is_pooled = travelers.map(traveler => rates.pooling_fares.has(traveler.fare))
+      :by_weight(Kilograms { allowances: held, is_pooled, fee_per_kg: rates.fee_per_kg, sizes })
+    }
+  }
+}
+
+// The charges are one way to share out the bags, at the tariff's prices. It needn't be a good one.
+pub spec fn Rules.permits(self, charges: [Charge], bags: [Bag]) -> Bool {
+  opaque
+
+  match self {
+    :by_piece(pieces) => pieces.permits(charges, bags)
+    :by_weight(kilograms) => kilograms.permits(charges, bags)
+  }
+}
+
+pub spec fn Rules.is_bill_for(self, charges: [Charge], bags: [Bag]) -> Bool {
+  opaque
+
+  match self {
+    :by_piece(pieces) => pieces.is_bill_for(charges, bags)
+    :by_weight(kilograms) => kilograms.is_bill_for(charges, bags)
+  }
+}
+
+pub spec fn Rules.sizes(self) -> Sizes {
+  match self {
+    :by_piece(pieces) => pieces.sizes
+    :by_weight(kilograms) => kilograms.sizes
+  }
+}
+
+pub spec fn Rules.traveler_count(self) -> Int {
+  match self {
+    :by_piece(pieces) => pieces.traveler_count
+    :by_weight(kilograms) => kilograms.is_pooled.size
+  }
+}
+
+// How many separate pools of kilograms the party has. By piece there are none.
+pub spec fn Rules.pools(self) -> Int {
+  if self is :by_weight(kilograms) { pool_count(kilograms.is_pooled) } else { 0 }
+}
+
+// The least that bags of these weights can cost, in cents, apart from size.
+pub spec fn Rules.least(self, weights: [Int]) -> Int {
+  opaque
+
+  match self {
+    :by_piece(pieces) => pieces.least(weights)
+    :by_weight(kilograms) => kilograms.least(weights)
+  }
+}
+
+// The same, if all fares pooled.
+pub spec fn Rules.least_pooled(self, weights: [Int]) -> Int {
+  opaque
+
+  match self {
+    :by_piece(pieces) => pieces.least(weights)
+    :by_weight(kilograms) => kilograms.pooled(weights)
+  }
+}
+
+// What the bags would cost, in cents, by piece or if all fares pooled.
+pub spec fn Rules.cost_if_pooled(self, bags: [Bag]) -> Int {
+  match self {
+    :by_piece(pieces) => pieces.least(weights_of(bags)) + size_cost(bags, pieces.sizes)
+    :by_weight(kilograms) => kilograms.pooled_cost(bags)
+  }
+}
+
+// Bags of these weights can be charged for the sharing's fees.
+pub spec fn Rules.is_sharing_of(self, sharing: Sharing, weights: [Int]) -> Bool {
+  opaque
+
+  match self {
+    :by_piece(pieces) => sharing.fees.units == pieces.least(weights)
+    :by_weight(kilograms) => has_pool_for_each(
+      sharing.holders, weights.size, kilograms.is_pooled.size,
+    ) and sharing.fees.units == kilograms.fees_for(weights, sharing.holders)
+  }
+}
+
+// Each is above zero, and they're heaviest first.
+pub spec fn are_weights(weights: [Int]) -> Bool {
+  every at, weight in weights {
+    weight > 0 and every earlier in 0..at { weights[earlier] >= weight }
+  }
+}
 
 pub fn Ordinary.new(tariff: Tariff, travelers: [Traveler], allowances: [Allowance]) -> Ordinary {
+  proved require travelers.size > 0 and held_by_travelers(allowances, travelers.size)
+  claim identical(result.rules, rules_for(tariff, travelers, allowances))
+
   sizes = Sizes { oversize: tariff.oversize, special_items: tariff.special_items }
   match tariff.pricing {
     :by_piece(rates) => {
@@ -33,20 +149,48 @@ pub fn Ordinary.new(tariff: Tariff, travelers: [Traveler], allowances: [Allowanc
 
 // No way to share out the weights costs less. It takes no search, since it lets everybody pool.
 pub fn Ordinary.quick_floor(self, weights: [Kg]) -> Money {
+  proved require are_weights(tenths(weights))
+  claim result.units == @rules.least_pooled(tenths(weights))
+  claim result.units <= @rules.least(tenths(weights))
+
   match @rules {
     :by_piece(pieces) => pieces.least_fees(weights, @rooms)
-    :by_weight(kilograms) => kilograms.pooled_fees(weights, @rooms)
+    :by_weight(kilograms) => {
+      proof kilograms.pooling_costs_no_more(tenths(weights))
+      kilograms.pooled_fees(weights, @rooms)
+    }
   }
 }
 
 // Whether `max_steps` is enough to try every way to share out so many bags.
 pub fn Ordinary.is_sure_to_finish(self, bag_count: Size, max_steps: Size) -> Bool {
+  claim if are_enough_steps(max_steps, bag_count, @rules.pools()) { result }
+  claim result == are_enough_steps(max_steps, bag_count, @pools_with_room())
+
   pools = if @rules is :by_weight(_) { @rooms.count(room => room > 0) } else { 0 }
+  proof fewer_need_no_more_steps(max_steps, bag_count, bag_count, pools, @rules.pools())
   pools <= 1 or ((pools + 1).checked_pow(bag_count) is some(ways) and ways <= max_steps)
+}
+
+pub spec fn Ordinary.pools_with_room(self) -> Int {
+  claim 0 <= result <= @rules.pools()
+
+  if @rules is :by_weight(_) { @rooms.count(room => room > 0) } else { 0 }
 }
 
 // Returns the cheapest way to share out the weights that can be found within `max_steps`.
 pub fn Ordinary.share(self, weights: [Kg], max_steps: Size) -> Sharing {
+  proved require are_weights(tenths(weights))
+  claim @rules.is_sharing_of(result, tenths(weights)) and result.floor <= result.fees
+  claim @rules.least_pooled(tenths(weights)) <= result.floor.units <= @rules.least(tenths(weights))
+  claim every packing.pack(_, _, _) returned packed {
+    if packed.is_finished { result.floor == result.fees }
+  }
+
+  claim if are_enough_steps(max_steps, weights.size, @pools_with_room()) {
+    result.floor == result.fees
+  }
+
   match @rules {
     :by_piece(pieces) => {
       fees = pieces.least_fees(weights, @rooms)
@@ -58,8 +202,46 @@ pub fn Ordinary.share(self, weights: [Kg], max_steps: Size) -> Sharing {
 
 // Returns a charge for each bag, given a sharing of their weights.
 pub fn Ordinary.charges(self, bags: [Bag], sharing: Sharing) -> List<Charge> {
+  proved require is_heaviest_first(bags) and @rules.is_sharing_of(sharing, weights_of(bags))
+  claim @rules.is_bill_for(result, bags) and @rules.permits(result, bags)
+  claim charges_each_once(result, bags, @rules.traveler_count())
+  claim every charge in result { charge.way is :ordinary }
+  claim cost(result) <= sharing.fees.units + size_cost(bags, @rules.sizes())
+
   match @rules {
     :by_piece(pieces) => pieces.charges(bags)
-    :by_weight(kilograms) => kilograms.bill(bags, sharing.holders)
+    :by_weight(kilograms) => {
+      charges = kilograms.bill(bags, sharing.holders)
+      proof kilograms.bill_costs_no_more(charges, bags, sharing.holders)
+      charges
+    }
   }
+}
+
+pub proof fn Ordinary.least_is_least(self, charges: [Charge], bags: [Bag]) {
+  require @rules.permits(charges, bags), is_heaviest_first(bags)
+  claim @rules.least(weights_of(bags)) + size_cost(bags, @rules.sizes()) <= cost(charges)
+
+  match @rules {
+    :by_piece(pieces) => pieces.least_is_least(charges, bags)
+    :by_weight(kilograms) => kilograms.least_is_least(charges, bags)
+  }
+}
+
+pub proof fn Ordinary.lighter_cost_no_more(self, weights: [Int], heavier: [Int]) {
+  require are_amounts(heavier), is_no_heavier(weights, heavier)
+  claim @rules.least(weights) <= @rules.least(heavier)
+  claim @rules.least_pooled(weights) <= @rules.least_pooled(heavier)
+
+  match @rules {
+    :by_piece(pieces) => pieces.lighter_cost_no_more(weights, heavier)
+    :by_weight(kilograms) => kilograms.lighter_cost_no_more(weights, heavier)
+  }
+}
+
+pub proof fn Ordinary.pooled_cost_by_kind(self, bags: [Bag]) {
+  claim @rules.cost_if_pooled(bags)
+    == @rules.least_pooled(weights_of(bags)) + size_cost(bags, @rules.sizes())
+
+  if @rules is :by_weight(kilograms) { kilograms.pooled_cost_by_kind(bags) }
 }

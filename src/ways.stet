@@ -4,7 +4,8 @@
 // choice, unless it runs out of steps. All prices here leave out the fees for size.
 import ./charge { Sharing }
 import ./ordinary { Ordinary }
-import ./special_items { Lineup }
+import ./packing { are_enough_steps, fewer_need_no_more_steps }
+import ./special_items { Group, Lineup }
 import ./tariff { Money }
 
 // A choice, and a way to share out the ordinary bags that it leaves.
@@ -20,6 +21,26 @@ pub data Chosen { plan: Plan, floor: Money }
 
 type OutOfSteps {}
 
+// The least that the party can pay with this choice, in cents.
+pub spec fn least_with(lineup: Lineup, ordinary: Ordinary, apart: [Size]) -> Int {
+  lineup.flat(apart) + ordinary.rules.least(lineup.weights(apart))
+}
+
+pub spec fn is_plan(plan: Plan, lineup: Lineup, ordinary: Ordinary) -> Bool {
+  lineup.is_choice(plan.apart)
+    and plan.flat_fees.units == lineup.flat(plan.apart)
+    and ordinary.rules.is_sharing_of(plan.sharing, lineup.weights(plan.apart))
+}
+
+pub spec fn has_one_choice(lineup: Lineup) -> Bool {
+  every group in lineup.groups { group.fewest() == group.most() }
+}
+
+// The amount is at least what the bags that have to be ordinary would cost, if all fares pooled.
+pub spec fn covers_the_rest(amount: Int, lineup: Lineup, ordinary: Ordinary) -> Bool {
+  amount >= ordinary.rules.least_pooled(lineup.weights(lineup.most()))
+}
+
 // Returns the cheapest plan that can be found within `max_steps`.
 //
 // That limits two things separately: the steps that the packings take in all, and the choices that
@@ -27,9 +48,40 @@ type OutOfSteps {}
 // from being tried. They come in the same order whatever the limit, so a higher one never costs
 // more.
 pub fn choose(lineup: Lineup, ordinary: Ordinary, max_steps: Size) -> Chosen {
+  spec fees = result.plan.flat_fees.units + result.plan.sharing.fees.units
+  claim is_plan(result.plan, lineup, ordinary)
+    and covers_the_rest(result.floor.units, lineup, ordinary)
+  claim every apart: List<Size> {
+    if lineup.is_choice(apart) { result.floor.units <= least_with(lineup, ordinary, apart) }
+  }
+
+  claim if has_one_choice(lineup) {
+    every packing.pack(_, _, _) returned packed {
+      if packed.is_finished { result.floor.units == fees }
+    }
+  }
+
+  claim if are_enough_steps(max_steps, lineup.entries.size, ordinary.rules.pools())
+      and (has_one_choice(lineup)
+        or lineup.choices_from(0) <= max_steps / (lineup.entries.size + lineup.traveler_count)) {
+    result.floor.units == fees
+  }
+
   fewest = lineup.groups.map(group => group.fewest_apart())
   most = lineup.groups.map(group => group.most_apart())
+  prove most == lineup.most() and (fewest == most) == has_one_choice(lineup)
+  proof fewer_need_no_more_steps(
+    max_steps,
+    lineup.entries.size,
+    lineup.entries.size,
+    ordinary.pools_with_room(),
+    ordinary.rules.pools(),
+  )
   if fewest == most {
+    prove every other: List<Size> {
+      if lineup.is_choice(other) { other == fewest }
+    }
+
     plan = plan_for(lineup, ordinary, fewest, max_steps)
     return Chosen { floor: plan.floor(), plan }
   }
@@ -38,9 +90,7 @@ pub fn choose(lineup: Lineup, ordinary: Ordinary, max_steps: Size) -> Chosen {
   var search = Search {
     lineup,
     ordinary,
-    counts: List.filled_by(lineup.groups.size, at => {
-      lineup.groups[at].counts_apart().sorted_by(count => (count - guess.apart[at]).abs())
-    }),
+    counts: List.filled_by(fewest.size, at => nearest_first(lineup.groups[at], guess.apart[at])),
     floor: guess.fees(),
     best: guess,
     choices_left: max_steps / (lineup.entries.size + lineup.traveler_count),
@@ -50,6 +100,15 @@ pub fn choose(lineup: Lineup, ordinary: Ordinary, max_steps: Size) -> Chosen {
 
   var apart = copy fewest
   search.try_from(0, edit apart) catch _ {
+    prove every other: List<Size> {
+      if lineup.is_choice(other) {
+        ordinary.rules.least(lineup.weights(most)) <= least_with(lineup, ordinary, other)
+      }
+    } by {
+      lineup.most_apart_leaves_least(other)
+      ordinary.lighter_cost_no_more(lineup.weights(most), lineup.weights(other))
+    }
+
     return Chosen { plan: search.best, floor: ordinary.quick_floor(lineup.ordinary_weights(most)) }
   }
 
@@ -60,12 +119,21 @@ pub fn choose(lineup: Lineup, ordinary: Ordinary, max_steps: Size) -> Chosen {
 // the best number to set apart for one kind at a time, cheapest fee first. A second round takes
 // back what the later kinds have made needless.
 fn first_guess(lineup: Lineup, ordinary: Ordinary) -> Plan {
+  claim is_plan(result, lineup, ordinary)
+  claim covers_the_rest(result.flat_fees.units + result.sharing.fees.units, lineup, ordinary)
+
   groups = lineup.groups
   cheapest_first =
     List.filled_by(groups.size, at => Size(at)).sorted_by(at => groups[at].fee else 0)
   var best = plan_for(lineup, ordinary, groups.map(group => group.fewest_apart()), 0)
   for at in cheapest_first + cheapest_first.reversed() {
+    invariant is_plan(best, lineup, ordinary)
+      and covers_the_rest(best.flat_fees.units + best.sharing.fees.units, lineup, ordinary)
+
     for count in groups[at].counts_apart() {
+      invariant is_plan(best, lineup, ordinary)
+        and covers_the_rest(best.flat_fees.units + best.sharing.fees.units, lineup, ordinary)
+
       var apart = copy best.apart
       apart[at] = count
       plan = plan_for(lineup, ordinary, apart, 0)
@@ -77,6 +145,28 @@ fn first_guess(lineup: Lineup, ordinary: Ordinary) -> Plan {
 }
 
 fn plan_for(lineup: Lineup, ordinary: Ordinary, apart: [Size], max_steps: Size) -> Plan {
+  proved require lineup.is_choice(apart)
+  spec floor = result.flat_fees.units + result.sharing.floor.units
+  claim is_plan(result, lineup, ordinary) and result.sharing.floor <= result.sharing.fees
+  claim covers_the_rest(floor, lineup, ordinary) and floor <= least_with(lineup, ordinary, apart)
+  claim every packing.pack(_, _, _) returned packed {
+    if packed.is_finished { result.sharing.floor == result.sharing.fees }
+  }
+
+  claim if are_enough_steps(max_steps, lineup.entries.size, ordinary.pools_with_room()) {
+    result.sharing.floor == result.sharing.fees
+  }
+
+  spec pools = ordinary.pools_with_room()
+  proof fewer_need_no_more_steps(
+    max_steps,
+    lineup.weights(apart).size,
+    lineup.entries.size,
+    pools,
+    pools,
+  )
+  proof lineup.most_apart_leaves_least(apart)
+  proof ordinary.lighter_cost_no_more(lineup.weights(lineup.most()), lineup.weights(apart))
   sharing = ordinary.share(lineup.ordinary_weights(apart), max_steps)
   Plan { apart, flat_fees: lineup.flat_fees(apart), sharing }
 }
@@ -95,18 +185,102 @@ type Search {
   // is how a small family is sure of the cheapest price, and it hasn't many choices to try.
   is_small: Bool,
 }
+  claim is_plan(@best, @lineup, @ordinary) and covers_the_rest(@floor.units, @lineup, @ordinary)
+  claim @floor.units <= @best.flat_fees.units + @best.sharing.fees.units
+  claim @counts.size == @lineup.groups.size
+    and every at, group in @lineup.groups { lists_counts(@counts[at], group) }
+
+  claim if @is_small {
+    are_enough_steps(@steps_left, @lineup.entries.size, @ordinary.pools_with_room())
+      and @floor.units == @best.flat_fees.units + @best.sharing.fees.units
+  }
+
+spec fn lists_counts(counts: [Size], group: Group) -> Bool {
+  opaque
+
+  counts.size == group.choices()
+    and (every count in counts { group.fewest() <= count <= group.most() })
+    and every count in group.fewest()..(group.most() + 1) {
+      any listed in counts { listed == count }
+    }
+}
+
+// A call tried so many choices, and gave up only if it didn't have that many left.
+spec fn Search.tried(self, choices: Int, before: Search, has_finished: Bool) -> Bool {
+  if has_finished {
+    @choices_left == before.choices_left - choices
+  } else {
+    before.choices_left < choices
+  }
+}
+
+spec fn agree_before(a: [Size], b: [Size], group: Int) -> Bool {
+  a.size == b.size and every at, count in a { at >= group or b[at] == count }
+}
+
+fn nearest_first(group: Group, guess: Size) -> List<Size> {
+  claim lists_counts(result, group)
+
+  counts = group.counts_apart()
+  prove every count in group.fewest()..(group.most() + 1) {
+    counts[count - group.fewest()] == count
+  }
+
+  counts.sorted_by(count => (count - guess).abs())
+}
 
 // Tries each choice that agrees with `apart` on the groups before this one.
 fn Search.try_from(edit self, group: Size, edit apart: List<Size>) {
-  if group == apart.size { return @try_choice(apart) }
+  proved require @lineup.is_choice(apart) and group <= apart.size
+  claim @lineup.is_choice(apart) and agree_before(apart, old apart, group) and @floor <= old @floor
+  claim @tried(@lineup.choices_from(group), old self, succeeds)
+  claim if succeeds {
+    every other: List<Size> {
+      if @lineup.is_choice(other) and agree_before(other, old apart, group) {
+        @floor.units <= least_with(@lineup, @ordinary, other)
+      }
+    }
+  }
 
+  if group == apart.size {
+    prove every other: List<Size> {
+      if agree_before(other, apart, group) { other == apart }
+    }
+
+    return @try_choice(apart)
+  }
+
+  spec later = @lineup.choices_from(group + 1)
+  prove lists_counts(@counts[group], @lineup.groups[group])
+  prove @lineup.choices_from(group) == @counts[group].size * later
   for at in 0..@counts[group].size {
+    invariant @lineup.is_choice(apart)
+      and agree_before(apart, old apart, group)
+      and @floor <= old @floor
+    invariant @choices_left == old @choices_left - at * later
+    invariant every other: List<Size> {
+      if @lineup.is_choice(other)
+          and agree_before(other, old apart, group)
+          and @counts[group][..at].has(other[group]) {
+        @floor.units <= least_with(@lineup, @ordinary, other)
+      }
+    }
+
+    proof scaling_keeps_order(at, @counts[group].size, later)
     apart[group] = @counts[group][at]
     @try_from(group + 1, edit apart)
+  }
+
+  prove every other: List<Size> {
+    if @lineup.is_choice(other) { @counts[group].has(other[group]) }
   }
 }
 
 fn Search.try_choice(edit self, apart: [Size]) {
+  proved require @lineup.is_choice(apart)
+  claim @floor <= old @floor and @tried(1, old self, succeeds)
+  claim if succeeds { @floor.units <= least_with(@lineup, @ordinary, apart) }
+
   if @choices_left == 0 { fail OutOfSteps {} }
   @choices_left -= 1
 

@@ -3,8 +3,6 @@
 // if the search finished. If it didn't, no bill is cheaper than pooling would be.
 part of by_weight
 
-spec fn weights_of(bags: [Bag]) -> List<Int> { bags.map(bag => bag.kg.units) }
-
 spec fn excesses_of(charges: [Charge]) -> List<Int> { charges.map(charge => uncovered(charge)) }
 
 spec fn Kilograms.packing_of(self, charges: [Charge]) -> List<Int> {
@@ -24,7 +22,7 @@ spec fn Kilograms.rooms(self) -> List<Int> {
 }
 
 // Each bag belongs to someone in the pool that it was packed in.
-spec fn Kilograms.stays_in_pools(self, charges: [Charge], holders: [Int]) -> Bool {
+pub spec fn Kilograms.stays_in_pools(self, charges: [Charge], holders: [Int]) -> Bool {
   charges.size <= holders.size and every at, charge in charges {
     holder_of(@is_pooled, charge.traveler) == holder_of(@is_pooled, holders[at])
   }
@@ -197,7 +195,10 @@ proof fn Kilograms.bill_is_as_good_as_packing(
 proof fn Kilograms.cost_by_kind(self, charges: [Charge], bags: [Bag]) {
   require charges_each_once(charges, bags, @is_pooled.size)
   require every charge in charges {
-    charge.extra_fee == 0 and charge.heavy_fee == 0 and pays_for_size(charge, @sizes)
+    charge.way is :ordinary
+      and charge.extra_fee == 0
+      and charge.heavy_fee == 0
+      and pays_for_size(charge, @sizes)
   }
 
   claim cost(charges) == charges.sum(charge => charge.weight_fee.units) + size_cost(bags, @sizes)
@@ -206,25 +207,71 @@ proof fn Kilograms.cost_by_kind(self, charges: [Charge], bags: [Bag]) {
   if last >= 0 { @cost_by_kind(charges[..last], bags[..last]) }
 }
 
-proof fn Kilograms.no_rival_is_cheaper(self, charges: [Charge], rival: [Charge], bags: [Bag]) {
-  require @permits(charges, bags),
-    @permits(rival, bags),
-    held_by_travelers(@allowances, @is_pooled.size)
+proof fn more_excess_costs_more(fee_per_kg: Price, less: Int, more: Int) {
+  require less.ceil_div(10) <= more.ceil_div(10)
+  claim excess_fee(fee_per_kg, less) <= excess_fee(fee_per_kg, more)
 
-  spec excess_kg = charges.sum(charge => uncovered(charge)).ceil_div(10)
+  scaling_keeps_order(less.ceil_div(10), more.ceil_div(10), fee_per_kg.units)
+}
 
-  require excess_kg <= packings.least(weights_of(bags), @rooms()).ceil_div(10)
+pub proof fn Kilograms.bill_costs_no_more(self, charges: [Charge], bags: [Bag], holders: [Size]) {
+  require @is_bill_for(charges, bags), held_by_travelers(@allowances, @is_pooled.size)
+  require has_pool_for_each(holders, bags.size, @is_pooled.size)
+  require @stays_in_pools(charges, numbers(holders))
+  claim cost(charges) <= @fees_for(weights_of(bags), holders) + size_cost(bags, @sizes)
 
-  claim cost(charges) <= cost(rival)
-
-  @excess_is_uncovered(rival, bags)
-  packings.least_is_least(weights_of(bags), @rooms(), @packing_of(rival))
+  @bill_is_as_good_as_packing(charges, bags, numbers(holders))
   @cost_by_kind(charges, bags)
-  @cost_by_kind(rival, bags)
-  scaling_keeps_order(
-    excess_kg,
-    rival.sum(charge => uncovered(charge)).ceil_div(10),
-    @fee_per_kg.units,
+  more_excess_costs_more(
+    @fee_per_kg,
+    charges.sum(charge => uncovered(charge)),
+    packings.excess(weights_of(bags), @rooms(), numbers(holders)),
+  )
+}
+
+pub proof fn Kilograms.least_is_least(self, charges: [Charge], bags: [Bag]) {
+  require @permits(charges, bags), held_by_travelers(@allowances, @is_pooled.size)
+  claim @least(weights_of(bags)) + size_cost(bags, @sizes) <= cost(charges)
+
+  @excess_is_uncovered(charges, bags)
+  packings.least_is_least(weights_of(bags), @rooms(), @packing_of(charges))
+  @cost_by_kind(charges, bags)
+  more_excess_costs_more(
+    @fee_per_kg,
+    packings.least(weights_of(bags), @rooms()),
+    charges.sum(charge => uncovered(charge)),
+  )
+}
+
+proof fn Kilograms.packing_costs_no_less(self, weights: [Int], packing: [Int]) {
+  require is_packing(packing, weights.size, @is_pooled.size)
+
+  spec excess = packings.excess(weights, @rooms(), packing)
+  claim @least(weights) <= excess_fee(@fee_per_kg, excess)
+  claim if excess.ceil_div(10) <= packings.least(weights, @rooms()).ceil_div(10) {
+    @least(weights) == excess_fee(@fee_per_kg, excess)
+  }
+
+  packings.least_is_least(weights, @rooms(), packing)
+  more_excess_costs_more(@fee_per_kg, packings.least(weights, @rooms()), excess)
+}
+
+pub proof fn Kilograms.lighter_cost_no_more(self, weights: [Int], heavier: [Int]) {
+  require are_amounts(heavier), is_no_heavier(weights, heavier), @is_pooled.size > 0
+  claim @least(weights) <= @least(heavier) and @pooled(weights) <= @pooled(heavier)
+
+  packings.lighter_have_no_more_excess(weights, heavier, @rooms())
+  more_excess_costs_more(
+    @fee_per_kg,
+    packings.least(weights, @rooms()),
+    packings.least(heavier, @rooms()),
+  )
+
+  prove weights.sum() <= heavier[..weights.size].sum() <= heavier.sum()
+  more_excess_costs_more(
+    @fee_per_kg,
+    max(weights.sum() - @rooms().sum(), 0),
+    max(heavier.sum() - @rooms().sum(), 0),
   )
 }
 
@@ -246,20 +293,23 @@ proof fn Kilograms.rooms_add_up(self, allowances: [Allowance]) {
 }
 
 // However the bags are shared out, what they weigh beyond all of the allowances is paid for.
-proof fn Kilograms.pooling_costs_no_more(self, charges: [Charge], bags: [Bag]) {
-  require @permits(charges, bags), held_by_travelers(@allowances, @is_pooled.size)
-  claim @pooled_cost(bags) <= cost(charges)
+pub proof fn Kilograms.pooling_costs_no_more(self, weights: [Int]) {
+  require are_amounts(weights), @is_pooled.size > 0
+  claim @pooled(weights) <= @least(weights)
 
-  shortfall = bags.sum(bag => bag.kg.units) - @allowances.sum(allowance => allowance.kg.units)
-  @excess_is_uncovered(charges, bags)
-  packings.excess_is_within(weights_of(bags), @rooms(), @packing_of(charges))
-  @rooms_add_up(@allowances)
-  @cost_by_kind(charges, bags)
-  scaling_keeps_order(
-    max(shortfall, 0).ceil_div(10),
-    charges.sum(charge => uncovered(charge)).ceil_div(10),
-    @fee_per_kg.units,
+  packings.excess_is_within(weights, @rooms(), packings.best(weights, @rooms()))
+  more_excess_costs_more(
+    @fee_per_kg,
+    max(weights.sum() - @rooms().sum(), 0),
+    packings.least(weights, @rooms()),
   )
+}
+
+pub proof fn Kilograms.pooled_cost_by_kind(self, bags: [Bag]) {
+  require held_by_travelers(@allowances, @is_pooled.size)
+  claim @pooled_cost(bags) == @pooled(weights_of(bags)) + size_cost(bags, @sizes)
+
+  @rooms_add_up(@allowances)
 }
 
 // A party that does all pool is billed exactly `pooled_cost`.

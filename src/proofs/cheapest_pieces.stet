@@ -1,5 +1,6 @@
 // Why no rival bill with n extra pieces is cheaper than the one that `charges_with` makes for n: it
-// has no fewer heavy bags, and its extra fees come to no less.
+// has at least the shortage of heavy bags, which ours has at most, and its extra fees come to no
+// less.
 part of by_piece
 
 spec fn extras_in(charges: [Charge]) -> Int { charges.count(charge => charge.covers.is_empty()) }
@@ -73,27 +74,23 @@ proof fn Pieces.limits_allowing(self, limits: [Limit], weight: Int) {
   )
 }
 
-// Take the last heavy bag. Each piece that fits it holds an earlier bag that isn't heavy, and a
-// rival has no more such pieces for those bags than we do.
-proof fn Pieces.no_rival_has_fewer_heavy(
+// Take the last heavy bag. Each piece that fits it holds an earlier bag that isn't heavy.
+proof fn Pieces.heavy_is_within_shortage(
   self,
   charges: [Charge],
-  rival: [Charge],
   bags: [Bag],
   limits: [Limit],
   chosen: [Size],
 ) {
-  require @permits(rival, bags),
-    is_heaviest_first(bags),
-    charges_each_once(charges, bags, @traveler_count)
+  require charges_each_once(charges, bags, @traveler_count)
   require is_heavy_only_if_crowded_out(chosen, bags, limits)
-  require limits.size == @allowances.size + extras_in(rival)
+  require limits.size >= @allowances.size
   require every piece, limit in limits {
     limit == if piece < @allowances.size { @allowances[piece].kg } else { @rates.extra_kg }
   }
 
   require every at, charge in charges { @limit_for(charge) == limits[chosen[at]].units }
-  claim @heavy_in(charges) <= @heavy_in(rival)
+  claim @heavy_in(charges) <= @shortage(weights_of(bags), limits.size - @allowances.size)
 
   if charges.find_last_where(charge => charge.bag.kg.units > @limit_for(charge)) is some(last) {
     weight = bags[last].kg.units
@@ -110,9 +107,7 @@ proof fn Pieces.no_rival_has_fewer_heavy(
     @limits_allowing(limits, weight)
     @others_are_within(charges, last + 1)
     prove @heavy_in(charges[last + 1..]) == 0
-
-    @pieces_are_limited(rival, bags, weight)
-    @heavy_or_allowed(rival, last + 1, weight)
+    prove weights_of(bags)[last] == weight
   }
 }
 
@@ -258,12 +253,22 @@ proof fn Pieces.cost_by_kind(self, charges: [Charge], bags: [Bag]) {
   if last >= 0 { @cost_by_kind(charges[..last], bags[..last]) }
 }
 
-proof fn Pieces.fewer_fees_cost_less(self, charges: [Charge], rival: [Charge], bags: [Bag]) {
-  require @permits(charges, bags), @permits(rival, bags)
-  require @heavy_in(charges) <= @heavy_in(rival), extra_cost(charges) <= extra_cost(rival)
-  claim cost(charges) <= cost(rival)
+pub proof fn Pieces.least_is_least(self, charges: [Charge], bags: [Bag]) {
+  require @permits(charges, bags), is_heaviest_first(bags)
+  claim @least(weights_of(bags)) + size_cost(bags, @sizes) <= cost(charges)
 
-  // The two bills differ only in their extra fees, and in how many heavy fees they have.
+  weights = weights_of(bags)
+  extra_count = extras_in(charges)
+  prove every at, weight in weights {
+    at + 1 - @count_allowing(weight, extra_count) <= @heavy_in(charges)
+  } by {
+    @pieces_are_limited(charges, bags, weight)
+    @heavy_or_allowed(charges, at + 1, weight)
+  }
+
+  @pieces_are_limited(charges, bags, 0)
+  @extra_fees_are_at_least(charges, bags)
   @cost_by_kind(charges, bags)
-  @cost_by_kind(rival, bags)
+  scaling_keeps_order(@shortage(weights, extra_count), @heavy_in(charges), @rates.heavy_fee.units)
+  prove @least(weights) <= @fees_with(weights, extra_count)
 }

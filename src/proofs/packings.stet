@@ -1,5 +1,6 @@
 // What a packing's excess is, and what the least excess is. All weights here are tenths of a
 // kilogram, and a packing gives a pool for each bag.
+import ../charge { is_no_heavier }
 
 pub spec fn are_amounts(amounts: [Int]) -> Bool {
   every amount in amounts { amount >= 0 }
@@ -96,6 +97,40 @@ pub proof fn least_is_least(weights: [Int], rooms: [Int], rival: [Int]) {
   claim least(weights, rooms) <= excess(weights, rooms, rival)
 
   best_from_tries(weights, rooms, weights.map(_ => 0), weights.size, rooms.size - 1, rival)
+}
+
+proof fn lighter_load(weights: [Int], heavier: [Int], packing: [Int], pool: Int) {
+  require are_amounts(heavier), is_no_heavier(weights, heavier), packing.size == heavier.size
+  decreases heavier.size
+  claim load(weights, packing[..weights.size], pool) <= load(heavier, packing, pool)
+
+  last = heavier.size - 1
+  if last >= 0 {
+    load_with_last(heavier, packing, pool)
+    if weights.size == heavier.size {
+      load_with_last(weights, packing, pool)
+      lighter_load(weights[..last], heavier[..last], packing[..last], pool)
+    } else {
+      lighter_load(weights, heavier[..last], packing[..last], pool)
+    }
+  }
+}
+
+// The lighter bags can be packed as the heavier ones were.
+pub proof fn lighter_have_no_more_excess(weights: [Int], heavier: [Int], rooms: [Int]) {
+  require are_amounts(heavier), is_no_heavier(weights, heavier), rooms.size > 0
+  claim least(weights, rooms) <= least(heavier, rooms)
+
+  packing = best(heavier, rooms)
+  least_is_least(weights, rooms, packing[..weights.size])
+  prove every pool in 0..rooms.size {
+    overflow(weights, rooms, packing[..weights.size], pool)
+      <= overflow(heavier, rooms, packing, pool)
+  } by {
+    lighter_load(weights, heavier, packing, pool)
+  }
+
+  prove excess(weights, rooms, packing[..weights.size]) <= excess(heavier, rooms, packing)
 }
 
 // How a pool's load changes when one bag gets another weight and another pool.
