@@ -1,11 +1,13 @@
 // The library's entry point: `quote` gives a party one price for its bags.
 pub module
 
-part src/proofs/floors
+part proofs/floors, proofs/naming
 
-import ./src/by_weight { pool_count }
+import ./src/by_piece { Pieces, extra_fees_of, pays_fees_in_turn }
+import ./src/by_weight { Kilograms, drawn, pool_count, uncovered }
 import ./src/charge {
-  bags_of, charges_each_once, cost, is_heaviest_first, ordinary_in, size_cost, total, weights_of,
+  Sizes, pays_for_size, size_fee, sizes_in, bags_of, charges_each_once, cost, is_heaviest_first,
+  ordinary_in, size_cost, total, weights_of,
 }
 import ./src/ordinary { Ordinary, rules_for }
 import ./src/packing { are_enough_steps, fewer_need_no_more_steps }
@@ -206,6 +208,10 @@ pub fn quote(tariff: Tariff, party: Party, max_steps: Size = default_max_steps) 
 
   claim if succeeds { accounts_for(result, party.bags, tariff.max_kg) }
   claim if succeeds {
+    bags_of(result.charges) == heaviest_first(party.bags).filter(bag => bag.kg <= tariff.max_kg)
+  }
+
+  claim if succeeds {
     follows_tariff(result, tariff, party.travelers) and adds_up(result)
   }
 
@@ -251,6 +257,51 @@ pub fn quote(tariff: Tariff, party: Party, max_steps: Size = default_max_steps) 
 pub proof fn order_is_ignored(tariff: Tariff, a: Party, b: Party, max_steps: Size) {
   require a.travelers == b.travelers and is_permutation(a.bags, b.bags)
   claim if quote(tariff, a, max_steps) returns first { quote(tariff, b, max_steps) == first }
+
+  if a.bags.all_distinct(bag => bag.tag) {
+    there_is_one_order(heaviest_first(a.bags), heaviest_first(b.bags))
+  }
+}
+
+// The bag with this tag is said to be of this kind, if it had none.
+pub spec fn with_kind(bag: Bag, tag: Text, kind: Text) -> Bag {
+  if bag.tag == tag and bag.kind is none { Bag { ..bag, kind } } else { bag }
+}
+
+// Saying what a bag is never costs more, unless the floor is then below the total.
+pub proof fn naming_never_costs_more(
+  tariff: Tariff,
+  unnamed: Party,
+  named: Party,
+  tag: Text,
+  kind: Text,
+  max_steps: Size,
+) {
+  require named.travelers == unnamed.travelers
+  require named.bags == unnamed.bags.map(bag => with_kind(bag, tag, kind))
+  claim if quote(tariff, unnamed, max_steps) returns before
+      and quote(tariff, named, max_steps) returns after {
+    after.floor <= before.total
+  }
+
+  if quote(tariff, unnamed, max_steps) returns before
+      and quote(tariff, named, max_steps) returns after {
+    in_order = heaviest_first(unnamed.bags)
+    naming_keeps_the_order(
+      unnamed.bags,
+      named.bags,
+      in_order,
+      heaviest_first(named.bags),
+      tag,
+      kind,
+    )
+    naming_keeps_the_accepted(in_order, tariff.max_kg, tag, kind)
+    prove bags_of(before.charges) == in_order.filter(bag => bag.kg <= tariff.max_kg)
+    prove bags_of(after.charges)
+      == heaviest_first(named.bags).filter(bag => bag.kg <= tariff.max_kg)
+    prove bags_of(after.charges) == bags_of(before.charges).map(bag => with_kind(bag, tag, kind))
+    renaming_keeps_a_bill(tariff, named.travelers, before.allowances, before.charges, tag, kind)
+  }
 }
 
 // A caller who sets no limit on steps always gets the cheapest price for a small family.
@@ -272,8 +323,26 @@ proof fn families_have_enough_steps(max_steps: Int, party: Party, pools: Int) {
   if pools <= 2 and bags <= 14 { fewer_need_no_more_steps(max_steps, bags, 14, pools, 2) }
 }
 
+spec fn place_in_order(bag: Bag) -> (Int, Int, Str) { (-bag.kg.units, -bag.size_cm, bag.tag[..]) }
+
+spec fn is_in_receipt_order(bags: [Bag]) -> Bool {
+  every j, later in bags {
+    every i in 0..j { place_in_order(bags[i]) <= place_in_order(later) }
+  }
+}
+
+proof fn there_is_one_order(a: [Bag], b: [Bag]) {
+  require is_permutation(a, b), is_in_receipt_order(a), is_in_receipt_order(b)
+  require a.all_distinct(bag => bag.tag)
+  claim a == b
+
+  permutation_sorted(b, a, (x, y) => place_in_order(x) < place_in_order(y))
+}
+
 // Bags with different tags never tie, so the order of weighing is forgotten here.
 fn heaviest_first(bags: [Bag]) -> List<Bag> {
+  claim is_permutation(result, bags) and is_in_receipt_order(result)
+
   bags.sorted_by(bag => (-bag.kg.units, -bag.size_cm, bag.tag[..]))
 }
 
@@ -281,6 +350,10 @@ fn quote_in_order(tariff: Tariff, travelers: [Traveler], bags: [Bag], max_steps:
   proved require is_heaviest_first(bags)
   claim if succeeds { result.allowances == allowances(tariff, travelers) }
   claim if succeeds { accounts_for(result, bags, tariff.max_kg) }
+  claim if succeeds {
+    bags_of(result.charges) == bags.filter(bag => bag.kg <= tariff.max_kg)
+  }
+
   claim if succeeds {
     follows_tariff(result, tariff, travelers) and adds_up(result)
   }
