@@ -1,3 +1,4 @@
+import random
 import ./src/samples { bags, piece_tariff, weight_tariff }
 import ./src/tariff { Kg }
 
@@ -248,4 +249,54 @@ test "items that a shared pool would take pay their fee, if they overfill separa
   skis = List.filled_by(40, at => Bag { tag: "skis {at}", kg: 20, size_cm: 215, kind: "skis" })
   party = Party { travelers: travelers_on(List.filled(40, "saver")), bags: skis }
   expect quote(samples.with_items(weight_tariff()), party, max_steps: 0).total == 2000
+}
+
+// Each bag weighs 10 to 32 kg, and they're dealt out to the kinds in turn.
+fn draw_items(edit rng: random.Rng, edit tariff: Tariff, count: Size, kinds: Int) -> List<Bag> {
+  for kind in 0..kinds {
+    tariff.special_items["kind {kind}"] = SpecialItem { fee: Money(40 + rng.below(200)) }
+  }
+
+  List.filled_by(count, at => Bag {
+    tag: "B{at}",
+    kg: Kg.units(100 + rng.below(221)),
+    size_cm: 150,
+    kind: "kind {at % kinds}",
+  })
+}
+
+test "forty items of three kinds get no warning, by piece or if everybody pools" {
+  var tariff = each(piece_tariff(), weight_tariff()), rng = random.new(1)
+  weighed = draw_items(edit rng, edit tariff, 40, 3)
+  travelers = travelers_on(List.filled(each(1, 15, 99), "economy"))
+  result = quote(tariff, Party { travelers, bags: weighed })
+  expect result.floor == result.total
+}
+
+test "a small family gets no warning, even if each bag is of another kind" {
+  var tariff = each(piece_tariff(), weight_tariff()), rng = random.new(each(0..3))
+  (traveler_count, bag_count) = each((9, 7), (4, 10), (2, 14))
+  weighed = draw_items(edit rng, edit tariff, bag_count, bag_count)
+  travelers = travelers_on(List.filled(traveler_count, "saver"))
+    .map(traveler => Traveler { ..traveler, prepaid: [Kg(1 + rng.below(200 / traveler_count))] })
+  result = quote(tariff, Party { travelers, bags: weighed })
+  expect result.floor == result.total
+}
+
+// These are too large for the model, and run out of steps both for choices and for packings.
+test "with items and separate pools, a higher limit never costs more" {
+  var rng = random.new(each(0..4)), improvements = 0
+  for _ in 0..5 {
+    var tariff = weight_tariff()
+    weighed = draw_items(edit rng, edit tariff, 14, 4)
+    travelers = travelers_on(List.filled(5, "saver"))
+      .map(traveler => Traveler { ..traveler, prepaid: [Kg(20 + rng.below(30))] })
+    party = Party { travelers, bags: weighed }
+    quotes = List.filled_by(60, at => quote(tariff, party, at * at * at))
+    totals = quotes.map(quoted => quoted.total)
+    expect totals.reversed().is_sorted() and quotes.all(quoted => quoted.floor <= totals[59])
+    if totals[59] < totals[0] { improvements += 1 }
+  }
+
+  expect improvements > 0
 }

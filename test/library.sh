@@ -10,7 +10,7 @@ stet add "$project" airline/baggage
 
 cat > src/main.stet <<'END'
 import airline/baggage {
-  BadParty, Bag, NotInTariff, Oversize, Party, Tariff, Traveler, WeightRates,
+  BadParty, Bag, NotInTariff, Oversize, Party, SpecialItem, Tariff, Traveler, WeightRates,
 }
 
 // Ann travels on `fare`, and Bob on economy.
@@ -39,11 +39,40 @@ fn price(fare: Str, tags: [Str], max_steps: Size = baggage.default_max_steps) ->
   "{amounts.join(" + ")} = {quote.total}, floor {quote.floor}"
 }
 
+// Says how each of three pairs of skis travels.
+fn ways_of_skis() -> Text {
+  tariff = Tariff {
+    currency: "EUR",
+    max_kg: 32,
+    fares: Map.of_pairs([("economy", [10])]),
+    oversize: Oversize { over_cm: 158, fee: 100 },
+    pricing: :by_weight(WeightRates { fee_per_kg: 12.50 }),
+    special_items: Map.of_pairs([("skis", SpecialItem { fee: 50, free_fares: ["economy"] })]),
+  }
+
+  party = Party {
+    travelers: [Traveler { name: "Ann", fare: "economy" }],
+    bags: ["a", "b", "c"].map(tag => Bag { tag, kg: 9, size_cm: 150, kind: "skis" }),
+  }
+
+  ways = baggage.quote(tariff, party).charges.map(charge => describe(charge.way))
+  ways.join(", ")
+}
+
+fn describe(way: baggage.Way) -> Text {
+  match way {
+    :free_place(source) => "free by {source.name}"
+    :flat_fee(fee) => "flat {fee}"
+    :ordinary => "ordinary"
+  }
+}
+
 fn main() {
   Console.print(price("economy", ["red", "blue"]))
   Console.print(price("economy", ["red", "red"]))
   Console.print(price("first", ["red", "blue"]))
   Console.print(price("economy", ["red"], max_steps: 0))
+  Console.print(ways_of_skis())
 }
 END
 
@@ -54,4 +83,5 @@ diff - out <<'END'
 bad party
 not in the tariff
 25.00 = 25.00, floor 0.00
+free by fare, flat 50.00, ordinary
 END

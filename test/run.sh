@@ -11,6 +11,9 @@ for pricing in by_piece by_weight; do
   diff "$project/test/expected/$pricing.txt" out
 done
 
+"$PROGRAM" "$project/examples/special_items.json" "$project/examples/ski_trip.json" > out
+diff "$project/test/expected/ski_trip.txt" out
+
 # Writes a party of 99 travelers on the fare $1, with 300 bags that weigh $2 kg each.
 largest_party() {
   travelers=$(seq -s, -f "{\"name\": \"T%g\", \"fare\": \"$1\"}" 99)
@@ -50,6 +53,34 @@ if [ -w /dev/full ]; then
   "$PROGRAM" dear party.json > /dev/full 2> err || code=$?
   [ "$code" = 3 ] || fail "a lost receipt: expected exit code 3, but got $code"
 fi
+
+# Makes each of that party's bags an item of its own kind, and writes the tariff $1 with those kinds,
+# each at the fee $2.
+each_its_own_kind() {
+  sed 's/"tag": "\(B[0-9]*\)"/&, "kind": "\1"/g' party.json > named && mv named party.json
+  kinds=$(seq -s, -f "\"B%g\": {\"fee\": $2}" 300)
+  sed "s/\"pricing\"/\"special_items\": {$kinds}, &/" "$1" > kinds
+}
+
+# There are too many choices to try, so the receipt ends with the warning.
+expect_warned_total() {
+  "$PROGRAM" kinds party.json > out
+  [ "$(wc -l < out)" = 303 ] || fail "300 kinds: expected a line for each bag, and the warning"
+  grep -q "^Total  *$1$" out || fail "300 kinds: expected a total of $1"
+}
+
+each_its_own_kind dear 1000000000
+expect_warned_total 300000000000.00
+
+# 99 bags are free, 99 are first extra pieces at 60, and 102 pay the flat fee.
+largest_party economy 20
+each_its_own_kind "$project/examples/by_piece.json" 70
+expect_warned_total 13080.00
+
+# Each traveler takes one bag, with 5 kg over at 12.50, and 201 pay the flat fee.
+largest_party saver 20
+each_its_own_kind "$project/examples/by_weight.json" 70
+expect_warned_total 20257.50
 
 # Four travelers who don't pool, on fares that their 18 bags nearly fill.
 sed 's/"fares": {.*}/"fares": { "1": [98], "2": [123], "3": [128], "4": [159] }/
