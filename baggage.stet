@@ -3,11 +3,11 @@ pub module
 
 part proofs/floors, proofs/naming
 
-import ./src/by_piece { Pieces, extra_fees_of, pays_fees_in_turn }
-import ./src/by_weight { Kilograms, drawn, pool_count, uncovered }
+import ./src/by_piece { Pieces, extra_fees_of }
+import ./src/by_weight { Kilograms, pool_count, uncovered }
 import ./src/charge {
-  Sizes, pays_for_size, size_fee, sizes_in, bags_of, charges_each_once, cost, is_heaviest_first,
-  ordinary_in, size_cost, total, weights_of,
+  Sizes, bags_of, charges_each_once, cost, is_heaviest_first, ordinary_in, pays_for_size, size_cost,
+  size_fee, sizes_in, total, weights_of,
 }
 import ./src/ordinary { Ordinary, rules_for }
 import ./src/packing { are_enough_steps, fewer_need_no_more_steps }
@@ -296,9 +296,6 @@ pub proof fn naming_never_costs_more(
       kind,
     )
     naming_keeps_the_accepted(in_order, tariff.max_kg, tag, kind)
-    prove bags_of(before.charges) == in_order.filter(bag => bag.kg <= tariff.max_kg)
-    prove bags_of(after.charges)
-      == heaviest_first(named.bags).filter(bag => bag.kg <= tariff.max_kg)
     prove bags_of(after.charges) == bags_of(before.charges).map(bag => with_kind(bag, tag, kind))
     renaming_keeps_a_bill(tariff, named.travelers, before.allowances, before.charges, tag, kind)
   }
@@ -398,7 +395,6 @@ fn quote_in_order(tariff: Tariff, travelers: [Traveler], bags: [Bag], max_steps:
   ordinary_charges = ordinary.charges(lineup.ordinary_bags(plan.apart), plan.sharing)
   charges = lineup.charges(plan.apart, ordinary_charges)
   prove bags_of(charges) == accepted
-  prove ordinary.rules.pools() == pools
   prove if has_no_items(bags) { has_one_choice(lineup) } by {
     lineup.no_items_have_one_choice(tariff, travelers)
   }
@@ -416,6 +412,8 @@ fn quote_in_order(tariff: Tariff, travelers: [Traveler], bags: [Bag], max_steps:
   prove bags_of(ordinary_charges) == lineup.kept(plan.apart)
   prove permits(tariff, travelers, held, charges, accepted)
   proof cost_by_way(charges, lineup.sizes)
+
+  // So the total meets the floor whenever the plan's fees do.
   prove cost(charges)
     <= plan.flat_fees.units + plan.sharing.fees.units + size_cost(accepted, lineup.sizes)
   proof floor_holds(tariff, travelers, held, lineup, ordinary, floor.units)

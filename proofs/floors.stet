@@ -29,7 +29,6 @@ proof fn floor_holds(
   lineup.other_bags_stay_ordinary(tariff, travelers, lineup.most())
   ordinary.lighter_cost_no_more(weights_of(others), lineup.weights(lineup.most()))
   ordinary.pooled_cost_by_kind(others)
-  prove size_cost(others, lineup.sizes) <= size_cost(bags, lineup.sizes)
 }
 
 proof fn a_choice_is_no_dearer(
@@ -49,8 +48,6 @@ proof fn a_choice_is_no_dearer(
   claim least_with(lineup, ordinary, apart) + size_cost(lineup.bags(), lineup.sizes) <= cost(rival)
 
   kept = ordinary_in(rival)
-  prove bags_of(rival) == lineup.bags()
-  prove is_heaviest_first(bags_of(kept))
   lineup.a_choice_does_as_well(rival, tariff, travelers)
   ordinary.lighter_cost_no_more(lineup.weights(apart), weights_of(bags_of(kept)))
   ordinary.least_is_least(kept, bags_of(kept))

@@ -29,8 +29,6 @@ proof fn naming_keeps_the_order(
   spec mapped = unnamed_in_order.map(bag => with_kind(bag, tag, kind))
   claim named_in_order == mapped
 
-  permutation_map(unnamed_in_order, unnamed, bag => with_kind(bag, tag, kind))
-  prove unnamed_in_order.all_distinct(bag => bag.tag)
   there_is_one_order(mapped, named_in_order)
 }
 
@@ -56,8 +54,6 @@ proof fn renaming_keeps_extra_fees(
   last = charges.size - 1
   if last >= 0 {
     renaming_keeps_extra_fees(charges[..last], tag, kind, sizes, traveler)
-    prove after == charges[..last].map(charge => renamed(charge, tag, kind, sizes)) + [after[last]]
-    prove charges == charges[..last] + [charges[last]]
   }
 }
 
@@ -72,12 +68,6 @@ proof fn renaming_keeps_a_piece_bill(pieces: Pieces, charges: [Charge], tag: Tex
   } by {
     renaming_keeps_extra_fees(charges, tag, kind, pieces.sizes, traveler)
   }
-
-  prove every traveler in 0..pieces.traveler_count {
-    pays_fees_in_turn(after, traveler, pieces.rates)
-  } by {
-    prove pays_fees_in_turn(charges, traveler, pieces.rates)
-  }
 }
 
 proof fn renaming_keeps_a_weight_bill(
@@ -91,10 +81,7 @@ proof fn renaming_keeps_a_weight_bill(
   spec after = charges.map(charge => renamed(charge, tag, kind, kilograms.sizes))
   claim kilograms.permits(after, bags_of(after))
 
-  prove every at in 0..kilograms.allowances.size { drawn(after, at) == drawn(charges, at) }
   prove after.sum(charge => uncovered(charge)) == charges.sum(charge => uncovered(charge))
-  prove after.sum(charge => charge.weight_fee.units)
-    == charges.sum(charge => charge.weight_fee.units)
 }
 
 proof fn renaming_keeps_a_bill(

@@ -4,7 +4,7 @@ part proofs/extra_fees, proofs/piece_fees, proofs/cheapest_pieces
 
 import ./charge {
   Charge, Cover, Sizes, charges_each_once, cost, held_by_travelers, is_heaviest_first,
-  pays_for_size, size_cost, total, is_no_heavier, weights_of,
+  is_no_heavier, pays_for_size, size_cost, total, weights_of,
 }
 import ./packing { tenths }
 import ./party { Allowance, Bag }
@@ -132,8 +132,6 @@ pub fn Pieces.least_fees(self, weights: [Kg], largest_first: [Kg]) -> Money {
         == max(shortage - extra_count, shortage_over_extra_kg)
     }
 
-    invariant shortage_over_extra_kg >= 0
-
     fitting = largest_first.partition_point(limit => limit >= kg)
     proof @first_limits_allow(largest_first, fitting, kg)
     lacking = at + 1 - fitting
@@ -154,7 +152,6 @@ pub fn Pieces.least_fees(self, weights: [Kg], largest_first: [Kg]) -> Money {
     }
 
     fees = extra_fees + @rates.heavy_fee * max(shortage - extra_count, shortage_over_extra_kg)
-    prove fees.units == @fees_with(tenths(weights), extra_count)
     if extra_count >= needed { least = min(least else fees, fees) }
     extra_fees += @rates.extra_fee(extra_count / @traveler_count)
   }
@@ -191,6 +188,7 @@ pub fn Pieces.charges(self, bags: [Bag]) -> List<Charge> {
     @least_is_least(rival, bags)
   }
 
+  // Our own bill is one of those rivals, so it costs exactly the least.
   proof @least_is_least(cheapest, bags)
   cheapest
 }
@@ -220,11 +218,6 @@ fn Pieces.charges_with(self, bags: [Bag], extra_count: Size) -> List<Charge> {
     @heavy_is_within_shortage(charges, bags, limits, chosen)
     @extra_fees_are_at_most(charges, chosen, extra_count)
     @cost_by_kind(charges, bags)
-    scaling_keeps_order(
-      @heavy_in(charges),
-      @shortage(weights_of(bags), extra_count),
-      @rates.heavy_fee.units,
-    )
   }
 
   charges

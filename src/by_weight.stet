@@ -3,8 +3,8 @@
 part proofs/cheapest_kilograms
 
 import ./charge {
-  Charge, Cover, Sharing, Sizes, charges_each_once, cost, size_cost, held_by_travelers,
-  is_heaviest_first, pays_for_size, is_no_heavier, weights_of,
+  Charge, Cover, Sharing, Sizes, charges_each_once, cost, held_by_travelers, is_no_heavier,
+  pays_for_size, size_cost, weights_of,
 }
 import ./packing { are_enough_steps, can_be_packed, has_pool_for_each, numbers, tenths }
 import ./party { Allowance, Bag }

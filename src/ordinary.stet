@@ -7,9 +7,7 @@ import ./charge {
   Charge, Sharing, Sizes, charges_each_once, cost, held_by_travelers, is_heaviest_first,
   is_no_heavier, size_cost, sizes_in, weights_of,
 }
-import ./packing {
-  are_enough_steps, can_be_packed, fewer_need_no_more_steps, has_pool_for_each, tenths,
-}
+import ./packing { are_enough_steps, fewer_need_no_more_steps, has_pool_for_each, tenths }
 import ./party { Allowance, Bag, Traveler }
 import ./proofs/packings { are_amounts }
 import ./tariff { Kg, Money, Tariff }

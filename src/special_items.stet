@@ -244,31 +244,6 @@ fn free_places(item: SpecialItem, travelers: [Traveler]) -> List<Place> {
 
   var by_fare = List<Place>(), by_membership = List<Place>()
   for at, traveler in travelers {
-    invariant by_fare.all_distinct(place => place) and by_membership.all_distinct(place => place)
-    invariant every place in by_fare {
-      place.traveler < at
-        and place.source == :fare
-        and has_place(item, travelers[place.traveler], :fare)
-    }
-
-    invariant every place in by_membership {
-      place.traveler < at
-        and place.source == :membership
-        and has_place(item, travelers[place.traveler], :membership)
-    }
-
-    invariant every i in 0..at {
-      if has_place(item, travelers[i], :fare) {
-        any place in by_fare { place.traveler == i }
-      }
-    }
-
-    invariant every i in 0..at {
-      if has_place(item, travelers[i], :membership) {
-        any place in by_membership { place.traveler == i }
-      }
-    }
-
     if item.free_fares.has(traveler.fare) { by_fare.push(Place { traveler: at, source: :fare }) }
     if traveler.membership is some(name) and item.free_memberships.has(name) {
       by_membership.push(Place { traveler: at, source: :membership })

@@ -78,10 +78,6 @@ pub fn choose(lineup: Lineup, ordinary: Ordinary, max_steps: Size) -> Chosen {
     ordinary.rules.pools(),
   )
   if fewest == most {
-    prove every other: List<Size> {
-      if lineup.is_choice(other) { other == fewest }
-    }
-
     plan = plan_for(lineup, ordinary, fewest, max_steps)
     return Chosen { floor: plan.floor(), plan }
   }
@@ -174,15 +170,14 @@ fn plan_for(lineup: Lineup, ordinary: Ordinary, apart: [Size], max_steps: Size) 
 type Search {
   lineup: read Lineup,
   ordinary: read Ordinary,
-  // for each group, the numbers to set apart, nearest the first guess first
-  counts: List<List<Size>>,
+  counts: List<List<Size>>,  // each group's numbers to set apart, in the order of trying
   best: Plan,
   floor: Money,  // No plan for a choice that has been tried costs less.
   choices_left: Size,
   steps_left: Size,
 
-  // A party with so few bags that any one packing fits in the limit has all of it for each. That
-  // is how a small family is sure of the cheapest price, and it hasn't many choices to try.
+  // The party has so few bags that any one packing is sure to finish within the limit, so packings
+  // don't use the steps up. That's what makes a small family sure of the cheapest price.
   is_small: Bool,
 }
   claim is_plan(@best, @lineup, @ordinary) and covers_the_rest(@floor.units, @lineup, @ordinary)
@@ -218,6 +213,7 @@ spec fn agree_before(a: [Size], b: [Size], group: Int) -> Bool {
   a.size == b.size and every at, count in a { at >= group or b[at] == count }
 }
 
+// The guess is tried first, so that its packing is searched before the steps can run out.
 fn nearest_first(group: Group, guess: Size) -> List<Size> {
   claim lists_counts(result, group)
 
@@ -242,13 +238,7 @@ fn Search.try_from(edit self, group: Size, edit apart: List<Size>) {
     }
   }
 
-  if group == apart.size {
-    prove every other: List<Size> {
-      if agree_before(other, apart, group) { other == apart }
-    }
-
-    return @try_choice(apart)
-  }
+  if group == apart.size { return @try_choice(apart) }
 
   spec later = @lineup.choices_from(group + 1)
   prove lists_counts(@counts[group], @lineup.groups[group])
@@ -266,7 +256,6 @@ fn Search.try_from(edit self, group: Size, edit apart: List<Size>) {
       }
     }
 
-    proof scaling_keeps_order(at, @counts[group].size, later)
     apart[group] = @counts[group][at]
     @try_from(group + 1, edit apart)
   }

@@ -210,8 +210,6 @@ proof fn Kilograms.cost_by_kind(self, charges: [Charge], bags: [Bag]) {
 proof fn more_excess_costs_more(fee_per_kg: Price, less: Int, more: Int) {
   require less.ceil_div(10) <= more.ceil_div(10)
   claim excess_fee(fee_per_kg, less) <= excess_fee(fee_per_kg, more)
-
-  scaling_keeps_order(less.ceil_div(10), more.ceil_div(10), fee_per_kg.units)
 }
 
 pub proof fn Kilograms.bill_costs_no_more(self, charges: [Charge], bags: [Bag], holders: [Size]) {
@@ -253,7 +251,6 @@ proof fn Kilograms.packing_costs_no_less(self, weights: [Int], packing: [Int]) {
   }
 
   packings.least_is_least(weights, @rooms(), packing)
-  more_excess_costs_more(@fee_per_kg, packings.least(weights, @rooms()), excess)
 }
 
 pub proof fn Kilograms.lighter_cost_no_more(self, weights: [Int], heavier: [Int]) {
@@ -261,18 +258,8 @@ pub proof fn Kilograms.lighter_cost_no_more(self, weights: [Int], heavier: [Int]
   claim @least(weights) <= @least(heavier) and @pooled(weights) <= @pooled(heavier)
 
   packings.lighter_have_no_more_excess(weights, heavier, @rooms())
-  more_excess_costs_more(
-    @fee_per_kg,
-    packings.least(weights, @rooms()),
-    packings.least(heavier, @rooms()),
-  )
 
   prove weights.sum() <= heavier[..weights.size].sum() <= heavier.sum()
-  more_excess_costs_more(
-    @fee_per_kg,
-    max(weights.sum() - @rooms().sum(), 0),
-    max(heavier.sum() - @rooms().sum(), 0),
-  )
 }
 
 proof fn Kilograms.rooms_add_up(self, allowances: [Allowance]) {
@@ -298,11 +285,6 @@ pub proof fn Kilograms.pooling_costs_no_more(self, weights: [Int]) {
   claim @pooled(weights) <= @least(weights)
 
   packings.excess_is_within(weights, @rooms(), packings.best(weights, @rooms()))
-  more_excess_costs_more(
-    @fee_per_kg,
-    max(weights.sum() - @rooms().sum(), 0),
-    packings.least(weights, @rooms()),
-  )
 }
 
 pub proof fn Kilograms.pooled_cost_by_kind(self, bags: [Bag]) {

@@ -269,6 +269,5 @@ pub proof fn Pieces.least_is_least(self, charges: [Charge], bags: [Bag]) {
   @pieces_are_limited(charges, bags, 0)
   @extra_fees_are_at_least(charges, bags)
   @cost_by_kind(charges, bags)
-  scaling_keeps_order(@shortage(weights, extra_count), @heavy_in(charges), @rates.heavy_fee.units)
   prove @least(weights) <= @fees_with(weights, extra_count)
 }

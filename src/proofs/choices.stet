@@ -70,7 +70,6 @@ pub proof fn Lineup.charges_follow_item_rules(
   prove every at, charge in charges {
     charge.way is :ordinary or is_item_charge(charge, tariff, travelers)
   } by {
-    prove charge.bag.kind == @groups[@entries[at].group].kind
     prove @groups[@entries[at].group].is_for(tariff, travelers)
   }
 
@@ -147,18 +146,12 @@ proof fn Lineup.each_kind_multiplies(self, group: Int) {
   decreases @groups.size - group
   claim @choices_from(group) <= Int(41).power(@groups[group..].count(it => it.kind is not none))
 
-  if group < @groups.size {
-    @each_kind_multiplies(group + 1)
-    later = @groups[group + 1..].count(it => it.kind is not none)
-    product_grows(@groups[group].choices(), 41, @choices_from(group + 1), Int(41).power(later))
-  }
+  if group < @groups.size { @each_kind_multiplies(group + 1) }
 }
 
 pub proof fn Lineup.no_items_have_one_choice(self, tariff: Tariff, travelers: [Traveler]) {
   require @is_for(tariff, travelers), are_of_kinds(@bags(), [])
   claim every group in @groups { group.fewest() == group.most() }
-
-  @groups_are_of_kinds([])
 }
 
 proof fn Lineup.groups_are_of_kinds(self, kinds: [Text]) {

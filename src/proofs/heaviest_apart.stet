@@ -166,9 +166,7 @@ proof fn Lineup.rival_pays_beyond_places(
 
   free = rival.filter(charge => @group_of(charge) == group and charge.way is :free_place(_))
   prove every charge in free { own.places.has(place_of(charge)) }
-  prove free.all_distinct(charge => place_of(charge))
   pigeonhole(free, charge => place_of(charge), own.places)
-  prove @set_apart_by(rival, group) == free.size + @flat_in(rival, group)
   @group_by_way(rival, group, rival.size)
   @flat_fees_in(rival, group, own.fee_units())
 }
@@ -211,7 +209,6 @@ proof fn Lineup.first_groups_keep_no_more(
     @first_groups_keep_no_more(rival, apart, group, count)
     @group_by_rank(apart, group, count)
     @group_by_way(rival, group, count)
-    prove @set_apart_by(rival[..count], group) <= @set_apart_by(rival, group)
     prove @entries[..count].count(entry => entry.group < groups and is_kept(entry, apart))
       == @entries[..count].count(entry => entry.group < group and is_kept(entry, apart))
         + @entries[..count].count(entry => entry.group == group and is_kept(entry, apart))

@@ -106,9 +106,7 @@ proof fn lighter_load(weights: [Int], heavier: [Int], packing: [Int], pool: Int)
 
   last = heavier.size - 1
   if last >= 0 {
-    load_with_last(heavier, packing, pool)
     if weights.size == heavier.size {
-      load_with_last(weights, packing, pool)
       lighter_load(weights[..last], heavier[..last], packing[..last], pool)
     } else {
       lighter_load(weights, heavier[..last], packing[..last], pool)

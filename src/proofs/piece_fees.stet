@@ -50,12 +50,9 @@ proof fn Pieces.first_limits_allow(self, limits: [Kg], count: Int, kg: Kg) {
   require count == 0 or limits[count - 1] >= kg, count == limits.size or limits[count] < kg
   claim @allowing(kg.units).size == count
 
-  listed = @allowances.map(allowance => Kg(allowance.kg))
   prove limits[..count].count(limit => limit >= kg) == count
   prove limits[count..].count(limit => limit >= kg) == 0
-  prove limits.count(limit => limit >= kg) == count
-  permutation_filter(limits, listed, limit => limit >= kg)
-  prove listed.count(limit => limit >= kg) == count
+
   @allowing_by_count(kg, @allowances.size)
 }
 
@@ -72,7 +69,6 @@ proof fn Pieces.more_extras_cost_more(self, fewer: Int, more: Int) {
   require 0 <= fewer <= more
   claim @shared_fees(fewer) <= @shared_fees(more)
 
-  range_list_join(0, fewer, more)
   prove range_list(fewer, more).sum(extra => @fee(extra)) >= 0
 }
 
@@ -90,11 +86,6 @@ proof fn Pieces.least_is_below(self, weights: [Int], heavier: [Int], extra_count
   }
 
   @more_extras_cost_more(count, extra_count)
-  scaling_keeps_order(
-    @shortage(weights, count),
-    @shortage(heavier, extra_count),
-    @rates.heavy_fee.units,
-  )
   prove @least(weights) <= @fees_with(weights, count)
 }
 
