@@ -49,5 +49,6 @@ SPEC.md is a brief, so these were decided here. Each says what the program does 
 - By weight, a bag pays for each kilogram of the party's excess that it starts, heaviest bag first. So one with a little excess may show no fee.
 - Unused prepaid allowances aren't refunded. So prepaid kilograms aren't spared while another pool has free ones.
 - A search that reaches its limit, even a limit of 0, gives the cheapest way of sharing out the bags that it found. With no special items, the floor is then what the party would pay if all of their fares pooled.
+- With flat fees to choose among, the limit on steps holds separately for trying the choices and for packing. A party small enough that any one packing fits in the limit has all of it for each. If the choices aren't all tried, the floor leaves out the flat fees, and the weight of every item that could pay one.
 - If the floor is below the total, the receipt ends with a warning that gives the floor. The command still exits with 0.
 - Charges and refused bags are listed heaviest first, then largest first, then by tag.

@@ -1,6 +1,6 @@
 # Excess baggage charges
 
-A library that assigns a party's bags to their allowances as cheaply as possible, and prices what's left over, by piece or by pooled weight. It returns a charge for each bag and the allowances that covered it. A small command drives it.
+A library that assigns a party's bags to their allowances as cheaply as possible, and prices what's left over, by piece or by pooled weight. Special items, such as skis and strollers, may instead travel free or for a flat fee. It returns a charge for each bag and the allowances that covered it. A small command drives it.
 
 ## The command
 
@@ -34,6 +34,38 @@ Either way, a bag over `max_kg` is refused, and one whose `size_cm` (length + wi
 
 Each traveler needs a different name, and each bag a different tag. None may be empty or padded, which is to begin or end with a space, a tab, a carriage return or a line feed. Nothing is trimmed.
 
+## Special items
+
+A tariff may name kinds of special item, and a bag with `"kind": "skis"` is one. Each of a kind's four fields is optional.
+
+    "special_items": {
+      "skis": { "fee": 50, "over_cm": 300, "free_memberships": ["gold"] },
+      "stroller": { "over_cm": 200, "free_fares": ["infant"] },
+      "wheelchair": { "fee": 0, "over_cm": 300 }
+    }
+
+An item travels in one of three ways, and the quote chooses the cheapest for the whole party.
+
+| Way | Who has it | Whose the item is |
+|-|-|-|
+| A free place | A traveler has one for the kind if their fare is in `free_fares`, and another if their membership is in `free_memberships` | that traveler's |
+| The flat `fee` | Any item of a kind that has one | the travelers', in turn |
+| An ordinary bag | Any item, unless its flat fee is 0 | as for any bag |
+
+In the first two it uses no allowance, pays nothing for its weight, and isn't an extra piece. However it travels, it's refused over `max_kg`, and pays the oversize fee above its kind's `over_cm`, or the tariff's if its kind has none.
+
+    tmp/main examples/special_items.json examples/ski_trip.json
+
+prints
+
+    Bag      kg  Traveler  Covered by                        Fees                   EUR
+    red    22.0  Ann       Ann's fare 22.0                   -                     0.00
+    blue   21.0  Bob       Ann's fare 1.0 + Bob's fare 20.0  -                     0.00
+    long   12.0  Ann       -                                 skis 50.00           50.00
+    buggy   8.0  Cy        Cy's fare (stroller)              -                     0.00
+    short   6.0  Bob       Bob's fare 3.0                    excess weight 37.50  37.50
+    Total                                                                         87.50
+
 ## The library
 
 `quote` in baggage.stet is the entry point, and that module has every type that a caller needs. In your own project, run `stet add DIR airline/baggage`, where DIR is this folder. Then:
@@ -51,9 +83,9 @@ pub fn price_for_ann(tariff: Tariff) -> Money {
 }
 ```
 
-It fails with `BadParty` or `NotInTariff`. Every valid party gets a quote.
+It fails with `BadParty` or `NotInTariff`. Every valid party gets a quote. Each charge's `way` is `:ordinary`, `:free_place(source)` or `:flat_fee(fee)`, and `amount()` includes the flat fee.
 
-Kilograms that aren't pooled have to be packed, which takes a search. After `max_steps` (`--max-steps`, ten million by default, which takes from half a second to a few) it stops, and quotes the cheapest way that it has found. So each quote has a `floor`, and no way of sharing out the bags costs less than that. The floor is the total, unless the search was stopped. Then it's what the party would pay if all of their fares pooled. If that's below the total, the receipt ends with a line such as
+Kilograms that aren't pooled have to be packed, which takes a search. After `max_steps` (`--max-steps`, ten million by default, which takes from half a second to a few) it stops, and quotes the cheapest way that it has found. So each quote has a `floor`, and no way of sharing out the bags costs less than that. The floor is the total, unless the search was stopped. Then, with no special items, it's what the party would pay if all of their fares pooled. If the floor is below the total, the receipt ends with a line such as
 
     This may not be the cheapest price. None is below 225.00 EUR.
 
@@ -61,48 +93,56 @@ A caller with a display of its own should compare `floor` with `total`, and say 
 
 The hard parties are those that don't pool, and whose bags are close in weight and nearly fill their allowances. In trials of these, none with up to 17 bags reached the limit. With 18 bags about one in 300 did, even with only four travelers. For nine travelers with 22 bags it was about one in 12, and 20 of 30 in a later trial with widely different allowances. It's common for the largest groups. A higher `max_steps` often lets the search finish, and never gives a higher total.
 
+Items with flat fees take a search too, even by piece, for how many of each kind should pay. It starts from a good guess, and has `max_steps` of its own, of which each choice takes one for every bag and every traveler. The default is enough for 40 bags of three kinds, or for 14 bags of any kinds. If it's stopped, the floor is what the bags that have to travel as ordinary ones would cost, by piece or pooled, with everybody's oversize fees. That may be far below the total, even where the total is the cheapest.
+
 ## What's proved
 
-These are claims about `quote`, in baggage.stet. The longer arguments are in src/proofs/.
+These are claims about `quote`, in baggage.stet. The longer arguments are in proofs/ and src/proofs/.
 
 For every quote, even one whose search was stopped:
 - Each bag is charged once, to one traveler, or refused once. It's refused exactly when it's over the absolute limit.
 - Weighing the bags in another order gives the same quote.
-- No way to share out the accepted bags, at the tariff's prices, costs less than the floor, and the floor is never above the total. So a quote whose floor equals its total is the cheapest. That holds both by piece and by weight.
+- No way to send the special items and share out the accepted bags, at the tariff's prices, costs less than the floor, and the floor is never above the total. So a quote whose floor equals its total is the cheapest. That holds both by piece and by weight.
+- The floor is never below what the bags other than special items would cost alone, oversize fees included, by piece or if all fares pooled.
 - The quote lists each allowance from the travelers' fares, memberships and prepaid extras once, and no others. Fares come first, then memberships, then prepaid ones.
-- A bag pays the oversize fee exactly when it's oversized, and the total is the sum of all the fees.
+- A bag pays the oversize fee exactly when it's above its size limit, which is its kind's if that has one. The total is the sum of all the fees.
 
-By piece:
+Of special items:
+- An item on a free place belongs to a traveler who has that place for its kind, and no place carries two. A flat fee is the one for the item's kind. Neither way uses an allowance, or pays for a piece or for weight.
+- Saying what a bag is never gives a floor above the total that the party had before, with the same `max_steps`. So it never costs more, unless the floor is below the new total.
+
+Of the bags that travel as ordinary ones, by piece:
 - No allowance covers two bags. A bag is on one of its own traveler's allowances, or else on an extra piece. It pays the heavy fee exactly when it's over its piece's limit.
 - A traveler with n extra pieces pays each of the first n extra fees once, where the last fee repeats.
 - No bag takes an allowance while one that's listed earlier, and would cover as much of it, goes unused.
 
-By weight:
+And by weight:
 - No allowance gives more kilograms than it has, and none covers another traveler's bag unless both fares pool.
 - No bag has excess while an allowance that its traveler may use has kilograms left. Each pool spends its allowances in the order in which they're listed.
 - The weight fees add up to the party's excess, rounded up, at the tariff's rate. Each bag pays for the kilograms of it that it starts, and never for more than its own excess rounded up. So a bag that's fully covered pays no weight fee.
 - Nobody gives more kilograms to a bag than the traveler it belongs to.
-- The floor is never below what the party would pay, oversize fees included, if all of their fares pooled.
 
 On who gets a quote:
-- An invalid party never does. That's one with no travelers, more than 99 travelers or 300 bags, a name or tag that's repeated, empty or padded, or a fare or membership that the tariff lacks.
+- An invalid party never does. That's one with no travelers, more than 99 travelers or 300 bags, a name or tag that's repeated, empty or padded, or a fare, a membership or a kind that the tariff lacks.
 - A valid party always does, whatever `max_steps` is.
 
 On when the floor equals the total:
-- It does by piece, if everybody pools, and whenever the search ends within its limit.
-- It does if `max_steps` is at least (pools + 1) ^ bags, where those who pool count as one pool and each other traveler as another. So the default is enough for nine travelers with seven bags, four with ten, or two with fourteen.
+- With at least the default `max_steps`, it does for nine travelers with seven bags, four with ten, or two with fourteen, whatever their items. By piece or if everybody pools, it does for up to 40 bags with items of up to three kinds.
+- With no special items, it does by piece, if everybody pools, and whenever the search ends within its limit.
+- With no special items, it also does if `max_steps` is at least (pools + 1) ^ bags, where those who pool count as one pool and each other traveler as another.
 
 The proofs cover calls that end, and don't rule out a panic or limit the time that a step takes. They stop at the `Quote`, so they say nothing about the files or the receipt.
 
 ## What's only tested
 
-- That the claims describe the right prices. Parties of up to six travelers and nine bags are compared with models that share nothing with the code or its claims.
+- That the claims describe the right prices. Parties of up to six travelers and nine bags, or four and seven with special items, are compared with models that share nothing with the code or its claims.
 - That the largest party and prices don't overflow. For a few larger parties the search ends within the limit on steps, but not for all.
 - That a stopped search gives the cheapest way that it found, and that a higher limit never gives a higher total.
-- The choices that leave the total alone, apart from those above: the order in which bags are listed, which of a traveler's extra pieces pays which fee, who gets a bag when two give as much, and not buying an extra piece that saves nothing.
+- That a kind's heaviest items take its free places, fares' first, that items with flat fees go round the travelers, and that one whose fee is 0 is never an ordinary bag.
+- The other choices that leave the total alone: the order in which bags are listed, which of a traveler's extra pieces pays which fee, who gets a bag when two give as much, and not buying an extra piece that saves nothing.
 - Which error an invalid party gets, reading the files, printing the receipt and its warning, and that the command has the library's default limit on steps.
 - That another project can add the library and call it.
 
 ## What's checked at run time
 
-The ranges of weights, sizes and prices, that extra fees don't fall, and that pooling fares exist. They're tested when a tariff or a party is read or built, and the proofs rely on them.
+The ranges of weights, sizes and prices, that extra fees don't fall, that the fares and memberships named for pooling or free places exist, and that no kind's size limit is below the tariff's. They're tested when a tariff or a party is read or built, and the proofs rely on them.
