@@ -19,7 +19,7 @@ SPEC.md is a brief, so these were decided here. Each says what the program does 
 5. Nobody's allowance covers another traveler's bag, unless both of their fares permit pooling.
 6. If our quote's floor equals its total, we couldn't have paid less by sharing out the bags in another way, or by sending our special items in other ways. So a receipt without the warning is the cheapest.
 7. The total is the sum of the bags' charges, and each charge is what the tariff says.
-8. With no special items, the floor always equals the total by piece, or if we all pool. With the default limit on steps, so it does for up to 40 bags with items of up to three kinds. With that limit it also does, whatever our fares and items, for up to nine of us with seven bags, four with ten, or two with fourteen.
+8. With no special items, the floor always equals the total by piece, or if we all pool. With the default limit on steps, it does in those two cases for up to 40 bags with items of up to three kinds. With that limit it also does, whatever our fares and items, for up to nine of us with seven bags, four with ten, or two with fourteen.
 9. Every valid party gets a price, however the search ends. A higher limit on steps never gives a higher total.
 10. We couldn't have paid less than the floor. It's never above the total, and never below what our bags other than special items would cost alone, oversize fees included, by piece or if all of our fares pooled. It equals the total whenever the search ends within its limit.
 11. Saying what a bag is never costs us more, unless the receipt has the warning.
