@@ -3,19 +3,19 @@
 ## Open questions
 SPEC.md is a brief, so these were decided here. Each says what the program does today.
 
+- **Does the tolerance apply to the absolute weight limit?** No. The ticket speaks only of prices, and rule 4 must always hold. So with a limit of 32 kg, a bag that reads 32.1 kg is refused whatever the tolerance.
 - **Can one party mix pricing by piece and by weight?** No. A tariff uses one of the two, as a route does.
 - **What does pooling mean by piece?** Bags come to the scale with no owner, so any bag may go to any traveler, whatever the fare. Two pieces never combine to carry one heavier bag. Only kilograms are pooled.
 - **Who permits pooling?** The tariff lists the fares that pool. All travelers on those fares share one pool, including their membership and prepaid kilograms.
 - **How is excess weight rounded?** The whole party's excess is added up, and then rounded up to a kilogram, once.
 - **How small is a small party?** Up to 99 travelers and 300 bags.
 - **May a later extra piece cost less than an earlier one?** No. Such a tariff is rejected.
-- **Does each kind of special item start again with the first traveler?** No. All the items that pay a flat fee, of whatever kind, take one turn round the travelers.
 
 ## Rules that must always hold
 1. Every bag that I put on the scale is either refused or belongs to exactly one of us, and is charged once.
 2. No allowance is used twice: a piece carries one bag, and a kilogram is spent once. A free place carries one item, of its own kind, which belongs to the traveler who has the place.
 3. The order in which we weigh our bags never changes the total.
-4. A bag over the absolute weight limit is refused, whatever allowance remains. No other bag is.
+4. A bag that the scale reads as over the absolute weight limit is refused, whatever allowance remains and whatever the tolerance. No other bag is.
 5. Nobody's allowance covers another traveler's bag, unless both of their fares permit pooling.
 6. If our quote's floor equals its total, we couldn't have paid less by sharing out the bags in another way, or by sending our special items in other ways. So a receipt without the warning is the cheapest.
 7. The total is the sum of the bags' charges, and each charge is what the tariff says.
@@ -23,10 +23,13 @@ SPEC.md is a brief, so these were decided here. Each says what the program does 
 9. Every valid party gets a price, however the search ends. A higher limit on steps never gives a higher total.
 10. We couldn't have paid less than the floor. It's never above the total, and never below what our bags other than special items would cost alone, oversize fees included, by piece or if all of our fares pooled. It equals the total whenever the search ends within its limit.
 11. Saying what a bag is never costs us more, unless the receipt has the warning.
+12. A larger tolerance never costs us more, unless the receipt has the warning.
 
 ## Other rules
 - Weights have one decimal place and prices have two. A finer number is rejected, and never rounded.
 - A tariff's weights and a prepaid allowance go up to 1,000 kg, and a price up to a billion. A bag may weigh anything above zero.
+- A tariff's `tolerance_kg` is from 0 to 2, and 0 if it's left out. Any other value rejects the tariff.
+- Every accepted bag, special items included, is priced as if it weighed the tolerance less than the scale says, but never less than 0.1 kg. The floor and "Covered by" go by that weight. The kg column, and the bag that a caller gets back, have the scale's reading.
 - A bag that's exactly at a weight or size limit is within it.
 - A refused bag costs nothing, even if it's oversized, and the other bags are still priced.
 - Each traveler needs a different name, and each bag a different tag. A party needs a traveler, but may have no bags.
@@ -37,7 +40,7 @@ SPEC.md is a brief, so these were decided here. Each says what the program does 
 - A special item travels on a free place, for its kind's flat fee, or as an ordinary bag. In the first two ways it uses no allowance, pays nothing for its weight, and isn't an extra piece.
 - For each kind, a traveler has a free place if their fare is in `free_fares`, and one more if their membership is in `free_memberships`. Naming one twice gives no more.
 - A kind's accepted items take its free places in the receipt's order. Fares' places go before memberships', each in the travelers' order.
-- Of a kind's other items, those that pay the flat fee come first on the receipt. They go round the travelers in turn. An item whose flat fee is 0 never travels as an ordinary bag.
+- Of a kind's other items, those that pay the flat fee come first on the receipt. All the items that pay a flat fee, whatever their kinds, take one turn round the travelers. An item whose flat fee is 0 never travels as an ordinary bag.
 - However an item travels, it pays the oversize fee exactly when it's above its kind's `over_cm`, or the tariff's if its kind has none.
 - A free place shows as `Cy's fare (stroller)`. A flat fee is listed first, by its kind, even when it's 0.00.
 - A traveler has at most one membership, and its allowances add to the fare's.
@@ -50,5 +53,6 @@ SPEC.md is a brief, so these were decided here. Each says what the program does 
 - Unused prepaid allowances aren't refunded. So prepaid kilograms aren't spared while another pool has free ones.
 - A search that reaches its limit, even a limit of 0, gives the cheapest way of sharing out the bags that it found. With no special items, the floor is then what the party would pay if all of their fares pooled.
 - With flat fees to choose among, the limit on steps holds separately for trying the choices and for packing. A party small enough that any one packing fits in the limit has all of it for each. If the choices aren't all tried, the floor leaves out the flat fees, and the weight of every item that could pay one.
+- If the tolerance is above 0, a line straight after the total gives it, with one decimal place, even if no bag was accepted.
 - If the floor is below the total, the receipt ends with a warning that gives the floor. The command still exits with 0.
-- Charges and refused bags are listed heaviest first, then largest first, then by tag.
+- Charges and refused bags are listed heaviest first by the scale's reading, then largest first, then by tag.
