@@ -26,7 +26,7 @@ SPEC.md is a brief, so these were decided here. Each says what the program does 
 12. A larger tolerance never costs us more, unless the receipt has the warning.
 
 ## Other rules
-- Weights have one decimal place and prices have two. A finer number is rejected, and never rounded.
+- Weights have one decimal place and prices have two. A finer number is rejected, and never rounded. Either may be written in quotes, as `"0.5"`.
 - A tariff's weights and a prepaid allowance go up to 1,000 kg, and a price up to a billion. A bag may weigh anything above zero.
 - A tariff's `tolerance_kg` is from 0 to 2, and 0 if it's left out. Any other value rejects the tariff.
 - Every accepted bag, special items included, is priced as if it weighed the tolerance less than the scale says, but never less than 0.1 kg. The floor and "Covered by" go by that weight. The kg column, and the bag that a caller gets back, have the scale's reading.

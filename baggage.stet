@@ -31,6 +31,7 @@ pub type Money = tariff.Money
 pub type Price = tariff.Price
 pub type Kg = tariff.Kg
 pub type Limit = tariff.Limit
+pub type Tolerance = tariff.Tolerance
 pub type Cm = tariff.Cm
 
 // What the party brings.

@@ -8,6 +8,9 @@ pub type Kg = Decimal(1)
 pub type Price = Money where 0 <= it <= 1_000_000_000
 pub type Limit = Kg where 0 < it <= 1000
 
+// How much too high a scale may read.
+pub type Tolerance = Kg where 0 <= it <= 2
+
 // A bag's length, width and height, added up.
 pub type Cm = Int where it > 0
 
@@ -21,6 +24,7 @@ pub data Tariff {
   oversize: Oversize,
   pricing: Pricing,
   special_items: Map<Text, SpecialItem> = Map(),  // by kind, such as "skis"
+  tolerance_kg: Tolerance = 0,  // taken off each accepted bag's weight before it's priced
 }
   where pricing.pools_only(fares), "pooling_fares names a fare that isn't in fares",
     special_items.all((_, item) => item.free_fares.all(fare => fares.has(fare))),

@@ -51,3 +51,19 @@ test "each of a special item's fields is optional" {
   text = sample_json.replace(`"pricing"`, `"special_items": { "bike": {} }, "pricing"`)
   expect json.decode_strict<Tariff>(text).special_items.get("bike") == SpecialItem {}
 }
+
+fn sample_with_tolerance(value: Str) -> Text {
+  sample_json.replace(`"pricing"`, "\"tolerance_kg\": {value}, \"pricing\"")
+}
+
+test "a tolerance is from 0 to 2 kg, and 0 if it's left out" {
+  expect json.decode_strict<Tariff>(sample_json).tolerance_kg == 0
+
+  (value, tenths) = each(("0", 0), ("0.1", 1), ("0.5", 5), ("2", 20), ("2.0", 20))
+  expect json.decode_strict<Tariff>(sample_with_tolerance(value)).tolerance_kg.units == tenths
+}
+
+test "any other tolerance rejects the tariff" {
+  text = sample_with_tolerance(each("2.1", "-0.1", "0.25", "2.01", "null", "true", "[]", `"2.1"`))
+  expect json.decode_strict<Tariff>(text) fails json.Error { .. }
+}
