@@ -194,7 +194,7 @@ pub spec fn is_small_family(party: Party) -> Bool {
 }
 
 // Chooses a way for each special item, and assigns the party's bags to its travelers, as cheaply as
-// possible.
+// possible. A bag is refused by the scale's reading, but priced at the tariff's tolerance less.
 //
 // Where items have flat fees, or kilograms aren't all pooled, that takes a search. If it needs more
 // than `max_steps`, this returns the cheapest assignment that it found. Only then can the quote's
@@ -390,12 +390,13 @@ fn quote_in_order(tariff: Tariff, travelers: [Traveler], bags: [Bag], max_steps:
   spec pools = pools_in(tariff, travelers)
   proof fewer_need_no_more_steps(max_steps, accepted.size, bags.size, pools, pools)
 
-  lineup = Lineup.new(tariff, travelers, accepted)
+  priced = accepted.map(bag => bag.lightened(tariff.tolerance_kg))
+  lineup = Lineup.new(tariff, travelers, priced)
   ordinary = Ordinary.new(tariff, travelers, held)
   Chosen { plan, floor } = ways.choose(lineup, ordinary, max_steps)
   ordinary_charges = ordinary.charges(lineup.ordinary_bags(plan.apart), plan.sharing)
   charges = lineup.charges(plan.apart, ordinary_charges)
-  prove bags_of(charges) == accepted
+  prove bags_of(charges) == priced
   prove if has_no_items(bags) { has_one_choice(lineup) } by {
     lineup.no_items_have_one_choice(tariff, travelers)
   }
@@ -411,21 +412,28 @@ fn quote_in_order(tariff: Tariff, travelers: [Traveler], bags: [Bag], max_steps:
 
   proof lineup.charges_follow_item_rules(charges, tariff, travelers)
   prove bags_of(ordinary_charges) == lineup.kept(plan.apart)
-  prove permits(tariff, travelers, held, charges, accepted)
+  prove permits(tariff, travelers, held, charges, priced)
   proof cost_by_way(charges, lineup.sizes)
 
   // So the total meets the floor whenever the plan's fees do.
   prove cost(charges)
-    <= plan.flat_fees.units + plan.sharing.fees.units + size_cost(accepted, lineup.sizes)
+    <= plan.flat_fees.units + plan.sharing.fees.units + size_cost(priced, lineup.sizes)
   proof floor_holds(tariff, travelers, held, lineup, ordinary, floor.units)
 
   Quote {
     allowances: held,
-    charges,
+    charges: with_readings(charges, accepted),
     refused,
     total: total(charges),
     floor: floor + lineup.size_fees(),
   }
+}
+
+// Puts the bags back into their charges, with the weights that the scale gave them.
+fn with_readings(charges: [Charge], weighed: [Bag]) -> List<Charge> {
+  proved require charges.size == weighed.size
+
+  List.filled_by(charges.size, at => Charge { ..charges[at], bag: weighed[at] })
 }
 
 // A traveler who was listed twice would get their allowances twice, and a bag that was weighed

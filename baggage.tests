@@ -300,3 +300,37 @@ test "with items and separate pools, a higher limit never costs more" {
 
   expect improvements > 0
 }
+
+fn allowing(tolerance_kg: Tolerance, tariff: Tariff) -> Tariff { Tariff { ..tariff, tolerance_kg } }
+
+test "a bag is priced at the tolerance less, and comes back with the weight that it had" {
+  party = Party { travelers: travelers_on(["business"]), bags: bags([23.5, 0.7, 0.6, 0.5, 0.1]) }
+  result = quote(allowing(0.5, weight_tariff()), party)
+  expect result.charges.map(charge => charge.bag) == party.bags
+  expect spent(result) == ["0 fare 23.0", "0 fare 0.2", "0 fare 0.1", "0 fare 0.1", "0 fare 0.1"]
+}
+
+test "a bag that reads over the absolute limit is refused, whatever the tolerance" {
+  party = Party { travelers: travelers_on(["business"]), bags: bags([32.1, 32]) }
+  result = quote(allowing(each(0.1, 0.5, 2), each(piece_tariff(), weight_tariff())), party)
+  expect result.refused == party.bags[..1]
+  expect result.charges.map(charge => charge.bag) == party.bags[1..]
+}
+
+test "bags that are priced alike are still listed, and take free places, by their readings" {
+  tariff = allowing(2, samples.with_items(each(piece_tariff(), weight_tariff())))
+  weighed = [
+    Bag { tag: "a", kg: 1, size_cm: 160, kind: "stroller" },
+    Bag { tag: "b", kg: 2, size_cm: 150, kind: "stroller" },
+  ]
+
+  result = quote(tariff, Party { travelers: travelers_on(["infant"]), bags: weighed })
+  expect result.charges.map(charge => charge.bag) == weighed.reversed()
+  expect ways_in(result) == [(0, :free_place(:fare)), (0, :ordinary)]
+}
+
+test "the floor of a stopped search allows for the scale too" {
+  party = Party { travelers: travelers_on(["saver", "saver"]), bags: bags([25, 7]) }
+  result = quote(allowing(0.5, weight_tariff()), party, max_steps: 0)
+  expect result.floor == 12.50 and result.total == 125
+}

@@ -3,7 +3,7 @@ import ./party { Allowance, Bag, Source }
 import ./tariff { Kg, Money, Oversize, Price, SpecialItem, Tariff }
 
 pub data Charge {
-  bag: Bag,
+  bag: Bag,        // with the scale's reading
   traveler: Size,  // a position in the party's travelers
   way: Way = :ordinary,
   covers: List<Cover>,
@@ -20,7 +20,8 @@ pub type Way =
   | free_place(Source)  // from its own traveler's fare or membership
   | flat_fee(Price)
 
-// This much of a bag's weight went on the allowance at this position in the party's allowances.
+// This much of a bag's priced weight went on the allowance at this position in the party's
+// allowances.
 pub data Cover { allowance: Size, kg: Kg }
 
 // A way to share out ordinary bags. Its prices leave out the fees for size, which are the same

@@ -1,6 +1,6 @@
 // Who is traveling, what they put on the scale, and the allowances that they hold.
 import json { Json }
-import ./tariff { Cm, Kg, Limit, Tariff }
+import ./tariff { Cm, Kg, Limit, Tariff, Tolerance }
 
 pub data Party { travelers: List<Traveler>, bags: List<Bag> }
 pub Party is Json
@@ -17,6 +17,13 @@ pub type Weight = Kg where it > 0
 
 // A bag that has a `kind` is a special item, of one of the tariff's kinds.
 pub data Bag { tag: Text, kg: Weight, size_cm: Cm, kind: Text? = none }
+
+const lightest: Weight = 0.1
+
+// The bag as it's priced, allowing for a scale that reads too high.
+pub fn Bag.lightened(self, tolerance: Tolerance) -> Bag {
+  Bag { ..self, kg: max(@kg - tolerance, lightest) }
+}
 
 pub type Source = fare | membership | prepaid
 
