@@ -326,3 +326,123 @@ test "the lighter skis share an allowance that isn't pooled, in either order" wi
     ]
   })
 }
+
+fn with_tolerance(tariff: Str, kg: Str = "0.5") -> Text {
+  tariff.replace(`"pricing"`, "\"tolerance_kg\": {kg}, \"pricing\"")
+}
+
+const half_kg_line = "Prices allow 0.5 kg a bag for the scale."
+
+// The receipt for suitcases of these weights, with a tolerance of 0.5 kg.
+fn tolerant_receipt(tariff: Str, travelers: [Str], weights: [Str]) -> List<Text> {
+  bags: List<Text> = weights.map(kg => "suitcase {kg}")
+  receipt_with_items(with_tolerance(tariff), travelers, bags.map(bag => bag[..]))
+}
+
+test "a bag that's over by the tolerance is free, and one that's further over pays" with scenarios {
+  with_examples(() => {
+    (tariff, fees, total) =
+      each((piece_json, "heavy 75.00", "75.00"), (weight_json, "excess weight 12.50", "12.50"))
+
+    expect tolerant_receipt(tariff, ["Ann economy"], ["23.5"])
+      == ["suitcase-23.5 23.5 Ann Ann's fare 23.0 - 0.00", "Total 0.00", half_kg_line]
+    expect tolerant_receipt(tariff, ["Ann economy"], ["23.6"])
+      == ["suitcase-23.6 23.6 Ann Ann's fare 23.0 {fees} {total}", "Total {total}", half_kg_line]
+  })
+}
+
+test "an extra piece gets the tolerance too" with scenarios {
+  with_examples(() => {
+    expect tolerant_receipt(piece_json, ["Ann economy"], ["23.4", "23.2"]) == [
+      "suitcase-23.4 23.4 Ann Ann's fare 22.9 - 0.00",
+      "suitcase-23.2 23.2 Ann - extra piece 60.00 60.00",
+      "Total 60.00",
+      half_kg_line,
+    ]
+
+    expect receipt_with_items(piece_json, ["Ann economy"], ["suitcase 23.4", "suitcase 23.2"])[2..]
+      == ["Total 210.00"]
+  })
+}
+
+test "each bag in a pool gets the tolerance" with scenarios {
+  with_examples(() => {
+    couple = ["Ann economy", "Bob economy"]
+    expect tolerant_receipt(weight_json, couple, ["16", "16.0", "15.5"])[3..]
+      == ["Total 0.00", half_kg_line]
+    expect tolerant_receipt(weight_json, couple, ["16", "16.0", "15.6"])[3..]
+      == ["Total 12.50", half_kg_line]
+
+    bags = ["suitcase 16", "suitcase 16.0", "suitcase 15.5"]
+    expect receipt_with_items(weight_json, couple, bags)[3..] == ["Total 25.00"]
+  })
+}
+
+test "bags that aren't pooled are packed by their priced weights, in either order" with scenarios {
+  with_examples(() => {
+    weights = each(["15.5", "8", "8.0"], ["8.0", "8", "15.5"])
+    expect tolerant_receipt(weight_json, ["Ann saver", "Bob saver"], weights) == [
+      "suitcase-15.5 15.5 Ann Ann's fare 15.0 - 0.00",
+      "suitcase-8 8.0 Bob Bob's fare 7.5 - 0.00",
+      "suitcase-8.0 8.0 Bob Bob's fare 7.5 - 0.00",
+      "Total 0.00",
+      half_kg_line,
+    ]
+  })
+}
+
+test "a bag that's lighter than the tolerance is priced at 0.1 kg" with scenarios {
+  with_examples(() => {
+    (tariff, total) = each((piece_json, "60.00"), (weight_json, "12.50"))
+    expect tolerant_receipt(tariff, ["Ann light"], ["0.3"])[1..] == ["Total {total}", half_kg_line]
+    expect tolerant_receipt(tariff, ["Ann economy"], ["0.3"])
+      == ["suitcase-0.3 0.3 Ann Ann's fare 0.1 - 0.00", "Total 0.00", half_kg_line]
+  })
+}
+
+const ski_tariff_json: Str = embed "../examples/special_items.json"
+const ski_trip_json: Str = embed "../examples/ski_trip.json"
+
+test "special items get the tolerance too" with scenarios {
+  with_examples(() => {
+    write_file("tariff", with_tolerance(ski_tariff_json))
+    write_file("trip", ski_trip_json)
+    expect run_command("tariff trip") == CommandResult {
+      stdout: """
+        Bag      kg  Traveler  Covered by                        Fees                   EUR
+        red    22.0  Ann       Ann's fare 21.5                   -                     0.00
+        blue   21.0  Bob       Ann's fare 1.5 + Bob's fare 19.0  -                     0.00
+        long   12.0  Ann       -                                 skis 50.00           50.00
+        buggy   8.0  Cy        Cy's fare (stroller)              -                     0.00
+        short   6.0  Bob       Bob's fare 4.0                    excess weight 25.00  25.00
+        Total                                                                         75.00
+        Prices allow 0.5 kg a bag for the scale.
+
+        """,
+    }
+  })
+}
+
+test "a tolerance of 0 leaves the receipt as it was" with scenarios {
+  with_examples(() => {
+    (tariff, receipt) = each((piece_json, piece_receipt), (weight_json, weight_receipt))
+    write_file("tariff", with_tolerance(tariff, "0"))
+    expect run_command("tariff family") == CommandResult { stdout: receipt }
+  })
+}
+
+test "a tolerance may be 2 kg, and one that's out of range or too fine exits with 2"
+    with scenarios {
+  with_examples(() => {
+    tariff = each(piece_json, weight_json)
+    expect receipt_with_items(with_tolerance(tariff, "2"), ["Ann economy"], ["suitcase 25"]) == [
+      "suitcase-25 25.0 Ann Ann's fare 23.0 - 0.00",
+      "Total 0.00",
+      "Prices allow 2.0 kg a bag for the scale.",
+    ]
+
+    write_file("tariff", with_tolerance(tariff, each("2.1", "-0.1", "0.25")))
+    result = run_command("tariff family")
+    expect result.exit_code == 2 and result.stdout == "" and result.stderr.contains("tolerance_kg")
+  })
+}

@@ -20,8 +20,13 @@ pub fn format(tariff: Tariff, travelers: [Traveler], quote: Quote) -> Text {
   }
 
   rows.push(["Total", "", "", "", "", quote.total.text()])
-  lines = unicode.format_table(rows, [:left, :right, :left, :left, :left, :right])
-  if quote.floor < quote.total { lines + warning(quote.floor, tariff.currency) } else { lines }
+  var lines = unicode.format_table(rows, [:left, :right, :left, :left, :left, :right])
+  if tariff.tolerance_kg > 0 {
+    lines += "Prices allow {tariff.tolerance_kg} kg a bag for the scale.\n"
+  }
+
+  if quote.floor < quote.total { lines += warning(quote.floor, tariff.currency) }
+  lines
 }
 
 // This is a table of one cell, so that the currency can no more forge a line here than above.
