@@ -262,6 +262,12 @@ fn size_fees(tariff: Tariff, bags: [Bag]) -> Money {
 // The older models would hold an item to the tariff's size limit, so size is kept from them.
 fn shrunk(bag: Bag) -> Bag { Bag { ..bag, size_cm: 1 } }
 
+// The bag as if it weighed the tolerance less, but never less than 0.1 kg.
+fn as_priced(tariff: Tariff, bag: Bag) -> Bag {
+  tenths = bag.kg.units - tariff.tolerance_kg.units
+  Bag { ..bag, kg: Kg.units(if tenths < 1 { 1 } else { tenths }) }
+}
+
 // Each place is a traveler and a source, in the order in which they're taken.
 fn places_for(item: SpecialItem, travelers: [Traveler]) -> List<(Int, Str)> {
   all = List.filled_by(travelers.size, at => at)
@@ -309,7 +315,7 @@ fn price_of_ways(tariff: Tariff, travelers: [Traveler], result: Quote) -> Money 
       }
       :ordinary => {
         expect place is none and item.fee != 0
-        carried[charge.traveler].push(shrunk(charge.bag))
+        carried[charge.traveler].push(shrunk(as_priced(tariff, charge.bag)))
       }
     }
   }
@@ -392,4 +398,43 @@ test "with items, wherever the search stops, the floor holds and going on costs 
   }
 
   expect warnings > 0  // Otherwise no search was stopped.
+}
+
+test "with a tolerance, a quote is the cheapest for lighter bags, and a larger one costs no more" {
+  var rng = random.new(each(0..4)), savings = 0
+  is_by_piece = each(true, false)
+  has_items = each(true, false)
+  for _ in 0..40 {
+    (exact, drawn) = draw_with_items(edit rng, is_by_piece)
+    var party = copy drawn
+    for edit bag in party.bags {
+      bag.kg += pick<Kg>(edit rng, [0, 0, 0.4, 0.5, 2])
+      if not has_items { bag.kind = none }
+    }
+
+    untouched = quote(exact, party)
+    var earlier = untouched.total
+    for tenths in [1, 4, 5, 6, 20] {
+      tariff = Tariff { ..exact, tolerance_kg: Kg.units(tenths) }
+      priced = party.bags.filter(bag => bag.kg <= 32).map(bag => as_priced(tariff, bag))
+      result = quote(tariff, party)
+      expect result.total
+        == cheapest_ways(tariff, party.travelers, priced) + size_fees(tariff, priced)
+      expect result.total == price_of_ways(tariff, party.travelers, result)
+      expect result.floor == result.total and result.total <= earlier
+      expect result.refused == untouched.refused
+      expect result.charges.map(charge => charge.bag) == untouched.charges.map(charge => charge.bag)
+
+      stopped = quote(tariff, party, rng.below(30))
+      expect stopped.floor <= result.total <= stopped.total
+      expect stopped.total == price_of_ways(tariff, party.travelers, stopped)
+
+      rng.shuffle(edit party.bags)
+      expect quote(tariff, party) == result
+      if result.total < earlier { savings += 1 }
+      earlier = result.total
+    }
+  }
+
+  expect savings > 0  // Otherwise no tolerance mattered.
 }
