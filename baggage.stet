@@ -93,6 +93,18 @@ pub spec fn accounts_for(quoted: Quote, bags: [Bag], max_kg: Limit) -> Bool {
     and every bag in quoted.refused { bag.kg > max_kg }
 }
 
+// The bag as if it weighed the tolerance less, but at least a tenth of a kilogram.
+pub spec fn as_priced(bag: Bag, tolerance: Tolerance) -> Bag {
+  Bag { ..bag, kg: Kg.units(max(bag.kg.units - tolerance.units, 1)) }
+}
+
+// The quote's charges, each with its bag as priced. The claims on prices are about these.
+pub spec fn priced_charges(quoted: Quote, tariff: Tariff) -> List<Charge> {
+  claim cost(result) == cost(quoted.charges)
+
+  quoted.charges.map(charge => Charge { ..charge, bag: as_priced(charge.bag, tariff.tolerance_kg) })
+}
+
 // The charges are one way to send the bags and share them out, at the tariff's prices, with no
 // allowance or free place used twice. It needn't be a good one.
 pub spec fn permits(
@@ -113,17 +125,19 @@ pub spec fn permits(
 
 // The quote is such a way, and its ordinary bags spend the allowances as they should.
 pub spec fn follows_tariff(quoted: Quote, tariff: Tariff, travelers: [Traveler]) -> Bool {
-  ordinary = ordinary_in(quoted.charges)
+  charges = priced_charges(quoted, tariff)
+  ordinary = ordinary_in(charges)
   travelers.size > 0
-    and permits(tariff, travelers, quoted.allowances, quoted.charges, bags_of(quoted.charges))
+    and permits(tariff, travelers, quoted.allowances, charges, bags_of(charges))
     and rules_for(tariff, travelers, quoted.allowances).is_bill_for(ordinary, bags_of(ordinary))
 }
 
 // No way to send and share out the accepted bags, at the tariff's prices, costs less than the
 // floor.
 pub spec fn none_is_below_floor(quoted: Quote, tariff: Tariff, travelers: [Traveler]) -> Bool {
+  bags = bags_of(priced_charges(quoted, tariff))
   every rival: List<Charge> {
-    if permits(tariff, travelers, quoted.allowances, rival, bags_of(quoted.charges)) {
+    if permits(tariff, travelers, quoted.allowances, rival, bags) {
       quoted.floor.units <= cost(rival)
     }
   }
@@ -132,7 +146,7 @@ pub spec fn none_is_below_floor(quoted: Quote, tariff: Tariff, travelers: [Trave
 // The floor is at least what the bags other than special items would cost alone, by piece or if
 // all of the party's fares pooled.
 pub spec fn floor_covers_other_bags(quoted: Quote, tariff: Tariff, travelers: [Traveler]) -> Bool {
-  others = without_items(bags_of(quoted.charges))
+  others = without_items(bags_of(priced_charges(quoted, tariff)))
   travelers.size > 0
     and quoted.floor.units >= rules_for(tariff, travelers, quoted.allowances).cost_if_pooled(others)
 }
@@ -264,6 +278,12 @@ pub proof fn order_is_ignored(tariff: Tariff, a: Party, b: Party, max_steps: Siz
   }
 }
 
+// With no tolerance, the claims on prices are about the bags just as they were weighed.
+pub proof fn no_tolerance_changes_no_weight(quoted: Quote, tariff: Tariff) {
+  require tariff.tolerance_kg == 0
+  claim priced_charges(quoted, tariff) == quoted.charges
+}
+
 // The bag with this tag is said to be of this kind, if it had none.
 pub spec fn with_kind(bag: Bag, tag: Text, kind: Text) -> Bag {
   if bag.tag == tag and bag.kind is none { Bag { ..bag, kind } } else { bag }
@@ -298,7 +318,10 @@ pub proof fn naming_never_costs_more(
     )
     naming_keeps_the_accepted(in_order, tariff.max_kg, tag, kind)
     prove bags_of(after.charges) == bags_of(before.charges).map(bag => with_kind(bag, tag, kind))
-    renaming_keeps_a_bill(tariff, named.travelers, before.allowances, before.charges, tag, kind)
+    bill = priced_charges(before, tariff)
+    prove bags_of(priced_charges(after, tariff))
+      == bags_of(bill).map(bag => with_kind(bag, tag, kind))
+    renaming_keeps_a_bill(tariff, named.travelers, before.allowances, bill, tag, kind)
   }
 }
 
@@ -420,13 +443,17 @@ fn quote_in_order(tariff: Tariff, travelers: [Traveler], bags: [Bag], max_steps:
     <= plan.flat_fees.units + plan.sharing.fees.units + size_cost(priced, lineup.sizes)
   proof floor_holds(tariff, travelers, held, lineup, ordinary, floor.units)
 
-  Quote {
+  quoted = Quote {
     allowances: held,
     charges: with_readings(charges, accepted),
     refused,
     total: total(charges),
     floor: floor + lineup.size_fees(),
   }
+
+  prove bags_of(quoted.charges) == accepted
+  prove priced_charges(quoted, tariff) == charges
+  quoted
 }
 
 // Puts the bags back into their charges, with the weights that the scale gave them.
