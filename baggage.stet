@@ -6,8 +6,8 @@ part proofs/floors, proofs/naming
 import ./src/by_piece { Pieces, extra_fees_of }
 import ./src/by_weight { Kilograms, pool_count, uncovered }
 import ./src/charge {
-  Sizes, bags_of, charges_each_once, cost, is_heaviest_first, ordinary_in, pays_for_size, size_cost,
-  size_fee, sizes_in, total, weights_of,
+  Sizes, are_alike_or_heavier, bags_of, charges_each_once, cost, is_heaviest_first, ordinary_in,
+  pays_for_size, size_cost, size_fee, sizes_in, total, weights_of,
 }
 import ./src/ordinary { Ordinary, rules_for }
 import ./src/packing { are_enough_steps, fewer_need_no_more_steps }
@@ -143,6 +143,28 @@ pub spec fn none_is_below_floor(quoted: Quote, tariff: Tariff, travelers: [Trave
   }
 }
 
+// The charges are one way to send and share out bags that are like these, but may weigh more.
+pub spec fn is_bill_for_heavier(
+  tariff: Tariff,
+  travelers: [Traveler],
+  held: [Allowance],
+  charges: [Charge],
+  bags: [Bag],
+) -> Bool {
+  permits(tariff, travelers, held, charges, bags_of(charges))
+    and are_alike_or_heavier(bags_of(charges), bags)
+}
+
+// Nothing would cost less than the floor if the bags were priced as heavier, either.
+pub spec fn floor_holds_if_heavier(quoted: Quote, tariff: Tariff, travelers: [Traveler]) -> Bool {
+  bags = bags_of(priced_charges(quoted, tariff))
+  every rival: List<Charge> {
+    if is_bill_for_heavier(tariff, travelers, quoted.allowances, rival, bags) {
+      quoted.floor.units <= cost(rival)
+    }
+  }
+}
+
 // The floor is at least what the bags other than special items would cost alone, by piece or if
 // all of the party's fares pooled.
 pub spec fn floor_covers_other_bags(quoted: Quote, tariff: Tariff, travelers: [Traveler]) -> Bool {
@@ -231,6 +253,7 @@ pub fn quote(tariff: Tariff, party: Party, max_steps: Size = default_max_steps) 
   }
 
   claim if succeeds { none_is_below_floor(result, tariff, party.travelers) }
+  claim if succeeds { floor_holds_if_heavier(result, tariff, party.travelers) }
   claim if succeeds {
     result.floor <= result.total and floor_covers_other_bags(result, tariff, party.travelers)
   }
@@ -282,6 +305,31 @@ pub proof fn order_is_ignored(tariff: Tariff, a: Party, b: Party, max_steps: Siz
 pub proof fn no_tolerance_changes_no_weight(quoted: Quote, tariff: Tariff) {
   require tariff.tolerance_kg == 0
   claim priced_charges(quoted, tariff) == quoted.charges
+}
+
+// A larger tolerance never costs more, unless the floor is then below the total.
+pub proof fn tolerance_never_costs_more(
+  strict: Tariff,
+  lenient: Tariff,
+  party: Party,
+  max_steps: Size,
+) {
+  require identical(lenient, Tariff { ..strict, tolerance_kg: lenient.tolerance_kg })
+  require strict.tolerance_kg <= lenient.tolerance_kg
+  claim if quote(strict, party, max_steps) returns before
+      and quote(lenient, party, max_steps) returns after {
+    after.floor <= before.total
+  }
+
+  if quote(strict, party, max_steps) returns before
+      and quote(lenient, party, max_steps) returns after {
+    bill = priced_charges(before, strict)
+    prove after.allowances == before.allowances
+    prove bags_of(after.charges) == bags_of(before.charges)
+    prove is_heaviest_first(bags_of(before.charges))
+    prove are_alike_or_heavier(bags_of(bill), bags_of(priced_charges(after, lenient)))
+    prove permits(lenient, party.travelers, after.allowances, bill, bags_of(bill))
+  }
 }
 
 // The bag with this tag is said to be of this kind, if it had none.
@@ -380,6 +428,7 @@ fn quote_in_order(tariff: Tariff, travelers: [Traveler], bags: [Bag], max_steps:
   }
 
   claim if succeeds { none_is_below_floor(result, tariff, travelers) }
+  claim if succeeds { floor_holds_if_heavier(result, tariff, travelers) }
   claim if succeeds {
     result.floor <= result.total and floor_covers_other_bags(result, tariff, travelers)
   }

@@ -22,6 +22,13 @@ proof fn floor_holds(
   claim every rival: List<Charge> {
     if permits(tariff, travelers, held, rival, bags) { with_size <= cost(rival) }
   } by {
+    prove bags_of(rival) == bags
+    a_choice_is_no_dearer(tariff, travelers, held, lineup, ordinary, rival)
+  }
+
+  claim every rival: List<Charge> {
+    if is_bill_for_heavier(tariff, travelers, held, rival, bags) { with_size <= cost(rival) }
+  } by {
     a_choice_is_no_dearer(tariff, travelers, held, lineup, ordinary, rival)
   }
 
@@ -41,7 +48,7 @@ proof fn a_choice_is_no_dearer(
 ) {
   require 0 < travelers.size <= 99, held.size <= Size.max_items(), lineup.is_for(tariff, travelers)
   require identical(ordinary.rules, rules_for(tariff, travelers, held))
-  require permits(tariff, travelers, held, rival, lineup.bags())
+  require is_bill_for_heavier(tariff, travelers, held, rival, lineup.bags())
 
   spec apart = lineup.choice_like(rival)
   claim lineup.is_choice(apart)
@@ -52,4 +59,5 @@ proof fn a_choice_is_no_dearer(
   ordinary.lighter_cost_no_more(lineup.weights(apart), weights_of(bags_of(kept)))
   ordinary.least_is_least(kept, bags_of(kept))
   cost_by_way(rival, lineup.sizes)
+  prove size_cost(bags_of(rival), lineup.sizes) == size_cost(lineup.bags(), lineup.sizes)
 }

@@ -93,6 +93,13 @@ pub spec fn is_heaviest_first(bags: [Bag]) -> Bool {
   }
 }
 
+// Each of the others is like the bag in its place, but may weigh more. They're heaviest first.
+pub spec fn are_alike_or_heavier(others: [Bag], bags: [Bag]) -> Bool {
+  others.size == bags.size and is_heaviest_first(others) and every at, bag in bags {
+    others[at].kind == bag.kind and others[at].size_cm == bag.size_cm and others[at].kg >= bag.kg
+  }
+}
+
 pub spec fn flat_fee_of(charge: Charge) -> Int {
   if charge.way is :flat_fee(fee) { fee.units } else { 0 }
 }

@@ -6,8 +6,8 @@
 part proofs/choices, proofs/heaviest_apart
 
 import ./charge {
-  Charge, Sizes, Way, bags_of, charges_each_once, cost, flat_fee_of, is_heaviest_first,
-  is_no_heavier, ordinary_in, pays_for_size, size_cost, sizes_in, weights_of,
+  Charge, Sizes, Way, are_alike_or_heavier, bags_of, charges_each_once, cost, flat_fee_of,
+  is_heaviest_first, is_no_heavier, ordinary_in, pays_for_size, size_cost, sizes_in, weights_of,
 }
 import ./ordinary { are_weights }
 import ./packing { tenths }

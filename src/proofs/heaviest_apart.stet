@@ -1,6 +1,7 @@
 // Why it's enough to set apart each kind's heaviest items. Take any rival bill, and set apart as
 // many of each kind as it does. The flat fees then come to no more, and the ordinary bags are no
-// heavier, since no start of the list has more of them.
+// heavier, since no start of the list has more of them. That holds even if the rival's bags weigh
+// more.
 part of special_items
 
 // Of two selections from a list that's heaviest first, one that never gets ahead is no heavier.
@@ -92,7 +93,7 @@ spec fn Lineup.group_of(self, charge: Charge) -> Int {
 
 spec fn Lineup.is_in_line(self, rival: [Charge]) -> Bool {
   rival.size == @entries.size and every at, charge in rival {
-    charge.bag == @entries[at].bag and @group_of(charge) == @entries[at].group
+    charge.bag.kind == @entries[at].bag.kind and @group_of(charge) == @entries[at].group
   }
 }
 
@@ -260,7 +261,7 @@ pub proof fn Lineup.a_choice_does_as_well(
   tariff: Tariff,
   travelers: [Traveler],
 ) {
-  require @is_for(tariff, travelers), charges_each_once(rival, @bags(), @traveler_count)
+  require @is_for(tariff, travelers), are_alike_or_heavier(bags_of(rival), @bags())
   require follows_item_rules(rival, tariff, travelers)
 
   spec apart = @choice_like(rival)
