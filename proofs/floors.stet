@@ -22,7 +22,6 @@ proof fn floor_holds(
   claim every rival: List<Charge> {
     if permits(tariff, travelers, held, rival, bags) { with_size <= cost(rival) }
   } by {
-    prove bags_of(rival) == bags
     a_choice_is_no_dearer(tariff, travelers, held, lineup, ordinary, rival)
   }
 
