@@ -59,6 +59,26 @@ fn ways_of_skis() -> Text {
   ways.join(", ")
 }
 
+// Ann's bag is over her allowance by the scale, but within the tolerance.
+fn bag_within(tolerance_kg: baggage.Tolerance) -> Text {
+  tariff = Tariff {
+    currency: "EUR",
+    max_kg: 32,
+    fares: Map.of_pairs([("economy", [23])]),
+    oversize: Oversize { over_cm: 158, fee: 100 },
+    pricing: :by_weight(WeightRates { fee_per_kg: 12.50 }),
+    tolerance_kg,
+  }
+
+  party = Party {
+    travelers: [Traveler { name: "Ann", fare: "economy" }],
+    bags: [Bag { tag: "red", kg: 23.4, size_cm: 150 }],
+  }
+
+  charge = baggage.quote(tariff, party).charges[0]
+  "{charge.bag.kg} kg, {charge.covers[0].kg} covered, pays {charge.amount()}"
+}
+
 fn describe(way: baggage.Way) -> Text {
   match way {
     :free_place(source) => "free by {source.name}"
@@ -73,6 +93,7 @@ fn main() {
   Console.print(price("first", ["red", "blue"]))
   Console.print(price("economy", ["red"], max_steps: 0))
   Console.print(ways_of_skis())
+  Console.print(bag_within(0.5))
 }
 END
 
@@ -84,4 +105,5 @@ bad party
 not in the tariff
 25.00 = 25.00, floor 0.00
 free by fare, flat 50.00, ordinary
+23.4 kg, 22.9 covered, pays 0.00
 END

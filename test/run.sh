@@ -43,6 +43,14 @@ expect_total "$project/examples/by_weight.json" 56437.50
 "$PROGRAM" "$project/examples/by_weight.json" party.json --max-steps 0 > out
 tail -n 1 out | grep -q '^Total  *56437.50$' || fail "no steps: expected a total of 56437.50"
 
+# With the largest tolerance each bag is priced at 18 kg, which leaves 3,915 kg.
+sed 's/"pricing"/"tolerance_kg": 2, &/' "$project/examples/by_weight.json" > lenient
+"$PROGRAM" lenient party.json > out
+[ "$(grep -c '^B[0-9]*  *20.0 ' out)" = 300 ] || fail "tolerance: expected 300 readings of 20.0"
+grep -q '^Total  *48937.50$' out || fail "tolerance: expected a total of 48937.50"
+[ "$(tail -n 1 out)" = "Prices allow 2.0 kg a bag for the scale." ] ||
+  fail "tolerance: expected its line, and no warning"
+
 # The highest price and the heaviest bags that a tariff can have don't overflow.
 largest_party light 1000
 sed 's/"max_kg": 32/"max_kg": 1000/; s/12.50/1000000000/' "$project/examples/by_weight.json" > dear
