@@ -66,6 +66,17 @@ prints
     short   6.0  Bob       Bob's fare 3.0                    excess weight 37.50  37.50
     Total                                                                         87.50
 
+## Allowing for the scale
+
+A tariff may give `"tolerance_kg": 0.5`, from 0 to 2 with one decimal place. It's 0 if it's left out. Every accepted bag, special items included, is then priced as if it weighed that much less, but never less than 0.1 kg. A bag is still refused if the scale's reading is over `max_kg`.
+
+The receipt's kg column has the reading, and "Covered by" has the kilograms that were priced. A tolerance above 0 adds a line after the total, before any warning:
+
+    Bag      kg  Traveler  Covered by       Fees   EUR
+    red    23.5  Ann       Ann's fare 23.0  -     0.00
+    Total                                         0.00
+    Prices allow 0.5 kg a bag for the scale.
+
 ## The library
 
 `quote` in baggage.stet is the entry point, and that module has every type that a caller needs. In your own project, run `stet add DIR airline/baggage`, where DIR is this folder. Then:
@@ -83,7 +94,7 @@ pub fn price_for_ann(tariff: Tariff) -> Money {
 }
 ```
 
-It fails with `BadParty` or `NotInTariff`. Every valid party gets a quote. Each charge's `way` is `:ordinary`, `:free_place(source)` or `:flat_fee(fee)`, and `amount()` includes the flat fee.
+It fails with `BadParty` or `NotInTariff`. Every valid party gets a quote. Each charge's `way` is `:ordinary`, `:free_place(source)` or `:flat_fee(fee)`, and `amount()` includes the flat fee. Its `bag` has the weight that you gave, and its `covers` count the kilograms that were priced.
 
 Kilograms that aren't pooled have to be packed, which takes a search. After `max_steps` (`--max-steps`, ten million by default, which takes from half a second to a few) it stops, and quotes the cheapest way that it has found. So each quote has a `floor`, and no way of sharing out the bags costs less than that. The floor is the total, unless the search was stopped. Then, with no special items, it's what the party would pay if all of their fares pooled. If the floor is below the total, the receipt ends with a line such as
 
@@ -97,13 +108,14 @@ Items with flat fees take a search too, even by piece, for how many of each kind
 
 ## What's proved
 
-These are claims about `quote`, in baggage.stet. The longer arguments are in proofs/ and src/proofs/.
+These are claims about `quote`, in baggage.stet. The longer arguments are in proofs/ and src/proofs/. Where they speak of prices, allowances or the floor, a bag weighs its reading less the tolerance, and at least 0.1 kg. With no tolerance, that's its reading.
 
 For every quote, even one whose search was stopped:
-- Each bag is charged once, to one traveler, or refused once. It's refused exactly when it's over the absolute limit.
+- Each bag is charged once, to one traveler, or refused once, and comes back with the weight that it had. It's refused exactly when that reading is over the absolute limit, whatever the tolerance.
 - Weighing the bags in another order gives the same quote.
 - No way to send the special items and share out the accepted bags, at the tariff's prices, costs less than the floor, and the floor is never above the total. So a quote whose floor equals its total is the cheapest. That holds both by piece and by weight.
 - The floor is never below what the bags other than special items would cost alone, oversize fees included, by piece or if all fares pooled.
+- A larger tolerance never gives a floor above the total that the party had before, with the same `max_steps`. So it never costs more, unless the floor is below the new total.
 - The quote lists each allowance from the travelers' fares, memberships and prepaid extras once, and no others. Fares come first, then memberships, then prepaid ones.
 - A bag pays the oversize fee exactly when it's above its size limit, which is its kind's if that has one. The total is the sum of all the fees.
 
@@ -135,14 +147,14 @@ The proofs cover calls that end, and don't rule out a panic or limit the time th
 
 ## What's only tested
 
-- That the claims describe the right prices. Parties of up to six travelers and nine bags, or four and seven with special items, are compared with models that share nothing with the code or its claims.
+- That the claims describe the right prices. Parties of up to six travelers and nine bags, or four and seven with special items or a tolerance, are compared with models that share nothing with the code or its claims.
 - That the largest party and prices don't overflow. For a few larger parties the search ends within the limit on steps, but not for all.
 - That a stopped search gives the cheapest way that it found, and that a higher limit never gives a higher total.
 - That a kind's heaviest items take its free places, fares' first, that items with flat fees go round the travelers, and that one whose fee is 0 is never an ordinary bag.
 - The other choices that leave the total alone: the order in which bags are listed, which of a traveler's extra pieces pays which fee, who gets a bag when two give as much, and not buying an extra piece that saves nothing.
-- Which error an invalid party gets, reading the files, printing the receipt and its warning, and that the command has the library's default limit on steps.
+- Which error an invalid party gets, reading the files, printing the receipt with its warning and its line on the scale, and that the command has the library's default limit on steps.
 - That another project can add the library and call it.
 
 ## What's checked at run time
 
-The ranges of weights, sizes and prices, that extra fees don't fall, that the fares and memberships named for pooling or free places exist, and that no kind's size limit is below the tariff's. They're tested when a tariff or a party is read or built, and the proofs rely on them.
+The ranges of weights, sizes, prices and the tolerance, that extra fees don't fall, that the fares and memberships named for pooling or free places exist, and that no kind's size limit is below the tariff's. They're tested when a tariff or a party is read or built, and the proofs rely on them.
