@@ -96,7 +96,7 @@ pub fn price_for_ann(tariff: Tariff) -> Money {
 
 It fails with `BadParty` or `NotInTariff`. Every valid party gets a quote. Each charge's `way` is `:ordinary`, `:free_place(source)` or `:flat_fee(fee)`, and `amount()` includes the flat fee. Its `bag` has the weight that you gave, and its `covers` count the kilograms that were priced.
 
-Kilograms that aren't pooled have to be packed, which takes a search. After `max_steps` (`--max-steps`, ten million by default, which takes from half a second to a few) it stops, and quotes the cheapest way that it has found. So each quote has a `floor`, and no way of sharing out the bags costs less than that. The floor is the total, unless the search was stopped. Then, with no special items, it's what the party would pay if all of their fares pooled. If the floor is below the total, the receipt ends with a line such as
+Kilograms that aren't pooled have to be packed, which takes a search. After `max_steps` (`--max-steps`, ten million by default, which takes from half a second to about ten for the largest parties) it stops, and quotes the cheapest way that it has found. So each quote has a `floor`, and no way of sharing out the bags costs less than that. The floor is the total, unless the search was stopped. Then, with no special items, it's what the party would pay if all of their fares pooled. If the floor is below the total, the receipt ends with a line such as
 
     This may not be the cheapest price. None is below 225.00 EUR.
 
