@@ -108,20 +108,20 @@ Items with flat fees take a search too, even by piece, for how many of each kind
 
 ## What's proved
 
-These are claims about `quote`, in baggage.stet. The longer arguments are in proofs/ and src/proofs/. Where they speak of prices, allowances or the floor, a bag weighs its reading less the tolerance, and at least 0.1 kg. With no tolerance, that's its reading.
+These are claims about `quote`, in baggage.stet. The longer arguments are in proofs/ and src/proofs/. Where they speak of prices, allowances or the floor, a bag weighs its reading less the tolerance, and at least 0.1 kg. With no tolerance, that's its reading. The warning is the receipt's line for a quote whose floor is below its total. Nothing is proved about how far such a total is above the cheapest price.
 
 For every quote, even one whose search was stopped:
 - Each bag is charged once, to one traveler, or refused once, and comes back with the weight that it had. It's refused exactly when that reading is over the absolute limit, whatever the tolerance.
 - Weighing the bags in another order gives the same quote.
-- No way to send the special items and share out the accepted bags, at the tariff's prices, costs less than the floor, and the floor is never above the total. So a quote whose floor equals its total is the cheapest. That holds both by piece and by weight.
-- The floor is never below what the bags other than special items would cost alone, oversize fees included, by piece or if all fares pooled.
-- A larger tolerance never gives a floor above the total that the party had before, with the same `max_steps`. So it never costs more, unless the floor is below the new total.
+- The party can't pay less than the floor, however it sends its special items and shares out its bags. The floor is never above the total, so a quote without the warning is the cheapest.
+- The floor is at least what the party would pay without its special items, oversize fees included. By weight, that's what it would pay if all of its fares pooled.
+- With the same `max_steps`, a larger tolerance never costs more, unless the new quote has the warning. Even then, its floor isn't above the old total.
 - The quote lists each allowance from the travelers' fares, memberships and prepaid extras once, and no others. Fares come first, then memberships, then prepaid ones.
 - A bag pays the oversize fee exactly when it's above its size limit, which is its kind's if that has one. The total is the sum of all the fees.
 
 Of special items:
 - An item on a free place belongs to a traveler who has that place for its kind, and no place carries two. A flat fee is the one for the item's kind. Neither way uses an allowance, or pays for a piece or for weight.
-- Saying what a bag is never gives a floor above the total that the party had before, with the same `max_steps`. So it never costs more, unless the floor is below the new total.
+- With the same `max_steps`, giving a bag a `kind` never costs more, unless the new quote has the warning. Even then, its floor isn't above the old total.
 
 Of the bags that travel as ordinary ones, by piece:
 - No allowance covers two bags. A bag is on one of its own traveler's allowances, or else on an extra piece. It pays the heavy fee exactly when it's over its piece's limit.
@@ -131,17 +131,20 @@ Of the bags that travel as ordinary ones, by piece:
 And by weight:
 - No allowance gives more kilograms than it has, and none covers another traveler's bag unless both fares pool.
 - No bag has excess while an allowance that its traveler may use has kilograms left. Each pool spends its allowances in the order in which they're listed.
-- The weight fees add up to the party's excess, rounded up, at the tariff's rate. Each bag pays for the kilograms of it that it starts, and never for more than its own excess rounded up. So a bag that's fully covered pays no weight fee.
+- The weight fees add up to the party's excess, rounded up, at the tariff's rate. Going down the list of bags, each pays what it adds to that sum, which is never more than the fee for its own excess alone. So a bag that's fully covered pays no weight fee.
 - Nobody gives more kilograms to a bag than the traveler it belongs to.
 
 On who gets a quote:
 - An invalid party never does. That's one with no travelers, more than 99 travelers or 300 bags, a name or tag that's repeated, empty or padded, or a fare, a membership or a kind that the tariff lacks.
-- A valid party always does, whatever `max_steps` is.
+- A valid party is never rejected, whatever `max_steps` is.
 
-On when the floor equals the total:
-- With at least the default `max_steps`, it does for nine travelers with seven bags, four with ten, or two with fourteen, whatever their items. By piece or if everybody pools, it does for up to 40 bags with items of up to three kinds.
-- With no special items, it does by piece, if everybody pools, and whenever the search ends within its limit.
-- With no special items, it also does if `max_steps` is at least (pools + 1) ^ bags, where those who pool count as one pool and each other traveler as another.
+The floor equals the total, so there's no warning, in each of these cases. Refused bags count among the bags and items here.
+- With at least the default `max_steps`, whatever the fares and items: up to nine travelers with up to seven bags in all, four with ten, or two with fourteen.
+- With at least the default `max_steps`, by piece or if everybody pools: up to 40 bags, with items of up to three kinds.
+- With no special items: by piece, if everybody pools, or if the search wasn't stopped.
+- With no special items: if `max_steps` is at least (pools + 1) ^ bags, where those who pool count as one pool and each other traveler as another.
+
+For other parties, it isn't proved that the search uses all of `max_steps` before it stops.
 
 The proofs cover calls that end, and don't rule out a panic or limit the time that a step takes. They stop at the `Quote`, so they say nothing about the files or the receipt.
 
