@@ -5,6 +5,7 @@ import baggage {
   WeightRates, quote,
 }
 import random { Rng }
+import ./samples
 
 fn limits_of(tariff: Tariff, traveler: Traveler) -> List<Limit> {
   var limits = tariff.fares.get(traveler.fare) else panic("the fare was drawn from the tariff")
@@ -43,19 +44,24 @@ fn price(tariff: Tariff, travelers: [Traveler], carried: [List<Bag>]) -> Money {
       fees += piece_fees(rates, limits_of(tariff, traveler), carried[at], 0)
     }
     :by_weight(rates) => {
-      var pooled_tenths = 0, excess_tenths = 0
-      for at, traveler in travelers {
-        over = carried[at].sum(bag => bag.kg.units)
-          - limits_of(tariff, traveler).sum(limit => limit.units)
-        is_pooled = rates.pooling_fares.has(traveler.fare)
-        if is_pooled { pooled_tenths += over } else { excess_tenths += max(over, 0) }
-      }
-
-      fees += rates.fee_per_kg * ((excess_tenths + max(pooled_tenths, 0) + 9) / 10)
+      loads = carried.map(bags => bags.sum(bag => bag.kg.units))
+      fees += rates.fee_per_kg * ((excess_tenths(tariff, travelers, loads) + 9) / 10)
     }
   }
 
   fees
+}
+
+// The party's excess weight before it's rounded, if each traveler carries so many tenths.
+fn excess_tenths(tariff: Tariff, travelers: [Traveler], loads: [Int]) -> Int {
+  :by_weight(rates) = tariff.pricing else panic("only kilograms are in excess")
+  var pooled = 0, separate = 0
+  for at, traveler in travelers {
+    over = loads[at] - limits_of(tariff, traveler).sum(limit => limit.units)
+    if rates.pooling_fares.has(traveler.fare) { pooled += over } else { separate += max(over, 0) }
+  }
+
+  separate + max(pooled, 0)
 }
 
 fn cheapest(tariff: Tariff, travelers: [Traveler], bags: [Bag], carried: [List<Bag>]) -> Money {
@@ -437,4 +443,73 @@ test "with a tolerance, a quote is the cheapest for lighter bags, and a larger o
   }
 
   expect savings > 0  // Otherwise no tolerance mattered.
+}
+
+// Lists each way to lower the quote's excess by handing over one ordinary bag, or swapping two.
+fn easy_savings(tariff: Tariff, travelers: [Traveler], result: Quote) -> List<Text> {
+  ordinary = result.charges.filter(charge => charge.way is :ordinary)
+  tenths = ordinary.map(charge => as_priced(tariff, charge.bag).kg.units)
+  var loads = List.filled(travelers.size, 0), savings = List<Text>()
+  for at, charge in ordinary { loads[charge.traveler] += tenths[at] }
+
+  excess = excess_tenths(tariff, travelers, loads)
+  for at, charge in ordinary {
+    moves = List.filled_by(travelers.size, to => (to, 0, "to {travelers[to].name}"))
+    swaps = List.filled_by(ordinary.size, other => {
+      (Int(ordinary[other].traveler), tenths[other], "for {ordinary[other].bag.tag}")
+    })
+
+    for (to, in_return, how) in moves + swaps {
+      var after = copy loads
+      after[charge.traveler] -= tenths[at] - in_return
+      after[to] += tenths[at] - in_return
+      if excess_tenths(tariff, travelers, after) < excess { savings.push("{charge.bag.tag} {how}") }
+    }
+  }
+
+  savings
+}
+
+fn unpooled_tariff() -> Tariff {
+  samples.tariff_with(:by_weight(WeightRates { fee_per_kg: 12.50 }))
+}
+
+fn group_of(economy: Size, business: Size, saver: Size) -> List<Traveler> {
+  fares = List<Text>.filled(economy, "economy")
+    + List<Text>.filled(business, "business")
+    + List<Text>.filled(saver, "saver")
+  List.filled_by(fares.size, at => Traveler { name: "T{at + 1}", fare: fares[at] })
+}
+
+test "a group of 16 doesn't pay for a swap, in either order of weighing" {
+  set_time_limit(120s)
+  bags = samples.bags([
+    22.8, 22.4, 22.2, 21.4, 21.3, 20.9, 20.8, 19.9, 19.3, 18.7, 17.3, 16.7, 16.6, 16.6, 15.7, 15.7,
+    15.3, 13.6, 12.5, 12.5, 12.4, 12.3, 11.9, 11.5, 11.4, 11.0, 10.6, 10.6, 9.5,
+  ])
+
+  travelers = group_of(economy: 10, business: 3, saver: 3)
+  result = quote(unpooled_tariff(), Party { travelers, bags })
+  expect easy_savings(unpooled_tariff(), travelers, result) == []
+  expect 50 <= result.total <= 112.50
+  expect quote(unpooled_tariff(), Party { travelers, bags: bags.reversed() }) == result
+}
+
+test "a ski club of 20 doesn't pay for a swap" {
+  set_time_limit(120s)
+  suitcases = samples.bags([
+    32, 32, 29.5, 29.3, 28.7, 28.6, 28, 27.9, 27.9, 26.6, 26.5, 26.5, 22.8, 22, 21.7, 18, 17.2,
+    17.1, 17, 16.7, 15.6, 15.1, 14.3, 12.8, 10.3, 8.7,
+  ])
+
+  skis = samples.bags([
+    9, 9, 8.6, 8.3, 7.6, 7.6, 7.5, 6.7, 6.4, 6.4, 6.2, 6.2, 5.9, 5.3, 5.1, 5.1, 4.7, 4.6, 4.6, 4.5,
+  ]).map(bag => Bag { ..bag, tag: "skis {bag.tag}", size_cm: 215, kind: "skis" })
+  var travelers = group_of(economy: 12, business: 6, saver: 2)
+  travelers[12].prepaid = [5]
+
+  tariff = samples.with_items(unpooled_tariff())
+  result = quote(tariff, Party { travelers, bags: suitcases + skis })
+  expect result.floor == result.total or easy_savings(tariff, travelers, result) == []
+  expect result.total <= 125
 }
