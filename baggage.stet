@@ -173,6 +173,15 @@ pub spec fn floor_covers_other_bags(quoted: Quote, tariff: Tariff, travelers: [T
     and quoted.floor.units >= rules_for(tariff, travelers, quoted.allowances).cost_if_pooled(others)
 }
 
+// By weight, neither handing an ordinary bag to another traveler, nor swapping two, lowers the
+// party's excess before it's rounded.
+pub spec fn has_no_easy_saving(quoted: Quote, tariff: Tariff, travelers: [Traveler]) -> Bool {
+  ordinary = ordinary_in(priced_charges(quoted, tariff))
+  travelers.size > 0
+    and rules_for(tariff, travelers, quoted.allowances)
+      .has_no_easy_saving(ordinary, bags_of(ordinary))
+}
+
 pub spec fn adds_up(quoted: Quote) -> Bool { quoted.total.units == cost(quoted.charges) }
 
 pub spec fn is_valid(tariff: Tariff, travelers: [Traveler], bags: [Bag]) -> Bool {
@@ -256,6 +265,10 @@ pub fn quote(tariff: Tariff, party: Party, max_steps: Size = default_max_steps) 
   claim if succeeds { floor_holds_if_heavier(result, tariff, party.travelers) }
   claim if succeeds {
     result.floor <= result.total and floor_covers_other_bags(result, tariff, party.travelers)
+  }
+
+  claim if succeeds and result.floor < result.total {
+    has_no_easy_saving(result, tariff, party.travelers)
   }
 
   claim succeeds == is_valid(tariff, party.travelers, party.bags)
@@ -431,6 +444,10 @@ fn quote_in_order(tariff: Tariff, travelers: [Traveler], bags: [Bag], max_steps:
   claim if succeeds { floor_holds_if_heavier(result, tariff, travelers) }
   claim if succeeds {
     result.floor <= result.total and floor_covers_other_bags(result, tariff, travelers)
+  }
+
+  claim if succeeds and result.floor < result.total {
+    has_no_easy_saving(result, tariff, travelers)
   }
 
   claim succeeds == is_valid(tariff, travelers, bags)

@@ -150,6 +150,32 @@ pub spec fn Kilograms.is_bill_for(self, charges: [Charge], bags: [Bag]) -> Bool 
     }
 }
 
+// The rival gives the bags to the same travelers, but for one that's handed over or two that are
+// swapped.
+pub spec fn is_move_or_swap(charges: [Charge], rival: [Charge]) -> Bool {
+  rival.size == charges.size and any a in 0..charges.size {
+    any b in 0..charges.size {
+      (a == b
+          or (rival[a].traveler == charges[b].traveler
+            and rival[b].traveler == charges[a].traveler))
+        and every at, charge in charges {
+          at == a or at == b or rival[at].traveler == charge.traveler
+        }
+    }
+  }
+}
+
+// No move or swap leaves less weight uncovered, however the allowances are then spent.
+pub spec fn Kilograms.has_no_easy_saving(self, charges: [Charge], bags: [Bag]) -> Bool {
+  opaque
+
+  every rival: List<Charge> {
+    if @permits(rival, bags) and is_move_or_swap(charges, rival) {
+      charges.sum(charge => uncovered(charge)) <= rival.sum(charge => uncovered(charge))
+    }
+  }
+}
+
 // Those who pool share one pool, and each of the others has their own.
 pub spec fn pool_count(is_pooled: [Bool]) -> Int {
   is_pooled.count(pools => not pools) + Int(is_pooled.has(true))

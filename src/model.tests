@@ -513,3 +513,59 @@ test "a ski club of 20 doesn't pay for a swap" {
   expect result.floor == result.total or easy_savings(tariff, travelers, result) == []
   expect result.total <= 125
 }
+
+// A group whose bags weigh about as much as its allowances, which is where searches are stopped.
+// Few fares pool, and the lighter bags may be items with flat fees that are close to their price.
+fn draw_tight_group(edit rng: Rng, has_items: Bool) -> (Tariff, Party) {
+  pooling_fares = pick<List<Text>>(edit rng, [[], [], ["saver"], ["light", "business"]])
+  var tariff = samples.tariff_with(:by_weight(WeightRates { fee_per_kg: 12.50, pooling_fares }))
+  tariff.tolerance_kg = pick<Kg>(edit rng, [0, 0, 0.5])
+  for kind in ["x", "y", "z"] {
+    tariff.special_items[kind] = SpecialItem { fee: Money(5 + rng.below(60)) }
+  }
+
+  travelers = List.filled_by(5 + rng.below(10), at => Traveler {
+    name: "T{at}",
+    fare: pick<Str>(edit rng, ["light", "saver", "economy", "economy", "economy", "business"]),
+    prepaid: if rng.below(3) == 0 { [Kg(1 + rng.below(10))] } else { [] },
+  })
+
+  var bags = List<Bag>()
+  var tenths = travelers.sum(traveler => limits_of(tariff, traveler).sum(limit => limit.units))
+  while tenths > 0 {
+    var bag = Bag { tag: "B{bags.size}", kg: Kg.units(90 + rng.below(140)), size_cm: 150 }
+    if has_items and rng.below(3) == 0 {
+      bag = Bag {
+        ..bag,
+        kg: Kg.units(40 + rng.below(60)),
+        kind: pick<Text>(edit rng, ["x", "y", "z"]),
+      }
+    }
+
+    tenths -= bag.kg.units
+    bags.push(bag)
+  }
+
+  (tariff, Party { travelers, bags })
+}
+
+test "wherever a group's search stops, no move or swap saves, and going on costs no more" {
+  var rng = random.new(each(0..8)), warnings = 0
+  has_items = each(true, false)
+  for _ in 0..25 {
+    (tariff, party) = draw_tight_group(edit rng, has_items)
+    var earlier = quote(tariff, party, 0).total
+    for max_steps in List.filled_by(16, at => Size(at * at * at)) {
+      result = quote(tariff, party, max_steps)
+      expect result.floor <= result.total <= earlier
+      expect result.total == price_of_ways(tariff, party.travelers, result)
+      earlier = result.total
+      if result.floor < result.total {
+        expect easy_savings(tariff, party.travelers, result) == []
+        warnings += 1
+      }
+    }
+  }
+
+  expect warnings > 0  // Otherwise no search was stopped.
+}

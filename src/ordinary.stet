@@ -61,6 +61,13 @@ pub spec fn Rules.is_bill_for(self, charges: [Charge], bags: [Bag]) -> Bool {
   }
 }
 
+// By piece there's no excess weight to save.
+pub spec fn Rules.has_no_easy_saving(self, charges: [Charge], bags: [Bag]) -> Bool {
+  opaque
+
+  if self is :by_weight(kilograms) { kilograms.has_no_easy_saving(charges, bags) } else { true }
+}
+
 pub spec fn Rules.sizes(self) -> Sizes {
   match self {
     :by_piece(pieces) => pieces.sizes
