@@ -6,7 +6,7 @@ import ./charge {
   Charge, Cover, Sharing, Sizes, charges_each_once, cost, held_by_travelers, is_no_heavier,
   pays_for_size, size_cost, weights_of,
 }
-import ./packing { are_enough_steps, can_be_packed, has_pool_for_each, numbers, tenths }
+import ./packing { are_enough_steps, can_be_packed, has_pool_for_each, numbers, rooms_left_by, tenths }
 import ./party { Allowance, Bag }
 import ./proofs/packings { are_amounts, is_packing, load, overflow }
 import ./tariff { Kg, Money, Price }
@@ -248,24 +248,7 @@ fn excess_of(weights: [Kg], capacities: [Kg], pools: [Size]) -> Kg {
   proved require has_pool_for_each(pools, weights.size, capacities.size)
   claim result.units == packings.excess(tenths(weights), tenths(capacities), numbers(pools))
 
-  var rooms = copy capacities
-  for bag, weight in weights {
-    invariant rooms.size == capacities.size and every pool, room in rooms {
-      room.units
-        == capacities[pool].units - load(tenths(weights)[..bag], numbers(pools)[..bag], pool)
-    }
-
-    prove every pool in 0..rooms.size {
-      load(tenths(weights)[..bag + 1], numbers(pools)[..bag + 1], pool)
-        == load(tenths(weights)[..bag], numbers(pools)[..bag], pool)
-          + if pools[bag] == pool { weight.units } else { 0 }
-    } by {
-      packings.load_with_last(tenths(weights)[..bag + 1], numbers(pools)[..bag + 1], pool)
-    }
-
-    rooms[pools[bag]] -= weight
-  }
-
+  rooms = rooms_left_by(weights, capacities, pools)
   prove rooms.map(room => max(-room.units, 0)) == range_list(0, rooms.size)
     .map(pool => overflow(tenths(weights), tenths(capacities), numbers(pools), pool))
   rooms.sum(room => max(-room, 0))

@@ -8,7 +8,7 @@
 part proofs/steps, proofs/search
 
 import ./proofs/exchanges { none_suits_before, suits }
-import ./proofs/packings { are_amounts, excess, is_packing, least }
+import ./proofs/packings { are_amounts, excess, is_packing, least, load }
 import ./tariff { Kg }
 
 // A pool for each bag. `is_finished` is false if the search reached its limit first.
@@ -85,6 +85,34 @@ pub fn pack(weights: [Kg], capacities: [Kg], max_steps: Size) -> Packed {
   packing = best.placed.map(pool => pool else search.largest_first[0])
   prove completes(numbers(packing), best.placed, capacities.size)
   Packed { pools: packing, is_finished: true, steps: search.steps }
+}
+
+// What each pool has left once the bags are in it. That's below zero if it's overfilled.
+pub fn rooms_left_by(weights: [Kg], capacities: [Kg], pools: [Size]) -> List<Kg> {
+  proved require has_pool_for_each(pools, weights.size, capacities.size)
+  claim result.size == capacities.size and every pool, room in result {
+    room.units == capacities[pool].units - load(tenths(weights), numbers(pools), pool)
+  }
+
+  var rooms = copy capacities
+  for bag, weight in weights {
+    invariant rooms.size == capacities.size and every pool, room in rooms {
+      room.units
+        == capacities[pool].units - load(tenths(weights)[..bag], numbers(pools)[..bag], pool)
+    }
+
+    prove every pool in 0..rooms.size {
+      load(tenths(weights)[..bag + 1], numbers(pools)[..bag + 1], pool)
+        == load(tenths(weights)[..bag], numbers(pools)[..bag], pool)
+          + if pools[bag] == pool { weight.units } else { 0 }
+    } by {
+      packings.load_with_last(tenths(weights)[..bag + 1], numbers(pools)[..bag + 1], pool)
+    }
+
+    rooms[pools[bag]] -= weight
+  }
+
+  rooms
 }
 
 // A pool for every bag, and the room that's left empty. The less of that, the less excess.
