@@ -24,6 +24,7 @@ SPEC.md is a brief, so these were decided here. Each says what the program does 
 10. We couldn't have paid less than the floor. It's never above the total, and never below what our bags other than special items would cost alone, oversize fees included, by piece or if all of our fares pooled. It equals the total whenever the search ends within its limit.
 11. Saying what a bag is never costs us more, unless the receipt has the warning.
 12. A larger tolerance never costs us more, unless the receipt has the warning.
+13. By weight, if our receipt has the warning, then neither handing one bag to another of us, nor swapping two bags, lowers our excess weight before it's rounded. That covers every bag that travels as an ordinary one, special items included.
 
 ## Other rules
 - Weights have one decimal place and prices have two. A finer number is rejected, and never rounded. Either may be written in quotes, as `"0.5"`.
@@ -51,7 +52,7 @@ SPEC.md is a brief, so these were decided here. Each says what the program does 
 - A pooled bag belongs to the traveler who gives the most to it, from all of their allowances together. A tie goes to the one whose allowance is spent on it first.
 - By weight, a bag pays for each kilogram of the party's excess that it starts, heaviest bag first. So one with a little excess may show no fee.
 - Unused prepaid allowances aren't refunded. So prepaid kilograms aren't spared while another pool has free ones.
-- A search that reaches its limit, even a limit of 0, gives the cheapest way of sharing out the bags that it found. With no special items, the floor is then what the party would pay if all of their fares pooled.
+- A search that reaches its limit, even a limit of 0, gives the cheapest way of sharing out the bags that it found. If that's above the floor, bags are first moved and swapped, so rule 13 holds below the default limit too. With no special items, the floor is then what the party would pay if all of their fares pooled.
 - With flat fees to choose among, the limit on steps holds separately for trying the choices and for packing. A party small enough that any one packing fits in the limit has all of it for each. If the choices aren't all tried, the floor leaves out the flat fees, and the weight of every item that could pay one.
 - If the tolerance is above 0, a line straight after the total gives it, with one decimal place, even if no bag was accepted.
 - If the floor is below the total, the receipt ends with a warning that gives the floor. The command still exits with 0.

@@ -156,6 +156,14 @@ test "a search that reaches its limit gives a whole quote, with the pooled price
   expect result.floor == 75 and result.total >= 75  // The refused bag adds nothing to the floor.
 }
 
+// Handing B3 to T1 would leave 3.4 kg in place of 3.7, which are both charged as 4.
+test "a quote without the warning is left as the search found it" {
+  party = Party { travelers: travelers_on(["economy", "saver"]), bags: bags([20.9, 13.2, 5.5]) }
+  result = quote(samples.tariff_with(:by_weight(WeightRates { fee_per_kg: 12.50 })), party)
+  expect result.total == 50 and result.floor == 50
+  expect result.charges.map(charge => charge.traveler) == [0, 1, 1]
+}
+
 test "a party that all pools needs no search" {
   party = Party { travelers: travelers_on(["economy", "business"]), bags: bags([32, 30, 28]) }
   result = quote(weight_tariff(), party, max_steps: 0)

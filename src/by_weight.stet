@@ -6,9 +6,12 @@ import ./charge {
   Charge, Cover, Sharing, Sizes, charges_each_once, cost, held_by_travelers, is_no_heavier,
   pays_for_size, size_cost, weights_of,
 }
-import ./packing { are_enough_steps, can_be_packed, has_pool_for_each, numbers, rooms_left_by, tenths }
+import ./packing {
+  are_enough_steps, can_be_packed, has_pool_for_each, numbers, rooms_left_by, tenths,
+}
 import ./party { Allowance, Bag }
 import ./proofs/packings { are_amounts, is_packing, load, overflow }
+import ./settling { settle }
 import ./tariff { Kg, Money, Price }
 
 // The kilograms that a party can use. `is_pooled` has an item for each traveler.
@@ -233,7 +236,24 @@ pub fn Kilograms.share(self, weights: [Kg], capacities: [Kg], max_steps: Size) -
   proof @packing_costs_no_less(tenths(weights), numbers(packed.pools))
   fees = @weight_fee(0, excess_of(weights, capacities, packed.pools))
   floor = if packed.is_finished { fees } else { @pooled_fees(weights, capacities) }
-  Sharing { fees, floor, holders: packed.pools, steps: packed.steps }
+  Sharing { fees, floor, holders: packed.pools, steps: packed.steps, earlier: packed.earlier }
+}
+
+// Returns a sharing that costs no more, and whose excess no move or swap lowers. The earlier
+// holders are settled too, since a worse start may end better, and more steps must never cost more.
+pub fn Kilograms.settled(self, weights: [Kg], capacities: [Kg], sharing: Sharing) -> Sharing {
+  var best = settle(weights, capacities, sharing.holders)
+  var least = excess_of(weights, capacities, best)
+  for start in sharing.earlier {
+    holders = settle(weights, capacities, start)
+    excess = excess_of(weights, capacities, holders)
+    if excess < least {
+      best = holders
+      least = excess
+    }
+  }
+
+  Sharing { fees: @weight_fee(0, least), floor: sharing.floor, holders: best, steps: sharing.steps }
 }
 
 // What the weights would cost if everybody pooled.

@@ -31,6 +31,9 @@ pub data Sharing {
   floor: Money,              // No other way costs less.
   holders: List<Size> = [],  // by weight, the traveler whose kilograms each bag draws on
   steps: Size = 0,           // that it took to find
+
+  // If the search was stopped, the other holders that lower limits on steps would give.
+  earlier: List<List<Size>> = [],
 }
 
 // What the tariff says about size, for ordinary bags and for each kind of special item.

@@ -227,7 +227,7 @@ fn pooled_price(tariff: Tariff, travelers: [Traveler], bags: [Bag]) -> Money {
 
 test "wherever the search stops, the price is sound, the floor holds, and going on costs no more" {
   var rng = random.new(each(0..4)), above_cheapest = 0
-  for _ in 0..150 {
+  for _ in 0..400 {
     tariff = draw_tariff(edit rng, is_by_piece: false)
     traveler_count = 2 + rng.below(5)
     bag_count = 4 + rng.below(6)
@@ -568,4 +568,18 @@ test "wherever a group's search stops, no move or swap saves, and going on costs
   }
 
   expect warnings > 0  // Otherwise no search was stopped.
+}
+
+// More steps improve this party's first choice of flat fees. A later choice then no longer looks
+// the cheapest, but it still is once bags are swapped.
+test "a higher limit doesn't lose a saving that a lower one found by swapping" {
+  var tariff = unpooled_tariff()
+  tariff.special_items["x"] = SpecialItem { fee: 40 }
+  tariff.special_items["y"] = SpecialItem { fee: 30 }
+  var bags = samples.bags([26.9, 25.8, 24.1, 21, 20.7, 19.6, 17.5, 9.9, 10.6, 8.7, 6.2, 6.1])
+  for at, kind in ["x", "y", "x", "y"] { bags[8 + at].kind = Text(kind) }
+
+  party = Party { travelers: group_of(economy: 5, business: 1, saver: 1), bags }
+  totals = List.filled_by(40, at => quote(tariff, party, at * 50).total)
+  expect totals.reversed().is_sorted() and totals[39] < totals[0]
 }

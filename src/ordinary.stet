@@ -205,6 +205,15 @@ pub fn Ordinary.share(self, weights: [Kg], max_steps: Size) -> Sharing {
   }
 }
 
+// Returns a sharing that costs no more, and whose excess weight no move or swap lowers.
+pub fn Ordinary.settled(self, weights: [Kg], sharing: Sharing) -> Sharing {
+  if @rules is :by_weight(kilograms) {
+    kilograms.settled(weights, @rooms, sharing)
+  } else {
+    sharing
+  }
+}
+
 // Returns a charge for each bag, given a sharing of their weights.
 pub fn Ordinary.charges(self, bags: [Bag], sharing: Sharing) -> List<Charge> {
   proved require is_heaviest_first(bags) and @rules.is_sharing_of(sharing, weights_of(bags))

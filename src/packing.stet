@@ -11,8 +11,12 @@ import ./proofs/exchanges { none_suits_before, suits }
 import ./proofs/packings { are_amounts, excess, is_packing, least, load }
 import ./tariff { Kg }
 
-// A pool for each bag. `is_finished` is false if the search reached its limit first.
-pub data Packed { pools: List<Size>, is_finished: Bool, steps: Size }
+pub data Packed {
+  pools: List<Size>,  // one for each bag
+  is_finished: Bool,  // false if the search reached its limit first
+  steps: Size,
+  earlier: List<List<Size>> = [],  // if it did, the other packings that lower limits would give
+}
 
 type OutOfSteps {}
 
@@ -35,12 +39,17 @@ pub spec fn has_pool_for_each(pools: [Size], bag_count: Int, pool_count: Int) ->
   pools.size == bag_count and every pool in pools { pool < pool_count }
 }
 
+pub spec fn are_packings(packings: [List<Size>], bag_count: Int, pool_count: Int) -> Bool {
+  every pools in packings { has_pool_for_each(pools, bag_count, pool_count) }
+}
+
 // Returns a pool for each weight, such that the total excess, rounded up to a kilogram, is least.
 // If that takes more than `max_steps`, it returns the packing with the least excess so far.
 pub fn pack(weights: [Kg], capacities: [Kg], max_steps: Size) -> Packed {
   require capacities.size > 0
   proved require can_be_packed(weights, capacities)
   claim has_pool_for_each(result.pools, weights.size, capacities.size)
+  claim are_packings(result.earlier, weights.size, capacities.size)
   claim result.is_finished or Search.open_pool failed _
   claim if result.is_finished {
     excess(tenths(weights), tenths(capacities), numbers(result.pools)).ceil_div(10)
@@ -76,7 +85,12 @@ pub fn pack(weights: [Kg], capacities: [Kg], max_steps: Size) -> Packed {
 
   start = Progress { excess: 0, weight_left: weights.sum(), room_left: capacities.sum() }
   search.open_pool(start) catch _ {
-    return Packed { pools: search.fallback.pools, is_finished: false, steps: max_steps }
+    return Packed {
+      pools: search.fallback.pools,
+      is_finished: false,
+      steps: max_steps,
+      earlier: search.earlier,
+    }
   }
 
   best = search.best else panic("the first branch always ends in a packing")
@@ -159,6 +173,7 @@ type Search {
   // What to return if the steps run out. `best` counts its leftover bags as all excess, though some
   // of that may fit, so a later `best` can really cost more than an earlier one. This never does.
   fallback: Fallback,
+  earlier: List<List<Size>> = [],  // the pools of each fallback before this one
 
   // The least excess with which each set of bags has been put in each set of pools.
   seen: Map<List<u64>, Kg> = Map(),
@@ -173,6 +188,7 @@ type Search {
   }
   claim if @best is some(best) { are_below(best.placed, @capacities.size) }
   claim has_pool_for_each(@fallback.pools, @weights.size, @capacities.size)
+  claim are_packings(@earlier, @weights.size, @capacities.size)
 
 spec fn are_below(placed: [Size?], pool_count: Int) -> Bool {
   every choice in placed {
@@ -476,5 +492,8 @@ fn Search.keep(edit self, progress: Progress) {
   // Topping up is slow where many bags are left over, and can't beat a fallback that's full.
   if @fallback.unused == 0 { return }
   topped_up = top_up(@placed, @weights, @capacities)
-  if topped_up.unused < @fallback.unused { @fallback = topped_up }
+  if topped_up.unused < @fallback.unused {
+    @earlier.push(@fallback.pools)
+    @fallback = topped_up
+  }
 }

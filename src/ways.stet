@@ -79,7 +79,7 @@ pub fn choose(lineup: Lineup, ordinary: Ordinary, max_steps: Size) -> Chosen {
   )
   if fewest == most {
     plan = plan_for(lineup, ordinary, fewest, max_steps)
-    return Chosen { floor: plan.floor(), plan }
+    return conclude(lineup, ordinary, plan, [], plan.floor())
   }
 
   guess = first_guess(lineup, ordinary)
@@ -88,6 +88,8 @@ pub fn choose(lineup: Lineup, ordinary: Ordinary, max_steps: Size) -> Chosen {
     ordinary,
     counts: List.filled_by(fewest.size, at => nearest_first(lineup.groups[at], guess.apart[at])),
     floor: guess.fees(),
+    leads: [guess],
+    least_unsearched: guess.fees(),
     best: guess,
     choices_left: max_steps / (lineup.entries.size + lineup.traveler_count),
     steps_left: max_steps,
@@ -105,10 +107,29 @@ pub fn choose(lineup: Lineup, ordinary: Ordinary, max_steps: Size) -> Chosen {
       ordinary.lighter_cost_no_more(lineup.weights(most), lineup.weights(other))
     }
 
-    return Chosen { plan: search.best, floor: ordinary.quick_floor(lineup.ordinary_weights(most)) }
+    floor = ordinary.quick_floor(lineup.ordinary_weights(most))
+    return conclude(lineup, ordinary, search.best, search.leads, floor)
   }
 
-  Chosen { plan: search.best, floor: search.floor }
+  conclude(lineup, ordinary, search.best, search.leads, search.floor)
+}
+
+// Takes the best plan as it is if that meets the floor. Otherwise it settles that plan and the
+// leads, and takes the cheapest.
+fn conclude(lineup: Lineup, ordinary: Ordinary, best: Plan, leads: [Plan], floor: Money) -> Chosen {
+  if best.fees() == floor { return Chosen { plan: best, floor } }
+
+  var plan = settled(lineup, ordinary, best)
+  for lead in leads {
+    rival = settled(lineup, ordinary, lead)
+    if rival.fees() < plan.fees() { plan = rival }
+  }
+
+  Chosen { plan, floor }
+}
+
+fn settled(lineup: Lineup, ordinary: Ordinary, plan: Plan) -> Plan {
+  Plan { ..plan, sharing: ordinary.settled(lineup.ordinary_weights(plan.apart), plan.sharing) }
 }
 
 // A party with many kinds has too many choices to try, and its price then rests on this. It finds
@@ -175,6 +196,10 @@ type Search {
   floor: Money,  // No plan for a choice that has been tried costs less.
   choices_left: Size,
   steps_left: Size,
+
+  // The plans to settle besides the best. Settling one for each choice would take too long.
+  leads: List<Plan>,
+  least_unsearched: Money,  // of the leads that had no steps for their packing
 
   // The party has so few bags that any one packing is sure to finish within the limit, so packings
   // don't use the steps up. That's what makes a small family sure of the cheapest price.
@@ -279,5 +304,19 @@ fn Search.try_choice(edit self, apart: [Size]) {
   plan = plan_for(@lineup, @ordinary, apart, @steps_left)
   if not @is_small { @steps_left -= plan.sharing.steps }
   @floor = min(@floor, plan.floor())
+  @note_lead(plan)
   if plan.fees() < @best.fees() { @best = plan }
+}
+
+// A higher limit must never cost more, so it has to keep each lead of a lower one, unless it finds
+// a plan that settling that lead couldn't beat. So a plan that had no steps is compared only with
+// others that had none, and not with the best, which more steps would improve.
+fn Search.note_lead(edit self, plan: Plan) {
+  if plan.fees() == plan.floor() { return }
+  if plan.sharing.steps == 0 {
+    if plan.fees() >= @least_unsearched { return }
+    @least_unsearched = plan.fees()
+  }
+
+  @leads.push(plan)
 }

@@ -117,3 +117,14 @@ diff stopped out
 
 "$PROGRAM" tight party.json --max-steps 100000000 > out
 tail -n 1 out | grep -q '^Total  *50.00$' || fail "finished: expected 50.00 and no warning"
+
+# A group of 16 who don't pool, whose cheapest price takes ten times the default limit to show.
+sed 's/"pooling_fares": \[.*\]/"pooling_fares": []/' "$project/examples/by_weight.json" > unpooled
+on_fare() { seq -s, -f "{\"name\": \"T%g\", \"fare\": \"$1\"}" "$2" "$3"; }
+travelers="$(on_fare economy 1 10),$(on_fare business 11 13),$(on_fare saver 14 16)"
+bags=$(printf '%s\n' 22.8 22.4 22.2 21.4 21.3 20.9 20.8 19.9 19.3 18.7 17.3 16.7 16.6 16.6 15.7 \
+  15.7 15.3 13.6 12.5 12.5 12.4 12.3 11.9 11.5 11.4 11.0 10.6 10.6 9.5 |
+  awk '{ print "{\"tag\": \"B" NR "\", \"kg\": " $1 ", \"size_cm\": 150}" }' | paste -sd,)
+echo "{\"travelers\": [$travelers], \"bags\": [$bags]}" > party.json
+"$PROGRAM" unpooled party.json --max-steps 100000000 > out
+tail -n 1 out | grep -q '^Total  *50.00$' || fail "group of 16: expected 50.00 and no warning"
