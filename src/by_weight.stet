@@ -7,9 +7,10 @@ import ./charge {
   pays_for_size, size_cost, weights_of,
 }
 import ./packing {
-  are_enough_steps, can_be_packed, has_pool_for_each, numbers, rooms_left_by, tenths,
+  are_enough_steps, are_packings, can_be_packed, has_pool_for_each, numbers, rooms_left_by, tenths,
 }
 import ./party { Allowance, Bag }
+import ./proofs/changes { is_settled, swapped }
 import ./proofs/packings { are_amounts, is_packing, load, overflow }
 import ./settling { settle }
 import ./tariff { Kg, Money, Price }
@@ -156,16 +157,19 @@ pub spec fn Kilograms.is_bill_for(self, charges: [Charge], bags: [Bag]) -> Bool 
 // The rival gives the bags to the same travelers, but for one that's handed over or two that are
 // swapped.
 pub spec fn is_move_or_swap(charges: [Charge], rival: [Charge]) -> Bool {
-  rival.size == charges.size and any a in 0..charges.size {
-    any b in 0..charges.size {
-      (a == b
-          or (rival[a].traveler == charges[b].traveler
-            and rival[b].traveler == charges[a].traveler))
-        and every at, charge in charges {
-          at == a or at == b or rival[at].traveler == charge.traveler
-        }
-    }
+  any a in 0..charges.size {
+    any b in 0..charges.size { differs_by(charges, rival, a, b) }
   }
+}
+
+// Bags `a` and `b` are swapped, or if they're the same bag, it may go to anyone.
+spec fn differs_by(charges: [Charge], rival: [Charge], a: Int, b: Int) -> Bool {
+  require 0 <= a < charges.size, 0 <= b < charges.size
+
+  rival.size == charges.size
+    and (a == b
+      or (rival[a].traveler == charges[b].traveler and rival[b].traveler == charges[a].traveler))
+    and every at, charge in charges { at == a or at == b or rival[at].traveler == charge.traveler }
 }
 
 // No move or swap leaves less weight uncovered, however the allowances are then spent.
@@ -209,6 +213,10 @@ pub spec fn Kilograms.fees_for(self, weights: [Int], holders: [Size]) -> Int {
   excess_fee(@fee_per_kg, packings.excess(weights, @rooms(), numbers(holders)))
 }
 
+pub spec fn Kilograms.is_settled(self, weights: [Int], holders: [Size]) -> Bool {
+  is_settled(weights, @rooms(), numbers(holders))
+}
+
 pub spec fn Kilograms.are_capacities(self, capacities: [Kg]) -> Bool {
   capacities.size == @is_pooled.size > 0
     and tenths(capacities) == @rooms()
@@ -220,6 +228,7 @@ pub spec fn Kilograms.are_capacities(self, capacities: [Kg]) -> Bool {
 pub fn Kilograms.share(self, weights: [Kg], capacities: [Kg], max_steps: Size) -> Sharing {
   proved require @are_capacities(capacities) and can_be_packed(weights, capacities)
   claim has_pool_for_each(result.holders, weights.size, @is_pooled.size)
+  claim are_packings(result.earlier, weights.size, @is_pooled.size)
   claim result.fees.units == @fees_for(tenths(weights), result.holders)
   claim @pooled(tenths(weights)) <= result.floor.units <= @least(tenths(weights))
   claim result.floor <= result.fees
@@ -242,9 +251,23 @@ pub fn Kilograms.share(self, weights: [Kg], capacities: [Kg], max_steps: Size) -
 // Returns a sharing that costs no more, and whose excess no move or swap lowers. The earlier
 // holders are settled too, since a worse start may end better, and more steps must never cost more.
 pub fn Kilograms.settled(self, weights: [Kg], capacities: [Kg], sharing: Sharing) -> Sharing {
+  proved require @are_capacities(capacities) and can_be_packed(weights, capacities)
+  proved require has_pool_for_each(sharing.holders, weights.size, @is_pooled.size)
+  proved require are_packings(sharing.earlier, weights.size, @is_pooled.size)
+  claim has_pool_for_each(result.holders, weights.size, @is_pooled.size)
+    and result.earlier.is_empty()
+  claim result.fees.units == @fees_for(tenths(weights), result.holders)
+  claim result.fees.units <= @fees_for(tenths(weights), sharing.holders)
+  claim @is_settled(tenths(weights), result.holders)
+
   var best = settle(weights, capacities, sharing.holders)
   var least = excess_of(weights, capacities, best)
   for start in sharing.earlier {
+    invariant has_pool_for_each(best, weights.size, @is_pooled.size)
+      and @is_settled(tenths(weights), best)
+    invariant least.units == packings.excess(tenths(weights), @rooms(), numbers(best))
+    invariant least.units <= packings.excess(tenths(weights), @rooms(), numbers(sharing.holders))
+
     holders = settle(weights, capacities, start)
     excess = excess_of(weights, capacities, holders)
     if excess < least {

@@ -7,7 +7,9 @@ import ./charge {
   Charge, Sharing, Sizes, charges_each_once, cost, held_by_travelers, is_heaviest_first,
   is_no_heavier, size_cost, sizes_in, weights_of,
 }
-import ./packing { are_enough_steps, fewer_need_no_more_steps, has_pool_for_each, tenths }
+import ./packing {
+  are_enough_steps, are_packings, fewer_need_no_more_steps, has_pool_for_each, tenths,
+}
 import ./party { Allowance, Bag, Traveler }
 import ./proofs/packings { are_amounts }
 import ./tariff { Kg, Money, Tariff }
@@ -123,8 +125,16 @@ pub spec fn Rules.is_sharing_of(self, sharing: Sharing, weights: [Int]) -> Bool 
     :by_piece(pieces) => sharing.fees.units == pieces.least(weights)
     :by_weight(kilograms) => has_pool_for_each(
       sharing.holders, weights.size, kilograms.is_pooled.size,
-    ) and sharing.fees.units == kilograms.fees_for(weights, sharing.holders)
+    )
+      and sharing.fees.units == kilograms.fees_for(weights, sharing.holders)
+      and are_packings(sharing.earlier, weights.size, kilograms.is_pooled.size)
   }
+}
+
+pub spec fn Rules.is_settled(self, sharing: Sharing, weights: [Int]) -> Bool {
+  opaque
+
+  if self is :by_weight(kilograms) { kilograms.is_settled(weights, sharing.holders) } else { true }
 }
 
 // Each is above zero, and they're heaviest first.
@@ -207,6 +217,10 @@ pub fn Ordinary.share(self, weights: [Kg], max_steps: Size) -> Sharing {
 
 // Returns a sharing that costs no more, and whose excess weight no move or swap lowers.
 pub fn Ordinary.settled(self, weights: [Kg], sharing: Sharing) -> Sharing {
+  proved require are_weights(tenths(weights)) and @rules.is_sharing_of(sharing, tenths(weights))
+  claim @rules.is_sharing_of(result, tenths(weights)) and result.fees <= sharing.fees
+  claim @rules.is_settled(result, tenths(weights))
+
   if @rules is :by_weight(kilograms) {
     kilograms.settled(weights, @rooms, sharing)
   } else {
@@ -221,12 +235,19 @@ pub fn Ordinary.charges(self, bags: [Bag], sharing: Sharing) -> List<Charge> {
   claim charges_each_once(result, bags, @rules.traveler_count())
   claim every charge in result { charge.way is :ordinary }
   claim cost(result) <= sharing.fees.units + size_cost(bags, @rules.sizes())
+  claim if @rules.is_settled(sharing, weights_of(bags)) { @rules.has_no_easy_saving(result, bags) }
 
   match @rules {
     :by_piece(pieces) => pieces.charges(bags)
     :by_weight(kilograms) => {
       charges = kilograms.bill(bags, sharing.holders)
       proof kilograms.bill_costs_no_more(charges, bags, sharing.holders)
+      prove if kilograms.is_settled(weights_of(bags), sharing.holders) {
+        kilograms.has_no_easy_saving(charges, bags)
+      } by {
+        kilograms.settled_has_no_easy_saving(charges, bags, sharing.holders)
+      }
+
       charges
     }
   }

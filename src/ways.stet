@@ -32,6 +32,10 @@ pub spec fn is_plan(plan: Plan, lineup: Lineup, ordinary: Ordinary) -> Bool {
     and ordinary.rules.is_sharing_of(plan.sharing, lineup.weights(plan.apart))
 }
 
+pub spec fn is_settled(plan: Plan, lineup: Lineup, ordinary: Ordinary) -> Bool {
+  ordinary.rules.is_settled(plan.sharing, lineup.weights(plan.apart))
+}
+
 pub spec fn has_one_choice(lineup: Lineup) -> Bool {
   every group in lineup.groups { group.fewest() == group.most() }
 }
@@ -55,6 +59,7 @@ pub fn choose(lineup: Lineup, ordinary: Ordinary, max_steps: Size) -> Chosen {
     if lineup.is_choice(apart) { result.floor.units <= least_with(lineup, ordinary, apart) }
   }
 
+  claim result.floor.units == fees or is_settled(result.plan, lineup, ordinary)
   claim if has_one_choice(lineup) {
     every packing.pack(_, _, _) returned packed {
       if packed.is_finished { result.floor.units == fees }
@@ -117,10 +122,21 @@ pub fn choose(lineup: Lineup, ordinary: Ordinary, max_steps: Size) -> Chosen {
 // Takes the best plan as it is if that meets the floor. Otherwise it settles that plan and the
 // leads, and takes the cheapest.
 fn conclude(lineup: Lineup, ordinary: Ordinary, best: Plan, leads: [Plan], floor: Money) -> Chosen {
+  proved require is_plan(best, lineup, ordinary)
+  proved require every lead in leads { is_plan(lead, lineup, ordinary) }
+  claim is_plan(result.plan, lineup, ordinary) and result.floor == floor
+  claim if best.flat_fees.units + best.sharing.fees.units == floor.units {
+    result.plan == best
+  } else {
+    is_settled(result.plan, lineup, ordinary)
+  }
+
   if best.fees() == floor { return Chosen { plan: best, floor } }
 
   var plan = settled(lineup, ordinary, best)
   for lead in leads {
+    invariant is_plan(plan, lineup, ordinary) and is_settled(plan, lineup, ordinary)
+
     rival = settled(lineup, ordinary, lead)
     if rival.fees() < plan.fees() { plan = rival }
   }
@@ -129,6 +145,9 @@ fn conclude(lineup: Lineup, ordinary: Ordinary, best: Plan, leads: [Plan], floor
 }
 
 fn settled(lineup: Lineup, ordinary: Ordinary, plan: Plan) -> Plan {
+  proved require is_plan(plan, lineup, ordinary)
+  claim is_plan(result, lineup, ordinary) and is_settled(result, lineup, ordinary)
+
   Plan { ..plan, sharing: ordinary.settled(lineup.ordinary_weights(plan.apart), plan.sharing) }
 }
 
@@ -207,6 +226,7 @@ type Search {
 }
   claim is_plan(@best, @lineup, @ordinary) and covers_the_rest(@floor.units, @lineup, @ordinary)
   claim @floor.units <= @best.flat_fees.units + @best.sharing.fees.units
+  claim every lead in @leads { is_plan(lead, @lineup, @ordinary) }
   claim @counts.size == @lineup.groups.size
     and every at, group in @lineup.groups { lists_counts(@counts[at], group) }
 
@@ -303,8 +323,8 @@ fn Search.try_choice(edit self, apart: [Size]) {
 
   plan = plan_for(@lineup, @ordinary, apart, @steps_left)
   if not @is_small { @steps_left -= plan.sharing.steps }
-  @floor = min(@floor, plan.floor())
   @note_lead(plan)
+  @floor = min(@floor, plan.floor())
   if plan.fees() < @best.fees() { @best = plan }
 }
 
@@ -312,6 +332,8 @@ fn Search.try_choice(edit self, apart: [Size]) {
 // a plan that settling that lead couldn't beat. So a plan that had no steps is compared only with
 // others that had none, and not with the best, which more steps would improve.
 fn Search.note_lead(edit self, plan: Plan) {
+  proved require is_plan(plan, @lineup, @ordinary)
+
   if plan.fees() == plan.floor() { return }
   if plan.sharing.steps == 0 {
     if plan.fees() >= @least_unsearched { return }

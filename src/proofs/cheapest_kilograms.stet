@@ -227,6 +227,68 @@ pub proof fn Kilograms.bill_costs_no_more(self, charges: [Charge], bags: [Bag], 
   )
 }
 
+// A rival that moves or swaps bags between travelers does the same between their pools.
+proof fn Kilograms.change_saves_nothing(
+  self,
+  charges: [Charge],
+  bags: [Bag],
+  holders: [Int],
+  rival: [Charge],
+) {
+  require @is_bill_for(charges, bags), held_by_travelers(@allowances, @is_pooled.size)
+  require is_packing(holders, bags.size, @is_pooled.size), @stays_in_pools(charges, holders)
+  require is_settled(weights_of(bags), @rooms(), holders)
+  require @permits(rival, bags), is_move_or_swap(charges, rival)
+  claim charges.sum(charge => uncovered(charge)) <= rival.sum(charge => uncovered(charge))
+
+  spec weights = weights_of(bags)
+  spec changed = @packing_of(rival)
+  @bill_is_as_good_as_packing(charges, bags, holders)
+  @excess_is_uncovered(rival, bags)
+  sharing_is_having_one_holder(@is_pooled)
+  if holders.find_where(holder => holder_of(@is_pooled, holder) != holder) is some(bag) {
+    prove @rooms()[holders[bag]] == 0
+    changes.stranded_is_least(weights, @rooms(), holders, bag, changed)
+  } else {
+    prove @packing_of(charges) == holders
+    prove every a in 0..bags.size {
+      every b in 0..bags.size {
+        if differs_by(charges, rival, a, b) {
+          packings.excess(weights, @rooms(), holders) <= packings.excess(weights, @rooms(), changed)
+        }
+      }
+    } by {
+      if differs_by(charges, rival, a, b) {
+        if a == b {
+          prove changed == holders.with_item_at(a, changed[a])
+        } else {
+          prove changed == swapped(holders, a, b)
+        }
+      }
+    }
+  }
+}
+
+pub proof fn Kilograms.settled_has_no_easy_saving(
+  self,
+  charges: [Charge],
+  bags: [Bag],
+  holders: [Size],
+) {
+  require @is_bill_for(charges, bags), held_by_travelers(@allowances, @is_pooled.size)
+  require has_pool_for_each(holders, bags.size, @is_pooled.size)
+  require @stays_in_pools(charges, numbers(holders)), @is_settled(weights_of(bags), holders)
+  claim @has_no_easy_saving(charges, bags)
+
+  prove every rival: List<Charge> {
+    if @permits(rival, bags) and is_move_or_swap(charges, rival) {
+      charges.sum(charge => uncovered(charge)) <= rival.sum(charge => uncovered(charge))
+    }
+  } by {
+    @change_saves_nothing(charges, bags, numbers(holders), rival)
+  }
+}
+
 pub proof fn Kilograms.least_is_least(self, charges: [Charge], bags: [Bag]) {
   require @permits(charges, bags), held_by_travelers(@allowances, @is_pooled.size)
   claim @least(weights_of(bags)) + size_cost(bags, @sizes) <= cost(charges)

@@ -1,0 +1,137 @@
+// What one move or swap does to a packing's excess, and what it is for none of them to lower it.
+import ./packings { are_amounts, excess, is_packing, load, overflow }
+
+pub spec fn swapped(packing: [Int], a: Int, b: Int) -> List<Int> {
+  require 0 <= a < packing.size, 0 <= b < packing.size
+
+  packing.with_item_at(a, packing[b]).with_item_at(b, packing[a])
+}
+
+pub spec fn is_settled(weights: [Int], rooms: [Int], packing: [Int]) -> Bool {
+  opaque
+
+  now = excess(weights, rooms, packing)
+  every bag in 0..packing.size {
+    (every pool in 0..rooms.size {
+      now <= excess(weights, rooms, packing.with_item_at(bag, pool))
+    })
+      and every other in 0..packing.size {
+        now <= excess(weights, rooms, swapped(packing, bag, other))
+      }
+  }
+}
+
+pub spec fn room_left(weights: [Int], rooms: [Int], packing: [Int], pool: Int) -> Int {
+  (rooms.get(pool) else 0) - load(weights, packing, pool)
+}
+
+// What it adds to the excess to shift this much from one pool to another, given the room they have
+// left.
+pub spec fn added_by(shifted: Int, from_room: Int, to_room: Int) -> Int {
+  max(-from_room - shifted, 0) + max(shifted - to_room, 0) - max(-from_room, 0) - max(-to_room, 0)
+}
+
+pub proof fn after_move(weights: [Int], rooms: [Int], packing: [Int], bag: Int, to: Int) {
+  require is_packing(packing, weights.size, rooms.size)
+  require 0 <= bag < weights.size, 0 <= to < rooms.size
+
+  spec from = packing[bag]
+  spec moved = packing.with_item_at(bag, to)
+  claim every pool in 0..rooms.size {
+    load(weights, moved, pool)
+      == load(weights, packing, pool)
+        - (if pool == from { weights[bag] } else { 0 })
+        + if pool == to { weights[bag] } else { 0 }
+  }
+
+  claim excess(weights, rooms, moved)
+    == excess(weights, rooms, packing)
+      + if from == to {
+        0
+      } else {
+        added_by(
+          weights[bag],
+          room_left(weights, rooms, packing, from),
+          room_left(weights, rooms, packing, to),
+        )
+      }
+
+  prove weights.with_item_at(bag, weights[bag]) == weights
+  prove every pool in 0..rooms.size {
+    load(weights, moved, pool)
+      == load(weights, packing, pool)
+        - (if pool == from { weights[bag] } else { 0 })
+        + if pool == to { weights[bag] } else { 0 }
+  } by {
+    packings.load_after_change(weights, packing, bag, weights[bag], to, pool)
+  }
+
+  pools = range_list(0, rooms.size)
+  sum_differs_at(
+    pools,
+    from,
+    it => if it == from {
+      overflow(weights, rooms, moved, it)
+    } else {
+      overflow(weights, rooms, packing, it)
+    },
+    it => overflow(weights, rooms, packing, it),
+  )
+  sum_differs_at(
+    pools,
+    to,
+    it => overflow(weights, rooms, moved, it),
+    it => if it == from {
+      overflow(weights, rooms, moved, it)
+    } else {
+      overflow(weights, rooms, packing, it)
+    },
+  )
+}
+
+pub proof fn after_swap(weights: [Int], rooms: [Int], packing: [Int], a: Int, b: Int) {
+  require is_packing(packing, weights.size, rooms.size)
+  require 0 <= a < weights.size, 0 <= b < weights.size
+  claim excess(weights, rooms, swapped(packing, a, b))
+    == excess(weights, rooms, packing)
+      + if packing[a] == packing[b] {
+        0
+      } else {
+        added_by(
+          weights[a] - weights[b],
+          room_left(weights, rooms, packing, packing[a]),
+          room_left(weights, rooms, packing, packing[b]),
+        )
+      }
+
+  after_move(weights, rooms, packing, a, packing[b])
+  after_move(weights, rooms, packing.with_item_at(a, packing[b]), b, packing[a])
+}
+
+// A settled packing leaves a bag in a pool that never had room only if every pool is full.
+pub proof fn stranded_is_least(
+  weights: [Int],
+  rooms: [Int],
+  packing: [Int],
+  bag: Int,
+  rival: [Int],
+) {
+  require are_amounts(weights), are_amounts(rooms), is_settled(weights, rooms, packing)
+  require is_packing(packing, weights.size, rooms.size), is_packing(rival, weights.size, rooms.size)
+  require 0 <= bag < weights.size, weights[bag] > 0, rooms[packing[bag]] == 0
+  claim excess(weights, rooms, packing) <= excess(weights, rooms, rival)
+
+  packings.load_after_change(weights, packing, bag, 0, packing[bag], packing[bag])
+  packings.load_is_an_amount(
+    weights.with_item_at(bag, 0),
+    packing.with_item_at(bag, packing[bag]),
+    packing[bag],
+  )
+  prove every pool in 0..rooms.size { load(weights, packing, pool) >= rooms[pool] } by {
+    after_move(weights, rooms, packing, bag, pool)
+  }
+
+  packings.loads_add_up(weights, packing, rooms.size)
+  prove excess(weights, rooms, packing) == weights.sum() - rooms.sum()
+  packings.excess_is_within(weights, rooms, rival)
+}

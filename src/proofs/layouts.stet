@@ -1,0 +1,60 @@
+// Why a layout in which no bag has a change to make is settled. A swap that saves takes weight out
+// of one of its two pools, so it's a change for the heavier bag.
+part of settling
+
+spec fn Layout.excess(self) -> Int {
+  excess(tenths(@weights), tenths(@capacities), numbers(@pools))
+}
+
+// The change takes weight out of the bag's pool, and that lowers the excess.
+spec fn Layout.saves(self, bag: Int, change: Change) -> Bool {
+  0 <= bag < @pools.size and match change {
+    :move(pool) => pool < @rooms.size
+      and is_saving(@weights[bag].units, @rooms[@pools[bag]].units, @rooms[pool].units)
+    :swap(other) => other < @pools.size
+      and is_saving(
+        @weights[bag].units - @weights[other].units,
+        @rooms[@pools[bag]].units,
+        @rooms[@pools[other]].units,
+      )
+  }
+}
+
+spec fn is_saving(shifted: Int, from_room: Int, to_room: Int) -> Bool {
+  shifted > 0 and changes.added_by(shifted, from_room, to_room) < 0
+}
+
+spec fn Layout.has_no_change_for(self, bag: Int) -> Bool {
+  opaque
+
+  (every pool in 0..@rooms.size { not @saves(bag, :move(pool)) })
+    and every other in 0..@pools.size { not @saves(bag, :swap(other)) }
+}
+
+proof fn Layout.no_change_is_settled(self) {
+  require every weight in @weights { weight > 0 }
+  require every bag in 0..@pools.size { @has_no_change_for(bag) }
+
+  spec weights = tenths(@weights)
+  spec rooms = tenths(@capacities)
+  spec packing = numbers(@pools)
+  claim is_settled(weights, rooms, packing)
+
+  prove every bag in 0..@pools.size {
+    every pool in 0..rooms.size {
+      @excess() <= excess(weights, rooms, packing.with_item_at(bag, pool))
+    }
+  } by {
+    changes.after_move(weights, rooms, packing, bag, pool)
+    prove not @saves(bag, :move(pool))
+  }
+
+  prove every bag in 0..@pools.size {
+    every other in 0..@pools.size {
+      @excess() <= excess(weights, rooms, swapped(packing, bag, other))
+    }
+  } by {
+    changes.after_swap(weights, rooms, packing, bag, other)
+    prove not @saves(bag, :swap(other)) and not @saves(other, :swap(bag))
+  }
+}
