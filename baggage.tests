@@ -130,6 +130,13 @@ test "spaces inside, capitals and other characters at the ends are kept as they 
   expect result.total == 0 and result.charges.any(charge => charge.bag.tag == other)
 }
 
+test "accents, capitals and alphabets tell names and tags apart, and nothing is rewritten" {
+  party = party_of(["Zo\u{eb}", "Zoe", "zoe\u{308}"], ["red\u{200e}", "A1", "\u{410}1"])
+  result = quote(piece_tariff(), party)
+  expect result.total == 0
+  expect result.charges.map(charge => charge.bag.tag) == ["A1", "red\u{200e}", "\u{410}1"]
+}
+
 test "a fare or a membership may still be blank or padded" {
   var tariff = piece_tariff()
   tariff.memberships[""] = [23]

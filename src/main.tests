@@ -77,6 +77,36 @@ test "a blank or padded name or tag exits with 1, and the message says which" wi
   })
 }
 
+fn is_rejected(result: CommandResult, exit_code: u8, words: [Str]) -> Bool {
+  result.exit_code == exit_code
+    and result.stdout == ""
+    and words.all(it => result.stderr.contains(it))
+}
+
+test "two tags that read alike exit with 1, even if one bag would be refused" with scenarios {
+  with_examples(() => {
+    second = (each("red\u{200e}", "r\u{200b}ed"), each("20", "33"), 150)
+    write_party([("Ann", "economy")], [("red", "20", 150), second])
+    expect is_rejected(run_command("piece party"), 1, ["two bags are tagged"])
+  })
+}
+
+test "two names that read alike exit with 1" with scenarios {
+  with_examples(() => {
+    names = each(["Zo\u{eb}", "Zoe\u{308}"], ["Ann Lee", "Ann\u{a0}Lee"])
+    expect is_rejected(run_by_piece(names, ["red", "blue"]), 1, ["two travelers are named"])
+  })
+}
+
+test "a name or tag that reads as blank or padded exits with 1" with scenarios {
+  with_examples(() => {
+    bad = each("\u{a0}", "\u{200e}", "red\u{3000}", "red \u{200e}")
+    why = "is blank, or has space at an end"
+    expect is_rejected(run_by_piece(["Ann"], [bad]), 1, ["the tag", why])
+    expect is_rejected(run_by_piece([bad], ["red"]), 1, ["the name", why])
+  })
+}
+
 test "names may have spaces inside or differ by capitals, and a tag may be Total" with scenarios {
   with_examples(() => {
     result = run_by_piece(["Ann Lee", "ann lee"], ["Total", "red bag"])
