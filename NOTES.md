@@ -3,7 +3,7 @@
 ## Open questions
 SPEC.md is a brief, so these were decided here. Each says what the program does today.
 
-- **Does the tolerance apply to the absolute weight limit?** No. The ticket speaks only of prices, and rule 4 must always hold. So with a limit of 32 kg, a bag that reads 32.1 kg is refused whatever the tolerance.
+- **Is the Kelvin sign the letter K?** Yes. Accented letters are compared in Unicode's normal form NFC, which also equates the few other characters that Unicode calls the same, such as the ohm sign and omega. Full-width letters and ligatures stay different.
 - **Can one party mix pricing by piece and by weight?** No. A tariff uses one of the two, as a route does.
 - **What does pooling mean by piece?** Bags come to the scale with no owner, so any bag may go to any traveler, whatever the fare. Two pieces never combine to carry one heavier bag. Only kilograms are pooled.
 - **Who permits pooling?** The tariff lists the fares that pool. All travelers on those fares share one pool, including their membership and prepaid kilograms.
@@ -34,8 +34,8 @@ SPEC.md is a brief, so these were decided here. Each says what the program does 
 - A bag that's exactly at a weight or size limit is within it.
 - A refused bag costs nothing, even if it's oversized, and the other bags are still priced.
 - Each traveler needs a different name, and each bag a different tag. A party needs a traveler, but may have no bags.
-- A party is rejected if a name or a tag, even a refused bag's, is empty, or begins or ends with a space, a tab, a carriage return or a line feed. The message says whether it's a name or a tag, and which.
-- Nothing is trimmed, and names or tags are the same only if they're spelled exactly alike, capitals included. Spaces inside are fine, and a bag may be tagged "Total".
+- A party is rejected if a name or a tag, even a refused bag's, reads as empty, as having a space at either end, or like another. README.md says how they're read. The message says whether it's a name or a tag, and gives it as it was spelled. A repeat is reported before a blank.
+- Spaces inside are fine, and two in a row differ from one. A bag may be tagged "Total".
 - A fare or a membership that the tariff lacks is an error, and so is an unknown field in a file, or a pooling fare that isn't among the fares.
 - A bag's kind that the tariff lacks is an error too, even on a refused bag. A tariff is rejected if a kind names a fare or a membership that it lacks, or has an `over_cm` below the tariff's.
 - A special item travels on a free place, for its kind's flat fee, or as an ordinary bag. In the first two ways it uses no allowance, pays nothing for its weight, and isn't an extra piece.

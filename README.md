@@ -32,7 +32,12 @@ A fare, a membership and a traveler's `prepaid` each give a list of allowances i
 
 Either way, a bag over `max_kg` is refused, and one whose `size_cm` (length + width + height) is above `oversize.over_cm` pays `oversize.fee`.
 
-Each traveler needs a different name, and each bag a different tag. None may be empty or padded, which is to begin or end with a space, a tab, a carriage return or a line feed. Nothing is trimmed.
+Each traveler needs a different name, and each bag a different tag. None may be empty, or padded with a space at either end. They're judged by how they read:
+- The invisible characters that Unicode calls default ignorable, such as direction marks, are left out.
+- Every Unicode white space character, such as a tab or a no-break space, counts as a plain space.
+- An accented letter is the same whether it's one character or a letter with combining marks.
+
+Capitals and accents tell names apart. So do letters of different alphabets that look alike, so "A1" with a Latin A and "А1" with a Cyrillic one are two tags. Nothing is trimmed or rewritten, and a caller gets back what it gave.
 
 ## Special items
 

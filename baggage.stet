@@ -9,6 +9,7 @@ import ./src/charge {
   Sizes, are_alike_or_heavier, bags_of, charges_each_once, cost, is_heaviest_first, ordinary_in,
   pays_for_size, size_cost, size_fee, sizes_in, total, weights_of,
 }
+import ./src/labels { first_repeat, is_blank_or_padded, is_label, reading }
 import ./src/ordinary { Ordinary, rules_for }
 import ./src/packing { are_enough_steps, fewer_need_no_more_steps }
 import ./src/party {
@@ -196,17 +197,10 @@ pub spec fn is_party(travelers: [Traveler], bags: [Bag]) -> Bool {
 
   1 <= travelers.size <= 99
     and bags.size <= 300
-    and travelers.all_distinct(traveler => traveler.name)
-    and bags.all_distinct(bag => bag.tag)
-    and (every traveler in travelers { is_label(traveler.name) })
-    and every bag in bags { is_label(bag.tag) }
-}
-
-// A name or a tag isn't empty, and neither of its ends is a space, a tab or part of a line break.
-pub spec fn is_label(text: Str) -> Bool {
-  text.size > 0 and every end in [text[0], text[text.size - 1]] {
-    end != ' ' and end != '\t' and end != '\r' and end != '\n'
-  }
+    and travelers.all_distinct(traveler => reading(traveler.name))
+    and bags.all_distinct(bag => reading(bag.tag))
+    and (every traveler in travelers { is_label(reading(traveler.name)) })
+    and every bag in bags { is_label(reading(bag.tag)) }
 }
 
 // How many separate pools of kilograms the party has. By piece there are none.
@@ -549,22 +543,4 @@ fn check_party(travelers: [Traveler], bags: [Bag]) {
   if bags.first_where(bag => is_blank_or_padded(bag.tag)) is some(bag) {
     fail BadParty.blank_or_padded_tag(bag.tag)
   }
-}
-
-const padding = ascii_set(" \t\r\n")
-
-fn is_blank_or_padded(text: Str) -> Bool {
-  claim result == not is_label(text)
-
-  text.is_empty() or padding.has(text[0]) or padding.has(text[text.size - 1])
-}
-
-fn first_repeat(names: [Text]) -> Text? {
-  claim (result is none) == names.all_distinct(name => name)
-
-  for at, name in names {
-    if names[..at].has(name) { return name }
-  }
-
-  none
 }

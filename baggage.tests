@@ -114,7 +114,7 @@ fn party_of(names: [Str], tags: [Str], kg: Weight = 20) -> Party {
 
 test "a blank or padded name or tag is rejected, even on a bag that would be refused" {
   tariff = each(piece_tariff(), weight_tariff())
-  pad = each(" ", "\t", "\r", "\n")
+  pad = each(" ", "\t", "\r", "\n", "\u{a0}", "\u{b}", "\u{c}")
   bad: Text = each("", "{pad}", "{pad}x", "x{pad}")
   expect quote(tariff, party_of(["x", bad], ["x"])) fails BadParty.blank_or_padded_name(name)
     and name == bad
@@ -124,8 +124,13 @@ test "a blank or padded name or tag is rejected, even on a bag that would be ref
   ) fails BadParty.blank_or_padded_tag(tag) and tag == bad
 }
 
-test "spaces inside, capitals and other characters at the ends are kept as they are" {
-  other = each("ann lee", "Ann  Lee", "Ann\tLee", "Ann Lee\u{a0}", "\u{b}Ann Lee\u{c}", "Zoë")
+test "a tab inside a name reads as a space" {
+  party = party_of(["Ann Lee", "Ann\tLee"], [])
+  expect quote(piece_tariff(), party) fails BadParty.repeated_name("Ann\tLee")
+}
+
+test "spaces inside and capitals are kept as they are" {
+  other = each("ann lee", "Ann  Lee", "Ann\t Lee", "Zoë")
   result = quote(piece_tariff(), party_of(["Ann Lee", other], ["Ann Lee", other]))
   expect result.total == 0 and result.charges.any(charge => charge.bag.tag == other)
 }
