@@ -433,6 +433,43 @@ test "a bag that's lighter than the tolerance is priced at 0.1 kg" with scenario
 const ski_tariff_json: Str = embed "../examples/special_items.json"
 const ski_trip_json: Str = embed "../examples/ski_trip.json"
 
+// Writes the example tariff with one more kind, whose fee is 5.
+fn write_tariff_with_kind(kind: Str) {
+  added = "{json.encode(kind)}: \{ \"fee\": 5 }, \"stroller\""
+  write_file("tariff", ski_tariff_json.replace(`"stroller"`, added))
+}
+
+test "a kind that reads as blank, padded or repeated exits with 2, even if no bag is one"
+    with scenarios {
+  with_examples(() => {
+    blank = "a special item's name is blank, or has space at an end"
+    repeated = "two special items have names that read the same"
+    (kind, why) = each(("", blank), (" x", blank), ("skis\u{200e}", repeated))
+    write_tariff_with_kind(kind)
+    expect run_command("tariff family") == failure(2, "tariff: {why}")
+  })
+}
+
+fn run_with_golf_bag(kind: Text) -> CommandResult {
+  write_tariff_with_kind("golf bag")
+  write_file("party", json.encode(Party {
+    travelers: [baggage.Traveler { name: "Ann", fare: "light" }],
+    bags: [baggage.Bag { tag: "red", kg: 20, size_cm: 150, kind }],
+  }))
+
+  run_command("tariff party")
+}
+
+test "a kind may have a space inside, and a bag has to spell it exactly" with scenarios {
+  with_examples(() => {
+    result = run_with_golf_bag("golf bag")
+    expect result.stdout.contains("golf bag 5.00") and total_of(result) == "5.00"
+
+    misspelled = run_with_golf_bag(each("golf\u{a0}bag", "golf bag\u{200e}"))
+    expect is_rejected(misspelled, 1, ["the tariff has no special item"])
+  })
+}
+
 test "special items get the tolerance too" with scenarios {
   with_examples(() => {
     write_file("tariff", with_tolerance(ski_tariff_json))
