@@ -1,6 +1,7 @@
 // Spells names in many ways, and expects them to be judged by how they read. What each spelling
 // reads as is written out here, and doesn't come from the unicode package.
-import baggage { BadParty, Bag, Party, Traveler, quote }
+import baggage { BadParty, Bag, Party, Tariff, Traveler, quote }
+import json
 import random { Rng }
 import ./samples
 
@@ -128,6 +129,21 @@ test "names and tags are judged by how they read, and come back as they were spe
     (spelled, verdict) = draw_pair(edit rng)
     expect verdict_on(spelled, ["red"]) == verdict
     expect verdict_on(["Ann"], spelled) == verdict
+  }
+}
+
+test "kinds are judged as tags are, and keep their spelling" {
+  var rng = random.new(each(0..4))
+  without_kinds = json.encode(samples.piece_tariff())
+  for _ in 0..1000 {
+    (spelled, verdict) = draw_pair(edit rng)
+    kinds = spelled.map(kind => "{json.encode(kind)}:\{}").join(",")
+    text = without_kinds.replace(`"special_items":{}`, "\"special_items\":\{{kinds}}")
+    if verdict == :accepted {
+      expect json.decode_strict<Tariff>(text).special_items.keys() == spelled
+    } else {
+      expect json.decode_strict<Tariff>(text) fails json.Error { .. }
+    }
   }
 }
 
