@@ -38,6 +38,7 @@ SPEC.md is a brief, so these were decided here. Each says what the program does 
 - Spaces inside are fine, and two in a row differ from one. A bag may be tagged "Total".
 - A fare or a membership that the tariff lacks is an error, and so is an unknown field in a file, or a pooling fare that isn't among the fares.
 - A bag's kind that the tariff lacks is an error too, even on a refused bag. A tariff is rejected if a kind names a fare or a membership that it lacks, or has an `over_cm` below the tariff's.
+- A tariff is rejected if a kind's name reads as empty, padded or like another kind's, whatever the party brings. Fares and memberships may have any names.
 - A special item travels on a free place, for its kind's flat fee, or as an ordinary bag. In the first two ways it uses no allowance, pays nothing for its weight, and isn't an extra piece.
 - For each kind, a traveler has a free place if their fare is in `free_fares`, and one more if their membership is in `free_memberships`. Naming one twice gives no more.
 - A kind's accepted items take its free places in the receipt's order. Fares' places go before memberships', each in the travelers' order.

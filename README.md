@@ -41,7 +41,7 @@ Capitals and accents tell names apart. So do letters of different alphabets that
 
 ## Special items
 
-A tariff may name kinds of special item, and a bag with `"kind": "skis"` is one. Each of a kind's four fields is optional.
+A tariff may name kinds of special item, and a bag with `"kind": "skis"` is one. A kind's name has to meet the same rules as a tag, or the tariff is rejected, and a bag has to spell it exactly as the tariff does. Each of a kind's four fields is optional.
 
     "special_items": {
       "skis": { "fee": 50, "over_cm": 300, "free_memberships": ["gold"] },

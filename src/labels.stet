@@ -1,4 +1,4 @@
-// Names and tags are for people, so they're judged by how they read, and not by their bytes.
+// Names, tags and kinds are for people, so they're judged by how they read, and not by their bytes.
 import unicode
 
 // The text without its invisible characters, with a plain space for each kind of white space, and
@@ -16,7 +16,7 @@ pub fn reading(text: Str) -> Text {
   unicode.nfc(visible)
 }
 
-// What a name or a tag reads as isn't empty, and neither of its ends is a space.
+// What a label reads as isn't empty, and neither of its ends is a space.
 pub spec fn is_label(text: Str) -> Bool {
   text.size > 0 and text[0] != ' ' and text[text.size - 1] != ' '
 }

@@ -1,5 +1,6 @@
 // What the airline supplies: allowances by fare and membership, and its charges.
 import json { Json }
+import ./labels
 
 pub type Money = Decimal(2)
 pub type Kg = Decimal(1)
@@ -32,7 +33,11 @@ pub data Tariff {
     special_items.all((_, item) => item.free_memberships.all(name => memberships.has(name))),
     "free_memberships names a membership that isn't in memberships",
     special_items.all((_, item) => (item.over_cm else oversize.over_cm) >= oversize.over_cm),
-    "a special item's over_cm is below the tariff's"
+    "a special item's over_cm is below the tariff's",
+    labels.first_repeat(special_items.keys()) is none,
+    "two special items have names that read the same",
+    special_items.all((kind, _) => not labels.is_blank_or_padded(kind)),
+    "a special item's name is blank, or has space at an end"
 
 pub Tariff is Json
 
