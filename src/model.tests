@@ -583,3 +583,12 @@ test "a higher limit doesn't lose a saving that a lower one found by swapping" {
   totals = List.filled_by(40, at => quote(tariff, party, at * 50).total)
   expect totals.reversed().is_sorted() and totals[39] < totals[0]
 }
+
+test "no move or swap saves for the largest group" {
+  set_time_limit(120s)
+  var rng = random.new(1)
+  travelers = group_of(economy: 20, business: 70, saver: 9)
+  bags = samples.bags(List.filled_by(300, _ => Kg.units(139 + rng.below(61))))
+  result = quote(unpooled_tariff(), Party { travelers, bags }, max_steps: 10_000)
+  expect result.floor < result.total and easy_savings(unpooled_tariff(), travelers, result) == []
+}
