@@ -107,6 +107,8 @@ Kilograms that aren't pooled have to be packed, which takes a search. After `max
 
 A caller with a display of its own should compare `floor` with `total`, and say the same.
 
+By weight, a receipt with this warning still keeps one simple rule. Neither handing one bag to another traveler, nor swapping two bags, lowers the party's excess weight before it's rounded. That covers every bag that travels as an ordinary one, special items included, at any `max_steps`. The rule says nothing of which items pay a flat fee, or of longer chains of changes, and either may still save money. With the warning, adding a prepaid allowance or a tolerance can also raise the total.
+
 The hard parties are those that don't pool, and whose bags are close in weight and nearly fill their allowances. In trials of these, none with up to 17 bags reached the limit. With 18 bags about one in 300 did, even with only four travelers. For nine travelers with 22 bags it was about one in 12, and 20 of 30 in a later trial with widely different allowances. It's common for the largest groups. A higher `max_steps` often lets the search finish, and never gives a higher total.
 
 Items with flat fees take a search too, even by piece, for how many of each kind should pay. It starts from a good guess, and has `max_steps` of its own, of which each choice takes one for every bag and every traveler. The default is enough for 40 bags of three kinds, or for 14 bags of any kinds. If it's stopped, the floor is what the bags that have to travel as ordinary ones would cost, by piece or pooled, with everybody's oversize fees. That may be far below the total, even where the total is the cheapest.
@@ -138,9 +140,10 @@ And by weight:
 - No bag has excess while an allowance that its traveler may use has kilograms left. Each pool spends its allowances in the order in which they're listed.
 - The weight fees add up to the party's excess, rounded up, at the tariff's rate. Going down the list of bags, each pays what it adds to that sum, which is never more than the fee for its own excess alone. So a bag that's fully covered pays no weight fee.
 - Nobody gives more kilograms to a bag than the traveler it belongs to.
+- If the quote has the warning, neither handing one of these bags to another traveler, nor swapping two, lowers the party's excess before it's rounded.
 
 On who gets a quote:
-- An invalid party never does. That's one with no travelers, more than 99 travelers or 300 bags, a name or tag that's repeated, empty or padded, or a fare, a membership or a kind that the tariff lacks.
+- An invalid party never does. That's one with no travelers, more than 99 travelers or 300 bags, a name or tag that reads as repeated, empty or padded, or a fare, a membership or a kind that the tariff lacks. Working out how a name or tag reads is only tested.
 - A valid party is never rejected, whatever `max_steps` is.
 
 The floor equals the total, so there's no warning, in each of these cases. Refused bags count among the bags and items here.
@@ -157,7 +160,8 @@ The proofs cover calls that end, and don't rule out a panic or limit the time th
 
 - That the claims describe the right prices. Parties of up to six travelers and nine bags, or four and seven with special items or a tolerance, are compared with models that share nothing with the code or its claims.
 - That the largest party and prices don't overflow. For a few larger parties the search ends within the limit on steps, but not for all.
-- That a stopped search gives the cheapest way that it found, and that a higher limit never gives a higher total.
+- That a stopped search gives the cheapest way that it found, that a higher limit never gives a higher total, and that no bags are moved or swapped once the search has met the floor.
+- How a name, a tag or a kind reads: which characters are left out, which are spaces, and which spellings of a letter are the same.
 - That a kind's heaviest items take its free places, fares' first, that items with flat fees go round the travelers, and that one whose fee is 0 is never an ordinary bag.
 - The other choices that leave the total alone: the order in which bags are listed, which of a traveler's extra pieces pays which fee, who gets a bag when two give as much, and not buying an extra piece that saves nothing.
 - Which error an invalid party gets, reading the files, printing the receipt with its warning and its line on the scale, and that the command has the library's default limit on steps.
@@ -165,4 +169,4 @@ The proofs cover calls that end, and don't rule out a panic or limit the time th
 
 ## What's checked at run time
 
-The ranges of weights, sizes, prices and the tolerance, that extra fees don't fall, that the fares and memberships named for pooling or free places exist, and that no kind's size limit is below the tariff's. They're tested when a tariff or a party is read or built, and the proofs rely on them.
+The ranges of weights, sizes, prices and the tolerance, that extra fees don't fall, that the fares and memberships named for pooling or free places exist, that no kind's size limit is below the tariff's, and that no kind's name reads as repeated, empty or padded. They're tested when a tariff or a party is read or built, and the proofs rely on them.

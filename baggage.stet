@@ -237,7 +237,8 @@ pub spec fn is_small_family(party: Party) -> Bool {
 //
 // Where items have flat fees, or kilograms aren't all pooled, that takes a search. If it needs more
 // than `max_steps`, this returns the cheapest assignment that it found. Only then can the quote's
-// floor be below its total. The default is always enough for a small family.
+// floor be below its total, and then no one move or swap lowers its excess weight. The default is
+// always enough for a small family.
 pub fn quote(tariff: Tariff, party: Party, max_steps: Size = default_max_steps) -> Quote
     fails BadParty | NotInTariff {
   claim if succeeds { result.allowances == allowances(tariff, party.travelers) }
