@@ -101,7 +101,7 @@ pub fn price_for_ann(tariff: Tariff) -> Money {
 
 It fails with `BadParty` or `NotInTariff`. Every valid party gets a quote. Each charge's `way` is `:ordinary`, `:free_place(source)` or `:flat_fee(fee)`, and `amount()` includes the flat fee. Its `bag` has the weight that you gave, and its `covers` count the kilograms that were priced.
 
-Kilograms that aren't pooled have to be packed, which takes a search. After `max_steps` (`--max-steps`, ten million by default, which takes from half a second to about ten for the largest parties) it stops, and quotes the cheapest way that it has found. So each quote has a `floor`, and no way of sharing out the bags costs less than that. The floor is the total, unless the search was stopped. Then, with no special items, it's what the party would pay if all of their fares pooled. If the floor is below the total, the receipt ends with a line such as
+Kilograms that aren't pooled have to be packed, which takes a search. After `max_steps` (`--max-steps`, ten million by default) it stops, and quotes the cheapest way that it has found. So each quote has a `floor`, and no way of sharing out the bags costs less than that. The floor is the total, unless the search was stopped. Then, with no special items, it's what the party would pay if all of their fares pooled. If the floor is below the total, the receipt ends with a line such as
 
     This may not be the cheapest price. None is below 225.00 EUR.
 
@@ -112,6 +112,18 @@ By weight, a receipt with this warning still keeps one simple rule. Neither hand
 The hard parties are those that don't pool, and whose bags are close in weight and nearly fill their allowances. In trials of these, none with up to 17 bags reached the limit. With 18 bags about one in 300 did, even with only four travelers. For nine travelers with 22 bags it was about one in 12, and 20 of 30 in a later trial with widely different allowances. It's common for the largest groups. A higher `max_steps` often lets the search finish, and never gives a higher total.
 
 Items with flat fees take a search too, even by piece, for how many of each kind should pay. It starts from a good guess, and has `max_steps` of its own, of which each choice takes one for every bag and every traveler. The default is enough for 40 bags of three kinds, or for 14 bags of any kinds. If it's stopped, the floor is what the bags that have to travel as ordinary ones would cost, by piece or pooled, with everybody's oversize fees. That may be far below the total, even where the total is the cheapest.
+
+### Time and memory
+
+A search that reaches the default limit takes about 2 seconds for a group of 16, and up to about 13 for the largest parties. On a busy machine it has taken 17. Time grows in proportion to `max_steps`, until the search finishes. So can memory, since the search remembers what it has tried, though how much depends on the party. Moving and swapping bags afterward adds a fraction of a second.
+
+These are the slowest party, and one of the hungriest, that were found among some 10,000 large ones. Each has 99 travelers who don't pool. They're measurements, and not bounds: an earlier review saw about 460 MB.
+
+| `max_steps` | The slowest, with 274 bags | The hungry one, with 247 bags |
+|-|-|-|
+| 1 million | 1.3 s, under 20 MB | 1.1 s, under 20 MB |
+| 10 million, the default | 13 s, under 20 MB | 11 s, 125 MB |
+| 100 million | 130 s, 56 MB | 115 s, 1.1 GB |
 
 ## What's proved
 
