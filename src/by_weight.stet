@@ -263,8 +263,6 @@ pub fn Kilograms.settled(self, weights: [Kg], capacities: [Kg], sharing: Sharing
   var best = settle(weights, capacities, sharing.holders)
   var least = excess_of(weights, capacities, best)
   for start in sharing.earlier {
-    invariant has_pool_for_each(best, weights.size, @is_pooled.size)
-      and @is_settled(tenths(weights), best)
     invariant least.units == packings.excess(tenths(weights), @rooms(), numbers(best))
     invariant least.units <= packings.excess(tenths(weights), @rooms(), numbers(sharing.holders))
 
@@ -292,8 +290,6 @@ fn excess_of(weights: [Kg], capacities: [Kg], pools: [Size]) -> Kg {
   claim result.units == packings.excess(tenths(weights), tenths(capacities), numbers(pools))
 
   rooms = rooms_left_by(weights, capacities, pools)
-  prove rooms.map(room => max(-room.units, 0)) == range_list(0, rooms.size)
-    .map(pool => overflow(tenths(weights), tenths(capacities), numbers(pools), pool))
   rooms.sum(room => max(-room, 0))
 }
 

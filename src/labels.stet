@@ -34,7 +34,6 @@ pub fn first_repeat(labels: [Text]) -> Text? {
 
   var earlier = Set<Text>()
   for at, label in labels {
-    invariant labels[..at].all_distinct(it => reading(it))
     invariant every seen: Text {
       earlier.has(seen) == any i in 0..at { reading(labels[i]) == seen }
     }

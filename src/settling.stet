@@ -146,7 +146,6 @@ fn Layout.hand(edit self, bag: Size, to: Size) {
         + changes.added_by(@weights[bag].units, (old @rooms)[from].units, (old @rooms)[to].units)
 
   proof changes.after_move(tenths(@weights), tenths(@capacities), numbers(@pools), bag, to)
-  prove numbers(@pools.with_item_at(bag, to)) == numbers(@pools).with_item_at(bag, to)
   @rooms[@pools[bag]] += @weights[bag]
   @rooms[to] -= @weights[bag]
   @pools[bag] = to

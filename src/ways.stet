@@ -135,8 +135,6 @@ fn conclude(lineup: Lineup, ordinary: Ordinary, best: Plan, leads: [Plan], floor
 
   var plan = settled(lineup, ordinary, best)
   for lead in leads {
-    invariant is_plan(plan, lineup, ordinary) and is_settled(plan, lineup, ordinary)
-
     rival = settled(lineup, ordinary, lead)
     if rival.fees() < plan.fees() { plan = rival }
   }

@@ -56,7 +56,6 @@ pub proof fn after_move(weights: [Int], rooms: [Int], packing: [Int], bag: Int, 
         )
       }
 
-  prove weights.with_item_at(bag, weights[bag]) == weights
   prove every pool in 0..rooms.size {
     load(weights, moved, pool)
       == load(weights, packing, pool)
@@ -121,12 +120,6 @@ pub proof fn stranded_is_least(
   require 0 <= bag < weights.size, weights[bag] > 0, rooms[packing[bag]] == 0
   claim excess(weights, rooms, packing) <= excess(weights, rooms, rival)
 
-  packings.load_after_change(weights, packing, bag, 0, packing[bag], packing[bag])
-  packings.load_is_an_amount(
-    weights.with_item_at(bag, 0),
-    packing.with_item_at(bag, packing[bag]),
-    packing[bag],
-  )
   prove every pool in 0..rooms.size { load(weights, packing, pool) >= rooms[pool] } by {
     after_move(weights, rooms, packing, bag, pool)
   }

@@ -247,10 +247,10 @@ proof fn Kilograms.change_saves_nothing(
   @excess_is_uncovered(rival, bags)
   sharing_is_having_one_holder(@is_pooled)
   if holders.find_where(holder => holder_of(@is_pooled, holder) != holder) is some(bag) {
+    // A shared pool's kilograms are all counted for its first traveler, so the others have none.
     prove @rooms()[holders[bag]] == 0
     changes.stranded_is_least(weights, @rooms(), holders, bag, changed)
   } else {
-    prove @packing_of(charges) == holders
     prove every a in 0..bags.size {
       every b in 0..bags.size {
         if differs_by(charges, rival, a, b) {

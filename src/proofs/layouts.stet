@@ -46,7 +46,6 @@ proof fn Layout.no_change_is_settled(self) {
     }
   } by {
     changes.after_move(weights, rooms, packing, bag, pool)
-    prove not @saves(bag, :move(pool))
   }
 
   prove every bag in 0..@pools.size {
@@ -55,6 +54,5 @@ proof fn Layout.no_change_is_settled(self) {
     }
   } by {
     changes.after_swap(weights, rooms, packing, bag, other)
-    prove not @saves(bag, :swap(other)) and not @saves(other, :swap(bag))
   }
 }
