@@ -127,6 +127,13 @@ test "a kind with an unknown fare or membership, or too low a size limit, exits 
   })
 }
 
+test "a misspelled field in a kind exits with 2, even for a party with no bags" with scenarios {
+  on_machine(() => {
+    tariff = weight_items_json.replace(`"skis": { "fee"`, `"skis": { "fees"`)
+    expect is_rejected(run(tariff, party_json(ann, [])), 2, ["fees isn't allowed"])
+  })
+}
+
 // ---- Parties that can't be quoted
 
 test "a party that can't be quoted exits with 1" with scenarios {
@@ -140,6 +147,16 @@ test "a party that can't be quoted exits with 1" with scenarios {
 
     expect run(piece_json, family_json.replace(from, to)) == failure(1, message)
     expect run(piece_json, party_json([], [])) == failure(1, "the party has no travelers")
+  })
+}
+
+test "too many travelers or bags exit with 1, and the message gives the limit" with scenarios {
+  on_machine(() => {
+    crowd = List.filled_by(100, at => Traveler { name: "T{at}", fare: "economy" })
+    expect run(piece_json, party_json(crowd, []))
+      == failure(1, "the party has more than 99 travelers")
+    expect run(piece_json, party_json(ann, List.filled_by(301, at => suitcase("B{at}"))))
+      == failure(1, "the party has more than 300 bags")
   })
 }
 
@@ -194,6 +211,22 @@ test "two names that read alike exit with 1" with scenarios {
     names = each(["Zo\u{eb}", "Zoe\u{308}"], ["Ann Lee", "Ann\u{a0}Lee"])
     party = party_json(on("economy", names), [suitcase("red"), suitcase("blue")])
     expect is_rejected(run(piece_json, party), 1, ["two travelers are named"])
+  })
+}
+
+test "the Kelvin sign reads as a K, but a ligature doesn't read as its letters" with scenarios {
+  on_machine(() => {
+    expect run(piece_json, party_json(ann, [suitcase("K1"), suitcase("\u{212a}1")]))
+      == failure(1, "two bags are tagged \"\u{212a}1\"")
+    expect rows(run(piece_json, party_json(ann, [suitcase("fin"), suitcase("\u{fb01}n")])))[2..]
+      == ["Total 60.00"]
+  })
+}
+
+test "a repeated tag is reported before a padded name or a blank tag" with scenarios {
+  on_machine(() => {
+    party = party_json(on("economy", ["Ann "]), [suitcase(""), suitcase("red"), suitcase("red")])
+    expect run(piece_json, party) == failure(1, `two bags are tagged "red"`)
   })
 }
 
@@ -357,6 +390,25 @@ test "a bag that's over by the tolerance is free, and one that's further over pa
   })
 }
 
+test "the tolerance and a bag's weight may be written in quotes" with scenarios {
+  on_machine(() => {
+    (kg, fees, total) = each(("23.5", "-", "0.00"), ("23.6", "heavy 75.00", "75.00"))
+    party = party_json(ann, [suitcase("red", 20)]).replace("20.0", "\"{kg}\"")
+    expect rows(run(with_tolerance(piece_json, `"0.5"`), party))
+      == ["red {kg} Ann Ann's fare 23.0 {fees} {total}", "Total {total}", half_kg_line]
+  })
+}
+
+test "the receipt gives the tolerance even if the only bag is refused" with scenarios {
+  on_machine(() => {
+    expect rows(run(with_tolerance(piece_json, "2"), party_json(ann, [suitcase("red", 32.1)]))) == [
+      "red 32.1 REFUSED over the 32.0 kg limit",
+      "Total 0.00",
+      "Prices allow 2.0 kg a bag for the scale.",
+    ]
+  })
+}
+
 test "an extra piece gets the tolerance too" with scenarios {
   on_machine(() => {
     party = party_json(ann, [suitcase("red", 23.4), suitcase("blue", 23.2)])
@@ -466,6 +518,19 @@ test "a search that reaches its limit exits with 0, and warns unless it met the 
     expect run(weight_json, party, with_no_steps) == CommandResult {
       stdout: searched.stdout + "This may not be the cheapest price. None is below 100.00 EUR.\n",
     }
+  })
+}
+
+test "with no steps, moving and swapping bags can meet the floor, and then there's no warning"
+    with scenarios {
+  on_machine(() => {
+    bags = [suitcase("red", 15), suitcase("blue", 14), suitcase("green", 9.5)]
+    expect rows(run(weight_json, party_json(ann + on("saver", ["Bob"]), bags), with_no_steps)) == [
+      "red 15.0 Bob Bob's fare 15.0 - 0.00",
+      "blue 14.0 Ann Ann's fare 14.0 - 0.00",
+      "green 9.5 Ann Ann's fare 9.0 excess weight 12.50 12.50",
+      "Total 12.50",
+    ]
   })
 }
 
