@@ -1,10 +1,6 @@
 import random
-import ./src/samples { bags, piece_tariff, weight_tariff }
+import ./src/samples { bags, piece_tariff, travelers_on, unpooled_tariff, weight_tariff }
 import ./src/tariff { Kg }
-
-fn travelers_on(fares: [Str]) -> List<Traveler> {
-  List.filled_by(fares.size, at => Traveler { name: "T{at + 1}", fare: fares[at] })
-}
 
 fn family() -> Party {
   Party {
@@ -171,7 +167,7 @@ test "a search that reaches its limit gives a whole quote, with the pooled price
 // Handing B3 to T1 would leave 3.4 kg in place of 3.7, which are both charged as 4.
 test "a quote without the warning is left as the search found it" {
   party = Party { travelers: travelers_on(["economy", "saver"]), bags: bags([20.9, 13.2, 5.5]) }
-  result = quote(samples.tariff_with(:by_weight(WeightRates { fee_per_kg: 12.50 })), party)
+  result = quote(unpooled_tariff(), party)
   expect result.total == 50 and result.floor == 50
   expect result.charges.map(charge => charge.traveler) == [0, 1, 1]
 }

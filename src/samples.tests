@@ -1,5 +1,5 @@
-// The tariffs and bags that the other tests share.
-import ./party { Allowance, Bag, Weight }
+// The tariffs, travelers and bags that the other tests share.
+import ./party { Allowance, Bag, Traveler, Weight }
 import ./tariff { Limit, Oversize, PieceRates, Pricing, SpecialItem, Tariff, WeightRates }
 
 pub fn piece_rates() -> PieceRates {
@@ -28,6 +28,8 @@ pub fn weight_tariff() -> Tariff {
   tariff_with(:by_weight(WeightRates { fee_per_kg: 12.50, pooling_fares: ["economy", "business"] }))
 }
 
+pub fn unpooled_tariff() -> Tariff { tariff_with(:by_weight(WeightRates { fee_per_kg: 12.50 })) }
+
 // Adds skis, strollers and wheelchairs, and a fare for infants.
 pub fn with_items(tariff: Tariff) -> Tariff {
   var fares = copy tariff.fares
@@ -39,6 +41,11 @@ pub fn with_items(tariff: Tariff) -> Tariff {
   ])
 
   Tariff { ..tariff, fares, special_items }
+}
+
+// A traveler on each of the fares, named T1, T2 and so on.
+pub fn travelers_on(fares: [Str]) -> List<Traveler> {
+  List.filled_by(fares.size, at => Traveler { name: "T{at + 1}", fare: fares[at] })
 }
 
 // Bags of an ordinary size, tagged B1, B2 and so on.
