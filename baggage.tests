@@ -1,4 +1,3 @@
-import random
 import ./src/samples { bags, piece_tariff, travelers_on, unpooled_tariff, weight_tariff }
 import ./src/tariff { Kg }
 
@@ -13,6 +12,34 @@ fn family() -> Party {
   }
 }
 
+fn party_of(names: [Str], tags: [Str], kg: Weight = 20) -> Party {
+  Party {
+    travelers: names.map(name => Traveler { name, fare: "economy" }),
+    bags: tags.map(tag => Bag { tag, kg, size_cm: 150 }),
+  }
+}
+
+// Items of an ordinary size, tagged by their kind and weight.
+fn items(kind: Str, weights: [Weight]) -> List<Bag> {
+  weights.map(kg => Bag { tag: "{kind} {kg}", kg, size_cm: 150, kind: Text(kind) })
+}
+
+fn allowing(tolerance_kg: Tolerance, tariff: Tariff) -> Tariff { Tariff { ..tariff, tolerance_kg } }
+
+// Lists whose allowance each cover is on, and where it comes from.
+fn spent(quoted: Quote) -> List<Text> {
+  quoted.charges.flat_map(charge => charge.covers).map(cover => {
+    allowance = quoted.allowances[cover.allowance]
+    "{allowance.traveler} {allowance.source.name} {cover.kg}"
+  })
+}
+
+fn ways_in(quoted: Quote) -> List<(Size, Way)> {
+  quoted.charges.map(charge => (charge.traveler, charge.way))
+}
+
+// ---- Prices and refusals
+
 test "a family's seven bags, by piece" {
   result = quote(piece_tariff(), family())
   expect result.refused.map(bag => bag.tag) == ["B4"]
@@ -25,6 +52,11 @@ test "a family's seven bags, by weight" {
   expect quote(weight_tariff(), family()).total == 75
 }
 
+test "no bags cost nothing" {
+  party = Party { travelers: travelers_on(["light"]), bags: [] }
+  expect quote(each(piece_tariff(), weight_tariff()), party).total == 0
+}
+
 test "a bag over the absolute limit is refused with allowance to spare, and costs nothing" {
   trunk = Bag { tag: "trunk", kg: each(32.1, 5000), size_cm: 300 }
   party = Party { travelers: travelers_on(["business", "business"]), bags: [trunk] }
@@ -32,19 +64,18 @@ test "a bag over the absolute limit is refused with allowance to spare, and cost
   expect result.refused == [trunk] and result.charges.is_empty() and result.total == 0
 }
 
-test "the floor is the total, even where pooling would have cost less" {
-  party = Party { travelers: travelers_on(["saver", "saver"]), bags: bags([25, 4]) }
-  by_weight = quote(weight_tariff(), party)
-  expect by_weight.total == 125 and by_weight.floor == 125
+test "prepaid kilograms are spent last in their pool, but not last in the party" {
+  bo = Traveler { name: "Bo", fare: "economy" }
+  pooling = Traveler { name: "Ann", fare: "economy", prepaid: [20] }
+  expect spent(quote(weight_tariff(), Party { travelers: [pooling, bo], bags: bags([30]) }))
+    == ["0 fare 23.0", "1 fare 7.0"]
 
-  by_piece = quote(piece_tariff(), party, max_steps: 0)
-  expect by_piece.total == 75 and by_piece.floor == 75
+  alone = Traveler { ..pooling, fare: "saver" }
+  expect spent(quote(weight_tariff(), Party { travelers: [alone, bo], bags: bags([20]) }))
+    == ["0 fare 15.0", "0 prepaid 5.0"]
 }
 
-test "no bags cost nothing" {
-  party = Party { travelers: travelers_on(["light"]), bags: [] }
-  expect quote(each(piece_tariff(), weight_tariff()), party).total == 0
-}
+// ---- The order of the bags
 
 test "bags that weigh the same are charged alike in either order" {
   tariff = each(piece_tariff(), weight_tariff())
@@ -68,24 +99,7 @@ test "charged and refused bags are listed heaviest first, then largest first, th
   expect result.refused.map(bag => bag.tag) == ["y", "z", "x"]
 }
 
-// Lists whose allowance each cover is on, and where it comes from.
-fn spent(quoted: Quote) -> List<Text> {
-  quoted.charges.flat_map(charge => charge.covers).map(cover => {
-    allowance = quoted.allowances[cover.allowance]
-    "{allowance.traveler} {allowance.source.name} {cover.kg}"
-  })
-}
-
-test "prepaid kilograms are spent last in their pool, but not last in the party" {
-  bo = Traveler { name: "Bo", fare: "economy" }
-  pooling = Traveler { name: "Ann", fare: "economy", prepaid: [20] }
-  expect spent(quote(weight_tariff(), Party { travelers: [pooling, bo], bags: bags([30]) }))
-    == ["0 fare 23.0", "1 fare 7.0"]
-
-  alone = Traveler { ..pooling, fare: "saver" }
-  expect spent(quote(weight_tariff(), Party { travelers: [alone, bo], bags: bags([20]) }))
-    == ["0 fare 15.0", "0 prepaid 5.0"]
-}
+// ---- Who gets a quote
 
 test "a party that can't be right is rejected" {
   tariff = piece_tariff()
@@ -101,12 +115,19 @@ test "a party that can't be right is rejected" {
   )
 }
 
-fn party_of(names: [Str], tags: [Str], kg: Weight = 20) -> Party {
-  Party {
-    travelers: names.map(name => Traveler { name, fare: "economy" }),
-    bags: tags.map(tag => Bag { tag, kg, size_cm: 150 }),
-  }
+test "a party may be as large as the limits, and no larger" {
+  tariff = weight_tariff()
+  travelers = travelers_on(List.filled(100, "economy"))
+  weighed = bags(List.filled(301, 1))
+  expect quote(tariff, Party { travelers: travelers[..99], bags: weighed[..300] }).total == 0
+  expect quote(tariff, Party { travelers, bags: [] }) fails BadParty.too_many_travelers
+  expect quote(tariff, Party {
+    travelers: travelers[..1],
+    bags: weighed,
+  }) fails BadParty.too_many_bags
 }
+
+// ---- Names and tags
 
 test "a blank or padded name or tag is rejected, even on a bag that would be refused" {
   tariff = each(piece_tariff(), weight_tariff())
@@ -146,37 +167,7 @@ test "a fare or a membership may still be blank or padded" {
   expect quote(tariff, Party { travelers: [ann], bags: bags([20, 20]) }).total == 0
 }
 
-test "a party may be as large as the limits, and no larger" {
-  tariff = weight_tariff()
-  travelers = travelers_on(List.filled(100, "economy"))
-  weighed = bags(List.filled(301, 1))
-  expect quote(tariff, Party { travelers: travelers[..99], bags: weighed[..300] }).total == 0
-  expect quote(tariff, Party { travelers, bags: [] }) fails BadParty.too_many_travelers
-  expect quote(tariff, Party {
-    travelers: travelers[..1],
-    bags: weighed,
-  }) fails BadParty.too_many_bags
-}
-
-test "a search that reaches its limit gives a whole quote, with the pooled price as its floor" {
-  result = quote(weight_tariff(), family(), max_steps: each(0, 1))
-  expect result.charges.size == 6 and result.refused.size == 1
-  expect result.floor == 75 and result.total >= 75  // The refused bag adds nothing to the floor.
-}
-
-// Handing B3 to T1 would leave 3.4 kg in place of 3.7, which are both charged as 4.
-test "a quote without the warning is left as the search found it" {
-  party = Party { travelers: travelers_on(["economy", "saver"]), bags: bags([20.9, 13.2, 5.5]) }
-  result = quote(unpooled_tariff(), party)
-  expect result.total == 50 and result.floor == 50
-  expect result.charges.map(charge => charge.traveler) == [0, 1, 1]
-}
-
-test "a party that all pools needs no search" {
-  party = Party { travelers: travelers_on(["economy", "business"]), bags: bags([32, 30, 28]) }
-  result = quote(weight_tariff(), party, max_steps: 0)
-  expect result.total == 37.50 and result.floor == 37.50
-}
+// ---- Special items
 
 test "an item is oversized above its kind's limit, or the tariff's if its kind has none" {
   var tariff = samples.with_items(each(piece_tariff(), weight_tariff()))
@@ -187,15 +178,6 @@ test "an item is oversized above its kind's limit, or the tariff's if its kind h
   result =
     quote(tariff, Party { travelers: travelers_on([each("economy", "infant")]), bags: [item] })
   expect result.charges[0].oversize_fee == if over > 0 { 100 } else { 0 }
-}
-
-// Items of an ordinary size, tagged by their kind and weight.
-fn items(kind: Str, weights: [Weight]) -> List<Bag> {
-  weights.map(kg => Bag { tag: "{kind} {kg}", kg, size_cm: 150, kind: Text(kind) })
-}
-
-fn ways_in(quoted: Quote) -> List<(Size, Way)> {
-  quoted.charges.map(charge => (charge.traveler, charge.way))
 }
 
 test "the heaviest items take the free places, from fares and then from memberships" {
@@ -248,76 +230,13 @@ test "a ski club pays for every pair by piece, and by weight for those that don'
   expect by_weight.charges.count(charge => charge.way == :flat_fee(50)) == 10
 }
 
-test "a party with too many kinds to try still pays the lowest fees, and may be warned" {
-  var tariff = each(piece_tariff(), weight_tariff()), weighed = List<Bag>()
-  for number in 1..=40 {
-    tariff.special_items["kind {number}"] = SpecialItem { fee: Money(number) }
-    weighed += items("kind {number}", [23])
-  }
-
-  // Ten don't fit, and those should be the ten with the lowest fees.
-  party = Party { travelers: travelers_on(List.filled(30, "economy")), bags: weighed }
-  result = quote(tariff, party, max_steps: each(0, 10_000))
-  expect result.total == 55 and result.floor == 0
-}
-
 test "items that a shared pool would take pay their fee, if they overfill separate ones" {
   skis = List.filled_by(40, at => Bag { tag: "skis {at}", kg: 20, size_cm: 215, kind: "skis" })
   party = Party { travelers: travelers_on(List.filled(40, "saver")), bags: skis }
   expect quote(samples.with_items(weight_tariff()), party, max_steps: 0).total == 2000
 }
 
-// Each bag weighs 10 to 32 kg, and they're dealt out to the kinds in turn.
-fn draw_items(edit rng: random.Rng, edit tariff: Tariff, count: Size, kinds: Int) -> List<Bag> {
-  for kind in 0..kinds {
-    tariff.special_items["kind {kind}"] = SpecialItem { fee: Money(40 + rng.below(200)) }
-  }
-
-  List.filled_by(count, at => Bag {
-    tag: "B{at}",
-    kg: Kg.units(100 + rng.below(221)),
-    size_cm: 150,
-    kind: "kind {at % kinds}",
-  })
-}
-
-test "forty items of three kinds get no warning, by piece or if everybody pools" {
-  var tariff = each(piece_tariff(), weight_tariff()), rng = random.new(1)
-  weighed = draw_items(edit rng, edit tariff, 40, 3)
-  travelers = travelers_on(List.filled(each(1, 15, 99), "economy"))
-  result = quote(tariff, Party { travelers, bags: weighed })
-  expect result.floor == result.total
-}
-
-test "a small family gets no warning, even if each bag is of another kind" {
-  var tariff = each(piece_tariff(), weight_tariff()), rng = random.new(each(0..3))
-  (traveler_count, bag_count) = each((9, 7), (4, 10), (2, 14))
-  weighed = draw_items(edit rng, edit tariff, bag_count, bag_count)
-  travelers = travelers_on(List.filled(traveler_count, "saver"))
-    .map(traveler => Traveler { ..traveler, prepaid: [Kg(1 + rng.below(200 / traveler_count))] })
-  result = quote(tariff, Party { travelers, bags: weighed })
-  expect result.floor == result.total
-}
-
-// These are too large for the model, and run out of steps both for choices and for packings.
-test "with items and separate pools, a higher limit never costs more" {
-  var rng = random.new(each(0..4)), improvements = 0
-  for _ in 0..5 {
-    var tariff = weight_tariff()
-    weighed = draw_items(edit rng, edit tariff, 14, 4)
-    travelers = travelers_on(List.filled(5, "saver"))
-      .map(traveler => Traveler { ..traveler, prepaid: [Kg(20 + rng.below(30))] })
-    party = Party { travelers, bags: weighed }
-    quotes = List.filled_by(60, at => quote(tariff, party, at * at * at))
-    totals = quotes.map(quoted => quoted.total)
-    expect totals.reversed().is_sorted() and quotes.all(quoted => quoted.floor <= totals[59])
-    if totals[59] < totals[0] { improvements += 1 }
-  }
-
-  expect improvements > 0
-}
-
-fn allowing(tolerance_kg: Tolerance, tariff: Tariff) -> Tariff { Tariff { ..tariff, tolerance_kg } }
+// ---- The tolerance
 
 test "a bag is priced at the tolerance less, and comes back with the weight that it had" {
   party = Party { travelers: travelers_on(["business"]), bags: bags([23.5, 0.7, 0.6, 0.5, 0.1]) }
@@ -345,8 +264,52 @@ test "bags that are priced alike are still listed, and take free places, by thei
   expect ways_in(result) == [(0, :free_place(:fare)), (0, :ordinary)]
 }
 
+// ---- The floor, and the limit on steps
+
+test "the floor is the total, even where pooling would have cost less" {
+  party = Party { travelers: travelers_on(["saver", "saver"]), bags: bags([25, 4]) }
+  by_weight = quote(weight_tariff(), party)
+  expect by_weight.total == 125 and by_weight.floor == 125
+
+  by_piece = quote(piece_tariff(), party, max_steps: 0)
+  expect by_piece.total == 75 and by_piece.floor == 75
+}
+
+test "a party that all pools needs no search" {
+  party = Party { travelers: travelers_on(["economy", "business"]), bags: bags([32, 30, 28]) }
+  result = quote(weight_tariff(), party, max_steps: 0)
+  expect result.total == 37.50 and result.floor == 37.50
+}
+
+// Handing B3 to T1 would leave 3.4 kg in place of 3.7, which are both charged as 4.
+test "a quote without the warning is left as the search found it" {
+  party = Party { travelers: travelers_on(["economy", "saver"]), bags: bags([20.9, 13.2, 5.5]) }
+  result = quote(unpooled_tariff(), party)
+  expect result.total == 50 and result.floor == 50
+  expect result.charges.map(charge => charge.traveler) == [0, 1, 1]
+}
+
+test "a search that reaches its limit gives a whole quote, with the pooled price as its floor" {
+  result = quote(weight_tariff(), family(), max_steps: each(0, 1))
+  expect result.charges.size == 6 and result.refused.size == 1
+  expect result.floor == 75 and result.total >= 75  // The refused bag adds nothing to the floor.
+}
+
 test "the floor of a stopped search allows for the scale too" {
   party = Party { travelers: travelers_on(["saver", "saver"]), bags: bags([25, 7]) }
   result = quote(allowing(0.5, weight_tariff()), party, max_steps: 0)
   expect result.floor == 12.50 and result.total == 125
+}
+
+test "a party with too many kinds to try still pays the lowest fees, and may be warned" {
+  var tariff = each(piece_tariff(), weight_tariff()), weighed = List<Bag>()
+  for number in 1..=40 {
+    tariff.special_items["kind {number}"] = SpecialItem { fee: Money(number) }
+    weighed += items("kind {number}", [23])
+  }
+
+  // Ten don't fit, and those should be the ten with the lowest fees.
+  party = Party { travelers: travelers_on(List.filled(30, "economy")), bags: weighed }
+  result = quote(tariff, party, max_steps: each(0, 10_000))
+  expect result.total == 55 and result.floor == 0
 }

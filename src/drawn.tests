@@ -1,11 +1,12 @@
-// Quotes parties that are drawn at random, and compares the quotes with the models.
-import baggage { Bag, Kg, Party, Tariff, quote }
+// Quotes parties that are drawn at random, and compares the quotes with the models or each other.
+import baggage { Bag, Kg, Party, Tariff, Traveler, quote }
 import random
-import ./generators { draw_party, draw_tariff, draw_tight_group, draw_with_items, pick }
+import ./generators { draw_items, draw_party, draw_tariff, draw_tight_group, draw_with_items, pick }
 import ./models {
   as_priced, carried_in, cheapest, cheapest_by_sets, cheapest_ways, easy_savings, pooled_price,
   price, price_of_ways, size_fees,
 }
+import ./samples { piece_tariff, travelers_on, weight_tariff }
 
 // ---- Searches that finish
 
@@ -108,6 +109,24 @@ test "with a tolerance, a quote is the cheapest for lighter bags, and a larger o
   expect savings > 0  // Otherwise no tolerance mattered.
 }
 
+test "forty items of three kinds get no warning, by piece or if everybody pools" {
+  var tariff = each(piece_tariff(), weight_tariff()), rng = random.new(1)
+  weighed = draw_items(edit rng, edit tariff, 40, 3)
+  travelers = travelers_on(List.filled(each(1, 15, 99), "economy"))
+  result = quote(tariff, Party { travelers, bags: weighed })
+  expect result.floor == result.total
+}
+
+test "a small family gets no warning, even if each bag is of another kind" {
+  var tariff = each(piece_tariff(), weight_tariff()), rng = random.new(each(0..3))
+  (traveler_count, bag_count) = each((9, 7), (4, 10), (2, 14))
+  weighed = draw_items(edit rng, edit tariff, bag_count, bag_count)
+  travelers = travelers_on(List.filled(traveler_count, "saver"))
+    .map(traveler => Traveler { ..traveler, prepaid: [Kg(1 + rng.below(200 / traveler_count))] })
+  result = quote(tariff, Party { travelers, bags: weighed })
+  expect result.floor == result.total
+}
+
 // ---- Searches that are stopped
 
 test "wherever the search stops, the price is sound, the floor holds, and going on costs no more" {
@@ -189,4 +208,22 @@ test "wherever a group's search stops, no move or swap saves, and going on costs
   }
 
   expect warnings > 0  // Otherwise no search was stopped.
+}
+
+// These are too large for the model, and run out of steps both for choices and for packings.
+test "with items and separate pools, a higher limit never costs more" {
+  var rng = random.new(each(0..4)), improvements = 0
+  for _ in 0..5 {
+    var tariff = weight_tariff()
+    weighed = draw_items(edit rng, edit tariff, 14, 4)
+    travelers = travelers_on(List.filled(5, "saver"))
+      .map(traveler => Traveler { ..traveler, prepaid: [Kg(20 + rng.below(30))] })
+    party = Party { travelers, bags: weighed }
+    quotes = List.filled_by(60, at => quote(tariff, party, at * at * at))
+    totals = quotes.map(quoted => quoted.total)
+    expect totals.reversed().is_sorted() and quotes.all(quoted => quoted.floor <= totals[59])
+    if totals[59] < totals[0] { improvements += 1 }
+  }
+
+  expect improvements > 0
 }

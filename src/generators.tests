@@ -115,3 +115,17 @@ pub fn draw_tight_group(edit rng: Rng, has_items: Bool) -> (Tariff, Party) {
 
   (tariff, Party { travelers, bags })
 }
+
+// Each bag weighs 10 to 32 kg, and they're dealt out to the kinds in turn.
+pub fn draw_items(edit rng: Rng, edit tariff: Tariff, count: Size, kinds: Int) -> List<Bag> {
+  for kind in 0..kinds {
+    tariff.special_items["kind {kind}"] = SpecialItem { fee: Money(40 + rng.below(200)) }
+  }
+
+  List.filled_by(count, at => Bag {
+    tag: "B{at}",
+    kg: Kg.units(100 + rng.below(221)),
+    size_cm: 150,
+    kind: "kind {at % kinds}",
+  })
+}
