@@ -8,27 +8,39 @@ stet new kiosk tool empty
 cd kiosk
 stet add "$project" airline/baggage
 
+# README.md's example is called just as it's shown there, with two of the example tariffs.
+sed -n '/^```stet$/,/^```$/p' "$project/README.md" | grep -v '^```' > src/readme.stet
+cp "$project/examples/by_piece.json" "$project/examples/by_weight.json" src
+
 cat > src/main.stet <<'END'
 import airline/baggage {
   BadParty, Bag, NotInTariff, Oversize, Party, SpecialItem, Tariff, Traveler, WeightRates,
 }
+import json
+import ./readme { price_for_ann }
 
-// Ann travels on `fare`, and Bob on economy.
-fn price(fare: Str, tags: [Str], max_steps: Size = baggage.default_max_steps) -> Text {
-  tariff = Tariff {
+const piece_json: Str = embed "by_piece.json"
+const weight_json: Str = embed "by_weight.json"
+
+// A tariff by weight, whose one fare doesn't pool.
+fn tariff_allowing(economy_kg: baggage.Limit) -> Tariff {
+  Tariff {
     currency: "EUR",
     max_kg: 32,
-    fares: Map.of_pairs([("economy", [23])]),
+    fares: Map.of_pairs([("economy", [economy_kg])]),
     oversize: Oversize { over_cm: 158, fee: 100 },
     pricing: :by_weight(WeightRates { fee_per_kg: 12.50 }),
   }
+}
 
+// Ann travels on `fare`, and Bob on economy.
+fn price(fare: Str, tags: [Str], max_steps: Size = baggage.default_max_steps) -> Text {
   party = Party {
     travelers: [Traveler { name: "Ann", fare }, Traveler { name: "Bob", fare: "economy" }],
     bags: tags.map(tag => Bag { tag, kg: 24.5, size_cm: 150 }),
   }
 
-  quote = baggage.quote(tariff, party, max_steps) catch e {
+  quote = baggage.quote(tariff_allowing(23), party, max_steps) catch e {
     return match e {
       BadParty(_) => "bad party"
       NotInTariff(_) => "not in the tariff"
@@ -42,11 +54,7 @@ fn price(fare: Str, tags: [Str], max_steps: Size = baggage.default_max_steps) ->
 // Says how each of three pairs of skis travels.
 fn ways_of_skis() -> Text {
   tariff = Tariff {
-    currency: "EUR",
-    max_kg: 32,
-    fares: Map.of_pairs([("economy", [10])]),
-    oversize: Oversize { over_cm: 158, fee: 100 },
-    pricing: :by_weight(WeightRates { fee_per_kg: 12.50 }),
+    ..tariff_allowing(10),
     special_items: Map.of_pairs([("skis", SpecialItem { fee: 50, free_fares: ["economy"] })]),
   }
 
@@ -61,15 +69,7 @@ fn ways_of_skis() -> Text {
 
 // Ann's bag is over her allowance by the scale, but within the tolerance.
 fn bag_within(tolerance_kg: baggage.Tolerance) -> Text {
-  tariff = Tariff {
-    currency: "EUR",
-    max_kg: 32,
-    fares: Map.of_pairs([("economy", [23])]),
-    oversize: Oversize { over_cm: 158, fee: 100 },
-    pricing: :by_weight(WeightRates { fee_per_kg: 12.50 }),
-    tolerance_kg,
-  }
-
+  tariff = Tariff { ..tariff_allowing(23), tolerance_kg }
   party = Party {
     travelers: [Traveler { name: "Ann", fare: "economy" }],
     bags: [Bag { tag: "red", kg: 23.4, size_cm: 150 }],
@@ -94,6 +94,9 @@ fn main() {
   Console.print(price("economy", ["red"], max_steps: 0))
   Console.print(ways_of_skis())
   Console.print(bag_within(0.5))
+  for example in [piece_json, weight_json] {
+    Console.print("Ann pays {price_for_ann(json.decode_strict<Tariff>(example))}")
+  }
 }
 END
 
@@ -106,4 +109,6 @@ not in the tariff
 25.00 = 25.00, floor 0.00
 free by fare, flat 50.00, ordinary
 23.4 kg, 22.9 covered, pays 0.00
+Ann pays 75.00
+Ann pays 25.00
 END

@@ -14,12 +14,21 @@ done
 "$PROGRAM" "$project/examples/special_items.json" "$project/examples/ski_trip.json" > out
 diff "$project/test/expected/ski_trip.txt" out
 
-# Writes a party of 99 travelers on the fare $1, with 300 bags that weigh $2 kg each.
-largest_party() {
-  travelers=$(seq -s, -f "{\"name\": \"T%g\", \"fare\": \"$1\"}" 99)
-  bags=$(seq -s, -f "{\"tag\": \"B%g\", \"kg\": $2, \"size_cm\": 150}" 300)
+# Writes party.json. It has a traveler on each of the fares $1, and a bag for each of the weights $2.
+# The bags are tagged B1, B2 and so on, and weighed in that order, or in reverse if $3 is -r.
+write_party() {
+  travelers=$(printf '%s\n' $1 |
+    awk '{ print "{\"name\": \"T" NR "\", \"fare\": \"" $1 "\"}" }' | paste -sd,)
+  bags=$(printf '%s\n' $2 | cat -n | sort -n ${3-} |
+    awk '{ print "{\"tag\": \"B" $1 "\", \"kg\": " $2 ", \"size_cm\": 150}" }' | paste -sd,)
   echo "{\"travelers\": [$travelers], \"bags\": [$bags]}" > party.json
 }
+
+# Prints the word $2, $1 times.
+repeated() { seq "$1" | sed "s/.*/$2/"; }
+
+# Writes a party of 99 travelers on the fare $1, with 300 bags that weigh $2 kg each.
+largest_party() { write_party "$(repeated 99 "$1")" "$(repeated 300 "$2")"; }
 
 expect_total() {
   "$PROGRAM" "$1" party.json > out
@@ -95,23 +104,15 @@ sed 's/"fares": {.*}/"fares": { "1": [98], "2": [123], "3": [128], "4": [159] }/
   s/"pooling_fares": \[.*\]/"pooling_fares": []/' "$project/examples/by_weight.json" > tight
 weights="24.0 25.2 25.3 25.6 25.9 26.6 26.7 27.3 27.3 28.2 28.3 29.3 29.8 29.9 30.0 30.4 30.8 31.1"
 
-# Writes that party, and weighs its bags in the order that `sort $1` gives.
-hard_party() {
-  travelers=$(seq 4 | sed 's/.*/{"name": "T&", "fare": "&"}/' | paste -sd,)
-  bags=$(printf '%s\n' $weights | cat -n | sort "$1" |
-    awk '{ print "{\"tag\": \"B" $1 "\", \"kg\": " $2 ", \"size_cm\": 150}" }' | paste -sd,)
-  echo "{\"travelers\": [$travelers], \"bags\": [$bags]}" > party.json
-}
-
 # The default limit stops this search. Pooling would cost nothing, so that's the floor.
-hard_party -n
+write_party "1 2 3 4" "$weights"
 "$PROGRAM" tight party.json > stopped
 [ "$(grep -c '^B[0-9].* T[1-4] ' stopped)" = 18 ] || fail "stopped: expected 18 charges"
 awk '$1 == "Total" { total = $2 } END { exit total < 50 }' stopped || fail "stopped: below 50.00"
 [ "$(tail -n 1 stopped)" = "This may not be the cheapest price. None is below 0.00 EUR." ] ||
   fail "stopped: expected the warning"
 
-hard_party -nr
+write_party "1 2 3 4" "$weights" -r
 "$PROGRAM" tight party.json > out
 diff stopped out
 
@@ -120,11 +121,8 @@ tail -n 1 out | grep -q '^Total  *50.00$' || fail "finished: expected 50.00 and 
 
 # A group of 16 who don't pool, whose cheapest price takes ten times the default limit to show.
 sed 's/"pooling_fares": \[.*\]/"pooling_fares": []/' "$project/examples/by_weight.json" > unpooled
-on_fare() { seq -s, -f "{\"name\": \"T%g\", \"fare\": \"$1\"}" "$2" "$3"; }
-travelers="$(on_fare economy 1 10),$(on_fare business 11 13),$(on_fare saver 14 16)"
-bags=$(printf '%s\n' 22.8 22.4 22.2 21.4 21.3 20.9 20.8 19.9 19.3 18.7 17.3 16.7 16.6 16.6 15.7 \
-  15.7 15.3 13.6 12.5 12.5 12.4 12.3 11.9 11.5 11.4 11.0 10.6 10.6 9.5 |
-  awk '{ print "{\"tag\": \"B" NR "\", \"kg\": " $1 ", \"size_cm\": 150}" }' | paste -sd,)
-echo "{\"travelers\": [$travelers], \"bags\": [$bags]}" > party.json
+write_party "$(repeated 10 economy; repeated 3 business; repeated 3 saver)" \
+  "22.8 22.4 22.2 21.4 21.3 20.9 20.8 19.9 19.3 18.7 17.3 16.7 16.6 16.6 15.7 15.7 15.3 13.6 12.5
+  12.5 12.4 12.3 11.9 11.5 11.4 11.0 10.6 10.6 9.5"
 "$PROGRAM" unpooled party.json --max-steps 100000000 > out
 tail -n 1 out | grep -q '^Total  *50.00$' || fail "group of 16: expected 50.00 and no warning"
