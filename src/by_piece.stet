@@ -6,9 +6,8 @@ import ./charge {
   Charge, Cover, Sizes, charges_each_once, cost, held_by_travelers, is_heaviest_first,
   is_no_heavier, pays_for_size, size_cost, total, weights_of,
 }
-import ./packing { tenths }
 import ./party { Allowance, Bag }
-import ./tariff { Kg, Limit, Money, PieceRates }
+import ./tariff { Kg, Limit, Money, PieceRates, tenths }
 
 // The pieces that a party can use. They're numbered from 0: first the allowances, and then extra
 // pieces without end. Those go round the travelers in turn, which puts the cheapest first.

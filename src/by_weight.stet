@@ -7,13 +7,13 @@ import ./charge {
   pays_for_size, size_cost, weights_of,
 }
 import ./packing {
-  are_enough_steps, are_packings, can_be_packed, has_pool_for_each, numbers, rooms_left_by, tenths,
+  are_enough_steps, are_packings, can_be_packed, has_pool_for_each, numbers, rooms_left_by,
 }
 import ./party { Allowance, Bag }
 import ./proofs/changes { is_settled, swapped }
 import ./proofs/packings { are_amounts, is_packing, load, overflow }
 import ./settling { settle }
-import ./tariff { Kg, Money, Price }
+import ./tariff { Kg, Money, Price, tenths }
 
 // The kilograms that a party can use. `is_pooled` has an item for each traveler.
 pub data Kilograms {

@@ -39,6 +39,10 @@ pub data Sharing {
 // What the tariff says about size, for ordinary bags and for each kind of special item.
 pub data Sizes { oversize: Oversize, special_items: Map<Text, SpecialItem> = Map() }
 
+pub fn Sizes.new(tariff: Tariff) -> Sizes {
+  Sizes { oversize: tariff.oversize, special_items: tariff.special_items }
+}
+
 pub fn Sizes.fee_for(self, bag: Bag) -> Price {
   claim result.units == size_fee(bag, self)
 

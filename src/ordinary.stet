@@ -7,12 +7,10 @@ import ./charge {
   Charge, Sharing, Sizes, charges_each_once, cost, held_by_travelers, is_heaviest_first,
   is_no_heavier, size_cost, sizes_in, weights_of,
 }
-import ./packing {
-  are_enough_steps, are_packings, fewer_need_no_more_steps, has_pool_for_each, tenths,
-}
+import ./packing { are_enough_steps, are_packings, fewer_need_no_more_steps, has_pool_for_each }
 import ./party { Allowance, Bag, Traveler }
 import ./proofs/packings { are_amounts }
-import ./tariff { Kg, Money, Tariff }
+import ./tariff { Kg, Money, Tariff, tenths }
 
 pub type Rules = by_piece(Pieces) | by_weight(Kilograms)
 
@@ -148,7 +146,7 @@ pub fn Ordinary.new(tariff: Tariff, travelers: [Traveler], allowances: [Allowanc
   proved require travelers.size > 0 and held_by_travelers(allowances, travelers.size)
   claim identical(result.rules, rules_for(tariff, travelers, allowances))
 
-  sizes = Sizes { oversize: tariff.oversize, special_items: tariff.special_items }
+  sizes = Sizes.new(tariff)
   match tariff.pricing {
     :by_piece(rates) => {
       pieces = Pieces { allowances, traveler_count: travelers.size, rates, sizes }

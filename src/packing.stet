@@ -9,7 +9,7 @@ part proofs/steps, proofs/search
 
 import ./proofs/exchanges { none_suits_before, suits }
 import ./proofs/packings { are_amounts, excess, is_packing, least, load }
-import ./tariff { Kg }
+import ./tariff { Kg, tenths }
 
 pub data Packed {
   pools: List<Size>,  // one for each bag
@@ -24,8 +24,6 @@ type OutOfSteps {}
 pub spec fn are_enough_steps(steps: Int, bag_count: Int, pool_count: Int) -> Bool {
   pool_count <= 1 or (pool_count + 1).power(bag_count) <= steps
 }
-
-pub spec fn tenths(amounts: [Kg]) -> List<Int> { amounts.map(amount => amount.units) }
 
 pub spec fn numbers(pools: [Size]) -> List<Int> { pools.map(pool => Int(pool)) }
 

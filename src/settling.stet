@@ -2,10 +2,10 @@
 // pool, nor swapping two bags, lowers its excess.
 part proofs/layouts
 
-import ./packing { has_pool_for_each, numbers, rooms_left_by, tenths }
+import ./packing { has_pool_for_each, numbers, rooms_left_by }
 import ./proofs/changes { is_settled, room_left, swapped }
 import ./proofs/packings { excess }
-import ./tariff { Kg }
+import ./tariff { Kg, tenths }
 
 // Returns a settled packing with no more excess. Each change lowers the excess, so they run out.
 pub fn settle(weights: [Kg], capacities: [Kg], pools: [Size]) -> List<Size> {

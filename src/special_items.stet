@@ -10,9 +10,8 @@ import ./charge {
   is_heaviest_first, is_no_heavier, ordinary_in, pays_for_size, size_cost, sizes_in, weights_of,
 }
 import ./ordinary { are_weights }
-import ./packing { tenths }
 import ./party { Bag, Source, Traveler }
-import ./tariff { Kg, Money, Price, SpecialItem, Tariff }
+import ./tariff { Kg, Money, Price, SpecialItem, Tariff, tenths }
 
 // The tariff's terms for a kind. A bag without one has no flat fee and no free places.
 pub spec fn terms(tariff: Tariff, kind: Text?) -> SpecialItem {
@@ -227,8 +226,7 @@ pub fn Lineup.new(tariff: Tariff, travelers: [Traveler], bags: [Bag]) -> Lineup 
   }
 
   prove entries.map(entry => entry.bag) == bags
-  sizes = Sizes { oversize: tariff.oversize, special_items: tariff.special_items }
-  Lineup { groups, entries, traveler_count: travelers.size, sizes }
+  Lineup { groups, entries, traveler_count: travelers.size, sizes: Sizes.new(tariff) }
 }
 
 fn terms_for(tariff: Tariff, kind: Text?) -> SpecialItem {

@@ -5,6 +5,9 @@ import ./labels
 pub type Money = Decimal(2)
 pub type Kg = Decimal(1)
 
+// Claims count weights in tenths of a kilogram.
+pub spec fn tenths(amounts: [Kg]) -> List<Int> { amounts.map(amount => amount.units) }
+
 // These two ranges are far beyond any airline's. They keep a party's sums from overflowing.
 pub type Price = Money where 0 <= it <= 1_000_000_000
 pub type Limit = Kg where 0 < it <= 1000
