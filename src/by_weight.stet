@@ -188,8 +188,8 @@ pub spec fn pool_count(is_pooled: [Bool]) -> Int {
   is_pooled.count(pools => not pools) + Int(is_pooled.has(true))
 }
 
-// The traveler who stands for this one's pool.
-spec fn holder_of(is_pooled: [Bool], traveler: Int) -> Int {
+// A pool has the number of its first traveler.
+spec fn pool_of(is_pooled: [Bool], traveler: Int) -> Int {
   if is_pooled.get(traveler) == true { is_pooled.find(true) else traveler } else { traveler }
 }
 
@@ -209,12 +209,12 @@ pub spec fn Kilograms.least(self, weights: [Int]) -> Int {
   excess_fee(@fee_per_kg, packings.least(weights, @rooms()))
 }
 
-pub spec fn Kilograms.fees_for(self, weights: [Int], holders: [Size]) -> Int {
-  excess_fee(@fee_per_kg, packings.excess(weights, @rooms(), numbers(holders)))
+pub spec fn Kilograms.fees_for(self, weights: [Int], packing: [Size]) -> Int {
+  excess_fee(@fee_per_kg, packings.excess(weights, @rooms(), numbers(packing)))
 }
 
-pub spec fn Kilograms.is_settled(self, weights: [Int], holders: [Size]) -> Bool {
-  is_settled(weights, @rooms(), numbers(holders))
+pub spec fn Kilograms.is_settled(self, weights: [Int], packing: [Size]) -> Bool {
+  is_settled(weights, @rooms(), numbers(packing))
 }
 
 pub spec fn Kilograms.are_capacities(self, capacities: [Kg]) -> Bool {
@@ -227,9 +227,9 @@ pub spec fn Kilograms.are_capacities(self, capacities: [Kg]) -> Bool {
 // Returns the cheapest way to share out the weights that can be found within `max_steps`.
 pub fn Kilograms.share(self, weights: [Kg], capacities: [Kg], max_steps: Size) -> Sharing {
   proved require @are_capacities(capacities) and can_be_packed(weights, capacities)
-  claim has_pool_for_each(result.holders, weights.size, @is_pooled.size)
+  claim has_pool_for_each(result.packing, weights.size, @is_pooled.size)
   claim are_packings(result.earlier, weights.size, @is_pooled.size)
-  claim result.fees.units == @fees_for(tenths(weights), result.holders)
+  claim result.fees.units == @fees_for(tenths(weights), result.packing)
   claim @pooled(tenths(weights)) <= result.floor.units <= @least(tenths(weights))
   claim result.floor <= result.fees
   claim every packing.pack(_, _, _) returned packed {
@@ -242,39 +242,40 @@ pub fn Kilograms.share(self, weights: [Kg], capacities: [Kg], max_steps: Size) -
 
   packed = packing.pack(weights, capacities, max_steps)
   proof @pooling_costs_no_more(tenths(weights))
-  proof @packing_costs_no_less(tenths(weights), numbers(packed.pools))
-  fees = @weight_fee(0, excess_of(weights, capacities, packed.pools))
+  proof @packing_costs_no_less(tenths(weights), numbers(packed.packing))
+  fees = @weight_fee(0, excess_of(weights, capacities, packed.packing))
   floor = if packed.is_finished { fees } else { @pooled_fees(weights, capacities) }
-  Sharing { fees, floor, holders: packed.pools, steps: packed.steps, earlier: packed.earlier }
+  Sharing { fees, floor, packing: packed.packing, steps: packed.steps, earlier: packed.earlier }
 }
 
 // Returns a sharing that costs no more, and whose excess no move or swap lowers. The earlier
-// holders are settled too, since a worse start may end better, and more steps must never cost more.
+// packings are settled too, since a worse start may end better, and more steps must never cost
+// more.
 pub fn Kilograms.settled(self, weights: [Kg], capacities: [Kg], sharing: Sharing) -> Sharing {
   proved require @are_capacities(capacities) and can_be_packed(weights, capacities)
-  proved require has_pool_for_each(sharing.holders, weights.size, @is_pooled.size)
+  proved require has_pool_for_each(sharing.packing, weights.size, @is_pooled.size)
   proved require are_packings(sharing.earlier, weights.size, @is_pooled.size)
-  claim has_pool_for_each(result.holders, weights.size, @is_pooled.size)
+  claim has_pool_for_each(result.packing, weights.size, @is_pooled.size)
     and result.earlier.is_empty()
-  claim result.fees.units == @fees_for(tenths(weights), result.holders)
-  claim result.fees.units <= @fees_for(tenths(weights), sharing.holders)
-  claim @is_settled(tenths(weights), result.holders)
+  claim result.fees.units == @fees_for(tenths(weights), result.packing)
+  claim result.fees.units <= @fees_for(tenths(weights), sharing.packing)
+  claim @is_settled(tenths(weights), result.packing)
 
-  var best = settle(weights, capacities, sharing.holders)
+  var best = settle(weights, capacities, sharing.packing)
   var least = excess_of(weights, capacities, best)
   for start in sharing.earlier {
     invariant least.units == packings.excess(tenths(weights), @rooms(), numbers(best))
-    invariant least.units <= packings.excess(tenths(weights), @rooms(), numbers(sharing.holders))
+    invariant least.units <= packings.excess(tenths(weights), @rooms(), numbers(sharing.packing))
 
-    holders = settle(weights, capacities, start)
-    excess = excess_of(weights, capacities, holders)
+    packing = settle(weights, capacities, start)
+    excess = excess_of(weights, capacities, packing)
     if excess < least {
-      best = holders
+      best = packing
       least = excess
     }
   }
 
-  Sharing { fees: @weight_fee(0, least), floor: sharing.floor, holders: best, steps: sharing.steps }
+  Sharing { fees: @weight_fee(0, least), floor: sharing.floor, packing: best, steps: sharing.steps }
 }
 
 // What the weights would cost if everybody pooled.
@@ -285,11 +286,11 @@ pub fn Kilograms.pooled_fees(self, weights: [Kg], capacities: [Kg]) -> Money {
   @weight_fee(0, max(weights.sum() - capacities.sum(), 0))
 }
 
-fn excess_of(weights: [Kg], capacities: [Kg], pools: [Size]) -> Kg {
-  proved require has_pool_for_each(pools, weights.size, capacities.size)
-  claim result.units == packings.excess(tenths(weights), tenths(capacities), numbers(pools))
+fn excess_of(weights: [Kg], capacities: [Kg], packing: [Size]) -> Kg {
+  proved require has_pool_for_each(packing, weights.size, capacities.size)
+  claim result.units == packings.excess(tenths(weights), tenths(capacities), numbers(packing))
 
-  rooms = rooms_left_by(weights, capacities, pools)
+  rooms = rooms_left_by(weights, capacities, packing)
   rooms.sum(room => max(-room, 0))
 }
 
@@ -297,7 +298,7 @@ fn excess_of(weights: [Kg], capacities: [Kg], pools: [Size]) -> Kg {
 // traveler who shares them, so that they're counted once.
 pub fn Kilograms.capacities(self) -> List<Kg> {
   claim result.size == @is_pooled.size and every room in result { room >= 0 }
-  claim every holder, room in result { room.units == @room_in(@allowances, holder) }
+  claim every pool, room in result { room.units == @room_in(@allowances, pool) }
   claim result.count(room => room > 0) <= pool_count(@is_pooled)
   claim if result.size > 0 { @are_capacities(result) }
 
@@ -309,20 +310,20 @@ pub fn Kilograms.capacities(self) -> List<Kg> {
     }
 
     owner = allowance.traveler
-    holder = if @is_pooled[owner] and first_pooled is some(first) { first } else { owner }
-    capacities[holder] += allowance.kg
+    pool = if @is_pooled[owner] and first_pooled is some(first) { first } else { owner }
+    capacities[pool] += allowance.kg
   }
 
-  proof only_holders_have_room(capacities, @is_pooled)
+  proof only_pools_have_capacity(capacities, @is_pooled)
   capacities
 }
 
-// Charges for each bag, drawing on what its holder may use.
-pub fn Kilograms.bill(self, bags: [Bag], holders: [Size]) -> List<Charge> {
+// Charges for each bag, drawing on the pool that it's packed in.
+pub fn Kilograms.bill(self, bags: [Bag], packing: [Size]) -> List<Charge> {
   proved require held_by_travelers(@allowances, @is_pooled.size)
-  proved require every holder in holders { holder < @is_pooled.size }
+  proved require every pool in packing { pool < @is_pooled.size }
   claim @is_bill_for(result, bags)
-  claim @stays_in_pools(result, numbers(holders))
+  claim @stays_in_pools(result, numbers(packing))
 
   var left = @allowances.map(allowance => Kg(allowance.kg))
   var charges = List<Charge>(), excess = Kg(0)
@@ -349,12 +350,12 @@ pub fn Kilograms.bill(self, bags: [Bag], holders: [Size]) -> List<Charge> {
 
     invariant pays_for_kg_started(charges, @fee_per_kg)
 
-    covers = @draw(edit left, holders[at], bag.kg)
+    covers = @draw(edit left, packing[at], bag.kg)
 
     own_excess = bag.kg - covers.sum(cover => cover.kg)
     charges.push(Charge {
       bag,
-      traveler: @largest_giver(covers) else holders[at],
+      traveler: @largest_giver(covers) else packing[at],
       covers,
       weight_fee: @weight_fee(excess, own_excess),
       oversize_fee: @sizes.fee_for(bag),

@@ -29,10 +29,10 @@ pub data Cover { allowance: Size, kg: Kg }
 pub data Sharing {
   fees: Money,
   floor: Money,              // No other way costs less.
-  holders: List<Size> = [],  // by weight, the traveler whose kilograms each bag draws on
+  packing: List<Size> = [],  // by weight
   steps: Size = 0,           // that it took to find
 
-  // If the search was stopped, the other holders that lower limits on steps would give.
+  // If the search was stopped, the other packings that lower limits on steps would give.
   earlier: List<List<Size>> = [],
 }
 

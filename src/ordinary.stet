@@ -122,9 +122,9 @@ pub spec fn Rules.is_sharing_of(self, sharing: Sharing, weights: [Int]) -> Bool 
   match self {
     :by_piece(pieces) => sharing.fees.units == pieces.least(weights)
     :by_weight(kilograms) => has_pool_for_each(
-      sharing.holders, weights.size, kilograms.is_pooled.size,
+      sharing.packing, weights.size, kilograms.is_pooled.size,
     )
-      and sharing.fees.units == kilograms.fees_for(weights, sharing.holders)
+      and sharing.fees.units == kilograms.fees_for(weights, sharing.packing)
       and are_packings(sharing.earlier, weights.size, kilograms.is_pooled.size)
   }
 }
@@ -132,7 +132,7 @@ pub spec fn Rules.is_sharing_of(self, sharing: Sharing, weights: [Int]) -> Bool 
 pub spec fn Rules.is_settled(self, sharing: Sharing, weights: [Int]) -> Bool {
   opaque
 
-  if self is :by_weight(kilograms) { kilograms.is_settled(weights, sharing.holders) } else { true }
+  if self is :by_weight(kilograms) { kilograms.is_settled(weights, sharing.packing) } else { true }
 }
 
 // Each is above zero, and they're heaviest first.
@@ -238,12 +238,12 @@ pub fn Ordinary.charges(self, bags: [Bag], sharing: Sharing) -> List<Charge> {
   match @rules {
     :by_piece(pieces) => pieces.charges(bags)
     :by_weight(kilograms) => {
-      charges = kilograms.bill(bags, sharing.holders)
-      proof kilograms.bill_costs_no_more(charges, bags, sharing.holders)
-      prove if kilograms.is_settled(weights_of(bags), sharing.holders) {
+      charges = kilograms.bill(bags, sharing.packing)
+      proof kilograms.bill_costs_no_more(charges, bags, sharing.packing)
+      prove if kilograms.is_settled(weights_of(bags), sharing.packing) {
         kilograms.has_no_easy_saving(charges, bags)
       } by {
-        kilograms.settled_has_no_easy_saving(charges, bags, sharing.holders)
+        kilograms.settled_has_no_easy_saving(charges, bags, sharing.packing)
       }
 
       charges

@@ -1,4 +1,5 @@
 // Shares bags out among separate pools of kilograms, so that the excess is as small as it can be.
+// A packing is a list that gives each bag's pool.
 //
 // This is a form of bin packing, so it takes a search. The search fills one pool at a time, and
 // drops any branch that can't save a whole kilogram on the best packing so far.
@@ -12,7 +13,7 @@ import ./proofs/packings { are_amounts, excess, is_packing, least, load }
 import ./tariff { Kg, tenths }
 
 pub data Packed {
-  pools: List<Size>,  // one for each bag
+  packing: List<Size>,
   is_finished: Bool,  // false if the search reached its limit first
   steps: Size,
   earlier: List<List<Size>> = [],  // if it did, the other packings that lower limits would give
@@ -25,7 +26,7 @@ pub spec fn are_enough_steps(steps: Int, bag_count: Int, pool_count: Int) -> Boo
   pool_count <= 1 or (pool_count + 1).power(bag_count) <= steps
 }
 
-pub spec fn numbers(pools: [Size]) -> List<Int> { pools.map(pool => Int(pool)) }
+pub spec fn numbers(packing: [Size]) -> List<Int> { packing.map(pool => Int(pool)) }
 
 pub spec fn can_be_packed(weights: [Kg], capacities: [Kg]) -> Bool {
   (every capacity in capacities { capacity >= 0 }) and every bag, weight in weights {
@@ -33,12 +34,12 @@ pub spec fn can_be_packed(weights: [Kg], capacities: [Kg]) -> Bool {
   }
 }
 
-pub spec fn has_pool_for_each(pools: [Size], bag_count: Int, pool_count: Int) -> Bool {
-  pools.size == bag_count and every pool in pools { pool < pool_count }
+pub spec fn has_pool_for_each(packing: [Size], bag_count: Int, pool_count: Int) -> Bool {
+  packing.size == bag_count and every pool in packing { pool < pool_count }
 }
 
 pub spec fn are_packings(packings: [List<Size>], bag_count: Int, pool_count: Int) -> Bool {
-  every pools in packings { has_pool_for_each(pools, bag_count, pool_count) }
+  every packing in packings { has_pool_for_each(packing, bag_count, pool_count) }
 }
 
 // Returns a pool for each weight, such that the total excess, rounded up to a kilogram, is least.
@@ -46,11 +47,11 @@ pub spec fn are_packings(packings: [List<Size>], bag_count: Int, pool_count: Int
 pub fn pack(weights: [Kg], capacities: [Kg], max_steps: Size) -> Packed {
   require capacities.size > 0
   proved require can_be_packed(weights, capacities)
-  claim has_pool_for_each(result.pools, weights.size, capacities.size)
+  claim has_pool_for_each(result.packing, weights.size, capacities.size)
   claim are_packings(result.earlier, weights.size, capacities.size)
   claim result.is_finished or Search.open_pool failed _
   claim if result.is_finished {
-    excess(tenths(weights), tenths(capacities), numbers(result.pools)).ceil_div(10)
+    excess(tenths(weights), tenths(capacities), numbers(result.packing)).ceil_div(10)
       <= least(tenths(weights), tenths(capacities)).ceil_div(10)
   }
 
@@ -62,7 +63,7 @@ pub fn pack(weights: [Kg], capacities: [Kg], max_steps: Size) -> Packed {
   if capacities.count(room => room > 0) <= 1 {
     all_in_one = List.filled(weights.size, largest_first[0])
     proof one_pool_is_best(weights, capacities, largest_first, numbers(all_in_one))
-    return Packed { pools: all_in_one, is_finished: true, steps: 0 }
+    return Packed { packing: all_in_one, is_finished: true, steps: 0 }
   }
 
   nothing_placed = List<Size?>.filled(weights.size, none)
@@ -84,7 +85,7 @@ pub fn pack(weights: [Kg], capacities: [Kg], max_steps: Size) -> Packed {
   start = Progress { excess: 0, weight_left: weights.sum(), room_left: capacities.sum() }
   search.open_pool(start) catch _ {
     return Packed {
-      pools: search.fallback.pools,
+      packing: search.fallback.packing,
       is_finished: false,
       steps: max_steps,
       earlier: search.earlier,
@@ -96,46 +97,46 @@ pub fn pack(weights: [Kg], capacities: [Kg], max_steps: Size) -> Packed {
   // A bag that was left over is all excess wherever it goes.
   packing = best.placed.map(pool => pool else search.largest_first[0])
   prove completes(numbers(packing), best.placed, capacities.size)
-  Packed { pools: packing, is_finished: true, steps: search.steps }
+  Packed { packing: packing, is_finished: true, steps: search.steps }
 }
 
 // What each pool has left once the bags are in it. That's below zero if it's overfilled.
-pub fn rooms_left_by(weights: [Kg], capacities: [Kg], pools: [Size]) -> List<Kg> {
-  proved require has_pool_for_each(pools, weights.size, capacities.size)
+pub fn rooms_left_by(weights: [Kg], capacities: [Kg], packing: [Size]) -> List<Kg> {
+  proved require has_pool_for_each(packing, weights.size, capacities.size)
   claim result.size == capacities.size and every pool, room in result {
-    room.units == capacities[pool].units - load(tenths(weights), numbers(pools), pool)
+    room.units == capacities[pool].units - load(tenths(weights), numbers(packing), pool)
   }
 
   var rooms = copy capacities
   for bag, weight in weights {
     invariant rooms.size == capacities.size and every pool, room in rooms {
       room.units
-        == capacities[pool].units - load(tenths(weights)[..bag], numbers(pools)[..bag], pool)
+        == capacities[pool].units - load(tenths(weights)[..bag], numbers(packing)[..bag], pool)
     }
 
     prove every pool in 0..rooms.size {
-      load(tenths(weights)[..bag + 1], numbers(pools)[..bag + 1], pool)
-        == load(tenths(weights)[..bag], numbers(pools)[..bag], pool)
-          + if pools[bag] == pool { weight.units } else { 0 }
+      load(tenths(weights)[..bag + 1], numbers(packing)[..bag + 1], pool)
+        == load(tenths(weights)[..bag], numbers(packing)[..bag], pool)
+          + if packing[bag] == pool { weight.units } else { 0 }
     } by {
-      packings.load_with_last(tenths(weights)[..bag + 1], numbers(pools)[..bag + 1], pool)
+      packings.load_with_last(tenths(weights)[..bag + 1], numbers(packing)[..bag + 1], pool)
     }
 
-    rooms[pools[bag]] -= weight
+    rooms[packing[bag]] -= weight
   }
 
   rooms
 }
 
 // A pool for every bag, and the room that's left empty. The less of that, the less excess.
-type Fallback { pools: List<Size>, unused: Kg }
+type Fallback { packing: List<Size>, unused: Kg }
 
 // Gives each bag that isn't placed, heaviest first, to the pool with the most room left.
 fn top_up(placed: [Size?], weights: [Kg], capacities: [Kg]) -> Fallback {
   proved require capacities.size > 0 and are_below(placed, capacities.size)
-  claim has_pool_for_each(result.pools, placed.size, capacities.size)
+  claim has_pool_for_each(result.packing, placed.size, capacities.size)
 
-  var rooms = copy capacities, pools = List<Size>()
+  var rooms = copy capacities, packing = List<Size>()
   for bag, choice in placed {
     if choice is some(pool) { rooms[pool] -= weights[bag] }
   }
@@ -143,10 +144,10 @@ fn top_up(placed: [Size?], weights: [Kg], capacities: [Kg]) -> Fallback {
   for bag, choice in placed {
     pool = choice else rooms.find_max_by(room => room) else panic("there's a pool")
     if choice is none { rooms[pool] -= weights[bag] }
-    pools.push(pool)
+    packing.push(pool)
   }
 
-  Fallback { pools, unused: rooms.sum(room => max(room, 0)) }
+  Fallback { packing, unused: rooms.sum(room => max(room, 0)) }
 }
 
 fn pools_by_size(capacities: [Kg]) -> List<Size> {
@@ -166,12 +167,12 @@ type Search {
   placed: List<Size?>,  // each bag's pool, on the current branch
   is_opened: List<Bool>,
   steps: Size = 0,
-  best: Packing? = none,
+  best: Branch? = none,
 
   // What to return if the steps run out. `best` counts its leftover bags as all excess, though some
   // of that may fit, so a later `best` can really cost more than an earlier one. This never does.
   fallback: Fallback,
-  earlier: List<List<Size>> = [],  // the pools of each fallback before this one
+  earlier: List<List<Size>> = [],  // the packing of each fallback before this one
 
   // The least excess with which each set of bags has been put in each set of pools.
   seen: Map<List<u64>, Kg> = Map(),
@@ -185,7 +186,7 @@ type Search {
     @has_reached(spent.units + least_after(used, @weights, @capacities))
   }
   claim if @best is some(best) { are_below(best.placed, @capacities.size) }
-  claim has_pool_for_each(@fallback.pools, @weights.size, @capacities.size)
+  claim has_pool_for_each(@fallback.packing, @weights.size, @capacities.size)
   claim are_packings(@earlier, @weights.size, @capacities.size)
 
 spec fn are_below(placed: [Size?], pool_count: Int) -> Bool {
@@ -218,7 +219,8 @@ spec fn Search.is_back_at(self, before: Search) -> Bool {
     and if before.best is some(best) { @has_reached(best.excess_kg * 10) } else { true }
 }
 
-type Packing { placed: List<Size?>, excess_kg: Int }
+// A finished branch of the search, which may leave some bags over.
+type Branch { placed: List<Size?>, excess_kg: Int }
 
 // `room_left` counts the open pool and those that aren't opened yet.
 type Progress { excess: Kg, weight_left: Kg, room_left: Kg }
@@ -485,13 +487,13 @@ fn Search.keep(edit self, progress: Progress) {
 
   proof @bound_holds(progress, @rooms())
   proof @rest_is_excess(progress)
-  @best = Packing { placed: @placed, excess_kg: progress.least_excess_kg() }
+  @best = Branch { placed: @placed, excess_kg: progress.least_excess_kg() }
 
   // Topping up is slow where many bags are left over, and can't beat a fallback that's full.
   if @fallback.unused == 0 { return }
   topped_up = top_up(@placed, @weights, @capacities)
   if topped_up.unused < @fallback.unused {
-    @earlier.push(@fallback.pools)
+    @earlier.push(@fallback.packing)
     @fallback = topped_up
   }
 }

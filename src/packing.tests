@@ -1,15 +1,15 @@
 import random
 
-fn excess_kg(weights: [Kg], capacities: [Kg], pools: [Size]) -> Int {
+fn excess_kg(weights: [Kg], capacities: [Kg], packing: [Size]) -> Int {
   var room = copy capacities
-  for bag, pool in pools { room[pool] -= weights[bag] }
+  for bag, pool in packing { room[pool] -= weights[bag] }
   room.sum(left => max(-left, 0)).to_int(:ceiling)
 }
 
 fn finished(weights: [Kg], capacities: [Kg], max_steps: Size) -> List<Size> {
   packed = pack(weights, capacities, max_steps)
   expect packed.is_finished
-  packed.pools
+  packed.packing
 }
 
 fn packed_excess_kg(weights: [Kg], capacities: [Kg]) -> Int {
@@ -53,7 +53,7 @@ test "there may be no bags, or no room" {
 test "a search that runs out of steps says so, and still packs every bag" {
   steps = each(0..5)
   expect pack([15, 15, 10, 10, 10], [30, 30], steps)
-    == Packed { pools: [0, 1, 0, 1, 0], is_finished: false, steps }
+    == Packed { packing: [0, 1, 0, 1, 0], is_finished: false, steps }
   expect pack([15, 15, 10, 10, 10], [30, 30], 99).steps == 5
   expect finished([15, 15, 10, 10, 10], [30, 30], 5) == [0, 0, 1, 1, 1]
 }
@@ -82,7 +82,7 @@ test "another step never adds to the excess" {
     weights = List.filled_by(12, _ => Kg.units(100 + rng.below(220))).sorted_by(weight => -weight)
     capacities = List.filled_by(5, _ => Kg(25 + rng.below(40)))
     excesses = List.filled_by(100, max_steps => {
-      excess_kg(weights, capacities, pack(weights, capacities, max_steps).pools)
+      excess_kg(weights, capacities, pack(weights, capacities, max_steps).packing)
     })
 
     expect excesses.reversed().is_sorted()
@@ -92,9 +92,9 @@ test "another step never adds to the excess" {
 test "a search that's stopped returns a better packing that it found on the way" {
   weights: List<Kg> = [15, 15, 10, 10, 10, 7]
   capacities: List<Kg> = [30, 30, 4]
-  expect excess_kg(weights, capacities, pack(weights, capacities, 0).pools) == 7
+  expect excess_kg(weights, capacities, pack(weights, capacities, 0).packing) == 7
   stopped = pack(weights, capacities, 5)
-  expect not stopped.is_finished and excess_kg(weights, capacities, stopped.pools) == 3
+  expect not stopped.is_finished and excess_kg(weights, capacities, stopped.packing) == 3
 }
 
 test "the key tells apart bags and pools past the first 64" {

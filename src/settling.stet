@@ -8,19 +8,19 @@ import ./proofs/packings { excess }
 import ./tariff { Kg, tenths }
 
 // Returns a settled packing with no more excess. Each change lowers the excess, so they run out.
-pub fn settle(weights: [Kg], capacities: [Kg], pools: [Size]) -> List<Size> {
-  proved require has_pool_for_each(pools, weights.size, capacities.size)
+pub fn settle(weights: [Kg], capacities: [Kg], packing: [Size]) -> List<Size> {
+  proved require has_pool_for_each(packing, weights.size, capacities.size)
   proved require every weight in weights { weight > 0 }
   claim has_pool_for_each(result, weights.size, capacities.size)
   claim is_settled(tenths(weights), tenths(capacities), numbers(result))
   claim excess(tenths(weights), tenths(capacities), numbers(result))
-    <= excess(tenths(weights), tenths(capacities), numbers(pools))
+    <= excess(tenths(weights), tenths(capacities), numbers(packing))
 
   var layout = Layout {
     weights,
     capacities,
-    pools,
-    rooms: rooms_left_by(weights, capacities, pools),
+    packing,
+    rooms: rooms_left_by(weights, capacities, packing),
   }
 
   spec at_first = layout.excess()
@@ -42,7 +42,7 @@ pub fn settle(weights: [Kg], capacities: [Kg], pools: [Size]) -> List<Size> {
 
     if not has_changed {
       proof layout.no_change_is_settled()
-      return layout.pools
+      return layout.packing
     }
   }
 }
@@ -50,31 +50,31 @@ pub fn settle(weights: [Kg], capacities: [Kg], pools: [Size]) -> List<Size> {
 type Layout {
   weights: [Kg],
   capacities: [Kg],
-  pools: List<Size>,  // each bag's
-  rooms: List<Kg>,    // what each pool has left, which is below zero if it's overfilled
+  packing: List<Size>,
+  rooms: List<Kg>,  // what each pool has left, which is below zero if it's overfilled
 }
-  claim has_pool_for_each(@pools, @weights.size, @capacities.size)
+  claim has_pool_for_each(@packing, @weights.size, @capacities.size)
   claim @rooms.size == @capacities.size and every pool, room in @rooms {
-    room.units == room_left(tenths(@weights), tenths(@capacities), numbers(@pools), pool)
+    room.units == room_left(tenths(@weights), tenths(@capacities), numbers(@packing), pool)
   }
 
 type Change = move(Size) | swap(Size)  // to a pool, or with another bag
 
 // Makes this bag's best change, and returns false if it has none.
 fn Layout.improve(edit self, bag: Size) -> Bool {
-  proved require bag < @pools.size
+  proved require bag < @packing.size
   claim if result {
     @excess() < (old self).excess()
   } else {
     identical(self, old self) and @has_no_change_for(bag)
   }
 
-  from = @pools[bag]
+  from = @packing[bag]
   change = @best_change(bag) else return false
   match change {
     :move(pool) => @hand(bag, pool)
     :swap(other) => {
-      @hand(bag, @pools[other])
+      @hand(bag, @packing[other])
       @hand(other, from)
     }
   }
@@ -84,10 +84,10 @@ fn Layout.improve(edit self, bag: Size) -> Bool {
 
 // Of the changes that take weight out of this bag's pool, the one that saves most, if any saves.
 fn Layout.best_change(self, bag: Size) -> Change? {
-  proved require bag < @pools.size
+  proved require bag < @packing.size
   claim if result is some(change) { @saves(bag, change) } else { @has_no_change_for(bag) }
 
-  own_room = @rooms[@pools[bag]]
+  own_room = @rooms[@packing[bag]]
   if own_room >= 0 { return none }
 
   var best: Change? = none, most = Kg(0)
@@ -105,7 +105,7 @@ fn Layout.best_change(self, bag: Size) -> Change? {
     }
   }
 
-  for other, pool in @pools {
+  for other, pool in @packing {
     invariant if best is some(change) {
       most > 0 and @saves(bag, change)
     } else {
@@ -130,9 +130,9 @@ fn Layout.best_change(self, bag: Size) -> Change? {
 fn saving(kg: Kg, from_room: Kg, to_room: Kg) -> Kg { min(kg, -from_room) - max(kg - to_room, 0) }
 
 fn Layout.hand(edit self, bag: Size, to: Size) {
-  proved require bag < @pools.size and to < @rooms.size
-  spec from = (old @pools)[bag]
-  claim @pools == (old @pools).with_item_at(bag, to)
+  proved require bag < @packing.size and to < @rooms.size
+  spec from = (old @packing)[bag]
+  claim @packing == (old @packing).with_item_at(bag, to)
   claim every pool, room in @rooms {
     room.units
       == (old @rooms)[pool].units
@@ -145,8 +145,8 @@ fn Layout.hand(edit self, bag: Size, to: Size) {
       == (old self).excess()
         + changes.added_by(@weights[bag].units, (old @rooms)[from].units, (old @rooms)[to].units)
 
-  proof changes.after_move(tenths(@weights), tenths(@capacities), numbers(@pools), bag, to)
-  @rooms[@pools[bag]] += @weights[bag]
+  proof changes.after_move(tenths(@weights), tenths(@capacities), numbers(@packing), bag, to)
+  @rooms[@packing[bag]] += @weights[bag]
   @rooms[to] -= @weights[bag]
-  @pools[bag] = to
+  @packing[bag] = to
 }

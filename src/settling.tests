@@ -1,8 +1,8 @@
 import random
 
-fn excess_of(weights: [Kg], capacities: [Kg], pools: [Size]) -> Kg {
+fn excess_of(weights: [Kg], capacities: [Kg], packing: [Size]) -> Kg {
   var room = copy capacities
-  for bag, pool in pools { room[pool] -= weights[bag] }
+  for bag, pool in packing { room[pool] -= weights[bag] }
   room.sum(left => max(-left, 0))
 }
 
@@ -28,19 +28,19 @@ test "from any packing, the excess doesn't grow, and then no move or swap lowers
     capacities = List.filled_by(1 + rng.below(6), _ => Kg(5 * rng.below(8)))
     weights = List.filled_by(rng.below(12), _ => Kg.units(grain * (1 + rng.below(200 / grain))))
     start = weights.map(_ => Size(rng.below(capacities.size)))
-    pools = settle(weights, capacities, start)
-    least = excess_of(weights, capacities, pools)
+    packing = settle(weights, capacities, start)
+    least = excess_of(weights, capacities, packing)
     expect least <= excess_of(weights, capacities, start)
 
     for bag in 0..weights.size {
       for pool in 0..capacities.size {
-        var moved = copy pools
+        var moved = copy packing
         moved[bag] = pool
         expect excess_of(weights, capacities, moved) >= least
       }
 
       for other in 0..bag {
-        var swapped = copy pools
+        var swapped = copy packing
         swapped.swap(bag, other)
         expect excess_of(weights, capacities, swapped) >= least
       }

@@ -6,11 +6,11 @@ part of by_weight
 spec fn excesses_of(charges: [Charge]) -> List<Int> { charges.map(charge => uncovered(charge)) }
 
 spec fn Kilograms.packing_of(self, charges: [Charge]) -> List<Int> {
-  charges.map(charge => holder_of(@is_pooled, charge.traveler))
+  charges.map(charge => pool_of(@is_pooled, charge.traveler))
 }
 
 spec fn Kilograms.room_in(self, allowances: [Allowance], pool: Int) -> Int {
-  allowances.sum(allowance => if holder_of(@is_pooled, allowance.traveler) == pool {
+  allowances.sum(allowance => if pool_of(@is_pooled, allowance.traveler) == pool {
     allowance.kg.units
   } else {
     0
@@ -22,14 +22,14 @@ spec fn Kilograms.rooms(self) -> List<Int> {
 }
 
 // Each bag belongs to someone in the pool that it was packed in.
-pub spec fn Kilograms.stays_in_pools(self, charges: [Charge], holders: [Int]) -> Bool {
-  charges.size <= holders.size and every at, charge in charges {
-    holder_of(@is_pooled, charge.traveler) == holder_of(@is_pooled, holders[at])
+pub spec fn Kilograms.stays_in_pools(self, charges: [Charge], packing: [Int]) -> Bool {
+  charges.size <= packing.size and every at, charge in charges {
+    pool_of(@is_pooled, charge.traveler) == pool_of(@is_pooled, packing[at])
   }
 }
 
 spec fn Kilograms.is_in_pool(self, allowance: Int, pool: Int) -> Bool {
-  @allowances.get(allowance) is some(it) and holder_of(@is_pooled, it.traveler) == pool
+  @allowances.get(allowance) is some(it) and pool_of(@is_pooled, it.traveler) == pool
 }
 
 spec fn Kilograms.drawn_from_pool_by(self, covers: [Cover], pool: Int) -> Int {
@@ -42,23 +42,23 @@ spec fn Kilograms.drawn_from_pool(self, charges: [Charge], pool: Int) -> Int {
     .sum(at => if @is_in_pool(at, pool) { drawn(charges, at) } else { 0 })
 }
 
-proof fn only_holders_have_room(capacities: [Kg], is_pooled: [Bool]) {
+proof fn only_pools_have_capacity(capacities: [Kg], is_pooled: [Bool]) {
   require capacities.size == is_pooled.size
-  require every at, room in capacities { room == 0 or holder_of(is_pooled, at) == at }
+  require every at, room in capacities { room == 0 or pool_of(is_pooled, at) == at }
   claim capacities.count(room => room > 0) <= pool_count(is_pooled)
 
   last = capacities.size - 1
   if last >= 0 {
-    only_holders_have_room(capacities[..last], is_pooled[..last])
+    only_pools_have_capacity(capacities[..last], is_pooled[..last])
   }
 }
 
-proof fn sharing_is_having_one_holder(is_pooled: [Bool]) {
+proof fn sharing_is_having_one_pool(is_pooled: [Bool]) {
   claim every a in 0..is_pooled.size {
-    0 <= holder_of(is_pooled, a) < is_pooled.size
-      and holder_of(is_pooled, holder_of(is_pooled, a)) == holder_of(is_pooled, a)
+    0 <= pool_of(is_pooled, a) < is_pooled.size
+      and pool_of(is_pooled, pool_of(is_pooled, a)) == pool_of(is_pooled, a)
       and every b in 0..is_pooled.size {
-        may_share(is_pooled, a, b) == (holder_of(is_pooled, a) == holder_of(is_pooled, b))
+        may_share(is_pooled, a, b) == (pool_of(is_pooled, a) == pool_of(is_pooled, b))
       }
   }
 }
@@ -134,7 +134,7 @@ proof fn Kilograms.overflow_is_uncovered(self, charges: [Charge], bags: [Bag], p
   @pool_is_not_overdrawn(charges, pool)
   packings.load_is_an_amount(excesses_of(charges), packing, pool)
   if not charges.any(
-    charge => uncovered(charge) > 0 and holder_of(@is_pooled, charge.traveler) == pool
+    charge => uncovered(charge) > 0 and pool_of(@is_pooled, charge.traveler) == pool
   ) {
     packings.load_is_zero(excesses_of(charges), packing, pool)
   }
@@ -173,20 +173,20 @@ proof fn Kilograms.bill_is_as_good_as_packing(
   self,
   charges: [Charge],
   bags: [Bag],
-  holders: [Int],
+  packing: [Int],
 ) {
   require @is_bill_for(charges, bags), held_by_travelers(@allowances, @is_pooled.size)
-  require is_packing(holders, bags.size, @is_pooled.size), @stays_in_pools(charges, holders)
+  require is_packing(packing, bags.size, @is_pooled.size), @stays_in_pools(charges, packing)
   claim charges.sum(charge => uncovered(charge))
-    <= packings.excess(weights_of(bags), @rooms(), holders)
+    <= packings.excess(weights_of(bags), @rooms(), packing)
 
-  sharing_is_having_one_holder(@is_pooled)
+  sharing_is_having_one_pool(@is_pooled)
   @excess_is_uncovered(charges, bags)
 
   packings.leave_pools_without_room(
     weights_of(bags),
     @rooms(),
-    holders,
+    packing,
     @packing_of(charges),
     bags.size,
   )
@@ -212,18 +212,18 @@ proof fn more_excess_costs_more(fee_per_kg: Price, less: Int, more: Int) {
   claim excess_fee(fee_per_kg, less) <= excess_fee(fee_per_kg, more)
 }
 
-pub proof fn Kilograms.bill_costs_no_more(self, charges: [Charge], bags: [Bag], holders: [Size]) {
+pub proof fn Kilograms.bill_costs_no_more(self, charges: [Charge], bags: [Bag], packing: [Size]) {
   require @is_bill_for(charges, bags), held_by_travelers(@allowances, @is_pooled.size)
-  require has_pool_for_each(holders, bags.size, @is_pooled.size)
-  require @stays_in_pools(charges, numbers(holders))
-  claim cost(charges) <= @fees_for(weights_of(bags), holders) + size_cost(bags, @sizes)
+  require has_pool_for_each(packing, bags.size, @is_pooled.size)
+  require @stays_in_pools(charges, numbers(packing))
+  claim cost(charges) <= @fees_for(weights_of(bags), packing) + size_cost(bags, @sizes)
 
-  @bill_is_as_good_as_packing(charges, bags, numbers(holders))
+  @bill_is_as_good_as_packing(charges, bags, numbers(packing))
   @cost_by_kind(charges, bags)
   more_excess_costs_more(
     @fee_per_kg,
     charges.sum(charge => uncovered(charge)),
-    packings.excess(weights_of(bags), @rooms(), numbers(holders)),
+    packings.excess(weights_of(bags), @rooms(), numbers(packing)),
   )
 }
 
@@ -232,37 +232,37 @@ proof fn Kilograms.change_saves_nothing(
   self,
   charges: [Charge],
   bags: [Bag],
-  holders: [Int],
+  packing: [Int],
   rival: [Charge],
 ) {
   require @is_bill_for(charges, bags), held_by_travelers(@allowances, @is_pooled.size)
-  require is_packing(holders, bags.size, @is_pooled.size), @stays_in_pools(charges, holders)
-  require is_settled(weights_of(bags), @rooms(), holders)
+  require is_packing(packing, bags.size, @is_pooled.size), @stays_in_pools(charges, packing)
+  require is_settled(weights_of(bags), @rooms(), packing)
   require @permits(rival, bags), is_move_or_swap(charges, rival)
   claim charges.sum(charge => uncovered(charge)) <= rival.sum(charge => uncovered(charge))
 
   spec weights = weights_of(bags)
   spec changed = @packing_of(rival)
-  @bill_is_as_good_as_packing(charges, bags, holders)
+  @bill_is_as_good_as_packing(charges, bags, packing)
   @excess_is_uncovered(rival, bags)
-  sharing_is_having_one_holder(@is_pooled)
-  if holders.find_where(holder => holder_of(@is_pooled, holder) != holder) is some(bag) {
+  sharing_is_having_one_pool(@is_pooled)
+  if packing.find_where(pool => pool_of(@is_pooled, pool) != pool) is some(bag) {
     // A shared pool's kilograms are all counted for its first traveler, so the others have none.
-    prove @rooms()[holders[bag]] == 0
-    changes.stranded_is_least(weights, @rooms(), holders, bag, changed)
+    prove @rooms()[packing[bag]] == 0
+    changes.stranded_is_least(weights, @rooms(), packing, bag, changed)
   } else {
     prove every a in 0..bags.size {
       every b in 0..bags.size {
         if differs_by(charges, rival, a, b) {
-          packings.excess(weights, @rooms(), holders) <= packings.excess(weights, @rooms(), changed)
+          packings.excess(weights, @rooms(), packing) <= packings.excess(weights, @rooms(), changed)
         }
       }
     } by {
       if differs_by(charges, rival, a, b) {
         if a == b {
-          prove changed == holders.with_item_at(a, changed[a])
+          prove changed == packing.with_item_at(a, changed[a])
         } else {
-          prove changed == swapped(holders, a, b)
+          prove changed == swapped(packing, a, b)
         }
       }
     }
@@ -273,11 +273,11 @@ pub proof fn Kilograms.settled_has_no_easy_saving(
   self,
   charges: [Charge],
   bags: [Bag],
-  holders: [Size],
+  packing: [Size],
 ) {
   require @is_bill_for(charges, bags), held_by_travelers(@allowances, @is_pooled.size)
-  require has_pool_for_each(holders, bags.size, @is_pooled.size)
-  require @stays_in_pools(charges, numbers(holders)), @is_settled(weights_of(bags), holders)
+  require has_pool_for_each(packing, bags.size, @is_pooled.size)
+  require @stays_in_pools(charges, numbers(packing)), @is_settled(weights_of(bags), packing)
   claim @has_no_easy_saving(charges, bags)
 
   prove every rival: List<Charge> {
@@ -285,7 +285,7 @@ pub proof fn Kilograms.settled_has_no_easy_saving(
       charges.sum(charge => uncovered(charge)) <= rival.sum(charge => uncovered(charge))
     }
   } by {
-    @change_saves_nothing(charges, bags, numbers(holders), rival)
+    @change_saves_nothing(charges, bags, numbers(packing), rival)
   }
 }
 
@@ -334,7 +334,7 @@ proof fn Kilograms.rooms_add_up(self, allowances: [Allowance]) {
     @rooms_add_up(allowances[..last])
     sum_differs_at(
       range_list(0, @is_pooled.size),
-      holder_of(@is_pooled, allowances[last].traveler),
+      pool_of(@is_pooled, allowances[last].traveler),
       pool => @room_in(allowances, pool),
       pool => @room_in(allowances[..last], pool),
     )

@@ -3,19 +3,19 @@
 part of settling
 
 spec fn Layout.excess(self) -> Int {
-  excess(tenths(@weights), tenths(@capacities), numbers(@pools))
+  excess(tenths(@weights), tenths(@capacities), numbers(@packing))
 }
 
 // The change takes weight out of the bag's pool, and that lowers the excess.
 spec fn Layout.saves(self, bag: Int, change: Change) -> Bool {
-  0 <= bag < @pools.size and match change {
+  0 <= bag < @packing.size and match change {
     :move(pool) => pool < @rooms.size
-      and is_saving(@weights[bag].units, @rooms[@pools[bag]].units, @rooms[pool].units)
-    :swap(other) => other < @pools.size
+      and is_saving(@weights[bag].units, @rooms[@packing[bag]].units, @rooms[pool].units)
+    :swap(other) => other < @packing.size
       and is_saving(
         @weights[bag].units - @weights[other].units,
-        @rooms[@pools[bag]].units,
-        @rooms[@pools[other]].units,
+        @rooms[@packing[bag]].units,
+        @rooms[@packing[other]].units,
       )
   }
 }
@@ -28,19 +28,19 @@ spec fn Layout.has_no_change_for(self, bag: Int) -> Bool {
   opaque
 
   (every pool in 0..@rooms.size { not @saves(bag, :move(pool)) })
-    and every other in 0..@pools.size { not @saves(bag, :swap(other)) }
+    and every other in 0..@packing.size { not @saves(bag, :swap(other)) }
 }
 
 proof fn Layout.no_change_is_settled(self) {
   require every weight in @weights { weight > 0 }
-  require every bag in 0..@pools.size { @has_no_change_for(bag) }
+  require every bag in 0..@packing.size { @has_no_change_for(bag) }
 
   spec weights = tenths(@weights)
   spec rooms = tenths(@capacities)
-  spec packing = numbers(@pools)
+  spec packing = numbers(@packing)
   claim is_settled(weights, rooms, packing)
 
-  prove every bag in 0..@pools.size {
+  prove every bag in 0..@packing.size {
     every pool in 0..rooms.size {
       @excess() <= excess(weights, rooms, packing.with_item_at(bag, pool))
     }
@@ -48,8 +48,8 @@ proof fn Layout.no_change_is_settled(self) {
     changes.after_move(weights, rooms, packing, bag, pool)
   }
 
-  prove every bag in 0..@pools.size {
-    every other in 0..@pools.size {
+  prove every bag in 0..@packing.size {
+    every other in 0..@packing.size {
       @excess() <= excess(weights, rooms, swapped(packing, bag, other))
     }
   } by {

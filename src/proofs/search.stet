@@ -97,7 +97,7 @@ spec fn Search.has_reached(self, goal: Int) -> Bool {
 }
 
 // The packing has no more excess than it's charged for, wherever its leftover bags go.
-spec fn is_as_good_as_it_says(best: Packing, weights: [Kg], capacities: [Kg]) -> Bool {
+spec fn is_as_good_as_it_says(best: Branch, weights: [Kg], capacities: [Kg]) -> Bool {
   best.placed.size == weights.size
     and has_at_most(weights, capacities, best.placed, best.excess_kg * 10)
 }
