@@ -10,7 +10,7 @@ proof fn floor_holds(
   floor: Int,
 ) {
   require 0 < travelers.size <= 99, held.size <= Size.max_items(), lineup.is_for(tariff, travelers)
-  require identical(ordinary.rules, rules_for(tariff, travelers, held))
+  require identical(ordinary.rules(), rules_for(tariff, travelers, held))
   require covers_the_rest(floor, lineup, ordinary)
   require every apart: List<Size> {
     if lineup.is_choice(apart) { floor <= least_with(lineup, ordinary, apart) }
@@ -18,7 +18,7 @@ proof fn floor_holds(
 
   spec bags = lineup.bags()
   spec with_size = floor + size_cost(bags, lineup.sizes)
-  claim with_size >= ordinary.rules.cost_if_pooled(without_items(bags))
+  claim with_size >= ordinary.rules().cost_if_pooled(without_items(bags))
   claim every rival: List<Charge> {
     if permits(tariff, travelers, held, rival, bags) { with_size <= cost(rival) }
   } by {
@@ -46,7 +46,7 @@ proof fn a_choice_is_no_dearer(
   rival: [Charge],
 ) {
   require 0 < travelers.size <= 99, held.size <= Size.max_items(), lineup.is_for(tariff, travelers)
-  require identical(ordinary.rules, rules_for(tariff, travelers, held))
+  require identical(ordinary.rules(), rules_for(tariff, travelers, held))
   require is_bill_for_heavier(tariff, travelers, held, rival, lineup.bags())
 
   spec apart = lineup.choice_like(rival)

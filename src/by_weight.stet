@@ -201,27 +201,27 @@ pub spec fn Kilograms.pooled_cost(self, bags: [Bag]) -> Int {
 
 // The next three are in cents, and leave out the fees for size.
 pub spec fn Kilograms.pooled(self, weights: [Int]) -> Int {
-  excess_fee(@fee_per_kg, max(weights.sum() - @rooms().sum(), 0))
+  excess_fee(@fee_per_kg, max(weights.sum() - @capacity_tenths().sum(), 0))
 }
 
 // The least that bags of these weights can cost, as `least_is_least` shows.
 pub spec fn Kilograms.least(self, weights: [Int]) -> Int {
-  excess_fee(@fee_per_kg, packings.least(weights, @rooms()))
+  excess_fee(@fee_per_kg, packings.least(weights, @capacity_tenths()))
 }
 
 pub spec fn Kilograms.fees_for(self, weights: [Int], packing: [Size]) -> Int {
-  excess_fee(@fee_per_kg, packings.excess(weights, @rooms(), numbers(packing)))
+  excess_fee(@fee_per_kg, packings.excess(weights, @capacity_tenths(), numbers(packing)))
 }
 
 pub spec fn Kilograms.is_settled(self, weights: [Int], packing: [Size]) -> Bool {
-  is_settled(weights, @rooms(), numbers(packing))
+  is_settled(weights, @capacity_tenths(), numbers(packing))
 }
 
 pub spec fn Kilograms.are_capacities(self, capacities: [Kg]) -> Bool {
   capacities.size == @is_pooled.size > 0
-    and tenths(capacities) == @rooms()
-    and (every room in capacities { room >= 0 })
-    and capacities.count(room => room > 0) <= pool_count(@is_pooled)
+    and tenths(capacities) == @capacity_tenths()
+    and (every capacity in capacities { capacity >= 0 })
+    and capacities.count(capacity => capacity > 0) <= pool_count(@is_pooled)
 }
 
 // Returns the cheapest way to share out the weights that can be found within `max_steps`.
@@ -236,7 +236,7 @@ pub fn Kilograms.share(self, weights: [Kg], capacities: [Kg], max_steps: Size) -
     if packed.is_finished { result.floor == result.fees }
   }
 
-  claim if are_enough_steps(max_steps, weights.size, capacities.count(room => room > 0)) {
+  claim if are_enough_steps(max_steps, weights.size, capacities.count(capacity => capacity > 0)) {
     result.floor == result.fees
   }
 
@@ -264,8 +264,9 @@ pub fn Kilograms.settled(self, weights: [Kg], capacities: [Kg], sharing: Sharing
   var best = settle(weights, capacities, sharing.packing)
   var least = excess_of(weights, capacities, best)
   for start in sharing.earlier {
-    invariant least.units == packings.excess(tenths(weights), @rooms(), numbers(best))
-    invariant least.units <= packings.excess(tenths(weights), @rooms(), numbers(sharing.packing))
+    invariant least.units == packings.excess(tenths(weights), @capacity_tenths(), numbers(best))
+    invariant least.units
+      <= packings.excess(tenths(weights), @capacity_tenths(), numbers(sharing.packing))
 
     packing = settle(weights, capacities, start)
     excess = excess_of(weights, capacities, packing)
@@ -294,19 +295,19 @@ fn excess_of(weights: [Kg], capacities: [Kg], packing: [Size]) -> Kg {
   rooms.sum(room => max(-room, 0))
 }
 
-// The kilograms that each traveler has to fill. The shared ones are all counted for the first
-// traveler who shares them, so that they're counted once.
+// All the kilograms of each pool, by its number. A number that no pool has gets 0, so the shared
+// kilograms are counted once.
 pub fn Kilograms.capacities(self) -> List<Kg> {
-  claim result.size == @is_pooled.size and every room in result { room >= 0 }
-  claim every pool, room in result { room.units == @room_in(@allowances, pool) }
-  claim result.count(room => room > 0) <= pool_count(@is_pooled)
+  claim result.size == @is_pooled.size and every capacity in result { capacity >= 0 }
+  claim every pool, capacity in result { capacity.units == @capacity_in(@allowances, pool) }
+  claim result.count(capacity => capacity > 0) <= pool_count(@is_pooled)
   claim if result.size > 0 { @are_capacities(result) }
 
   var capacities = List.filled(@is_pooled.size, Kg(0))
   first_pooled = @is_pooled.find(true)
   for done, allowance in @allowances {
-    invariant every at, room in capacities {
-      room >= 0 and room.units == @room_in(@allowances[..done], at)
+    invariant every at, capacity in capacities {
+      capacity >= 0 and capacity.units == @capacity_in(@allowances[..done], at)
     }
 
     owner = allowance.traveler

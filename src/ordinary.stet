@@ -14,18 +14,23 @@ import ./tariff { Kg, Money, Tariff, tenths }
 
 pub type Rules = by_piece(Pieces) | by_weight(Kilograms)
 
-pub type Ordinary {
-  pub readonly rules: Rules,
+// The rules, with what's worked out from them once for all the sets.
+pub type Ordinary = by_piece(ByPiece) | by_weight(ByWeight)
 
-  // By piece, the allowances' limits, largest first. By weight, each traveler's kilograms to fill.
-  rooms: List<Kg>,
-}
-  claim match @rules {
-    :by_piece(pieces) => held_by_travelers(pieces.allowances, pieces.traveler_count)
-      and pieces.is_largest_first(@rooms)
-    :by_weight(kilograms) => held_by_travelers(kilograms.allowances, kilograms.is_pooled.size)
-      and kilograms.are_capacities(@rooms)
+pub type ByPiece { pieces: Pieces, limits: List<Kg> }
+  claim held_by_travelers(@pieces.allowances, @pieces.traveler_count)
+  claim @pieces.is_largest_first(@limits)
+
+pub type ByWeight { kilograms: Kilograms, capacities: List<Kg> }
+  claim held_by_travelers(@kilograms.allowances, @kilograms.is_pooled.size)
+  claim @kilograms.are_capacities(@capacities)
+
+pub spec fn Ordinary.rules(self) -> Rules {
+  match self {
+    :by_piece(it) => :by_piece(it.pieces)
+    :by_weight(it) => :by_weight(it.kilograms)
   }
+}
 
 // The claims don't share this with the code, so that they'd catch it passing on a wrong value.
 pub spec fn rules_for(tariff: Tariff, travelers: [Traveler], held: [Allowance]) -> Rules {
@@ -144,18 +149,18 @@ pub spec fn are_weights(weights: [Int]) -> Bool {
 
 pub fn Ordinary.new(tariff: Tariff, travelers: [Traveler], allowances: [Allowance]) -> Ordinary {
   proved require travelers.size > 0 and held_by_travelers(allowances, travelers.size)
-  claim identical(result.rules, rules_for(tariff, travelers, allowances))
+  claim identical(result.rules(), rules_for(tariff, travelers, allowances))
 
   sizes = Sizes.new(tariff)
   match tariff.pricing {
     :by_piece(rates) => {
       pieces = Pieces { allowances, traveler_count: travelers.size, rates, sizes }
-      Ordinary { rooms: pieces.largest_first(), rules: :by_piece(pieces) }
+      :by_piece(ByPiece { limits: pieces.largest_first(), pieces })
     }
     :by_weight(rates) => {
       is_pooled = travelers.map(traveler => rates.pooling_fares.has(traveler.fare))
       kilograms = Kilograms { allowances, is_pooled, fee_per_kg: rates.fee_per_kg, sizes }
-      Ordinary { rooms: kilograms.capacities(), rules: :by_weight(kilograms) }
+      :by_weight(ByWeight { capacities: kilograms.capacities(), kilograms })
     }
   }
 }
@@ -163,64 +168,67 @@ pub fn Ordinary.new(tariff: Tariff, travelers: [Traveler], allowances: [Allowanc
 // No way to share out the weights costs less. It takes no search, since it lets everybody pool.
 pub fn Ordinary.quick_floor(self, weights: [Kg]) -> Money {
   proved require are_weights(tenths(weights))
-  claim result.units == @rules.least_pooled(tenths(weights))
-  claim result.units <= @rules.least(tenths(weights))
+  claim result.units == @rules().least_pooled(tenths(weights))
+  claim result.units <= @rules().least(tenths(weights))
 
-  match @rules {
-    :by_piece(pieces) => pieces.least_fees(weights, @rooms)
-    :by_weight(kilograms) => {
+  match self {
+    :by_piece(ByPiece { pieces, limits }) => pieces.least_fees(weights, limits)
+    :by_weight(ByWeight { kilograms, capacities }) => {
       proof kilograms.pooling_costs_no_more(tenths(weights))
-      kilograms.pooled_fees(weights, @rooms)
+      kilograms.pooled_fees(weights, capacities)
     }
   }
 }
 
 // Whether `max_steps` is enough to try every way to share out so many bags.
 pub fn Ordinary.is_sure_to_finish(self, bag_count: Size, max_steps: Size) -> Bool {
-  claim if are_enough_steps(max_steps, bag_count, @rules.pools()) { result }
-  claim result == are_enough_steps(max_steps, bag_count, @pools_with_room())
+  claim if are_enough_steps(max_steps, bag_count, @rules().pools()) { result }
+  claim result == are_enough_steps(max_steps, bag_count, @pools_with_capacity())
 
-  pools = if @rules is :by_weight(_) { @rooms.count(room => room > 0) } else { 0 }
-  proof fewer_need_no_more_steps(max_steps, bag_count, bag_count, pools, @rules.pools())
+  pools = if self is :by_weight(it) { it.capacities.count(capacity => capacity > 0) } else { 0 }
+  proof fewer_need_no_more_steps(max_steps, bag_count, bag_count, pools, @rules().pools())
   pools <= 1 or ((pools + 1).checked_pow(bag_count) is some(ways) and ways <= max_steps)
 }
 
-pub spec fn Ordinary.pools_with_room(self) -> Int {
-  claim 0 <= result <= @rules.pools()
+pub spec fn Ordinary.pools_with_capacity(self) -> Int {
+  claim 0 <= result <= @rules().pools()
 
-  if @rules is :by_weight(_) { @rooms.count(room => room > 0) } else { 0 }
+  if self is :by_weight(it) { it.capacities.count(capacity => capacity > 0) } else { 0 }
 }
 
 // Returns the cheapest way to share out the weights that can be found within `max_steps`.
 pub fn Ordinary.share(self, weights: [Kg], max_steps: Size) -> Sharing {
   proved require are_weights(tenths(weights))
-  claim @rules.is_sharing_of(result, tenths(weights)) and result.floor <= result.fees
-  claim @rules.least_pooled(tenths(weights)) <= result.floor.units <= @rules.least(tenths(weights))
+  claim @rules().is_sharing_of(result, tenths(weights)) and result.floor <= result.fees
+  claim @rules().least_pooled(tenths(weights))
+    <= result.floor.units
+    <= @rules().least(tenths(weights))
   claim every packing.pack(_, _, _) returned packed {
     if packed.is_finished { result.floor == result.fees }
   }
 
-  claim if are_enough_steps(max_steps, weights.size, @pools_with_room()) {
+  claim if are_enough_steps(max_steps, weights.size, @pools_with_capacity()) {
     result.floor == result.fees
   }
 
-  match @rules {
-    :by_piece(pieces) => {
-      fees = pieces.least_fees(weights, @rooms)
+  match self {
+    :by_piece(ByPiece { pieces, limits }) => {
+      fees = pieces.least_fees(weights, limits)
       Sharing { fees, floor: fees }
     }
-    :by_weight(kilograms) => kilograms.share(weights, @rooms, max_steps)
+    :by_weight(ByWeight { kilograms, capacities }) =>
+      kilograms.share(weights, capacities, max_steps)
   }
 }
 
 // Returns a sharing that costs no more, and whose excess weight no move or swap lowers.
 pub fn Ordinary.settled(self, weights: [Kg], sharing: Sharing) -> Sharing {
-  proved require are_weights(tenths(weights)) and @rules.is_sharing_of(sharing, tenths(weights))
-  claim @rules.is_sharing_of(result, tenths(weights)) and result.fees <= sharing.fees
-  claim @rules.is_settled(result, tenths(weights))
+  proved require are_weights(tenths(weights)) and @rules().is_sharing_of(sharing, tenths(weights))
+  claim @rules().is_sharing_of(result, tenths(weights)) and result.fees <= sharing.fees
+  claim @rules().is_settled(result, tenths(weights))
 
-  if @rules is :by_weight(kilograms) {
-    kilograms.settled(weights, @rooms, sharing)
+  if self is :by_weight(ByWeight { kilograms, capacities }) {
+    kilograms.settled(weights, capacities, sharing)
   } else {
     sharing
   }
@@ -228,16 +236,18 @@ pub fn Ordinary.settled(self, weights: [Kg], sharing: Sharing) -> Sharing {
 
 // Returns a charge for each bag, given a sharing of their weights.
 pub fn Ordinary.charges(self, bags: [Bag], sharing: Sharing) -> List<Charge> {
-  proved require is_heaviest_first(bags) and @rules.is_sharing_of(sharing, weights_of(bags))
-  claim @rules.is_bill_for(result, bags) and @rules.permits(result, bags)
-  claim charges_each_once(result, bags, @rules.traveler_count())
+  proved require is_heaviest_first(bags) and @rules().is_sharing_of(sharing, weights_of(bags))
+  claim @rules().is_bill_for(result, bags) and @rules().permits(result, bags)
+  claim charges_each_once(result, bags, @rules().traveler_count())
   claim every charge in result { charge.way is :ordinary }
-  claim cost(result) <= sharing.fees.units + size_cost(bags, @rules.sizes())
-  claim if @rules.is_settled(sharing, weights_of(bags)) { @rules.has_no_easy_saving(result, bags) }
+  claim cost(result) <= sharing.fees.units + size_cost(bags, @rules().sizes())
+  claim if @rules().is_settled(sharing, weights_of(bags)) {
+    @rules().has_no_easy_saving(result, bags)
+  }
 
-  match @rules {
-    :by_piece(pieces) => pieces.charges(bags)
-    :by_weight(kilograms) => {
+  match self {
+    :by_piece(ByPiece { pieces, .. }) => pieces.charges(bags)
+    :by_weight(ByWeight { kilograms, .. }) => {
       charges = kilograms.bill(bags, sharing.packing)
       proof kilograms.bill_costs_no_more(charges, bags, sharing.packing)
       prove if kilograms.is_settled(weights_of(bags), sharing.packing) {
@@ -252,29 +262,29 @@ pub fn Ordinary.charges(self, bags: [Bag], sharing: Sharing) -> List<Charge> {
 }
 
 pub proof fn Ordinary.least_is_least(self, charges: [Charge], bags: [Bag]) {
-  require @rules.permits(charges, bags), is_heaviest_first(bags)
-  claim @rules.least(weights_of(bags)) + size_cost(bags, @rules.sizes()) <= cost(charges)
+  require @rules().permits(charges, bags), is_heaviest_first(bags)
+  claim @rules().least(weights_of(bags)) + size_cost(bags, @rules().sizes()) <= cost(charges)
 
-  match @rules {
-    :by_piece(pieces) => pieces.least_is_least(charges, bags)
-    :by_weight(kilograms) => kilograms.least_is_least(charges, bags)
+  match self {
+    :by_piece(ByPiece { pieces, .. }) => pieces.least_is_least(charges, bags)
+    :by_weight(ByWeight { kilograms, .. }) => kilograms.least_is_least(charges, bags)
   }
 }
 
 pub proof fn Ordinary.lighter_cost_no_more(self, weights: [Int], heavier: [Int]) {
   require are_amounts(heavier), is_no_heavier(weights, heavier)
-  claim @rules.least(weights) <= @rules.least(heavier)
-  claim @rules.least_pooled(weights) <= @rules.least_pooled(heavier)
+  claim @rules().least(weights) <= @rules().least(heavier)
+  claim @rules().least_pooled(weights) <= @rules().least_pooled(heavier)
 
-  match @rules {
-    :by_piece(pieces) => pieces.lighter_cost_no_more(weights, heavier)
-    :by_weight(kilograms) => kilograms.lighter_cost_no_more(weights, heavier)
+  match self {
+    :by_piece(ByPiece { pieces, .. }) => pieces.lighter_cost_no_more(weights, heavier)
+    :by_weight(ByWeight { kilograms, .. }) => kilograms.lighter_cost_no_more(weights, heavier)
   }
 }
 
 pub proof fn Ordinary.pooled_cost_by_kind(self, bags: [Bag]) {
-  claim @rules.cost_if_pooled(bags)
-    == @rules.least_pooled(weights_of(bags)) + size_cost(bags, @rules.sizes())
+  claim @rules().cost_if_pooled(bags)
+    == @rules().least_pooled(weights_of(bags)) + size_cost(bags, @rules().sizes())
 
-  if @rules is :by_weight(kilograms) { kilograms.pooled_cost_by_kind(bags) }
+  if self is :by_weight(ByWeight { kilograms, .. }) { kilograms.pooled_cost_by_kind(bags) }
 }

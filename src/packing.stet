@@ -1,5 +1,6 @@
 // Shares bags out among separate pools of kilograms, so that the excess is as small as it can be.
-// A packing is a list that gives each bag's pool.
+// A packing is a list that gives each bag's pool. A pool's capacity is all of its kilograms, and
+// its room is what's left of them.
 //
 // This is a form of bin packing, so it takes a search. The search fills one pool at a time, and
 // drops any branch that can't save a whole kilogram on the best packing so far.
@@ -55,12 +56,12 @@ pub fn pack(weights: [Kg], capacities: [Kg], max_steps: Size) -> Packed {
       <= least(tenths(weights), tenths(capacities)).ceil_div(10)
   }
 
-  claim if are_enough_steps(max_steps, weights.size, capacities.count(room => room > 0)) {
+  claim if are_enough_steps(max_steps, weights.size, capacities.count(capacity => capacity > 0)) {
     result.is_finished
   }
 
   largest_first = pools_by_size(capacities)
-  if capacities.count(room => room > 0) <= 1 {
+  if capacities.count(capacity => capacity > 0) <= 1 {
     all_in_one = List.filled(weights.size, largest_first[0])
     proof one_pool_is_best(weights, capacities, largest_first, numbers(all_in_one))
     return Packed { packing: all_in_one, is_finished: true, steps: 0 }
@@ -77,7 +78,7 @@ pub fn pack(weights: [Kg], capacities: [Kg], max_steps: Size) -> Packed {
     fallback: top_up(nothing_placed, weights, capacities),
   }
 
-  prove search.pools_left() == capacities.count(room => room > 0)
+  prove search.pools_left() == capacities.count(capacity => capacity > 0)
   prove unplaced(search.placed) == weights.size
   proof ways_of_opening(search.pools_left(), weights.size)
   proof search.starts_with_everything()
@@ -97,7 +98,7 @@ pub fn pack(weights: [Kg], capacities: [Kg], max_steps: Size) -> Packed {
   // A bag that was left over is all excess wherever it goes.
   packing = best.placed.map(pool => pool else search.largest_first[0])
   prove completes(numbers(packing), best.placed, capacities.size)
-  Packed { packing: packing, is_finished: true, steps: search.steps }
+  Packed { packing, is_finished: true, steps: search.steps }
 }
 
 // What each pool has left once the bags are in it. That's below zero if it's overfilled.
@@ -152,8 +153,8 @@ fn top_up(placed: [Size?], weights: [Kg], capacities: [Kg]) -> Fallback {
 
 fn pools_by_size(capacities: [Kg]) -> List<Size> {
   claim has_distinct_pools(result, capacities.size) and is_largest_first(result, capacities)
-  claim result.count(pool => capacities.get(pool) is some(room) and room > 0)
-    == capacities.count(room => room > 0)
+  claim result.count(pool => capacities.get(pool) is some(capacity) and capacity > 0)
+    == capacities.count(capacity => capacity > 0)
 
   pools = List.filled_by(capacities.size, pool => Size(pool))
   pools.sorted_by(pool => -capacities[pool])

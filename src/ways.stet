@@ -23,17 +23,17 @@ type OutOfSteps {}
 
 // The least that the party can pay with this choice, in cents.
 pub spec fn least_with(lineup: Lineup, ordinary: Ordinary, apart: [Size]) -> Int {
-  lineup.flat(apart) + ordinary.rules.least(lineup.weights(apart))
+  lineup.flat(apart) + ordinary.rules().least(lineup.weights(apart))
 }
 
 pub spec fn is_plan(plan: Plan, lineup: Lineup, ordinary: Ordinary) -> Bool {
   lineup.is_choice(plan.apart)
     and plan.flat_fees.units == lineup.flat(plan.apart)
-    and ordinary.rules.is_sharing_of(plan.sharing, lineup.weights(plan.apart))
+    and ordinary.rules().is_sharing_of(plan.sharing, lineup.weights(plan.apart))
 }
 
 pub spec fn is_settled(plan: Plan, lineup: Lineup, ordinary: Ordinary) -> Bool {
-  ordinary.rules.is_settled(plan.sharing, lineup.weights(plan.apart))
+  ordinary.rules().is_settled(plan.sharing, lineup.weights(plan.apart))
 }
 
 pub spec fn has_one_choice(lineup: Lineup) -> Bool {
@@ -42,7 +42,7 @@ pub spec fn has_one_choice(lineup: Lineup) -> Bool {
 
 // The amount is at least what the bags that have to be ordinary would cost, if all fares pooled.
 pub spec fn covers_the_rest(amount: Int, lineup: Lineup, ordinary: Ordinary) -> Bool {
-  amount >= ordinary.rules.least_pooled(lineup.weights(lineup.most()))
+  amount >= ordinary.rules().least_pooled(lineup.weights(lineup.most()))
 }
 
 // Returns the cheapest plan that can be found within `max_steps`.
@@ -66,7 +66,7 @@ pub fn choose(lineup: Lineup, ordinary: Ordinary, max_steps: Size) -> Chosen {
     }
   }
 
-  claim if are_enough_steps(max_steps, lineup.entries.size, ordinary.rules.pools())
+  claim if are_enough_steps(max_steps, lineup.entries.size, ordinary.rules().pools())
       and (has_one_choice(lineup)
         or lineup.choices_from(0) <= max_steps / (lineup.entries.size + lineup.traveler_count)) {
     result.floor.units == fees
@@ -79,8 +79,8 @@ pub fn choose(lineup: Lineup, ordinary: Ordinary, max_steps: Size) -> Chosen {
     max_steps,
     lineup.entries.size,
     lineup.entries.size,
-    ordinary.pools_with_room(),
-    ordinary.rules.pools(),
+    ordinary.pools_with_capacity(),
+    ordinary.rules().pools(),
   )
   if fewest == most {
     plan = plan_for(lineup, ordinary, fewest, max_steps)
@@ -105,7 +105,7 @@ pub fn choose(lineup: Lineup, ordinary: Ordinary, max_steps: Size) -> Chosen {
   search.try_from(0, edit apart) catch _ {
     prove every other: List<Size> {
       if lineup.is_choice(other) {
-        ordinary.rules.least(lineup.weights(most)) <= least_with(lineup, ordinary, other)
+        ordinary.rules().least(lineup.weights(most)) <= least_with(lineup, ordinary, other)
       }
     } by {
       lineup.most_apart_leaves_least(other)
@@ -187,11 +187,11 @@ fn plan_for(lineup: Lineup, ordinary: Ordinary, apart: [Size], max_steps: Size) 
     if packed.is_finished { result.sharing.floor == result.sharing.fees }
   }
 
-  claim if are_enough_steps(max_steps, lineup.entries.size, ordinary.pools_with_room()) {
+  claim if are_enough_steps(max_steps, lineup.entries.size, ordinary.pools_with_capacity()) {
     result.sharing.floor == result.sharing.fees
   }
 
-  spec pools = ordinary.pools_with_room()
+  spec pools = ordinary.pools_with_capacity()
   proof fewer_need_no_more_steps(
     max_steps,
     lineup.weights(apart).size,
@@ -229,7 +229,7 @@ type Search {
     and every at, group in @lineup.groups { lists_counts(@counts[at], group) }
 
   claim if @is_small {
-    are_enough_steps(@steps_left, @lineup.entries.size, @ordinary.pools_with_room())
+    are_enough_steps(@steps_left, @lineup.entries.size, @ordinary.pools_with_capacity())
       and @floor.units == @best.flat_fees.units + @best.sharing.fees.units
   }
 

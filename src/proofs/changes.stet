@@ -7,22 +7,22 @@ pub spec fn swapped(packing: [Int], a: Int, b: Int) -> List<Int> {
   packing.with_item_at(a, packing[b]).with_item_at(b, packing[a])
 }
 
-pub spec fn is_settled(weights: [Int], rooms: [Int], packing: [Int]) -> Bool {
+pub spec fn is_settled(weights: [Int], capacities: [Int], packing: [Int]) -> Bool {
   opaque
 
-  now = excess(weights, rooms, packing)
+  now = excess(weights, capacities, packing)
   every bag in 0..packing.size {
-    (every pool in 0..rooms.size {
-      now <= excess(weights, rooms, packing.with_item_at(bag, pool))
+    (every pool in 0..capacities.size {
+      now <= excess(weights, capacities, packing.with_item_at(bag, pool))
     })
       and every other in 0..packing.size {
-        now <= excess(weights, rooms, swapped(packing, bag, other))
+        now <= excess(weights, capacities, swapped(packing, bag, other))
       }
   }
 }
 
-pub spec fn room_left(weights: [Int], rooms: [Int], packing: [Int], pool: Int) -> Int {
-  (rooms.get(pool) else 0) - load(weights, packing, pool)
+pub spec fn room_left(weights: [Int], capacities: [Int], packing: [Int], pool: Int) -> Int {
+  (capacities.get(pool) else 0) - load(weights, packing, pool)
 }
 
 // What it adds to the excess to shift this much from one pool to another, given the room they have
@@ -31,32 +31,32 @@ pub spec fn added_by(shifted: Int, from_room: Int, to_room: Int) -> Int {
   max(-from_room - shifted, 0) + max(shifted - to_room, 0) - max(-from_room, 0) - max(-to_room, 0)
 }
 
-pub proof fn after_move(weights: [Int], rooms: [Int], packing: [Int], bag: Int, to: Int) {
-  require is_packing(packing, weights.size, rooms.size)
-  require 0 <= bag < weights.size, 0 <= to < rooms.size
+pub proof fn after_move(weights: [Int], capacities: [Int], packing: [Int], bag: Int, to: Int) {
+  require is_packing(packing, weights.size, capacities.size)
+  require 0 <= bag < weights.size, 0 <= to < capacities.size
 
   spec from = packing[bag]
   spec moved = packing.with_item_at(bag, to)
-  claim every pool in 0..rooms.size {
+  claim every pool in 0..capacities.size {
     load(weights, moved, pool)
       == load(weights, packing, pool)
         - (if pool == from { weights[bag] } else { 0 })
         + if pool == to { weights[bag] } else { 0 }
   }
 
-  claim excess(weights, rooms, moved)
-    == excess(weights, rooms, packing)
+  claim excess(weights, capacities, moved)
+    == excess(weights, capacities, packing)
       + if from == to {
         0
       } else {
         added_by(
           weights[bag],
-          room_left(weights, rooms, packing, from),
-          room_left(weights, rooms, packing, to),
+          room_left(weights, capacities, packing, from),
+          room_left(weights, capacities, packing, to),
         )
       }
 
-  prove every pool in 0..rooms.size {
+  prove every pool in 0..capacities.size {
     load(weights, moved, pool)
       == load(weights, packing, pool)
         - (if pool == from { weights[bag] } else { 0 })
@@ -65,66 +65,67 @@ pub proof fn after_move(weights: [Int], rooms: [Int], packing: [Int], bag: Int, 
     packings.load_after_change(weights, packing, bag, weights[bag], to, pool)
   }
 
-  pools = range_list(0, rooms.size)
+  pools = range_list(0, capacities.size)
   sum_differs_at(
     pools,
     from,
     it => if it == from {
-      overflow(weights, rooms, moved, it)
+      overflow(weights, capacities, moved, it)
     } else {
-      overflow(weights, rooms, packing, it)
+      overflow(weights, capacities, packing, it)
     },
-    it => overflow(weights, rooms, packing, it),
+    it => overflow(weights, capacities, packing, it),
   )
   sum_differs_at(
     pools,
     to,
-    it => overflow(weights, rooms, moved, it),
+    it => overflow(weights, capacities, moved, it),
     it => if it == from {
-      overflow(weights, rooms, moved, it)
+      overflow(weights, capacities, moved, it)
     } else {
-      overflow(weights, rooms, packing, it)
+      overflow(weights, capacities, packing, it)
     },
   )
 }
 
-pub proof fn after_swap(weights: [Int], rooms: [Int], packing: [Int], a: Int, b: Int) {
-  require is_packing(packing, weights.size, rooms.size)
+pub proof fn after_swap(weights: [Int], capacities: [Int], packing: [Int], a: Int, b: Int) {
+  require is_packing(packing, weights.size, capacities.size)
   require 0 <= a < weights.size, 0 <= b < weights.size
-  claim excess(weights, rooms, swapped(packing, a, b))
-    == excess(weights, rooms, packing)
+  claim excess(weights, capacities, swapped(packing, a, b))
+    == excess(weights, capacities, packing)
       + if packing[a] == packing[b] {
         0
       } else {
         added_by(
           weights[a] - weights[b],
-          room_left(weights, rooms, packing, packing[a]),
-          room_left(weights, rooms, packing, packing[b]),
+          room_left(weights, capacities, packing, packing[a]),
+          room_left(weights, capacities, packing, packing[b]),
         )
       }
 
-  after_move(weights, rooms, packing, a, packing[b])
-  after_move(weights, rooms, packing.with_item_at(a, packing[b]), b, packing[a])
+  after_move(weights, capacities, packing, a, packing[b])
+  after_move(weights, capacities, packing.with_item_at(a, packing[b]), b, packing[a])
 }
 
-// A settled packing leaves a bag in a pool that never had room only if every pool is full.
+// A settled packing leaves a bag in a pool with no capacity only if every pool is full.
 pub proof fn stranded_is_least(
   weights: [Int],
-  rooms: [Int],
+  capacities: [Int],
   packing: [Int],
   bag: Int,
   rival: [Int],
 ) {
-  require are_amounts(weights), are_amounts(rooms), is_settled(weights, rooms, packing)
-  require is_packing(packing, weights.size, rooms.size), is_packing(rival, weights.size, rooms.size)
-  require 0 <= bag < weights.size, weights[bag] > 0, rooms[packing[bag]] == 0
-  claim excess(weights, rooms, packing) <= excess(weights, rooms, rival)
+  require are_amounts(weights), are_amounts(capacities), is_settled(weights, capacities, packing)
+  require is_packing(packing, weights.size, capacities.size),
+    is_packing(rival, weights.size, capacities.size)
+  require 0 <= bag < weights.size, weights[bag] > 0, capacities[packing[bag]] == 0
+  claim excess(weights, capacities, packing) <= excess(weights, capacities, rival)
 
-  prove every pool in 0..rooms.size { load(weights, packing, pool) >= rooms[pool] } by {
-    after_move(weights, rooms, packing, bag, pool)
+  prove every pool in 0..capacities.size { load(weights, packing, pool) >= capacities[pool] } by {
+    after_move(weights, capacities, packing, bag, pool)
   }
 
-  packings.loads_add_up(weights, packing, rooms.size)
-  prove excess(weights, rooms, packing) == weights.sum() - rooms.sum()
-  packings.excess_is_within(weights, rooms, rival)
+  packings.loads_add_up(weights, packing, capacities.size)
+  prove excess(weights, capacities, packing) == weights.sum() - capacities.sum()
+  packings.excess_is_within(weights, capacities, rival)
 }

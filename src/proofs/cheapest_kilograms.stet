@@ -9,7 +9,7 @@ spec fn Kilograms.packing_of(self, charges: [Charge]) -> List<Int> {
   charges.map(charge => pool_of(@is_pooled, charge.traveler))
 }
 
-spec fn Kilograms.room_in(self, allowances: [Allowance], pool: Int) -> Int {
+spec fn Kilograms.capacity_in(self, allowances: [Allowance], pool: Int) -> Int {
   allowances.sum(allowance => if pool_of(@is_pooled, allowance.traveler) == pool {
     allowance.kg.units
   } else {
@@ -17,8 +17,8 @@ spec fn Kilograms.room_in(self, allowances: [Allowance], pool: Int) -> Int {
   })
 }
 
-spec fn Kilograms.rooms(self) -> List<Int> {
-  range_list(0, @is_pooled.size).map(pool => @room_in(@allowances, pool))
+spec fn Kilograms.capacity_tenths(self) -> List<Int> {
+  range_list(0, @is_pooled.size).map(pool => @capacity_in(@allowances, pool))
 }
 
 // Each bag belongs to someone in the pool that it was packed in.
@@ -44,8 +44,8 @@ spec fn Kilograms.drawn_from_pool(self, charges: [Charge], pool: Int) -> Int {
 
 proof fn only_pools_have_capacity(capacities: [Kg], is_pooled: [Bool]) {
   require capacities.size == is_pooled.size
-  require every at, room in capacities { room == 0 or pool_of(is_pooled, at) == at }
-  claim capacities.count(room => room > 0) <= pool_count(is_pooled)
+  require every at, capacity in capacities { capacity == 0 or pool_of(is_pooled, at) == at }
+  claim capacities.count(capacity => capacity > 0) <= pool_count(is_pooled)
 
   last = capacities.size - 1
   if last >= 0 {
@@ -110,11 +110,11 @@ proof fn Kilograms.one_more_charge(self, charges: [Charge], pool: Int) {
 
 proof fn Kilograms.pool_is_not_overdrawn(self, charges: [Charge], pool: Int) {
   require no_kg_is_spent_twice(charges, @allowances)
-  claim @drawn_from_pool(charges, pool) <= @room_in(@allowances, pool)
+  claim @drawn_from_pool(charges, pool) <= @capacity_in(@allowances, pool)
   claim if (every at, allowance in @allowances {
     not @is_in_pool(at, pool) or drawn(charges, at) == allowance.kg.units
   }) {
-    @drawn_from_pool(charges, pool) == @room_in(@allowances, pool)
+    @drawn_from_pool(charges, pool) == @capacity_in(@allowances, pool)
   }
 }
 
@@ -124,7 +124,7 @@ proof fn Kilograms.overflow_is_uncovered(self, charges: [Charge], bags: [Bag], p
     0 <= pool < @is_pooled.size
 
   spec packing = @packing_of(charges)
-  spec over = overflow(weights_of(bags), @rooms(), packing, pool)
+  spec over = overflow(weights_of(bags), @capacity_tenths(), packing, pool)
   claim over <= load(excesses_of(charges), packing, pool)
   claim if nothing_usable_is_left(charges, @allowances, @is_pooled) {
     over == load(excesses_of(charges), packing, pool)
@@ -144,7 +144,7 @@ proof fn Kilograms.excess_is_uncovered(self, charges: [Charge], bags: [Bag]) {
   require @permits(charges, bags), held_by_travelers(@allowances, @is_pooled.size)
 
   spec packing = @packing_of(charges)
-  spec excess = packings.excess(weights_of(bags), @rooms(), packing)
+  spec excess = packings.excess(weights_of(bags), @capacity_tenths(), packing)
   claim is_packing(packing, bags.size, @is_pooled.size)
   claim excess <= charges.sum(charge => uncovered(charge))
   claim if nothing_usable_is_left(charges, @allowances, @is_pooled) {
@@ -154,14 +154,15 @@ proof fn Kilograms.excess_is_uncovered(self, charges: [Charge], bags: [Bag]) {
   pools = range_list(0, @is_pooled.size)
   packings.loads_add_up(excesses_of(charges), packing, @is_pooled.size)
   prove every pool in pools {
-    overflow(weights_of(bags), @rooms(), packing, pool) <= load(excesses_of(charges), packing, pool)
+    overflow(weights_of(bags), @capacity_tenths(), packing, pool)
+      <= load(excesses_of(charges), packing, pool)
   } by {
     @overflow_is_uncovered(charges, bags, pool)
   }
 
   if nothing_usable_is_left(charges, @allowances, @is_pooled) {
     prove every pool in pools {
-      overflow(weights_of(bags), @rooms(), packing, pool)
+      overflow(weights_of(bags), @capacity_tenths(), packing, pool)
         == load(excesses_of(charges), packing, pool)
     } by {
       @overflow_is_uncovered(charges, bags, pool)
@@ -178,14 +179,14 @@ proof fn Kilograms.bill_is_as_good_as_packing(
   require @is_bill_for(charges, bags), held_by_travelers(@allowances, @is_pooled.size)
   require is_packing(packing, bags.size, @is_pooled.size), @stays_in_pools(charges, packing)
   claim charges.sum(charge => uncovered(charge))
-    <= packings.excess(weights_of(bags), @rooms(), packing)
+    <= packings.excess(weights_of(bags), @capacity_tenths(), packing)
 
   sharing_is_having_one_pool(@is_pooled)
   @excess_is_uncovered(charges, bags)
 
-  packings.leave_pools_without_room(
+  packings.leave_pools_without_capacity(
     weights_of(bags),
-    @rooms(),
+    @capacity_tenths(),
     packing,
     @packing_of(charges),
     bags.size,
@@ -223,7 +224,7 @@ pub proof fn Kilograms.bill_costs_no_more(self, charges: [Charge], bags: [Bag], 
   more_excess_costs_more(
     @fee_per_kg,
     charges.sum(charge => uncovered(charge)),
-    packings.excess(weights_of(bags), @rooms(), numbers(packing)),
+    packings.excess(weights_of(bags), @capacity_tenths(), numbers(packing)),
   )
 }
 
@@ -237,7 +238,7 @@ proof fn Kilograms.change_saves_nothing(
 ) {
   require @is_bill_for(charges, bags), held_by_travelers(@allowances, @is_pooled.size)
   require is_packing(packing, bags.size, @is_pooled.size), @stays_in_pools(charges, packing)
-  require is_settled(weights_of(bags), @rooms(), packing)
+  require is_settled(weights_of(bags), @capacity_tenths(), packing)
   require @permits(rival, bags), is_move_or_swap(charges, rival)
   claim charges.sum(charge => uncovered(charge)) <= rival.sum(charge => uncovered(charge))
 
@@ -248,13 +249,14 @@ proof fn Kilograms.change_saves_nothing(
   sharing_is_having_one_pool(@is_pooled)
   if packing.find_where(pool => pool_of(@is_pooled, pool) != pool) is some(bag) {
     // A shared pool's kilograms are all counted for its first traveler, so the others have none.
-    prove @rooms()[packing[bag]] == 0
-    changes.stranded_is_least(weights, @rooms(), packing, bag, changed)
+    prove @capacity_tenths()[packing[bag]] == 0
+    changes.stranded_is_least(weights, @capacity_tenths(), packing, bag, changed)
   } else {
     prove every a in 0..bags.size {
       every b in 0..bags.size {
         if differs_by(charges, rival, a, b) {
-          packings.excess(weights, @rooms(), packing) <= packings.excess(weights, @rooms(), changed)
+          packings.excess(weights, @capacity_tenths(), packing)
+            <= packings.excess(weights, @capacity_tenths(), changed)
         }
       }
     } by {
@@ -294,11 +296,11 @@ pub proof fn Kilograms.least_is_least(self, charges: [Charge], bags: [Bag]) {
   claim @least(weights_of(bags)) + size_cost(bags, @sizes) <= cost(charges)
 
   @excess_is_uncovered(charges, bags)
-  packings.least_is_least(weights_of(bags), @rooms(), @packing_of(charges))
+  packings.least_is_least(weights_of(bags), @capacity_tenths(), @packing_of(charges))
   @cost_by_kind(charges, bags)
   more_excess_costs_more(
     @fee_per_kg,
-    packings.least(weights_of(bags), @rooms()),
+    packings.least(weights_of(bags), @capacity_tenths()),
     charges.sum(charge => uncovered(charge)),
   )
 }
@@ -306,37 +308,37 @@ pub proof fn Kilograms.least_is_least(self, charges: [Charge], bags: [Bag]) {
 proof fn Kilograms.packing_costs_no_less(self, weights: [Int], packing: [Int]) {
   require is_packing(packing, weights.size, @is_pooled.size)
 
-  spec excess = packings.excess(weights, @rooms(), packing)
+  spec excess = packings.excess(weights, @capacity_tenths(), packing)
   claim @least(weights) <= excess_fee(@fee_per_kg, excess)
-  claim if excess.ceil_div(10) <= packings.least(weights, @rooms()).ceil_div(10) {
+  claim if excess.ceil_div(10) <= packings.least(weights, @capacity_tenths()).ceil_div(10) {
     @least(weights) == excess_fee(@fee_per_kg, excess)
   }
 
-  packings.least_is_least(weights, @rooms(), packing)
+  packings.least_is_least(weights, @capacity_tenths(), packing)
 }
 
 pub proof fn Kilograms.lighter_cost_no_more(self, weights: [Int], heavier: [Int]) {
   require are_amounts(heavier), is_no_heavier(weights, heavier), @is_pooled.size > 0
   claim @least(weights) <= @least(heavier) and @pooled(weights) <= @pooled(heavier)
 
-  packings.lighter_have_no_more_excess(weights, heavier, @rooms())
+  packings.lighter_have_no_more_excess(weights, heavier, @capacity_tenths())
 
   prove weights.sum() <= heavier[..weights.size].sum() <= heavier.sum()
 }
 
-proof fn Kilograms.rooms_add_up(self, allowances: [Allowance]) {
+proof fn Kilograms.capacities_add_up(self, allowances: [Allowance]) {
   require held_by_travelers(allowances, @is_pooled.size)
-  claim range_list(0, @is_pooled.size).sum(pool => @room_in(allowances, pool))
+  claim range_list(0, @is_pooled.size).sum(pool => @capacity_in(allowances, pool))
     == allowances.sum(allowance => allowance.kg.units)
 
   last = allowances.size - 1
   if last >= 0 {
-    @rooms_add_up(allowances[..last])
+    @capacities_add_up(allowances[..last])
     sum_differs_at(
       range_list(0, @is_pooled.size),
       pool_of(@is_pooled, allowances[last].traveler),
-      pool => @room_in(allowances, pool),
-      pool => @room_in(allowances[..last], pool),
+      pool => @capacity_in(allowances, pool),
+      pool => @capacity_in(allowances[..last], pool),
     )
   }
 }
@@ -346,14 +348,14 @@ pub proof fn Kilograms.pooling_costs_no_more(self, weights: [Int]) {
   require are_amounts(weights), @is_pooled.size > 0
   claim @pooled(weights) <= @least(weights)
 
-  packings.excess_is_within(weights, @rooms(), packings.best(weights, @rooms()))
+  packings.excess_is_within(weights, @capacity_tenths(), packings.best(weights, @capacity_tenths()))
 }
 
 pub proof fn Kilograms.pooled_cost_by_kind(self, bags: [Bag]) {
   require held_by_travelers(@allowances, @is_pooled.size)
   claim @pooled_cost(bags) == @pooled(weights_of(bags)) + size_cost(bags, @sizes)
 
-  @rooms_add_up(@allowances)
+  @capacities_add_up(@allowances)
 }
 
 // A party that does all pool is billed exactly `pooled_cost`.
@@ -371,8 +373,8 @@ pub proof fn Kilograms.pooled_cost_is_paid(self, charges: [Charge], bags: [Bag])
 
   packings.loads_add_up(weights_of(bags), packing, @is_pooled.size)
   prove load(weights_of(bags), packing, 0) == weights_of(bags).sum()
-  prove @room_in(@allowances, 0) == @allowances.sum(allowance => allowance.kg.units)
-  prove packings.excess(weights_of(bags), @rooms(), packing)
-    == overflow(weights_of(bags), @rooms(), packing, 0)
+  prove @capacity_in(@allowances, 0) == @allowances.sum(allowance => allowance.kg.units)
+  prove packings.excess(weights_of(bags), @capacity_tenths(), packing)
+    == overflow(weights_of(bags), @capacity_tenths(), packing, 0)
   @cost_by_kind(charges, bags)
 }

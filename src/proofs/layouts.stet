@@ -36,23 +36,23 @@ proof fn Layout.no_change_is_settled(self) {
   require every bag in 0..@packing.size { @has_no_change_for(bag) }
 
   spec weights = tenths(@weights)
-  spec rooms = tenths(@capacities)
+  spec capacities = tenths(@capacities)
   spec packing = numbers(@packing)
-  claim is_settled(weights, rooms, packing)
+  claim is_settled(weights, capacities, packing)
 
   prove every bag in 0..@packing.size {
-    every pool in 0..rooms.size {
-      @excess() <= excess(weights, rooms, packing.with_item_at(bag, pool))
+    every pool in 0..capacities.size {
+      @excess() <= excess(weights, capacities, packing.with_item_at(bag, pool))
     }
   } by {
-    changes.after_move(weights, rooms, packing, bag, pool)
+    changes.after_move(weights, capacities, packing, bag, pool)
   }
 
   prove every bag in 0..@packing.size {
     every other in 0..@packing.size {
-      @excess() <= excess(weights, rooms, swapped(packing, bag, other))
+      @excess() <= excess(weights, capacities, swapped(packing, bag, other))
     }
   } by {
-    changes.after_swap(weights, rooms, packing, bag, other)
+    changes.after_swap(weights, capacities, packing, bag, other)
   }
 }

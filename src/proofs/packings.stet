@@ -18,85 +18,107 @@ pub spec fn load(weights: [Int], packing: [Int], pool: Int) -> Int {
     .sum(bag => if packing.get(bag) == pool { weights.get(bag) else 0 } else { 0 })
 }
 
-pub spec fn overflow(weights: [Int], rooms: [Int], packing: [Int], pool: Int) -> Int {
-  max(load(weights, packing, pool) - (rooms.get(pool) else 0), 0)
+pub spec fn overflow(weights: [Int], capacities: [Int], packing: [Int], pool: Int) -> Int {
+  max(load(weights, packing, pool) - (capacities.get(pool) else 0), 0)
 }
 
-pub spec fn excess(weights: [Int], rooms: [Int], packing: [Int]) -> Int {
+pub spec fn excess(weights: [Int], capacities: [Int], packing: [Int]) -> Int {
   opaque
 
   claim result >= 0
 
-  range_list(0, rooms.size).sum(pool => overflow(weights, rooms, packing, pool))
+  range_list(0, capacities.size).sum(pool => overflow(weights, capacities, packing, pool))
 }
 
 // A packing with the least excess. `least_is_least` shows that it is one.
-pub spec fn best(weights: [Int], rooms: [Int]) -> List<Int> {
+pub spec fn best(weights: [Int], capacities: [Int]) -> List<Int> {
   opaque
 
-  claim if rooms.size > 0 { is_packing(result, weights.size, rooms.size) }
+  claim if capacities.size > 0 { is_packing(result, weights.size, capacities.size) }
 
-  best_from(weights, rooms, weights.map(_ => 0), weights.size, rooms.size - 1)
+  best_from(weights, capacities, weights.map(_ => 0), weights.size, capacities.size - 1)
 }
 
-pub spec fn least(weights: [Int], rooms: [Int]) -> Int {
+pub spec fn least(weights: [Int], capacities: [Int]) -> Int {
   opaque
 
   claim result >= 0
 
-  excess(weights, rooms, best(weights, rooms))
+  excess(weights, capacities, best(weights, capacities))
 }
 
 // Tries every pool for each of the first `count` bags, but for the last of them only those up to
 // `top`.
-spec fn best_from(weights: [Int], rooms: [Int], packing: [Int], count: Int, top: Int) -> List<Int> {
+spec fn best_from(
+  weights: [Int],
+  capacities: [Int],
+  packing: [Int],
+  count: Int,
+  top: Int,
+) -> List<Int> {
   decreases (max(count, 0), max(top, 0))
-  claim if is_packing(packing, weights.size, rooms.size) and 0 <= top < rooms.size {
-    is_packing(result, weights.size, rooms.size)
+  claim if is_packing(packing, weights.size, capacities.size) and 0 <= top < capacities.size {
+    is_packing(result, weights.size, capacities.size)
   }
 
   if count <= 0 or count > packing.size { return packing }
-  in_top =
-    best_from(weights, rooms, packing.with_item_at(count - 1, top), count - 1, rooms.size - 1)
+  in_top = best_from(
+    weights,
+    capacities,
+    packing.with_item_at(count - 1, top),
+    count - 1,
+    capacities.size - 1,
+  )
   if top <= 0 { return in_top }
-  below = best_from(weights, rooms, packing, count, top - 1)
-  if excess(weights, rooms, in_top) <= excess(weights, rooms, below) { in_top } else { below }
+  below = best_from(weights, capacities, packing, count, top - 1)
+  if excess(weights, capacities, in_top) <= excess(weights, capacities, below) {
+    in_top
+  } else {
+    below
+  }
 }
 
 proof fn best_from_tries(
   weights: [Int],
-  rooms: [Int],
+  capacities: [Int],
   packing: [Int],
   count: Int,
   top: Int,
   rival: [Int],
 ) {
-  require is_packing(rival, weights.size, rooms.size), packing.size == rival.size
+  require is_packing(rival, weights.size, capacities.size), packing.size == rival.size
   require 0 <= count <= rival.size, every bag in count..rival.size { packing[bag] == rival[bag] }
   require count == 0 or rival[count - 1] <= top
   decreases (count, max(top, 0))
-  claim excess(weights, rooms, best_from(weights, rooms, packing, count, top))
-    <= excess(weights, rooms, rival)
+  claim excess(weights, capacities, best_from(weights, capacities, packing, count, top))
+    <= excess(weights, capacities, rival)
 
   if count > 0 and rival[count - 1] == top {
     best_from_tries(
       weights,
-      rooms,
+      capacities,
       packing.with_item_at(count - 1, top),
       count - 1,
-      rooms.size - 1,
+      capacities.size - 1,
       rival,
     )
   } else if count > 0 {
-    best_from_tries(weights, rooms, packing, count, top - 1, rival)
+    best_from_tries(weights, capacities, packing, count, top - 1, rival)
   }
 }
 
-pub proof fn least_is_least(weights: [Int], rooms: [Int], rival: [Int]) {
-  require is_packing(rival, weights.size, rooms.size)
-  claim least(weights, rooms) <= excess(weights, rooms, rival)
+pub proof fn least_is_least(weights: [Int], capacities: [Int], rival: [Int]) {
+  require is_packing(rival, weights.size, capacities.size)
+  claim least(weights, capacities) <= excess(weights, capacities, rival)
 
-  best_from_tries(weights, rooms, weights.map(_ => 0), weights.size, rooms.size - 1, rival)
+  best_from_tries(
+    weights,
+    capacities,
+    weights.map(_ => 0),
+    weights.size,
+    capacities.size - 1,
+    rival,
+  )
 }
 
 proof fn lighter_load(weights: [Int], heavier: [Int], packing: [Int], pool: Int) {
@@ -115,20 +137,20 @@ proof fn lighter_load(weights: [Int], heavier: [Int], packing: [Int], pool: Int)
 }
 
 // The lighter bags can be packed as the heavier ones were.
-pub proof fn lighter_have_no_more_excess(weights: [Int], heavier: [Int], rooms: [Int]) {
-  require are_amounts(heavier), is_no_heavier(weights, heavier), rooms.size > 0
-  claim least(weights, rooms) <= least(heavier, rooms)
+pub proof fn lighter_have_no_more_excess(weights: [Int], heavier: [Int], capacities: [Int]) {
+  require are_amounts(heavier), is_no_heavier(weights, heavier), capacities.size > 0
+  claim least(weights, capacities) <= least(heavier, capacities)
 
-  packing = best(heavier, rooms)
-  least_is_least(weights, rooms, packing[..weights.size])
-  prove every pool in 0..rooms.size {
-    overflow(weights, rooms, packing[..weights.size], pool)
-      <= overflow(heavier, rooms, packing, pool)
+  packing = best(heavier, capacities)
+  least_is_least(weights, capacities, packing[..weights.size])
+  prove every pool in 0..capacities.size {
+    overflow(weights, capacities, packing[..weights.size], pool)
+      <= overflow(heavier, capacities, packing, pool)
   } by {
     lighter_load(weights, heavier, packing, pool)
   }
 
-  prove excess(weights, rooms, packing[..weights.size]) <= excess(heavier, rooms, packing)
+  prove excess(weights, capacities, packing[..weights.size]) <= excess(heavier, capacities, packing)
 }
 
 // How a pool's load changes when one bag gets another weight and another pool.
@@ -200,16 +222,19 @@ pub proof fn loads_add_up(weights: [Int], packing: [Int], pool_count: Int) {
   }
 }
 
-pub proof fn excess_is_within(weights: [Int], rooms: [Int], packing: [Int]) {
-  require are_amounts(weights), are_amounts(rooms), is_packing(packing, weights.size, rooms.size)
-  claim weights.sum() - rooms.sum() <= excess(weights, rooms, packing) <= weights.sum()
+pub proof fn excess_is_within(weights: [Int], capacities: [Int], packing: [Int]) {
+  require are_amounts(weights),
+    are_amounts(capacities),
+    is_packing(packing, weights.size, capacities.size)
+  claim weights.sum() - capacities.sum() <= excess(weights, capacities, packing) <= weights.sum()
 
-  pools = range_list(0, rooms.size)
-  loads_add_up(weights, packing, rooms.size)
+  pools = range_list(0, capacities.size)
+  loads_add_up(weights, packing, capacities.size)
   prove every pool in pools { load(weights, packing, pool) >= 0 }
 }
 
-// What's left of the rooms once a bag of this weight has gone into the pool.
+// The search treats the bags that are left as a smaller problem, whose capacities are the pools'
+// rooms. This is what's left of those once a bag of this weight has gone into the pool.
 pub spec fn rooms_after(rooms: [Int], pool: Int, weight: Int) -> List<Int> {
   require 0 <= pool < rooms.size
 
@@ -249,33 +274,38 @@ pub proof fn change_one_room(weights: [Int], rooms: [Int], packing: [Int], pool:
     <= excess(weights, rooms, packing) + max(rooms[pool] - room, 0)
 }
 
-// Moving some of the first `count` bags out of pools that have no room adds nothing to the excess.
-pub proof fn leave_pools_without_room(
+// Moving some of the first `count` bags out of pools that have no capacity adds nothing to the
+// excess.
+pub proof fn leave_pools_without_capacity(
   weights: [Int],
-  rooms: [Int],
+  capacities: [Int],
   packing: [Int],
   moved: [Int],
   count: Int,
 ) {
-  require are_amounts(weights), are_amounts(rooms), 0 <= count <= weights.size
-  require is_packing(packing, weights.size, rooms.size), is_packing(moved, weights.size, rooms.size)
-  require every bag, pool in packing { moved[bag] == pool or (bag < count and rooms[pool] == 0) }
+  require are_amounts(weights), are_amounts(capacities), 0 <= count <= weights.size
+  require is_packing(packing, weights.size, capacities.size),
+    is_packing(moved, weights.size, capacities.size)
+  require every bag, pool in packing {
+    moved[bag] == pool or (bag < count and capacities[pool] == 0)
+  }
+
   decreases count
-  claim excess(weights, rooms, moved) <= excess(weights, rooms, packing)
+  claim excess(weights, capacities, moved) <= excess(weights, capacities, packing)
 
   if count > 0 {
     bag = count - 1
     to = moved[bag]
-    leave_pools_without_room(weights, rooms, packing.with_item_at(bag, to), moved, bag)
+    leave_pools_without_capacity(weights, capacities, packing.with_item_at(bag, to), moved, bag)
     if to != packing[bag] {
-      count_one_bag(weights, rooms, packing, bag, packing[bag])
-      count_one_bag(weights, rooms, packing, bag, to)
+      count_one_bag(weights, capacities, packing, bag, packing[bag])
+      count_one_bag(weights, capacities, packing, bag, to)
       change_one_room(
         weights.with_item_at(bag, 0),
-        rooms,
+        capacities,
         packing,
         to,
-        max(rooms[to] - weights[bag], 0),
+        max(capacities[to] - weights[bag], 0),
       )
     }
   }

@@ -29,8 +29,8 @@ spec fn rooms_left(capacities: [Kg], is_opened: [Bool]) -> List<Int> {
   }
 
   range_list(0, capacities.size)
-    .map(pool => if is_opened.get(pool) == false and capacities.get(pool) is some(room) {
-      room.units
+    .map(pool => if is_opened.get(pool) == false and capacities.get(pool) is some(capacity) {
+      capacity.units
     } else {
       0
     })
@@ -136,7 +136,9 @@ proof fn Search.key_is_exact(self, key: [u64]) {
 
 proof fn one_pool_is_best(weights: [Kg], capacities: [Kg], largest_first: [Size], packing: [Int]) {
   require can_be_packed(weights, capacities), is_largest_first(largest_first, capacities)
-  require capacities.size > 0, largest_first.size > 0, capacities.count(room => room > 0) <= 1
+  require capacities.size > 0,
+    largest_first.size > 0,
+    capacities.count(capacity => capacity > 0) <= 1
   require packing.size == weights.size, every pool in packing { pool == largest_first[0] }
   claim excess(tenths(weights), tenths(capacities), packing)
     <= least(tenths(weights), tenths(capacities))
