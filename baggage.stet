@@ -171,7 +171,8 @@ pub spec fn floor_holds_if_heavier(quoted: Quote, tariff: Tariff, travelers: [Tr
 pub spec fn floor_covers_other_bags(quoted: Quote, tariff: Tariff, travelers: [Traveler]) -> Bool {
   others = without_items(bags_of(priced_charges(quoted, tariff)))
   travelers.size > 0
-    and quoted.floor.units >= rules_for(tariff, travelers, quoted.allowances).cost_if_pooled(others)
+    and quoted.floor.units
+      >= rules_for(tariff, travelers, quoted.allowances).pooled_cost_with_size(others)
 }
 
 // By weight, neither handing an ordinary bag to another traveler, nor swapping two, lowers the

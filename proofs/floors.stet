@@ -18,7 +18,7 @@ proof fn floor_holds(
 
   spec bags = lineup.bags()
   spec with_size = floor + size_cost(bags, lineup.sizes)
-  claim with_size >= ordinary.rules().cost_if_pooled(without_items(bags))
+  claim with_size >= ordinary.rules().pooled_cost_with_size(without_items(bags))
   claim every rival: List<Charge> {
     if permits(tariff, travelers, held, rival, bags) { with_size <= cost(rival) }
   } by {
@@ -34,7 +34,7 @@ proof fn floor_holds(
   others = without_items(bags)
   lineup.other_bags_stay_ordinary(tariff, travelers, lineup.most())
   ordinary.lighter_cost_no_more(weights_of(others), lineup.weights(lineup.most()))
-  ordinary.pooled_cost_by_kind(others)
+  ordinary.pooled_costs_differ_by_size(others)
 }
 
 proof fn a_choice_is_no_dearer(

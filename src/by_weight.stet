@@ -194,13 +194,13 @@ spec fn pool_of(is_pooled: [Bool], traveler: Int) -> Int {
 }
 
 // What the bags would cost if everybody pooled, in cents. `pooled_cost_is_paid` shows that it is.
-pub spec fn Kilograms.pooled_cost(self, bags: [Bag]) -> Int {
+pub spec fn Kilograms.pooled_cost_with_size(self, bags: [Bag]) -> Int {
   shortfall = bags.sum(bag => bag.kg.units) - @allowances.sum(allowance => allowance.kg.units)
   excess_fee(@fee_per_kg, max(shortfall, 0)) + size_cost(bags, @sizes)
 }
 
 // The next three are in cents, and leave out the fees for size.
-pub spec fn Kilograms.pooled(self, weights: [Int]) -> Int {
+pub spec fn Kilograms.pooled_cost_before_size(self, weights: [Int]) -> Int {
   excess_fee(@fee_per_kg, max(weights.sum() - @capacity_tenths().sum(), 0))
 }
 
@@ -230,7 +230,7 @@ pub fn Kilograms.share(self, weights: [Kg], capacities: [Kg], max_steps: Size) -
   claim has_pool_for_each(result.packing, weights.size, @is_pooled.size)
   claim are_packings(result.earlier, weights.size, @is_pooled.size)
   claim result.fees.units == @fees_for(tenths(weights), result.packing)
-  claim @pooled(tenths(weights)) <= result.floor.units <= @least(tenths(weights))
+  claim @pooled_cost_before_size(tenths(weights)) <= result.floor.units <= @least(tenths(weights))
   claim result.floor <= result.fees
   claim every packing.pack(_, _, _) returned packed {
     if packed.is_finished { result.floor == result.fees }
@@ -244,7 +244,7 @@ pub fn Kilograms.share(self, weights: [Kg], capacities: [Kg], max_steps: Size) -
   proof @pooling_costs_no_more(tenths(weights))
   proof @packing_costs_no_less(tenths(weights), numbers(packed.packing))
   fees = @weight_fee(0, excess_of(weights, capacities, packed.packing))
-  floor = if packed.is_finished { fees } else { @pooled_fees(weights, capacities) }
+  floor = if packed.is_finished { fees } else { @pooled_fees_before_size(weights, capacities) }
   Sharing { fees, floor, packing: packed.packing, steps: packed.steps, earlier: packed.earlier }
 }
 
@@ -280,9 +280,9 @@ pub fn Kilograms.settled(self, weights: [Kg], capacities: [Kg], sharing: Sharing
 }
 
 // What the weights would cost if everybody pooled.
-pub fn Kilograms.pooled_fees(self, weights: [Kg], capacities: [Kg]) -> Money {
+pub fn Kilograms.pooled_fees_before_size(self, weights: [Kg], capacities: [Kg]) -> Money {
   proved require @are_capacities(capacities)
-  claim result.units == @pooled(tenths(weights))
+  claim result.units == @pooled_cost_before_size(tenths(weights))
 
   @weight_fee(0, max(weights.sum() - capacities.sum(), 0))
 }

@@ -103,20 +103,20 @@ pub spec fn Rules.least(self, weights: [Int]) -> Int {
 }
 
 // The same, if all fares pooled.
-pub spec fn Rules.least_pooled(self, weights: [Int]) -> Int {
+pub spec fn Rules.pooled_cost_before_size(self, weights: [Int]) -> Int {
   opaque
 
   match self {
     :by_piece(pieces) => pieces.least(weights)
-    :by_weight(kilograms) => kilograms.pooled(weights)
+    :by_weight(kilograms) => kilograms.pooled_cost_before_size(weights)
   }
 }
 
 // What the bags would cost, in cents, by piece or if all fares pooled.
-pub spec fn Rules.cost_if_pooled(self, bags: [Bag]) -> Int {
+pub spec fn Rules.pooled_cost_with_size(self, bags: [Bag]) -> Int {
   match self {
     :by_piece(pieces) => pieces.least(weights_of(bags)) + size_cost(bags, pieces.sizes)
-    :by_weight(kilograms) => kilograms.pooled_cost(bags)
+    :by_weight(kilograms) => kilograms.pooled_cost_with_size(bags)
   }
 }
 
@@ -165,17 +165,18 @@ pub fn Ordinary.new(tariff: Tariff, travelers: [Traveler], allowances: [Allowanc
   }
 }
 
-// No way to share out the weights costs less. It takes no search, since it lets everybody pool.
-pub fn Ordinary.quick_floor(self, weights: [Kg]) -> Money {
+// What the weights would cost by piece, or if all fares pooled. That takes no search, and no way to
+// share them out costs less.
+pub fn Ordinary.pooled_fees_before_size(self, weights: [Kg]) -> Money {
   proved require are_weights(tenths(weights))
-  claim result.units == @rules().least_pooled(tenths(weights))
+  claim result.units == @rules().pooled_cost_before_size(tenths(weights))
   claim result.units <= @rules().least(tenths(weights))
 
   match self {
     :by_piece(ByPiece { pieces, limits }) => pieces.least_fees(weights, limits)
     :by_weight(ByWeight { kilograms, capacities }) => {
       proof kilograms.pooling_costs_no_more(tenths(weights))
-      kilograms.pooled_fees(weights, capacities)
+      kilograms.pooled_fees_before_size(weights, capacities)
     }
   }
 }
@@ -200,7 +201,7 @@ pub spec fn Ordinary.pools_with_capacity(self) -> Int {
 pub fn Ordinary.share(self, weights: [Kg], max_steps: Size) -> Sharing {
   proved require are_weights(tenths(weights))
   claim @rules().is_sharing_of(result, tenths(weights)) and result.floor <= result.fees
-  claim @rules().least_pooled(tenths(weights))
+  claim @rules().pooled_cost_before_size(tenths(weights))
     <= result.floor.units
     <= @rules().least(tenths(weights))
   claim every packing.pack(_, _, _) returned packed {
@@ -274,7 +275,7 @@ pub proof fn Ordinary.least_is_least(self, charges: [Charge], bags: [Bag]) {
 pub proof fn Ordinary.lighter_cost_no_more(self, weights: [Int], heavier: [Int]) {
   require are_amounts(heavier), is_no_heavier(weights, heavier)
   claim @rules().least(weights) <= @rules().least(heavier)
-  claim @rules().least_pooled(weights) <= @rules().least_pooled(heavier)
+  claim @rules().pooled_cost_before_size(weights) <= @rules().pooled_cost_before_size(heavier)
 
   match self {
     :by_piece(ByPiece { pieces, .. }) => pieces.lighter_cost_no_more(weights, heavier)
@@ -282,9 +283,9 @@ pub proof fn Ordinary.lighter_cost_no_more(self, weights: [Int], heavier: [Int])
   }
 }
 
-pub proof fn Ordinary.pooled_cost_by_kind(self, bags: [Bag]) {
-  claim @rules().cost_if_pooled(bags)
-    == @rules().least_pooled(weights_of(bags)) + size_cost(bags, @rules().sizes())
+pub proof fn Ordinary.pooled_costs_differ_by_size(self, bags: [Bag]) {
+  claim @rules().pooled_cost_with_size(bags)
+    == @rules().pooled_cost_before_size(weights_of(bags)) + size_cost(bags, @rules().sizes())
 
-  if self is :by_weight(ByWeight { kilograms, .. }) { kilograms.pooled_cost_by_kind(bags) }
+  if self is :by_weight(ByWeight { kilograms, .. }) { kilograms.pooled_costs_differ_by_size(bags) }
 }

@@ -42,7 +42,7 @@ pub spec fn has_one_choice(lineup: Lineup) -> Bool {
 
 // The amount is at least what the bags that have to be ordinary would cost, if all fares pooled.
 pub spec fn covers_the_rest(amount: Int, lineup: Lineup, ordinary: Ordinary) -> Bool {
-  amount >= ordinary.rules().least_pooled(lineup.weights(lineup.most()))
+  amount >= ordinary.rules().pooled_cost_before_size(lineup.weights(lineup.most()))
 }
 
 // Returns the cheapest plan that can be found within `max_steps`.
@@ -112,7 +112,7 @@ pub fn choose(lineup: Lineup, ordinary: Ordinary, max_steps: Size) -> Chosen {
       ordinary.lighter_cost_no_more(lineup.weights(most), lineup.weights(other))
     }
 
-    floor = ordinary.quick_floor(lineup.ordinary_weights(most))
+    floor = ordinary.pooled_fees_before_size(lineup.ordinary_weights(most))
     return conclude(lineup, ordinary, search.best, search.leads, floor)
   }
 
@@ -316,7 +316,8 @@ fn Search.try_choice(edit self, apart: [Size]) {
   if @choices_left == 0 { fail OutOfSteps {} }
   @choices_left -= 1
 
-  at_least = @lineup.flat_fees(apart) + @ordinary.quick_floor(@lineup.ordinary_weights(apart))
+  at_least =
+    @lineup.flat_fees(apart) + @ordinary.pooled_fees_before_size(@lineup.ordinary_weights(apart))
   if at_least >= @best.fees() { return }
 
   plan = plan_for(@lineup, @ordinary, apart, @steps_left)

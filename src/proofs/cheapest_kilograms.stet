@@ -319,7 +319,8 @@ proof fn Kilograms.packing_costs_no_less(self, weights: [Int], packing: [Int]) {
 
 pub proof fn Kilograms.lighter_cost_no_more(self, weights: [Int], heavier: [Int]) {
   require are_amounts(heavier), is_no_heavier(weights, heavier), @is_pooled.size > 0
-  claim @least(weights) <= @least(heavier) and @pooled(weights) <= @pooled(heavier)
+  claim @least(weights) <= @least(heavier)
+    and @pooled_cost_before_size(weights) <= @pooled_cost_before_size(heavier)
 
   packings.lighter_have_no_more_excess(weights, heavier, @capacity_tenths())
 
@@ -346,23 +347,24 @@ proof fn Kilograms.capacities_add_up(self, allowances: [Allowance]) {
 // However the bags are shared out, what they weigh beyond all of the allowances is paid for.
 pub proof fn Kilograms.pooling_costs_no_more(self, weights: [Int]) {
   require are_amounts(weights), @is_pooled.size > 0
-  claim @pooled(weights) <= @least(weights)
+  claim @pooled_cost_before_size(weights) <= @least(weights)
 
   packings.excess_is_within(weights, @capacity_tenths(), packings.best(weights, @capacity_tenths()))
 }
 
-pub proof fn Kilograms.pooled_cost_by_kind(self, bags: [Bag]) {
+pub proof fn Kilograms.pooled_costs_differ_by_size(self, bags: [Bag]) {
   require held_by_travelers(@allowances, @is_pooled.size)
-  claim @pooled_cost(bags) == @pooled(weights_of(bags)) + size_cost(bags, @sizes)
+  claim @pooled_cost_with_size(bags)
+    == @pooled_cost_before_size(weights_of(bags)) + size_cost(bags, @sizes)
 
   @capacities_add_up(@allowances)
 }
 
-// A party that does all pool is billed exactly `pooled_cost`.
+// A party that does all pool is billed exactly `pooled_cost_with_size`.
 pub proof fn Kilograms.pooled_cost_is_paid(self, charges: [Charge], bags: [Bag]) {
   require @is_bill_for(charges, bags), held_by_travelers(@allowances, @is_pooled.size)
   require @is_pooled.size > 0, every pools in @is_pooled { pools }
-  claim cost(charges) == @pooled_cost(bags)
+  claim cost(charges) == @pooled_cost_with_size(bags)
 
   packing = @packing_of(charges)
   pools = range_list(0, @is_pooled.size)
