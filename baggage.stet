@@ -9,7 +9,7 @@ import ./src/charge {
   Sizes, are_alike_or_heavier, bags_of, charges_each_once, cost, is_heaviest_first, ordinary_in,
   pays_for_size, size_cost, size_fee, sizes_in, total, weights_of,
 }
-import ./src/labels { first_repeat, is_blank_or_padded, is_label, reading }
+import ./src/labels { appearance, first_repeat, is_blank_or_padded, is_nonempty_and_unpadded }
 import ./src/ordinary { Ordinary, rules_for }
 import ./src/packing { are_enough_steps, fewer_need_no_more_steps }
 import ./src/party {
@@ -198,10 +198,10 @@ pub spec fn is_party(travelers: [Traveler], bags: [Bag]) -> Bool {
 
   1 <= travelers.size <= 99
     and bags.size <= 300
-    and travelers.all_distinct(traveler => reading(traveler.name))
-    and bags.all_distinct(bag => reading(bag.tag))
-    and (every traveler in travelers { is_label(reading(traveler.name)) })
-    and every bag in bags { is_label(reading(bag.tag)) }
+    and travelers.all_distinct(traveler => appearance(traveler.name))
+    and bags.all_distinct(bag => appearance(bag.tag))
+    and (every traveler in travelers { is_nonempty_and_unpadded(appearance(traveler.name)) })
+    and every bag in bags { is_nonempty_and_unpadded(appearance(bag.tag)) }
 }
 
 // How many separate pools of kilograms the party has. By piece there are none.

@@ -50,14 +50,14 @@ const letters: List<List<Text>> = [
 ]
 
 // What a name reads as: for each of its characters, a row of `letters`, or none for a space.
-type Reading = List<Size?>
+type Appearance = List<Size?>
 
 fn draw_char(edit rng: Rng, ranges: [(Int, Int)]) -> Char {
   (first, last) = ranges[rng.below(ranges.size)]
   Char.of(u32(first + rng.below(last - first + 1))) else panic("the ranges hold characters")
 }
 
-fn draw_reading(edit rng: Rng) -> Reading {
+fn draw_appearance(edit rng: Rng) -> Appearance {
   List.filled_by(rng.below(5), _ => if rng.below(4) == 0 {
     none
   } else {
@@ -66,9 +66,9 @@ fn draw_reading(edit rng: Rng) -> Reading {
 }
 
 // Invisible characters may go anywhere, even between a letter and its accents.
-fn spell(edit rng: Rng, reading: Reading) -> Text {
+fn spell(edit rng: Rng, appearance: Appearance) -> Text {
   var visible = "", spelled = ""
-  for letter in reading {
+  for letter in appearance {
     if letter is some(row) {
       visible.add(letters[row][rng.below(letters[row].size)])
     } else {
@@ -89,8 +89,8 @@ type Verdict = accepted | repeated | blank_or_padded
 
 // Two spellings, which often read alike, and what should become of them.
 fn draw_pair(edit rng: Rng) -> (List<Text>, Verdict) {
-  a = draw_reading(edit rng)
-  b = if rng.below(4) == 0 { a } else { draw_reading(edit rng) }
+  a = draw_appearance(edit rng)
+  b = if rng.below(4) == 0 { a } else { draw_appearance(edit rng) }
   spelled: List<Text> = [spell(edit rng, a), spell(edit rng, b)]
   if a == b { return (spelled, :repeated) }
   are_bare = [a, b].all(it => it.size > 0 and it[0] is not none and it[it.size - 1] is not none)
