@@ -18,7 +18,7 @@ import ./src/party {
 }
 import ./src/special_items { Lineup, are_of_kinds, cost_by_way, follows_item_rules, without_items }
 import ./src/tariff
-import ./src/ways { Chosen, covers_the_rest, has_one_choice, least_with }
+import ./src/ways { covers_the_rest, has_one_choice, least_with }
 
 // What the airline supplies.
 pub type Tariff = tariff.Tariff
@@ -478,9 +478,9 @@ fn quote_in_order(tariff: Tariff, travelers: [Traveler], bags: [Bag], max_steps:
   priced = accepted.map(bag => bag.lightened(tariff.tolerance_kg))
   lineup = Lineup.new(tariff, travelers, priced)
   ordinary = Ordinary.new(tariff, travelers, held)
-  Chosen { plan, floor } = ways.choose(lineup, ordinary, max_steps)
-  ordinary_charges = ordinary.charges(lineup.ordinary_bags(plan.apart), plan.sharing)
-  charges = lineup.charges(plan.apart, ordinary_charges)
+  chosen = ways.choose(lineup, ordinary, max_steps)
+  ordinary_charges = ordinary.charges(lineup.ordinary_bags(chosen.apart), chosen.packing)
+  charges = lineup.charges(chosen.apart, ordinary_charges)
   prove bags_of(charges) == priced
   prove if has_no_items(bags) { has_one_choice(lineup) } by {
     lineup.no_items_have_one_choice(tariff, travelers)
@@ -496,21 +496,20 @@ fn quote_in_order(tariff: Tariff, travelers: [Traveler], bags: [Bag], max_steps:
   }
 
   proof lineup.charges_follow_item_rules(charges, tariff, travelers)
-  prove bags_of(ordinary_charges) == lineup.kept(plan.apart)
+  prove bags_of(ordinary_charges) == lineup.kept(chosen.apart)
   prove permits(tariff, travelers, held, charges, priced)
   proof cost_by_way(charges, lineup.sizes)
 
   // So the total meets the floor whenever the plan's fees do.
-  prove cost(charges)
-    <= plan.flat_fees.units + plan.sharing.fees.units + size_cost(priced, lineup.sizes)
-  proof floor_holds(tariff, travelers, held, lineup, ordinary, floor.units)
+  prove cost(charges) <= chosen.fees.units + size_cost(priced, lineup.sizes)
+  proof floor_holds(tariff, travelers, held, lineup, ordinary, chosen.floor.units)
 
   quoted = Quote {
     allowances: held,
     charges: with_readings(charges, accepted),
     refused,
     total: total(charges),
-    floor: floor + lineup.size_fees(),
+    floor: chosen.floor + lineup.size_fees(),
   }
 
   prove bags_of(quoted.charges) == accepted

@@ -3,8 +3,8 @@
 part proofs/cheapest_kilograms
 
 import ./charge {
-  Charge, Cover, Sharing, Sizes, charges_each_once, cost, held_by_travelers, is_no_heavier,
-  pays_for_size, size_cost, weights_of,
+  Charge, Cover, Sizes, charges_each_once, cost, held_by_travelers, is_no_heavier, pays_for_size,
+  size_cost, weights_of,
 }
 import ./packing {
   are_enough_steps, are_packings, can_be_packed, has_pool_for_each, numbers, rooms_left_by,
@@ -13,6 +13,7 @@ import ./party { Allowance, Bag }
 import ./proofs/changes { is_settled, swapped }
 import ./proofs/packings { are_amounts, is_packing, load, overflow }
 import ./settling { settle }
+import ./sharing { Sharing }
 import ./tariff { Kg, Money, Price, tenths }
 
 // The kilograms that a party can use. `is_pooled` has an item for each traveler.
@@ -217,6 +218,14 @@ pub spec fn Kilograms.is_settled(self, weights: [Int], packing: [Size]) -> Bool 
   is_settled(weights, @capacity_tenths(), numbers(packing))
 }
 
+// The sharing has packings for bags of these weights, and the fees of its best one.
+pub spec fn Kilograms.is_sharing_of(self, sharing: Sharing, weights: [Int]) -> Bool {
+  sharing.packed is some(packed)
+    and has_pool_for_each(packed.packing, weights.size, @is_pooled.size)
+    and are_packings(packed.earlier, weights.size, @is_pooled.size)
+    and sharing.fees.units == @fees_for(weights, packed.packing)
+}
+
 pub spec fn Kilograms.are_capacities(self, capacities: [Kg]) -> Bool {
   capacities.size == @is_pooled.size > 0
     and tenths(capacities) == @capacity_tenths()
@@ -227,9 +236,7 @@ pub spec fn Kilograms.are_capacities(self, capacities: [Kg]) -> Bool {
 // Returns the cheapest way to share out the weights that can be found within `max_steps`.
 pub fn Kilograms.share(self, weights: [Kg], capacities: [Kg], max_steps: Size) -> Sharing {
   proved require @are_capacities(capacities) and can_be_packed(weights, capacities)
-  claim has_pool_for_each(result.packing, weights.size, @is_pooled.size)
-  claim are_packings(result.earlier, weights.size, @is_pooled.size)
-  claim result.fees.units == @fees_for(tenths(weights), result.packing)
+  claim @is_sharing_of(result, tenths(weights))
   claim @pooled_cost_before_size(tenths(weights)) <= result.floor.units <= @least(tenths(weights))
   claim result.floor <= result.fees
   claim every packing.pack(_, _, _) returned packed {
@@ -245,38 +252,23 @@ pub fn Kilograms.share(self, weights: [Kg], capacities: [Kg], max_steps: Size) -
   proof @packing_costs_no_less(tenths(weights), numbers(packed.packing))
   fees = @weight_fee(0, excess_of(weights, capacities, packed.packing))
   floor = if packed.is_finished { fees } else { @pooled_fees_before_size(weights, capacities) }
-  Sharing { fees, floor, packing: packed.packing, steps: packed.steps, earlier: packed.earlier }
+  Sharing { fees, floor, packed }
 }
 
-// Returns a sharing that costs no more, and whose excess no move or swap lowers. The earlier
-// packings are settled too, since a worse start may end better, and more steps must never cost
-// more.
-pub fn Kilograms.settled(self, weights: [Kg], capacities: [Kg], sharing: Sharing) -> Sharing {
+// A packing whose excess no move or swap lowers, and its fees before size.
+pub data Settled { packing: List<Size>, excess: Kg, fees: Money }
+
+pub fn Kilograms.settled(self, weights: [Kg], capacities: [Kg], start: [Size]) -> Settled {
   proved require @are_capacities(capacities) and can_be_packed(weights, capacities)
-  proved require has_pool_for_each(sharing.packing, weights.size, @is_pooled.size)
-  proved require are_packings(sharing.earlier, weights.size, @is_pooled.size)
+  proved require has_pool_for_each(start, weights.size, @is_pooled.size)
   claim has_pool_for_each(result.packing, weights.size, @is_pooled.size)
-    and result.earlier.is_empty()
   claim result.fees.units == @fees_for(tenths(weights), result.packing)
-  claim result.fees.units <= @fees_for(tenths(weights), sharing.packing)
+  claim result.fees.units <= @fees_for(tenths(weights), start)
   claim @is_settled(tenths(weights), result.packing)
 
-  var best = settle(weights, capacities, sharing.packing)
-  var least = excess_of(weights, capacities, best)
-  for start in sharing.earlier {
-    invariant least.units == packings.excess(tenths(weights), @capacity_tenths(), numbers(best))
-    invariant least.units
-      <= packings.excess(tenths(weights), @capacity_tenths(), numbers(sharing.packing))
-
-    packing = settle(weights, capacities, start)
-    excess = excess_of(weights, capacities, packing)
-    if excess < least {
-      best = packing
-      least = excess
-    }
-  }
-
-  Sharing { fees: @weight_fee(0, least), floor: sharing.floor, packing: best, steps: sharing.steps }
+  packing = settle(weights, capacities, start)
+  excess = excess_of(weights, capacities, packing)
+  Settled { packing, excess, fees: @weight_fee(0, excess) }
 }
 
 // What the weights would cost if everybody pooled.
@@ -319,8 +311,23 @@ pub fn Kilograms.capacities(self) -> List<Kg> {
   capacities
 }
 
+// Returns a charge for each bag, which come to no more than the packing's fees and those for size.
+pub fn Kilograms.charges(self, bags: [Bag], packing: [Size]) -> List<Charge> {
+  proved require held_by_travelers(@allowances, @is_pooled.size)
+  proved require has_pool_for_each(packing, bags.size, @is_pooled.size)
+  claim @is_bill_for(result, bags)
+  claim cost(result) <= @fees_for(weights_of(bags), packing) + size_cost(bags, @sizes)
+  claim if @is_settled(weights_of(bags), packing) { @has_no_easy_saving(result, bags) } by {
+    @settled_has_no_easy_saving(result, bags, packing)
+  }
+
+  charges = @bill(bags, packing)
+  proof @bill_costs_no_more(charges, bags, packing)
+  charges
+}
+
 // Charges for each bag, drawing on the pool that it's packed in.
-pub fn Kilograms.bill(self, bags: [Bag], packing: [Size]) -> List<Charge> {
+fn Kilograms.bill(self, bags: [Bag], packing: [Size]) -> List<Charge> {
   proved require held_by_travelers(@allowances, @is_pooled.size)
   proved require every pool in packing { pool < @is_pooled.size }
   claim @is_bill_for(result, bags)

@@ -11,7 +11,7 @@ fn charges_for(held: [List<Limit>], is_pooled: [Bool], bags: [Bag]) -> List<Char
   }
 
   sharing = kilograms.share(bags.map(bag => Kg(bag.kg)), kilograms.capacities(), 1000)
-  charges = kilograms.bill(bags, sharing.packing)
+  charges = kilograms.bill(bags, sharing.packing() else panic("kilograms are packed"))
   expect sharing.floor == charges.sum(charge => charge.weight_fee) and sharing.fees == sharing.floor
   charges
 }

@@ -24,18 +24,6 @@ pub type Way =
 // allowances.
 pub data Cover { allowance: Size, kg: Kg }
 
-// A way to share out ordinary bags. Its prices leave out the fees for size, which are the same
-// however the bags are shared out.
-pub data Sharing {
-  fees: Money,
-  floor: Money,              // No other way costs less.
-  packing: List<Size> = [],  // by weight
-  steps: Size = 0,           // that it took to find
-
-  // If the search was stopped, the other packings that lower limits on steps would give.
-  earlier: List<List<Size>> = [],
-}
-
 // What the tariff says about size, for ordinary bags and for each kind of special item.
 pub data Sizes { oversize: Oversize, special_items: Map<Text, SpecialItem> = Map() }
 

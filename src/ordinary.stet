@@ -2,14 +2,15 @@
 // them, so a set is first priced from its weights alone, in a time that hardly grows with the
 // number of allowances. Only the set that's chosen is charged bag by bag.
 import ./by_piece { Pieces }
-import ./by_weight { Kilograms, pool_count }
+import ./by_weight { Kilograms, Settled, pool_count }
 import ./charge {
-  Charge, Sharing, Sizes, charges_each_once, cost, held_by_travelers, is_heaviest_first,
-  is_no_heavier, size_cost, sizes_in, weights_of,
+  Charge, Sizes, charges_each_once, cost, held_by_travelers, is_heaviest_first, is_no_heavier,
+  size_cost, sizes_in, weights_of,
 }
-import ./packing { are_enough_steps, are_packings, fewer_need_no_more_steps, has_pool_for_each }
+import ./packing { are_enough_steps, fewer_need_no_more_steps, has_pool_for_each }
 import ./party { Allowance, Bag, Traveler }
 import ./proofs/packings { are_amounts }
+import ./sharing { Sharing }
 import ./tariff { Kg, Money, Tariff, tenths }
 
 pub type Rules = by_piece(Pieces) | by_weight(Kilograms)
@@ -120,24 +121,36 @@ pub spec fn Rules.pooled_cost_with_size(self, bags: [Bag]) -> Int {
   }
 }
 
+// By weight, there's a pool for each of so many bags. By piece, no packing is needed.
+pub spec fn Rules.is_packed(self, packing: List<Size>?, bag_count: Int) -> Bool {
+  :by_weight(kilograms) = self else return true
+  packing is some(it) and has_pool_for_each(it, bag_count, kilograms.is_pooled.size)
+}
+
+// What bags of these weights cost with this packing, in cents, apart from size.
+pub spec fn Rules.fees_for(self, weights: [Int], packing: List<Size>?) -> Int {
+  opaque
+
+  match self {
+    :by_piece(pieces) => pieces.least(weights)
+    :by_weight(kilograms) => kilograms.fees_for(weights, packing else [])
+  }
+}
+
 // Bags of these weights can be charged for the sharing's fees.
 pub spec fn Rules.is_sharing_of(self, sharing: Sharing, weights: [Int]) -> Bool {
   opaque
 
   match self {
     :by_piece(pieces) => sharing.fees.units == pieces.least(weights)
-    :by_weight(kilograms) => has_pool_for_each(
-      sharing.packing, weights.size, kilograms.is_pooled.size,
-    )
-      and sharing.fees.units == kilograms.fees_for(weights, sharing.packing)
-      and are_packings(sharing.earlier, weights.size, kilograms.is_pooled.size)
+    :by_weight(kilograms) => kilograms.is_sharing_of(sharing, weights)
   }
 }
 
-pub spec fn Rules.is_settled(self, sharing: Sharing, weights: [Int]) -> Bool {
+pub spec fn Rules.is_settled(self, weights: [Int], packing: List<Size>?) -> Bool {
   opaque
 
-  if self is :by_weight(kilograms) { kilograms.is_settled(weights, sharing.packing) } else { true }
+  if self is :by_weight(kilograms) { kilograms.is_settled(weights, packing else []) } else { true }
 }
 
 // Each is above zero, and they're heaviest first.
@@ -215,50 +228,42 @@ pub fn Ordinary.share(self, weights: [Kg], max_steps: Size) -> Sharing {
   match self {
     :by_piece(ByPiece { pieces, limits }) => {
       fees = pieces.least_fees(weights, limits)
-      Sharing { fees, floor: fees }
+      Sharing { fees, floor: fees, packed: none }
     }
     :by_weight(ByWeight { kilograms, capacities }) =>
       kilograms.share(weights, capacities, max_steps)
   }
 }
 
-// Returns a sharing that costs no more, and whose excess weight no move or swap lowers.
-pub fn Ordinary.settled(self, weights: [Kg], sharing: Sharing) -> Sharing {
-  proved require are_weights(tenths(weights)) and @rules().is_sharing_of(sharing, tenths(weights))
-  claim @rules().is_sharing_of(result, tenths(weights)) and result.fees <= sharing.fees
-  claim @rules().is_settled(result, tenths(weights))
+// Moves and swaps bags from this start, until none of that lowers the excess weight.
+pub fn Ordinary.settled(self, weights: [Kg], start: List<Size>) -> Settled {
+  proved require self is :by_weight(_)
+  proved require are_weights(tenths(weights)) and @rules().is_packed(start, weights.size)
+  claim @rules().is_packed(result.packing, weights.size)
+  claim result.fees.units == @rules().fees_for(tenths(weights), result.packing)
+  claim result.fees.units <= @rules().fees_for(tenths(weights), start)
+  claim @rules().is_settled(tenths(weights), result.packing)
 
-  if self is :by_weight(ByWeight { kilograms, capacities }) {
-    kilograms.settled(weights, capacities, sharing)
-  } else {
-    sharing
-  }
+  :by_weight(ByWeight { kilograms, capacities }) = self else panic("pieces aren't settled")
+  kilograms.settled(weights, capacities, start)
 }
 
-// Returns a charge for each bag, given a sharing of their weights.
-pub fn Ordinary.charges(self, bags: [Bag], sharing: Sharing) -> List<Charge> {
-  proved require is_heaviest_first(bags) and @rules().is_sharing_of(sharing, weights_of(bags))
+// Returns a charge for each bag. By weight, that takes a packing of them.
+pub fn Ordinary.charges(self, bags: [Bag], packing: List<Size>?) -> List<Charge> {
+  proved require is_heaviest_first(bags) and @rules().is_packed(packing, bags.size)
   claim @rules().is_bill_for(result, bags) and @rules().permits(result, bags)
   claim charges_each_once(result, bags, @rules().traveler_count())
   claim every charge in result { charge.way is :ordinary }
-  claim cost(result) <= sharing.fees.units + size_cost(bags, @rules().sizes())
-  claim if @rules().is_settled(sharing, weights_of(bags)) {
+  claim cost(result)
+    <= @rules().fees_for(weights_of(bags), packing) + size_cost(bags, @rules().sizes())
+  claim if @rules().is_settled(weights_of(bags), packing) {
     @rules().has_no_easy_saving(result, bags)
   }
 
   match self {
     :by_piece(ByPiece { pieces, .. }) => pieces.charges(bags)
-    :by_weight(ByWeight { kilograms, .. }) => {
-      charges = kilograms.bill(bags, sharing.packing)
-      proof kilograms.bill_costs_no_more(charges, bags, sharing.packing)
-      prove if kilograms.is_settled(weights_of(bags), sharing.packing) {
-        kilograms.has_no_easy_saving(charges, bags)
-      } by {
-        kilograms.settled_has_no_easy_saving(charges, bags, sharing.packing)
-      }
-
-      charges
-    }
+    :by_weight(ByWeight { kilograms, .. }) =>
+      kilograms.charges(bags, packing else panic("kilograms are always packed"))
   }
 }
 

@@ -17,7 +17,9 @@ pub data Packed {
   packing: List<Size>,
   is_finished: Bool,  // false if the search reached its limit first
   steps: Size,
-  earlier: List<List<Size>> = [],  // if it did, the other packings that lower limits would give
+
+  // If it did, the other packings that lower limits would have returned.
+  earlier: List<List<Size>> = [],
 }
 
 type OutOfSteps {}
@@ -44,7 +46,11 @@ pub spec fn are_packings(packings: [List<Size>], bag_count: Int, pool_count: Int
 }
 
 // Returns a pool for each weight, such that the total excess, rounded up to a kilogram, is least.
-// If that takes more than `max_steps`, it returns the packing with the least excess so far.
+// If that takes more than `max_steps`, it returns the packing with the least excess so far, and the
+// earlier ones. Nothing here is settled.
+//
+// The limit must only decide where the search stops, and never which branch comes next. That a
+// higher limit never costs more rests on this, and on `earlier`, as shortlist.stet explains.
 pub fn pack(weights: [Kg], capacities: [Kg], max_steps: Size) -> Packed {
   require capacities.size > 0
   proved require can_be_packed(weights, capacities)

@@ -2,22 +2,30 @@
 //
 // A choice says how many of each kind are set apart from the ordinary bags. The search tries every
 // choice, unless it runs out of steps. All prices here leave out the fees for size.
-import ./charge { Sharing }
+part shortlist
+
+import ./by_weight { Settled }
 import ./ordinary { Ordinary }
 import ./packing { are_enough_steps, fewer_need_no_more_steps }
+import ./sharing { Sharing }
 import ./special_items { Group, Lineup }
-import ./tariff { Money }
+import ./tariff { Kg, Money }
 
 // A choice, and a way to share out the ordinary bags that it leaves.
-pub data Plan { apart: List<Size>, flat_fees: Money, sharing: Sharing }
+data Plan { apart: List<Size>, flat_fees: Money, sharing: Sharing }
 
 fn Plan.fees(self) -> Money { @flat_fees + @sharing.fees }
 
 // No plan with the same choice costs less.
 fn Plan.floor(self) -> Money { @flat_fees + @sharing.floor }
 
-// No plan costs less than `floor`.
-pub data Chosen { plan: Plan, floor: Money }
+// How the party's bags are to travel.
+pub data Chosen {
+  apart: List<Size>,
+  packing: List<Size>?,  // of the ordinary bags, by weight
+  fees: Money,
+  floor: Money,  // No plan costs less.
+}
 
 type OutOfSteps {}
 
@@ -26,14 +34,23 @@ pub spec fn least_with(lineup: Lineup, ordinary: Ordinary, apart: [Size]) -> Int
   lineup.flat(apart) + ordinary.rules().least(lineup.weights(apart))
 }
 
-pub spec fn is_plan(plan: Plan, lineup: Lineup, ordinary: Ordinary) -> Bool {
+spec fn is_plan(plan: Plan, lineup: Lineup, ordinary: Ordinary) -> Bool {
   lineup.is_choice(plan.apart)
     and plan.flat_fees.units == lineup.flat(plan.apart)
     and ordinary.rules().is_sharing_of(plan.sharing, lineup.weights(plan.apart))
 }
 
-pub spec fn is_settled(plan: Plan, lineup: Lineup, ordinary: Ordinary) -> Bool {
-  ordinary.rules().is_settled(plan.sharing, lineup.weights(plan.apart))
+// It's a choice and a packing for these bags, and its fees are theirs.
+pub spec fn is_priced(chosen: Chosen, lineup: Lineup, ordinary: Ordinary) -> Bool {
+  weights = lineup.weights(chosen.apart)
+  lineup.is_choice(chosen.apart)
+    and ordinary.rules().is_packed(chosen.packing, weights.size)
+    and chosen.fees.units
+      == lineup.flat(chosen.apart) + ordinary.rules().fees_for(weights, chosen.packing)
+}
+
+pub spec fn is_settled(chosen: Chosen, lineup: Lineup, ordinary: Ordinary) -> Bool {
+  ordinary.rules().is_settled(lineup.weights(chosen.apart), chosen.packing)
 }
 
 pub spec fn has_one_choice(lineup: Lineup) -> Bool {
@@ -45,31 +62,31 @@ pub spec fn covers_the_rest(amount: Int, lineup: Lineup, ordinary: Ordinary) -> 
   amount >= ordinary.rules().pooled_cost_before_size(lineup.weights(lineup.most()))
 }
 
-// Returns the cheapest plan that can be found within `max_steps`.
+// Returns the cheapest way that can be found within `max_steps`. If that's above the floor, its
+// packing is settled, so that no move or swap lowers its excess.
 //
-// That limits two things separately: the steps that the packings take in all, and the choices that
-// are tried, at a step for each bag and each traveler. So a hard packing doesn't keep other choices
-// from being tried. They come in the same order whatever the limit, so a higher one never costs
-// more.
+// The limit holds for two things separately: the steps that the packings take in all, and the
+// choices that are tried, at a step for each bag and each traveler. So a hard packing doesn't keep
+// other choices from being tried. A higher limit never costs more, as shortlist.stet explains. That
+// needs the guess, and so the order of the choices, to be the same whatever the limit.
 pub fn choose(lineup: Lineup, ordinary: Ordinary, max_steps: Size) -> Chosen {
-  spec fees = result.plan.flat_fees.units + result.plan.sharing.fees.units
-  claim is_plan(result.plan, lineup, ordinary)
+  claim is_priced(result, lineup, ordinary)
     and covers_the_rest(result.floor.units, lineup, ordinary)
   claim every apart: List<Size> {
     if lineup.is_choice(apart) { result.floor.units <= least_with(lineup, ordinary, apart) }
   }
 
-  claim result.floor.units == fees or is_settled(result.plan, lineup, ordinary)
+  claim result.floor == result.fees or is_settled(result, lineup, ordinary)
   claim if has_one_choice(lineup) {
     every packing.pack(_, _, _) returned packed {
-      if packed.is_finished { result.floor.units == fees }
+      if packed.is_finished { result.floor == result.fees }
     }
   }
 
   claim if are_enough_steps(max_steps, lineup.entries.size, ordinary.rules().pools())
       and (has_one_choice(lineup)
         or lineup.choices_from(0) <= max_steps / (lineup.entries.size + lineup.traveler_count)) {
-    result.floor.units == fees
+    result.floor == result.fees
   }
 
   fewest = lineup.groups.map(group => group.fewest_apart())
@@ -84,7 +101,7 @@ pub fn choose(lineup: Lineup, ordinary: Ordinary, max_steps: Size) -> Chosen {
   )
   if fewest == most {
     plan = plan_for(lineup, ordinary, fewest, max_steps)
-    return conclude(lineup, ordinary, plan, [], plan.floor())
+    return Shortlist.new(plan).conclude(lineup, ordinary, plan.floor())
   }
 
   guess = first_guess(lineup, ordinary)
@@ -93,9 +110,7 @@ pub fn choose(lineup: Lineup, ordinary: Ordinary, max_steps: Size) -> Chosen {
     ordinary,
     counts: List.filled_by(fewest.size, at => nearest_first(lineup.groups[at], guess.apart[at])),
     floor: guess.fees(),
-    leads: [guess],
-    least_unsearched: guess.fees(),
-    best: guess,
+    shortlist: Shortlist.new(guess),
     choices_left: max_steps / (lineup.entries.size + lineup.traveler_count),
     steps_left: max_steps,
     is_small: ordinary.is_sure_to_finish(lineup.entries.size, max_steps),
@@ -113,40 +128,10 @@ pub fn choose(lineup: Lineup, ordinary: Ordinary, max_steps: Size) -> Chosen {
     }
 
     floor = ordinary.pooled_fees_before_size(lineup.ordinary_weights(most))
-    return conclude(lineup, ordinary, search.best, search.leads, floor)
+    return search.shortlist.conclude(lineup, ordinary, floor)
   }
 
-  conclude(lineup, ordinary, search.best, search.leads, search.floor)
-}
-
-// Takes the best plan as it is if that meets the floor. Otherwise it settles that plan and the
-// leads, and takes the cheapest.
-fn conclude(lineup: Lineup, ordinary: Ordinary, best: Plan, leads: [Plan], floor: Money) -> Chosen {
-  proved require is_plan(best, lineup, ordinary)
-  proved require every lead in leads { is_plan(lead, lineup, ordinary) }
-  claim is_plan(result.plan, lineup, ordinary) and result.floor == floor
-  claim if best.flat_fees.units + best.sharing.fees.units == floor.units {
-    result.plan == best
-  } else {
-    is_settled(result.plan, lineup, ordinary)
-  }
-
-  if best.fees() == floor { return Chosen { plan: best, floor } }
-
-  var plan = settled(lineup, ordinary, best)
-  for lead in leads {
-    rival = settled(lineup, ordinary, lead)
-    if rival.fees() < plan.fees() { plan = rival }
-  }
-
-  Chosen { plan, floor }
-}
-
-fn settled(lineup: Lineup, ordinary: Ordinary, plan: Plan) -> Plan {
-  proved require is_plan(plan, lineup, ordinary)
-  claim is_plan(result, lineup, ordinary) and is_settled(result, lineup, ordinary)
-
-  Plan { ..plan, sharing: ordinary.settled(lineup.ordinary_weights(plan.apart), plan.sharing) }
+  search.shortlist.conclude(lineup, ordinary, search.floor)
 }
 
 // A party with many kinds has too many choices to try, and its price then rests on this. It finds
@@ -209,28 +194,24 @@ type Search {
   lineup: read Lineup,
   ordinary: read Ordinary,
   counts: List<List<Size>>,  // each group's numbers to set apart, in the order of trying
-  best: Plan,
+  shortlist: Shortlist,
   floor: Money,  // No plan for a choice that has been tried costs less.
   choices_left: Size,
   steps_left: Size,
-
-  // The plans to settle besides the best. Settling one for each choice would take too long.
-  leads: List<Plan>,
-  least_unsearched: Money,  // of the leads that had no steps for their packing
 
   // The party has so few bags that any one packing is sure to finish within the limit, so packings
   // don't use the steps up. That's what makes a small family sure of the cheapest price.
   is_small: Bool,
 }
-  claim is_plan(@best, @lineup, @ordinary) and covers_the_rest(@floor.units, @lineup, @ordinary)
-  claim @floor.units <= @best.flat_fees.units + @best.sharing.fees.units
-  claim every lead in @leads { is_plan(lead, @lineup, @ordinary) }
+  claim @shortlist.has_only_plans(@lineup, @ordinary)
+    and covers_the_rest(@floor.units, @lineup, @ordinary)
+  claim @floor.units <= @shortlist.best.flat_fees.units + @shortlist.best.sharing.fees.units
   claim @counts.size == @lineup.groups.size
     and every at, group in @lineup.groups { lists_counts(@counts[at], group) }
 
   claim if @is_small {
     are_enough_steps(@steps_left, @lineup.entries.size, @ordinary.pools_with_capacity())
-      and @floor.units == @best.flat_fees.units + @best.sharing.fees.units
+      and @floor.units == @shortlist.best.flat_fees.units + @shortlist.best.sharing.fees.units
   }
 
 spec fn lists_counts(counts: [Size], group: Group) -> Bool {
@@ -318,26 +299,10 @@ fn Search.try_choice(edit self, apart: [Size]) {
 
   at_least =
     @lineup.flat_fees(apart) + @ordinary.pooled_fees_before_size(@lineup.ordinary_weights(apart))
-  if at_least >= @best.fees() { return }
+  if at_least >= @shortlist.best.fees() { return }
 
   plan = plan_for(@lineup, @ordinary, apart, @steps_left)
-  if not @is_small { @steps_left -= plan.sharing.steps }
-  @note_lead(plan)
+  @shortlist.offer(plan, had_steps: @steps_left > 0)
   @floor = min(@floor, plan.floor())
-  if plan.fees() < @best.fees() { @best = plan }
-}
-
-// A higher limit must never cost more, so it has to keep each lead of a lower one, unless it finds
-// a plan that settling that lead couldn't beat. So a plan that had no steps is compared only with
-// others that had none, and not with the best, which more steps would improve.
-fn Search.note_lead(edit self, plan: Plan) {
-  proved require is_plan(plan, @lineup, @ordinary)
-
-  if plan.fees() == plan.floor() { return }
-  if plan.sharing.steps == 0 {
-    if plan.fees() >= @least_unsearched { return }
-    @least_unsearched = plan.fees()
-  }
-
-  @leads.push(plan)
+  if not @is_small and plan.sharing.packed is some(packed) { @steps_left -= packed.steps }
 }

@@ -22,7 +22,7 @@ spec fn Kilograms.capacity_tenths(self) -> List<Int> {
 }
 
 // Each bag belongs to someone in the pool that it was packed in.
-pub spec fn Kilograms.stays_in_pools(self, charges: [Charge], packing: [Int]) -> Bool {
+spec fn Kilograms.stays_in_pools(self, charges: [Charge], packing: [Int]) -> Bool {
   charges.size <= packing.size and every at, charge in charges {
     pool_of(@is_pooled, charge.traveler) == pool_of(@is_pooled, packing[at])
   }
@@ -213,7 +213,7 @@ proof fn more_excess_costs_more(fee_per_kg: Price, less: Int, more: Int) {
   claim excess_fee(fee_per_kg, less) <= excess_fee(fee_per_kg, more)
 }
 
-pub proof fn Kilograms.bill_costs_no_more(self, charges: [Charge], bags: [Bag], packing: [Size]) {
+proof fn Kilograms.bill_costs_no_more(self, charges: [Charge], bags: [Bag], packing: [Size]) {
   require @is_bill_for(charges, bags), held_by_travelers(@allowances, @is_pooled.size)
   require has_pool_for_each(packing, bags.size, @is_pooled.size)
   require @stays_in_pools(charges, numbers(packing))
@@ -271,7 +271,7 @@ proof fn Kilograms.change_saves_nothing(
   }
 }
 
-pub proof fn Kilograms.settled_has_no_easy_saving(
+proof fn Kilograms.settled_has_no_easy_saving(
   self,
   charges: [Charge],
   bags: [Bag],
