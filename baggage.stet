@@ -1,7 +1,8 @@
-// The library's entry point: `quote` gives a party one price for its bags.
+// The library's entry point: `quote` gives a party one price for its bags. After it come the
+// types that a caller needs, the claims that compare two quotes, and the terms that the claims use.
 pub module
 
-part proofs/floors, proofs/naming
+part proofs/enough_steps, proofs/floors, proofs/naming, proofs/order
 
 import ./src/by_piece { Pieces, extra_fees_of }
 import ./src/by_weight { Kilograms, pool_count, uncovered }
@@ -19,6 +20,236 @@ import ./src/party {
 import ./src/special_items { Lineup, are_of_kinds, cost_by_way, follows_item_rules, without_items }
 import ./src/tariff
 import ./src/ways { covers_the_rest, has_one_choice, least_with }
+
+// Chooses a way for each special item, and assigns the party's bags to its travelers, as cheaply as
+// possible. A bag is refused by the scale's reading, but priced at the tariff's tolerance less.
+//
+// Where items have flat fees, or kilograms aren't all pooled, that takes a search. If it needs more
+// than `max_steps`, this returns the cheapest assignment that it found. Only then can the quote's
+// floor be below its total, and then no one move or swap lowers its excess weight. The default is
+// always enough for a small family.
+pub fn quote(tariff: Tariff, party: Party, max_steps: Size = default_max_steps) -> Quote
+    fails BadParty | NotInTariff {
+  claim if succeeds { result.allowances == allowances(tariff, party.travelers) }
+  claim if succeeds {
+    lists_entitlements(result.allowances, tariff, party.travelers)
+      and is_in_spending_order(result.allowances)
+  }
+
+  claim if succeeds { accounts_for(result, party.bags, tariff.max_kg) }
+  claim if succeeds {
+    bags_of(result.charges) == heaviest_first(party.bags).filter(bag => bag.kg <= tariff.max_kg)
+  }
+
+  claim if succeeds {
+    follows_tariff(result, tariff, party.travelers) and adds_up(result)
+  }
+
+  claim if succeeds { none_is_below_floor(result, tariff, party.travelers) }
+  claim if succeeds { floor_holds_if_heavier(result, tariff, party.travelers) }
+  claim if succeeds {
+    result.floor <= result.total and floor_covers_other_bags(result, tariff, party.travelers)
+  }
+
+  claim if succeeds and result.floor < result.total {
+    has_no_easy_saving(result, tariff, party.travelers)
+  }
+
+  claim succeeds == is_valid(tariff, party.travelers, party.bags)
+  claim if succeeds and has_no_items(party.bags) {
+    every packing.pack(_, _, _) returned packed {
+      if packed.is_finished { result.floor == result.total }
+    }
+  }
+
+  claim if succeeds and has_no_items(party.bags) and needs_no_packing(tariff, party.travelers) {
+    result.floor == result.total
+  }
+
+  claim if succeeds
+      and has_no_items(party.bags)
+      and are_enough_steps(max_steps, party.bags.size, pools_in(tariff, party.travelers)) {
+    result.floor == result.total
+  }
+
+  claim if succeeds and is_small_family(party) and max_steps >= default_max_steps {
+    result.floor == result.total
+  }
+
+  claim if succeeds
+      and needs_no_packing(tariff, party.travelers)
+      and max_steps >= default_max_steps {
+    every kinds: List<Text> {
+      if has_few_kinds(party.bags, kinds) { result.floor == result.total }
+    }
+  }
+
+  proof families_have_enough_steps(max_steps, party, pools_in(tariff, party.travelers))
+  quote_in_order(tariff, party.travelers, heaviest_first(party.bags), max_steps)
+}
+
+fn quote_in_order(tariff: Tariff, travelers: [Traveler], bags: [Bag], max_steps: Size) -> Quote {
+  proved require is_heaviest_first(bags)
+  claim if succeeds { result.allowances == allowances(tariff, travelers) }
+  claim if succeeds { accounts_for(result, bags, tariff.max_kg) }
+  claim if succeeds {
+    bags_of(result.charges) == bags.filter(bag => bag.kg <= tariff.max_kg)
+  }
+
+  claim if succeeds {
+    follows_tariff(result, tariff, travelers) and adds_up(result)
+  }
+
+  claim if succeeds { none_is_below_floor(result, tariff, travelers) }
+  claim if succeeds { floor_holds_if_heavier(result, tariff, travelers) }
+  claim if succeeds {
+    result.floor <= result.total and floor_covers_other_bags(result, tariff, travelers)
+  }
+
+  claim if succeeds and result.floor < result.total {
+    has_no_easy_saving(result, tariff, travelers)
+  }
+
+  claim succeeds == is_valid(tariff, travelers, bags)
+  claim if succeeds and has_no_items(bags) {
+    every packing.pack(_, _, _) returned packed {
+      if packed.is_finished { result.floor == result.total }
+    }
+  }
+
+  claim if succeeds and are_enough_steps(max_steps, bags.size, pools_in(tariff, travelers)) {
+    if has_no_items(bags) or (bags.size <= 14 and max_steps >= default_max_steps) {
+      result.floor == result.total
+    }
+  }
+
+  claim if succeeds and are_enough_steps(max_steps, bags.size, pools_in(tariff, travelers)) {
+    every kinds: List<Text> {
+      if has_few_kinds(bags, kinds) and max_steps >= default_max_steps {
+        result.floor == result.total
+      }
+    }
+  }
+
+  check_party(travelers, bags)
+  held = allowances(tariff, travelers)
+  check_kinds(tariff, bags)
+  accepted = bags.filter(bag => tariff.accepts(bag.kg))
+  refused = bags.filter(bag => not tariff.accepts(bag.kg))
+  spec pools = pools_in(tariff, travelers)
+  proof fewer_need_no_more_steps(max_steps, accepted.size, bags.size, pools, pools)
+
+  priced = accepted.map(bag => bag.lightened(tariff.tolerance_kg))
+  lineup = Lineup.new(tariff, travelers, priced)
+  ordinary = Ordinary.new(tariff, travelers, held)
+  chosen = ways.choose(lineup, ordinary, max_steps)
+  ordinary_charges = ordinary.charges(lineup.ordinary_bags(chosen.apart), chosen.packing)
+  charges = lineup.charges(chosen.apart, ordinary_charges)
+  prove bags_of(charges) == priced
+  prove if has_no_items(bags) { has_one_choice(lineup) } by {
+    lineup.no_items_have_one_choice(tariff, travelers)
+  }
+
+  spec choices = max_steps / (accepted.size + travelers.size)
+  prove if max_steps >= default_max_steps and accepted.size <= 40 { choices >= 41 * 41 * 41 }
+  proof lineup.few_bags_have_few_choices()
+  prove every kinds: List<Text> {
+    if has_few_kinds(bags, kinds) { lineup.choices_from(0) <= 41 * 41 * 41 }
+  } by {
+    lineup.few_kinds_have_few_choices(tariff, travelers, kinds)
+  }
+
+  proof lineup.charges_follow_item_rules(charges, tariff, travelers)
+  prove bags_of(ordinary_charges) == lineup.kept(chosen.apart)
+  prove permits(tariff, travelers, held, charges, priced)
+  proof cost_by_way(charges, lineup.sizes)
+
+  // So the total meets the floor whenever the plan's fees do.
+  prove cost(charges) <= chosen.fees.units + size_cost(priced, lineup.sizes)
+  proof floor_holds(tariff, travelers, held, lineup, ordinary, chosen.floor.units)
+
+  quoted = Quote {
+    allowances: held,
+    charges: with_readings(charges, accepted),
+    refused,
+    total: total(charges),
+    floor: chosen.floor + lineup.size_fees(),
+  }
+
+  prove bags_of(quoted.charges) == accepted
+  prove priced_charges(quoted, tariff) == charges
+  quoted
+}
+
+// Bags with different tags never tie, so the order of weighing is forgotten here.
+fn heaviest_first(bags: [Bag]) -> List<Bag> {
+  claim is_permutation(result, bags) and is_in_receipt_order(result)
+
+  bags.sorted_by(bag => (-bag.kg.units, -bag.size_cm, bag.tag[..]))
+}
+
+// A traveler who was listed twice would get their allowances twice, and a bag that was weighed
+// twice would be charged twice. Padding would hide such a repeat, as in "red" and "red ".
+fn check_party(travelers: [Traveler], bags: [Bag]) {
+  claim succeeds == is_party(travelers, bags)
+
+  if travelers.is_empty() { fail BadParty.no_travelers }
+  if travelers.size > max_travelers { fail BadParty.too_many_travelers }
+  if bags.size > max_bags { fail BadParty.too_many_bags }
+  if first_repeat(travelers.map(traveler => traveler.name)) is some(name) {
+    fail BadParty.repeated_name(name)
+  }
+
+  if first_repeat(bags.map(bag => bag.tag)) is some(tag) { fail BadParty.repeated_tag(tag) }
+  if travelers.first_where(traveler => is_blank_or_padded(traveler.name)) is some(traveler) {
+    fail BadParty.blank_or_padded_name(traveler.name)
+  }
+
+  if bags.first_where(bag => is_blank_or_padded(bag.tag)) is some(bag) {
+    fail BadParty.blank_or_padded_tag(bag.tag)
+  }
+}
+
+// Puts the bags back into their charges, with the weights that the scale gave them.
+fn with_readings(charges: [Charge], weighed: [Bag]) -> List<Charge> {
+  proved require charges.size == weighed.size
+
+  List.filled_by(charges.size, at => Charge { ..charges[at], bag: weighed[at] })
+}
+
+// ---- Types and limits
+
+// `charges` and `refused` both list the heaviest bag first.
+pub data Quote {
+  allowances: List<Allowance>,  // all that the party holds, used or not
+  charges: List<Charge>,
+  refused: List<Bag>,
+  total: Money,
+  floor: Money,  // No way of sharing out the bags costs less. It's never above the total.
+}
+
+pub type BadParty =
+  | no_travelers
+  | too_many_travelers
+  | too_many_bags
+  | repeated_name(Text)
+  | repeated_tag(Text)
+  | blank_or_padded_name(Text)
+  | blank_or_padded_tag(Text)
+
+BadParty is Shown {
+  fn text(self) -> Text {
+    match self {
+      :no_travelers => "the party has no travelers"
+      :too_many_travelers => "the party has more than {max_travelers} travelers"
+      :too_many_bags => "the party has more than {max_bags} bags"
+      :repeated_name(name) => "two travelers are named \"{name}\""
+      :repeated_tag(tag) => "two bags are tagged \"{tag}\""
+      :blank_or_padded_name(name) => "the name \"{name}\" is blank, or has space at an end"
+      :blank_or_padded_tag(tag) => "the tag \"{tag}\" is blank, or has space at an end"
+    }
+  }
+}
 
 // What the airline supplies.
 pub type Tariff = tariff.Tariff
@@ -55,37 +286,93 @@ pub const max_bags = 300
 
 pub const default_max_steps = 10_000_000
 
-// `charges` and `refused` both list the heaviest bag first.
-pub data Quote {
-  allowances: List<Allowance>,  // all that the party holds, used or not
-  charges: List<Charge>,
-  refused: List<Bag>,
-  total: Money,
-  floor: Money,  // No way of sharing out the bags costs less. It's never above the total.
-}
+// ---- More claims about `quote`
 
-pub type BadParty =
-  | no_travelers
-  | too_many_travelers
-  | too_many_bags
-  | repeated_name(Text)
-  | repeated_tag(Text)
-  | blank_or_padded_name(Text)
-  | blank_or_padded_tag(Text)
+// The order of weighing changes nothing in a quote, and so it doesn't change the total.
+pub proof fn order_is_ignored(tariff: Tariff, a: Party, b: Party, max_steps: Size) {
+  require a.travelers == b.travelers and is_permutation(a.bags, b.bags)
+  claim if quote(tariff, a, max_steps) returns first { quote(tariff, b, max_steps) == first }
 
-BadParty is Shown {
-  fn text(self) -> Text {
-    match self {
-      :no_travelers => "the party has no travelers"
-      :too_many_travelers => "the party has more than {max_travelers} travelers"
-      :too_many_bags => "the party has more than {max_bags} bags"
-      :repeated_name(name) => "two travelers are named \"{name}\""
-      :repeated_tag(tag) => "two bags are tagged \"{tag}\""
-      :blank_or_padded_name(name) => "the name \"{name}\" is blank, or has space at an end"
-      :blank_or_padded_tag(tag) => "the tag \"{tag}\" is blank, or has space at an end"
-    }
+  if a.bags.all_distinct(bag => bag.tag) {
+    there_is_one_order(heaviest_first(a.bags), heaviest_first(b.bags))
   }
 }
+
+// A caller who sets no limit on steps always gets the cheapest price for a small family.
+pub proof fn small_family_pays_least(tariff: Tariff, party: Party) {
+  require is_valid(tariff, party.travelers, party.bags) and is_small_family(party)
+  claim not (quote(tariff, party) fails _)
+  claim if quote(tariff, party) returns quoted { quoted.floor == quoted.total }
+}
+
+// With no tolerance, the claims on prices are about the bags just as they were weighed.
+pub proof fn no_tolerance_changes_no_weight(quoted: Quote, tariff: Tariff) {
+  require tariff.tolerance_kg == 0
+  claim priced_charges(quoted, tariff) == quoted.charges
+}
+
+// A larger tolerance never costs more, unless the floor is then below the total.
+pub proof fn tolerance_never_costs_more(
+  strict: Tariff,
+  lenient: Tariff,
+  party: Party,
+  max_steps: Size,
+) {
+  require identical(lenient, Tariff { ..strict, tolerance_kg: lenient.tolerance_kg })
+  require strict.tolerance_kg <= lenient.tolerance_kg
+  claim if quote(strict, party, max_steps) returns before
+      and quote(lenient, party, max_steps) returns after {
+    after.floor <= before.total
+  }
+
+  if quote(strict, party, max_steps) returns before
+      and quote(lenient, party, max_steps) returns after {
+    bill = priced_charges(before, strict)
+    prove after.allowances == before.allowances
+    prove bags_of(after.charges) == bags_of(before.charges)
+    prove is_heaviest_first(bags_of(before.charges))
+    prove are_alike_or_heavier(bags_of(bill), bags_of(priced_charges(after, lenient)))
+    prove permits(lenient, party.travelers, after.allowances, bill, bags_of(bill))
+  }
+}
+
+// Saying what a bag is never costs more, unless the floor is then below the total.
+pub proof fn naming_never_costs_more(
+  tariff: Tariff,
+  unnamed: Party,
+  named: Party,
+  tag: Text,
+  kind: Text,
+  max_steps: Size,
+) {
+  require named.travelers == unnamed.travelers
+  require named.bags == unnamed.bags.map(bag => with_kind(bag, tag, kind))
+  claim if quote(tariff, unnamed, max_steps) returns before
+      and quote(tariff, named, max_steps) returns after {
+    after.floor <= before.total
+  }
+
+  if quote(tariff, unnamed, max_steps) returns before
+      and quote(tariff, named, max_steps) returns after {
+    in_order = heaviest_first(unnamed.bags)
+    naming_keeps_the_order(
+      unnamed.bags,
+      named.bags,
+      in_order,
+      heaviest_first(named.bags),
+      tag,
+      kind,
+    )
+    naming_keeps_the_accepted(in_order, tariff.max_kg, tag, kind)
+    prove bags_of(after.charges) == bags_of(before.charges).map(bag => with_kind(bag, tag, kind))
+    bill = priced_charges(before, tariff)
+    prove bags_of(priced_charges(after, tariff))
+      == bags_of(bill).map(bag => with_kind(bag, tag, kind))
+    renaming_keeps_a_bill(tariff, named.travelers, before.allowances, bill, tag, kind)
+  }
+}
+
+// ---- The terms that the claims use
 
 // Every bag is charged once or refused once, and its weight alone decides which.
 pub spec fn accounts_for(quoted: Quote, bags: [Bag], max_kg: Limit) -> Bool {
@@ -233,315 +520,7 @@ pub spec fn is_small_family(party: Party) -> Bool {
     or (travelers <= 2 and bags <= 14)
 }
 
-// Chooses a way for each special item, and assigns the party's bags to its travelers, as cheaply as
-// possible. A bag is refused by the scale's reading, but priced at the tariff's tolerance less.
-//
-// Where items have flat fees, or kilograms aren't all pooled, that takes a search. If it needs more
-// than `max_steps`, this returns the cheapest assignment that it found. Only then can the quote's
-// floor be below its total, and then no one move or swap lowers its excess weight. The default is
-// always enough for a small family.
-pub fn quote(tariff: Tariff, party: Party, max_steps: Size = default_max_steps) -> Quote
-    fails BadParty | NotInTariff {
-  claim if succeeds { result.allowances == allowances(tariff, party.travelers) }
-  claim if succeeds {
-    lists_entitlements(result.allowances, tariff, party.travelers)
-      and is_in_spending_order(result.allowances)
-  }
-
-  claim if succeeds { accounts_for(result, party.bags, tariff.max_kg) }
-  claim if succeeds {
-    bags_of(result.charges) == heaviest_first(party.bags).filter(bag => bag.kg <= tariff.max_kg)
-  }
-
-  claim if succeeds {
-    follows_tariff(result, tariff, party.travelers) and adds_up(result)
-  }
-
-  claim if succeeds { none_is_below_floor(result, tariff, party.travelers) }
-  claim if succeeds { floor_holds_if_heavier(result, tariff, party.travelers) }
-  claim if succeeds {
-    result.floor <= result.total and floor_covers_other_bags(result, tariff, party.travelers)
-  }
-
-  claim if succeeds and result.floor < result.total {
-    has_no_easy_saving(result, tariff, party.travelers)
-  }
-
-  claim succeeds == is_valid(tariff, party.travelers, party.bags)
-  claim if succeeds and has_no_items(party.bags) {
-    every packing.pack(_, _, _) returned packed {
-      if packed.is_finished { result.floor == result.total }
-    }
-  }
-
-  claim if succeeds and has_no_items(party.bags) and needs_no_packing(tariff, party.travelers) {
-    result.floor == result.total
-  }
-
-  claim if succeeds
-      and has_no_items(party.bags)
-      and are_enough_steps(max_steps, party.bags.size, pools_in(tariff, party.travelers)) {
-    result.floor == result.total
-  }
-
-  claim if succeeds and is_small_family(party) and max_steps >= default_max_steps {
-    result.floor == result.total
-  }
-
-  claim if succeeds
-      and needs_no_packing(tariff, party.travelers)
-      and max_steps >= default_max_steps {
-    every kinds: List<Text> {
-      if has_few_kinds(party.bags, kinds) { result.floor == result.total }
-    }
-  }
-
-  proof families_have_enough_steps(max_steps, party, pools_in(tariff, party.travelers))
-  quote_in_order(tariff, party.travelers, heaviest_first(party.bags), max_steps)
-}
-
-// The order of weighing changes nothing in a quote, and so it doesn't change the total.
-pub proof fn order_is_ignored(tariff: Tariff, a: Party, b: Party, max_steps: Size) {
-  require a.travelers == b.travelers and is_permutation(a.bags, b.bags)
-  claim if quote(tariff, a, max_steps) returns first { quote(tariff, b, max_steps) == first }
-
-  if a.bags.all_distinct(bag => bag.tag) {
-    there_is_one_order(heaviest_first(a.bags), heaviest_first(b.bags))
-  }
-}
-
-// With no tolerance, the claims on prices are about the bags just as they were weighed.
-pub proof fn no_tolerance_changes_no_weight(quoted: Quote, tariff: Tariff) {
-  require tariff.tolerance_kg == 0
-  claim priced_charges(quoted, tariff) == quoted.charges
-}
-
-// A larger tolerance never costs more, unless the floor is then below the total.
-pub proof fn tolerance_never_costs_more(
-  strict: Tariff,
-  lenient: Tariff,
-  party: Party,
-  max_steps: Size,
-) {
-  require identical(lenient, Tariff { ..strict, tolerance_kg: lenient.tolerance_kg })
-  require strict.tolerance_kg <= lenient.tolerance_kg
-  claim if quote(strict, party, max_steps) returns before
-      and quote(lenient, party, max_steps) returns after {
-    after.floor <= before.total
-  }
-
-  if quote(strict, party, max_steps) returns before
-      and quote(lenient, party, max_steps) returns after {
-    bill = priced_charges(before, strict)
-    prove after.allowances == before.allowances
-    prove bags_of(after.charges) == bags_of(before.charges)
-    prove is_heaviest_first(bags_of(before.charges))
-    prove are_alike_or_heavier(bags_of(bill), bags_of(priced_charges(after, lenient)))
-    prove permits(lenient, party.travelers, after.allowances, bill, bags_of(bill))
-  }
-}
-
 // The bag with this tag is said to be of this kind, if it had none.
 pub spec fn with_kind(bag: Bag, tag: Text, kind: Text) -> Bag {
   if bag.tag == tag and bag.kind is none { Bag { ..bag, kind } } else { bag }
-}
-
-// Saying what a bag is never costs more, unless the floor is then below the total.
-pub proof fn naming_never_costs_more(
-  tariff: Tariff,
-  unnamed: Party,
-  named: Party,
-  tag: Text,
-  kind: Text,
-  max_steps: Size,
-) {
-  require named.travelers == unnamed.travelers
-  require named.bags == unnamed.bags.map(bag => with_kind(bag, tag, kind))
-  claim if quote(tariff, unnamed, max_steps) returns before
-      and quote(tariff, named, max_steps) returns after {
-    after.floor <= before.total
-  }
-
-  if quote(tariff, unnamed, max_steps) returns before
-      and quote(tariff, named, max_steps) returns after {
-    in_order = heaviest_first(unnamed.bags)
-    naming_keeps_the_order(
-      unnamed.bags,
-      named.bags,
-      in_order,
-      heaviest_first(named.bags),
-      tag,
-      kind,
-    )
-    naming_keeps_the_accepted(in_order, tariff.max_kg, tag, kind)
-    prove bags_of(after.charges) == bags_of(before.charges).map(bag => with_kind(bag, tag, kind))
-    bill = priced_charges(before, tariff)
-    prove bags_of(priced_charges(after, tariff))
-      == bags_of(bill).map(bag => with_kind(bag, tag, kind))
-    renaming_keeps_a_bill(tariff, named.travelers, before.allowances, bill, tag, kind)
-  }
-}
-
-// A caller who sets no limit on steps always gets the cheapest price for a small family.
-pub proof fn small_family_pays_least(tariff: Tariff, party: Party) {
-  require is_valid(tariff, party.travelers, party.bags) and is_small_family(party)
-  claim not (quote(tariff, party) fails _)
-  claim if quote(tariff, party) returns quoted { quoted.floor == quoted.total }
-}
-
-proof fn families_have_enough_steps(max_steps: Int, party: Party, pools: Int) {
-  require 0 <= pools <= party.travelers.size
-  claim if is_small_family(party) and max_steps >= default_max_steps {
-    are_enough_steps(max_steps, party.bags.size, pools)
-  }
-
-  bags = party.bags.size
-  if pools <= 9 and bags <= 7 { fewer_need_no_more_steps(max_steps, bags, 7, pools, 9) }
-  if pools <= 4 and bags <= 10 { fewer_need_no_more_steps(max_steps, bags, 10, pools, 4) }
-  if pools <= 2 and bags <= 14 { fewer_need_no_more_steps(max_steps, bags, 14, pools, 2) }
-}
-
-spec fn place_in_order(bag: Bag) -> (Int, Int, Str) { (-bag.kg.units, -bag.size_cm, bag.tag[..]) }
-
-spec fn is_in_receipt_order(bags: [Bag]) -> Bool {
-  every j, later in bags {
-    every i in 0..j { place_in_order(bags[i]) <= place_in_order(later) }
-  }
-}
-
-proof fn there_is_one_order(a: [Bag], b: [Bag]) {
-  require is_permutation(a, b), is_in_receipt_order(a), is_in_receipt_order(b)
-  require a.all_distinct(bag => bag.tag)
-  claim a == b
-
-  permutation_sorted(b, a, (x, y) => place_in_order(x) < place_in_order(y))
-}
-
-// Bags with different tags never tie, so the order of weighing is forgotten here.
-fn heaviest_first(bags: [Bag]) -> List<Bag> {
-  claim is_permutation(result, bags) and is_in_receipt_order(result)
-
-  bags.sorted_by(bag => (-bag.kg.units, -bag.size_cm, bag.tag[..]))
-}
-
-fn quote_in_order(tariff: Tariff, travelers: [Traveler], bags: [Bag], max_steps: Size) -> Quote {
-  proved require is_heaviest_first(bags)
-  claim if succeeds { result.allowances == allowances(tariff, travelers) }
-  claim if succeeds { accounts_for(result, bags, tariff.max_kg) }
-  claim if succeeds {
-    bags_of(result.charges) == bags.filter(bag => bag.kg <= tariff.max_kg)
-  }
-
-  claim if succeeds {
-    follows_tariff(result, tariff, travelers) and adds_up(result)
-  }
-
-  claim if succeeds { none_is_below_floor(result, tariff, travelers) }
-  claim if succeeds { floor_holds_if_heavier(result, tariff, travelers) }
-  claim if succeeds {
-    result.floor <= result.total and floor_covers_other_bags(result, tariff, travelers)
-  }
-
-  claim if succeeds and result.floor < result.total {
-    has_no_easy_saving(result, tariff, travelers)
-  }
-
-  claim succeeds == is_valid(tariff, travelers, bags)
-  claim if succeeds and has_no_items(bags) {
-    every packing.pack(_, _, _) returned packed {
-      if packed.is_finished { result.floor == result.total }
-    }
-  }
-
-  claim if succeeds and are_enough_steps(max_steps, bags.size, pools_in(tariff, travelers)) {
-    if has_no_items(bags) or (bags.size <= 14 and max_steps >= default_max_steps) {
-      result.floor == result.total
-    }
-  }
-
-  claim if succeeds and are_enough_steps(max_steps, bags.size, pools_in(tariff, travelers)) {
-    every kinds: List<Text> {
-      if has_few_kinds(bags, kinds) and max_steps >= default_max_steps {
-        result.floor == result.total
-      }
-    }
-  }
-
-  check_party(travelers, bags)
-  held = allowances(tariff, travelers)
-  check_kinds(tariff, bags)
-  accepted = bags.filter(bag => tariff.accepts(bag.kg))
-  refused = bags.filter(bag => not tariff.accepts(bag.kg))
-  spec pools = pools_in(tariff, travelers)
-  proof fewer_need_no_more_steps(max_steps, accepted.size, bags.size, pools, pools)
-
-  priced = accepted.map(bag => bag.lightened(tariff.tolerance_kg))
-  lineup = Lineup.new(tariff, travelers, priced)
-  ordinary = Ordinary.new(tariff, travelers, held)
-  chosen = ways.choose(lineup, ordinary, max_steps)
-  ordinary_charges = ordinary.charges(lineup.ordinary_bags(chosen.apart), chosen.packing)
-  charges = lineup.charges(chosen.apart, ordinary_charges)
-  prove bags_of(charges) == priced
-  prove if has_no_items(bags) { has_one_choice(lineup) } by {
-    lineup.no_items_have_one_choice(tariff, travelers)
-  }
-
-  spec choices = max_steps / (accepted.size + travelers.size)
-  prove if max_steps >= default_max_steps and accepted.size <= 40 { choices >= 41 * 41 * 41 }
-  proof lineup.few_bags_have_few_choices()
-  prove every kinds: List<Text> {
-    if has_few_kinds(bags, kinds) { lineup.choices_from(0) <= 41 * 41 * 41 }
-  } by {
-    lineup.few_kinds_have_few_choices(tariff, travelers, kinds)
-  }
-
-  proof lineup.charges_follow_item_rules(charges, tariff, travelers)
-  prove bags_of(ordinary_charges) == lineup.kept(chosen.apart)
-  prove permits(tariff, travelers, held, charges, priced)
-  proof cost_by_way(charges, lineup.sizes)
-
-  // So the total meets the floor whenever the plan's fees do.
-  prove cost(charges) <= chosen.fees.units + size_cost(priced, lineup.sizes)
-  proof floor_holds(tariff, travelers, held, lineup, ordinary, chosen.floor.units)
-
-  quoted = Quote {
-    allowances: held,
-    charges: with_readings(charges, accepted),
-    refused,
-    total: total(charges),
-    floor: chosen.floor + lineup.size_fees(),
-  }
-
-  prove bags_of(quoted.charges) == accepted
-  prove priced_charges(quoted, tariff) == charges
-  quoted
-}
-
-// Puts the bags back into their charges, with the weights that the scale gave them.
-fn with_readings(charges: [Charge], weighed: [Bag]) -> List<Charge> {
-  proved require charges.size == weighed.size
-
-  List.filled_by(charges.size, at => Charge { ..charges[at], bag: weighed[at] })
-}
-
-// A traveler who was listed twice would get their allowances twice, and a bag that was weighed
-// twice would be charged twice. Padding would hide such a repeat, as in "red" and "red ".
-fn check_party(travelers: [Traveler], bags: [Bag]) {
-  claim succeeds == is_party(travelers, bags)
-
-  if travelers.is_empty() { fail BadParty.no_travelers }
-  if travelers.size > max_travelers { fail BadParty.too_many_travelers }
-  if bags.size > max_bags { fail BadParty.too_many_bags }
-  if first_repeat(travelers.map(traveler => traveler.name)) is some(name) {
-    fail BadParty.repeated_name(name)
-  }
-
-  if first_repeat(bags.map(bag => bag.tag)) is some(tag) { fail BadParty.repeated_tag(tag) }
-  if travelers.first_where(traveler => is_blank_or_padded(traveler.name)) is some(traveler) {
-    fail BadParty.blank_or_padded_name(traveler.name)
-  }
-
-  if bags.first_where(bag => is_blank_or_padded(bag.tag)) is some(bag) {
-    fail BadParty.blank_or_padded_tag(bag.tag)
-  }
 }
