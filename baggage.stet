@@ -1,5 +1,5 @@
-// The library's entry point: `quote` gives a party one price for its bags. After it come the
-// types that a caller needs, the claims that compare two quotes, and the terms that the claims use.
+// The library's entry point: `quote` gives a party one price for its bags. After it come the types
+// that a caller needs, more claims about `quote`, and the terms that the claims use.
 pub module
 
 part proofs/enough_steps, proofs/floors, proofs/naming, proofs/order
@@ -17,9 +17,11 @@ import ./src/party {
   allowances, are_kinds_in_tariff, check_kinds, is_in_spending_order, is_in_tariff,
   lists_entitlements,
 }
-import ./src/special_items { Lineup, are_of_kinds, cost_by_way, follows_item_rules, without_items }
+import ./src/special_items {
+  Lineup, are_of_kinds, cost_by_way, follows_item_rules, most_choices_of_three_kinds, without_items,
+}
 import ./src/tariff
-import ./src/ways { covers_the_rest, has_one_choice, least_with }
+import ./src/ways { covers_the_rest, has_one_choice, is_searched_in_full, least_with }
 
 // Chooses a way for each special item, and assigns the party's bags to its travelers, as cheaply as
 // possible. A bag is refused by the scale's reading, but priced at the tariff's tolerance less.
@@ -30,6 +32,8 @@ import ./src/ways { covers_the_rest, has_one_choice, least_with }
 // always enough for a small family.
 pub fn quote(tariff: Tariff, party: Party, max_steps: Size = default_max_steps) -> Quote
     fails BadParty | NotInTariff {
+  // Every valid party gets a quote, with its own allowances, and each bag charged or refused.
+  claim succeeds == is_valid(tariff, party.travelers, party.bags)
   claim if succeeds { result.allowances == allowances(tariff, party.travelers) }
   claim if succeeds {
     lists_entitlements(result.allowances, tariff, party.travelers)
@@ -41,11 +45,13 @@ pub fn quote(tariff: Tariff, party: Party, max_steps: Size = default_max_steps) 
     bags_of(result.charges) == heaviest_first(party.bags).filter(bag => bag.kg <= tariff.max_kg)
   }
 
+  // The prices are the tariff's.
   claim if succeeds {
     follows_tariff(result, tariff, party.travelers) and adds_up(result)
   }
 
-  claim if succeeds { none_is_below_floor(result, tariff, party.travelers) }
+  // Nothing costs less than the floor, even with heavier bags. `nothing_costs_less_than_the_floor`
+  // says the same of just these bags.
   claim if succeeds { floor_holds_if_heavier(result, tariff, party.travelers) }
   claim if succeeds {
     result.floor <= result.total and floor_covers_other_bags(result, tariff, party.travelers)
@@ -55,7 +61,7 @@ pub fn quote(tariff: Tariff, party: Party, max_steps: Size = default_max_steps) 
     has_no_easy_saving(result, tariff, party.travelers)
   }
 
-  claim succeeds == is_valid(tariff, party.travelers, party.bags)
+  // In each of these cases the total meets the floor, so it's the cheapest.
   claim if succeeds and has_no_items(party.bags) {
     every packing.pack(_, _, _) returned packed {
       if packed.is_finished { result.floor == result.total }
@@ -84,89 +90,23 @@ pub fn quote(tariff: Tariff, party: Party, max_steps: Size = default_max_steps) 
     }
   }
 
-  proof families_have_enough_steps(max_steps, party, pools_in(tariff, party.travelers))
-  quote_in_order(tariff, party.travelers, heaviest_first(party.bags), max_steps)
-}
-
-fn quote_in_order(tariff: Tariff, travelers: [Traveler], bags: [Bag], max_steps: Size) -> Quote {
-  proved require is_heaviest_first(bags)
-  claim if succeeds { result.allowances == allowances(tariff, travelers) }
-  claim if succeeds { accounts_for(result, bags, tariff.max_kg) }
-  claim if succeeds {
-    bags_of(result.charges) == bags.filter(bag => bag.kg <= tariff.max_kg)
-  }
-
-  claim if succeeds {
-    follows_tariff(result, tariff, travelers) and adds_up(result)
-  }
-
-  claim if succeeds { none_is_below_floor(result, tariff, travelers) }
-  claim if succeeds { floor_holds_if_heavier(result, tariff, travelers) }
-  claim if succeeds {
-    result.floor <= result.total and floor_covers_other_bags(result, tariff, travelers)
-  }
-
-  claim if succeeds and result.floor < result.total {
-    has_no_easy_saving(result, tariff, travelers)
-  }
-
-  claim succeeds == is_valid(tariff, travelers, bags)
-  claim if succeeds and has_no_items(bags) {
-    every packing.pack(_, _, _) returned packed {
-      if packed.is_finished { result.floor == result.total }
-    }
-  }
-
-  claim if succeeds and are_enough_steps(max_steps, bags.size, pools_in(tariff, travelers)) {
-    if has_no_items(bags) or (bags.size <= 14 and max_steps >= default_max_steps) {
-      result.floor == result.total
-    }
-  }
-
-  claim if succeeds and are_enough_steps(max_steps, bags.size, pools_in(tariff, travelers)) {
-    every kinds: List<Text> {
-      if has_few_kinds(bags, kinds) and max_steps >= default_max_steps {
-        result.floor == result.total
-      }
-    }
-  }
-
-  check_party(travelers, bags)
-  held = allowances(tariff, travelers)
+  bags = heaviest_first(party.bags)
+  check_party(party.travelers, bags)
+  held = allowances(tariff, party.travelers)
   check_kinds(tariff, bags)
+
   accepted = bags.filter(bag => tariff.accepts(bag.kg))
   refused = bags.filter(bag => not tariff.accepts(bag.kg))
-  spec pools = pools_in(tariff, travelers)
-  proof fewer_need_no_more_steps(max_steps, accepted.size, bags.size, pools, pools)
-
   priced = accepted.map(bag => bag.lightened(tariff.tolerance_kg))
-  lineup = Lineup.new(tariff, travelers, priced)
-  ordinary = Ordinary.new(tariff, travelers, held)
+
+  lineup = Lineup.new(tariff, party.travelers, priced)
+  ordinary = Ordinary.new(tariff, party.travelers, held)
   chosen = ways.choose(lineup, ordinary, max_steps)
-  ordinary_charges = ordinary.charges(lineup.ordinary_bags(chosen.apart), chosen.packing)
-  charges = lineup.charges(chosen.apart, ordinary_charges)
-  prove bags_of(charges) == priced
-  prove if has_no_items(bags) { has_one_choice(lineup) } by {
-    lineup.no_items_have_one_choice(tariff, travelers)
-  }
+  charges = chosen.charges(lineup, ordinary)
 
-  spec choices = max_steps / (accepted.size + travelers.size)
-  prove if max_steps >= default_max_steps and accepted.size <= 40 { choices >= 41 * 41 * 41 }
-  proof lineup.few_bags_have_few_choices()
-  prove every kinds: List<Text> {
-    if has_few_kinds(bags, kinds) { lineup.choices_from(0) <= 41 * 41 * 41 }
-  } by {
-    lineup.few_kinds_have_few_choices(tariff, travelers, kinds)
-  }
-
-  proof lineup.charges_follow_item_rules(charges, tariff, travelers)
-  prove bags_of(ordinary_charges) == lineup.kept(chosen.apart)
-  prove permits(tariff, travelers, held, charges, priced)
-  proof cost_by_way(charges, lineup.sizes)
-
-  // So the total meets the floor whenever the plan's fees do.
-  prove cost(charges) <= chosen.fees.units + size_cost(priced, lineup.sizes)
-  proof floor_holds(tariff, travelers, held, lineup, ordinary, chosen.floor.units)
+  proof steps_are_enough(tariff, party, lineup, max_steps)
+  proof lineup.charges_follow_item_rules(charges, tariff, party.travelers)
+  proof floor_holds(tariff, party.travelers, held, lineup, ordinary, chosen.floor.units)
 
   quoted = Quote {
     allowances: held,
@@ -287,6 +227,14 @@ pub const max_bags = 300
 pub const default_max_steps = 10_000_000
 
 // ---- More claims about `quote`
+
+// No way to send and share out the accepted bags costs less than a quote's floor. So a quote whose
+// total meets its floor is the cheapest.
+pub proof fn nothing_costs_less_than_the_floor(tariff: Tariff, party: Party, max_steps: Size) {
+  claim if quote(tariff, party, max_steps) returns quoted {
+    none_is_below_floor(quoted, tariff, party.travelers)
+  }
+}
 
 // The order of weighing changes nothing in a quote, and so it doesn't change the total.
 pub proof fn order_is_ignored(tariff: Tariff, a: Party, b: Party, max_steps: Size) {
@@ -443,10 +391,13 @@ pub spec fn is_bill_for_heavier(
     and are_alike_or_heavier(bags_of(charges), bags)
 }
 
-// Nothing would cost less than the floor if the bags were priced as heavier, either.
+// Nothing would cost less than the floor even if the bags were priced as heavier, which is why a
+// larger tolerance can't cost more. Bags are compared place by place, so they have to be in order.
 pub spec fn floor_holds_if_heavier(quoted: Quote, tariff: Tariff, travelers: [Traveler]) -> Bool {
+  claim if result { none_is_below_floor(quoted, tariff, travelers) }
+
   bags = bags_of(priced_charges(quoted, tariff))
-  every rival: List<Charge> {
+  is_heaviest_first(bags) and every rival: List<Charge> {
     if is_bill_for_heavier(tariff, travelers, quoted.allowances, rival, bags) {
       quoted.floor.units <= cost(rival)
     }

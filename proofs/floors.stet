@@ -20,12 +20,6 @@ proof fn floor_holds(
   spec with_size = floor + size_cost(bags, lineup.sizes)
   claim with_size >= ordinary.rules().pooled_cost_with_size(without_items(bags))
   claim every rival: List<Charge> {
-    if permits(tariff, travelers, held, rival, bags) { with_size <= cost(rival) }
-  } by {
-    a_choice_is_no_dearer(tariff, travelers, held, lineup, ordinary, rival)
-  }
-
-  claim every rival: List<Charge> {
     if is_bill_for_heavier(tariff, travelers, held, rival, bags) { with_size <= cost(rival) }
   } by {
     a_choice_is_no_dearer(tariff, travelers, held, lineup, ordinary, rival)

@@ -5,10 +5,11 @@
 part shortlist
 
 import ./by_weight { Settled }
+import ./charge { Charge, bags_of, charges_each_once, cost, ordinary_in, size_cost }
 import ./ordinary { Ordinary }
 import ./packing { are_enough_steps, fewer_need_no_more_steps }
 import ./sharing { Sharing }
-import ./special_items { Group, Lineup }
+import ./special_items { Group, Lineup, cost_by_way }
 import ./tariff { Kg, Money }
 
 // A choice, and a way to share out the ordinary bags that it leaves.
@@ -57,6 +58,13 @@ pub spec fn has_one_choice(lineup: Lineup) -> Bool {
   every group in lineup.groups { group.fewest() == group.most() }
 }
 
+// The limit is enough for any one packing, and to try every choice.
+pub spec fn is_searched_in_full(lineup: Lineup, pools: Int, max_steps: Int) -> Bool {
+  are_enough_steps(max_steps, lineup.entries.size, pools)
+    and (has_one_choice(lineup)
+      or lineup.choices_from(0) <= max_steps / (lineup.entries.size + lineup.traveler_count))
+}
+
 // The amount is at least what the bags that have to be ordinary would cost, if all fares pooled.
 pub spec fn covers_the_rest(amount: Int, lineup: Lineup, ordinary: Ordinary) -> Bool {
   amount >= ordinary.rules().pooled_cost_before_size(lineup.weights(lineup.most()))
@@ -83,9 +91,7 @@ pub fn choose(lineup: Lineup, ordinary: Ordinary, max_steps: Size) -> Chosen {
     }
   }
 
-  claim if are_enough_steps(max_steps, lineup.entries.size, ordinary.rules().pools())
-      and (has_one_choice(lineup)
-        or lineup.choices_from(0) <= max_steps / (lineup.entries.size + lineup.traveler_count)) {
+  claim if is_searched_in_full(lineup, ordinary.rules().pools(), max_steps) {
     result.floor == result.fees
   }
 
@@ -132,6 +138,28 @@ pub fn choose(lineup: Lineup, ordinary: Ordinary, max_steps: Size) -> Chosen {
   }
 
   search.shortlist.conclude(lineup, ordinary, search.floor)
+}
+
+// Returns a charge for each of the lineup's bags.
+pub fn Chosen.charges(self, lineup: Lineup, ordinary: Ordinary) -> List<Charge> {
+  spec rules = ordinary.rules()
+  proved require is_priced(self, lineup, ordinary)
+  proved require rules.traveler_count() == lineup.traveler_count
+    and identical(rules.sizes(), lineup.sizes)
+  spec kept = ordinary_in(result)
+  claim bags_of(result) == lineup.bags()
+    and charges_each_once(result, lineup.bags(), lineup.traveler_count)
+  claim lineup.are_items_charged(result)
+  claim rules.permits(kept, bags_of(kept)) and rules.is_bill_for(kept, bags_of(kept))
+  claim cost(result) <= @fees.units + size_cost(lineup.bags(), lineup.sizes)
+  claim if is_settled(self, lineup, ordinary) { rules.has_no_easy_saving(kept, bags_of(kept)) }
+
+  ordinary_charges = ordinary.charges(lineup.ordinary_bags(@apart), @packing)
+  charges = lineup.charges(@apart, ordinary_charges)
+  prove bags_of(charges) == lineup.bags()
+  prove bags_of(ordinary_charges) == lineup.kept(@apart)
+  proof cost_by_way(charges, lineup.sizes)
+  charges
 }
 
 // A party with many kinds has too many choices to try, and its price then rests on this. It finds

@@ -140,6 +140,10 @@ pub proof fn Lineup.few_bags_have_few_choices(self) {
   }
 }
 
+// With up to 40 bags, from 0 to 40 items of a kind can be set apart, which is at most 41 numbers.
+// Each of three kinds multiplies the choices by that.
+pub const most_choices_of_three_kinds = 41 * 41 * 41
+
 proof fn Lineup.each_kind_multiplies(self, group: Int) {
   require 0 <= group <= @groups.size, @entries.size <= 40
   require every it in @groups { it.kind is not none or it.fee is none }
@@ -174,7 +178,7 @@ pub proof fn Lineup.few_kinds_have_few_choices(
     @entries.size <= 40,
     kinds.size <= 3,
     are_of_kinds(@bags(), kinds)
-  claim @choices_from(0) <= 41 * 41 * 41
+  claim @choices_from(0) <= most_choices_of_three_kinds
 
   @groups_are_of_kinds(kinds)
   named = @groups.filter(it => it.kind is not none)
