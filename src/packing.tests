@@ -89,6 +89,20 @@ test "another step never adds to the excess" {
   }
 }
 
+// That a higher limit never costs more, once bags are moved and swapped, rests on this.
+test "a search that's stopped lists what each lower limit would return" {
+  var rng = random.new(each(0..8))
+  weights = List.filled_by(12, _ => Kg.units(100 + rng.below(220))).sorted_by(weight => -weight)
+  capacities = List.filled_by(5, _ => Kg(25 + rng.below(40)))
+  var returned = List<List<Size>>()
+  for max_steps in 0..300 {
+    packed = pack(weights, capacities, max_steps)
+    if packed.is_finished { break }
+    returned.push(packed.packing)
+    expect returned.all(packing => packing == packed.packing or packed.earlier.has(packing))
+  }
+}
+
 test "a search that's stopped returns a better packing that it found on the way" {
   weights: List<Kg> = [15, 15, 10, 10, 10, 7]
   capacities: List<Kg> = [30, 30, 4]

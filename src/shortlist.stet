@@ -12,26 +12,27 @@
 //    its own floor is the cheapest for its choice. Settling can't gain anything on either.
 // 3. Any other plan that had steps is kept, along with each packing that its search would have
 //    returned with fewer steps, or with none. Those are `Packed.earlier`.
-// 4. Once the steps are spent, there may be too many plans to settle, so one that had no steps is
-//    kept only if it's the cheapest of those so far. A higher limit leaves it no more of those to
-//    beat, so it's kept again. It mustn't be compared with the best plan, which more steps improve.
+// 4. Once the steps are spent, there may be too many plans to settle. So a plan that had no steps
+//    is kept only if it beats the earlier ones that had none. A higher limit can only take some of
+//    those away, so the plan is kept again, unless 2 or 3 covers it. That wouldn't be so if it had
+//    to beat the best plan, which more steps improve.
 //
 // Settling a start always gives the same packing, so the cheapest of them all can only get cheaper.
 part of ways
 
 type Shortlist {
-  best: Plan,        // the cheapest before settling
-  kept: List<Plan>,  // in the order in which they were found
+  best: Plan,         // the cheapest before settling
+  plans: List<Plan>,  // to settle, in the order in which they were found
   least_without_steps: Money,
 }
 
 spec fn Shortlist.has_only_plans(self, lineup: Lineup, ordinary: Ordinary) -> Bool {
-  is_plan(@best, lineup, ordinary) and every plan in @kept { is_plan(plan, lineup, ordinary) }
+  is_plan(@best, lineup, ordinary) and every plan in @plans { is_plan(plan, lineup, ordinary) }
 }
 
 // Where other plans follow, the first is the guess, which had no steps.
 fn Shortlist.new(first: Plan) -> Shortlist {
-  Shortlist { best: first, kept: [first], least_without_steps: first.fees() }
+  Shortlist { best: first, plans: [first], least_without_steps: first.fees() }
 }
 
 fn Shortlist.offer(edit self, plan: Plan, had_steps: Bool) {
@@ -42,7 +43,7 @@ fn Shortlist.offer(edit self, plan: Plan, had_steps: Bool) {
     @least_without_steps = plan.fees()
   }
 
-  @kept.push(plan)
+  @plans.push(plan)
 }
 
 // Takes the best plan as it is if that meets the floor, or if it's by piece and so has nothing to
@@ -50,7 +51,7 @@ fn Shortlist.offer(edit self, plan: Plan, had_steps: Bool) {
 fn Shortlist.conclude(self, lineup: Lineup, ordinary: Ordinary, floor: Money) -> Chosen {
   proved require @has_only_plans(lineup, ordinary)
   spec best_fees = @best.flat_fees.units + @best.sharing.fees.units
-  claim is_priced(result, lineup, ordinary) and result.floor == floor
+  claim is_sound(result, lineup, ordinary) and result.floor == floor
   claim result.fees.units <= best_fees
   claim if best_fees == floor.units {
     result.fees == floor
@@ -68,15 +69,15 @@ fn Shortlist.conclude(self, lineup: Lineup, ordinary: Ordinary, floor: Money) ->
   }
 
   var finalists = List<Finalist>()
-  for place, plan in [@best] + @kept.filter(plan => plan != @best) {
+  for position, plan in [@best] + @plans.filter(plan => plan != @best) {
     invariant are_settled(finalists, lineup, ordinary, floor)
-    invariant place == 0 or (finalists.size > 0 and finalists[0].chosen.fees.units <= best_fees)
+    invariant position == 0 or (finalists.size > 0 and finalists[0].chosen.fees.units <= best_fees)
 
     weights = lineup.ordinary_weights(plan.apart)
     packed = plan.sharing.packed else panic("kilograms are always packed")
     for at, start in [packed.packing] + packed.earlier {
       invariant are_settled(finalists, lineup, ordinary, floor)
-      invariant if place == 0 and at == 0 {
+      invariant if position == 0 and at == 0 {
         finalists.is_empty()
       } else {
         finalists.size > 0 and finalists[0].chosen.fees.units <= best_fees
@@ -84,17 +85,17 @@ fn Shortlist.conclude(self, lineup: Lineup, ordinary: Ordinary, floor: Money) ->
 
       Settled { packing, excess, fees } = ordinary.settled(weights, start)
       chosen = Chosen { apart: plan.apart, packing, fees: plan.flat_fees + fees, floor }
-      finalists.push(Finalist { chosen, place, excess })
+      finalists.push(Finalist { chosen, position, excess })
     }
   }
 
   // A tie goes to the first plan, and then to its packing with the least excess.
-  cheapest = finalists.min_by(it => (it.chosen.fees, it.place, it.excess))
+  cheapest = finalists.min_by(it => (it.chosen.fees, it.position, it.excess))
   cheapest?.chosen else panic("the best plan has a start")
 }
 
-// What a start settles to. `place` is its plan's, among those that are settled.
-type Finalist { chosen: Chosen, place: Size, excess: Kg }
+// What a start settles to. `position` is its plan's, among those that are settled.
+type Finalist { chosen: Chosen, position: Size, excess: Kg }
 
 spec fn are_settled(
   finalists: [Finalist],
@@ -103,7 +104,7 @@ spec fn are_settled(
   floor: Money,
 ) -> Bool {
   every it in finalists {
-    is_priced(it.chosen, lineup, ordinary)
+    is_sound(it.chosen, lineup, ordinary)
       and is_settled(it.chosen, lineup, ordinary)
       and it.chosen.floor == floor
   }

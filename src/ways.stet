@@ -42,7 +42,7 @@ spec fn is_plan(plan: Plan, lineup: Lineup, ordinary: Ordinary) -> Bool {
 }
 
 // It's a choice and a packing for these bags, and its fees are theirs.
-pub spec fn is_priced(chosen: Chosen, lineup: Lineup, ordinary: Ordinary) -> Bool {
+pub spec fn is_sound(chosen: Chosen, lineup: Lineup, ordinary: Ordinary) -> Bool {
   weights = lineup.weights(chosen.apart)
   lineup.is_choice(chosen.apart)
     and ordinary.rules().is_packed(chosen.packing, weights.size)
@@ -78,8 +78,7 @@ pub spec fn covers_the_rest(amount: Int, lineup: Lineup, ordinary: Ordinary) -> 
 // other choices from being tried. A higher limit never costs more, as shortlist.stet explains. That
 // needs the guess, and so the order of the choices, to be the same whatever the limit.
 pub fn choose(lineup: Lineup, ordinary: Ordinary, max_steps: Size) -> Chosen {
-  claim is_priced(result, lineup, ordinary)
-    and covers_the_rest(result.floor.units, lineup, ordinary)
+  claim is_sound(result, lineup, ordinary) and covers_the_rest(result.floor.units, lineup, ordinary)
   claim every apart: List<Size> {
     if lineup.is_choice(apart) { result.floor.units <= least_with(lineup, ordinary, apart) }
   }
@@ -143,7 +142,7 @@ pub fn choose(lineup: Lineup, ordinary: Ordinary, max_steps: Size) -> Chosen {
 // Returns a charge for each of the lineup's bags.
 pub fn Chosen.charges(self, lineup: Lineup, ordinary: Ordinary) -> List<Charge> {
   spec rules = ordinary.rules()
-  proved require is_priced(self, lineup, ordinary)
+  proved require is_sound(self, lineup, ordinary)
   proved require rules.traveler_count() == lineup.traveler_count
     and identical(rules.sizes(), lineup.sizes)
   spec kept = ordinary_in(result)
