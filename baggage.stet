@@ -278,7 +278,6 @@ pub proof fn tolerance_never_costs_more(
     bill = priced_charges(before, strict)
     prove after.allowances == before.allowances
     prove bags_of(after.charges) == bags_of(before.charges)
-    prove is_heaviest_first(bags_of(before.charges))
     prove are_alike_or_heavier(bags_of(bill), bags_of(priced_charges(after, lenient)))
     prove permits(lenient, party.travelers, after.allowances, bill, bags_of(bill))
   }

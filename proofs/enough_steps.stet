@@ -18,8 +18,6 @@ proof fn steps_are_enough(tariff: Tariff, party: Party, lineup: Lineup, max_step
 
   claim if has_no_items(party.bags) and are_enough_steps(max_steps, party.bags.size, pools) {
     is_full
-  } by {
-    lineup.no_items_have_one_choice(tariff, party.travelers)
   }
 
   claim if is_small_family(party) and max_steps >= default_max_steps { is_full }

@@ -1,5 +1,5 @@
 // Particular groups that don't pool, and whose searches are stopped.
-import baggage { Bag, Kg, Party, SpecialItem, Tariff, Traveler, WeightRates, quote }
+import baggage { Bag, Kg, Party, SpecialItem, Traveler, quote }
 import random
 import ./models { easy_savings }
 import ./samples { travelers_on, unpooled_tariff }

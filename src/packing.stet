@@ -85,7 +85,6 @@ pub fn pack(weights: [Kg], capacities: [Kg], max_steps: Size) -> Packed {
   }
 
   prove search.pools_left() == capacities.count(capacity => capacity > 0)
-  prove unplaced(search.placed) == weights.size
   proof ways_of_opening(search.pools_left(), weights.size)
   proof search.starts_with_everything()
 
@@ -387,8 +386,6 @@ fn Search.fill(edit self, pool: Size, room: Kg, first: Size, progress: Progress)
     invariant @steps + @ways_kept_for(lightest_overflowing) + @ways_to_fill(max(bag, first))
       <= old @steps + (old self).ways_to_fill(first)
 
-    invariant passed_over.excess == progress.excess
-      and passed_over.room_left == progress.room_left - room
     invariant passed_over.weight_left.units == left[..bag].sum()
     invariant if tried is some(weight) {
       any earlier in 0..bag { left[earlier] == weight.units }

@@ -71,12 +71,10 @@ fn Shortlist.conclude(self, lineup: Lineup, ordinary: Ordinary, floor: Money) ->
   var finalists = List<Finalist>()
   for position, plan in [@best] + @plans.filter(plan => plan != @best) {
     invariant are_settled(finalists, lineup, ordinary, floor)
-    invariant position == 0 or (finalists.size > 0 and finalists[0].chosen.fees.units <= best_fees)
 
     weights = lineup.ordinary_weights(plan.apart)
     packed = plan.sharing.packed else panic("kilograms are always packed")
     for at, start in [packed.packing] + packed.earlier {
-      invariant are_settled(finalists, lineup, ordinary, floor)
       invariant if position == 0 and at == 0 {
         finalists.is_empty()
       } else {

@@ -155,8 +155,6 @@ pub fn Chosen.charges(self, lineup: Lineup, ordinary: Ordinary) -> List<Charge> 
 
   ordinary_charges = ordinary.charges(lineup.ordinary_bags(@apart), @packing)
   charges = lineup.charges(@apart, ordinary_charges)
-  prove bags_of(charges) == lineup.bags()
-  prove bags_of(ordinary_charges) == lineup.kept(@apart)
   proof cost_by_way(charges, lineup.sizes)
   charges
 }
@@ -293,7 +291,6 @@ fn Search.try_from(edit self, group: Size, edit apart: List<Size>) {
 
   spec later = @lineup.choices_from(group + 1)
   prove lists_counts(@counts[group], @lineup.groups[group])
-  prove @lineup.choices_from(group) == @counts[group].size * later
   for at in 0..@counts[group].size {
     invariant @lineup.is_choice(apart)
       and agree_before(apart, old apart, group)

@@ -126,6 +126,5 @@ pub proof fn stranded_is_least(
   }
 
   packings.loads_add_up(weights, packing, capacities.size)
-  prove excess(weights, capacities, packing) == weights.sum() - capacities.sum()
   packings.excess_is_within(weights, capacities, rival)
 }

@@ -373,7 +373,6 @@ pub proof fn Kilograms.pooled_cost_is_paid(self, charges: [Charge], bags: [Bag])
   @excess_is_uncovered(charges, bags)
   prove every pool in 1..@is_pooled.size { load(weights_of(bags), packing, pool) == 0 }
 
-  packings.loads_add_up(weights_of(bags), packing, @is_pooled.size)
   prove load(weights_of(bags), packing, 0) == weights_of(bags).sum()
   prove @capacity_in(@allowances, 0) == @allowances.sum(allowance => allowance.kg.units)
   prove packings.excess(weights_of(bags), @capacity_tenths(), packing)

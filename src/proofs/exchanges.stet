@@ -3,8 +3,7 @@
 // here, and a pool that's finished has no room.
 import ./packings {
   are_amounts, best, change_one_room, count_one_bag, excess, excess_is_within, least,
-  least_is_least, load, load_after_change, load_is_an_amount, load_is_zero, loads_add_up, overflow,
-  rooms_after,
+  least_is_least, load, load_after_change, load_is_zero, loads_add_up, overflow, rooms_after,
 }
 
 pub spec fn is_choice(weights: [Int], rooms: [Int], bag: Int, pool: Int) -> Bool {

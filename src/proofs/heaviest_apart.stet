@@ -168,7 +168,6 @@ proof fn Lineup.rival_pays_beyond_places(
   free = rival.filter(charge => @group_of(charge) == group and charge.way is :free_place(_))
   prove every charge in free { own.places.has(place_of(charge)) }
   pigeonhole(free, charge => place_of(charge), own.places)
-  @group_by_way(rival, group, rival.size)
   @flat_fees_in(rival, group, own.fee_units())
 }
 

@@ -228,9 +228,7 @@ pub proof fn excess_is_within(weights: [Int], capacities: [Int], packing: [Int])
     is_packing(packing, weights.size, capacities.size)
   claim weights.sum() - capacities.sum() <= excess(weights, capacities, packing) <= weights.sum()
 
-  pools = range_list(0, capacities.size)
   loads_add_up(weights, packing, capacities.size)
-  prove every pool in pools { load(weights, packing, pool) >= 0 }
 }
 
 // The search treats the bags that are left as a smaller problem, whose capacities are the pools'

@@ -52,24 +52,6 @@ proof fn Pieces.first_limits_allow(self, limits: [Kg], count: Int, kg: Kg) {
 
   prove limits[..count].count(limit => limit >= kg) == count
   prove limits[count..].count(limit => limit >= kg) == 0
-
-  @allowing_by_count(kg, @allowances.size)
-}
-
-proof fn Pieces.allowing_by_count(self, kg: Kg, count: Int) {
-  require 0 <= count <= @allowances.size
-  claim range_list(0, count)
-      .count(at => @allowances.get(at) is some(it) and it.kg.units >= kg.units)
-    == @allowances[..count].count(allowance => Kg(allowance.kg) >= kg)
-
-  if count > 0 { @allowing_by_count(kg, count - 1) }
-}
-
-proof fn Pieces.more_extras_cost_more(self, fewer: Int, more: Int) {
-  require 0 <= fewer <= more
-  claim @shared_fees(fewer) <= @shared_fees(more)
-
-  prove range_list(fewer, more).sum(extra => @fee(extra)) >= 0
 }
 
 // No number of extra pieces that's enough for some heavier bags beats the least for these.
@@ -85,7 +67,6 @@ proof fn Pieces.least_is_below(self, weights: [Int], heavier: [Int], extra_count
     prove at + 1 - @count_allowing(heavier[at], extra_count) <= @shortage(heavier, extra_count)
   }
 
-  @more_extras_cost_more(count, extra_count)
   prove @least(weights) <= @fees_with(weights, count)
 }
 

@@ -91,7 +91,6 @@ proof fn Search.ways_of_passing(self, bag: Int) {
 
   @filling_includes_opening(bag + 1)
   passed = unplaced(@placed[..bag])
-  prove unplaced(@placed[..bag + 1]) == passed + Int(@placed[bag] is none)
 
   // This is why the branches of `fill` never take more steps in all than it was given.
   if @placed[bag] is none {
