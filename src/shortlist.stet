@@ -54,7 +54,9 @@ fn Shortlist.conclude(self, lineup: Lineup, ordinary: Ordinary, floor: Money) ->
   claim is_sound(result, lineup, ordinary) and result.floor == floor
   claim result.fees.units <= best_fees
   claim if best_fees == floor.units {
-    result.fees == floor
+    result.apart == @best.apart
+      and result.packing == @best.sharing.packed?.packing
+      and result.fees == floor
   } else {
     is_settled(result, lineup, ordinary)
   }
