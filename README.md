@@ -1,13 +1,47 @@
 # Excess baggage charges
 
-A library that assigns a party's bags to their allowances as cheaply as possible, and prices what's left over, by piece or by pooled weight. Special items, such as skis and strollers, may instead travel free or for a flat fee. It returns a charge for each bag and the allowances that covered it. A small command drives it.
+This library gives a traveling party one price for its bags, as an airport kiosk needs. It takes the airline's tariff and the bags on the scale, assigns the bags to the party's allowances as cheaply as possible, and prices what's left over. It returns a charge for each bag and the allowances that covered it. A small command drives it.
 
-## The command
+## Price a family's bags
+
+The airline's tariff is in examples/by_piece.json:
+
+    {
+      "currency": "EUR",
+      "max_kg": 32,
+      "fares": { "light": [], "saver": [15], "economy": [23], "business": [32, 32] },
+      "memberships": { "gold": [20] },
+      "oversize": { "over_cm": 158, "fee": 100 },
+      "pricing": {
+        "by_piece": { "extra_fees": [60, 90, 150], "extra_kg": 23, "heavy_fee": 75 }
+      }
+    }
+
+The party is in examples/family.json:
+
+    {
+      "travelers": [
+        { "name": "Ann", "fare": "economy", "membership": "gold" },
+        { "name": "Bob", "fare": "economy", "prepaid": [23] },
+        { "name": "Cy", "fare": "saver" }
+      ],
+      "bags": [
+        { "tag": "red", "kg": 18, "size_cm": 150 },
+        { "tag": "blue", "kg": 27.5, "size_cm": 155 },
+        { "tag": "green", "kg": 22, "size_cm": 150 },
+        { "tag": "trunk", "kg": 33, "size_cm": 190 },
+        { "tag": "skis", "kg": 12, "size_cm": 215 },
+        { "tag": "black", "kg": 21, "size_cm": 148 },
+        { "tag": "duffel", "kg": 9.4, "size_cm": 120 }
+      ]
+    }
+
+Build the command in this folder, and give it the two files:
 
     stet build
     tmp/main examples/by_piece.json examples/family.json
 
-prints
+It prints this receipt:
 
     Bag       kg  Traveler  Covered by              Fees                                EUR
     blue    27.5  Ann       -                       extra piece 60.00 + heavy 75.00  135.00
@@ -19,72 +53,11 @@ prints
     trunk   33.0  REFUSED   over the 32.0 kg limit
     Total                                                                            235.00
 
-examples/by_weight.json prices the same family by weight. The command exits with 0 when it prints a receipt, even one with a refused bag or a warning, with 1 if the party can't be quoted, with 2 for a wrong option or file, and with 3 if the receipt couldn't be written.
+The command exits with 0 when it prints a receipt, even one with a refused bag or a warning. It exits with 1 if the party can't be quoted, with 2 for a wrong option or file, and with 3 if the receipt couldn't be written.
 
-## Tariffs and parties
+## Call the library
 
-A fare, a membership and a traveler's `prepaid` each give a list of allowances in kilograms, such as `[23, 23]`. The tariff's `pricing` says what they mean.
-
-| Pricing | An allowance | What's left over pays |
-|-|-|-|
-| `by_piece` | carries one bag | `extra_fees` for a traveler's first extra piece, second and so on, where the last fee repeats. `heavy_fee` for a bag that's over its allowance, or on an extra piece over `extra_kg` |
-| `by_weight` | can be spread over any of its traveler's bags, and is shared among travelers on `pooling_fares` | `fee_per_kg` |
-
-Either way, a bag over `max_kg` is refused, and one whose `size_cm` (length + width + height) is above `oversize.over_cm` pays `oversize.fee`.
-
-Each traveler needs a different name, and each bag a different tag. None may be empty, or padded with a space at either end. They're judged by how they read:
-- The invisible characters that Unicode calls default ignorable, such as direction marks, are left out.
-- Every Unicode white space character, such as a tab or a no-break space, counts as a plain space.
-- An accented letter is the same whether it's one character or a letter with combining marks.
-
-Capitals and accents tell names apart. So do letters of different alphabets that look alike, so "A1" with a Latin A and "А1" with a Cyrillic one are two tags. Nothing is trimmed or rewritten, and a caller gets back what it gave.
-
-## Special items
-
-A tariff may name kinds of special item, and a bag with `"kind": "skis"` is one. A kind's name has to meet the same rules as a tag, or the tariff is rejected, and a bag has to spell it exactly as the tariff does. Each of a kind's four fields is optional.
-
-    "special_items": {
-      "skis": { "fee": 50, "over_cm": 300, "free_memberships": ["gold"] },
-      "stroller": { "over_cm": 200, "free_fares": ["infant"] },
-      "wheelchair": { "fee": 0, "over_cm": 300 }
-    }
-
-An item travels in one of three ways, and the quote chooses the cheapest for the whole party.
-
-| Way | Who has it | Whose the item is |
-|-|-|-|
-| A free place | A traveler has one for the kind if their fare is in `free_fares`, and another if their membership is in `free_memberships` | that traveler's |
-| The flat `fee` | Any item of a kind that has one | the travelers', in turn |
-| An ordinary bag | Any item, unless its flat fee is 0 | as for any bag |
-
-In the first two it uses no allowance, pays nothing for its weight, and isn't an extra piece. However it travels, it's refused over `max_kg`, and pays the oversize fee above its kind's `over_cm`, or the tariff's if its kind has none.
-
-    tmp/main examples/special_items.json examples/ski_trip.json
-
-prints
-
-    Bag      kg  Traveler  Covered by                        Fees                   EUR
-    red    22.0  Ann       Ann's fare 22.0                   -                     0.00
-    blue   21.0  Bob       Ann's fare 1.0 + Bob's fare 20.0  -                     0.00
-    long   12.0  Ann       -                                 skis 50.00           50.00
-    buggy   8.0  Cy        Cy's fare (stroller)              -                     0.00
-    short   6.0  Bob       Bob's fare 3.0                    excess weight 37.50  37.50
-    Total                                                                         87.50
-
-## Allowing for the scale
-
-A tariff may give `"tolerance_kg": 0.5`, from 0 to 2 with one decimal place. It's 0 if it's left out. Every accepted bag, special items included, is then priced as if it weighed that much less, but never less than 0.1 kg. A bag is still refused if the scale's reading is over `max_kg`.
-
-The receipt's kg column has the reading, and "Covered by" has the kilograms that were priced. A tolerance above 0 adds a line after the total, before any warning:
-
-    Bag      kg  Traveler  Covered by       Fees   EUR
-    red    23.5  Ann       Ann's fare 23.0  -     0.00
-    Total                                         0.00
-    Prices allow 0.5 kg a bag for the scale.
-
-## The library
-
-`quote` in baggage.stet is the entry point, and that module has every type that a caller needs. In your own project, run `stet add DIR airline/baggage`, where DIR is this folder. Then:
+In your own project, run `stet add DIR airline/baggage`, where DIR is this folder. Then call `quote`, which is at the top of baggage.stet. That module has every type that you need.
 
 ```stet
 import airline/baggage { Bag, Money, Party, Tariff, Traveler }
@@ -99,86 +72,96 @@ pub fn price_for_ann(tariff: Tariff) -> Money {
 }
 ```
 
-It fails with `BadParty` or `NotInTariff`. Every valid party gets a quote. Each charge's `way` is `:ordinary`, `:free_place(source)` or `:flat_fee(fee)`, and `amount()` includes the flat fee. Its `bag` has the weight that you gave, and its `covers` count the kilograms that were priced.
+With the tariff above, this returns 75.00. `quote` fails with `BadParty` or `NotInTariff` if the party is invalid. Each of a quote's `charges` has the `bag` as you gave it, its `traveler`, the allowances that cover it, and an `amount()` with all of its fees. Its `way` is `:ordinary`, `:free_place(source)` or `:flat_fee(fee)`. If you display a quote yourself, warn the party when its `floor` is below its `total`, as the receipt does.
 
-Kilograms that aren't pooled have to be packed, which takes a search. After `max_steps` (`--max-steps`, ten million by default) it stops, and quotes the cheapest way that it has found. So each quote has a `floor`, and no way of sharing out the bags costs less than that. The floor is the total, unless the search was stopped. Then, with no special items, it's what the party would pay if all of their fares pooled. If the floor is below the total, the receipt ends with a line such as
+## What a tariff means
+
+A traveler holds the allowances of their fare, their membership and their `prepaid` list, and they're spent in that order. Each is a weight in kilograms. A bag over `max_kg` is refused. One whose `size_cm` (length + width + height) is above `oversize.over_cm` pays `oversize.fee`. A tariff has one of two pricings.
+
+- **By piece,** an allowance carries one bag. A traveler pays `extra_fees` for their first extra piece, their second and so on. Those fees can't fall, and the last one repeats. A bag pays `heavy_fee` if it's over its allowance, or is an extra piece over `extra_kg`.
+- **By weight,** as in examples/by_weight.json, an allowance can be spread over any of its traveler's bags, and travelers on `pooling_fares` share theirs. The whole party's excess is rounded up to a kilogram once, and pays `fee_per_kg`.
+
+### Special items
+
+A tariff may list kinds of `special_items`, as examples/special_items.json does, and a bag with `"kind": "skis"` is then one of them. examples/ski_trip.json is such a party. Each of a kind's four fields is optional. The quote chooses whichever of these ways is cheapest for the whole party.
+
+- An item may take a free place. A traveler has one for the kind if their fare is in `free_fares`, and another if their membership is in `free_memberships`.
+- It may pay its kind's flat `fee`.
+- It may travel as an ordinary bag, unless that fee is 0.
+
+In the first two ways it uses no allowance, and pays nothing for a piece or for its weight. However it travels, it's refused over `max_kg`. Its size limit is its kind's `over_cm` if there is one, which can't be below the tariff's.
+
+### Allowing for the scale
+
+A tariff may give a `tolerance_kg` from 0 to 2, which is 0 if it's left out. Every accepted bag is then priced as if it weighed that much less, but at least 0.1 kg. A bag is still refused by the scale's reading. The receipt's kg column has the reading, "Covered by" has the kilograms that were priced, and a tolerance above 0 gets a line after the total.
+
+## Limits
+
+### Parties and names
+
+A party has from 1 to 99 travelers, and up to 300 bags. Every fare, membership and kind that a party or a tariff mentions has to be in the tariff, with exactly that spelling.
+
+Each traveler needs a different name, each bag a different tag, and each kind a different name. None may be empty, or have a space at either end. They're judged by how they read, but are never rewritten. Invisible characters that Unicode calls default ignorable are left out, all white space counts as a plain space, and the spellings of an accented letter are the same.
+
+Some look-alikes still get through. Letters of different alphabets are different, as are capitals and accents, so "A1" with a Latin A and "А1" with a Cyrillic one are two tags. Control characters other than white space count as ordinary characters, so two tags that differ only in those are accepted, though the receipt may show them alike. A tag of just the blank braille character U+2800 is accepted too, though it looks empty.
+
+### The warning
+
+Finding the cheapest price takes a search if kilograms aren't all pooled, or if items have flat fees. After ten million steps it stops, and quotes the cheapest way that it has found. `--max-steps` sets another limit, as does `max_steps` in the library. Each quote has a floor, which no way of sending the bags can beat. If the floor is below the total, the receipt ends with a warning:
 
     This may not be the cheapest price. None is below 225.00 EUR.
 
-A caller with a display of its own should compare `floor` with `total`, and say the same.
+At the default limit a small family never gets it, as "What's proved" says. A group that doesn't pool can, if its bags nearly fill its allowances. That's rare up to 18 bags, and common for the largest groups. So can a party whose items have too many choices to try, which takes more than 14 bags, and more than 40 if the items are of up to three kinds.
 
-By weight, a receipt with this warning still keeps one simple rule. Neither handing one bag to another traveler, nor swapping two bags, lowers the party's excess weight before it's rounded. That covers every bag that travels as an ordinary one, special items included, at any `max_steps`. The rule says nothing of which items pay a flat fee, or of longer chains of changes, and either may still save money. With the warning, adding a prepaid allowance or a tolerance can also raise the total.
-
-The hard parties are those that don't pool, and whose bags are close in weight and nearly fill their allowances. In trials of these, none with up to 17 bags reached the limit. With 18 bags about one in 300 did, even with only four travelers. For nine travelers with 22 bags it was about one in 12, and 20 of 30 in a later trial with widely different allowances. It's common for the largest groups. A higher `max_steps` often lets the search finish, and never gives a higher total.
-
-Items with flat fees take a search too, even by piece, for how many of each kind should pay. It starts from a good guess, and has `max_steps` of its own, of which each choice takes one for every bag and every traveler. The default is enough for 40 bags of three kinds, or for 14 bags of any kinds. If it's stopped, the floor is what the bags that have to travel as ordinary ones would cost, by piece or pooled, with everybody's oversize fees. That may be far below the total, even where the total is the cheapest.
+With the warning, the party may be paying more than it has to, though the floor can also be far below the cheapest price. By weight, no single move or swap of ordinary bags would help, but a longer chain of changes or other flat fees might. Adding a prepaid allowance or a tolerance can then even raise the total. A higher limit often lets the search finish, and never gives a higher total.
 
 ### Time and memory
 
-A search that reaches the default limit takes about 2 seconds for a group of 16, and up to about 13 for the largest parties. On a busy machine it has taken 17. Time grows in proportion to `max_steps`, until the search finishes. So can memory, since the search remembers what it has tried, though how much depends on the party. Moving and swapping bags afterward adds a fraction of a second.
-
-These are the slowest party, and one of the hungriest, that were found among some 10,000 large ones. Each has 99 travelers who don't pool. They're measurements, and not bounds: an earlier review saw about 460 MB.
-
-| `max_steps` | The slowest, with 274 bags | The hungry one, with 247 bags |
-|-|-|-|
-| 1 million | 1.3 s, under 20 MB | 1.1 s, under 20 MB |
-| 10 million, the default | 13 s, under 20 MB | 11 s, 125 MB |
-| 100 million | 130 s, 56 MB | 115 s, 1.1 GB |
+A search that reaches the default limit takes about 2 seconds for a group of 16. For the largest parties it takes up to about 13, or 17 on a busy machine. It often needs under 20 MB, but some parties take 125 MB, and as much as 460 MB has been seen. Time grows in proportion to the limit, and memory can too: ten times the default has taken 130 seconds for one party, and 1.1 GB for another. These are measurements, and not bounds.
 
 ## What's proved
 
-These are claims about `quote`, in baggage.stet. The longer arguments are in proofs/ and src/proofs/. Where they speak of prices, allowances or the floor, a bag weighs its reading less the tolerance, and at least 0.1 kg. With no tolerance, that's its reading. The warning is the receipt's line for a quote whose floor is below its total. Nothing is proved about how far such a total is above the cheapest price.
+These are claims about `quote`, in baggage.stet, and `stet prove` checks them. Where they speak of prices, a bag weighs its reading less the tolerance. They cover calls that end, and don't rule out a panic. They say nothing about the files or the receipt, or about how far a total with the warning is above the cheapest price.
 
-For every quote, even one whose search was stopped:
-- Each bag is charged once, to one traveler, or refused once, and comes back with the weight that it had. It's refused exactly when that reading is over the absolute limit, whatever the tolerance.
+Of every quote, even one whose search was stopped:
+- A party gets a quote exactly when it's valid, as "Parties and names" says. Working out how a name or tag reads is only tested.
+- Each bag is charged once, to one traveler, or refused once, and comes back with the weight that it had. It's refused exactly when its reading is over `max_kg`.
 - Weighing the bags in another order gives the same quote.
-- The party can't pay less than the floor, however it sends its special items and shares out its bags. The floor is never above the total, so a quote without the warning is the cheapest.
-- The floor is at least what the party would pay without its special items, oversize fees included. By weight, that's what it would pay if all of its fares pooled.
-- With the same `max_steps`, a larger tolerance never costs more, unless the new quote has the warning. Even then, its floor isn't above the old total.
-- The quote lists each allowance from the travelers' fares, memberships and prepaid extras once, and no others. Fares come first, then memberships, then prepaid ones.
-- A bag pays the oversize fee exactly when it's above its size limit, which is its kind's if that has one. The total is the sum of all the fees.
+- The quote lists each of the travelers' allowances once, in the order of spending, and no others.
+- A bag pays the oversize fee exactly when it's above its size limit. The total is the sum of all the fees.
+- The party can't pay less than the floor, and the floor is never above the total. So a quote without the warning is the cheapest.
+- The floor is at least what the party would pay without its special items, oversize fees included, by piece or if all of its fares pooled.
+- With the same limit on steps, neither a larger tolerance nor giving a bag a `kind` costs more, unless the new quote has the warning. Even then, its floor isn't above the old total.
+- An item on a free place belongs to a traveler who has that place, and no place carries two. A flat fee is the one for the item's kind. Neither way uses an allowance, or pays for a piece or for weight.
 
-Of special items:
-- An item on a free place belongs to a traveler who has that place for its kind, and no place carries two. A flat fee is the one for the item's kind. Neither way uses an allowance, or pays for a piece or for weight.
-- With the same `max_steps`, giving a bag a `kind` never costs more, unless the new quote has the warning. Even then, its floor isn't above the old total.
+Of the ordinary bags, by piece:
+- No allowance covers two bags. A bag is on one of its own traveler's allowances, or else on an extra piece, and pays the heavy fee exactly when it's over that piece's limit.
+- A traveler with n extra pieces pays each of the first n extra fees once.
+- No bag takes an allowance while an earlier one that would cover as much of it goes unused.
 
-Of the bags that travel as ordinary ones, by piece:
-- No allowance covers two bags. A bag is on one of its own traveler's allowances, or else on an extra piece. It pays the heavy fee exactly when it's over its piece's limit.
-- A traveler with n extra pieces pays each of the first n extra fees once, where the last fee repeats.
-- No bag takes an allowance while one that's listed earlier, and would cover as much of it, goes unused.
-
-And by weight:
+Of the ordinary bags, by weight:
 - No allowance gives more kilograms than it has, and none covers another traveler's bag unless both fares pool.
-- No bag has excess while an allowance that its traveler may use has kilograms left. Each pool spends its allowances in the order in which they're listed.
-- The weight fees add up to the party's excess, rounded up, at the tariff's rate. Going down the list of bags, each pays what it adds to that sum, which is never more than the fee for its own excess alone. So a bag that's fully covered pays no weight fee.
+- No bag has excess while an allowance that its traveler may use has kilograms left, and each pool spends its allowances in order.
+- The weight fees add up to the party's excess, rounded up, at the tariff's rate. Each bag pays what it adds to that sum, and never more than the fee for its own excess alone.
 - Nobody gives more kilograms to a bag than the traveler it belongs to.
-- If the quote has the warning, neither handing one of these bags to another traveler, nor swapping two, lowers the party's excess before it's rounded.
+- If the quote has the warning, neither handing one bag to another traveler, nor swapping two, lowers the party's excess before it's rounded.
 
-On who gets a quote:
-- An invalid party never does. That's one with no travelers, more than 99 travelers or 300 bags, a name or tag that reads as repeated, empty or padded, or a fare, a membership or a kind that the tariff lacks. Working out how a name or tag reads is only tested.
-- A valid party is never rejected, whatever `max_steps` is.
+There's no warning in any of these cases, where refused bags count too:
+- The limit is at least the default, and there are up to nine travelers with up to seven bags, four with ten, or two with fourteen.
+- The limit is at least the default, the tariff is by piece or everybody pools, and there are up to 40 bags, with items of up to three kinds.
+- There are no special items, and the tariff is by piece, or everybody pools, or the search wasn't stopped.
+- There are no special items, and the limit is at least (pools + 1) ^ bags. Those who pool are one pool, and each other traveler is another.
 
-The floor equals the total, so there's no warning, in each of these cases. Refused bags count among the bags and items here.
-- With at least the default `max_steps`, whatever the fares and items: up to nine travelers with up to seven bags in all, four with ten, or two with fourteen.
-- With at least the default `max_steps`, by piece or if everybody pools: up to 40 bags, with items of up to three kinds.
-- With no special items: by piece, if everybody pools, or if the search wasn't stopped.
-- With no special items: if `max_steps` is at least (pools + 1) ^ bags, where those who pool count as one pool and each other traveler as another.
-
-For other parties, it isn't proved that the search uses all of `max_steps` before it stops.
-
-The proofs cover calls that end, and don't rule out a panic or limit the time that a step takes. They stop at the `Quote`, so they say nothing about the files or the receipt.
+For other parties, it isn't proved that the search uses all of its steps before it stops.
 
 ## What's only tested
 
-- That the claims describe the right prices. Parties of up to six travelers and nine bags, or four and seven with special items or a tolerance, are compared with models that share nothing with the code or its claims.
-- That the largest party and prices don't overflow. For a few larger parties the search ends within the limit on steps, but not for all.
-- That a stopped search gives the cheapest way that it found, that a higher limit never gives a higher total, and that no bags are moved or swapped once the search has met the floor.
-- How a name, a tag or a kind reads: which characters are left out, which are spaces, and which spellings of a letter are the same.
-- That a kind's heaviest items take its free places, fares' first, that items with flat fees go round the travelers, and that one whose fee is 0 is never an ordinary bag.
-- The other choices that leave the total alone: the order in which bags are listed, which of a traveler's extra pieces pays which fee, who gets a bag when two give as much, and not buying an extra piece that saves nothing.
-- Which error an invalid party gets, reading the files, printing the receipt with its warning and its line on the scale, and that the command has the library's default limit on steps.
-- That another project can add the library and call it.
+`stet test --scripts` runs the tests, which cover these things besides.
+- Quotes are compared with slow models that share nothing with the code or its claims, for up to six travelers and nine bags, or four and seven with special items or a tolerance.
+- A higher limit on steps never gives a higher total, for the reasons in src/shortlist.stet. A stopped search gives the cheapest way that it found. No bags are moved or swapped once it has met the floor.
+- The largest party and prices don't overflow.
+- Names, tags and kinds read as "Parties and names" says.
+- The choices that leave the total alone are made as NOTES.md says, such as the order of the bags and who takes a free place. An item whose fee is 0 is never an ordinary bag.
+- An invalid party gets the right error, the command reads its files and prints its receipt, and another project can call the library.
 
-## What's checked at run time
-
-The ranges of weights, sizes, prices and the tolerance, that extra fees don't fall, that the fares and memberships named for pooling or free places exist, that no kind's size limit is below the tariff's, and that no kind's name reads as repeated, empty or padded. They're tested when a tariff or a party is read or built, and the proofs rely on them.
+The ranges of weights, sizes, prices and the tolerance, and the other rules for a valid tariff, are checked whenever a tariff or a party is read or built. The proofs rely on those checks.
